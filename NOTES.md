@@ -1,0 +1,14 @@
+# Notes
+
+## Open questions
+- **Does "overlap" mean as the author drew the marks, or as they're snapped?** The two differ: specks that don't touch can snap to one pixel, and marks that just overlap can snap apart. The program takes the safer reading of each rule. A mark is dropped only if it overlaps another as drawn, and two marks keep their order if they overlap in either sense.
+- **What format is the compact figure in?** The spec names none. It's a PDF, since it has to go into page proofs.
+- **What are changed pixels counted against?** The spec doesn't say. They're counted against the author's unsnapped figure at the same resolution, so the count is the cost of snapping.
+
+## Rules that must always hold
+1. A mark that overlaps no other is never dropped, however small it is, and even if it's off the page.
+2. Surviving marks that overlap keep their front-to-back order.
+3. Removing hidden marks changes no pixel of the snapped figure at the print resolution.
+4. Snapping moves a mark's center by at most half a pixel each way, and never shrinks it to nothing.
+5. The preview shows just what the compact figure draws, and the count of changed pixels is exact.
+6. A figure with a mistake in it is refused, with the line's number, and no file is written.
