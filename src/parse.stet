@@ -1,0 +1,191 @@
+// Reads a figure from text, in which lengths are in points:
+//
+//   # a comment
+//   page WIDTH HEIGHT
+//   X Y SIZE #RRGGBB [SHAPE]
+
+import parallel
+import ./figure { Color, Coordinate, Figure, Length, Mark, Page, Shape, units_per_point }
+
+pub table Problem | message: LogLine {
+  no_page         | "expected `page WIDTH HEIGHT` first"
+  bad_page        | "the page's width and height must be from 0.0001 to 14400 points"
+  bad_position    | "x and y must be numbers from -100000 to 100000"
+  bad_size        | "the size must be a number from 0.0001 to 14400"
+  bad_color       | "the color must be opaque, and written as #rrggbb"
+  bad_shape       | "the shape must be circle, square, diamond or triangle"
+  extra_field     | "there are too many fields"
+  too_many_marks  | "there are more than 4,294,967,295 marks"
+}
+
+pub data Mistake { line_number: Int, problem: Problem }
+
+// Takes the text a block at a time, so that it never has to be in memory all at once.
+pub type Parser { page: Page? = none, marks: List<Mark> = [], lines_read: Int = 0 }
+
+pub fn Parser.new() -> Parser { Parser {} }
+
+// A block has to end at the end of a line. Its marks are read on all cores, `piece_size` bytes or
+// so at a time.
+pub fn Parser.add(edit self, block: [u8], piece_size: Size = 1 << 18) {
+  var rest = if @lines_read == 0 { block.strip_prefix("\u{feff}") else block } else { block }
+  while @page is none and not rest.is_empty() {
+    var fields = Fields { text: rest }
+    @lines_read += 1
+    if fields.has_content() {
+      @page = fields.page() catch problem { fail Mistake { line_number: @lines_read, problem } }
+    }
+
+    fields.skip_line()
+    rest = rest[fields.at..]
+  }
+
+  for piece in parallel.map(split_between_lines(rest, piece_size), text => read_piece(text)) {
+    @lines_read += piece.lines_read
+    if piece.problem is some(problem) { fail Mistake { line_number: @lines_read, problem } }
+    @marks.extend(piece.marks)
+    if @marks.size > figure.max_marks {
+      fail Mistake { line_number: @lines_read, problem: :too_many_marks }
+    }
+  }
+}
+
+pub fn Parser.finish(take self) -> Figure {
+  page = @page else fail Mistake { line_number: @lines_read + 1, problem: :no_page }
+  Figure { page, marks: take @marks }
+}
+
+fn split_between_lines(text: [u8], piece_size: Size) -> List<[u8]> {
+  var pieces = List<[u8]>(), rest = text
+  while rest.size > piece_size {
+    end = min(piece_size + rest[piece_size..].find_or_end('\n') + 1, rest.size)
+    pieces.push(rest[..end])
+    rest = rest[end..]
+  }
+
+  pieces.push(rest)
+  pieces
+}
+
+// If there's a problem, it's on the last line that was read.
+data Piece { marks: List<Mark> = [], lines_read: Int = 0, problem: Problem? = none }
+
+fn read_piece(text: [u8]) -> Piece {
+  var piece = Piece {}, fields = Fields { text }
+  while fields.at < text.size {
+    piece.lines_read += 1
+    if fields.has_content() {
+      mark = fields.mark() catch problem {
+        piece.problem = problem
+        return piece
+      }
+
+      piece.marks.push(mark)
+    }
+
+    fields.skip_line()
+  }
+
+  piece
+}
+
+// A position in the text. Each method that reads a field also skips the blanks after it.
+type Fields { text: [u8], at: Size = 0 }
+
+fn is_blank(byte: u8) -> Bool { byte is ' ' | '\t' | '\r' }
+fn ends_field(byte: u8) -> Bool { is_blank(byte) or byte == '\n' }
+
+// The last line needn't have a line feed, so the end of the text reads as one.
+fn Fields.peek(self) -> u8 { @text.get(@at) else '\n' }
+
+fn Fields.skip_blanks(edit self) {
+  while is_blank(@peek()) { @at += 1 }
+}
+
+fn Fields.skip_line(edit self) {
+  while @peek() != '\n' { @at += 1 }
+  if @at < @text.size { @at += 1 }
+}
+
+// Moves to the line's first field, and returns false if the line is empty or a comment.
+fn Fields.has_content(edit self) -> Bool {
+  @skip_blanks()
+  @peek() is not '\n' | '#'
+}
+
+fn Fields.word(edit self) -> [u8] {
+  start = @at
+  while not ends_field(@peek()) { @at += 1 }
+  word = @text[start..@at]
+  @skip_blanks()
+  word
+}
+
+fn Fields.page(edit self) -> Page {
+  if @word() != "page".bytes { fail Problem.no_page }
+  width = @length() else fail Problem.bad_page
+  height = @length() else fail Problem.bad_page
+  if @peek() != '\n' { fail Problem.extra_field }
+  Page { width, height }
+}
+
+fn Fields.mark(edit self) -> Mark {
+  x = @coordinate() else fail Problem.bad_position
+  y = @coordinate() else fail Problem.bad_position
+  size = @length() else fail Problem.bad_size
+  color = @color() else fail Problem.bad_color
+  shape = @shape() else fail Problem.bad_shape
+  if @peek() != '\n' { fail Problem.extra_field }
+  Mark { x, y, size, color, shape }
+}
+
+fn Fields.coordinate(edit self) -> Coordinate? { Coordinate.of(try @units()) }
+fn Fields.length(edit self) -> Length? { Length.of(try @units()) }
+
+// Reads a number of points, to the nearest unit. Plain decimals are read here without a float, and
+// anything else, such as 1e-3, is left to std.
+fn Fields.units(edit self) -> Int? {
+  place_values = [units_per_point / 10, units_per_point / 100, units_per_point / 1000, 1]
+
+  start = @at
+  is_negative = @peek() == '-'
+  @at += Int(is_negative)
+  first_digit = @at
+  var units = 0
+  while @peek().is_digit() and @at < first_digit + 6 {
+    units = 10 * units + Int(@peek() - '0') * units_per_point
+    @at += 1
+  }
+
+  has_digits = @at > first_digit
+  if @peek() == '.' {
+    @at += 1
+    for value in place_values {
+      if not @peek().is_digit() { break }
+      units += Int(@peek() - '0') * value
+      @at += 1
+    }
+
+    units += Int(@peek() is '5'..='9')
+    while @peek().is_digit() { @at += 1 }
+  }
+
+  if not has_digits or not ends_field(@peek()) {
+    @at = start
+    return ((try @word().to_float()) * F64(units_per_point)).round().to_int()
+  }
+
+  @skip_blanks()
+  if is_negative { -units } else { units }
+}
+
+fn Fields.color(edit self) -> Color? {
+  digits = try @word().strip_prefix("#")
+  if digits.size != 6 { return none }
+  rgb = try digits.parse_digits(16)
+  Color { red: u8.wrap(rgb >> 16), green: u8.wrap(rgb >> 8), blue: u8.wrap(rgb) }
+}
+
+fn Fields.shape(edit self) -> Shape? {
+  if @peek() == '\n' { :circle } else { Shape.from_name(try @word().utf8()) }
+}

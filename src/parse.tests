@@ -1,0 +1,85 @@
+fn parse(text: [u8], piece_size: Size = 1 << 18) -> Figure {
+  var parser = Parser.new()
+  parser.add(text, piece_size)
+  parser.finish()
+}
+
+fn read_x(number: Str) -> Int { parse("page 1 1\n{number} 0 1 #000000").marks[0].x }
+
+fn points(units: Int) -> Text {
+  "{if units < 0 { "-" } else { "" }}{units.abs() / 10_000}.{(units.abs() % 10_000).zero_pad(4)}"
+}
+
+test "a figure with every part of the format" {
+  text = "\u{feff}# plot\n\npage 72 36.5\r\n 1\t-2.25  3 #Ff8000 \r\n# b\n0 1e1 .5 #000001 triangle"
+  orange = Color { red: 255, green: 128, blue: 0 }
+  dark = Color { red: 0, green: 0, blue: 1 }
+  expect parse(text) == Figure {
+    page: Page { width: 720_000, height: 365_000 },
+    marks: [
+      Mark { x: 10_000, y: -22_500, size: 30_000, color: orange, shape: :circle },
+      Mark { x: 0, y: 100_000, size: 5_000, color: dark, shape: :triangle },
+    ],
+  }
+}
+
+test "numbers are rounded to the nearest unit" {
+  expect read_x("1.23454999999999999999999") == 12_345
+  expect read_x("1.23455") == 12_346 and read_x("-1.23455") == -12_346
+  expect read_x("0.99995") == 10_000
+  expect read_x("+2.5e-3") == 25 and read_x("1e-300") == 0
+  expect read_x("0000000012.5") == 125_000
+  expect read_x("-100000") == -1_000_000_000
+}
+
+test "what isn't a coordinate is refused" {
+  number =
+    each("-", ".", "1.2.3", "1,5", "1x", "--1", "nan", "inf", "1e400", "100000.0001", "9999999")
+  expect read_x(number) fails Mistake { line_number: 2, problem: :bad_position }
+}
+
+test "each mistake is named, with its line" {
+  expect parse("") fails Mistake { line_number: 1, problem: :no_page }
+  expect parse("#\n1 1 1 #000000") fails Mistake { line_number: 2, problem: :no_page }
+  expect parse(each("page 0 1", "page 1", "page 1 14401")) fails Mistake { problem: :bad_page, .. }
+  expect parse("page 1 1 1") fails Mistake { line_number: 1, problem: :extra_field }
+}
+
+test "each mistake in a mark is named, however the text is split" {
+  (line, problem) = each(
+    ("1", Problem.bad_position),
+    ("page 1 1", Problem.bad_position),
+    ("1 1 0 #000000", Problem.bad_size),
+    ("1 1 -1 #000000", Problem.bad_size),
+    ("1 1 1", Problem.bad_color),
+    ("1 1 1 #00000080", Problem.bad_color),
+    ("1 1 1 #00000g", Problem.bad_color),
+    ("1 1 1 #000000 star", Problem.bad_shape),
+    ("1 1 1 #000000 circle 1", Problem.extra_field),
+  )
+
+  _ = parse("page 1 1\n1 1 1 #000000\n\n{line}\nalso wrong\n", each(0, 20, 1000)) catch mistake {
+    expect mistake == Mistake { line_number: 4, problem }
+    return
+  }
+
+  panic("the mistake wasn't noticed")
+}
+
+test "a figure reads back the same, however it's split" (
+  drawn: Figure,
+  piece_size: u8,
+  first_block_lines: u8,
+) {
+  var lines: List<Text> = ["page {points(drawn.page.width)} {points(drawn.page.height)}\n"]
+  for mark in drawn.marks {
+    color = [mark.color.red, mark.color.green, mark.color.blue].map(n => Int(n).hex(2)).join("")
+    lines.push("{points(mark.x)} {points(mark.y)} {points(mark.size)} #{color} {mark.shape.name}\n")
+  }
+
+  cut = Int(first_block_lines) % (lines.size + 1)
+  var parser = Parser.new()
+  parser.add(lines[..cut].join(""), piece_size)
+  parser.add(lines[cut..].join(""), piece_size)
+  expect parser.finish() == drawn
+}
