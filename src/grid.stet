@@ -1,0 +1,85 @@
+// The printer's grid of pixels, and how a mark is snapped to it.
+
+import ./figure { Color, Coordinate, Mark, Page, Shape }
+import ./raster { Outline, subpixels }
+
+pub const units_per_inch = 72 * figure.units_per_point
+
+pub type Dpi = Int where 1 <= it <= 9600
+
+// These hold any length or position in a figure, at any resolution.
+pub type Pixels = i32 where 1 <= it <= 1 << 21
+pub type Pixel = i32 where -(1 << 24) <= it <= 1 << 24
+
+pub data Grid { dpi: Dpi, width: Pixels, height: Pixels }
+
+// A mark whose box is a whole number of pixels.
+pub data Snapped { left: Pixel, bottom: Pixel, size: Pixels, color: Color, shape: Shape }
+
+// The page is rounded up, so that none of it is cut off.
+pub fn Grid.new(page: Page, dpi: Dpi) -> Grid {
+  Grid {
+    dpi,
+    width: Pixels((Int(page.width) * dpi).ceil_div(units_per_inch)),
+    height: Pixels((Int(page.height) * dpi).ceil_div(units_per_inch)),
+  }
+}
+
+pub inline fn Grid.snap(self, mark: Mark) -> Snapped {
+  claim result.color == mark.color and result.shape == mark.shape
+
+  // The size is the nearest that's at least one pixel.
+  claim is_within_half_pixel(2 * result.size, 2 * mark.size * @dpi)
+    or (result.size == 1 and mark.size * @dpi < units_per_inch)
+
+  // The center moves by at most half a pixel each way.
+  claim is_within_half_pixel(2 * result.left + result.size, 2 * mark.x * @dpi)
+  claim is_within_half_pixel(2 * result.bottom + result.size, 2 * mark.y * @dpi)
+
+  size = Pixels(max(nearest(Int(mark.size) * @dpi, units_per_inch), 1))
+  Snapped {
+    left: @low_edge(mark.x, size),
+    bottom: @low_edge(mark.y, size),
+    size,
+    color: mark.color,
+    shape: mark.shape,
+  }
+}
+
+// Both lengths are doubled, since a center may be in the middle of a pixel.
+spec fn is_within_half_pixel(pixels: Int, units_times_dpi: Int) -> Bool {
+  -720_000 <= pixels * 720_000 - units_times_dpi <= 720_000
+}
+
+inline fn Grid.low_edge(self, center: Coordinate, size: Pixels) -> Pixel {
+  Pixel(nearest(Int(center) * @dpi - Int(size) * (units_per_inch / 2), units_per_inch))
+}
+
+// Divides, and rounds a half upward.
+inline fn nearest(n: Int, divisor: Int) -> Int { (n + divisor / 2).floor_div(divisor) }
+
+// Returns the mark as it would print if it weren't snapped.
+pub inline fn Grid.outline(self, mark: Mark) -> Outline {
+  scale = @dpi * subpixels
+  Outline {
+    x: nearest(Int(mark.x) * scale, units_per_inch),
+    y: nearest(Int(mark.y) * scale, units_per_inch),
+    radius: nearest(Int(mark.size) * scale, 2 * units_per_inch),
+    shape: mark.shape,
+  }
+}
+
+pub inline fn Snapped.outline(self) -> Outline {
+  radius = Int(@size) * (subpixels / 2)
+  Outline {
+    x: Int(@left) * subpixels + radius,
+    y: Int(@bottom) * subpixels + radius,
+    radius,
+    shape: @shape,
+  }
+}
+
+// Returns the column and row of a pixel that the mark covers, whatever its shape.
+pub fn Snapped.middle(self) -> (Int, Int) {
+  (Int(@left) + (@size - 1) / 2, Int(@bottom) + (@size - 1) / 2)
+}
