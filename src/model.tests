@@ -1,4 +1,5 @@
 // Slow and obvious versions of the program's rules, for the tests to compare it with.
+import ./figure { Mark }
 import ./grid { Grid }
 import ./raster { Outline }
 
@@ -26,4 +27,61 @@ pub fn paint(grid: Grid, outlines: [Outline]) -> List<Int?> {
   }
 
   pixels
+}
+
+data Point { x: i128, y: i128 }
+
+// Doubles each length. The corners go counterclockwise, and a circle has none.
+fn corners(mark: Mark) -> List<Point> {
+  unit: List<(Int, Int)> = match mark.shape {
+    :circle => []
+    :square => [(-1, -1), (1, -1), (1, 1), (-1, 1)]
+    :diamond => [(0, -1), (1, 0), (0, 1), (-1, 0)]
+    :triangle => [(-1, -1), (1, -1), (0, 1)]
+  }
+
+  unit.map(((x, y)) => Point {
+    x: center(mark).x + x * mark.size,
+    y: center(mark).y + y * mark.size,
+  })
+}
+
+fn center(mark: Mark) -> Point { Point { x: 2 * Int(mark.x), y: 2 * Int(mark.y) } }
+
+fn sides(mark: Mark) -> List<(Point, Point)> {
+  points = corners(mark)
+  List.filled_by(points.size, i => (points[i], points[(i + 1) % points.size]))
+}
+
+// This is positive if p is to the left of the line from a to b.
+fn cross(a: Point, b: Point, p: Point) -> i128 {
+  (b.x - a.x) * (p.y - a.y) - (b.y - a.y) * (p.x - a.x)
+}
+
+fn dot(a: Point, b: Point, p: Point) -> i128 {
+  (b.x - a.x) * (p.x - a.x) + (b.y - a.y) * (p.y - a.y)
+}
+
+fn is_near_side(p: Point, distance: i128, a: Point, b: Point) -> Bool {
+  if dot(a, b, p) <= 0 { return dot(a, p, p) < distance * distance }
+  if dot(b, a, p) <= 0 { return dot(b, p, p) < distance * distance }
+  cross(a, b, p) * cross(a, b, p) < distance * distance * dot(a, b, b)
+}
+
+fn is_beyond_a_side(polygon: Mark, other: Mark) -> Bool {
+  sides(polygon).any(((a, b)) => corners(other).all(p => cross(a, b, p) <= 0))
+}
+
+pub fn overlaps(first: Mark, second: Mark) -> Bool {
+  p = center(first)
+  match (first.shape, second.shape) {
+    (:circle, :circle) => {
+      radii = Int(first.size) + second.size
+      dot(p, center(second), center(second)) < radii * radii
+    }
+    (:circle, _) => sides(second).all(((a, b)) => cross(a, b, p) > 0)
+      or sides(second).any(((a, b)) => is_near_side(p, first.size, a, b))
+    (_, :circle) => overlaps(second, first)
+    else => not is_beyond_a_side(first, second) and not is_beyond_a_side(second, first)
+  }
 }
