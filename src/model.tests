@@ -85,3 +85,18 @@ pub fn overlaps(first: Mark, second: Mark) -> Bool {
     else => not is_beyond_a_side(first, second) and not is_beyond_a_side(second, first)
   }
 }
+
+pub fn is_isolated(marks: [Mark], id: Int) -> Bool {
+  for other_id, other in marks {
+    if other_id != id and are_close(marks[id], other) and overlaps(marks[id], other) {
+      return false
+    }
+  }
+
+  true
+}
+
+// This only saves time.
+pub fn are_close(a: Mark, b: Mark) -> Bool {
+  max((Int(a.x) - b.x).abs(), (Int(a.y) - b.y).abs()) <= Int(a.size) + b.size
+}

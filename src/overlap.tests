@@ -1,10 +1,5 @@
-import ./figure { Color, Coordinate, Length }
 import ./model
-
-fn mark(shape: Shape, x: Int, y: Int, size: Int) -> Mark {
-  color = Color { red: 0, green: 0, blue: 0 }
-  Mark { x: Coordinate(x), y: Coordinate(y), size: Length(size), color, shape }
-}
+import ./samples { mark }
 
 test "marks that only touch don't overlap" {
   expect not overlaps(mark(:circle, 0, 0, 50), mark(:circle, 30, 40, 50))

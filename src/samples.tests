@@ -1,0 +1,34 @@
+// Random figures for the tests. Marks that were generated freely would hardly ever meet.
+import random
+import ./figure { Color, Coordinate, Figure, Length, Mark, Page, Shape }
+
+// The sizes are in units, of which a pixel has 10,000 at 72 dpi.
+pub table Kind | max_size: Int | spread: Int {
+  specks       | 6000          | 60_000
+  dots         | 30_000        | 150_000
+  blobs        | 120_000       | 300_000
+}
+
+pub fn mark(shape: Shape, x: Int, y: Int, size: Int) -> Mark {
+  color = Color { red: 0, green: 0, blue: 0 }
+  Mark { x: Coordinate(x), y: Coordinate(y), size: Length(size), color, shape }
+}
+
+// The page is 70 by 20 points. The cloud may lie across any of its edges, and has a few marks that
+// are repeated, large or far away. Each mark's color is its position in the list.
+pub fn cloud(seed: u32, kind: Kind, count: Size) -> Figure {
+  var rng = random.new(seed), marks = List<Mark>()
+  (x, y) = (rng.below(700_000), rng.below(200_000))
+  for id in 0..count {
+    spread = if rng.below(10) == 0 { 2_000_000 } else { kind.spread }
+    size = 1 + rng.below(if rng.below(100) == 0 { 200_000 } else { kind.max_size })
+    (right, up) = (rng.below(spread) - spread / 2, rng.below(spread) - spread / 2)
+    fresh = mark(Shape.all[rng.below(4)], x + right, y + up, size)
+    chosen = if id > 0 and rng.below(20) == 0 { marks[rng.below(id)] } else { fresh }
+    marks.push(Mark { ..chosen, color: Color { red: 7, green: u8(id / 256), blue: u8(id % 256) } })
+  }
+
+  Figure { page: Page { width: 700_000, height: 200_000 }, marks }
+}
+
+pub fn id_of(color: Color) -> Int { 256 * Int(color.green) + color.blue }
