@@ -1,13 +1,19 @@
-// slim FILE
+// slim FILE --dpi N
 //
-// Reads a figure, and prints how many marks it has.
+// Reads a figure, and prints how many of its marks are needed.
 import cli
 import io
+import ./band { Layout }
+import ./cull
 import ./figure { Figure }
+import ./grid { Dpi, Grid }
 import ./parse
 
 // Shrinks a scatter plot, by dropping hidden marks and snapping the rest to a printer's pixels.
-data Options { file: cli.FileOrDash }
+data Options {
+  file: cli.FileOrDash,
+  dpi: Dpi,  // the printer's resolution, in pixels per inch
+}
 
 Options is cli.Cli { file as "FILE" }
 
@@ -36,6 +42,11 @@ fn main() -> u8 {
     }
   }
 
+  layout = Layout.new(Grid.new(drawn.page, options.dpi))
+  kept = cull.survivors(drawn.marks, layout)
   Console.print("marks read: {drawn.marks.size}")
+  Console.print("marks dropped: {drawn.marks.size - kept.ids.size}")
+  Console.print("marks kept: {kept.ids.size}")
+  Console.print("kept though hidden: {kept.hidden_count}")
   0
 }

@@ -10,25 +10,27 @@ const plot = """
   6.2 2 1.5 #00ff00 square
   """
 
+const report = "marks read: 3\nmarks dropped: 1\nmarks kept: 2\nkept though hidden: 0\n"
+
 fn with_tool(scene: fn()) {
   scenarios.run(main, autostart: false, files: [("plot", plot)], scene)
 }
 
 test "a figure is read from a file or from standard input" with scenarios {
   with_tool(() => {
-    expect run_command("plot") == CommandResult { stdout: "marks read: 3\n" }
-    expect run_command("-", input: plot) == CommandResult { stdout: "marks read: 3\n" }
+    expect run_command("plot --dpi 72") == CommandResult { stdout: report }
+    expect run_command("- --dpi 72", input: plot) == CommandResult { stdout: report }
   })
 }
 
 test "a mistake exits with 1, and a missing file with 2" with scenarios {
   with_tool(() => {
-    expect run_command("-", input: "page 1 1\n1 1 1 red\n") == CommandResult {
+    expect run_command("- --dpi 72", input: "page 1 1\n1 1 1 red\n") == CommandResult {
       exit_code: 1,
       stderr: "slim: line 2: the color must be opaque, and written as #rrggbb\n",
     }
 
-    expect run_command("x")
+    expect run_command("x --dpi 72")
       == CommandResult { exit_code: 2, stderr: "slim: \"x\": no such file or folder\n" }
   })
 }
