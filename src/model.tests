@@ -1,6 +1,6 @@
 // Slow and obvious versions of the program's rules, for the tests to compare it with.
-import ./figure { Mark }
-import ./grid { Grid }
+import ./figure { Color, Mark }
+import ./grid { Grid, Snapped }
 import ./raster { Outline }
 
 pub fn covers(outline: Outline, column: Int, row: Int) -> Bool {
@@ -99,4 +99,16 @@ pub fn is_isolated(marks: [Mark], id: Int) -> Bool {
 // This only saves time.
 pub fn are_close(a: Mark, b: Mark) -> Bool {
   max((Int(a.x) - b.x).abs(), (Int(a.y) - b.y).abs()) <= Int(a.size) + b.size
+}
+
+pub const white = Color { red: 255, green: 255, blue: 255 }
+
+pub fn print_drawn(grid: Grid, marks: [Mark]) -> List<Color> {
+  paint(grid, marks.map(mark => grid.outline(mark)))
+    .map(top => top.map(id => marks[id].color) else white)
+}
+
+pub fn print_snapped(grid: Grid, marks: [Snapped]) -> List<Color> {
+  paint(grid, marks.map(mark => mark.outline()))
+    .map(top => top.map(id => marks[id].color) else white)
 }
