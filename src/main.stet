@@ -1,21 +1,38 @@
-// slim FILE --dpi N
+// slim FILE --dpi N --out FIGURE.pdf --preview PREVIEW.png
 //
-// Reads a figure, and prints how many of its marks are needed.
+// Only this module reads and writes files.
 import cli
 import io
-import ./band { Layout }
-import ./cull
 import ./figure { Figure }
-import ./grid { Dpi, Grid }
+import ./grid { Dpi }
 import ./parse
+import ./slim { Slimmed }
 
 // Shrinks a scatter plot, by dropping hidden marks and snapping the rest to a printer's pixels.
+//
+// FILE, or - for standard input, has the line `page WIDTH HEIGHT`, and then a line for each mark
+// from back to front: `X Y SIZE #RRGGBB [circle|square|diamond|triangle]`. Lengths are in points.
 data Options {
   file: cli.FileOrDash,
-  dpi: Dpi,  // the printer's resolution, in pixels per inch
+  dpi: Dpi,           // the printer's resolution, in pixels per inch
+  out: cli.File,      // where to write the compact figure, as a PDF
+  preview: cli.File,  // where to write the preview, as a PNG
 }
 
 Options is cli.Cli { file as "FILE" }
+
+table Clash        | message: LogLine {
+  output_is_input  | "an output would overwrite the input"
+  outputs_are_same | "--out and --preview are the same file"
+}
+
+fn check_paths(options: Options) {
+  (out, preview) = (options.out.path(), options.preview.path())
+  if io.is_same_file(out, preview) { fail Clash.outputs_are_same }
+  if options.file.path() is some(input) {
+    if io.is_same_file(input, out) or io.is_same_file(input, preview) { fail Clash.output_is_input }
+  }
+}
 
 fn read_figure(file: Path?, block_size: Size = 1 << 23) -> Figure {
   var reader = io.reader_or_stdin(file), parser = parse.Parser.new(), wanted = block_size
@@ -33,20 +50,42 @@ fn read_figure(file: Path?, block_size: Size = 1 << 23) -> Figure {
   parser.finish()
 }
 
+fn write_outputs(options: Options, slimmed: Slimmed) {
+  (out, preview) = (options.out.path(), options.preview.path())
+  io.save(preview, slimmed.png)
+
+  // Two names for a file that was missing can only be matched now that it's there.
+  if io.is_same_file(out, preview) {
+    io.remove(preview)
+    fail Clash.outputs_are_same
+  }
+
+  io.save(out, slimmed.pdf)
+  io.write_stdout(slimmed.report)
+}
+
 fn main() -> u8 {
+  // Nothing is written unless the whole figure was read without a mistake.
+  claim before io.save(_, _, _) { read_figure returned _ }
+
   options = cli.read<Options>("slim") catch e { return cli.report(e) }
-  drawn = read_figure(options.file.path()) catch e {
+  drawn = {
+    check_paths(options)
+    read_figure(options.file.path())
+  } catch e {
     return match e {
       parse.Mistake(m) => io.report(1, "slim: line {m.line_number}: {m.problem.message}")
+      Clash(clash) => io.report(2, "slim: {clash.message}")
       io.Error(reason) => io.report(2, "slim: {reason}")
     }
   }
 
-  layout = Layout.new(Grid.new(drawn.page, options.dpi))
-  kept = cull.survivors(drawn.marks, layout)
-  Console.print("marks read: {drawn.marks.size}")
-  Console.print("marks dropped: {drawn.marks.size - kept.ids.size}")
-  Console.print("marks kept: {kept.ids.size}")
-  Console.print("kept though hidden: {kept.hidden_count}")
+  write_outputs(options, slim.slim(drawn, options.dpi)) catch e {
+    return match e {
+      Clash(clash) => io.report(2, "slim: {clash.message}")
+      io.Error(reason) => io.report(3, "slim: {reason}")
+    }
+  }
+
   0
 }

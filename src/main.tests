@@ -1,37 +1,83 @@
 // These tests run the real main on a simulated machine.
 import system { FakeDisk }
-import server/scenarios { CommandResult, run_command }
+import server/scenarios { CommandResult, read_file, read_file_bytes, run_command }
+import ./readers { read_pdf, read_png }
 
-// At 72 dpi a point is a pixel. The red square is buried, and the green one snaps to the right.
+// At 72 dpi a point is a pixel. The red square is buried. The green one covers the center of one
+// pixel, and snaps to four.
 const plot = """
+  # three marks
   page 8 4
   1.5 1.5 1 #ff0000 square
   2 2 4 #0000ff square
-  6.2 2 1.5 #00ff00 square
+  6.4 2.4 1.5 #00ff00
   """
 
-const report = "marks read: 3\nmarks dropped: 1\nmarks kept: 2\nkept though hidden: 0\n"
+const report = """
+  marks read: 3
+  marks dropped: 1
+  marks kept: 2
+  kept though hidden: 0
+  pixels changed: 3 of 32
+
+  """
+
+const to_files = "--dpi 72 --out f.pdf --preview f.png"
 
 fn with_tool(scene: fn()) {
   scenarios.run(main, autostart: false, files: [("plot", plot)], scene)
 }
 
-test "a figure is read from a file or from standard input" with scenarios {
+fn refusal(exit_code: u8, message: Str) -> CommandResult {
+  CommandResult { exit_code, stderr: "slim: {message}\n" }
+}
+
+test "a figure is slimmed, from a file or from standard input" with scenarios {
   with_tool(() => {
-    expect run_command("plot --dpi 72") == CommandResult { stdout: report }
-    expect run_command("- --dpi 72", input: plot) == CommandResult { stdout: report }
+    expect run_command("{each("plot", "-")} {to_files}", input: plot)
+      == CommandResult { stdout: report }
+    marks = read_pdf(read_file_bytes("f.pdf") else [])
+    expect marks.map(mark => (mark.left, mark.bottom, mark.size)) == [(0, 0, 4), (5, 1, 2)]
+    expect read_png(read_file_bytes("f.png") else []).pixels.count(color => color.blue == 0) == 4
   })
 }
 
-test "a mistake exits with 1, and a missing file with 2" with scenarios {
+test "a page with no marks is blank" with scenarios {
   with_tool(() => {
-    expect run_command("- --dpi 72", input: "page 1 1\n1 1 1 red\n") == CommandResult {
-      exit_code: 1,
-      stderr: "slim: line 2: the color must be opaque, and written as #rrggbb\n",
+    expect run_command("- {to_files}", input: "page 2 2").stdout.ends_with("changed: 0 of 4\n")
+    expect read_pdf(read_file_bytes("f.pdf") else []) == []
+  })
+}
+
+test "a mistake exits with 1, and nothing is written" with scenarios {
+  with_tool(() => {
+    expect run_command("- {to_files}", input: "page 1 1\n1 1 1 red\n")
+      == refusal(1, "line 2: the color must be opaque, and written as #rrggbb")
+    expect read_file_bytes("f.pdf") is none and read_file_bytes("f.png") is none
+  })
+}
+
+test "a wrong option or a missing input exits with 2, and a failed write with 3" with scenarios {
+  with_tool(() => {
+    expect run_command("x {to_files}") == refusal(2, "\"x\": no such file or folder")
+    expect run_command("plot --dpi {each(0, 9601)} --out a --preview b").exit_code == 2
+    expect run_command("plot --dpi 72 --out a --preview none/b").exit_code == 3
+  })
+}
+
+test "an output can't overwrite the input or the other output" with scenarios {
+  with_tool(() => {
+    for outputs in ["--out ./plot --preview b", "--out a --preview plot"] {
+      expect run_command("plot --dpi 72 {outputs}")
+        == refusal(2, "an output would overwrite the input")
     }
 
-    expect run_command("x --dpi 72")
-      == CommandResult { exit_code: 2, stderr: "slim: \"x\": no such file or folder\n" }
+    for outputs in ["--out a --preview ./a", "--out plot --preview plot"] {
+      expect run_command("- --dpi 72 {outputs}", input: plot)
+        == refusal(2, "--out and --preview are the same file")
+    }
+
+    expect read_file("plot") == plot and read_file_bytes("a") is none
   })
 }
 

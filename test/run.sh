@@ -19,10 +19,10 @@ expect_text() {
 }
 
 printf 'page 8 4\n2 2 4 #0000ff\n' > plot
-expect_exit 0 "$PROGRAM" plot --dpi 72
+expect_exit 0 "$PROGRAM" plot --dpi 72 --out f.pdf --preview f.png
 expect_text out 'marks read: 1'
 
-expect_exit 2 "$PROGRAM" missing --dpi 72
+expect_exit 2 "$PROGRAM" missing --dpi 72 --out f.pdf --preview f.png
 expect_text err 'no such file or folder'
 
 expect_exit 0 "$PROGRAM" --help
