@@ -46,6 +46,14 @@ pub fn Layout.sort_into_bands(
   })
 }
 
+// Visits a band's marks. They're scattered through a long list, so it fetches them ahead of time.
+pub inline fn each_mark<T>(marks: [T], ids: [u32], visit: fn(u32, T)) {
+  for i, id in ids {
+    if ids.get(i + 16) is some(later) { marks.prefetch(later) }
+    visit(id, marks[id])
+  }
+}
+
 pub type Band {
   pub readonly rows: Span,
   pub readonly width: Pixels,

@@ -5,7 +5,7 @@
 // and a mark that's off the page shows nowhere.
 
 import parallel
-import ./band { Layout }
+import ./band { Layout, each_mark }
 import ./figure { Mark }
 import ./isolated
 import ./overlap
@@ -54,21 +54,22 @@ fn ids_with(fates: [Fate], wanted: Fate) -> List<u32> {
 data Findings { showing: List<u32> = [], buried: List<u32> = [] }
 
 simd fn examine(marks: [Mark], layout: Layout, number: Int, front_first: [u32]) -> Findings {
-  var band = layout.band(number, no_mark), found = Findings {}
-  for id in front_first {
-    mark = marks[id]
+  // A pixel's ink is the position in `painted` of the mark that shows there.
+  var band = layout.band(number, no_mark), painted = List<Mark>(), found = Findings {}
+  each_mark(marks, front_first, (id, mark) => {
     snapped = layout.grid.snap(mark)
-    if band.paint_behind(snapped.outline(), id) {
+    if band.paint_behind(snapped.outline(), u32(painted.size)) {
+      painted.push(mark)
       found.showing.push(id)
-      continue
+      return
     }
 
     // A hidden mark nearly always overlaps the one that hides its middle, which saves a search.
     (column, row) = snapped.middle()
     if band.rows.has(row) and 0 <= column < band.width {
-      if overlap.overlaps(mark, marks[band.row(row)[column]]) { found.buried.push(id) }
+      if overlap.overlaps(mark, painted[band.row(row)[column]]) { found.buried.push(id) }
     }
-  }
+  })
 
   found
 }

@@ -1,7 +1,7 @@
 // Draws the slimmed figure on white paper, and compares it with the author's.
 
 import parallel
-import ./band { Band, Layout }
+import ./band { Band, Layout, each_mark }
 import ./figure { Color, Mark }
 import ./grid { Snapped }
 import ./png
@@ -39,18 +39,18 @@ fn ink(color: Color) -> u32 {
 
 simd fn paint_drawn(marks: [Mark], front_first: [u32], layout: Layout, number: Int) -> Band {
   var band = layout.band(number, paper)
-  for id in front_first {
-    _ = band.paint_behind(layout.grid.outline(marks[id]), ink(marks[id].color))
-  }
+  each_mark(marks, front_first, (_, mark) => {
+    _ = band.paint_behind(layout.grid.outline(mark), ink(mark.color))
+  })
 
   band
 }
 
 simd fn paint_slimmed(marks: [Snapped], front_first: [u32], layout: Layout, number: Int) -> Band {
   var band = layout.band(number, paper)
-  for id in front_first {
-    _ = band.paint_behind(marks[id].outline(), ink(marks[id].color))
-  }
+  each_mark(marks, front_first, (_, mark) => {
+    _ = band.paint_behind(mark.outline(), ink(mark.color))
+  })
 
   band
 }
