@@ -9,23 +9,31 @@ import ./overlap
 // positions in marks.
 pub fn find_among(marks: [Mark], candidates: [u32]) -> List<u32> {
   if candidates.is_empty() { return [] }
-  asked = Tree.new(candidates.map(id => Entry { mark: marks[id], id }))
 
-  // There are usually few candidates, and then most marks needn't be sorted into a tree at all.
-  var nearby = List<Entry>()
-  for id, is_near in parallel.map(marks, mark => asked.any_near(box_of(mark), _ => true)) {
-    if is_near { nearby.push(Entry { mark: marks[id], id: u32(id) }) }
+  // There are usually few candidates, and then most marks needn't be sorted into the tree at all.
+  area = Area.around(candidates.map(id => box_of(marks[id])))
+  var nearby = List<Entry>(), is_candidate = List.filled(marks.size, false)
+  for id in candidates { is_candidate[id] = true }
+  for id, is_near in parallel.map(marks, mark => area.may_meet(box_of(mark))) {
+    if is_near {
+      nearby.push(Entry { mark: marks[id], id: u32(id), is_candidate: is_candidate[id] })
+    }
   }
 
-  others = Tree.new(nearby)
-  parallel
-    .filter(asked.entries, entry => not others.any_near(box_of(entry.mark), other => {
-      other.id != entry.id and overlap.overlaps(entry.mark, other.mark)
-    }))
-    .map(entry => entry.id)
+  tree = Tree.new(nearby)
+  answers = parallel.filled_by(tree.entries.size, at => {
+    tree.entries[at].is_candidate and not tree.has_overlap(at)
+  })
+
+  var found = List<u32>()
+  for at, is_isolated in answers {
+    if is_isolated { found.push(tree.entries[at].id) }
+  }
+
+  found
 }
 
-data Entry { mark: Mark, id: u32 }
+data Entry { mark: Mark, id: u32, is_candidate: Bool }
 data Bounds { left: i32, bottom: i32, right: i32, top: i32 }
 
 fn box_of(mark: Mark) -> Bounds {
@@ -44,6 +52,65 @@ fn Bounds.union(self, other: Bounds) -> Bounds {
     right: max(@right, other.right),
     top: max(@top, other.top),
   }
+}
+
+fn enclose<T>(items: [T], bounds_of: fn(T) -> Bounds) -> Bounds {
+  var bounds = bounds_of(items[0])
+  for item in items[1..] { bounds = bounds.union(bounds_of(item)) }
+  bounds
+}
+
+const max_cells = 256
+
+// A coarse map of where some boxes are. `before[row][column]` counts the cells that they touch
+// below that row and left of that column, so four lookups count those in any rectangle.
+type Area { bounds: Bounds, cell_bits: Int, before: List<[i32; max_cells + 1]> }
+
+fn Area.around(boxes: [Bounds]) -> Area {
+  bounds = enclose(boxes, box => box)
+  side = max(Int(bounds.right) - bounds.left, Int(bounds.top) - bounds.bottom)
+  var area = Area {
+    bounds,
+    cell_bits: u64(side / max_cells).bit_width(),
+    before: List.filled(max_cells + 1, [i32(0); max_cells + 1]),
+  }
+
+  for box in boxes {
+    cells = area.cells(box)
+    for row in cells.bottom..cells.top {
+      area.before[row + 1][cells.left + 1..cells.right + 1].fill(1)
+    }
+  }
+
+  for row in 1..=max_cells {
+    var in_row = i32(0)
+    for column in 1..=max_cells {
+      in_row += area.before[row][column]
+      area.before[row][column] = area.before[row - 1][column] + in_row
+    }
+  }
+
+  area
+}
+
+// Returns the cells that a box touches, which don't include the right and top ones.
+inline fn Area.cells(self, box: Bounds) -> Bounds {
+  require box.meets(@bounds)
+
+  Bounds {
+    left: i32(max(Int(box.left) - @bounds.left, 0) >> @cell_bits),
+    bottom: i32(max(Int(box.bottom) - @bounds.bottom, 0) >> @cell_bits),
+    right: i32((Int(min(box.right, @bounds.right)) - @bounds.left) >> @cell_bits) + 1,
+    top: i32((Int(min(box.top, @bounds.top)) - @bounds.bottom) >> @cell_bits) + 1,
+  }
+}
+
+inline fn Area.may_meet(self, box: Bounds) -> Bool {
+  if not box.meets(@bounds) { return false }
+  cells = @cells(box)
+  (below, above) = (cells.bottom, cells.top)
+  @before[above][cells.right] - @before[above][cells.left]
+    > @before[below][cells.right] - @before[below][cells.left]
 }
 
 const fan_out = 8
@@ -70,11 +137,19 @@ fn sort_key(mark: Mark) -> Int {
 }
 
 fn group<T>(items: [T], bounds_of: fn(T) -> Bounds) -> List<Bounds> {
-  items.chunks(fan_out).map(run => {
-    var bounds = bounds_of(run[0])
-    for item in run[1..] { bounds = bounds.union(bounds_of(item)) }
-    bounds
-  })
+  items.chunks(fan_out).map(run => enclose(run, item => bounds_of(item)))
+}
+
+fn Tree.has_overlap(self, at: Size) -> Bool {
+  entry = @entries[at]
+
+  // In a crowd, one of the entries beside it will do.
+  @entries[max(at - 2, 0)..].first_items(5).any(other => entry.overlaps(other))
+    or @any_near(box_of(entry.mark), other => entry.overlaps(other))
+}
+
+fn Entry.overlaps(self, other: Entry) -> Bool {
+  other.id != @id and overlap.overlaps(@mark, other.mark)
 }
 
 // Returns whether any entry whose box meets this one passes the test.
