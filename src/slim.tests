@@ -1,4 +1,5 @@
 // These try the rules in NOTES.md on the files that are written.
+import random
 import ./figure { Mark }
 import ./model
 import ./readers { read_pdf, read_png }
@@ -36,4 +37,15 @@ test "the files keep every rule" (seed: u32, kind: Kind, count: u8) {
 test "a lone mark survives, wherever it is and whatever its size" (mark: Mark) {
   drawn = Figure { page: figure.Page { width: 1_000_000, height: 1_000_000 }, marks: [mark] }
   expect read_pdf(slim(drawn, 1).pdf) == [Grid.new(drawn.page, 1).snap(mark)]
+}
+
+test "reordering makes a scattered figure at least a quarter smaller" {
+  var rng = random.new(1)
+  grid = Grid { dpi: 72, width: 1000, height: 1000 }
+  marks = List.filled_by(
+    5000,
+    _ => samples.mark(:circle, rng.below(10_000_000), rng.below(10_000_000), 30_000),
+  )
+  as_given = pdf.file(grid, marks.map(mark => grid.snap(mark)))
+  expect pdf.file(grid, reorder.arrange(marks, grid)).size < as_given.size * 3 / 4
 }
