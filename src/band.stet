@@ -117,6 +117,10 @@ pub inline fn Band.paint_behind(edit self, outline: Outline, ink: u32) -> Bool {
 
 // Returns a word with a bit for each of the 64 columns from left on, set if it's in the span.
 inline fn bits_of(span: Span, left: Int) -> u64 {
+  claim every bit in 0..64 {
+    ((result >> bit) & 1 == 1) == (span.start <= left + bit < span.end)
+  }
+
   (start, end) = (max(span.start - left, 0), min(span.end - left, 64))
   if start < end { (u64.max_value() >> (64 - (end - start))) <<% start } else { 0 }
 }

@@ -60,6 +60,11 @@ inline fn nearest(n: Int, divisor: Int) -> Int { (n + divisor / 2).floor_div(div
 
 // Returns the mark as it would print if it weren't snapped.
 pub inline fn Grid.outline(self, mark: Mark) -> Outline {
+  // Each length is right to the nearest 256th of a pixel.
+  claim (720_000 * result.x - 256 * mark.x * @dpi).abs() <= 360_000
+  claim (720_000 * result.y - 256 * mark.y * @dpi).abs() <= 360_000
+  claim (720_000 * result.radius - 128 * mark.size * @dpi).abs() <= 360_000
+
   scale = @dpi * subpixels
   Outline {
     x: nearest(Int(mark.x) * scale, units_per_inch),

@@ -62,6 +62,10 @@ fn footprint(mark: Mark, grid: Grid) -> Footprint {
 }
 
 fn extent(center: Coordinate, size: Int, snapped_start: Int, snapped_size: Int, dpi: Int) -> Span {
+  claim result.start <= snapped_start and snapped_start + snapped_size <= result.end
+  claim result.start * 1_440_000 <= (2 * center - size) * dpi
+  claim (2 * center + size) * dpi <= result.end * 1_440_000
+
   start = ((2 * Int(center) - size) * dpi).floor_div(2 * units_per_inch)
   end = ((2 * Int(center) + size) * dpi).ceil_div(2 * units_per_inch)
   Span { start: min(start, snapped_start), end: max(end, snapped_start + snapped_size) }
@@ -106,6 +110,12 @@ fn cells(pixels: Span, side: Int, count: Int) -> Span {
     start: pixels.start.floor_div(side).clamp(0, count - 1),
     end: (pixels.end - 1).floor_div(side).clamp(0, count - 1) + 1,
   }
+}
+
+// So marks that share a pixel share a cell, even off the page.
+pub proof fn shared_pixel_has_shared_cell(a: Span, b: Span, side: Int, count: Int) {
+  require side >= 1, count >= 1, not a.common(b).is_empty()
+  claim not cells(a, side, count).common(cells(b, side, count)).is_empty()
 }
 
 // Any side is safe. Smaller cells leave more marks free to move, and take more time and memory, so
