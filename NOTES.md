@@ -12,3 +12,15 @@
 4. Snapping moves a mark's center by at most half a pixel each way, and never shrinks it to nothing.
 5. The preview shows just what the compact figure draws, and the count of changed pixels is exact.
 6. A figure with a mistake in it is refused, with the line's number, and no file is written.
+
+## Other rules
+- Numbers are read to the nearest 0.0001 point, and overlap is judged exactly on those. A size that rounds to 0 is a mistake.
+- Marks that only touch don't overlap.
+- A pixel takes the color of the front mark that holds its center. There's no anti-aliasing. For the count, the unsnapped figure is placed to 1/256 of a pixel, so a speck that misses every center prints nothing there.
+- When snapping is a tie, a mark moves right or up, and its size rounds up.
+- The page is rounded up to whole pixels, at its top and right.
+- A mark that's wholly off the page counts as hidden.
+- Marks that overlap keep their order even if they have the same color.
+- The PDF has no background, and the preview's is white.
+- The same input and resolution always give the same files.
+- An output may not be the input or the other output. Each is replaced whole or not at all, the preview first, so a failed write can leave a new preview beside an old figure.
