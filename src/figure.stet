@@ -18,6 +18,13 @@ pub type Shape = circle | square | diamond | triangle
 
 pub data Color { red: u8, green: u8, blue: u8 }
 
+// Returns the color as 0xRRGGBB.
+pub fn Color.rgb(self) -> u32 { (u32(@red) << 16) | (u32(@green) << 8) | u32(@blue) }
+
+pub fn Color.from_rgb(rgb: u32) -> Color {
+  Color { red: u8.wrap(rgb >> 16), green: u8.wrap(rgb >> 8), blue: u8.wrap(rgb) }
+}
+
 // x and y are the center of the mark's box, from the page's lower left corner, and size is its
 // side.
 pub data Mark { x: Coordinate, y: Coordinate, size: Length, color: Color, shape: Shape }

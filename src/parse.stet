@@ -5,7 +5,9 @@
 //   X Y SIZE #RRGGBB [SHAPE]
 
 import parallel
+import ./columns { Columns }
 import ./figure { Color, Coordinate, Figure, Length, Mark, Page, Shape, units_per_point }
+import ./formats { Formats }
 
 pub table Problem | message: LogLine {
   no_page         | "expected `page WIDTH HEIGHT` first"
@@ -27,7 +29,7 @@ pub fn Parser.new() -> Parser { Parser {} }
 
 // A block has to end at the end of a line. Its marks are read on all cores, `piece_size` bytes or
 // so at a time.
-pub fn Parser.add(edit self, block: [u8], piece_size: Size = 1 << 18) {
+pub fn Parser.add(edit self, block: [u8], piece_size: Size = 1 << 20) {
   var rest = if @lines_read == 0 { block.strip_prefix("\u{feff}") else block } else { block }
   while @page is none and not rest.is_empty() {
     var fields = Fields { text: rest }
@@ -40,10 +42,16 @@ pub fn Parser.add(edit self, block: [u8], piece_size: Size = 1 << 18) {
     rest = rest[fields.at..]
   }
 
-  for piece in parallel.map(split_between_lines(rest, piece_size), text => read_piece(text)) {
-    @lines_read += piece.lines_read
-    if piece.problem is some(problem) { fail Mistake { line_number: @lines_read, problem } }
-    @marks.extend(piece.marks)
+  pieces = parallel.map(split_between_lines(rest, piece_size), text => {
+    var known = Formats.new(), marks = Columns {}
+    progress = read_marks(text, edit known, edit marks)
+    (progress, marks.marks())
+  })
+
+  for (progress, marks) in pieces {
+    @lines_read += progress.lines_read
+    if progress.problem is some(problem) { fail Mistake { line_number: @lines_read, problem } }
+    @marks.extend(marks)
     if @marks.size > figure.max_marks {
       fail Mistake { line_number: @lines_read, problem: :too_many_marks }
     }
@@ -68,25 +76,44 @@ fn split_between_lines(text: [u8], piece_size: Size) -> List<[u8]> {
 }
 
 // If there's a problem, it's on the last line that was read.
-data Piece { marks: List<Mark> = [], lines_read: Int = 0, problem: Problem? = none }
+pub data Progress { lines_read: Int = 0, problem: Problem? = none }
 
-fn read_piece(text: [u8]) -> Piece {
-  var piece = Piece {}, fields = Fields { text }
-  while fields.at < text.size {
-    piece.lines_read += 1
-    if fields.has_content() {
-      mark = fields.mark() catch problem {
-        piece.problem = problem
-        return piece
+// Adds the marks on some whole lines. Only a line of a new format is read a byte at a time.
+pub fn read_marks(text: [u8], edit known: Formats, edit marks: Columns) -> Progress {
+  var progress = Progress {}, fields = Fields { text }
+  while fields.at < text.size and progress.problem is none {
+    rest = text[fields.at..]
+    window = rest[..(rest.size - formats.max_line).clamp(0, formats.window_size)]
+    (start, line_count) = (fields.at, known.find_lines(window))
+    var line = 0
+    while line < line_count {
+      count = known.read(rest, line, line_count, edit marks) else return find_mistake(text)
+      (line, progress.lines_read) = (line + count, progress.lines_read + count)
+      fields.at = start + known.start_of(line)
+      if line == line_count { break }
+
+      line_start = fields.at
+      if fields.line(edit progress) is some(mark) {
+        marks.push(mark)
+        known.learn(text[line_start..], fields.at - line_start - 1, mark.shape)
       }
 
-      piece.marks.push(mark)
+      if progress.problem is not none { break }
+      line += 1
     }
 
-    fields.skip_line()
+    // This line is very long, or too near the end for a vector.
+    if line_count == 0 and fields.line(edit progress) is some(mark) { marks.push(mark) }
   }
 
-  piece
+  progress
+}
+
+fn find_mistake(text: [u8]) -> Progress {
+  var progress = Progress {}, fields = Fields { text }
+  while fields.at < text.size and progress.problem is none { _ = fields.line(edit progress) }
+  if progress.problem is none { panic("a valid line was refused") }
+  progress
 }
 
 // A position in the text. Each method that reads a field also skips the blanks after it.
@@ -111,6 +138,21 @@ fn Fields.skip_line(edit self) {
 fn Fields.has_content(edit self) -> Bool {
   @skip_blanks()
   @peek() is not '\n' | '#'
+}
+
+// Reads a line, and returns its mark if it has one.
+fn Fields.line(edit self, edit progress: Progress) -> Mark? {
+  progress.lines_read += 1
+  var found: Mark? = none
+  if @has_content() {
+    found = @mark() catch problem {
+      progress.problem = problem
+      return none
+    }
+  }
+
+  @skip_line()
+  found
 }
 
 fn Fields.word(edit self) -> [u8] {
@@ -182,8 +224,7 @@ fn Fields.units(edit self) -> Int? {
 fn Fields.color(edit self) -> Color? {
   digits = try @word().strip_prefix("#")
   if digits.size != 6 { return none }
-  rgb = try digits.parse_digits(16)
-  Color { red: u8.wrap(rgb >> 16), green: u8.wrap(rgb >> 8), blue: u8.wrap(rgb) }
+  Color.from_rgb(u32(try digits.parse_digits(16)))
 }
 
 fn Fields.shape(edit self) -> Shape? {

@@ -1,3 +1,5 @@
+import random
+
 fn parse(text: [u8], piece_size: Size = 1 << 18) -> Figure {
   var parser = Parser.new()
   parser.add(text, piece_size)
@@ -82,4 +84,74 @@ test "a figure reads back the same, however it's split" (
   parser.add(lines[..cut].join(""), piece_size)
   parser.add(lines[cut..].join(""), piece_size)
   expect parser.finish() == drawn
+}
+
+// Reads every line a byte at a time.
+fn plain_read(text: [u8]) -> (Progress, List<Mark>) {
+  var progress = Progress {}, fields = Fields { text }, marks = List<Mark>()
+  while fields.at < text.size and progress.problem is none {
+    if fields.line(edit progress) is some(mark) { marks.push(mark) }
+  }
+
+  (progress, marks)
+}
+
+fn check_against_plain(text: [u8]) {
+  var known = Formats.new(), marks = Columns {}
+  (progress, expected) = plain_read(text)
+  expect read_marks(text, edit known, edit marks) == progress
+  if progress.problem is none { expect marks.marks() == expected }
+}
+
+// In a pattern, each 9 stands for any digit, and each F for any hexadecimal one.
+fn any_pattern(edit rng: random.Rng) -> Text {
+  numbers = ["9", "999", "9.", "99.99", "999.999", "9999.9999", "9.99999", "9.9999999999", "99999"]
+  odd_numbers = [".99", "+9", "9e-9", "0000009"]
+  var line = ["", "", " ", "\t"][rng.below(4)].repeat(1)
+  for field in 0..3 {
+    if field < 2 and rng.below(4) == 0 { line.add("-") }
+    is_odd = field < 2 and not line.ends_with("-") and rng.below(20) == 0
+    line.add(if field == 2 { "1" } else { "" })
+    line.add(if is_odd { odd_numbers[rng.below(4)] } else { numbers[rng.below(9 - field / 2 * 4)] })
+    line.add([" ", " ", " ", "\t", "   "][rng.below(5)])
+  }
+
+  shape = ["", " circle", " square", " diamond", "\ttriangle"][rng.below(5)]
+  "{line}#FFFFFF{shape}{["", "", "\r", " "][rng.below(4)]}\n"
+}
+
+test "lines of known formats are read as they would be a byte at a time" (seed: u32) {
+  var rng = random.new(seed), text = List<u8>()
+  patterns = List.filled_by(1 + rng.below(8), _ => any_pattern(edit rng)) + ["\n", "# 9 9 9\n"]
+  for _ in 0..rng.below(400) {
+    choices = if rng.below(20) == 0 { patterns.size } else { patterns.size - 2 }
+    for byte in patterns[rng.below(choices)].bytes {
+      text.push(match byte {
+        '9' => "0123456789"[rng.below(10)]
+        'F' => "0123456789abcdefABCDEF"[rng.below(22)]
+        else => byte
+      })
+    }
+  }
+
+  check_against_plain(text)
+  if not text.is_empty() {
+    text[rng.below(text.size)] = u8(rng.below(256))
+    check_against_plain(text)
+  }
+}
+
+test "a known format doesn't let a wrong byte through" {
+  line = "-1.5 20.00005 0.00005 #a0F9c3 square\n"
+  at = each(0..line.size)
+  for byte in "\u{0}\t\n #-./0459:@AFG`afgq".bytes + [0xb0, 0xff] {
+    var changed = copy line.bytes
+    changed[at] = byte
+    check_against_plain(concat([line, line, changed, line.repeat(4)]))
+  }
+}
+
+test "the shortest lines, blank lines and long lines fill whole windows" {
+  line = each("1 1 1 #000000\n", "\n", "{" ".repeat(9000)}1 1 1 #000000\n", "\u{0}".repeat(99))
+  check_against_plain(line.repeat(20_000 / line.size))
 }
