@@ -5,7 +5,6 @@ import ./band { Band, Layout, each_mark }
 import ./figure { Color, Mark }
 import ./grid { Snapped }
 import ./png
-import ./zlib
 
 pub data Preview { png: List<u8>, changed_pixels: Int }
 
@@ -16,13 +15,13 @@ pub fn draw(drawn: [Mark], slimmed: [Snapped], layout: Layout) -> Preview {
   bands = parallel.filled_by(layout.band_count(), number => {
     before = paint_drawn(drawn, drawn_bands[number], layout, number)
     after = paint_slimmed(slimmed, slimmed_bands[number], layout, number)
-    var rows = List<u8>(), changed = 0
+    var rows = List<List<png.Run>>(), changed = 0
     for row in reverse after.rows.start..after.rows.end {
       changed += count_differences(before.row(row), after.row(row))
-      png.add_row(edit rows, after.row(row))
+      rows.push(runs_of(after.row(row)))
     }
 
-    (zlib.compress(rows), changed)
+    (png.compress(rows, layout.grid.width), changed)
   })
 
   Preview {
@@ -61,4 +60,13 @@ simd fn count_differences(before: [u32], after: [u32]) -> Int {
   var count = 0
   for i, pixel in before { count += Int(pixel != after[i]) }
   count
+}
+
+fn runs_of(pixels: [u32]) -> List<png.Run> {
+  var runs = List<png.Run>()
+  for column, color in pixels {
+    if pixels.get(column + 1) != color { runs.push(png.Run { end: u32(column + 1), color }) }
+  }
+
+  runs
 }

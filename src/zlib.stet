@@ -6,17 +6,11 @@ import ./huffman { Code }
 
 pub type Piece { bytes: List<u8>, checksum: Adler }
 
+// Compresses any bytes. A caller that knows where its repeats are can make the Tokens itself.
 pub fn compress(input: [u8]) -> Piece {
   require input.size < 1 << 31
 
-  var writer = Writer.new()
-  write_block(find_matches(input), edit writer)
-
-  // An empty stored block ends the piece on a whole byte.
-  writer.put(0, 3)
-  writer.align()
-  writer.put(0xffff_0000, 32)
-  Piece { bytes: writer.finish(), checksum: Adler.of(input) }
+  find_matches(input).piece(Adler.of(input))
 }
 
 // Returns a stream that holds the pieces' inputs, one after another.
@@ -37,9 +31,9 @@ const modulus = 65_521
 
 // The parts of an Adler-32 checksum. `weighted` counts the last byte once, the one before it twice,
 // and so on.
-data Adler { sum: Int = 0, weighted: Int = 0, size: Int = 0 }
+pub data Adler { sum: Int = 0, weighted: Int = 0, size: Int = 0 }
 
-simd fn Adler.of(bytes: [u8]) -> Adler {
+pub simd fn Adler.of(bytes: [u8]) -> Adler {
   var checksum = Adler {}
   for run in bytes.chunks(4096) {
     // Neither can wrap, since 255 * (1 + 2 + … + 4096) is below 2^32.
@@ -55,7 +49,7 @@ simd fn Adler.of(bytes: [u8]) -> Adler {
   checksum
 }
 
-fn Adler.then(self, next: Adler) -> Adler {
+pub fn Adler.then(self, next: Adler) -> Adler {
   Adler {
     sum: (@sum + next.sum) % modulus,
     weighted: (@weighted + @sum * next.size + next.weighted) % modulus,
@@ -63,20 +57,16 @@ fn Adler.then(self, next: Adler) -> Adler {
   }
 }
 
-const window = 1 << 15
+pub const window = 1 << 15
 const min_match = 4  // The format allows 3, which seldom pays.
-const max_match = 258
+pub const max_match = 258
 const max_tries = 24
-
-// A copy of `length` bytes from `distance` back. If the distance is 0, the length is a literal
-// byte.
-data Token { length: u16, distance: u16 }
 
 // Takes the longest match that it finds at each position. Positions whose next four bytes have the
 // same hash are chained together, from the latest back.
-fn find_matches(input: [u8]) -> List<Token> {
+fn find_matches(input: [u8]) -> Tokens {
   var latest = List.filled(1 << 16, i32(-window - 1)), earlier = List.filled(window, i32(0))
-  var tokens = List<Token>(), at = 0
+  var tokens = Tokens.new(), at = 0
   while at + min_match <= input.size {
     ahead = input[at..].first_items(max_match)
     var length = min_match - 1, distance = 0, candidate = Int(latest[hash(input, at)])
@@ -91,10 +81,7 @@ fn find_matches(input: [u8]) -> List<Token> {
     }
 
     step = if distance == 0 { 1 } else { length }
-    tokens.push(Token {
-      length: if distance == 0 { u16(input[at]) } else { u16(length) },
-      distance: u16(distance),
-    })
+    if distance == 0 { tokens.add_byte(input[at]) } else { tokens.add_match(length, distance) }
 
     // A long match is usually a run of blank pixels, of which only the end is worth finding again.
     for position in at + (if step > 64 { step - 4 } else { 0 })..min(at + step, input.size - 3) {
@@ -106,7 +93,7 @@ fn find_matches(input: [u8]) -> List<Token> {
     at += step
   }
 
-  for byte in input[at..] { tokens.push(Token { length: byte, distance: 0 }) }
+  for byte in input[at..] { tokens.add_byte(byte) }
   tokens
 }
 
@@ -138,38 +125,119 @@ inline fn ranged(n: Int, kept_bits: Int, first_symbol: Int) -> Ranged {
 
 const end_of_block = 256
 
-inline fn Token.first_part(self) -> Ranged {
-  if @distance == 0 { return Ranged { symbol: @length } }
-  if @length == max_match { Ranged { symbol: 285 } } else { ranged(@length - 3, 3, 257) }
+// A token's head is a byte, or 256 more than what a match's length has over 3.
+const head_count = 512
+const no_distance = 30
+
+fn first_part(head: Int) -> Ranged {
+  if head < 256 { return Ranged { symbol: head } }
+  if head == head_count - 1 { Ranged { symbol: 285 } } else { ranged(head - 256, 3, 257) }
 }
 
-inline fn Token.distance_part(self) -> Ranged { ranged(@distance - 1, 2, 0) }
+// From its lowest bits up, a token has a head in 9 bits, a distance's symbol in 5, and the
+// distance's place in that symbol's range.
+pub type Tokens { list: List<u32> = [] }
 
-inline fn put(edit writer: Writer, codes: [Code], number: Ranged) {
-  code = codes[number.symbol]
-  writer.put(Int(code.bits) | (number.extra << code.length), code.length + number.extra_bits)
+pub fn Tokens.new() -> Tokens { Tokens {} }
+
+pub inline fn Tokens.add_byte(edit self, byte: u8) { @list.push(u32(byte) | (no_distance << 9)) }
+
+pub inline fn Tokens.add_match(edit self, length: Int, distance: Int) {
+  @list.push(match_token(length, distance))
 }
 
-fn write_block(tokens: [Token], edit writer: Writer) {
-  var first_counts = [0; 286], distance_counts = [0; 30]
-  first_counts[end_of_block] = 1
-  for token in tokens {
-    first_counts[token.first_part().symbol] += 1
-    if token.distance != 0 { distance_counts[token.distance_part().symbol] += 1 }
+// Adds a repeat of any length from 3 up.
+pub inline fn Tokens.add_repeat(edit self, length: Int, distance: Int) {
+  var rest = length
+  if rest > max_match {
+    whole = (rest - 3) / max_match
+    @list.grow_by(whole, match_token(max_match, distance))
+    rest -= whole * max_match
+    if rest > max_match {
+      @add_match(3, distance)
+      rest -= 3
+    }
   }
 
+  @add_match(rest, distance)
+}
+
+inline fn match_token(length: Int, distance: Int) -> u32 {
+  require 3 <= length <= max_match, 1 <= distance <= window
+
+  part = ranged(distance - 1, 2, 0)
+  u32((length + 253) | (part.symbol << 9) | (part.extra << 14))
+}
+
+// The checksum is that of the bytes that the tokens stand for.
+pub simd fn Tokens.piece(self, checksum: Adler) -> Piece {
+  var head_counts = [0; head_count], distance_counts = [0; 32], first_counts = [0; 286]
+  for token in @list {
+    head_counts[Int(token % head_count)] +%= 1
+    distance_counts[Int((token >> 9) % 32)] +%= 1
+  }
+
+  first_counts[end_of_block] = 1
+  for head, count in head_counts { first_counts[first_part(head).symbol] += count }
   first_codes = huffman.codes(first_counts, 15)
-  distance_codes = huffman.codes(distance_counts, 15)
+  distance_codes = huffman.codes(distance_counts[..no_distance], 15)
+
+  var writer = Writer.new()
   writer.put(0b100, 3)  // The block isn't the last, and has its own codes.
   writer.put(first_codes.size - 257, 5)
   writer.put(distance_codes.size - 1, 5)
   write_code_lengths((first_codes + distance_codes).map(code => code.length), edit writer)
-  for token in tokens {
-    put(edit writer, first_codes, token.first_part())
-    if token.distance != 0 { put(edit writer, distance_codes, token.distance_part()) }
+
+  var heads = [Field {}; head_count], distances = [Field {}; 32], bit_count = 0
+  for head, edit field in heads {
+    field = field_for(first_codes, first_part(head))
+    bit_count += head_counts[head] * field.width
   }
 
-  put(edit writer, first_codes, Ranged { symbol: end_of_block })
+  for symbol in 0..no_distance {
+    distances[symbol] =
+      field_for(distance_codes, Ranged { symbol, extra_bits: max(symbol / 2 - 1, 0) })
+    bit_count += distance_counts[symbol] * distances[symbol].width
+  }
+
+  var bytes = copy writer.out, at = bytes.size, word = writer.buffer, count = writer.pending
+  bytes.grow_by(bit_count / 8 + 32, 0)
+  low_bits.flush_bytes(edit bytes, edit at, edit word, edit count)
+  for token in @list {
+    (head, distance) = (heads[Int(token % head_count)], distances[Int((token >> 9) % 32)])
+    distance_bits = u64(distance.bits) | (u64(token >> 14) <<% distance.code_width)
+    word |= (u64(head.bits) | (distance_bits <<% head.width)) <<% count
+    count += head.width + distance.width
+    low_bits.flush_bytes(edit bytes, edit at, edit word, edit count)
+  }
+
+  // An empty stored block ends the piece on a whole byte.
+  bytes.truncate(at)
+  var end = Writer.append_to(bytes)
+  end.put(Int(word), count)
+  put(edit end, first_codes, Ranged { symbol: end_of_block })
+  end.put(0, 3)
+  end.align()
+  end.put(0xffff_0000, 32)
+  Piece { bytes: end.finish(), checksum }
+}
+
+// A symbol's code, followed by its extra bits.
+type Width = u8 where it <= 28
+data Field { bits: u32 = 0, width: Width = 0, code_width: Width = 0 }
+
+fn field_for(codes: [Code], number: Ranged) -> Field {
+  code = codes[number.symbol]
+  Field {
+    bits: u32(Int(code.bits) | (number.extra << code.length)),
+    width: Width(code.length + number.extra_bits),
+    code_width: Width(code.length),
+  }
+}
+
+fn put(edit writer: Writer, codes: [Code], number: Ranged) {
+  field = field_for(codes, number)
+  writer.put(field.bits, field.width)
 }
 
 const length_symbol_order = [16, 17, 18, 0, 8, 7, 9, 6, 10, 5, 11, 4, 12, 3, 13, 2, 14, 1, 15]

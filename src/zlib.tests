@@ -37,3 +37,12 @@ test "a match at the edge of the window" {
 test "a long run of the largest byte is small, and has the right checksum" {
   expect check_round_trip(List.filled(70_000, u8(255))) < 200
 }
+
+test "a repeat of any length is split into matches" {
+  length = each(3, 258, 259, 260, 261, 516, 517, 519)
+  var tokens = Tokens.new()
+  tokens.add_byte(7)
+  tokens.add_repeat(length, 1)
+  input = List.filled(length + 1, u8(7))
+  expect inflate(join([tokens.piece(Adler.of(input))])) == input
+}
