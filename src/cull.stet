@@ -5,14 +5,14 @@
 // and a mark that's off the page shows nowhere.
 
 import parallel
-import ./band { Layout, each_mark }
+import ./batch { Batch }
 import ./figure { Mark }
+import ./grid { Grid }
 import ./isolated
-import ./overlap
+import ./preview { Findings }
 
 pub data Survivors {
-  // Their positions among the figure's marks, from back to front.
-  ids: List<u32>,
+  batches: List<Batch>,
 
   // How many of them are hidden, and were kept only because they overlap no other mark.
   hidden_count: Size,
@@ -20,56 +20,43 @@ pub data Survivors {
 
 type Fate = undecided | kept | dropped
 
-const no_mark = u32(figure.max_marks)
+data Judged { fates: List<Fate>, undecided: List<u16> }
 
-pub fn survivors(marks: [Mark], layout: Layout) -> Survivors {
-  bands = layout.sort_into_bands(marks.size, id => layout.grid.snap(marks[id]).outline())
-  findings = parallel.filled_by(bands.size, number => examine(marks, layout, number, bands[number]))
-
-  // A mark that's buried in one band may show in the next.
-  var fates = List.filled(marks.size, Fate.undecided)
-  for found in findings {
-    for id in found.buried { fates[id] = :dropped }
-  }
-
-  for found in findings {
-    for id in found.showing { fates[id] = :kept }
-  }
-
-  lone_marks = isolated.find_among(marks, ids_with(fates, :undecided))
-  for id in lone_marks { fates[id] = :kept }
-  Survivors { ids: ids_with(fates, :kept), hidden_count: lone_marks.size }
+pub fn survivors(take batches: List<Batch>, findings: [Findings], grid: Grid) -> Survivors {
+  var judged = parallel.filled_by(batches.size, number => judge(batches, number, findings, grid))
+  lone_marks = isolated.find_among(batches, judged.map(each_one => each_one.undecided[..]))
+  for place in lone_marks { judged[place.batch].fates[place.index] = :kept }
+  batches.parallel_each((number, edit batch) => keep(edit batch.marks, judged[number].fates))
+  Survivors { batches, hidden_count: lone_marks.size }
 }
 
-fn ids_with(fates: [Fate], wanted: Fate) -> List<u32> {
-  var ids = List<u32>()
-  for id, fate in fates {
-    if fate == wanted { ids.push(u32(id)) }
+fn judge(batches: [Batch], number: Int, findings: [Findings], grid: Grid) -> Judged {
+  marks = batches[number].marks
+  var fates = marks.map(mark => if grid.can_hide_alone(mark) { Fate.undecided } else { :dropped })
+
+  // A mark that's buried in one tile may show in the next.
+  for found in findings {
+    for index in found.buried[number] { fates[index] = :dropped }
   }
 
-  ids
+  for found in findings {
+    for index in found.showing[number] { fates[index] = :kept }
+  }
+
+  var undecided = List<u16>()
+  for index, fate in fates {
+    if fate is :undecided { undecided.push(u16(index)) }
+  }
+
+  Judged { fates, undecided }
 }
 
-// The buried marks don't show in this band, and are known to overlap another.
-data Findings { showing: List<u32> = [], buried: List<u32> = [] }
+fn keep(edit marks: List<Mark>, fates: [Fate]) {
+  var count = 0
+  for index, fate in fates {
+    marks[count] = marks[index]
+    count += Int(fate is :kept)
+  }
 
-simd fn examine(marks: [Mark], layout: Layout, number: Int, front_first: [u32]) -> Findings {
-  // A pixel's ink is the position in `painted` of the mark that shows there.
-  var band = layout.band(number, no_mark), painted = List<Mark>(), found = Findings {}
-  each_mark(marks, front_first, (id, mark) => {
-    snapped = layout.grid.snap(mark)
-    if band.paint_behind(snapped.outline(), u32(painted.size)) {
-      painted.push(mark)
-      found.showing.push(id)
-      return
-    }
-
-    // A hidden mark nearly always overlaps the one that hides its middle, which saves a search.
-    (column, row) = snapped.middle()
-    if band.rows.has(row) and 0 <= column < band.width {
-      if overlap.overlaps(mark, painted[band.row(row)[column]]) { found.buried.push(id) }
-    }
-  })
-
-  found
+  marks.truncate(count)
 }

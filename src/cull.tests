@@ -1,8 +1,21 @@
-import ./grid { Grid, Pixels }
+import random
+import ./band { BandBits, Layout, TileBits }
+import ./batch
+import ./figure { Shape }
+import ./grid { speck_tenths }
 import ./model
 import ./samples { Kind, mark }
 
-const small_page = Layout { grid: Grid { dpi: 72, width: 10, height: 10 }, band_height: 4 }
+const small_page = Layout { grid: Grid { dpi: 72, width: 10, height: 10 }, band_bits: 2 }
+
+data Kept { ids: List<u32>, hidden_count: Size }
+
+fn kept_of(marks: [Mark], layout: Layout) -> Kept {
+  batches = batch.batches_of(samples.numbered(marks), 50)
+  kept = survivors(batches, preview.draw(batches, layout).findings, layout.grid)
+  ids = kept.batches.flat_map(each_one => each_one.marks.map(one => u32(samples.id_of(one.color))))
+  Kept { ids: ids.reversed(), hidden_count: kept.hidden_count }
+}
 
 test "a mark is dropped if two others hide it between them" {
   marks = [
@@ -11,20 +24,20 @@ test "a mark is dropped if two others hide it between them" {
     mark(:square, 70_000, 50_000, 40_000),
   ]
 
-  expect survivors(marks, small_page) == Survivors { ids: [1, 2], hidden_count: 0 }
-  expect survivors(marks[..2], small_page).ids == [0, 1]
+  expect kept_of(marks, small_page) == Kept { ids: [1, 2], hidden_count: 0 }
+  expect kept_of(marks[..2], small_page).ids == [0, 1]
 }
 
 test "specks that snap to one pixel are all kept, unless they overlap" {
   apart = [mark(:circle, 51_000, 55_000, 1000), mark(:circle, 58_000, 55_000, 1000)]
-  expect survivors(apart, small_page) == Survivors { ids: [0, 1], hidden_count: 1 }
-  expect survivors([apart[0], apart[0], apart[1]], small_page).ids == [2]
+  expect kept_of(apart, small_page) == Kept { ids: [0, 1], hidden_count: 1 }
+  expect kept_of([apart[0], apart[0], apart[1]], small_page).ids == [2]
 }
 
 test "a mark that's off the page is kept, unless it overlaps another" {
   outside = mark(:circle, -500_000, 0, 10_000)
-  expect survivors([outside], small_page) == Survivors { ids: [0], hidden_count: 1 }
-  expect survivors([outside, outside], small_page).ids == []
+  expect kept_of([outside], small_page) == Kept { ids: [0], hidden_count: 1 }
+  expect kept_of([outside, outside], small_page).ids == []
 }
 
 test "just the hidden marks that overlap another are dropped, and no pixel changes" (
@@ -34,7 +47,11 @@ test "just the hidden marks that overlap another are dropped, and no pixel chang
 ) {
   drawn = samples.cloud(seed, kind, count / 2)
   grid = Grid.new(drawn.page, [30, 72, 100][seed % 3])
-  kept = survivors(drawn.marks, Layout { grid, band_height: Pixels(1 + seed % 11) })
+  kept = kept_of(drawn.marks, Layout {
+    grid,
+    band_bits: BandBits(seed % 5),
+    tile_bits: TileBits(3 + seed % 7),
+  })
 
   outlines = drawn.marks.map(each_mark => grid.snap(each_mark).outline())
   before = model.paint(grid, outlines)
@@ -47,4 +64,26 @@ test "just the hidden marks that overlap another are dropped, and no pixel chang
   }
 
   expect kept.hidden_count == kept.ids.size - showing.size
+}
+
+// These marks are where snapping moves them the most.
+test "a mark that's said to overlap whatever hides its center does" (
+  seed: u32,
+  first: Shape,
+  second: Shape,
+) {
+  var rng = random.new(seed)
+  grid = small_page.grid
+  for _ in 0..300 {
+    size = 1000 * speck_tenths(first) + rng.below(3)
+    hidden = mark(first, 50_000 + 9999 * rng.below(2), 50_000 + 9999 * rng.below(2), size)
+    other = mark(
+      second,
+      rng.between(2, 20) * 5000 - rng.below(2),
+      rng.between(2, 20) * 5000 - rng.below(2),
+      rng.between(1, 12) * 5000,
+    )
+    expect not grid.can_hide_alone(hidden) and model.covers(grid.snap(hidden).outline(), 5, 5)
+    if model.covers(grid.snap(other).outline(), 5, 5) { expect model.overlaps(hidden, other) }
+  }
 }

@@ -1,7 +1,7 @@
 // The printer's grid of pixels, and how a mark is snapped to it.
 
-import ./figure { Color, Coordinate, Mark, Page, Shape }
-import ./raster { Outline, subpixels }
+import ./figure { Color, Coordinate, Length, Mark, Page, Shape }
+import ./raster { Outline, Span, subpixels }
 
 pub const units_per_inch = 72 * figure.units_per_point
 
@@ -87,4 +87,36 @@ pub inline fn Snapped.outline(self) -> Outline {
 // Returns the column and row of a pixel that the mark covers, whatever its shape.
 pub fn Snapped.middle(self) -> (Int, Int) {
   (Int(@left) + (@size - 1) / 2, Int(@bottom) + (@size - 1) / 2)
+}
+
+// Returns columns or rows that include all those of a mark, both as drawn and as snapped.
+pub inline fn Grid.reach(self, center: Coordinate, size: Length) -> Span {
+  Span {
+    start: ((2 * Int(center) - size) * @dpi).floor_div(2 * units_per_inch) - 1,
+    end: ((2 * Int(center) + size) * @dpi).floor_div(2 * units_per_inch) + 2,
+  }
+}
+
+// Returns false if the mark can't be hidden in the snapped figure without overlapping another.
+//
+// Take the pixel that holds its center. The pixel's center is within 0.71 pixels of the mark's, and
+// within 1.07 of any mark that covers it when snapped. So it's enough that the pixel is on the
+// page, and that the mark holds a circle of radius 1.78 pixels.
+pub inline fn Grid.can_hide_alone(self, mark: Mark) -> Bool {
+  @is_speck(mark) or not (@holds(mark.x, @width) and @holds(mark.y, @height))
+}
+
+inline fn Grid.holds(self, position: Coordinate, pixels: Pixels) -> Bool {
+  (0 <= position) & (Int(position) * @dpi < Int(pixels) * units_per_inch)
+}
+
+pub inline fn Grid.is_speck(self, mark: Mark) -> Bool {
+  Int(mark.size) * @dpi < speck_tenths(mark.shape) * (units_per_inch / 10)
+}
+
+// The size from which a shape holds that circle, in tenths of a pixel.
+pub table speck_tenths(shape: Shape) -> Int {
+  :circle or :square => 36
+  :diamond           => 51
+  :triangle          => 80
 }

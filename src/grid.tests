@@ -38,3 +38,10 @@ test "the largest marks fit at the finest resolution" {
     expect span.end - span.start == 1_920_000
   }
 }
+
+test "a mark's reach has all its pixels, as drawn and as snapped" (dpi: Dpi, mark: Mark) {
+  grid = Grid.new(inch, dpi)
+  for outline in [grid.outline(mark), grid.snap(mark).outline()] {
+    expect outline.columns().common(grid.reach(mark.x, mark.size)) == outline.columns()
+  }
+}

@@ -1,39 +1,55 @@
 // Finds the marks that overlap no other, with a tree of bounding boxes.
 
 import parallel
+import ./batch { Batch, Place }
 import ./curve
 import ./figure { Mark }
 import ./overlap
 
-// Returns those of the candidates that overlap no other mark, in no particular order. They're
-// positions in marks.
-pub fn find_among(marks: [Mark], candidates: [u32]) -> List<u32> {
-  if candidates.is_empty() { return [] }
+// Returns those of the candidates that overlap no other mark, in no particular order. They're given
+// as positions in each batch, in rising order.
+pub fn find_among(batches: [Batch], candidates: [[u16]]) -> List<Place> {
+  var boxes = List<Bounds>()
+  for number, indexes in candidates {
+    for index in indexes { boxes.push(box_of(batches[number].marks[index])) }
+  }
+
+  if boxes.is_empty() { return [] }
 
   // There are usually few candidates, and then most marks needn't be sorted into the tree at all.
-  area = Area.around(candidates.map(id => box_of(marks[id])))
-  var nearby = List<Entry>(), is_candidate = List.filled(marks.size, false)
-  for id in candidates { is_candidate[id] = true }
-  for id, is_near in parallel.map(marks, mark => area.may_meet(box_of(mark))) {
-    if is_near {
-      nearby.push(Entry { mark: marks[id], id: u32(id), is_candidate: is_candidate[id] })
-    }
-  }
+  area = Area.around(boxes)
+  nearby = parallel
+    .filled_by(batches.size, number => {
+      var entries = List<Entry>(), rest = candidates[number]
+      for index, mark in batches[number].marks {
+        is_candidate = rest.first() == u16(index)
+        if is_candidate { rest = rest[1..] }
+        if area.may_meet(box_of(mark)) {
+          entries.push(Entry { mark, batch: u32(number), index: u16(index), is_candidate })
+        }
+      }
+
+      entries
+    })
+    .flatten()
 
   tree = Tree.new(nearby)
   answers = parallel.filled_by(tree.entries.size, at => {
     tree.entries[at].is_candidate and not tree.has_overlap(at)
   })
 
-  var found = List<u32>()
+  var found = List<Place>()
   for at, is_isolated in answers {
-    if is_isolated { found.push(tree.entries[at].id) }
+    if is_isolated { found.push(tree.entries[at].place()) }
   }
 
   found
 }
 
-data Entry { mark: Mark, id: u32, is_candidate: Bool }
+data Entry { mark: Mark, batch: u32, index: u16, is_candidate: Bool }
+
+fn Entry.place(self) -> Place { Place { batch: @batch, index: @index } }
+
 data Bounds { left: i32, bottom: i32, right: i32, top: i32 }
 
 fn box_of(mark: Mark) -> Bounds {
@@ -149,7 +165,7 @@ fn Tree.has_overlap(self, at: Size) -> Bool {
 }
 
 fn Entry.overlaps(self, other: Entry) -> Bool {
-  other.id != @id and overlap.overlaps(@mark, other.mark)
+  other.place() != @place() and overlap.overlaps(@mark, other.mark)
 }
 
 // Returns whether any entry whose box meets this one passes the test.

@@ -1,16 +1,24 @@
 import ./model
 import ./samples { Kind, mark }
 
+// Returns positions in marks, as the candidates are.
+fn lone_ids(marks: [Mark], candidates: [u32]) -> List<u32> {
+  batches = marks.chunks(50).map(chunk => Batch { marks: chunk })
+  var indexes = List.filled(batches.size, List<u16>())
+  for id in candidates { indexes[id / 50].push(u16(id % 50)) }
+  find_among(batches, indexes.map(list => list[..])).map(place => 50 * place.batch + place.index)
+}
+
 fn check_against_model(marks: [Mark], step: Int) {
   candidates = List.filled_by(marks.size.ceil_div(step), i => u32(i * step))
-  expect find_among(marks, candidates).sorted()
+  expect lone_ids(marks, candidates).sorted()
     == candidates.filter(id => model.is_isolated(marks, id))
 }
 
 test "a mark doesn't count as overlapping itself, but its twin does" {
   dot = mark(:circle, 5, 5, 1)
-  expect find_among([dot], [0]) == [0]
-  expect find_among([dot, dot], [0]) == []
+  expect lone_ids([dot], [0]) == [0]
+  expect lone_ids([dot, dot], [0]) == []
 }
 
 test "the search matches comparing every pair" (seed: u32, kind: Kind, count: u8) {

@@ -1,11 +1,11 @@
-import ./grid { Grid, Pixels }
+import ./band { BandBits, TileBits }
 import ./model
 import ./readers { Picture, read_png }
 import ./samples { Kind, mark }
 
 fn changed_pixels(drawn: Mark) -> Int {
   grid = Grid { dpi: 72, width: 10, height: 10 }
-  draw([drawn], [grid.snap(drawn)], Layout.new(grid)).changed_pixels
+  draw(batch.batches_of([drawn]), Layout.new(grid)).changed_pixels
 }
 
 test "a mark that's on the grid already changes nothing" {
@@ -24,7 +24,11 @@ test "the picture and the count match the model" (seed: u32, kind: Kind, count: 
   drawn = samples.cloud(seed, kind, count / 4)
   grid = Grid.new(drawn.page, [30, 72][seed % 2])
   snapped = drawn.marks.map(each_mark => grid.snap(each_mark))
-  preview = draw(drawn.marks, snapped, Layout { grid, band_height: Pixels(7 + seed % 15) })
+  preview = draw(batch.batches_of(drawn.marks, 20), Layout {
+    grid,
+    band_bits: BandBits(2 + seed % 5),
+    tile_bits: TileBits(3 + seed % 7),
+  })
 
   (before, after) = (model.print_drawn(grid, drawn.marks), model.print_snapped(grid, snapped))
   expect read_png(preview.png) == Picture { width: grid.width, height: grid.height, pixels: after }

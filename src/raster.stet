@@ -1,6 +1,8 @@
 // Says which pixels a shape covers. A pixel is covered if its center is in the shape, so there are
 // no shades, as on a printer. Columns count from the left, and rows from the bottom.
 
+import arrays
+import hint
 import ./figure { Shape }
 
 pub const subpixel_bits = 8
@@ -17,6 +19,7 @@ pub data Span { start: Int, end: Int }
 
 pub fn Span.is_empty(self) -> Bool { @end <= @start }
 pub fn Span.has(self, n: Int) -> Bool { @start <= n < @end }
+pub fn Span.moved(self, by: Int) -> Span { Span { start: @start + by, end: @end + by } }
 
 pub fn Span.common(self, other: Span) -> Span {
   Span { start: max(@start, other.start), end: min(@end, other.end) }
@@ -77,4 +80,59 @@ inline fn half_width(shape: Shape, radius: Radius, y: Int) -> Int {
     :diamond => radius - y.abs()
     :triangle => (radius - y) / 2
   }
+}
+
+// The rows that a shape covers in each of 16 columns, as spans.
+pub data ColumnSpans { starts: [i32; 16], ends: [i32; 16] }
+
+// Up to here, the square root of an F32 is within half a subpixel.
+const max_float_radius = 1 << 21
+
+// Returns the rows that a shape covers in the columns from 0 to 15. Its center is at x and y, which
+// are near enough that the numbers here never wrap.
+pub inline fn column_spans(shape: Shape, radius: Radius, x: Int, y: Int) -> ColumnSpans {
+  require -(1 << 30) <= x <= 1 << 30, -(1 << 30) <= y <= 1 << 30
+
+  r = i32(radius)
+  var offsets = [i32(0); 16], above = [r; 16], below = [r -% 1; 16]
+  for k in 0..16 { offsets[k] = i32(subpixels * k + subpixels / 2) -% i32(x) }
+  match shape {
+    :circle => {
+      if radius <= max_float_radius {
+        for k in 0..16 { above[k] = root_of_product(r -% offsets[k], r +% offsets[k]) }
+      } else {
+        above = large_circle_reaches(radius, offsets)
+      }
+
+      for k in 0..16 { below[k] = min(below[k], above[k]) }
+    }
+    :square => {}
+    :diamond => for k in 0..16 {
+      above[k] = r -% max(offsets[k], 0 -% offsets[k])
+      below[k] = min(below[k], above[k])
+    }
+    :triangle => for k in 0..16 { above[k] = r -% 2 *% max(offsets[k], 0 -% offsets[k]) }
+  }
+
+  var spans = ColumnSpans { starts: [0; 16], ends: [0; 16] }
+  for k in 0..16 {
+    spans.starts[k] = (i32(y + subpixels / 2 - 1) -% below[k]) >> subpixel_bits
+    end = (i32(y + subpixels / 2) +% above[k]) >> subpixel_bits
+    spans.ends[k] = if (-r < offsets[k]) & (offsets[k] <= r) { end } else { spans.starts[k] }
+  }
+
+  spans
+}
+
+// Returns the square root of a * b, rounded down, if neither is negative. The nearest whole number
+// to the float's root is either that or one more. Its square is near the product, so their
+// difference is right even if both wrap.
+inline fn root_of_product(a: i32, b: i32) -> i32 {
+  nearest = i32(((F32(a) * F32(b)).sqrt() + 0.5).to_int_clamped(0, 1 << 22))
+  nearest -% i32(a *% b -% nearest *% nearest < 0)
+}
+
+fn large_circle_reaches(radius: Radius, offsets: [i32; 16]) -> [i32; 16] {
+  hint.no_inline()
+  arrays.map(offsets, offset => i32(max(radius * radius - Int(offset) * offset, 0).isqrt()))
 }

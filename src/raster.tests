@@ -1,3 +1,4 @@
+import random
 import ./model
 
 type Near = Int where -1500 <= it <= 1500
@@ -46,4 +47,44 @@ test "a row's span has just the pixels whose centers are in the shape" (
     radius: radius / 128 * 128,
     shape,
   })
+}
+
+fn check_column_spans(outline: Outline) {
+  spans = column_spans(outline.shape, outline.radius, outline.x, outline.y)
+  for column in 0..16 {
+    (start, end) = (Int(spans.starts[column]), Int(spans.ends[column]))
+    for row in [start - 1, start, end - 1, end, outline.y / 256, outline.rows().start] {
+      expect (start <= row < end) == model.covers(outline, column, row)
+    }
+  }
+}
+
+test "a column's span has just the pixels whose centers are in the shape" (
+  seed: u32,
+  shape: Shape,
+) {
+  var rng = random.new(seed)
+  for bits in 0..29 {
+    radius = rng.below(2 << bits)
+    (x, y) = (rng.between(-radius, radius + 4096), rng.between(-radius, radius))
+    check_column_spans(Outline { x, y, radius, shape })
+    check_column_spans(Outline {
+      x: x / 128 * 128,
+      y: y / 128 * 128,
+      radius: radius / 128 * 128,
+      shape,
+    })
+  }
+}
+
+type FloatRadius = Int where 0 <= it <= max_float_radius
+
+test "a float's root is corrected to the exact one" (radius: FloatRadius, step: u8) {
+  for r in [radius, max_float_radius - Int(step), radius / 5 * 5] {
+    for x in [0, 1, r / 5 * 3, r / 5 * 3 + 1, r * step / 255, r - 1, r] {
+      if 0 <= x <= r {
+        expect root_of_product(i32(r - x), i32(r + x)) == (r * r - x * x).isqrt()
+      }
+    }
+  }
 }

@@ -25,10 +25,17 @@ pub fn cloud(seed: u32, kind: Kind, count: Size) -> Figure {
     (right, up) = (rng.below(spread) - spread / 2, rng.below(spread) - spread / 2)
     fresh = mark(Shape.all[rng.below(4)], x + right, y + up, size)
     chosen = if id > 0 and rng.below(20) == 0 { marks[rng.below(id)] } else { fresh }
-    marks.push(Mark { ..chosen, color: Color { red: 7, green: u8(id / 256), blue: u8(id % 256) } })
+    marks.push(chosen)
   }
 
-  Figure { page: Page { width: 700_000, height: 200_000 }, marks }
+  Figure { page: Page { width: 700_000, height: 200_000 }, marks: numbered(marks) }
+}
+
+pub fn numbered(marks: [Mark]) -> List<Mark> {
+  List.filled_by(marks.size, id => Mark {
+    ..marks[id],
+    color: Color.from_rgb(0x07_00_00 + u32(id)),
+  })
 }
 
 pub fn id_of(color: Color) -> Int { 256 * Int(color.green) + color.blue }

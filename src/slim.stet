@@ -1,6 +1,7 @@
 // The whole job, from a figure to the bytes that are written.
 
 import ./band { Layout }
+import ./batch
 import ./cull
 import ./figure { Figure }
 import ./grid { Dpi, Grid }
@@ -12,10 +13,10 @@ pub data Slimmed { pdf: List<u8>, png: List<u8>, report: Text }
 
 pub fn slim(drawn: Figure, dpi: Dpi) -> Slimmed {
   grid = Grid.new(drawn.page, dpi)
-  layout = Layout.new(grid)
-  kept = cull.survivors(drawn.marks, layout)
-  arranged = reorder.arrange(kept.ids.map(id => drawn.marks[id]), grid)
-  picture = preview.draw(drawn.marks, arranged, layout)
+  batches = batch.batches_of(drawn.marks)
+  picture = preview.draw(batches, Layout.new(grid))
+  kept = cull.survivors(batches, picture.findings, grid)
+  arranged = reorder.arrange(kept.batches.flat_map(each_one => each_one.marks).reversed(), grid)
   report = """
     marks read: {drawn.marks.size}
     marks dropped: {drawn.marks.size - arranged.size}
