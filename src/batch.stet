@@ -1,7 +1,6 @@
 // Marks are held in batches, each of which can have a core of its own. Both the batches and the
 // marks in each are in order from front to back.
 
-import parallel
 import ./figure { Mark }
 
 pub const max_batch = 1 << 15
@@ -11,7 +10,6 @@ pub data Batch { marks: List<Mark> } where marks.size <= max_batch
 // Where a mark is among the batches.
 pub data Place { batch: u32, index: u16 }
 
-// The marks are in painting order, so the last is in front.
-pub fn batches_of(marks: [Mark], size: Size = max_batch) -> List<Batch> {
-  parallel.map(marks.chunks(size).list().reversed(), chunk => Batch { marks: chunk.reversed() })
-}
+pub fn Batch.new() -> Batch { Batch { marks: [] } }
+pub fn Batch.is_full(self) -> Bool { @marks.size == max_batch }
+pub inline fn Batch.push(edit self, mark: Mark) { @marks.push(mark) }

@@ -196,7 +196,7 @@ pub simd fn Canvas.add_runs(self, edit rows: [List<Run>], other: Canvas) -> Int 
 
 // Returns a word with a bit for each of 32 rows, set if it's from start up to but not including
 // end.
-inline fn bits_of(start: i32, end: i32) -> u32 {
+pub inline fn bits_of(start: i32, end: i32) -> u32 {
   claim every bit in 0..32 { ((result >> bit) & 1 == 1) == (start <= bit < end) }
 
   bits_from(start) & ~bits_from(end)

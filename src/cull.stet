@@ -14,8 +14,8 @@ import ./preview { Findings }
 pub data Survivors {
   batches: List<Batch>,
 
-  // How many of them are hidden, and were kept only because they overlap no other mark.
-  hidden_count: Size,
+  // Those of them that are hidden, and were kept only because they overlap no other mark.
+  lone_marks: List<Mark>,
 }
 
 type Fate = undecided | kept | dropped
@@ -24,10 +24,11 @@ data Judged { fates: List<Fate>, undecided: List<u16> }
 
 pub fn survivors(take batches: List<Batch>, findings: [Findings], grid: Grid) -> Survivors {
   var judged = parallel.filled_by(batches.size, number => judge(batches, number, findings, grid))
-  lone_marks = isolated.find_among(batches, judged.map(each_one => each_one.undecided[..]))
-  for place in lone_marks { judged[place.batch].fates[place.index] = :kept }
+  lone = isolated.find_among(batches, judged.map(each_one => each_one.undecided[..]))
+  lone_marks = lone.map(place => batches[place.batch].marks[place.index])
+  for place in lone { judged[place.batch].fates[place.index] = :kept }
   batches.parallel_each((number, edit batch) => keep(edit batch.marks, judged[number].fates))
-  Survivors { batches, hidden_count: lone_marks.size }
+  Survivors { batches, lone_marks }
 }
 
 fn judge(batches: [Batch], number: Int, findings: [Findings], grid: Grid) -> Judged {

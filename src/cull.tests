@@ -1,6 +1,5 @@
 import random
 import ./band { BandBits, Layout, TileBits }
-import ./batch
 import ./figure { Shape }
 import ./grid { speck_tenths }
 import ./model
@@ -11,10 +10,10 @@ const small_page = Layout { grid: Grid { dpi: 72, width: 10, height: 10 }, band_
 data Kept { ids: List<u32>, hidden_count: Size }
 
 fn kept_of(marks: [Mark], layout: Layout) -> Kept {
-  batches = batch.batches_of(samples.numbered(marks), 50)
+  batches = samples.batches_of(samples.numbered(marks), 50)
   kept = survivors(batches, preview.draw(batches, layout).findings, layout.grid)
   ids = kept.batches.flat_map(each_one => each_one.marks.map(one => u32(samples.id_of(one.color))))
-  Kept { ids: ids.reversed(), hidden_count: kept.hidden_count }
+  Kept { ids: ids.reversed(), hidden_count: kept.lone_marks.size }
 }
 
 test "a mark is dropped if two others hide it between them" {

@@ -1,7 +1,7 @@
 // The printer's grid of pixels, and how a mark is snapped to it.
 
-import ./figure { Color, Coordinate, Length, Mark, Page, Shape }
-import ./raster { Outline, Span, subpixels }
+import ./figure { Color, Coordinate, Mark, Page, Shape }
+import ./raster { Area, Outline, Span, subpixels }
 
 pub const units_per_inch = 72 * figure.units_per_point
 
@@ -90,11 +90,15 @@ pub fn Snapped.middle(self) -> (Int, Int) {
 }
 
 // Returns columns or rows that include all those of a mark, both as drawn and as snapped.
-pub inline fn Grid.reach(self, center: Coordinate, size: Length) -> Span {
+pub inline fn Grid.reach(self, center: Int, size: Int) -> Span {
   Span {
-    start: ((2 * Int(center) - size) * @dpi).floor_div(2 * units_per_inch) - 1,
-    end: ((2 * Int(center) + size) * @dpi).floor_div(2 * units_per_inch) + 2,
+    start: ((2 * center - size) * @dpi).floor_div(2 * units_per_inch) - 1,
+    end: ((2 * center + size) * @dpi).floor_div(2 * units_per_inch) + 2,
   }
+}
+
+pub inline fn Grid.reach_of(self, mark: Mark) -> Area {
+  Area { columns: @reach(mark.x, mark.size), rows: @reach(mark.y, mark.size) }
 }
 
 // Returns false if the mark can't be hidden in the snapped figure without overlapping another.
@@ -112,6 +116,11 @@ inline fn Grid.holds(self, position: Coordinate, pixels: Pixels) -> Bool {
 
 pub inline fn Grid.is_speck(self, mark: Mark) -> Bool {
   Int(mark.size) * @dpi < speck_tenths(mark.shape) * (units_per_inch / 10)
+}
+
+// Returns the smallest size at which a shape isn't a speck.
+pub fn Grid.speck_size(self, shape: Shape) -> Int {
+  (speck_tenths(shape) * (units_per_inch / 10)).ceil_div(@dpi)
 }
 
 // The size from which a shape holds that circle, in tenths of a pixel.

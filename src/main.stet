@@ -1,10 +1,10 @@
 // slim FILE --dpi N --out FIGURE.pdf --preview PREVIEW.png
 //
-// Only this module reads and writes files.
+// Only this module writes files, and only input.stet reads one.
 import cli
 import io
-import ./figure { Figure }
-import ./grid { Dpi }
+import ./grid { Dpi, Grid }
+import ./input
 import ./parse
 import ./slim { Slimmed }
 
@@ -29,25 +29,15 @@ table Clash        | message: LogLine {
 fn check_paths(options: Options) {
   (out, preview) = (options.out.path(), options.preview.path())
   if io.is_same_file(out, preview) { fail Clash.outputs_are_same }
-  if options.file.path() is some(input) {
-    if io.is_same_file(input, out) or io.is_same_file(input, preview) { fail Clash.output_is_input }
+  if options.file.path() is some(file) {
+    if io.is_same_file(file, out) or io.is_same_file(file, preview) { fail Clash.output_is_input }
   }
 }
 
-fn read_figure(file: Path?, block_size: Size = 1 << 23) -> Figure {
-  var reader = io.reader_or_stdin(file), parser = parse.Parser.new(), wanted = block_size
-  while reader.fill(wanted) >= wanted {
-    if reader.buffered().find_last('\n') is some(last) {
-      parser.add(reader.buffered()[..last + 1])
-      reader.skip(last + 1)
-      wanted = block_size
-    } else {
-      wanted = 2 * reader.buffered().size  // One line fills the whole buffer.
-    }
-  }
-
-  parser.add(reader.buffered())
-  parser.finish()
+fn read_and_slim(options: Options) -> Slimmed {
+  source = input.open(options.file.path())
+  grid = Grid.new(source.page, options.dpi)
+  slim.slim(grid, care => source.sift(grid, care))
 }
 
 fn write_outputs(options: Options, slimmed: Slimmed) {
@@ -66,12 +56,12 @@ fn write_outputs(options: Options, slimmed: Slimmed) {
 
 fn main() -> u8 {
   // Nothing is written unless the whole figure was read without a mistake.
-  claim before io.save(_, _, _) { read_figure returned _ }
+  claim before io.save(_, _, _) { read_and_slim returned _ }
 
   options = cli.read<Options>("slim") catch e { return cli.report(e) }
-  drawn = {
+  slimmed = {
     check_paths(options)
-    read_figure(options.file.path())
+    read_and_slim(options)
   } catch e {
     return match e {
       parse.Mistake(m) => io.report(1, "slim: line {m.line_number}: {m.problem.message}")
@@ -80,7 +70,7 @@ fn main() -> u8 {
     }
   }
 
-  write_outputs(options, slim.slim(drawn, options.dpi)) catch e {
+  write_outputs(options, slimmed) catch e {
     return match e {
       Clash(clash) => io.report(2, "slim: {clash.message}")
       io.Error(reason) => io.report(3, "slim: {reason}")

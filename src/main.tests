@@ -1,5 +1,4 @@
 // These tests run the real main on a simulated machine.
-import system { FakeDisk }
 import server/scenarios { CommandResult, read_file, read_file_bytes, run_command }
 import ./readers { read_pdf, read_png }
 
@@ -79,11 +78,4 @@ test "an output can't overwrite the input or the other output" with scenarios {
 
     expect read_file("plot") == plot and read_file_bytes("a") is none
   })
-}
-
-test "lines may cross blocks, and be longer than a block"
-    with Fs, Disk, FileInfo, FileControl = FakeDisk.new() {
-  marks = "1 2 3 #000000\n".repeat(1000)
-  io.save("long", "page 1 1\n{marks}#{" ".repeat(70_000)}x\n{marks}1 2 3 #000000")
-  expect read_figure("long", block_size: 100).marks.size == 2001
 }

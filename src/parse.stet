@@ -6,7 +6,7 @@
 
 import parallel
 import ./columns { Columns }
-import ./figure { Color, Coordinate, Figure, Length, Mark, Page, Shape, units_per_point }
+import ./figure { Color, Coordinate, Length, Mark, Page, Shape, units_per_point }
 import ./formats { Formats }
 
 pub table Problem | message: LogLine {
@@ -23,7 +23,12 @@ pub table Problem | message: LogLine {
 pub data Mistake { line_number: Int, problem: Problem }
 
 // Takes the text a block at a time, so that it never has to be in memory all at once.
-pub type Parser { page: Page? = none, marks: List<Mark> = [], lines_read: Int = 0 }
+pub type Parser {
+  pub readonly page: Page? = none,
+  pub readonly lines_read: Int = 0,
+  pieces: List<Columns> = [],
+  mark_count: Size = 0,
+}
 
 pub fn Parser.new() -> Parser { Parser {} }
 
@@ -42,25 +47,25 @@ pub fn Parser.add(edit self, block: [u8], piece_size: Size = 1 << 20) {
     rest = rest[fields.at..]
   }
 
+  if rest.is_empty() { return }
   pieces = parallel.map(split_between_lines(rest, piece_size), text => {
     var known = Formats.new(), marks = Columns {}
     progress = read_marks(text, edit known, edit marks)
-    (progress, marks.marks())
+    (progress, marks)
   })
 
-  for (progress, marks) in pieces {
+  for (progress, marks) in take pieces {
+    @mark_count += marks.count()
+    Progress { lines_read: @lines_read }.then(progress).check(@mark_count)
     @lines_read += progress.lines_read
-    if progress.problem is some(problem) { fail Mistake { line_number: @lines_read, problem } }
-    @marks.extend(marks)
-    if @marks.size > figure.max_marks {
-      fail Mistake { line_number: @lines_read, problem: :too_many_marks }
-    }
+    @pieces.push(marks)
   }
 }
 
-pub fn Parser.finish(take self) -> Figure {
+// Returns the page, and the marks in painting order.
+pub fn Parser.finish(take self) -> (Page, List<Columns>) {
   page = @page else fail Mistake { line_number: @lines_read + 1, problem: :no_page }
-  Figure { page, marks: take @marks }
+  (page, take @pieces)
 }
 
 fn split_between_lines(text: [u8], piece_size: Size) -> List<[u8]> {
@@ -77,6 +82,20 @@ fn split_between_lines(text: [u8], piece_size: Size) -> List<[u8]> {
 
 // If there's a problem, it's on the last line that was read.
 pub data Progress { lines_read: Int = 0, problem: Problem? = none }
+
+// Joins the progress through some lines to that through the lines after them.
+pub fn Progress.then(self, next: Progress) -> Progress {
+  if @problem is not none { return self }
+  Progress { lines_read: @lines_read + next.lines_read, problem: next.problem }
+}
+
+// Fails if there's a mistake in the figure's lines so far, which have this many marks.
+pub fn Progress.check(self, mark_count: Size) {
+  if @problem is some(problem) { fail Mistake { line_number: @lines_read, problem } }
+  if mark_count > figure.max_marks {
+    fail Mistake { line_number: @lines_read, problem: :too_many_marks }
+  }
+}
 
 // Adds the marks on some whole lines. Only a line of a new format is read a byte at a time.
 pub fn read_marks(text: [u8], edit known: Formats, edit marks: Columns) -> Progress {

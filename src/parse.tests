@@ -1,9 +1,15 @@
 import random
+import ./figure { Figure }
 
 fn parse(text: [u8], piece_size: Size = 1 << 18) -> Figure {
   var parser = Parser.new()
   parser.add(text, piece_size)
-  parser.finish()
+  figure_of(parser)
+}
+
+fn figure_of(take parser: Parser) -> Figure {
+  (page, pieces) = parser.finish()
+  Figure { page, marks: pieces.flat_map(piece => piece.marks()) }
 }
 
 fn read_x(number: Str) -> Int { parse("page 1 1\n{number} 0 1 #000000").marks[0].x }
@@ -83,7 +89,7 @@ test "a figure reads back the same, however it's split" (
   var parser = Parser.new()
   parser.add(lines[..cut].join(""), piece_size)
   parser.add(lines[cut..].join(""), piece_size)
-  expect parser.finish() == drawn
+  expect figure_of(parser) == drawn
 }
 
 // Reads every line a byte at a time.

@@ -5,7 +5,7 @@ import ./samples { Kind, mark }
 
 fn changed_pixels(drawn: Mark) -> Int {
   grid = Grid { dpi: 72, width: 10, height: 10 }
-  draw(batch.batches_of([drawn]), Layout.new(grid)).changed_pixels
+  draw(samples.batches_of([drawn], 1), Layout.new(grid)).changed_pixels
 }
 
 test "a mark that's on the grid already changes nothing" {
@@ -24,7 +24,7 @@ test "the picture and the count match the model" (seed: u32, kind: Kind, count: 
   drawn = samples.cloud(seed, kind, count / 4)
   grid = Grid.new(drawn.page, [30, 72][seed % 2])
   snapped = drawn.marks.map(each_mark => grid.snap(each_mark))
-  preview = draw(batch.batches_of(drawn.marks, 20), Layout {
+  preview = draw(samples.batches_of(drawn.marks, 20), Layout {
     grid,
     band_bits: BandBits(2 + seed % 5),
     tile_bits: TileBits(3 + seed % 7),

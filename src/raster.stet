@@ -25,6 +25,20 @@ pub fn Span.common(self, other: Span) -> Span {
   Span { start: max(@start, other.start), end: min(@end, other.end) }
 }
 
+pub fn Span.hull(self, other: Span) -> Span {
+  Span { start: min(@start, other.start), end: max(@end, other.end) }
+}
+
+pub data Area { columns: Span, rows: Span }
+
+pub fn Area.hull(self, other: Area) -> Area {
+  Area { columns: @columns.hull(other.columns), rows: @rows.hull(other.rows) }
+}
+
+pub fn Area.meets(self, other: Area) -> Bool {
+  not (@columns.common(other.columns).is_empty() or @rows.common(other.rows).is_empty())
+}
+
 // Returns the first pixel whose center is past this position.
 fn pixel_after(position: Int) -> Int { (position + subpixels / 2) >> subpixel_bits }
 

@@ -1,5 +1,7 @@
 // Random figures for the tests. Marks that were generated freely would hardly ever meet.
 import random
+import ./batch { Batch }
+import ./columns { Columns }
 import ./figure { Color, Coordinate, Figure, Length, Mark, Page, Shape }
 
 // The sizes are in units, of which a pixel has 10,000 at 72 dpi.
@@ -39,3 +41,16 @@ pub fn numbered(marks: [Mark]) -> List<Mark> {
 }
 
 pub fn id_of(color: Color) -> Int { 256 * Int(color.green) + color.blue }
+
+// The marks are in painting order, so the last is in front.
+pub fn batches_of(marks: [Mark], size: Size) -> List<Batch> {
+  marks.reversed().chunks(size).map(chunk => Batch { marks: chunk })
+}
+
+pub fn pieces_of(marks: [Mark], size: Size) -> List<Columns> {
+  marks.chunks(size).map(chunk => {
+    var piece = Columns {}
+    for each_mark in chunk { piece.push(each_mark) }
+    piece
+  })
+}

@@ -1,27 +1,35 @@
 // The whole job, from a figure to the bytes that are written.
 
 import ./band { Layout }
-import ./batch
 import ./cull
-import ./figure { Figure }
-import ./grid { Dpi, Grid }
+import ./grid { Grid }
 import ./pdf
 import ./preview
 import ./reorder
+import ./sieve { Care, Sifted }
 
 pub data Slimmed { pdf: List<u8>, png: List<u8>, report: Text }
 
-pub fn slim(drawn: Figure, dpi: Dpi) -> Slimmed {
-  grid = Grid.new(drawn.page, dpi)
-  batches = batch.batches_of(drawn.marks)
+// `sift` gives the figure's marks. It's only called again if the quick sieve dropped marks near a
+// hidden one that overlaps none of the rest.
+pub fn slim<E>(grid: Grid, sift: fn(Care) -> Sifted fails E) -> Slimmed {
+  finish(sift(:quick), grid) else finish(sift(:thorough), grid) else panic("nothing was dropped")
+}
+
+fn finish(take sifted: Sifted, grid: Grid) -> Slimmed? {
+  Sifted { batches, mark_count, dropped_from } = take sifted
   picture = preview.draw(batches, Layout.new(grid))
   kept = cull.survivors(batches, picture.findings, grid)
+  if dropped_from is some(area) and kept.lone_marks.any(mark => area.meets(grid.reach_of(mark))) {
+    return none
+  }
+
   arranged = reorder.arrange(kept.batches.flat_map(each_one => each_one.marks).reversed(), grid)
   report = """
-    marks read: {drawn.marks.size}
-    marks dropped: {drawn.marks.size - arranged.size}
+    marks read: {mark_count}
+    marks dropped: {mark_count - arranged.size}
     marks kept: {arranged.size}
-    kept though hidden: {kept.hidden_count}
+    kept though hidden: {kept.lone_marks.size}
     pixels changed: {picture.changed_pixels} of {Int(grid.width) * grid.height}
 
     """

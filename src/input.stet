@@ -1,0 +1,143 @@
+// Reads a figure's marks into sieves, which need them from front to back.
+//
+// A long file is read backward, in a part for each core, and only what the sieves keep is stored.
+// Anything else has to be read from its start, so all its marks are held until it ends.
+
+import cores
+import io
+import parallel
+import ./columns { Columns }
+import ./figure { Page }
+import ./formats { Formats }
+import ./grid { Grid }
+import ./parse { Mistake, Parser, Progress }
+import ./sieve { Care, Sieve, Sifted }
+
+// A piece of text and its marks stay in a core's cache, and a part is worth a core of its own.
+pub data Sizes { piece: Size = 1 << 17, part: Size = 1 << 21, block: Size = 1 << 23 }
+
+pub type Input { pub readonly page: Page, body: Body, sizes: Sizes }
+
+type Body = in_file(Lines) | held(List<Columns>)
+
+// The bytes of a file from start up to end, which come after some lines.
+data Lines { file: io.File, start: Size, end: Size, lines_before: Int }
+
+// Opens a file, or standard input if there's none, and reads at least as far as its page.
+pub fn open(path: Path?, sizes: Sizes = Sizes {}) -> Input {
+  if open_plain_file(path) is some(file) {
+    end = file.size()
+    if end < sizes.part { return read_all(file.into_reader(), sizes) }
+
+    var parser = Parser.new(), reader = file.reader(max_bytes: end)
+    while parser.page is none and reader.read_until('\n') is some(line) {
+      parser.add(line + ['\n'])
+    }
+
+    lines = Lines { file, start: reader.position(), end, lines_before: parser.lines_read }
+    return Input { page: parser.finish().0, body: :in_file(lines), sizes }
+  }
+
+  read_all(io.reader_or_stdin(path), sizes)
+}
+
+fn open_plain_file(path: Path?) -> io.File? {
+  name = path else return io.open_stdin()
+  if (try io.stat(name)).kind is :file { io.open(name) } else { none }
+}
+
+fn read_all(take source: io.Reader, sizes: Sizes) -> Input {
+  var reader = source, parser = Parser.new(), wanted = sizes.block
+  while reader.fill(wanted) >= wanted {
+    if reader.buffered().find_last('\n') is some(last) {
+      parser.add(reader.buffered()[..last + 1])
+      reader.skip(last + 1)
+      wanted = sizes.block
+    } else {
+      wanted = 2 * reader.buffered().size  // One line fills the whole buffer.
+    }
+  }
+
+  parser.add(reader.buffered())
+  (page, pieces) = parser.finish()
+  Input { page, body: :held(pieces), sizes }
+}
+
+pub fn Input.sift(self, grid: Grid, care: Care) -> Sifted {
+  match @body {
+    :in_file(lines) => lines.sift(grid, care, @sizes)
+    :held(pieces) => {
+      parts = pieces.chunks(max(pieces.size.ceil_div(cores.count()), 1)).list()
+      join(parallel.map(parts, part => sieve.sift(part, grid, care)))
+    }
+  }
+}
+
+// The parts are in painting order.
+fn join(take parts: List<Sifted>) -> Sifted {
+  var whole = Sifted {}, rest = parts
+  while rest.pop() is some(part) { whole.add_behind(part) }
+  whole
+}
+
+fn Lines.sift(self, grid: Grid, care: Care, sizes: Sizes) -> Sifted {
+  count = ((@end - @start) / sizes.part).clamp(1, cores.count())
+  cuts = List.filled_by(count + 1, k => @next_line(@start + (@end - @start) * k / count))
+  results = cores.map(List.filled_by(count, k => k), k => {
+    var sieve = Sieve.new(grid, care)
+    var known = Formats.new()
+    var marks = Columns {}
+    var total = Progress {}
+    @each_piece_backward(cuts[k], cuts[k + 1], sizes.piece, text => {
+      marks.resize(0)
+      total = parse.read_marks(text, edit known, edit marks).then(total)
+      if total.problem is none { sieve.add(edit marks) }
+    })
+
+    (total, sieve.finish())
+  })
+
+  var total = Progress { lines_read: @lines_before }, parts = List<Sifted>(), mark_count = 0
+  for (progress, part) in take results {
+    total = total.then(progress)
+    mark_count += part.mark_count
+    total.check(mark_count)
+    parts.push(part)
+  }
+
+  join(parts)
+}
+
+// Returns where the first line starts that doesn't start before an offset.
+fn Lines.next_line(self, offset: Size) -> Size {
+  var at = offset - 1, buffer = [u8(0); 4096]
+  while at < @end - 1 {
+    edit text = buffer[..min(buffer.size, @end - at)]
+    @read(at, edit text)
+    if text.find('\n') is some(feed) { return at + feed + 1 }
+    at += text.size
+  }
+
+  @end
+}
+
+// Visits the lines from start up to end in pieces, the last piece first.
+fn Lines.each_piece_backward(self, start: Size, end: Size, piece_size: Size, visit: fn([u8])) {
+  var buffer = List.filled(piece_size, u8(0)), at = end
+  while at > start {
+    size = min(buffer.size, at - start)
+    @read(at - size, edit buffer[..size])
+    cut = if at - size == start { 0 } else { buffer[..size].find_or_end('\n') + 1 }
+    if cut < size {
+      visit(buffer[cut..size])
+      at -= size - cut
+    } else {
+      buffer.grow_by(buffer.size, 0)  // One line fills the whole buffer.
+    }
+  }
+}
+
+// Fails if the file has become shorter.
+fn Lines.read(self, at: Int, edit into: [u8]) {
+  if @file.read_at(at, edit into) < into.size { fail @file.error(:busy) }
+}
