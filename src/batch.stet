@@ -5,11 +5,18 @@ import ./figure { Mark }
 
 pub const max_batch = 1 << 15
 
-pub data Batch { marks: List<Mark> } where marks.size <= max_batch
+// The pictures that a mark may make a difference to.
+pub type Role = both | as_drawn | as_snapped
+
+pub data Batch { marks: List<Mark>, roles: List<Role> }
 
 // Where a mark is among the batches.
 pub data Place { batch: u32, index: u16 }
 
-pub fn Batch.new() -> Batch { Batch { marks: [] } }
+pub fn Batch.new() -> Batch { Batch { marks: [], roles: [] } }
 pub fn Batch.is_full(self) -> Bool { @marks.size == max_batch }
-pub inline fn Batch.push(edit self, mark: Mark) { @marks.push(mark) }
+
+pub inline fn Batch.push(edit self, mark: Mark, role: Role) {
+  @marks.push(mark)
+  @roles.push(role)
+}

@@ -11,10 +11,11 @@ import ./figure { Page }
 import ./formats { Formats }
 import ./grid { Grid }
 import ./parse { Mistake, Parser, Progress }
-import ./sieve { Care, Sieve, Sifted }
+import ./sieve { Care, Sieve }
+import ./sifted { Sifted }
 
 // A piece of text and its marks stay in a core's cache, and a part is worth a core of its own.
-pub data Sizes { piece: Size = 1 << 17, part: Size = 1 << 21, block: Size = 1 << 23 }
+pub data Sizes { piece: Size = 1 << 19, part: Size = 1 << 21, block: Size = 1 << 23 }
 
 pub type Input { pub readonly page: Page, body: Body, sizes: Sizes }
 

@@ -3,7 +3,7 @@ import ./samples { Kind, mark }
 
 // Returns positions in marks, as the candidates are.
 fn lone_ids(marks: [Mark], candidates: [u32]) -> List<u32> {
-  batches = marks.chunks(50).map(chunk => Batch { marks: chunk })
+  batches = marks.chunks(50).map(chunk => samples.batch_of(chunk))
   var indexes = List.filled(batches.size, List<u16>())
   for id in candidates { indexes[id / 50].push(u16(id % 50)) }
   find_among(batches, indexes.map(list => list[..])).map(place => 50 * place.batch + place.index)

@@ -86,14 +86,14 @@ simd fn paint_tile(
   var seen = Seen {}
   for i, place in front_first {
     if front_first.get(i + 8) is some(later) { batches[later.batch].marks.prefetch(later.index) }
-    mark = mark_at(batches, place)
+    (mark, role) = (mark_at(batches, place), batches[place.batch].roles[place.index])
+    if role is not :as_snapped { _ = drawn.paint_behind(grid.outline(mark), mark.color.rgb()) }
+    if role is :as_drawn { continue }
     if snapped.paint_behind(grid.snap(mark).outline(), mark.color.rgb()) {
       seen.showing.push(place)
     } else if grid.is_speck(mark) {
       seen.doubtful.push(place)
     }
-
-    _ = drawn.paint_behind(grid.outline(mark), mark.color.rgb())
   }
 
   seen

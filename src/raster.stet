@@ -84,7 +84,7 @@ pub inline fn Outline.columns_in(self, row: Int) -> Span {
   Span { start: pixel_after(@x - reach - 1), end: pixel_after(@x + reach) }.common(@columns())
 }
 
-inline fn half_width(shape: Shape, radius: Radius, y: Int) -> Int {
+pub inline fn half_width(shape: Shape, radius: Radius, y: Int) -> Int {
   require -radius <= y <= radius
   claim every x: Int { (-result <= x <= result) == is_inside(shape, radius, x, y) }
 

@@ -1,6 +1,6 @@
 // Random figures for the tests. Marks that were generated freely would hardly ever meet.
 import random
-import ./batch { Batch }
+import ./batch { Batch, Role }
 import ./columns { Columns }
 import ./figure { Color, Coordinate, Figure, Length, Mark, Page, Shape }
 
@@ -44,7 +44,7 @@ pub fn id_of(color: Color) -> Int { 256 * Int(color.green) + color.blue }
 
 // The marks are in painting order, so the last is in front.
 pub fn batches_of(marks: [Mark], size: Size) -> List<Batch> {
-  marks.reversed().chunks(size).map(chunk => Batch { marks: chunk })
+  marks.reversed().chunks(size).map(chunk => batch_of(chunk))
 }
 
 pub fn pieces_of(marks: [Mark], size: Size) -> List<Columns> {
@@ -54,3 +54,5 @@ pub fn pieces_of(marks: [Mark], size: Size) -> List<Columns> {
     piece
   })
 }
+
+pub fn batch_of(marks: [Mark]) -> Batch { Batch { marks, roles: marks.map(_ => Role.both) } }

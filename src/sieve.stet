@@ -7,31 +7,14 @@
 
 import arrays
 import masks
-import ./batch { Batch }
 import ./columns { Columns }
 import ./cover { Cover }
 import ./figure { Coordinate, Length, Mark, Shape }
 import ./grid { Grid, units_per_inch }
 import ./raster { Area, Span }
+import ./sifted { Sifted }
+import ./sweep { Sweep }
 import ./twins { Twins }
-
-// What's left of some marks. `dropped_from` holds every mark that was dropped, apart from twins.
-pub data Sifted { batches: List<Batch> = [], mark_count: Size = 0, dropped_from: Area? = none }
-
-pub fn Sifted.add_behind(edit self, take other: Sifted) {
-  @batches.append(take other.batches)
-  @mark_count += other.mark_count
-  if other.dropped_from is some(area) { @note_dropped(area) }
-}
-
-inline fn Sifted.note_dropped(edit self, area: Area) {
-  @dropped_from = area.hull(@dropped_from else area)
-}
-
-inline fn Sifted.keep(edit self, mark: Mark) {
-  if @batches.last()?.is_full() else true { @batches.push(Batch.new()) }
-  @batches[@batches.size - 1].push(mark)
-}
 
 // A thorough sieve drops nothing but twins, so it leaves all that any mark could overlap.
 pub type Care = quick | thorough
@@ -43,6 +26,7 @@ pub type Sieve {
   twins: Twins = Twins.new(),
   pieces_until_twins: Size = 0,
   maps: Maps? = none,
+  sweep: Sweep? = none,
 }
 
 pub fn Sieve.new(grid: Grid, care: Care) -> Sieve { Sieve { grid, care } }
@@ -59,9 +43,16 @@ pub fn Sieve.add(edit self, edit marks: Columns) {
     return
   }
 
-  size = typical_size(marks)
-  if not (@maps?.suit(size) else false) { @maps = Maps.new(@grid, size) }
-  if edit @maps is some(maps) { maps.sift(marks, edit @sifted) }
+  var sample: [Mark; 15] = arrays.filled_by(k => marks.mark(k * (marks.count() - 1) / 14))
+  sample.sort_by(mark => mark.size)
+  typical = sample[7]
+  if sweep.suits(sample, typical, @grid) {
+    if not (@sweep?.takes(typical) else false) { @sweep = Sweep.new(@grid, typical) }
+    if edit @sweep is some(current) { current.sift(edit marks, edit @sifted) }
+  } else {
+    if not (@maps?.suit(typical.size) else false) { @maps = Maps.new(@grid, typical.size) }
+    if edit @maps is some(maps) { maps.sift(marks, edit @sifted) }
+  }
 }
 
 // Sifts pieces that are all in memory, and in painting order.
@@ -87,11 +78,7 @@ fn Sieve.drop_twins(edit self, edit marks: Columns) {
   if marks.count() > count - count / 8 { @pieces_until_twins = 100 }
 }
 
-fn typical_size(marks: Columns) -> Length {
-  var sizes: [i32; 15] = arrays.filled_by(k => marks.sizes[k * marks.count() / 15])
-  sizes.sort()
-  Length(sizes[7])
-}
+const group_size = 64
 
 // Marks near the page's edges are kept, since a lone mark just off the page may overlap them.
 const border = 8
@@ -132,8 +119,6 @@ fn Maps.new(grid: Grid, size: Length) -> Maps {
 }
 
 fn Maps.suit(self, size: Length) -> Bool { @size / 8 <= size <= 8 * Int(@size) }
-
-const group_size = 64
 
 simd fn Maps.sift(edit self, marks: Columns, edit sifted: Sifted) {
   (square_bits, across, up) = (@step_bits + 4, @across, @up)

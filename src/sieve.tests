@@ -1,4 +1,5 @@
 import ./samples { mark }
+import ./batch
 
 const page = Grid { dpi: 72, width: 100, height: 100 }
 
@@ -6,9 +7,9 @@ fn kept_count(marks: [Mark], care: Care = :quick) -> Size {
   sift(samples.pieces_of(marks, 100), page, care).batches.sum(batch => batch.marks.size)
 }
 
-// Returns different marks near the middle of the page, under a square that's this wide.
+// Returns marks that are spread around the middle of the page, under a square that's this wide.
 fn under_square(size: Int, square_size: Int) -> List<Mark> {
-  List.filled_by(499, i => mark(:circle, 500_000 + 10 * i, 500_000, size))
+  List.filled_by(499, i => mark(:circle, 350_000 + 3000 * (i % 100), 500_000 + i, size))
     + [mark(:square, 500_000, 500_000, square_size)]
 }
 

@@ -6,7 +6,8 @@ import ./grid { Grid }
 import ./pdf
 import ./preview
 import ./reorder
-import ./sieve { Care, Sifted }
+import ./sieve { Care }
+import ./sifted { Sifted }
 
 pub data Slimmed { pdf: List<u8>, png: List<u8>, report: Text }
 

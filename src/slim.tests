@@ -89,6 +89,27 @@ test "sifting changes nothing that's written" (seed: u32) {
     == slim_unsifted(marks, Grid.new(square_page, 72))
 }
 
+// Returns marks that creep across the page, either way, and are piled low on it. A few are odd.
+fn sweep_of(seed: u32) -> List<Mark> {
+  var rng = random.new(seed)
+  (x, y) = (rng.between(-20_000, 1_000_000), [-5000, 300_000, 950_000][rng.below(3)])
+  (shape, size) = (Shape.all[rng.below(4)], rng.between(36_000, [90_000, 400_000][rng.below(2)]))
+  (speed, height) = ([0, 20, 200, -100][rng.below(4)], rng.between(1, 300_000))
+  (step, same_color_count) = ([1, 1, 2500][rng.below(3)], [1, 250, 600][rng.below(3)])
+  List.filled_by(600, i => {
+    up = rng.below(1 + rng.below(height))
+    own_size = if rng.below(100) == 0 { 1 + rng.below(size) } else { size / step * step }
+    one = samples.mark(shape, (x + speed * i) / step * step, (y + up) / step * step, own_size)
+    Mark { ..one, color: figure.Color.from_rgb(u32(i / same_color_count)) }
+  })
+}
+
+test "sifting a sweep changes nothing that's written" (seed: u32) {
+  marks = sweep_of(seed)
+  expect slim_figure(Figure { page: square_page, marks }, 72)
+    == slim_unsifted(marks, Grid.new(square_page, 72))
+}
+
 // The square in front snaps over the speck without touching it, and the one behind touches it.
 test "a hidden speck is dropped, though all that it overlaps was sifted out" {
   speck = samples.mark(:circle, 597_000, 500_000, 1000)
