@@ -7,12 +7,14 @@
 import parallel
 import ./batch { Batch }
 import ./figure { Mark }
+import ./footprint { Footed }
 import ./grid { Grid }
 import ./isolated
 import ./preview { Findings }
 
 pub data Survivors {
-  batches: List<Batch>,
+  // These are still from front to back.
+  batches: List<List<Footed>>,
 
   // Those of them that are hidden, and were kept only because they overlap no other mark.
   lone_marks: List<Mark>,
@@ -27,8 +29,15 @@ pub fn survivors(take batches: List<Batch>, findings: [Findings], grid: Grid) ->
   lone = isolated.find_among(batches, judged.map(each_one => each_one.undecided[..]))
   lone_marks = lone.map(place => batches[place.batch].marks[place.index])
   for place in lone { judged[place.batch].fates[place.index] = :kept }
-  batches.parallel_each((number, edit batch) => keep(edit batch.marks, judged[number].fates))
-  Survivors { batches, lone_marks }
+
+  // Each batch is freed as it's replaced.
+  var kept = List.filled(batches.size, List<Footed>())
+  parallel.each_index(batches.size, number => {
+    kept[number] =
+      keep(replace(edit batches[number], Batch.new()).marks, judged[number].fates, grid)
+  })
+
+  Survivors { batches: kept, lone_marks }
 }
 
 fn judge(batches: [Batch], number: Int, findings: [Findings], grid: Grid) -> Judged {
@@ -52,12 +61,12 @@ fn judge(batches: [Batch], number: Int, findings: [Findings], grid: Grid) -> Jud
   Judged { fates, undecided }
 }
 
-fn keep(edit marks: List<Mark>, fates: [Fate]) {
-  var count = 0
+simd fn keep(marks: [Mark], fates: [Fate], grid: Grid) -> List<Footed> {
+  var indexes = List.filled(fates.size, u16(0)), count = 0
   for index, fate in fates {
-    marks[count] = marks[index]
+    indexes[count] = u16(index)
     count += Int(fate is :kept)
   }
 
-  marks.truncate(count)
+  indexes[..count].map(index => Footed.of(marks[index], grid))
 }

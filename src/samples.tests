@@ -3,6 +3,8 @@ import random
 import ./batch { Batch, Role }
 import ./columns { Columns }
 import ./figure { Color, Coordinate, Figure, Length, Mark, Page, Shape }
+import ./footprint { Footed }
+import ./grid { Grid }
 
 // The sizes are in units, of which a pixel has 10,000 at 72 dpi.
 pub table Kind | max_size: Int | spread: Int {
@@ -56,3 +58,7 @@ pub fn pieces_of(marks: [Mark], size: Size) -> List<Columns> {
 }
 
 pub fn batch_of(marks: [Mark]) -> Batch { Batch { marks, roles: marks.map(_ => Role.both) } }
+
+pub fn footed(marks: [Mark], grid: Grid) -> List<List<Footed>> {
+  batches_of(marks, 100).map(each_one => each_one.marks.map(one => Footed.of(one, grid)))
+}

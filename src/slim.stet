@@ -25,7 +25,7 @@ fn finish(take sifted: Sifted, grid: Grid) -> Slimmed? {
     return none
   }
 
-  arranged = reorder.arrange(kept.batches.flat_map(each_one => each_one.marks).reversed(), grid)
+  arranged = reorder.arrange(kept.batches, grid).flatten()
   report = """
     marks read: {mark_count}
     marks dropped: {mark_count - arranged.size}
