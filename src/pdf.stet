@@ -5,36 +5,28 @@
 // in front, where a mark that was dropped would have shown.
 
 import parallel
-import ./figure { Color, Shape }
-import ./grid { Grid, Pixels, Snapped }
+import ./figure { Color }
+import ./grid { Grid, Snapped }
+import ./steps { Stamp, Stretch, stamp_of }
 import ./zlib
 
-// Viewers add up the steps in floats, so each run of marks starts again from the page's corner.
-const run_size = 256
-const marks_per_piece = 64 * run_size
+const marks_per_piece = 1 << 14
 
-data Stamp { shape: Shape, size: Pixels }
-
-fn stamp_of(mark: Snapped) -> Stamp { Stamp { shape: mark.shape, size: mark.size } }
-
-table initial(shape: Shape) -> u8 {
-  :circle   => 'C'
-  :square   => 'S'
-  :diamond  => 'D'
-  :triangle => 'T'
-}
-
-// The marks are in painting order.
-pub fn file(grid: Grid, marks: [Snapped]) -> List<u8> {
-  var used = Set<Stamp>()
-  for mark in marks { used.add(stamp_of(mark)) }
-  stamps = used.keys()
-
-  var names = List<u8>()
-  for i, stamp in stamps {
-    add_name(edit names, stamp)
-    names.extend(" {5 + i} 0 R")
+// The parts, and the marks in each, are in painting order.
+pub fn file(grid: Grid, parts: [List<Snapped>]) -> List<u8> {
+  scale = zlib.compress("{points(grid, 1)} 0 0 {points(grid, 1)} 0 0 cm\n")
+  var pieces: List<zlib.Piece> = [scale], used = Set<Stamp>()
+  for (piece, its_stamps) in take parallel.map(
+    stretches(parts),
+    stretch => (steps.compress(stretch), stamps_in(stretch.marks)),
+  ) {
+    pieces.push(piece)
+    used.add_all(its_stamps)
   }
+
+  stamps = used.keys()
+  var names = ""
+  for i, stamp in stamps { names.add("{stamp.name()} {5 + i} 0 R") }
 
   var document = Document.new()
   document.add("<</Type/Catalog/Pages 2 0 R>>")
@@ -46,7 +38,7 @@ pub fn file(grid: Grid, marks: [Snapped]) -> List<u8> {
     ">>>>>>",
   ]))
 
-  document.add_stream("", contents(grid, marks))
+  document.add_stream("", zlib.join(pieces))
   for i, path in parallel.map(stamps, stamp => zlib.join([zlib.compress(outline_path(stamp))])) {
     size = stamps[i].size
     document.add_stream("/Type/XObject/Subtype/Form/BBox[0 0 {size} {size}]/Resources<<>>", path)
@@ -59,60 +51,29 @@ fn points(grid: Grid, pixels: Int) -> Text {
   (72.0 * F64(pixels) / F64(grid.dpi)).to_fixed(12).trim_end_chars("0").trim_suffix(".")
 }
 
-fn contents(grid: Grid, marks: [Snapped]) -> List<u8> {
-  scale = zlib.compress("{points(grid, 1)} 0 0 {points(grid, 1)} 0 0 cm\n")
-  pieces = parallel.map(marks.chunks(marks_per_piece).list(), piece => {
-    var text = List<u8>()
-    for run in piece.chunks(run_size) { add_run(edit text, run) }
-    zlib.compress(text)
-  })
-
-  zlib.join([scale] + pieces)
-}
-
-fn add_run(edit text: List<u8>, marks: [Snapped]) {
-  var left = 0, bottom = 0, color: Color? = none
-  text.extend("q\n")
-  for mark in marks {
-    if color != mark.color { add_color(edit text, mark.color) }
-    text.extend("1 0 0 1 ")
-    text.extend_number(mark.left - left, 10)
-    text.push(' ')
-    text.extend_number(mark.bottom - bottom, 10)
-    text.extend(" cm")
-    add_name(edit text, stamp_of(mark))
-    text.extend(" Do\n")
-    (left, bottom, color) = (mark.left, mark.bottom, mark.color)
-  }
-
-  text.extend("Q\n")
-}
-
-fn add_name(edit text: List<u8>, stamp: Stamp) {
-  text.extend(['/', initial(stamp.shape)])
-  text.extend_number(stamp.size, 10)
-}
-
-fn add_color(edit text: List<u8>, color: Color) {
-  for level in [color.red, color.green, color.blue] {
-    n = thousandths(level)
-    if n == 0 or n == 1000 {
-      text.extend_number(n / 1000, 10)
-    } else {
-      text.extend(['.', '0' + u8(n / 100), '0' + u8(n / 10 % 10), '0' + u8(n % 10)])
+// Cuts each part into stretches of about the same size.
+fn stretches(parts: [List<Snapped>]) -> List<Stretch> {
+  total = parts.sum(part => part.size)
+  var all = List<Stretch>(), first = 0, before: Snapped? = none
+  for part in parts {
+    if part.is_empty() { continue }
+    for marks in part.chunks(part.size.ceil_div(max(part.size / marks_per_piece, 1))) {
+      all.push(Stretch { marks, first, before, is_last: first + marks.size == total })
+      (first, before) = (first + marks.size, marks[marks.size - 1])
     }
-
-    text.push(' ')
   }
 
-  text.extend("rg\n")
+  all
 }
 
-fn thousandths(level: u8) -> Int {
-  // A viewer gets the same level back, whether it rounds or truncates.
-  claim 1000 * level <= 255 * result < 1000 * level + 500
+fn stamps_in(marks: [Snapped]) -> Set<Stamp> {
+  var used = Set<Stamp>(), last: Stamp? = none
+  for mark in marks {
+    if last != stamp_of(mark) { used.add(stamp_of(mark)) }
+    last = stamp_of(mark)
+  }
 
-  (1000 * Int(level)).ceil_div(255)
+  used
 }
 
 // Goes up the stamp's right side, and down its left. Every shape is symmetrical.

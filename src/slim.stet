@@ -25,11 +25,12 @@ fn finish(take sifted: Sifted, grid: Grid) -> Slimmed? {
     return none
   }
 
-  arranged = reorder.arrange(kept.batches, grid).flatten()
+  arranged = reorder.arrange(kept.batches, grid)
+  kept_count = arranged.sum(part => part.size)
   report = """
     marks read: {mark_count}
-    marks dropped: {mark_count - arranged.size}
-    marks kept: {arranged.size}
+    marks dropped: {mark_count - kept_count}
+    marks kept: {kept_count}
     kept though hidden: {kept.lone_marks.size}
     pixels changed: {picture.changed_pixels} of {Int(grid.width) * grid.height}
 

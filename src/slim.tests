@@ -52,8 +52,8 @@ test "reordering makes a scattered figure at least a quarter smaller" {
     5000,
     _ => samples.mark(:circle, rng.below(10_000_000), rng.below(10_000_000), 30_000),
   )
-  as_given = pdf.file(grid, marks.map(mark => grid.snap(mark)))
-  expect pdf.file(grid, reorder.arrange(samples.footed(marks, grid), grid).flatten()).size
+  as_given = pdf.file(grid, [marks.map(mark => grid.snap(mark))])
+  expect pdf.file(grid, reorder.arrange(samples.footed(marks, grid), grid)).size
     < as_given.size * 3 / 4
 }
 

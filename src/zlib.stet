@@ -139,6 +139,7 @@ fn first_part(head: Int) -> Ranged {
 pub type Tokens { list: List<u32> = [] }
 
 pub fn Tokens.new() -> Tokens { Tokens {} }
+pub fn Tokens.count(self) -> Size { @list.size }
 
 pub inline fn Tokens.add_byte(edit self, byte: u8) { @list.push(u32(byte) | (no_distance << 9)) }
 
