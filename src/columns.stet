@@ -24,6 +24,16 @@ inline fn resize_list<T: Plain>(edit list: List<T>, size: Size, zero: T) {
   if size < list.size { list.truncate(size) } else { list.grow_to(size, zero) }
 }
 
+// The positions are in rising order.
+pub fn Columns.keep_only(edit self, positions: [Size]) {
+  for to, from in positions {
+    (@xs[to], @ys[to]) = (@xs[from], @ys[from])
+    (@sizes[to], @looks[to]) = (@sizes[from], @looks[from])
+  }
+
+  @resize(positions.size)
+}
+
 pub fn Columns.push(edit self, mark: Mark) {
   @xs.push(mark.x)
   @ys.push(mark.y)

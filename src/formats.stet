@@ -36,31 +36,42 @@ pub const window_size = 8192
 const max_records = 608  // A mark's line has at least 14 bytes, and this is a multiple of 16.
 
 // Each set has two formats, the newer one first.
-const set_bits = 10
+const set_bits = 11
+type SetNumber = u16 where it < 1 << set_bits
 
 pub type Formats {
   sets: List<[Format; 2]>,
-  ends: [u16; window_size + 4] = [0; window_size + 4],
+  starts: [u16; window_size + 17] = [0; window_size + 17],
+  // It has room for any u16, which saves a guard.
+  landmarks: [u8; (1 << 16) / 8 + 8] = [0; (1 << 16) / 8 + 8],
+  line_sets: [SetNumber; window_size] = [0; window_size],
   records: [u8; record_size * max_records] = [0; record_size * max_records],
   extras: [u8; 4 * max_records] = [0; 4 * max_records],
 }
 
 pub fn Formats.new() -> Formats { Formats { sets: List.filled(1 << set_bits, [Format {}; 2]) } }
 
-// Finds the line feeds in a window, and returns how many there are.
-pub simd fn Formats.find_lines(edit self, window: [u8]) -> Size {
+// Finds the lines that end in a window, and returns how many there are.
+pub fn Formats.find_lines(edit self, window: [u8]) -> Size {
+  count = @find_starts(window)
+  @find_sets(count)
+  count
+}
+
+simd fn Formats.find_starts(edit self, window: [u8]) -> Size {
   require window.size <= window_size
 
   var count = 0
   for at in 0..window.size - 63 by 64 {
+    @landmarks.store_le64(at / 8, masks.bitmask_x64(k => is_landmark(window[at + k])))
     var feeds = masks.bitmask_x64(k => window[at + k] == '\n')
     found = feeds.count_ones()
 
     // Writing a few too many is quicker than a branch for each.
-    var next = count
+    var next = count + 1
     loop {
-      for edit end in @ends[next..next + 4] {
-        end = u16.wrap(at + feeds.trailing_zeros())
+      for edit start in @starts[next..next + 4] {
+        start = u16.wrap(at + 1 + feeds.trailing_zeros())
         feeds &= feeds -% 1
       }
 
@@ -74,10 +85,30 @@ pub simd fn Formats.find_lines(edit self, window: [u8]) -> Size {
   count
 }
 
-// Returns where a line of the window starts.
-pub fn Formats.start_of(self, line: Size) -> Size {
-  if line == 0 { 0 } else { Int(@ends[line - 1]) + 1 }
+// This is done ahead, or each line's shuffle would wait a long time for its set.
+simd fn Formats.find_sets(edit self, line_count: Size) {
+  for group in 0..line_count.ceil_div(16) {
+    starts = @starts[16 * group..16 * group + 17]
+    var words = [u64(0); 16]
+    for k in 0..16 { words[k] = @landmarks.load_le64(starts[k] / 8) }
+    var sets = [u16(0); 16]
+    for k in 0..16 {
+      in_line = u64.max_value() >> Int((starts[k] -% starts[k + 1]) & 63)
+      bits = (words[k] >> Int(starts[k] % 8)) & in_line
+      hash = u32.wrap(bits) *% 0x9e37_79b1 +% u32(bits >> 32) *% 0x85eb_ca6b
+      sets[k] = u16(hash >> (32 - set_bits))
+    }
+
+    for k in 0..16 { @line_sets[16 * group + k] = SetNumber(sets[k]) }
+  }
 }
+
+// Lines with the same format have the same landmarks. The letters from q on tell a square from a
+// circle.
+inline fn is_landmark(byte: u8) -> Bool { byte -% '0' >= 'q' - '0' }
+
+// Returns where a line of the window starts.
+pub fn Formats.start_of(self, line: Size) -> Size { @starts[line] }
 
 // Adds the marks on the window's lines, from `first` up to `last` or one whose format isn't known,
 // and returns how many it added. Returns none if one of them has a bad color or a size of 0. The
@@ -87,30 +118,22 @@ pub fn Formats.read(edit self, text: [u8], first: Size, last: Size, edit marks: 
   if count == 0 or @add_marks(count, edit marks) { count } else { none }
 }
 
-// Lines with the same format have the same set. The letters from q on tell a square from a circle.
-inline fn set_of(line: [u8; max_line], length: Int) -> Int {
-  landmarks = masks.bitmask_x64(k => line[k] -% '0' >= 'q' - '0') <<% (~length & 63)
-  Int((landmarks *% 0x9e37_79b9_7f4a_7c15) >> (64 - set_bits))
-}
-
 simd fn Formats.pick_digits(edit self, text: [u8], first: Size, last: Size) -> Size {
   sets = @sets[..1 << set_bits]
-  ends = @ends[first..last].first_items(max_records)
-  var at = @start_of(first)
-  for i, end in ends {
-    ahead = text[at..at + max_line]
+  starts = @starts[first..last].first_items(max_records)
+  line_sets = @line_sets[first..first + starts.size]
+  for i, start in starts {
+    ahead = text[start..Int(start) + max_line]
     var line = [u8(0); max_line]
     for k in 0..max_line { line[k] = ahead[k] }
-    set = sets[set_of(line, Int(end) - at)]
+    set = sets[line_sets[i]]
     if not set[0].pick(line, i, edit @records, edit @extras) {
       hint.cold_path()
       if not set[1].pick(line, i, edit @records, edit @extras) { return i }
     }
-
-    at = Int(end) + 1
   }
 
-  ends.size
+  starts.size
 }
 
 // Writes a line's record and extras, or returns false if it doesn't have this format.
@@ -203,14 +226,16 @@ inline fn number(whole: i16, fraction: i16, extra: u32) -> i32 {
   if extra & negative == 0 { units } else { -units }
 }
 
-// Remembers the format of a line that holds a mark, if its numbers are plain decimals with up to
-// four digits before the point. The text starts with the line, whose length is without its feed.
-pub fn Formats.learn(edit self, text: [u8], length: Size, shape: Shape) {
-  if length >= max_line or text.size < max_line { return }
+// Remembers the format of one of the window's lines, which holds a mark, if its numbers are plain
+// decimals with up to four digits before the point.
+pub fn Formats.learn(edit self, window: [u8], line: Size, shape: Shape) {
+  text = window[@start_of(line)..@start_of(line + 1)]
+  length = text.size - 1
+  if length >= max_line { return }
 
   // The line feed is a byte that has to match exactly, so it's picked as a zero.
   var format = Format { counts: [255; max_line], picks: [u8(length); max_line] }, at = 0
-  format.lowest[..length + 1].copy_from(text[..length + 1])
+  format.lowest[..length + 1].copy_from(text)
   format.counts[..length + 1].fill(1)
   format.picks.store_le32(fixed_at, u32(Int(shape)) << 24)
   for field in 0..3 {
@@ -222,9 +247,7 @@ pub fn Formats.learn(edit self, text: [u8], length: Size, shape: Shape) {
   format.expect_digits(color_at, color_at + 6, 'f')
   for k in 0..6 { format.picks[25 + k + k / 3] = u8(color_at + k) }
 
-  var line = [u8(0); max_line]
-  line.copy_from(text[..max_line])
-  edit set = @sets[set_of(line, length)]
+  edit set = @sets[@line_sets[line]]
   set[1] = set[0]
   set[0] = format
 }

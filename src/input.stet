@@ -1,6 +1,6 @@
 // Reads a figure's marks into sieves, which need them from front to back.
 //
-// A long file is read backward, in a part for each core, and only what the sieves keep is stored.
+// A long file is read backward, in parts on all the cores, and only what the sieves keep is stored.
 // Anything else has to be read from its start, so all its marks are held until it ends.
 
 import cores
@@ -15,7 +15,7 @@ import ./sieve { Care, Sieve }
 import ./sifted { Sifted }
 
 // A piece of text and its marks stay in a core's cache, and a part is worth a core of its own.
-pub data Sizes { piece: Size = 1 << 19, part: Size = 1 << 21, block: Size = 1 << 23 }
+pub data Sizes { piece: Size = 1 << 18, part: Size = 1 << 21, block: Size = 1 << 23 }
 
 pub type Input { pub readonly page: Page, body: Body, sizes: Sizes }
 
@@ -81,25 +81,34 @@ fn join(take parts: List<Sifted>) -> Sifted {
   whole
 }
 
+// Deals out a file's parts from front to back. So each part that a core gets is behind all that its
+// sieve has seen.
+locked port Parts = Dealer { next }
+
+type Dealer { left: Size }
+
+fn Dealer.next(edit self) -> Size? {
+  if @left == 0 { return none }
+  @left -= 1
+  @left
+}
+
 fn Lines.sift(self, grid: Grid, care: Care, sizes: Sizes) -> Sifted {
-  count = ((@end - @start) / sizes.part).clamp(1, cores.count())
-  cuts = List.filled_by(count + 1, k => @next_line(@start + (@end - @start) * k / count))
-  results = cores.map(List.filled_by(count, k => k), k => {
-    var sieve = Sieve.new(grid, care)
-    var known = Formats.new()
-    var marks = Columns {}
-    var total = Progress {}
-    @each_piece_backward(cuts[k], cuts[k + 1], sizes.piece, text => {
-      marks.resize(0)
-      total = parse.read_marks(text, edit known, edit marks).then(total)
-      if total.problem is none { sieve.add(edit marks) }
-    })
+  cuts = @cut_into_parts(sizes.part)
+  var results = List<(Size, Progress, Sifted)>()
+  with Parts = Dealer { left: cuts.size - 1 } {
+    workers = List.filled(min(cores.count(), cuts.size - 1), 0)
+    for found in take cores.map(
+      workers,
+      _ => @sift_parts(cuts, Sieve.new(grid, care), sizes.piece),
+    ) {
+      results.append(found)
+    }
+  }
 
-    (total, sieve.finish())
-  })
-
+  results.sort_by(result => result.0)
   var total = Progress { lines_read: @lines_before }, parts = List<Sifted>(), mark_count = 0
-  for (progress, part) in take results {
+  for (_, progress, part) in take results {
     total = total.then(progress)
     mark_count += part.mark_count
     total.check(mark_count)
@@ -107,6 +116,41 @@ fn Lines.sift(self, grid: Grid, care: Care, sizes: Sizes) -> Sifted {
   }
 
   join(parts)
+}
+
+// Returns where the parts start and end. Large parts hide more of their own marks, but those that
+// are dealt last are small, so that the cores finish together.
+fn Lines.cut_into_parts(self, min_size: Size) -> List<Size> {
+  var cuts: List<Size> = [@end], at = @end
+  while at > @start {
+    at = max(at - max((at - @start) / (cores.count() + 2), min_size), @start)
+    cuts.push(@next_line(at))
+  }
+
+  cuts.reversed()
+}
+
+// Returns the number of each part that this core was dealt, with what came of it.
+fn Lines.sift_parts(
+  self,
+  cuts: [Size],
+  take sieve: Sieve,
+  piece_size: Size,
+) -> List<(Size, Progress, Sifted)> {
+  var known = Formats.new(), marks = Columns {}, buffer = List.filled(piece_size, u8(0))
+  var results = List<(Size, Progress, Sifted)>()
+  while Parts.next() is some(part) {
+    var total = Progress {}
+    @each_piece_backward(cuts[part], cuts[part + 1], edit buffer, text => {
+      marks.resize(0)
+      total = parse.read_marks(text, edit known, edit marks).then(total)
+      if total.problem is none { sieve.add(edit marks) }
+    })
+
+    results.push((part, total, sieve.take_sifted()))
+  }
+
+  results
 }
 
 // Returns where the first line starts that doesn't start before an offset.
@@ -123,8 +167,8 @@ fn Lines.next_line(self, offset: Size) -> Size {
 }
 
 // Visits the lines from start up to end in pieces, the last piece first.
-fn Lines.each_piece_backward(self, start: Size, end: Size, piece_size: Size, visit: fn([u8])) {
-  var buffer = List.filled(piece_size, u8(0)), at = end
+fn Lines.each_piece_backward(self, start: Size, end: Size, edit buffer: List<u8>, visit: fn([u8])) {
+  var at = end
   while at > start {
     size = min(buffer.size, at - start)
     @read(at - size, edit buffer[..size])

@@ -111,10 +111,9 @@ pub fn read_marks(text: [u8], edit known: Formats, edit marks: Columns) -> Progr
       fields.at = start + known.start_of(line)
       if line == line_count { break }
 
-      line_start = fields.at
       if fields.line(edit progress) is some(mark) {
         marks.push(mark)
-        known.learn(text[line_start..], fields.at - line_start - 1, mark.shape)
+        known.learn(window, line, mark.shape)
       }
 
       if progress.problem is not none { break }

@@ -40,7 +40,7 @@ fn cell_side(batches: [List<Footed>], count: Size, grid: Grid) -> Int {
       * min(box.rows.end - box.rows.start, grid.height)
   }))
 
-  area = F64(grid.width) * F64(grid.height) + areas.sum(each_area => F64(each_area))
+  area = F64(Int(grid.width) * grid.height + areas.sum(each_area => i128(each_area)))
   (area / F64(16 * count + 1)).sqrt().ceil().to_int() else panic("an area is finite")
 }
 
@@ -73,11 +73,15 @@ fn Part.marks(self, batches: [List<Footed>]) -> List<Footed> {
 const turn_count = 64
 
 fn split(batches: [List<Footed>], cells: Cells, count: Size, part_size: Size) -> List<Part> {
-  var sample = List<u64>()
+  // The parts decide how the PDF is compressed, so they mustn't depend on where the batches end.
+  var sample = List<u64>(), index = 0
   for batch in batches {
-    for index in 0..batch.size by count.ceil_div(16 * turn_count) {
+    while index < batch.size {
       sample.push(batch[index].rank())
+      index += count.ceil_div(16 * turn_count)
     }
+
+    index -= batch.size
   }
 
   sample.sort()
@@ -98,7 +102,7 @@ fn split(batches: [List<Footed>], cells: Cells, count: Size, part_size: Size) ->
 
   sorted = parallel.map(turns, batch => {
     var by_part = List.filled(parts.size, List<u16>())
-    for index, turn in batch { by_part[part_of[turn]].push(u16(index)) }
+    for at, turn in batch { by_part[part_of[turn]].push(u16(at)) }
     by_part
   })
 

@@ -74,3 +74,10 @@ test "the order is the plain version's, however the work is split" (
     expect arrange_marks(drawn.marks, grid, part_size) == expected
   }
 }
+
+test "the parts are the same wherever the batches end" {
+  drawn = samples.cloud(1, :specks, 2500)
+  grid = Grid.new(drawn.page, 600)
+  batches = samples.footed(drawn.marks, grid)
+  expect arrange(batches, grid, 100) == arrange([batches.flatten()], grid, 100)
+}

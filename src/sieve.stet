@@ -31,7 +31,8 @@ pub type Sieve {
 
 pub fn Sieve.new(grid: Grid, care: Care) -> Sieve { Sieve { grid, care } }
 
-pub fn Sieve.finish(take self) -> Sifted { take @sifted }
+// Returns what's left of the marks that were added since the last call.
+pub fn Sieve.take_sifted(edit self) -> Sifted { replace(edit @sifted, Sifted {}) }
 
 // The marks are in painting order, and are behind all those that were added before.
 pub fn Sieve.add(edit self, edit marks: Columns) {
@@ -63,7 +64,7 @@ pub fn sift(pieces: [Columns], grid: Grid, care: Care) -> Sifted {
     sieve.add(edit marks)
   }
 
-  sieve.finish()
+  sieve.take_sifted()
 }
 
 // Most plots have no twins, so this only looks now and then until it finds many.
@@ -75,7 +76,7 @@ fn Sieve.drop_twins(edit self, edit marks: Columns) {
 
   count = marks.count()
   @twins.drop_from(edit marks)
-  if marks.count() > count - count / 8 { @pieces_until_twins = 100 }
+  if marks.count() > count - count / 8 { @pieces_until_twins = 200 }
 }
 
 const group_size = 64

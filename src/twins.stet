@@ -22,7 +22,7 @@ pub simd fn Twins.drop_from(edit self, edit marks: Columns) {
   edit slots = @slots[..slot_count]
   (xs, ys, sizes, looks) =
     (marks.xs[..count], marks.ys[..count], marks.sizes[..count], marks.looks[..count])
-  var kept = Columns {}
+  var kept = List<Size>()
   for at in reverse 0..count {
     center = u64(u32.wrap(xs[at])) | (u64(u32.wrap(ys[at])) << 32)
     size_and_shape = u32.wrap(sizes[at]) | ((looks[at] >> 24) <<% 30)
@@ -34,7 +34,7 @@ pub simd fn Twins.drop_from(edit self, edit marks: Columns) {
 
     if slots[slot].has_two { continue }
     hint.cold_path()
-    kept.push(marks.mark(at))
+    kept.push(at)
     if slots[slot].size_and_shape != 0 {
       slots[slot].has_two = true
     } else if @used < slot_count / 2 {
@@ -46,6 +46,5 @@ pub simd fn Twins.drop_from(edit self, edit marks: Columns) {
     }
   }
 
-  marks.resize(0)
-  for at in reverse 0..kept.count() { marks.push(kept.mark(at)) }
+  if kept.size < count { marks.keep_only(kept.reversed()) }
 }

@@ -112,13 +112,28 @@ def read_png(png):
 
 marks = list(make_marks())
 lines = (f"{x / 1000} {y / 1000} {size / 1000} #{color} {shape}\n" for x, y, size, color, shape in marks)
-report = subprocess.run(
-    [os.environ["PROGRAM"], "-", "--dpi", str(DPI), "--out", "f.pdf", "--preview", "f.png"],
-    input="page 216 144\n" + "".join(lines), stdout=subprocess.PIPE, text=True, check=True,
-).stdout
+text = "page 216 144\n" + "".join(lines)
+with open("plot", "w") as plot:
+    plot.write(text)
 
-with open("f.pdf", "rb") as pdf_file, open("f.png", "rb") as png_file:
-    pdf, preview = pdf_file.read(), read_png(png_file.read())
+
+def run(file, cores, **source):
+    printed = subprocess.run(
+        [os.environ["PROGRAM"], file, "--dpi", str(DPI), "--out", "f.pdf", "--preview", "f.png"],
+        env={**os.environ, "STET_CORES": str(cores)}, stdout=subprocess.PIPE, text=True, check=True, **source,
+    ).stdout
+    with open("f.pdf", "rb") as pdf_file, open("f.png", "rb") as png_file:
+        return printed, pdf_file.read(), png_file.read()
+
+
+# A pipe is read from its start. A file's parts are dealt to cores that all work at once.
+report, pdf, png = run("-", 4, input=text)
+for cores in (1, 3, 8):
+    assert run("plot", cores) == (report, pdf, png), f"the files differ on {cores} cores"
+with open("plot") as plot:
+    assert run("-", 4, stdin=plot) == (report, pdf, png), "the files differ after < plot"
+
+preview = read_png(png)
 written = list(read_pdf(pdf))
 assert f"marks read: {COUNT}\n" in report and f"marks kept: {len(written)}\n" in report, report
 assert paint(written) == preview, "the preview isn't what the PDF draws"
