@@ -3,7 +3,6 @@
 
 import ./batch { Batch, Place }
 import ./canvas
-import ./figure { Mark }
 import ./grid { Grid }
 import ./raster { Span }
 
@@ -34,7 +33,7 @@ fn part(number: Int, bits: Int, size: Int) -> Span {
 // snapped. They're in the batch's order.
 pub type ByBand = List<List<u16>>
 
-pub simd fn Layout.sort_into_bands(self, marks: [Mark]) -> ByBand {
+pub simd fn Layout.sort_into_bands(self, marks: Batch) -> ByBand {
   var bands = List.filled(@band_count(), List<u16>())
   for index, mark in marks {
     rows = @grid.reach(mark.y, mark.size).common(Span { start: 0, end: @grid.height })
@@ -58,8 +57,8 @@ pub simd fn Layout.sort_into_tiles(
   for number, batch in batches {
     indexes = sorted[number][band]
     for i, index in indexes {
-      if indexes.get(i + 16) is some(later) { batch.marks.prefetch(later) }
-      mark = batch.marks[index]
+      if indexes.get(i + 16) is some(later) { batch.prefetch(later) }
+      mark = batch[index]
       columns = @grid.reach(mark.x, mark.size).common(Span { start: 0, end: @grid.width })
       if columns.is_empty() { continue }
       for tile in columns.start >> @tile_bits..=(columns.end - 1) >> @tile_bits {

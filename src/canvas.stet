@@ -6,8 +6,10 @@
 // last ink that showed there. So a mark with that ink only has to set its bits.
 
 import masks
+import ./columns { rgb }
+import ./group { Group, Outlines, group_size }
 import ./png { Run }
-import ./raster { Outline, Span, subpixels }
+import ./raster { Span, subpixel_bits, subpixels }
 
 pub const width_bits = 9
 pub const height_bits = 8
@@ -73,34 +75,46 @@ pub simd fn Canvas.start(edit self, columns: Span) {
   }
 }
 
-// Paints a shape behind all that's been painted, and returns whether any of it shows in this tile.
-pub inline fn Canvas.paint_behind(edit self, outline: Outline, ink: u32) -> Bool {
-  columns = outline.columns().moved(-@left).common(Span { start: 0, end: @width })
-  rows = outline.rows().moved(-@bottom).common(Span { start: 0, end: @height })
-  if columns.is_empty() | rows.is_empty() { return false }
+// Paints a group's marks behind all that's been painted, the first in front, with their colors as
+// ink. Returns a bit for each, set if any of it shows in this tile.
+pub simd fn Canvas.paint_behind(edit self, marks: Group, outlines: Outlines) -> u64 {
+  (left, bottom) = (i32(subpixels * @left), i32(subpixels * @bottom))
+  (width, height) = (i32(@width), i32(@height))
+  var xs = [i32(0); group_size], ys = [i32(0); group_size]
+  var all_acrosses = [u32(0); group_size], all_ups = [u32(0); group_size]
+  for k in 0..group_size {
+    (xs[k], ys[k]) = (outlines.xs[k] -% left, outlines.ys[k] -% bottom)
+    all_acrosses[k] = blocks_under(xs[k], outlines.radii[k], width, block_width)
+    all_ups[k] = blocks_under(ys[k], outlines.radii[k], height, block_height)
+  }
 
-  // In a dense plot, most of the blocks under a mark are full.
-  ups = u8.wrap(bits_between(rows.start / block_height, (rows.end - 1) / block_height))
-  var acrosses = bits_between(columns.start / block_width, (columns.end - 1) / block_width)
-    & masks.bitmask_x32(across => @open[across] & ups != 0)
-
-  (x, y) = (outline.x - subpixels * @left, outline.y - subpixels * @bottom)
-  var shows = false
-  while acrosses != 0 {
-    across = acrosses.trailing_zeros()
-    acrosses &= acrosses - 1
-    spans =
-      raster.column_spans(outline.shape, outline.radius, x - subpixels * block_width * across, y)
-
-    var pending = @open[across] & ups
-    while pending != 0 {
-      up = pending.trailing_zeros()
-      pending &= pending - 1
-      if @cover(across, up, spans, ink) { shows = true }
+  var showing = u64(0)
+  for k in 0..marks.count {
+    // In a dense plot, most of the blocks under a mark are full.
+    ups = u8.wrap(all_ups[k])
+    var acrosses = all_acrosses[k] & masks.bitmask_x32(across => @open[across] & ups != 0)
+    while acrosses != 0 {
+      across = acrosses.trailing_zeros()
+      acrosses &= acrosses - 1
+      x = xs[k] -% i32(subpixels * block_width * across)
+      spans = raster.column_spans(marks.get(k).shape(), outlines.radii[k], x, ys[k])
+      var pending = @open[across] & ups
+      while pending != 0 {
+        up = pending.trailing_zeros()
+        pending &= pending - 1
+        showing |= u64(@cover(across, up, spans, rgb(marks.looks[k]))) << k
+      }
     }
   }
 
-  shows
+  showing
+}
+
+// Returns a bit for each column or row of blocks that a shape's box reaches.
+inline fn blocks_under(center: i32, radius: i32, size: i32, block_size: i32) -> u32 {
+  start = max((center -% radius +% subpixels / 2) >> subpixel_bits, 0)
+  end = min((center +% radius +% subpixels / 2) >> subpixel_bits, size)
+  if start < end { bits_of(start / block_size, (end -% 1) / block_size +% 1) } else { 0 }
 }
 
 inline fn Canvas.cover(
@@ -207,10 +221,4 @@ inline fn bits_from(start: i32) -> u32 {
 
   skipped = u32(max(start, 0))
   if skipped < 32 { u32.max_value() <<% Int(skipped) } else { 0 }
-}
-
-inline fn bits_between(first: Int, last: Int) -> u32 {
-  require 0 <= first <= last < 32
-
-  u32((2 << last) - (1 << first))
 }

@@ -1,7 +1,10 @@
 import random
+import ./columns { shape_shift }
 import ./figure { Shape }
 import ./grid { Grid, Pixels }
+import ./group { each_lane }
 import ./model
+import ./raster { Outline }
 
 test "a span's bits stop at the word's edges" {
   expect bits_of(1, 4) == 0b1110
@@ -22,6 +25,14 @@ test "painting tiles from the front matches painting the page from the back" (se
   })
 
   // Marks share a few inks, one of which is the background's.
+  var marks = Group { count: 40 }, lanes = Outlines {}
+  for id, outline in outlines {
+    k = 39 - id
+    marks.looks[k] = u32((Int(outline.shape) << shape_shift) + id % 7)
+    (lanes.xs[k], lanes.ys[k], lanes.radii[k]) =
+      (i32(outline.x), i32(outline.y), i32(outline.radius))
+  }
+
   rows = Span { start: 0, end: height }
   var canvas = Canvas.new(rows), blank = Canvas.new(rows), runs = List.filled(height, List<Run>())
   var shown = Set<Int>(), painted_count = 0
@@ -29,9 +40,7 @@ test "painting tiles from the front matches painting the page from the back" (se
   for left in 0..width by tile_width {
     columns = Span { start: left, end: min(left + tile_width, width) }
     canvas.start(columns)
-    for id, outline in reverse outlines {
-      if canvas.paint_behind(outline, u32(id % 7)) { shown.add(id) }
-    }
+    each_lane(canvas.paint_behind(marks, lanes), k => { shown.add(39 - k) })
 
     canvas.finish(0)
     blank.start(columns)

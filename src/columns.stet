@@ -1,8 +1,36 @@
-// A run of marks with a list for each field, so that vector code can work on many at once.
+// Marks in the forms that vector code can work on.
 
 import ./figure { Color, Coordinate, Length, Mark, Shape }
 
-// A look is a mark's color as 0xRRGGBB, with its shape's number in the byte above.
+// A mark as plain numbers. From its lowest bits up, its look has its color as 0xRRGGBB, two bits
+// for its shape's number, and a bit for each picture that it's known to make no difference to.
+pub data Packed { x: i32, y: i32, size: i32, look: u32 }
+
+pub const shape_shift = 24
+pub const not_drawn = 1 << 26
+pub const not_snapped = 1 << 27
+
+pub inline fn shape_number(look: u32) -> Int { (look >> shape_shift) & 3 }
+pub inline fn rgb(look: u32) -> u32 { look & 0xff_ff_ff }
+
+pub fn Packed.of(mark: Mark) -> Packed {
+  look = (u32(Int(mark.shape)) << shape_shift) | mark.color.rgb()
+  Packed { x: mark.x, y: mark.y, size: mark.size, look }
+}
+
+pub inline fn Packed.shape(self) -> Shape { Shape.all[shape_number(@look)] }
+
+pub inline fn Packed.mark(self) -> Mark {
+  Mark {
+    x: Coordinate(@x),
+    y: Coordinate(@y),
+    size: Length(@size),
+    color: Color.from_rgb(@look),
+    shape: @shape(),
+  }
+}
+
+// A run of marks with a list for each field.
 pub data Columns {
   xs: List<i32> = [],
   ys: List<i32> = [],
@@ -35,21 +63,13 @@ pub fn Columns.keep_only(edit self, positions: [Size]) {
 }
 
 pub fn Columns.push(edit self, mark: Mark) {
-  @xs.push(mark.x)
-  @ys.push(mark.y)
-  @sizes.push(mark.size)
-  @looks.push((u32(Int(mark.shape)) << 24) | mark.color.rgb())
+  Packed { x, y, size, look } = Packed.of(mark)
+  @xs.push(x)
+  @ys.push(y)
+  @sizes.push(size)
+  @looks.push(look)
 }
 
-pub inline fn Columns.mark(self, at: Int) -> Mark {
-  look = @looks[at]
-  Mark {
-    x: Coordinate(@xs[at]),
-    y: Coordinate(@ys[at]),
-    size: Length(@sizes[at]),
-    color: Color.from_rgb(look),
-    shape: Shape.all[look >> 24],
-  }
+pub inline fn Columns.get(self, at: Int) -> Packed {
+  Packed { x: @xs[at], y: @ys[at], size: @sizes[at], look: @looks[at] }
 }
-
-pub fn Columns.marks(self) -> List<Mark> { List.filled_by(@count(), at => @mark(at)) }

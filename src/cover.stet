@@ -4,111 +4,141 @@
 // covered, both as the marks were drawn and as they're snapped. It may miss such a cell, but is
 // never wrong.
 
+import arrays
 import masks
 import ./canvas { bits_of }
-import ./figure { Length, Mark, Shape }
+import ./columns { shape_number }
+import ./figure { Length, Shape }
 import ./grid { Grid, units_per_inch }
-import ./raster { Area, Outline, Radius, Span, subpixels }
+import ./group { Group, Lane, Lanes, Outlines, group_size }
+import ./raster { subpixel_bits, subpixels }
 
 // Smaller cells hide more marks, and take more time and memory.
 const cells_per_mark = 16
 const max_cells = 1 << 26
 
-type CellBits = Int where 0 <= it <= 21
+type CellBits = Int where 0 <= it <= 17
 
 // A word holds 32 rows of one column, and the next word holds the same rows of the next column.
-pub type Cover { grid: Grid, cell_bits: CellBits, across: Size, up: Size, words: List<u32> }
+pub type Cover { grid: Grid, cell_bits: CellBits, across: u32, up: u32, words: List<u32> }
 
 // Returns an empty mask, whose cells suit marks of this size.
 pub fn Cover.new(grid: Grid, size: Length) -> Cover {
   for_marks = u64(Int(size) * grid.dpi / units_per_inch / cells_per_mark).bit_width()
   for_page = u64(Int(grid.width) * grid.height / max_cells).bit_width().ceil_div(2)
   cell_bits = CellBits(max(for_marks, for_page))
-  (across, up) =
-    (Int(grid.width).ceil_div(1 << cell_bits), Int(grid.height).ceil_div(1 << cell_bits))
-  Cover { grid, cell_bits, across, up, words: List.filled(across * up.ceil_div(32) + 16, 0) }
+  across = Int(grid.width).ceil_div(1 << cell_bits)
+  up = Int(grid.height).ceil_div(1 << cell_bits)
+  words = List.filled(across * up.ceil_div(32) + 16, u32(0))
+  Cover { grid, cell_bits, across: u32(across), up: u32(up), words }
 }
 
-// Returns whether every pixel of an area on the page is known to be covered.
-pub inline fn Cover.is_full(self, area: Area) -> Bool {
-  (left, right) = (area.columns.start >> @cell_bits, ((area.columns.end - 1) >> @cell_bits) + 1)
-  (bottom, top) = (area.rows.start >> @cell_bits, ((area.rows.end - 1) >> @cell_bits) + 1)
-  for strip in bottom >> 5..=(top - 1) >> 5 {
-    rows = bits_of(i32(bottom - 32 * strip), i32(top - 32 * strip))
-    for column in left..right by 16 {
-      words = @words[strip * @across + column..][..16]
-      gaps = masks.bitmask_x16(k => rows & ~words[k] != 0)
-      if Int(gaps).trailing_zeros() < min(right - column, 16) { return false }
+// The pixels or cells from left and bottom, up to but not including right and top.
+pub data Boxes {
+  lefts: Lanes = [0; group_size],
+  rights: Lanes = [0; group_size],
+  bottoms: Lanes = [0; group_size],
+  tops: Lanes = [0; group_size],
+}
+
+// Returns whether every pixel of a box that's on the page is known to be covered.
+pub inline fn Cover.is_full(self, pixels: Boxes, k: Lane) -> Bool {
+  (left, last) = (Int(pixels.lefts[k] >> @cell_bits), Int((pixels.rights[k] -% 1) >> @cell_bits))
+  (bottom, highest) = (pixels.bottoms[k] >> @cell_bits, (pixels.tops[k] -% 1) >> @cell_bits)
+  for strip in bottom >> 5..=highest >> 5 {
+    rows = bits_of(bottom -% 32 *% strip, highest +% 1 -% 32 *% strip)
+    for column in left..last + 1 by 16 {
+      at = Int(strip) * @across + column
+      words = @words[at..at + 16]
+      gaps = masks.bitmask_x16(lane => rows & ~words[lane] != 0)
+      if u64(gaps).trailing_zeros() <= min(last - column, 15) { return false }
     }
   }
 
   true
 }
 
-// Adds a mark behind the others. Returns false only if it shows nowhere on the page, either as
-// drawn or as snapped.
-pub inline fn Cover.add(edit self, mark: Mark) -> Bool {
-  (first, second) = @outlines_of(mark)
-  columns = first.columns().hull(second.columns()).common(Span { start: 0, end: @across })
-  rows = first.rows().hull(second.rows()).common(Span { start: 0, end: @up })
-  if columns.is_empty() | rows.is_empty() { return false }
+// Asks the memory for the words under a pixel.
+pub inline fn Cover.prefetch(self, column: i32, row: i32) {
+  @words.prefetch(Int(row >> @cell_bits >> 5) * @across + (column >> @cell_bits))
+}
 
-  var gaps = [u32(0); 16]
-  for column in columns.start..columns.end by 16 {
-    a = raster.column_spans(mark.shape, first.radius, first.x - subpixels * column, first.y)
-    b = raster.column_spans(mark.shape, second.radius, second.x - subpixels * column, second.y)
-    on_page = i32(@across - column)
-    for strip in rows.start >> 5..=(rows.end - 1) >> 5 {
-      edit words = @words[strip * @across + column..][..16]
-      row = i32(32 * strip)
-      var after = [u32(0); 16]
-      for k in 0..16 {
-        in_a = bits_of(a.starts[k] -% row, a.ends[k] -% row)
-        in_b = bits_of(b.starts[k] -% row, b.ends[k] -% row)
-        gaps[k] |= (in_a | in_b) & ~words[k]
-        after[k] = if i32(k) < on_page { words[k] | (in_a & in_b) } else { words[k] }
-      }
+// Two outlines for each mark, which are measured in cells, and the cells that they may reach. A
+// mark covers all of a cell that's in both, and none of a cell that's in neither.
+pub data Stencils { first: Outlines, second: Outlines, cells: Boxes = Boxes {} }
 
-      for k in 0..16 { words[k] = after[k] }
+// Only those of marks whose centers are on the page mean anything.
+pub simd fn Cover.stencils(self, marks: Group) -> Stencils {
+  var stencils = Stencils { first: marks.as_drawn(@grid), second: marks.as_snapped(@grid) }
+  (bits, across, up) = (@cell_bits, i32(@across), i32(@up))
+  edit a = stencils.first
+  edit b = stencils.second
+  if bits > 0 {
+    // Each way, the slack is how far a center may be from the one between the two, and a pixel from
+    // the middle of its cell. The rest is for rounding.
+    in_cell = i32(((1 << bits) - 1) * (subpixels / 2) + (1 << bits) + 1)
+    for k in 0..group_size {
+      (x, y) = (a.xs[k] -% b.xs[k], a.ys[k] -% b.ys[k])
+      slack = (max(max(x, 0 -% x), max(y, 0 -% y)) >> 1) +% in_cell
+      margin = ((slack *% growths[shape_number(marks.looks[k])]) >> 4) +% 2
+      (least, most) = (min(a.radii[k], b.radii[k]), max(a.radii[k], b.radii[k]))
+      a.xs[k] = (a.xs[k] +% b.xs[k]) >> (bits + 1)
+      a.ys[k] = (a.ys[k] +% b.ys[k]) >> (bits + 1)
+      (b.xs[k], b.ys[k]) = (a.xs[k], a.ys[k])
+      a.radii[k] = max(least -% margin, 0) >> bits
+      b.radii[k] = ((most +% margin) >> bits) +% 1
     }
   }
 
-  masks.bitmask_x16(k => gaps[k] != 0) != 0
-}
-
-// Returns two outlines that are measured in cells. The mark covers all of a cell that's in both,
-// and none of a cell that's in neither.
-inline fn Cover.outlines_of(self, mark: Mark) -> (Outline, Outline) {
-  (drawn, snapped) = (@grid.outline(mark), @grid.snap(mark).outline())
-  if @cell_bits == 0 { return (drawn, snapped) }
-
-  // Each way, this is how far a center may be from the one between them, and a pixel from the
-  // middle of its cell. The rest is for rounding.
-  cell = 1 << @cell_bits
-  apart = max((drawn.x - snapped.x).abs(), (drawn.y - snapped.y).abs())
-  slack = apart / 2 + (cell - 1) * (subpixels / 2) + cell + 1
-  margin = slack * growth(mark.shape) / 64 + 2
-  inner = Outline {
-    x: (drawn.x + snapped.x) >> (@cell_bits + 1),
-    y: (drawn.y + snapped.y) >> (@cell_bits + 1),
-    radius: Radius(max(min(drawn.radius, snapped.radius) - margin, 0) >> @cell_bits),
-    shape: mark.shape,
+  edit cells = stencils.cells
+  for k in 0..group_size {
+    cells.lefts[k] = max(cell_after(min(a.xs[k] -% a.radii[k], b.xs[k] -% b.radii[k])), 0)
+    cells.rights[k] = min(cell_after(max(a.xs[k] +% a.radii[k], b.xs[k] +% b.radii[k])), across)
+    cells.bottoms[k] = max(cell_after(min(a.ys[k] -% a.radii[k], b.ys[k] -% b.radii[k])), 0)
+    cells.tops[k] = min(cell_after(max(a.ys[k] +% a.radii[k], b.ys[k] +% b.radii[k])), up)
   }
 
-  (
-    inner,
-    Outline {
-      ..inner,
-      radius: Radius(((max(drawn.radius, snapped.radius) + margin) >> @cell_bits) + 1),
-    },
-  )
+  stencils
 }
 
-// How many 64ths a shape's radius has to grow by, to hold the shape when that's moved by 1 each
+inline fn cell_after(position: i32) -> i32 { (position +% subpixels / 2) >> subpixel_bits }
+
+// How many 16ths a shape's radius has to grow by, to hold the shape when that's moved by 1 each
 // way.
-table growth(shape: Shape) -> Int {
-  :circle   => 91
-  :square   => 64
-  :diamond  => 128
-  :triangle => 192
+table growth(shape: Shape) -> i32 {
+  :circle   => 23
+  :square   => 16
+  :diamond  => 32
+  :triangle => 48
+}
+
+const growths: [i32; 4] = arrays.filled_by(k => growth(Shape.all[k]))
+
+// Adds a mark behind the others. Returns false only if it shows nowhere on the page, either as
+// drawn or as snapped.
+pub inline fn Cover.add(edit self, stencils: Stencils, k: Lane, shape: Shape) -> Bool {
+  Stencils { first, second, cells } = stencils
+  var gaps = [u32(0); 16]
+  for column in Int(cells.lefts[k])..cells.rights[k] by 16 {
+    left = i32.wrap(subpixels * column)
+    a = raster.column_spans(shape, first.radii[k], first.xs[k] -% left, first.ys[k])
+    b = raster.column_spans(shape, second.radii[k], second.xs[k] -% left, second.ys[k])
+    on_page = i32.wrap(@across - column)
+    for strip in cells.bottoms[k] >> 5..=(cells.tops[k] -% 1) >> 5 {
+      at = Int(strip) * @across + column
+      edit words = @words[at..at + 16]
+      row = 32 *% strip
+      var after = [u32(0); 16]
+      for lane in 0..16 {
+        in_a = bits_of(a.starts[lane] -% row, a.ends[lane] -% row)
+        in_b = bits_of(b.starts[lane] -% row, b.ends[lane] -% row)
+        gaps[lane] |= (in_a | in_b) & ~words[lane]
+        after[lane] = if i32(lane) < on_page { words[lane] | (in_a & in_b) } else { words[lane] }
+      }
+
+      for lane in 0..16 { words[lane] = after[lane] }
+    }
+  }
+
+  masks.bitmask_x16(lane => gaps[lane] != 0) != 0
 }

@@ -5,7 +5,7 @@
 // and a mark that's off the page shows nowhere.
 
 import parallel
-import ./batch { Batch }
+import ./batch { Batch, mark_at }
 import ./figure { Mark }
 import ./footprint { Footed }
 import ./grid { Grid }
@@ -27,22 +27,22 @@ data Judged { fates: List<Fate>, undecided: List<u16> }
 pub fn survivors(take batches: List<Batch>, findings: [Findings], grid: Grid) -> Survivors {
   var judged = parallel.filled_by(batches.size, number => judge(batches, number, findings, grid))
   lone = isolated.find_among(batches, judged.map(each_one => each_one.undecided[..]))
-  lone_marks = lone.map(place => batches[place.batch].marks[place.index])
+  lone_marks = lone.map(place => mark_at(batches, place).mark())
   for place in lone { judged[place.batch].fates[place.index] = :kept }
 
   // Each batch is freed as it's replaced.
   var kept = List.filled(batches.size, List<Footed>())
   parallel.each_index(batches.size, number => {
-    kept[number] =
-      keep(replace(edit batches[number], Batch.new()).marks, judged[number].fates, grid)
+    kept[number] = keep(replace(edit batches[number], []), judged[number].fates, grid)
   })
 
   Survivors { batches: kept, lone_marks }
 }
 
-fn judge(batches: [Batch], number: Int, findings: [Findings], grid: Grid) -> Judged {
-  marks = batches[number].marks
-  var fates = marks.map(mark => if grid.can_hide_alone(mark) { Fate.undecided } else { :dropped })
+simd fn judge(batches: [Batch], number: Int, findings: [Findings], grid: Grid) -> Judged {
+  limits = grid.limits()
+  var fates =
+    batches[number].map(mark => if limits.can_hide_alone(mark) { Fate.undecided } else { :dropped })
 
   // A mark that's buried in one tile may show in the next.
   for found in findings {
@@ -61,12 +61,12 @@ fn judge(batches: [Batch], number: Int, findings: [Findings], grid: Grid) -> Jud
   Judged { fates, undecided }
 }
 
-simd fn keep(marks: [Mark], fates: [Fate], grid: Grid) -> List<Footed> {
+simd fn keep(marks: Batch, fates: [Fate], grid: Grid) -> List<Footed> {
   var indexes = List.filled(fates.size, u16(0)), count = 0
   for index, fate in fates {
     indexes[count] = u16(index)
     count += Int(fate is :kept)
   }
 
-  indexes[..count].map(index => Footed.of(marks[index], grid))
+  indexes[..count].map(index => Footed.of(marks[index].mark(), grid))
 }

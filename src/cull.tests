@@ -1,5 +1,6 @@
 import random
 import ./band { BandBits, Layout, TileBits }
+import ./columns { Packed }
 import ./figure { Shape }
 import ./grid { speck_tenths }
 import ./model
@@ -84,7 +85,8 @@ test "a mark that's said to overlap whatever hides its center does" (
       rng.between(2, 20) * 5000 - rng.below(2),
       rng.between(1, 12) * 5000,
     )
-    expect not grid.can_hide_alone(hidden) and model.covers(grid.snap(hidden).outline(), 5, 5)
+    expect not grid.limits().can_hide_alone(Packed.of(hidden))
+      and model.covers(grid.snap(hidden).outline(), 5, 5)
     if model.covers(grid.snap(other).outline(), 5, 5) { expect model.overlaps(hidden, other) }
   }
 }

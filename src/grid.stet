@@ -1,5 +1,7 @@
 // The printer's grid of pixels, and how a mark is snapped to it.
 
+import arrays
+import ./columns { Packed, shape_number }
 import ./figure { Color, Coordinate, Mark, Page, Shape }
 import ./raster { Area, Outline, Span, subpixels }
 
@@ -101,26 +103,30 @@ pub inline fn Grid.reach_of(self, mark: Mark) -> Area {
   Area { columns: @reach(mark.x, mark.size), rows: @reach(mark.y, mark.size) }
 }
 
+// The page's size in units, and the smallest size at which each shape isn't a speck.
+pub data Limits { width: u32, height: u32, speck_sizes: [i32; 4] }
+
+pub fn Grid.limits(self) -> Limits {
+  Limits {
+    width: u32((Int(@width) * units_per_inch).ceil_div(@dpi)),
+    height: u32((Int(@height) * units_per_inch).ceil_div(@dpi)),
+    speck_sizes: arrays.filled_by(
+      k => i32((speck_tenths(Shape.all[k]) * (units_per_inch / 10)).ceil_div(@dpi))
+    ),
+  }
+}
+
 // Returns false if the mark can't be hidden in the snapped figure without overlapping another.
 //
 // Take the pixel that holds its center. The pixel's center is within 0.71 pixels of the mark's, and
 // within 1.07 of any mark that covers it when snapped. So it's enough that the pixel is on the
 // page, and that the mark holds a circle of radius 1.78 pixels.
-pub inline fn Grid.can_hide_alone(self, mark: Mark) -> Bool {
-  @is_speck(mark) or not (@holds(mark.x, @width) and @holds(mark.y, @height))
+pub inline fn Limits.can_hide_alone(self, mark: Packed) -> Bool {
+  @is_speck(mark.size, mark.look) | (u32.wrap(mark.x) >= @width) | (u32.wrap(mark.y) >= @height)
 }
 
-inline fn Grid.holds(self, position: Coordinate, pixels: Pixels) -> Bool {
-  (0 <= position) & (Int(position) * @dpi < Int(pixels) * units_per_inch)
-}
-
-pub inline fn Grid.is_speck(self, mark: Mark) -> Bool {
-  Int(mark.size) * @dpi < speck_tenths(mark.shape) * (units_per_inch / 10)
-}
-
-// Returns the smallest size at which a shape isn't a speck.
-pub fn Grid.speck_size(self, shape: Shape) -> Int {
-  (speck_tenths(shape) * (units_per_inch / 10)).ceil_div(@dpi)
+pub inline fn Limits.is_speck(self, size: i32, look: u32) -> Bool {
+  size < @speck_sizes[shape_number(look)]
 }
 
 // The size from which a shape holds that circle, in tenths of a pixel.

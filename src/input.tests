@@ -1,5 +1,6 @@
 import system { FakeDisk }
 import ./figure { Mark }
+import ./samples
 
 with Fs, Disk, FileInfo, FileControl = FakeDisk.new()
 
@@ -8,7 +9,7 @@ fn read_back(text: [u8], part: Size, piece: Size) -> List<Mark> {
   io.save("plot", text)
   source = open("plot", Sizes { piece, part, block: piece })
   sifted = source.sift(Grid.new(source.page, 72), :thorough)
-  sifted.batches.flat_map(batch => batch.marks).reversed()
+  samples.marks_in(sifted.batches)
 }
 
 fn numbered_lines(start: Int, end: Int) -> Text {

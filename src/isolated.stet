@@ -2,8 +2,9 @@
 
 import parallel
 import ./batch { Batch, Place }
+import ./columns { Packed }
 import ./curve
-import ./figure { Mark }
+import ./figure
 import ./overlap
 
 // Returns those of the candidates that overlap no other mark, in no particular order. They're given
@@ -11,7 +12,7 @@ import ./overlap
 pub fn find_among(batches: [Batch], candidates: [[u16]]) -> List<Place> {
   var boxes = List<Bounds>()
   for number, indexes in candidates {
-    for index in indexes { boxes.push(box_of(batches[number].marks[index])) }
+    for index in indexes { boxes.push(box_of(batches[number][index])) }
   }
 
   if boxes.is_empty() { return [] }
@@ -21,7 +22,7 @@ pub fn find_among(batches: [Batch], candidates: [[u16]]) -> List<Place> {
   nearby = parallel
     .filled_by(batches.size, number => {
       var entries = List<Entry>(), rest = candidates[number]
-      for index, mark in batches[number].marks {
+      for index, mark in batches[number] {
         is_candidate = rest.first() == u16(index)
         if is_candidate { rest = rest[1..] }
         if area.may_meet(box_of(mark)) {
@@ -46,13 +47,13 @@ pub fn find_among(batches: [Batch], candidates: [[u16]]) -> List<Place> {
   found
 }
 
-data Entry { mark: Mark, batch: u32, index: u16, is_candidate: Bool }
+data Entry { mark: Packed, batch: u32, index: u16, is_candidate: Bool }
 
 fn Entry.place(self) -> Place { Place { batch: @batch, index: @index } }
 
 data Bounds { left: i32, bottom: i32, right: i32, top: i32 }
 
-fn box_of(mark: Mark) -> Bounds {
+fn box_of(mark: Packed) -> Bounds {
   half = (mark.size + 1) / 2
   Bounds { left: mark.x - half, bottom: mark.y - half, right: mark.x + half, top: mark.y + half }
 }
@@ -146,7 +147,7 @@ fn Tree.new(take entries: List<Entry>) -> Tree {
 }
 
 // Marks of very different sizes are kept apart, or a few large ones would widen every box.
-fn sort_key(mark: Mark) -> Int {
+fn sort_key(mark: Packed) -> Int {
   x = u32(Int(mark.x) + figure.max_coordinate) >> 3
   y = u32(Int(mark.y) + figure.max_coordinate) >> 3
   ((u64(mark.size).bit_width() / 3) << 56) | Int(curve.z_order(x, y))
@@ -165,7 +166,7 @@ fn Tree.has_overlap(self, at: Size) -> Bool {
 }
 
 fn Entry.overlaps(self, other: Entry) -> Bool {
-  other.place() != @place() and overlap.overlaps(@mark, other.mark)
+  other.place() != @place() and overlap.overlaps(@mark.mark(), other.mark.mark())
 }
 
 // Returns whether any entry whose box meets this one passes the test.

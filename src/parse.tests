@@ -7,9 +7,13 @@ fn parse(text: [u8], piece_size: Size = 1 << 18) -> Figure {
   figure_of(parser)
 }
 
+fn marks_in(piece: Columns) -> List<Mark> {
+  List.filled_by(piece.count(), at => piece.get(at).mark())
+}
+
 fn figure_of(take parser: Parser) -> Figure {
   (page, pieces) = parser.finish()
-  Figure { page, marks: pieces.flat_map(piece => piece.marks()) }
+  Figure { page, marks: pieces.flat_map(piece => marks_in(piece)) }
 }
 
 fn read_x(number: Str) -> Int { parse("page 1 1\n{number} 0 1 #000000").marks[0].x }
@@ -106,7 +110,7 @@ fn check_against_plain(text: [u8]) {
   var known = Formats.new(), marks = Columns {}
   (progress, expected) = plain_read(text)
   expect read_marks(text, edit known, edit marks) == progress
-  if progress.problem is none { expect marks.marks() == expected }
+  if progress.problem is none { expect marks_in(marks) == expected }
 }
 
 // In a pattern, each 9 stands for any digit, and each F for any hexadecimal one.

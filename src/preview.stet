@@ -3,12 +3,14 @@
 //
 // Dropping and reordering marks changes no pixel, so this doesn't have to wait for them.
 
+import masks
 import parallel
 import ./band { ByBand, Layout }
-import ./batch { Batch, Place }
+import ./batch { Batch, Place, mark_at }
 import ./canvas { Canvas }
-import ./figure { Mark }
+import ./columns { Packed, not_drawn, not_snapped, rgb }
 import ./grid { Grid }
+import ./group { Group, each_lane, group_size }
 import ./overlap
 import ./png { Run }
 import ./raster { Span }
@@ -21,7 +23,7 @@ pub data Preview { png: List<u8>, changed_pixels: Int, findings: List<Findings> 
 pub data Findings { showing: List<List<u16>>, buried: List<List<u16>> }
 
 pub fn draw(batches: [Batch], layout: Layout) -> Preview {
-  sorted = parallel.map(batches, batch => layout.sort_into_bands(batch.marks))
+  sorted = parallel.map(batches, batch => layout.sort_into_bands(batch))
   bands = parallel.filled_by(layout.band_count(), band => draw_band(batches, sorted, layout, band))
   var pieces = List<zlib.Piece>(), changed_pixels = 0, findings = List<Findings>()
   for band in take bands {
@@ -53,7 +55,8 @@ fn draw_band(batches: [Batch], sorted: [ByBand], layout: Layout, band: Int) -> D
 
     snapped.start(columns)
     drawn.start(columns)
-    seen = paint_tile(batches, places, grid, edit snapped, edit drawn)
+    paint_drawn(batches, places, grid, edit drawn)
+    seen = paint_snapped(batches, places, grid, edit snapped)
     snapped.finish(paper)
     drawn.finish(paper)
     changed_pixels += snapped.add_runs(edit runs, drawn)
@@ -76,35 +79,57 @@ fn add_paper(edit row: List<Run>, end: Int) {
 // The doubtful marks don't show in the tile, and are too small for that to mean that they overlap.
 data Seen { showing: List<Place> = [], doubtful: List<Place> = [] }
 
-simd fn paint_tile(
+// Visits the marks whose looks lack a bit, a group at a time, with their places.
+inline fn each_group(
+  batches: [Batch],
+  places: [Place],
+  skipped: u32,
+  visit: fn(Group, [Place; group_size]),
+) {
+  var marks = Group {}, their_places = [Place { batch: 0, index: 0 }; group_size], at = 0
+  while at < places.size {
+    var count = 0
+    while count < group_size and at < places.size {
+      if places.get(at + 16) is some(later) { batches[later.batch].prefetch(later.index) }
+      mark = mark_at(batches, places[at])
+      marks.set(count, mark)
+      their_places[count] = places[at]
+      count += Int(mark.look & skipped == 0)
+      at += 1
+    }
+
+    marks.count = count
+    visit(marks, their_places)
+  }
+}
+
+simd fn paint_drawn(batches: [Batch], front_first: [Place], grid: Grid, edit canvas: Canvas) {
+  each_group(batches, front_first, not_drawn, (marks, _) => {
+    _ = canvas.paint_behind(marks, marks.as_drawn(grid))
+  })
+}
+
+simd fn paint_snapped(
   batches: [Batch],
   front_first: [Place],
   grid: Grid,
-  edit snapped: Canvas,
-  edit drawn: Canvas,
+  edit canvas: Canvas,
 ) -> Seen {
+  limits = grid.limits()
   var seen = Seen {}
-  for i, place in front_first {
-    if front_first.get(i + 8) is some(later) { batches[later.batch].marks.prefetch(later.index) }
-    (mark, role) = (mark_at(batches, place), batches[place.batch].roles[place.index])
-    if role is not :as_snapped { _ = drawn.paint_behind(grid.outline(mark), mark.color.rgb()) }
-    if role is :as_drawn { continue }
-    if snapped.paint_behind(grid.snap(mark).outline(), mark.color.rgb()) {
-      seen.showing.push(place)
-    } else if grid.is_speck(mark) {
-      seen.doubtful.push(place)
-    }
-  }
+  each_group(batches, front_first, not_snapped, (marks, places) => {
+    showing = canvas.paint_behind(marks, marks.as_snapped(grid))
+    specks = masks.bitmask_x64(k => limits.is_speck(marks.sizes[k], marks.looks[k]))
+    each_lane(showing, k => seen.showing.push(places[k]))
+    each_lane(specks & ~showing & marks.present(), k => seen.doubtful.push(places[k]))
+  })
 
   seen
 }
 
-inline fn mark_at(batches: [Batch], place: Place) -> Mark {
-  batches[place.batch].marks[place.index]
-}
-
 // A hidden mark nearly always overlaps the one that hides its middle, which saves a search. So this
-// paints the tile again, with each mark's position as its ink.
+// paints the tile again, with each mark's position as its color. A tile has far fewer pixels than
+// there are colors.
 simd fn find_buried(
   batches: [Batch],
   seen: Seen,
@@ -114,15 +139,21 @@ simd fn find_buried(
 ) -> List<Place> {
   painted = seen.showing.map(place => mark_at(batches, place))
   canvas.start(columns)
-  for position, mark in painted {
-    _ = canvas.paint_behind(grid.snap(mark).outline(), u32(position))
+  for start in 0..painted.size by group_size {
+    var marks = Group { count: min(painted.size - start, group_size) }
+    for k in 0..marks.count {
+      mark = painted[start + k]
+      marks.set(k, Packed { ..mark, look: mark.look - rgb(mark.look) + u32(start + k) })
+    }
+
+    _ = canvas.paint_behind(marks, marks.as_snapped(grid))
   }
 
   canvas.finish(paper)
-
   seen.doubtful.filter(place => {
-    mark = mark_at(batches, place)
+    mark = mark_at(batches, place).mark()
     (column, row) = grid.snap(mark).middle()
-    canvas.ink_at(column, row) is some(position) and overlap.overlaps(mark, painted[position])
+    canvas.ink_at(column, row) is some(position)
+      and overlap.overlaps(mark, painted[position].mark())
   })
 }

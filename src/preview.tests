@@ -1,3 +1,4 @@
+import ./figure { Mark }
 import ./band { BandBits, TileBits }
 import ./model
 import ./readers { Picture, read_png }

@@ -1,7 +1,6 @@
 // Says which pixels a shape covers. A pixel is covered if its center is in the shape, so there are
 // no shades, as on a printer. Columns count from the left, and rows from the bottom.
 
-import arrays
 import hint
 import ./figure { Shape }
 
@@ -19,7 +18,6 @@ pub data Span { start: Int, end: Int }
 
 pub fn Span.is_empty(self) -> Bool { @end <= @start }
 pub fn Span.has(self, n: Int) -> Bool { @start <= n < @end }
-pub fn Span.moved(self, by: Int) -> Span { Span { start: @start + by, end: @end + by } }
 
 pub fn Span.common(self, other: Span) -> Span {
   Span { start: max(@start, other.start), end: min(@end, other.end) }
@@ -99,23 +97,25 @@ pub inline fn half_width(shape: Shape, radius: Radius, y: Int) -> Int {
 // The rows that a shape covers in each of 16 columns, as spans.
 pub data ColumnSpans { starts: [i32; 16], ends: [i32; 16] }
 
-// Up to here, the square root of an F32 is within half a subpixel.
+// Up to the first of these, an F32 holds a radius's square exactly, and its square root never
+// rounds up to a whole number. Up to the second, that root is within half a subpixel.
+const max_exact_radius = 1 << 12
 const max_float_radius = 1 << 21
 
-// Returns the rows that a shape covers in the columns from 0 to 15. Its center is at x and y, which
-// are near enough that the numbers here never wrap.
-pub inline fn column_spans(shape: Shape, radius: Radius, x: Int, y: Int) -> ColumnSpans {
-  require -(1 << 30) <= x <= 1 << 30, -(1 << 30) <= y <= 1 << 30
-
-  r = i32(radius)
+// Returns the rows that a shape covers in the columns from 0 to 15. Its radius is r, and its center
+// is at x and y. Those are within 1 << 30 of 0, so the numbers here never wrap.
+pub inline fn column_spans(shape: Shape, r: i32, x: i32, y: i32) -> ColumnSpans {
   var offsets = [i32(0); 16], above = [r; 16], below = [r -% 1; 16]
-  for k in 0..16 { offsets[k] = i32(subpixels * k + subpixels / 2) -% i32(x) }
+  for k in 0..16 { offsets[k] = i32(subpixels * k + subpixels / 2) -% x }
   match shape {
     :circle => {
-      if radius <= max_float_radius {
-        for k in 0..16 { above[k] = root_of_product(r -% offsets[k], r +% offsets[k]) }
+      if r <= max_exact_radius {
+        for k in 0..16 { above[k] = tiny_root(r -% offsets[k], r +% offsets[k]) }
+      } else if r <= max_float_radius {
+        for k in 0..16 { above[k] = small_root(r -% offsets[k], r +% offsets[k]) }
       } else {
-        above = large_circle_reaches(radius, offsets)
+        hint.cold_path()
+        for k in 0..16 { above[k] = large_root(r -% offsets[k], r +% offsets[k]) }
       }
 
       for k in 0..16 { below[k] = min(below[k], above[k]) }
@@ -130,23 +130,29 @@ pub inline fn column_spans(shape: Shape, radius: Radius, x: Int, y: Int) -> Colu
 
   var spans = ColumnSpans { starts: [0; 16], ends: [0; 16] }
   for k in 0..16 {
-    spans.starts[k] = (i32(y + subpixels / 2 - 1) -% below[k]) >> subpixel_bits
-    end = (i32(y + subpixels / 2) +% above[k]) >> subpixel_bits
-    spans.ends[k] = if (-r < offsets[k]) & (offsets[k] <= r) { end } else { spans.starts[k] }
+    spans.starts[k] = (y +% (subpixels / 2 - 1) -% below[k]) >> subpixel_bits
+    end = (y +% subpixels / 2 +% above[k]) >> subpixel_bits
+    spans.ends[k] = if (0 -% r < offsets[k]) & (offsets[k] <= r) { end } else { spans.starts[k] }
   }
 
   spans
 }
 
-// Returns the square root of a * b, rounded down, if neither is negative. The nearest whole number
-// to the float's root is either that or one more. Its square is near the product, so their
-// difference is right even if both wrap.
-inline fn root_of_product(a: i32, b: i32) -> i32 {
-  nearest = i32(((F32(a) * F32(b)).sqrt() + 0.5).to_int_clamped(0, 1 << 22))
-  nearest -% i32(a *% b -% nearest *% nearest < 0)
+// These return the square root of a * b, rounded down, if neither is negative.
+inline fn tiny_root(a: i32, b: i32) -> i32 {
+  i32((F32(a) * F32(b)).sqrt().to_int_clamped(0, 1 << 22))
 }
 
-fn large_circle_reaches(radius: Radius, offsets: [i32; 16]) -> [i32; 16] {
-  hint.no_inline()
-  arrays.map(offsets, offset => i32(max(radius * radius - Int(offset) * offset, 0).isqrt()))
+inline fn small_root(a: i32, b: i32) -> i32 {
+  round_root_down(a, b, i32(((F32(a) * F32(b)).sqrt() + 0.5).to_int_clamped(0, 1 << 22)))
+}
+
+inline fn large_root(a: i32, b: i32) -> i32 {
+  round_root_down(a, b, i32(((F64(a) * F64(b)).sqrt() + 0.5).to_int_clamped(0, 1 << 30)))
+}
+
+// The nearest whole number to a float's root is either the answer or one more. Its square is near
+// the product, so their difference is right even if both wrap.
+inline fn round_root_down(a: i32, b: i32, nearest: i32) -> i32 {
+  nearest -% i32(a *% b -% nearest *% nearest < 0)
 }

@@ -50,7 +50,7 @@ test "a row's span has just the pixels whose centers are in the shape" (
 }
 
 fn check_column_spans(outline: Outline) {
-  spans = column_spans(outline.shape, outline.radius, outline.x, outline.y)
+  spans = column_spans(outline.shape, i32(outline.radius), i32(outline.x), i32(outline.y))
   for column in 0..16 {
     (start, end) = (Int(spans.starts[column]), Int(spans.ends[column]))
     for row in [start - 1, start, end - 1, end, outline.y / 256, outline.rows().start] {
@@ -83,8 +83,14 @@ test "a float's root is corrected to the exact one" (radius: FloatRadius, step: 
   for r in [radius, max_float_radius - Int(step), radius / 5 * 5] {
     for x in [0, 1, r / 5 * 3, r / 5 * 3 + 1, r * step / 255, r - 1, r] {
       if 0 <= x <= r {
-        expect root_of_product(i32(r - x), i32(r + x)) == (r * r - x * x).isqrt()
+        expect small_root(i32(r - x), i32(r + x)) == (r * r - x * x).isqrt()
       }
     }
+  }
+}
+
+test "an F32's root is exact on both sides of every square that a tiny circle has" {
+  for n in 1..=i32(max_exact_radius) {
+    expect tiny_root(n, n) == n and tiny_root(n - 1, n + 1) == n - 1
   }
 }

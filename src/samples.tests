@@ -1,10 +1,12 @@
 // Random figures for the tests. Marks that were generated freely would hardly ever meet.
 import random
-import ./batch { Batch, Role }
-import ./columns { Columns }
+import ./batch { Batch }
+import ./columns { Columns, Packed }
 import ./figure { Color, Coordinate, Figure, Length, Mark, Page, Shape }
 import ./footprint { Footed }
 import ./grid { Grid }
+import ./group { Group, Outlines }
+import ./raster { Outline }
 
 // The sizes are in units, of which a pixel has 10,000 at 72 dpi.
 pub table Kind | max_size: Int | spread: Int {
@@ -57,8 +59,23 @@ pub fn pieces_of(marks: [Mark], size: Size) -> List<Columns> {
   })
 }
 
-pub fn batch_of(marks: [Mark]) -> Batch { Batch { marks, roles: marks.map(_ => Role.both) } }
+pub fn batch_of(marks: [Mark]) -> Batch { marks.map(one => Packed.of(one)) }
 
 pub fn footed(marks: [Mark], grid: Grid) -> List<List<Footed>> {
-  batches_of(marks, 100).map(each_one => each_one.marks.map(one => Footed.of(one, grid)))
+  batches_of(marks, 100).map(each_one => each_one.map(one => Footed.of(one.mark(), grid)))
+}
+
+// Returns the marks in painting order.
+pub fn marks_in(batches: [Batch]) -> List<Mark> {
+  batches.flatten().map(one => one.mark()).reversed()
+}
+
+pub fn group_of(marks: [Mark]) -> Group {
+  var lanes = Group { count: marks.size }
+  for k, one in marks { lanes.set(k, Packed.of(one)) }
+  lanes
+}
+
+pub fn outline_in(outlines: Outlines, k: Int, shape: Shape) -> Outline {
+  Outline { x: outlines.xs[k], y: outlines.ys[k], radius: outlines.radii[k], shape }
 }

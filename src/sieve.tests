@@ -4,7 +4,7 @@ import ./batch
 const page = Grid { dpi: 72, width: 100, height: 100 }
 
 fn kept_count(marks: [Mark], care: Care = :quick) -> Size {
-  sift(samples.pieces_of(marks, 100), page, care).batches.sum(batch => batch.marks.size)
+  sift(samples.pieces_of(marks, 100), page, care).batches.sum(batch => batch.size)
 }
 
 // Returns marks that are spread around the middle of the page, under a square that's this wide.
@@ -40,5 +40,5 @@ test "marks that aren't twins are all kept, though there are too many to remembe
 test "marks are kept in order across batches" {
   marks = List.filled_by(batch.max_batch + 1, i => mark(:circle, i, 0, 1))
   batches = sift(samples.pieces_of(marks, 5000), page, :quick).batches
-  expect batches.flat_map(each_one => each_one.marks) == marks.reversed()
+  expect samples.marks_in(batches) == marks
 }

@@ -1,7 +1,8 @@
 // What's left of some marks, once they've been sifted.
 
-import ./batch { Batch, Role }
-import ./figure { Mark }
+import hint
+import ./batch { Batch, max_batch }
+import ./columns { Packed }
 import ./raster { Area }
 
 // `dropped_from` holds every mark that was dropped, apart from twins.
@@ -17,7 +18,17 @@ pub inline fn Sifted.note_dropped(edit self, area: Area) {
   @dropped_from = area.hull(@dropped_from else area)
 }
 
-pub inline fn Sifted.keep(edit self, mark: Mark, role: Role = :both) {
-  if @batches.last()?.is_full() else true { @batches.push(Batch.new()) }
-  @batches[@batches.size - 1].push(mark, role)
+pub inline fn Sifted.keep(edit self, mark: Packed) {
+  if edit @batches.last() is some(last) and last.size < max_batch {
+    last.push(mark)
+  } else {
+    @start_batch(mark)
+  }
+}
+
+fn Sifted.start_batch(edit self, mark: Packed) {
+  hint.no_inline()
+  var batch: Batch = [mark]
+  batch.reserve_exact(max_batch - 1)
+  @batches.push(batch)
 }

@@ -5,10 +5,10 @@
 // holds.
 
 import masks
-import ./batch { Role }
-import ./columns { Columns }
+import ./columns { Columns, Packed, not_drawn, not_snapped }
 import ./figure { Coordinate, Mark }
 import ./grid { Grid, units_per_inch }
+import ./group { Scale }
 import ./raster { subpixel_bits, subpixels }
 import ./sifted { Sifted }
 import ./skyline { Range }
@@ -18,27 +18,13 @@ pub fn suits(sample: [Mark], typical: Mark, grid: Grid) -> Bool {
   others = sample.count(
     mark => not is_like(mark, typical) or (Int(mark.x) - typical.x).abs() > 2 * typical.size
   )
-  others <= 1 and not grid.can_hide_alone(typical) and grid.snap(typical).size <= skyline.max_size
+  others <= 1
+    and not grid.limits().can_hide_alone(Packed.of(typical))
+    and grid.snap(typical).size <= skyline.max_size
 }
 
 fn is_like(mark: Mark, other: Mark) -> Bool {
   mark.size == other.size and mark.shape == other.shape
-}
-
-// Works out `(center * scale + offset) / units_per_inch` as the grid does, for a center on the
-// page.
-data Rounding { scale: F64, offset: F64 }
-
-// The offset can't be negative. The extra half keeps the quotient clear of a float's errors.
-fn Rounding.new(scale: Int, offset: Int) -> Rounding {
-  Rounding {
-    scale: F64(scale) / F64(units_per_inch),
-    offset: (F64(offset + units_per_inch / 2) + 0.5) / F64(units_per_inch),
-  }
-}
-
-inline fn Rounding.of(self, center: i32) -> i32 {
-  i32(F64(center).mul_add(@scale, @offset).to_int_clamped(0, 1 << 30))
 }
 
 // It takes the marks that are like one, and are centered on the page within some distance of it.
@@ -59,12 +45,12 @@ pub fn Sweep.new(grid: Grid, like: Mark) -> Sweep {
   size = grid.snap(like).size
   reach = (skyline.max_column - 1) * units_per_inch / grid.dpi
   left = max(like.x - reach, 0)
-  right = min(like.x + reach, (Int(grid.width) * units_per_inch).ceil_div(grid.dpi))
+  right = min(like.x + reach, grid.limits().width)
   Sweep {
     grid,
     like,
     xs: Range { start: i32(left), count: u32(right - left) },
-    ys: Range { count: u32((Int(grid.height) * units_per_inch).ceil_div(grid.dpi)) },
+    ys: Range { count: grid.limits().height },
     drawn: skyline.Drawn.new(like.shape, grid.outline(like).radius, grid.height),
     snapped: skyline.Snapped.new(like.shape, size, grid.height),
     hidden: List.filled(grid.height + 1, Range {}),
@@ -79,7 +65,10 @@ const group_size = 256
 // A mark's needs have a bit for each picture that it may make a difference to.
 const for_drawn = 1
 const for_snapped = 2
-const roles: [Role; 3] = [:as_drawn, :as_snapped, :both]
+const not_taken = 4
+
+// What's added to the look of a mark that's kept, for each of its needs.
+const skips: [u32; 5] = [0, not_snapped, not_drawn, 0, 0]
 
 // The marks are in painting order, and are behind all those of the calls before.
 pub simd fn Sweep.sift(edit self, edit marks: Columns, edit sifted: Sifted) {
@@ -104,36 +93,34 @@ pub simd fn Sweep.sift(edit self, edit marks: Columns, edit sifted: Sifted) {
   // swept the farthest come first.
   is_front_first = differences != 0
   for step in 0..group_count {
-    group = if is_front_first { group_count - 1 - step } else { step }
+    number = if is_front_first { group_count - 1 - step } else { step }
     @add_drawn(
-      xs.chunk(group, group_size),
-      ys.chunk(group, group_size),
-      edit needs.chunk(group, group_size),
+      xs.chunk(number, group_size),
+      ys.chunk(number, group_size),
+      edit needs.chunk(number, group_size),
       is_front_first,
     )
   }
 
-  for group in reverse 0..group_count {
+  for number in reverse 0..group_count {
     @add_snapped(
-      xs.chunk(group, group_size),
-      ys.chunk(group, group_size),
-      edit needs.chunk(group, group_size),
+      xs.chunk(number, group_size),
+      ys.chunk(number, group_size),
+      edit needs.chunk(number, group_size),
     )
   }
 
   @keep_needed(marks, count, needs, edit sifted)
 }
 
-const not_taken = 4
-
 simd fn Sweep.add_drawn(edit self, xs: [i32], ys: [i32], edit needs: [u8], is_front_first: Bool) {
   require xs.size == group_size, ys.size == group_size, needs.size == group_size
 
-  rounding = Rounding.new(@grid.dpi * subpixels, 0)
+  scale = Scale.new(@grid.dpi * subpixels)
   var positions = [i32(0); group_size], rows = [u32(0); group_size]
   for k in 0..group_size {
-    positions[k] = rounding.of(xs[k])
-    rows[k] = if needs[k] == 0 { u32(rounding.of(ys[k]) >> subpixel_bits) } else { 0 }
+    positions[k] = scale.nearest(xs[k])
+    rows[k] = if needs[k] == 0 { u32.wrap(scale.nearest(ys[k]) >> subpixel_bits) } else { 0 }
   }
 
   edit hidden = @hidden[..]
@@ -159,11 +146,11 @@ simd fn Sweep.add_snapped(edit self, xs: [i32], ys: [i32], edit needs: [u8]) {
 
   // This gives the right and top edges of a mark's box, which are past row 0 if it's taken.
   like = @grid.snap(@like)
-  rounding = Rounding.new(@grid.dpi, Int(like.size) * (units_per_inch / 2))
+  (scale, radius) = (Scale.new(@grid.dpi), 0.5 * F64(like.size))
   var rights = [i32(0); group_size], rows = [u32(0); group_size]
   for k in 0..group_size {
-    rights[k] = if needs[k] == not_taken { -1 } else { rounding.of(xs[k]) }
-    rows[k] = if needs[k] == not_taken { 0 } else { u32(rounding.of(ys[k])) }
+    rights[k] = if needs[k] == not_taken { -1 } else { scale.nearest(xs[k], radius) }
+    rows[k] = if needs[k] == not_taken { 0 } else { u32.wrap(scale.nearest(ys[k], radius)) }
   }
 
   edit latest = @latest[..]
@@ -181,13 +168,14 @@ simd fn Sweep.add_snapped(edit self, xs: [i32], ys: [i32], edit needs: [u8]) {
 
 simd fn Sweep.keep_needed(self, marks: Columns, count: Size, needs: [u8], edit sifted: Sifted) {
   for start in reverse 0..needs.size / 64 {
-    group = needs.chunk(start, 64)
-    var kept = masks.bitmask_x64(k => group[k] != 0)
+    lanes = needs.chunk(start, 64)
+    var kept = masks.bitmask_x64(k => lanes[k] != 0)
     while kept != 0 {
       k = kept.bit_width() - 1
       kept ^= u64(1) << k
       if 64 * start + k < count {
-        sifted.keep(marks.mark(64 * start + k), roles[min(group[k], 3) - 1])
+        mark = marks.get(64 * start + k)
+        sifted.keep(Packed { ..mark, look: mark.look | skips[lanes[k]] })
       }
     }
   }

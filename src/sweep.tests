@@ -1,30 +1,17 @@
-import ./figure { Page }
-import ./grid { Dpi }
 import ./samples { mark }
 
-type OnPage = Int where 0 <= it <= figure.max_length + units_per_inch
-
-test "rounding with floats agrees with the grid" (dpi: Dpi, near: OnPage, like: Mark) {
-  grid = Grid.new(Page { width: 1, height: 1 }, dpi)
-  for x in [near, near / 360_000 * 360_000, max(near / 360_000 * 360_000 - 1, 0)] {
-    moved = Mark { ..like, x: Coordinate(x) }
-    snapped = grid.snap(moved)
-    expect Rounding.new(dpi * subpixels, 0).of(moved.x) == grid.outline(moved).x
-    expect Rounding.new(dpi, Int(snapped.size) * 360_000).of(moved.x) == snapped.left + snapped.size
-  }
-}
-
-fn kept_from(marks: [Mark], grid: Grid) -> List<Role> {
+// Returns the looks of the marks that are kept.
+fn kept_from(marks: [Mark], grid: Grid) -> List<u32> {
   var sweep = Sweep.new(grid, marks[0]), sifted = Sifted {}
   var pieces = samples.pieces_of(marks, marks.size)
   sweep.sift(edit pieces[0], edit sifted)
-  sifted.batches.flat_map(batch => batch.roles)
+  sifted.batches.flatten().map(one => one.look)
 }
 
 test "of marks that creep along, only one in each column is needed as snapped" {
   marks = List.filled_by(1000, i => mark(:square, 200_000 + 30 * i, 200_000, 100_000))
   kept = kept_from(marks, Grid { dpi: 72, width: 50, height: 50 })
-  expect kept.count(role => role is not :as_drawn) == 4
+  expect kept.count(look => look & not_snapped == 0) == 4
 }
 
 test "marks that are unlike the rest, off the page or far away are all kept" {
@@ -38,5 +25,5 @@ test "marks that are unlike the rest, off the page or far away are all kept" {
   )
 
   kept = kept_from([dot] + List.filled(5, other), Grid { dpi: 72, width: 20_000, height: 10 })
-  expect kept == List.filled(6, Role.both)
+  expect kept.size == 6 and kept.all(look => look & (not_drawn | not_snapped) == 0)
 }

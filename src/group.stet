@@ -1,0 +1,96 @@
+// A few marks side by side, so that vectors can place them all on the grid at once.
+
+import ./figure { Mark, Shape }
+import ./columns { Packed }
+import ./grid { Grid, units_per_inch }
+import ./raster { Outline, Radius, subpixels }
+
+pub const group_size = 64
+
+pub type Lanes = [i32; group_size]
+pub type Lane = Int where 0 <= it < group_size
+pub type Count = Int where 0 <= it <= group_size
+
+// The lanes past the count hold earlier marks or zeros, and what's worked out for them is ignored.
+pub data Group {
+  count: Count = 0,
+  xs: Lanes = [0; group_size],
+  ys: Lanes = [0; group_size],
+  sizes: Lanes = [0; group_size],
+  looks: [u32; group_size] = [0; group_size],
+}
+
+pub inline fn Group.set(edit self, k: Lane, mark: Packed) {
+  (@xs[k], @ys[k], @sizes[k], @looks[k]) = (mark.x, mark.y, mark.size, mark.look)
+}
+
+pub inline fn Group.get(self, k: Lane) -> Packed {
+  Packed { x: @xs[k], y: @ys[k], size: @sizes[k], look: @looks[k] }
+}
+
+// Returns a bit for each lane that has a mark.
+pub inline fn Group.present(self) -> u64 {
+  if @count == 0 { 0 } else { u64.max_value() >> (group_size - @count) }
+}
+
+// Visits the lanes that have a bit, in rising order.
+pub inline fn each_lane(bits: u64, visit: fn(Lane)) {
+  var pending = bits
+  while pending != 0 {
+    k = pending.trailing_zeros()
+    pending &= pending - 1
+    visit(k)
+  }
+}
+
+pub data Outlines {
+  xs: Lanes = [0; group_size],
+  ys: Lanes = [0; group_size],
+  radii: Lanes = [0; group_size],
+}
+
+// These two agree with the grid's own, for every mark that reaches the page.
+pub inline fn Group.as_drawn(self, grid: Grid) -> Outlines {
+  (whole, half) = (Scale.new(grid.dpi * subpixels), Scale.new(grid.dpi * subpixels / 2))
+  var xs = [i32(0); group_size], ys = [i32(0); group_size], radii = [i32(0); group_size]
+  for k in 0..group_size { xs[k] = whole.nearest(@xs[k]) }
+  for k in 0..group_size { ys[k] = whole.nearest(@ys[k]) }
+  for k in 0..group_size { radii[k] = half.nearest(@sizes[k]) }
+  Outlines { xs, ys, radii }
+}
+
+pub inline fn Group.as_snapped(self, grid: Grid) -> Outlines {
+  scale = Scale.new(grid.dpi)
+  var xs = [i32(0); group_size], ys = [i32(0); group_size], radii = [i32(0); group_size]
+  for k in 0..group_size {
+    size = max(scale.nearest(@sizes[k]), 1)
+    radius = size *% (subpixels / 2)
+    xs[k] = scale.nearest(@xs[k], -0.5 * F64(size)) *% subpixels +% radius
+    ys[k] = scale.nearest(@ys[k], -0.5 * F64(size)) *% subpixels +% radius
+    radii[k] = radius
+  }
+
+  Outlines { xs, ys, radii }
+}
+
+// Turns units into something of which an inch has a whole number.
+pub data Scale { per_unit: F64 }
+
+pub inline fn Scale.new(per_inch: Int) -> Scale {
+  Scale { per_unit: F64(per_inch) / F64(units_per_inch) }
+}
+
+// The exact value is a whole number of 720,000ths. A quarter of one is more than a float's error,
+// so with that added, it rounds the right way.
+const half_up = 0.5 + 0.25 / F64(units_per_inch)
+
+// This is more than the largest radius in subpixels, and turning a positive float into an integer
+// rounds it down.
+const bias = 1 << 28
+
+// Scales a length, adds some halves, and rounds a half upward. It's exact if the result is from
+// -bias to 3 * bias, as any is for a mark that reaches the page.
+pub inline fn Scale.nearest(self, length: i32, halves: F64 = 0.0) -> i32 {
+  biased = F64(length).mul_add(@per_unit, F64(bias) + half_up + halves)
+  i32(biased.to_int_clamped(0, 4 * bias)) - bias
+}
