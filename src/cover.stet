@@ -10,7 +10,7 @@ import ./canvas { bits_of }
 import ./columns { shape_number }
 import ./figure { Length, Shape }
 import ./grid { Grid, units_per_inch }
-import ./group { Group, Lane, Lanes, Outlines, group_size }
+import ./group { Boxes, Group, Lane, Outlines, group_size }
 import ./raster { subpixel_bits, subpixels }
 
 // Smaller cells hide more marks, and take more time and memory.
@@ -31,14 +31,6 @@ pub fn Cover.new(grid: Grid, size: Length) -> Cover {
   up = Int(grid.height).ceil_div(1 << cell_bits)
   words = List.filled(across * up.ceil_div(32) + 16, u32(0))
   Cover { grid, cell_bits, across: u32(across), up: u32(up), words }
-}
-
-// The pixels or cells from left and bottom, up to but not including right and top.
-pub data Boxes {
-  lefts: Lanes = [0; group_size],
-  rights: Lanes = [0; group_size],
-  bottoms: Lanes = [0; group_size],
-  tops: Lanes = [0; group_size],
 }
 
 // Returns whether every pixel of a box that's on the page is known to be covered.

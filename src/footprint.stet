@@ -4,6 +4,7 @@
 import ./curve
 import ./figure { Color, Coordinate, Mark, Shape }
 import ./grid { Grid, Pixel, Pixels, Snapped, units_per_inch }
+import ./group { Boxes, group_size }
 import ./raster { Area, Span }
 
 // A footprint is at most a pixel larger than the snapped box on each side. There can be millions,
@@ -50,19 +51,31 @@ pub inline fn Footed.snapped(self) -> Snapped {
 }
 
 pub inline fn Footed.footprint(self) -> Area {
-  bits = Int(@size_and_margins)
   Area {
-    columns: Span { start: @left - (bits & 1), end: @left + (bits >> 4) + ((bits >> 1) & 1) },
-    rows: Span {
-      start: @bottom - ((bits >> 2) & 1),
-      end: @bottom + (bits >> 4) + ((bits >> 3) & 1),
-    },
+    columns: side_of(@left, @size_and_margins, 0),
+    rows: side_of(@bottom, @size_and_margins, 2),
   }
 }
 
-// Marks would be painted in this order if none overlapped.
-pub inline fn Footed.rank(self) -> u64 {
-  curve.z_order(u32(@left + (1 << 24)), u32(@bottom + (1 << 24)))
+inline fn side_of(start: i32, size_and_margins: u32, first_bit: Int) -> Span {
+  (size, margins) = (Int(size_and_margins >> 4), Int(size_and_margins >> first_bit))
+  Span { start: start - (margins & 1), end: start + size + ((margins >> 1) & 1) }
+}
+
+// Marks would be painted in the order of their ranks if none overlapped.
+pub inline fn Footed.rank(self) -> u64 { rank_of(@left, @bottom) }
+
+inline fn rank_of(left: i32, bottom: i32) -> u64 {
+  curve.z_order(u32.wrap(left +% (1 << 24)), u32.wrap(bottom +% (1 << 24)))
+}
+
+pub simd fn ranks(marks: [Footed]) -> [u64; group_size] {
+  require marks.size <= group_size
+
+  var lefts = [i32(0); group_size], bottoms = [i32(0); group_size], all = [u64(0); group_size]
+  for k, mark in marks { (lefts[k], bottoms[k]) = (mark.left, mark.bottom) }
+  for k in 0..group_size { all[k] = rank_of(lefts[k], bottoms[k]) }
+  all
 }
 
 // The page, cut into squares. The cells at its edges also stand for all that's beyond them.
@@ -88,12 +101,26 @@ pub fn Cells.new(grid: Grid, side: Int) -> Cells {
   }
 }
 
-pub inline fn Cells.under(self, mark: Footed) -> Area {
-  pixels = mark.footprint()
-  Area {
-    columns: cells(pixels.columns, @reciprocal, @grid.width),
-    rows: cells(pixels.rows, @reciprocal, @grid.height),
+// Returns the cells that each mark's footprint touches.
+pub simd fn Cells.under(self, marks: [Footed]) -> Boxes {
+  require marks.size <= group_size
+
+  var xs = [i32(0); group_size], ys = [i32(0); group_size], sizes = [u32(0); group_size]
+  for k, mark in marks {
+    (xs[k], ys[k], sizes[k]) = (mark.left, mark.bottom, mark.size_and_margins)
   }
+
+  (reciprocal, width, height) = (@reciprocal, @grid.width, @grid.height)
+  var lefts = [i32(0); group_size], rights = [i32(0); group_size]
+  var bottoms = [i32(0); group_size], tops = [i32(0); group_size]
+  for k in 0..group_size {
+    columns = cells(side_of(xs[k], sizes[k], 0), reciprocal, width)
+    rows = cells(side_of(ys[k], sizes[k], 2), reciprocal, height)
+    (lefts[k], rights[k]) = (i32.wrap(columns.start), i32.wrap(columns.end))
+    (bottoms[k], tops[k]) = (i32.wrap(rows.start), i32.wrap(rows.end))
+  }
+
+  Boxes { lefts, rights, bottoms, tops }
 }
 
 inline fn cells(pixels: Span, reciprocal: Reciprocal, page: Pixels) -> Span {

@@ -3,7 +3,7 @@
 import ./figure { Mark, Shape }
 import ./columns { Packed }
 import ./grid { Grid, units_per_inch }
-import ./raster { Outline, Radius, subpixels }
+import ./raster { Area, Span, subpixels }
 
 pub const group_size = 64
 
@@ -29,8 +29,10 @@ pub inline fn Group.get(self, k: Lane) -> Packed {
 }
 
 // Returns a bit for each lane that has a mark.
-pub inline fn Group.present(self) -> u64 {
-  if @count == 0 { 0 } else { u64.max_value() >> (group_size - @count) }
+pub inline fn Group.present(self) -> u64 { first_lanes(@count) }
+
+pub inline fn first_lanes(count: Count) -> u64 {
+  if count == 0 { 0 } else { u64.max_value() >> (group_size - count) }
 }
 
 // Visits the lanes that have a bit, in rising order.
@@ -41,6 +43,35 @@ pub inline fn each_lane(bits: u64, visit: fn(Lane)) {
     pending &= pending - 1
     visit(k)
   }
+}
+
+// The pixels or cells from left and bottom, up to but not including right and top.
+pub data Boxes {
+  lefts: Lanes = [0; group_size],
+  rights: Lanes = [0; group_size],
+  bottoms: Lanes = [0; group_size],
+  tops: Lanes = [0; group_size],
+}
+
+pub inline fn Boxes.area(self, k: Lane) -> Area {
+  Area {
+    columns: Span { start: @lefts[k], end: @rights[k] },
+    rows: Span { start: @bottoms[k], end: @tops[k] },
+  }
+}
+
+// Returns an area that holds the boxes that have a bit, of which there has to be one.
+pub inline fn Boxes.hull(self, chosen: u64) -> Area {
+  var left = i32.max_value(), bottom = i32.max_value(), right = i32(0), top = i32(0)
+  for k in 0..group_size {
+    is_chosen = (chosen >> k) & 1 == 1
+    left = min(left, if is_chosen { @lefts[k] } else { i32.max_value() })
+    bottom = min(bottom, if is_chosen { @bottoms[k] } else { i32.max_value() })
+    right = max(right, if is_chosen { @rights[k] } else { 0 })
+    top = max(top, if is_chosen { @tops[k] } else { 0 })
+  }
+
+  Area { columns: Span { start: left, end: right }, rows: Span { start: bottom, end: top } }
 }
 
 pub data Outlines {

@@ -52,18 +52,13 @@ fn depths(weights: [Int]) -> List<Int> {
 }
 
 fn canonical(lengths: [Int]) -> List<Code> {
-  var assigned = List.filled(lengths.size, Code { bits: 0, length: 0 }), next = 0
-  for length in 1..=15 {
-    for symbol, wanted in lengths {
-      if wanted != length { continue }
-      var reversed = 0
-      for bit in 0..length { reversed = 2 * reversed + ((next >> bit) & 1) }
-      assigned[symbol] = Code { bits: u16(reversed), length: u8(length) }
-      next += 1
-    }
-
-    next *= 2
-  }
-
-  assigned
+  // Each length's codes follow on from those of the length before.
+  var counts = [0; 16], next = [0; 16]
+  for length in lengths { counts[length] += 1 }
+  for length in 2..=15 { next[length] = 2 * (next[length - 1] + counts[length - 1]) }
+  lengths.map(length => {
+    if length == 0 { return Code { bits: 0, length: 0 } }
+    next[length] += 1
+    Code { bits: u16(next[length] - 1).reverse_bits() >> (16 - length), length: u8(length) }
+  })
 }

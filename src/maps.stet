@@ -7,11 +7,10 @@
 import hint
 import masks
 import ./columns { Columns, Packed }
-import ./cover { Boxes, Cover }
+import ./cover { Cover }
 import ./figure { Length }
 import ./grid { Grid, Limits, units_per_inch }
-import ./group { Count, Group, Lane, Scale, each_lane, group_size }
-import ./raster { Area, Span }
+import ./group { Boxes, Group, Lane, Scale, each_lane, group_size }
 import ./sifted { Sifted }
 
 // Marks near the page's edges are kept, since a lone mark just off the page may overlap them.
@@ -139,19 +138,6 @@ simd fn Maps.examine(edit self, marks: Group, edit sifted: Sifted) {
   })
 
   dropped = hidden & droppable
-  if dropped != 0 { sifted.note_dropped(hull(boxes, dropped)) }
+  if dropped != 0 { sifted.note_dropped(boxes.hull(dropped)) }
   each_lane(marks.present() & ~dropped, k => sifted.keep(marks.get(k)))
-}
-
-inline fn hull(boxes: Boxes, chosen: u64) -> Area {
-  var left = i32.max_value(), bottom = i32.max_value(), right = i32(0), top = i32(0)
-  for k in 0..group_size {
-    is_chosen = (chosen >> k) & 1 == 1
-    left = min(left, if is_chosen { boxes.lefts[k] } else { i32.max_value() })
-    bottom = min(bottom, if is_chosen { boxes.bottoms[k] } else { i32.max_value() })
-    right = max(right, if is_chosen { boxes.rights[k] } else { 0 })
-    top = max(top, if is_chosen { boxes.tops[k] } else { 0 })
-  }
-
-  Area { columns: Span { start: left, end: right }, rows: Span { start: bottom, end: top } }
 }

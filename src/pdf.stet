@@ -93,10 +93,20 @@ fn outline_path(stamp: Stamp) -> List<u8> {
   }
 
   var path = List<u8>()
-  for i, (x, y) in right_side { path.extend("{x} {y} {if i == 0 { "m" } else { "l" }}\n") }
-  for (x, y) in reverse right_side { path.extend("{stamp.size - x} {y} l\n") }
+  for i, (x, y) in right_side {
+    add_corner(edit path, x, y, if i == 0 { 'm' } else { 'l' })
+  }
+
+  for (x, y) in reverse right_side { add_corner(edit path, stamp.size - x, y, 'l') }
   path.extend("f\n")
   path
+}
+
+fn add_corner(edit path: List<u8>, x: Int, y: Int, operator: u8) {
+  path.extend_number(x, 10)
+  path.push(' ')
+  path.extend_number(y, 10)
+  path.extend([' ', operator, '\n'])
 }
 
 // Objects are numbered from 1, in the order that they're added.

@@ -65,11 +65,13 @@ const max_tries = 24
 // Takes the longest match that it finds at each position. Positions whose next four bytes have the
 // same hash are chained together, from the latest back.
 fn find_matches(input: [u8]) -> Tokens {
-  var latest = List.filled(1 << 16, i32(-window - 1)), earlier = List.filled(window, i32(0))
+  hash_bits = u64(input.size).bit_width().clamp(8, 16)
+  var latest = List.filled(1 << hash_bits, i32(-window - 1))
+  var earlier = List.filled(min(input.size, window), i32(0))
   var tokens = Tokens.new(), at = 0
   while at + min_match <= input.size {
     ahead = input[at..].first_items(max_match)
-    var length = min_match - 1, distance = 0, candidate = Int(latest[hash(input, at)])
+    var length = min_match - 1, distance = 0, candidate = Int(latest[hash(input, at, hash_bits)])
     for _ in 0..max_tries {
       if at - candidate > window or length == ahead.size { break }
       if input[candidate + length] == ahead[length] {
@@ -85,7 +87,7 @@ fn find_matches(input: [u8]) -> Tokens {
 
     // A long match is usually a run of blank pixels, of which only the end is worth finding again.
     for position in at + (if step > 64 { step - 4 } else { 0 })..min(at + step, input.size - 3) {
-      edit chain = latest[hash(input, position)]
+      edit chain = latest[hash(input, position, hash_bits)]
       earlier[position % window] = chain
       chain = i32(position)
     }
@@ -97,7 +99,9 @@ fn find_matches(input: [u8]) -> Tokens {
   tokens
 }
 
-inline fn hash(input: [u8], at: Int) -> Int { (input.load_le32(at) *% 0x9e37_79b1) >> 16 }
+inline fn hash(input: [u8], at: Int, bits: Int) -> Int {
+  (input.load_le32(at) *% 0x9e37_79b1) >> (32 - bits)
+}
 
 inline fn common_length(a: [u8], b: [u8]) -> Int {
   require a.size <= b.size
@@ -129,6 +133,10 @@ const end_of_block = 256
 const head_count = 512
 const no_distance = 30
 
+// With this in place of a distance's symbol, a token's highest bits say how many more times to
+// write the token before it.
+const again = 31
+
 fn first_part(head: Int) -> Ranged {
   if head < 256 { return Ranged { symbol: head } }
   if head == head_count - 1 { Ranged { symbol: 285 } } else { ranged(head - 256, 3, 257) }
@@ -147,12 +155,15 @@ pub inline fn Tokens.add_match(edit self, length: Int, distance: Int) {
   @list.push(match_token(length, distance))
 }
 
-// Adds a repeat of any length from 3 up.
+// Adds a repeat that may be too long for a match.
 pub inline fn Tokens.add_repeat(edit self, length: Int, distance: Int) {
+  require 3 <= length <= max_match << 18
+
   var rest = length
   if rest > max_match {
     whole = (rest - 3) / max_match
-    @list.grow_by(whole, match_token(max_match, distance))
+    if whole > 0 { @add_match(max_match, distance) }
+    if whole > 1 { @list.push(u32(((whole - 1) << 14) | (again << 9))) }
     rest -= whole * max_match
     if rest > max_match {
       @add_match(3, distance)
@@ -173,13 +184,20 @@ inline fn match_token(length: Int, distance: Int) -> u32 {
 // The checksum is that of the bytes that the tokens stand for.
 pub simd fn Tokens.piece(self, checksum: Adler) -> Piece {
   var head_counts = [0; head_count], distance_counts = [0; 32], first_counts = [0; 286]
+  var last = u32(0)
   for token in @list {
-    head_counts[Int(token % head_count)] +%= 1
-    distance_counts[Int((token >> 9) % 32)] +%= 1
+    is_again = (token >> 9) % 32 == again
+    times = if is_again { Int(token >> 14) } else { 1 }
+    last = if is_again { last } else { token }
+    head_counts[Int(last % head_count)] +%= times
+    distance_counts[Int((last >> 9) % 32)] +%= times
   }
 
   first_counts[end_of_block] = 1
-  for head, count in head_counts { first_counts[first_part(head).symbol] += count }
+  for head, count in head_counts {
+    if count > 0 { first_counts[first_part(head).symbol] += count }
+  }
+
   first_codes = huffman.codes(first_counts, 15)
   distance_codes = huffman.codes(distance_counts[..no_distance], 15)
 
@@ -191,6 +209,7 @@ pub simd fn Tokens.piece(self, checksum: Adler) -> Piece {
 
   var heads = [Field {}; head_count], distances = [Field {}; 32], bit_count = 0
   for head, edit field in heads {
+    if head_counts[head] == 0 { continue }
     field = field_for(first_codes, first_part(head))
     bit_count += head_counts[head] * field.width
   }
@@ -204,12 +223,26 @@ pub simd fn Tokens.piece(self, checksum: Adler) -> Piece {
   var bytes = copy writer.out, at = bytes.size, word = writer.buffer, count = writer.pending
   bytes.grow_by(bit_count / 8 + 32, 0)
   low_bits.flush_bytes(edit bytes, edit at, edit word, edit count)
+  var bits = u64(0), width = 1
   for token in @list {
+    if (token >> 9) % 32 == again {
+      var times = Int(token >> 14)
+      while times > 0 {
+        if times % 2 == 1 or 2 * width > 56 {
+          append(bits, width, edit bytes, edit at, edit word, edit count)
+          times -= 1
+        } else {
+          (bits, width, times) = (bits | (bits << width), 2 * width, times / 2)
+        }
+      }
+
+      continue
+    }
+
     (head, distance) = (heads[Int(token % head_count)], distances[Int((token >> 9) % 32)])
     distance_bits = u64(distance.bits) | (u64(token >> 14) <<% distance.code_width)
-    word |= (u64(head.bits) | (distance_bits <<% head.width)) <<% count
-    count += head.width + distance.width
-    low_bits.flush_bytes(edit bytes, edit at, edit word, edit count)
+    (bits, width) = (u64(head.bits) | (distance_bits <<% head.width), head.width + distance.width)
+    append(bits, width, edit bytes, edit at, edit word, edit count)
   }
 
   // An empty stored block ends the piece on a whole byte.
@@ -221,6 +254,20 @@ pub simd fn Tokens.piece(self, checksum: Adler) -> Piece {
   end.align()
   end.put(0xffff_0000, 32)
   Piece { bytes: end.finish(), checksum }
+}
+
+// `word` has `count` bits that are waiting to be written at `at`.
+inline fn append(
+  bits: u64,
+  width: Int,
+  edit bytes: [u8],
+  edit at: Int,
+  edit word: u64,
+  edit count: Int,
+) {
+  word |= bits <<% count
+  count += width
+  low_bits.flush_bytes(edit bytes, edit at, edit word, edit count)
 }
 
 // A symbol's code, followed by its extra bits.

@@ -39,7 +39,7 @@ test "a long run of the largest byte is small, and has the right checksum" {
 }
 
 test "a repeat of any length is split into matches" {
-  length = each(3, 258, 259, 260, 261, 516, 517, 519)
+  length = each(3, 258, 259, 260, 261, 516, 517, 519, 777, 70_000)
   var tokens = Tokens.new()
   tokens.add_byte(7)
   tokens.add_repeat(length, 1)
