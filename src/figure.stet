@@ -30,6 +30,3 @@ pub fn Color.from_rgb(rgb: u32) -> Color {
 pub data Mark { x: Coordinate, y: Coordinate, size: Length, color: Color, shape: Shape }
 
 pub data Page { width: Length, height: Length }
-
-// The marks are in painting order, so the last is in front.
-pub data Figure { page: Page, marks: List<Mark> }

@@ -1,6 +1,5 @@
 // A few marks side by side, so that vectors can place them all on the grid at once.
 
-import ./figure { Mark, Shape }
 import ./columns { Packed }
 import ./grid { Grid, units_per_inch }
 import ./raster { Area, Span, subpixels }

@@ -10,7 +10,7 @@ import ./columns { Columns }
 import ./figure { Page }
 import ./formats { Formats }
 import ./grid { Grid }
-import ./parse { Mistake, Parser, Progress }
+import ./parse { Parser, Progress }
 import ./sieve { Care, Sieve }
 import ./sifted { Sifted }
 

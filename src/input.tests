@@ -1,5 +1,6 @@
 import system { FakeDisk }
 import ./figure { Mark }
+import ./parse { Mistake }
 import ./samples
 
 with Fs, Disk, FileInfo, FileControl = FakeDisk.new()

@@ -1,5 +1,6 @@
 import random
-import ./figure { Figure }
+import ./figure
+import ./samples { Figure }
 
 fn parse(text: [u8], piece_size: Size = 1 << 18) -> Figure {
   var parser = Parser.new()

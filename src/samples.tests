@@ -2,11 +2,14 @@
 import random
 import ./batch { Batch }
 import ./columns { Columns, Packed }
-import ./figure { Color, Coordinate, Figure, Length, Mark, Page, Shape }
+import ./figure { Color, Coordinate, Length, Mark, Page, Shape }
 import ./footprint { Footed }
 import ./grid { Grid }
 import ./group { Group, Outlines }
 import ./raster { Outline }
+
+// The marks are in painting order, so the last is in front.
+pub data Figure { page: Page, marks: List<Mark> }
 
 // The sizes are in units, of which a pixel has 10,000 at 72 dpi.
 pub table Kind | max_size: Int | spread: Int {

@@ -7,8 +7,8 @@
 
 import arrays
 import ./columns { Columns }
-import ./figure { Coordinate, Length, Mark, Shape }
-import ./grid { Grid, units_per_inch }
+import ./figure { Mark }
+import ./grid { Grid }
 import ./maps { Maps }
 import ./sifted { Sifted }
 import ./sweep { Sweep }

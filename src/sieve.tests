@@ -24,7 +24,7 @@ test "buried marks near the page's edge are kept" {
 }
 
 test "two of each set of twins are kept" {
-  marks = List.filled_by(1000, i => mark(Shape.all[i % 2], -1000 * (i % 5), 0, 1 + i % 3))
+  marks = List.filled_by(1000, i => mark(figure.Shape.all[i % 2], -1000 * (i % 5), 0, 1 + i % 3))
   expect kept_count(marks, each(Care.quick, Care.thorough)) == 2 * 30
 }
 

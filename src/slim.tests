@@ -1,10 +1,10 @@
 // These try the rules in NOTES.md on the files that are written.
 import random
-import ./figure { Figure, Mark, Shape }
+import ./figure { Mark, Shape }
 import ./grid { Dpi }
 import ./model
 import ./readers { read_pdf, read_png }
-import ./samples { Kind, id_of }
+import ./samples { Figure, Kind, id_of }
 
 fn slim_figure(drawn: Figure, dpi: Dpi) -> Slimmed {
   grid = Grid.new(drawn.page, dpi)

@@ -3,7 +3,7 @@
 //
 //   1 0 0 1 RIGHT UP cm/STAMP Do
 
-import ./figure { Color, Shape }
+import ./figure { Shape }
 import ./grid { Pixels, Snapped }
 import ./repeats { Step }
 import ./zlib { Adler }
