@@ -22,5 +22,6 @@
 - A mark that's wholly off the page counts as hidden.
 - Marks that overlap keep their order even if they have the same color.
 - The PDF has no background, and the preview's is white.
-- The same input and resolution always give the same files.
+- The same input and resolution always give the same files, on any number of cores.
+- An input file of 2 MB or more is read in parts, sometimes twice, so it mustn't change during the run. One that becomes shorter is refused, with exit code 2.
 - An output may not be the input or the other output. Each is replaced whole or not at all, the preview first, so a failed write can leave a new preview beside an old figure.

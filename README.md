@@ -42,22 +42,29 @@ A mark is `X Y SIZE #RRGGBB [SHAPE]`, with spaces or tabs between the fields. Le
 
 ## Speed
 
-These times are for ten million marks (250 MB of text) on a 6 by 4 inch page, at 600 dpi on four cores.
+These are plots of 20 million marks each (350 to 700 MB of text, already in the system's cache) on a 6 by 4 inch page, on four cores with AVX-512. Each cell is for 600 / 2400 dpi. slow/five_plots.py makes the plots and times them.
 
-| Marks | Kept | PDF | PDF if not reordered | Time |
+| Plot | Marks kept | PDF, KB | Seconds | Memory, MB |
 |-|-:|-:|-:|-:|
-| 3 pt dots | 51,225 | 178 KB | 328 KB | 1.7 s |
-| 0.5 pt dots | 1,012,760 | 2.4 MB | 6.4 MB | 2.8 s |
-| 0.05 pt specks, each under a pixel | 4,312,456 | 7.4 MB | 27 MB | 7.1 s |
+| Three clouds of 3 pt dots, shuffled | 47,000 / 49,000 | 147 / 186 | 0.10 / 0.12 | 15 / 21 |
+| Twenty clusters of 0.5 pt dots | 860,000 / 1,007,000 | 1,979 / 2,868 | 0.25 / 0.36 | 64 / 89 |
+| A Manhattan plot of 2.5 pt dots | 442,000 / 2,650,000 | 840 / 5,709 | 0.15 / 0.45 | 43 / 121 |
+| Mixed sizes, colors and shapes | 9,700 / 9,900 | 268 / 1,807 | 0.10 / 0.17 | 14 / 34 |
+| Survey data on 70 spots | 70 / 70 | 1 / 2 | 0.07 / 0.07 | 11 / 12 |
 
-Large marks in a tight pile are slower: a million 100 pt circles on nearly one spot take about 30 s. So are many lone specks that are hidden right beside such a pile, since each is compared with all of it.
+A file is read from its end, where the front marks are, so most buried marks are dropped as they're read and are never stored. These cases cost more:
+- **A pipe** has to be read from its start, so all its marks are held. The clouds at 600 dpi then take 0.4 s and 360 MB. `< plot.txt` is as quick as naming the file.
+- **Specks under about four pixels, and marks off the page,** are held until it's known whether they overlap another. Ten million 0.05 pt specks take 2.4 s and 730 MB at 600 dpi.
+- **Very large marks in a tight pile** are all painted. A million 100 pt circles on nearly one spot take 0.4 s at 600 dpi, but 22 s at 2400.
+- **Many lone specks that are hidden right beside a pile** are each compared with all of it.
 
 ## What's proved and what's tested
 
 Proved, for every input:
-- Snapping moves a mark's center by at most half a pixel each way, gives it the nearest size that's at least one pixel, and keeps its color and shape.
-- The span that's worked out for a row of a shape has just the pixels whose centers are in the shape, and a span's coverage mask has just that span's bits. Painting with those masks is only tested.
-- The box that reordering uses for a mark's width or height holds the mark both as drawn and as snapped, and boxes that share a pixel share a cell. Ordering the marks by those cells is only tested.
+- Snapping a mark for the PDF moves its center by at most half a pixel each way, gives it the nearest size that's at least one pixel, and keeps its color and shape. The preview and the search for hidden marks snap with vector code of their own, and it's only tested that the two agree.
+- The span that's worked out for a row of a shape in the PDF has just the pixels whose centers are in the shape. The spans that the preview and the search for hidden marks paint are only tested.
+- A span's coverage mask has just that span's bits. Painting with those masks is only tested.
+- The box that reordering works out for a mark's width or height holds the mark both as drawn and as snapped, and boxes that share a pixel share a cell. Packing marks and their boxes for storage, and ordering the marks by those cells, are only tested.
 - The number that's worked out for a color's level in the PDF gives the same level back.
 - No file is saved unless reading the figure succeeded. That each kind of mistake is noticed is only tested.
 
@@ -66,5 +73,6 @@ Tested against slow, plain models, on generated figures:
 - Surviving marks that overlap keep their order.
 - Dropping and reordering marks changes no pixel of the snapped figure.
 - The preview shows what the PDF draws, and the count of changed pixels is exact.
+- The fast paths change nothing: lines read with vectors or from the file's end give the same marks, dropping marks early gives the same files, and reordering on several cores gives the same order.
 
-test/million.py also runs a million marks through the built program, and paints the PDF with a reader of its own. The PDF hasn't been tried in a real viewer or printer.
+test/million.py also runs a million marks through the built program, paints the PDF with a reader of its own, and checks that a pipe and different numbers of cores give the same bytes. The PDF hasn't been tried in a real viewer or printer.
