@@ -4,11 +4,11 @@
 // covered, both as the marks were drawn and as they're snapped. It may miss such a cell, but is
 // never wrong.
 
-import arrays
 import masks
 import ./canvas { bits_of }
 import ./columns { shape_number }
 import ./figure { Length, Shape }
+import ./fixed
 import ./grid { Grid, units_per_inch }
 import ./group { Boxes, Group, Lane, Outlines, group_size }
 import ./raster { subpixel_bits, subpixels }
@@ -104,7 +104,7 @@ table growth(shape: Shape) -> i32 {
   :triangle => 48
 }
 
-const growths: [i32; 4] = arrays.filled_by(k => growth(Shape.all[k]))
+const growths: [i32; 4] = fixed.filled_by(k => growth(Shape.all[k]))
 
 // Adds a mark behind the others. Returns false only if it shows nowhere on the page, either as
 // drawn or as snapped.

@@ -4,11 +4,10 @@
 // few formats. So one comparison checks a whole line, and one shuffle lines up its digits. This
 // module never decides that a new format is valid: it learns those that the parser has accepted.
 
-import arrays
-import hint
 import masks
 import ./columns { Columns }
 import ./figure { Shape }
+import ./fixed
 
 // The longest line that can have a format, with its line feed.
 pub const max_line = 64
@@ -128,7 +127,6 @@ simd fn Formats.pick_digits(edit self, text: [u8], first: Size, last: Size) -> S
     for k in 0..max_line { line[k] = ahead[k] }
     set = sets[line_sets[i]]
     if not set[0].pick(line, i, edit @records, edit @extras) {
-      hint.cold_path()
       if not set[1].pick(line, i, edit @records, edit @extras) { return i }
     }
   }
@@ -155,11 +153,11 @@ inline fn Format.pick(
 
 // The value of each byte from '0' on, as a hexadecimal digit.
 const not_a_digit = 0x40
-const digit_values: [u8; 64] = arrays.filled_by(k => u8(u8('0' + k).to_digit(16) else not_a_digit))
+const digit_values: [u8; 64] = fixed.filled_by(k => u8(u8('0' + k).to_digit(16) else not_a_digit))
 
 // In a pair of records, what each digit is worth among two, and each two among four.
-const digit_weights: [i8; 64] = arrays.filled_by(k => i8(radix_at(k).pow(1 - k % 2)))
-const pair_weights: [i16; 32] = arrays.filled_by(k => i16(radix_at(2 * k).pow(2 - 2 * (k % 2))))
+const digit_weights: [i8; 64] = fixed.filled_by(k => i8(radix_at(k).pow(1 - k % 2)))
+const pair_weights: [i16; 32] = fixed.filled_by(k => i16(radix_at(2 * k).pow(2 - 2 * (k % 2))))
 
 fn radix_at(position: Int) -> Int {
   if position % record_size < 24 { 10 } else { 16 }

@@ -1,8 +1,8 @@
 // The printer's grid of pixels, and how a mark is snapped to it.
 
-import arrays
 import ./columns { Packed, shape_number }
 import ./figure { Color, Coordinate, Mark, Page, Shape }
+import ./fixed
 import ./raster { Area, Outline, Span, subpixels }
 
 pub const units_per_inch = 72 * figure.units_per_point
@@ -110,7 +110,7 @@ pub fn Grid.limits(self) -> Limits {
   Limits {
     width: u32((Int(@width) * units_per_inch).ceil_div(@dpi)),
     height: u32((Int(@height) * units_per_inch).ceil_div(@dpi)),
-    speck_sizes: arrays.filled_by(
+    speck_sizes: fixed.filled_by(
       k => i32((speck_tenths(Shape.all[k]) * (units_per_inch / 10)).ceil_div(@dpi))
     ),
   }

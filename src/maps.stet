@@ -4,7 +4,6 @@
 // that no mark that's centered there shows unless it's larger. Most marks only need that one
 // lookup.
 
-import hint
 import masks
 import ./columns { Columns, Packed }
 import ./cover { Cover }
@@ -95,7 +94,6 @@ pub simd fn Maps.sift(edit self, edit marks: Columns, edit sifted: Sifted) {
 
 // The marks are from front to back.
 simd fn Maps.examine(edit self, marks: Group, edit sifted: Sifted) {
-  hint.no_inline()
   squares = @squares
   (bits, scale) = (squares.step_bits, Scale.new(@grid.dpi))
 

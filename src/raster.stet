@@ -1,7 +1,6 @@
 // Says which pixels a shape covers. A pixel is covered if its center is in the shape, so there are
 // no shades, as on a printer. Columns count from the left, and rows from the bottom.
 
-import hint
 import ./figure { Shape }
 
 pub const subpixel_bits = 8
@@ -114,7 +113,6 @@ pub inline fn column_spans(shape: Shape, r: i32, x: i32, y: i32) -> ColumnSpans 
       } else if r <= max_float_radius {
         for k in 0..16 { above[k] = small_root(r -% offsets[k], r +% offsets[k]) }
       } else {
-        hint.cold_path()
         for k in 0..16 { above[k] = large_root(r -% offsets[k], r +% offsets[k]) }
       }
 

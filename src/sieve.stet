@@ -5,9 +5,9 @@
 // that it likes. That lets each part of a figure have a sieve of its own, which knows nothing of
 // the parts in front.
 
-import arrays
 import ./columns { Columns }
 import ./figure { Mark }
+import ./fixed
 import ./grid { Grid }
 import ./maps { Maps }
 import ./sifted { Sifted }
@@ -42,7 +42,7 @@ pub fn Sieve.add(edit self, edit marks: Columns) {
     return
   }
 
-  var sample: [Mark; 15] = arrays.filled_by(k => marks.get(k * (marks.count() - 1) / 14).mark())
+  var sample: [Mark; 15] = fixed.filled_by(k => marks.get(k * (marks.count() - 1) / 14).mark())
   sample.sort_by(mark => mark.size)
   typical = sample[7]
   if sweep.suits(sample, typical, @grid) {

@@ -1,6 +1,5 @@
 // What's left of some marks, once they've been sifted.
 
-import hint
 import ./batch { Batch, max_batch }
 import ./columns { Packed }
 import ./raster { Area }
@@ -27,7 +26,6 @@ pub inline fn Sifted.keep(edit self, mark: Packed) {
 }
 
 fn Sifted.start_batch(edit self, mark: Packed) {
-  hint.no_inline()
   var batch: Batch = [mark]
   batch.reserve_exact(max_batch - 1)
   @batches.push(batch)

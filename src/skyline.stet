@@ -4,9 +4,9 @@
 // A skyline may forget a covered pixel, but is never wrong about one. What's above or below the
 // page counts as covered.
 
-import arrays
 import masks
 import ./figure { Shape }
+import ./fixed
 import ./grid { Pixels }
 import ./raster { Outline, Radius, subpixels }
 
@@ -40,8 +40,8 @@ pub fn Drawn.new(shape: Shape, radius: Radius, page_height: Pixels) -> Drawn {
   var lefts = List.filled(page_height + widths.size, i32(-far))
   lefts[rows_below..rows_below + page_height].fill(far)
   Drawn {
-    least: widths.chunks(16).map(group => arrays.filled_by(k => i32(group[k].0))),
-    most: widths.chunks(16).map(group => arrays.filled_by(k => i32(group[k].1))),
+    least: widths.chunks(16).map(group => fixed.filled_by(k => i32(group[k].0))),
+    most: widths.chunks(16).map(group => fixed.filled_by(k => i32(group[k].1))),
     rights: lefts.map(left => -left),
     lefts,
   }
@@ -51,7 +51,8 @@ pub fn Drawn.new(shape: Shape, radius: Radius, page_height: Pixels) -> Drawn {
 fn widths_between(shape: Shape, radius: Radius, low: Int, high: Int) -> (Int, Int) {
   (bottom, top) = (max(low, 1 - radius), min(high, radius))
   if bottom > top { return (missed, missed) }
-  widths = arrays.map([bottom, top, 0.clamp(bottom, top)], y => raster.half_width(shape, radius, y))
+  heights = [bottom, top, 0.clamp(bottom, top)]
+  widths: [Int; 3] = fixed.filled_by(k => raster.half_width(shape, radius, heights[k]))
   least = if bottom == low and top == high {
     min(min(widths[0], widths[1]), radius - 1)
   } else {
@@ -136,8 +137,8 @@ pub fn Snapped.new(shape: Shape, size: Pixels, page_height: Pixels) -> Snapped {
 
   groups = List.filled_by((page_height + size + insets.size) / 32, group => {
     starts: [i16; 32] =
-      arrays.filled_by(k => if 0 <= 32 * group + k - size < page_height { 32_767 } else { -32_767 })
-    Spans { starts, ends: arrays.map(starts, start => -start) }
+      fixed.filled_by(k => if 0 <= 32 * group + k - size < page_height { 32_767 } else { -32_767 })
+    Spans { starts, ends: fixed.filled_by(k => -starts[k]) }
   })
 
   Snapped { size: i16(size), insets, groups }

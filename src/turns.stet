@@ -4,11 +4,10 @@
 // the earliest turn of any mark that has to be in front of it. So nothing has to be behind a mark
 // but the marks of its own turn and earlier ones, and each turn can be arranged by itself.
 
-import arrays
-import hint
 import masks
 import parallel
 import ./canvas
+import ./fixed
 import ./footprint { Cells, Footed }
 import ./group { Boxes, group_size }
 import ./raster { Area }
@@ -64,7 +63,7 @@ fn first_ranks(batches: [List<Footed>], count: Size) -> [u64; turn_count] {
   }
 
   sample.sort()
-  arrays.filled_by(turn => sample[turn * sample.size / turn_count])
+  fixed.filled_by(turn => sample[turn * sample.size / turn_count])
 }
 
 simd fn turns_by_rank(marks: [Footed], starts: [u64; turn_count]) -> List<u8> {
@@ -120,7 +119,6 @@ simd fn bring_forward(
           right = Patch { start: left.start + strip_size, inside: pairs.rights[k] }
           raise(edit urgencies, [left, right], own, max(own, guess))
         } else {
-          hint.cold_path()
           raise(edit urgencies, patches_under(boxes.area(k), strip_size), own, own)
         }
 

@@ -3,7 +3,6 @@
 // One mark in front would hide a twin. But that one may be hidden too, and then it has to be seen
 // to overlap something, so the second is kept as well.
 
-import hint
 import ./columns { Columns }
 
 const slot_bits = 14
@@ -33,7 +32,6 @@ pub simd fn Twins.drop_from(edit self, edit marks: Columns) {
     }
 
     if slots[slot].has_two { continue }
-    hint.cold_path()
     kept.push(at)
     if slots[slot].size_and_shape != 0 {
       slots[slot].has_two = true
