@@ -1,7 +1,7 @@
 // Slow and obvious versions of the program's rules, for the tests to compare it with.
 import ./figure { Color, Mark }
 import ./grid { Grid, Snapped }
-import ./raster { Outline }
+import ./raster { Area, Outline }
 
 pub fn covers(outline: Outline, column: Int, row: Int) -> Bool {
   (x, y, r) = (256 * column + 128 - outline.x, 256 * row + 128 - outline.y, outline.radius)
@@ -99,6 +99,14 @@ pub fn is_isolated(marks: [Mark], id: Int) -> Bool {
 // This only saves time.
 pub fn are_close(a: Mark, b: Mark) -> Bool {
   max((Int(a.x) - b.x).abs(), (Int(a.y) - b.y).abs()) <= Int(a.size) + b.size
+}
+
+// Returns whether an area of pixels holds all of a mark's box.
+pub fn is_within(mark: Mark, area: Area, grid: Grid) -> Bool {
+  [(Int(mark.x), area.columns), (Int(mark.y), area.rows)].all(((center, span)) => {
+    span.start * 1_440_000 <= (2 * center - mark.size) * grid.dpi
+      and (2 * center + mark.size) * grid.dpi <= span.end * 1_440_000
+  })
 }
 
 pub const white = Color { red: 255, green: 255, blue: 255 }

@@ -47,6 +47,18 @@ pub fn numbered(marks: [Mark]) -> List<Mark> {
   })
 }
 
+// Returns the figure as an input file.
+pub fn text_of(drawn: Figure) -> Text {
+  var text = "page {points(drawn.page.width)} {points(drawn.page.height)}\n"
+  for Mark { x, y, size, color, shape } in drawn.marks {
+    text.add("{points(x)} {points(y)} {points(size)} #{color.rgb().hex(6)} {shape.name}\n")
+  }
+
+  text
+}
+
+fn points(units: Int) -> Text { (F64(units) / 10_000.0).to_fixed(4) }
+
 pub fn id_of(color: Color) -> Int { 256 * Int(color.green) + color.blue }
 
 // The marks are in painting order, so the last is in front.

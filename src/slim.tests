@@ -1,10 +1,15 @@
 // These try the rules in NOTES.md on the files that are written.
+import io
 import random
-import ./figure { Mark, Shape }
-import ./grid { Dpi }
+import system { FakeDisk }
+import ./figure { Color, Mark, Page, Shape }
+import ./grid { Dpi, units_per_inch }
+import ./input { Sizes }
 import ./model
 import ./readers { read_pdf, read_png }
 import ./samples { Figure, Kind, id_of }
+
+with Fs, Disk, FileInfo, FileControl = FakeDisk.new()
 
 fn slim_figure(drawn: Figure, dpi: Dpi) -> Slimmed {
   grid = Grid.new(drawn.page, dpi)
@@ -119,4 +124,104 @@ test "a hidden speck is dropped, though all that it overlaps was sifted out" {
   grid = Grid.new(square_page, 72)
   expect finish(sieve.sift(samples.pieces_of(marks, 9), grid, :quick), grid) is none
   expect slim_figure(Figure { page: square_page, marks }, 72).report.contains("marks kept: 1\n")
+}
+
+// Reads a figure from a file, in parts of a few dozen lines or more that are dealt to the cores.
+fn open_in_parts(drawn: Figure, part: Size) -> input.Input {
+  io.save("plot", samples.text_of(drawn))
+  input.open("plot", Sizes { piece: part, part })
+}
+
+fn slim_in_parts(drawn: Figure, dpi: Dpi, part: Size) -> Slimmed {
+  (source, grid) = (open_in_parts(drawn, part), Grid.new(drawn.page, dpi))
+  slim(grid, care => source.sift(grid, care))
+}
+
+// All the squares snap over the speck, but only the one at the back touches it.
+test "a hidden speck is dropped, though all that it overlaps was swept out" {
+  speck = samples.mark(:circle, 548_000, 500_000, 1000)
+  marks = [speck, samples.mark(:square, 499_000, 500_000, 100_000)] + List.filled_by(
+    120,
+    i => samples.mark(:square, 496_000 + i, 480_000 + i % 5 * 10_000, 100_000),
+  )
+  drawn = Figure { page: square_page, marks: samples.numbered(marks) }
+  grid = Grid.new(square_page, 72)
+  expect finish(sieve.sift(samples.pieces_of(drawn.marks, 200), grid, :quick), grid) is none
+  for slimmed in [slim_figure(drawn, 72), slim_in_parts(drawn, 72, 1000)] {
+    expect slimmed.report.contains("kept though hidden: 0\n")
+    expect slimmed == slim_unsifted(drawn.marks, grid)
+  }
+}
+
+// Returns piles of marks of 4 to 100 pixels, far along a page that has many tiles and bands. Some
+// piles are sweeps, and each has specks behind it that are just inside or outside its marks' edges.
+fn piles(seed: u32, dpi: Dpi) -> Figure {
+  var rng = random.new(seed), marks = List<Mark>()
+  pixel = units_per_inch / dpi
+  page = Page { width: figure.Length(3000 * pixel + 1), height: figure.Length(200 * pixel + 1) }
+  (x, y) = (pixel * [0, 512, 2560, 3000][rng.below(4)], pixel * [0, 96, 128, 200][rng.below(4)])
+  for _ in 0..2 {
+    (shape, size) =
+      (Shape.all[rng.below(4)], pixel * [4, 9, 25, 100][rng.below(4)] + rng.below(pixel))
+    (is_sweep, same_color_count) = (rng.below(2) == 0, [1, 200][rng.below(2)])
+    (spread, speed) = ([pixel, size / 2, size][rng.below(3)], rng.between(-pixel, pixel) / 30)
+    pile = List.filled_by(200, i => {
+      (right, up) = (rng.between(-spread, spread), rng.between(-spread, spread))
+      one = if is_sweep {
+        samples.mark(shape, x + speed * i, y + up, size)
+      } else {
+        samples.mark(Shape.all[rng.below(4)], x + right, y + up, 1 + rng.below(2 * size))
+      }
+
+      Mark { ..one, color: Color.from_rgb(u32(marks.size + i / same_color_count)) }
+    })
+
+    for _ in 0..10 {
+      near = pile[rng.below(pile.size)]
+      edge = (near.size / 2 + rng.between(-pixel, pixel) / 2) * [-1, 1][rng.below(2)]
+      marks.push(samples.mark(:circle, near.x + edge, near.y, 1 + rng.below(pixel / 4)))
+    }
+
+    marks.extend(pile)
+  }
+
+  Figure { page, marks }
+}
+
+type PrintDpi = Int where 600 <= it <= 2400
+
+test "sifting a file in parts, at a printer's resolution, changes nothing that's written" (
+  seed: u32,
+  dpi: PrintDpi,
+) {
+  set_time_limit(120s)
+  drawn = piles(seed, dpi)
+  expect slim_in_parts(drawn, dpi, [1500, 5000][seed % 2])
+    == slim_unsifted(drawn.marks, Grid.new(drawn.page, dpi))
+}
+
+fn is_twin(a: Mark, b: Mark) -> Bool { Mark { ..a, color: b.color } == b }
+
+test "each mark that's sifted out of a file overlaps another, and is a twin or was noted" (
+  seed: u32,
+  dpi: PrintDpi,
+) {
+  set_time_limit(120s)
+  drawn = piles(seed, dpi)
+  (marks, grid) = (drawn.marks, Grid.new(drawn.page, dpi))
+  sifted = open_in_parts(drawn, [1500, 5000][seed % 2]).sift(grid, :quick)
+  expect sifted.mark_count == marks.size
+
+  var kept = samples.marks_in(sifted.batches)
+  for id, mark in reverse marks {
+    if kept.last() == mark {
+      _ = kept.pop()
+    } else if not marks[id + 1..].any(other => is_twin(mark, other)) {
+      expect not model.is_isolated(marks, id)
+      expect sifted.dropped_from is some(area) and model.is_within(mark, area, grid)
+    }
+  }
+
+  // So those that were kept are in their order.
+  expect kept.is_empty()
 }
