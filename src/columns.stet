@@ -4,7 +4,7 @@ import ./figure { Color, Coordinate, Length, Mark, Shape }
 
 // A mark as plain numbers. From its lowest bits up, its look has its color as 0xRRGGBB, two bits
 // for its shape's number, and a bit for each picture that it's known to make no difference to.
-pub data Packed { x: i32, y: i32, size: i32, look: u32 }
+pub data Packed { x: Coordinate, y: Coordinate, size: Length, look: u32 }
 
 pub const shape_shift = 24
 pub const not_drawn = 1 << 26
@@ -14,6 +14,8 @@ pub inline fn shape_number(look: u32) -> Int { (look >> shape_shift) & 3 }
 pub inline fn rgb(look: u32) -> u32 { look & 0xff_ff_ff }
 
 pub fn Packed.of(mark: Mark) -> Packed {
+  claim result.mark() == mark
+
   look = (u32(Int(mark.shape)) << shape_shift) | mark.color.rgb()
   Packed { x: mark.x, y: mark.y, size: mark.size, look }
 }
@@ -21,13 +23,7 @@ pub fn Packed.of(mark: Mark) -> Packed {
 pub inline fn Packed.shape(self) -> Shape { Shape.all[shape_number(@look)] }
 
 pub inline fn Packed.mark(self) -> Mark {
-  Mark {
-    x: Coordinate(@x),
-    y: Coordinate(@y),
-    size: Length(@size),
-    color: Color.from_rgb(@look),
-    shape: @shape(),
-  }
+  Mark { x: @x, y: @y, size: @size, color: Color.from_rgb(@look), shape: @shape() }
 }
 
 // A run of marks with a list for each field.
@@ -71,5 +67,10 @@ pub fn Columns.push(edit self, mark: Mark) {
 }
 
 pub inline fn Columns.get(self, at: Int) -> Packed {
-  Packed { x: @xs[at], y: @ys[at], size: @sizes[at], look: @looks[at] }
+  Packed {
+    x: Coordinate(@xs[at]),
+    y: Coordinate(@ys[at]),
+    size: Length(@sizes[at]),
+    look: @looks[at],
+  }
 }

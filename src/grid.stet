@@ -3,7 +3,7 @@
 import ./columns { Packed, shape_number }
 import ./figure { Color, Coordinate, Mark, Page, Shape }
 import ./fixed
-import ./raster { Area, Outline, Span, subpixels }
+import ./raster { Area, Outline, Placement, Span, subpixels }
 
 pub const units_per_inch = 72 * figure.units_per_point
 
@@ -25,6 +25,44 @@ pub fn Grid.new(page: Page, dpi: Dpi) -> Grid {
     width: Pixels((Int(page.width) * dpi).ceil_div(units_per_inch)),
     height: Pixels((Int(page.height) * dpi).ceil_div(units_per_inch)),
   }
+}
+
+// Rounds some 720,000ths to the nearest whole number, and a half upward. A length in units, times
+// the dpi, is in 720,000ths of a pixel.
+pub spec fn rounded(n: Int) -> Int { (n + 360_000).floor_div(720_000) }
+
+pub spec fn Grid.snapped_size(self, size: Int) -> Int { max(rounded(size * @dpi), 1) }
+
+// Where a mark prints once it's snapped. Every claim about the snapped figure is in these terms.
+pub spec fn Grid.snapped(self, mark: Packed) -> Placement {
+  size = @snapped_size(mark.size)
+  Placement {
+    x: 256 * rounded(mark.x * @dpi - 360_000 * size) + 128 * size,
+    y: 256 * rounded(mark.y * @dpi - 360_000 * size) + 128 * size,
+    radius: 128 * size,
+    shape: mark.shape(),
+  }
+}
+
+// Where it would print if it weren't snapped.
+pub spec fn Grid.drawn(self, mark: Packed) -> Placement {
+  Placement {
+    x: rounded(256 * mark.x * @dpi),
+    y: rounded(256 * mark.y * @dpi),
+    radius: rounded(128 * mark.size * @dpi),
+    shape: mark.shape(),
+  }
+}
+
+// Those are just what the PDF is made from, and what the count of changed pixels is about.
+pub proof fn placements_are_outlines(grid: Grid, mark: Packed) {
+  claim grid.snap(mark.mark()).outline().placement() == grid.snapped(mark)
+  claim grid.outline(mark.mark()).placement() == grid.drawn(mark)
+}
+
+// Whether a center is close enough to the largest page for any mark there to reach it.
+pub spec fn Grid.is_near(self, center: Int) -> Bool {
+  -1_000_000 * 720_000 <= center * @dpi <= 3_100_000 * 720_000
 }
 
 pub inline fn Grid.snap(self, mark: Mark) -> Snapped {

@@ -1,8 +1,11 @@
 // A few marks side by side, so that vectors can place them all on the grid at once.
 
+part proofs/group
+
 import ./columns { Packed }
-import ./grid { Grid, units_per_inch }
-import ./raster { Area, Span, subpixels }
+import ./figure { Coordinate, Length, Shape }
+import ./grid { Grid, rounded, units_per_inch }
+import ./raster { Area, Placement, Span, subpixels }
 
 pub const group_size = 64
 
@@ -10,12 +13,12 @@ pub type Lanes = [i32; group_size]
 pub type Lane = Int where 0 <= it < group_size
 pub type Count = Int where 0 <= it <= group_size
 
-// The lanes past the count hold earlier marks or zeros, and what's worked out for them is ignored.
+// The lanes past the count hold earlier marks or specks, and what's worked out for them is ignored.
 pub data Group {
   count: Count = 0,
-  xs: Lanes = [0; group_size],
-  ys: Lanes = [0; group_size],
-  sizes: Lanes = [0; group_size],
+  xs: [Coordinate; group_size] = [0; group_size],
+  ys: [Coordinate; group_size] = [0; group_size],
+  sizes: [Length; group_size] = [1; group_size],
   looks: [u32; group_size] = [0; group_size],
 }
 
@@ -79,8 +82,19 @@ pub data Outlines {
   radii: Lanes = [0; group_size],
 }
 
-// These two agree with the grid's own, for every mark that reaches the page.
+pub spec fn Outlines.at(self, k: Lane, shape: Shape) -> Placement {
+  Placement { x: @xs[k], y: @ys[k], radius: @radii[k], shape }
+}
+
+pub spec fn Group.is_near(self, k: Lane, grid: Grid) -> Bool {
+  grid.is_near(@xs[k]) and grid.is_near(@ys[k])
+}
+
 pub inline fn Group.as_drawn(self, grid: Grid) -> Outlines {
+  claim every k in 0..group_size {
+    if @is_near(k, grid) { result.at(k, @get(k).shape()) == grid.drawn(@get(k)) }
+  }
+
   (whole, half) = (Scale.new(grid.dpi * subpixels), Scale.new(grid.dpi * subpixels / 2))
   var xs = [i32(0); group_size], ys = [i32(0); group_size], radii = [i32(0); group_size]
   for k in 0..group_size { xs[k] = whole.nearest(@xs[k]) }
@@ -90,13 +104,17 @@ pub inline fn Group.as_drawn(self, grid: Grid) -> Outlines {
 }
 
 pub inline fn Group.as_snapped(self, grid: Grid) -> Outlines {
+  claim every k in 0..group_size {
+    if @is_near(k, grid) { result.at(k, @get(k).shape()) == grid.snapped(@get(k)) }
+  }
+
   scale = Scale.new(grid.dpi)
   var xs = [i32(0); group_size], ys = [i32(0); group_size], radii = [i32(0); group_size]
   for k in 0..group_size {
     size = max(scale.nearest(@sizes[k]), 1)
     radius = size *% (subpixels / 2)
-    xs[k] = scale.nearest(@xs[k], -0.5 * F64(size)) *% subpixels +% radius
-    ys[k] = scale.nearest(@ys[k], -0.5 * F64(size)) *% subpixels +% radius
+    xs[k] = scale.nearest(@xs[k], -size) *% subpixels +% radius
+    ys[k] = scale.nearest(@ys[k], -size) *% subpixels +% radius
     radii[k] = radius
   }
 
@@ -104,23 +122,43 @@ pub inline fn Group.as_snapped(self, grid: Grid) -> Outlines {
 }
 
 // Turns units into something of which an inch has a whole number.
-pub data Scale { per_unit: F64 }
+pub data Scale { per_inch: PerInch }
 
-pub inline fn Scale.new(per_inch: Int) -> Scale {
-  Scale { per_unit: F64(per_inch) / F64(units_per_inch) }
-}
+type PerInch = Int where 1 <= it <= 9600 * subpixels
 
-// The exact value is a whole number of 720,000ths. A quarter of one is more than a float's error,
-// so with that added, it rounds the right way.
-const half_up = 0.5 + 0.25 / F64(units_per_inch)
+pub inline fn Scale.new(per_inch: Int) -> Scale { Scale { per_inch: PerInch(per_inch) } }
+
+// The exact value is a whole number of 720,000ths. Half of one is more than a float's error, so
+// with that added, it rounds the right way.
+const half_up = 0.5 + 0.5 / F64(units_per_inch)
 
 // This is more than the largest radius in subpixels, and turning a positive float into an integer
 // rounds it down.
 const bias = 1 << 28
 
-// Scales a length, adds some halves, and rounds a half upward. It's exact if the result is from
-// -bias to 3 * bias, as any is for a mark that reaches the page.
-pub inline fn Scale.nearest(self, length: i32, halves: F64 = 0.0) -> i32 {
-  biased = F64(length).mul_add(@per_unit, F64(bias) + half_up + halves)
-  i32(biased.to_int_clamped(0, 4 * bias)) - bias
+// Scales a length, adds some halves, and rounds a half upward.
+pub inline fn Scale.nearest(self, length: i32, halves: i32 = 0) -> i32 {
+  claim if @is_exact(length, halves) { result == rounded(length * @per_inch + 360_000 * halves) }
+
+  whole = @biased(length, halves).to_int_clamped(0, 4 * bias)
+  prove if @is_exact(length, halves) {
+    whole - bias == rounded(length * @per_inch + 360_000 * halves)
+  } by {
+    float_orders_exactly(self, length, halves, 0)
+    float_orders_exactly(self, length, halves, 4 * bias)
+    float_orders_exactly(self, length, halves, whole)
+    float_orders_exactly(self, length, halves, whole + 1)
+  }
+
+  i32(whole) - bias
+}
+
+inline fn Scale.biased(self, length: i32, halves: i32) -> F64 {
+  F64(length).mul_add(F64(@per_inch) / F64(units_per_inch), F64(bias) + half_up + 0.5 * F64(halves))
+}
+
+// Any length can be scaled to pixels, and to subpixels if it's near the page.
+pub spec fn Scale.is_exact(self, length: Int, halves: Int) -> Bool {
+  (@per_inch <= 9600 and halves.abs() <= 1 << 21)
+    or (halves == 0 and -bias * 720_000 <= length * @per_inch <= (3 * bias - 1) * 720_000)
 }

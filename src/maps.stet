@@ -7,7 +7,7 @@
 import masks
 import ./columns { Columns, Packed }
 import ./cover { Cover }
-import ./figure { Length }
+import ./figure { Coordinate, Length }
 import ./grid { Grid, Limits, units_per_inch }
 import ./group { Boxes, Group, Lane, Scale, each_lane, group_size }
 import ./sifted { Sifted }
@@ -80,7 +80,13 @@ pub simd fn Maps.sift(edit self, edit marks: Columns, edit sifted: Sifted) {
     while larger != 0 {
       k = larger.bit_width() - 1
       larger ^= u64(1) << k
-      unsure.set(Lane(unsure.count), Packed { x: xs[k], y: ys[k], size: sizes[k], look: looks[k] })
+      unsure.set(Lane(unsure.count), Packed {
+        x: Coordinate(xs[k]),
+        y: Coordinate(ys[k]),
+        size: Length(sizes[k]),
+        look: looks[k],
+      })
+
       unsure.count += 1
       if unsure.count == group_size {
         @examine(unsure, edit sifted)

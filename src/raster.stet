@@ -56,12 +56,25 @@ pub fn Outline.rows(self) -> Span {
   Span { start: pixel_after(@y - @radius), end: pixel_after(@y + @radius) }
 }
 
-spec fn Outline.covers(self, column: Int, row: Int) -> Bool {
-  (x, y, r) = (256 * column + 128 - @x, 256 * row + 128 - @y, @radius)
-  -r < x <= r and -r < y <= r and is_inside(@shape, r, x, y)
+// An outline whose numbers have no limits, for claims.
+pub spec data Placement { x: Int, y: Int, radius: Int, shape: Shape }
+
+pub spec fn Outline.placement(self) -> Placement {
+  Placement { x: @x, y: @y, radius: @radius, shape: @shape }
 }
 
-spec fn is_inside(shape: Shape, radius: Int, x: Int, y: Int) -> Bool {
+spec fn Outline.covers(self, column: Int, row: Int) -> Bool { @placement().covers(column, row) }
+
+pub spec fn Placement.covers(self, column: Int, row: Int) -> Bool {
+  holds(@shape, @radius, 256 * column + 128 - @x, 256 * row + 128 - @y)
+}
+
+// Whether a shape that's centered on 0 holds a point.
+pub spec fn holds(shape: Shape, r: Int, x: Int, y: Int) -> Bool {
+  -r < x <= r and -r < y <= r and is_inside(shape, r, x, y)
+}
+
+pub spec fn is_inside(shape: Shape, radius: Int, x: Int, y: Int) -> Bool {
   match shape {
     :circle => x * x + y * y <= radius * radius
     :square => -radius <= x <= radius

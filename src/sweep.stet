@@ -146,11 +146,11 @@ simd fn Sweep.add_snapped(edit self, xs: [i32], ys: [i32], edit needs: [u8]) {
 
   // This gives the right and top edges of a mark's box, which are past row 0 if it's taken.
   like = @grid.snap(@like)
-  (scale, radius) = (Scale.new(@grid.dpi), 0.5 * F64(like.size))
+  scale = Scale.new(@grid.dpi)
   var rights = [i32(0); group_size], rows = [u32(0); group_size]
   for k in 0..group_size {
-    rights[k] = if needs[k] == not_taken { -1 } else { scale.nearest(xs[k], radius) }
-    rows[k] = if needs[k] == not_taken { 0 } else { u32.wrap(scale.nearest(ys[k], radius)) }
+    rights[k] = if needs[k] == not_taken { -1 } else { scale.nearest(xs[k], like.size) }
+    rows[k] = if needs[k] == not_taken { 0 } else { u32.wrap(scale.nearest(ys[k], like.size)) }
   }
 
   edit latest = @latest[..]
