@@ -1,6 +1,8 @@
 // Says which pixels a shape covers. A pixel is covered if its center is in the shape, so there are
 // no shades, as on a printer. Columns count from the left, and rows from the bottom.
 
+part proofs/raster
+
 import ./figure { Shape }
 
 pub const subpixel_bits = 8
@@ -109,14 +111,29 @@ pub inline fn half_width(shape: Shape, radius: Radius, y: Int) -> Int {
 // The rows that a shape covers in each of 16 columns, as spans.
 pub data ColumnSpans { starts: [i32; 16], ends: [i32; 16] }
 
+pub spec fn ColumnSpans.has(self, k: Int, row: Int) -> Bool {
+  0 <= k < 16 and @starts[k] <= row < @ends[k]
+}
+
+// Whether a shape is small and near enough for the numbers in `column_spans` never to wrap.
+pub spec fn fits_lanes(r: Int, x: Int, y: Int) -> Bool {
+  0 <= r <= 1 << 28 and -(1 << 30) <= x <= 1 << 30 and -(1 << 30) <= y <= 1 << 30
+}
+
 // Up to the first of these, an F32 holds a radius's square exactly, and its square root never
 // rounds up to a whole number. Up to the second, that root is within half a subpixel.
 const max_exact_radius = 1 << 12
-const max_float_radius = 1 << 21
+const max_float_radius = 1 << 20
 
 // Returns the rows that a shape covers in the columns from 0 to 15. Its radius is r, and its center
-// is at x and y. Those are within 1 << 30 of 0, so the numbers here never wrap.
+// is at x and y.
 pub inline fn column_spans(shape: Shape, r: i32, x: i32, y: i32) -> ColumnSpans {
+  claim if fits_lanes(r, x, y) {
+    every k in 0..16, row: Int {
+      result.has(k, row) == Placement { x, y, radius: r, shape }.covers(k, row)
+    }
+  }
+
   var offsets = [i32(0); 16], above = [r; 16], below = [r -% 1; 16]
   for k in 0..16 { offsets[k] = i32(subpixels * k + subpixels / 2) -% x }
   match shape {
@@ -139,6 +156,13 @@ pub inline fn column_spans(shape: Shape, r: i32, x: i32, y: i32) -> ColumnSpans 
     :triangle => for k in 0..16 { above[k] = r -% 2 *% max(offsets[k], 0 -% offsets[k]) }
   }
 
+  prove if fits_lanes(r, x, y) {
+    every k in 0..16 {
+      offsets[k] == 256 * k + 128 - x
+        and if -r < offsets[k] <= r { is_column(shape, r, offsets[k], below[k], above[k]) }
+    }
+  }
+
   var spans = ColumnSpans { starts: [0; 16], ends: [0; 16] }
   for k in 0..16 {
     spans.starts[k] = (y +% (subpixels / 2 - 1) -% below[k]) >> subpixel_bits
@@ -146,24 +170,65 @@ pub inline fn column_spans(shape: Shape, r: i32, x: i32, y: i32) -> ColumnSpans 
     spans.ends[k] = if (0 -% r < offsets[k]) & (offsets[k] <= r) { end } else { spans.starts[k] }
   }
 
+  prove every k in 0..16, row: Int {
+    if fits_lanes(r, x, y) {
+      spans.has(k, row) == Placement { x, y, radius: r, shape }.covers(k, row)
+    }
+  } by {
+    if -r < offsets[k] <= r { column_is_covered(shape, r, offsets[k], below[k], above[k]) }
+  }
+
   spans
 }
 
-// These return the square root of a * b, rounded down, if neither is negative.
-inline fn tiny_root(a: i32, b: i32) -> i32 {
-  i32((F32(a) * F32(b)).sqrt().to_int_clamped(0, 1 << 22))
+spec fn is_root(root: Int, n: Int) -> Bool {
+  root >= 0 and root * root <= n < (root + 1) * (root + 1)
 }
 
+// Whether these are how far a column is from the two sides of a circle, of at most this radius.
+spec fn are_sides(a: Int, b: Int, radius: Int) -> Bool { a >= 0 and b >= 0 and a + b <= 2 * radius }
+
+// These return the square root of a * b, rounded down.
+inline fn tiny_root(a: i32, b: i32) -> i32 {
+  claim if are_sides(a, b, max_exact_radius) { is_root(result, a * b) } by {
+    float_root_is_exact(a *% b)
+  }
+
+  float_root(a *% b)
+}
+
+inline fn float_root(n: i32) -> i32 { i32(F32(n).sqrt().to_int_clamped(0, 1 << 22)) }
+
 inline fn small_root(a: i32, b: i32) -> i32 {
-  round_root_down(a, b, i32(((F32(a) * F32(b)).sqrt() + 0.5).to_int_clamped(0, 1 << 22)))
+  claim if are_sides(a, b, max_float_radius) { is_root(result, a * b) }
+
+  nearest = ((F32(a) * F32(b)).sqrt() + 0.5).to_int_clamped(0, 1 << 22)
+  prove if are_sides(a, b, max_float_radius) { is_near_root(nearest, a * b) } by {
+    small_root_is_near(a, b, nearest)
+  }
+
+  round_root_down(a, b, i32(nearest))
 }
 
 inline fn large_root(a: i32, b: i32) -> i32 {
-  round_root_down(a, b, i32(((F64(a) * F64(b)).sqrt() + 0.5).to_int_clamped(0, 1 << 30)))
+  claim if are_sides(a, b, 1 << 28) { is_root(result, a * b) }
+
+  nearest = ((F64(a) * F64(b)).sqrt() + 0.5).to_int_clamped(0, 1 << 30)
+  prove if are_sides(a, b, 1 << 28) { is_near_root(nearest, a * b) } by {
+    large_root_is_near(a, b, nearest)
+  }
+
+  round_root_down(a, b, i32(nearest))
+}
+
+spec fn is_near_root(root: Int, n: Int) -> Bool {
+  root >= 0 and (root == 0 or (root - 1) * (root - 1) <= n) and n < (root + 1) * (root + 1)
 }
 
 // The nearest whole number to a float's root is either the answer or one more. Its square is near
 // the product, so their difference is right even if both wrap.
 inline fn round_root_down(a: i32, b: i32, nearest: i32) -> i32 {
+  claim if are_sides(a, b, 1 << 28) and is_near_root(nearest, a * b) { is_root(result, a * b) }
+
   nearest -% i32(a *% b -% nearest *% nearest < 0)
 }
