@@ -1,8 +1,11 @@
 // The printer's grid of pixels, and how a mark is snapped to it.
 
+part proofs/grid
+
 import ./columns { Packed, shape_number }
 import ./figure { Color, Coordinate, Mark, Page, Shape }
 import ./fixed
+import ./overlap { Point }
 import ./raster { Area, Outline, Placement, Span, subpixels }
 
 pub const units_per_inch = 72 * figure.units_per_point
@@ -18,8 +21,13 @@ pub data Grid { dpi: Dpi, width: Pixels, height: Pixels }
 // A mark whose box is a whole number of pixels.
 pub data Snapped { left: Pixel, bottom: Pixel, size: Pixels, color: Color, shape: Shape }
 
+// Whether a figure could have this grid. A page is at most 200 inches each way.
+pub spec fn Grid.is_page(self) -> Bool { @width <= 200 * @dpi and @height <= 200 * @dpi }
+
 // The page is rounded up, so that none of it is cut off.
 pub fn Grid.new(page: Page, dpi: Dpi) -> Grid {
+  claim result.is_page()
+
   Grid {
     dpi,
     width: Pixels((Int(page.width) * dpi).ceil_div(units_per_inch)),
@@ -155,19 +163,43 @@ pub fn Grid.limits(self) -> Limits {
 }
 
 // Returns false if the mark can't be hidden in the snapped figure without overlapping another.
-//
-// Take the pixel that holds its center. The pixel's center is within 0.71 pixels of the mark's, and
-// within 1.07 of any mark that covers it when snapped. So it's enough that the pixel is on the
-// page, and that the mark holds a circle of radius 1.78 pixels.
 pub inline fn Limits.can_hide_alone(self, mark: Packed) -> Bool {
   @is_speck(mark.size, mark.look) | (u32.wrap(mark.x) >= @width) | (u32.wrap(mark.y) >= @height)
+}
+
+pub spec fn Grid.has(self, column: Int, row: Int) -> Bool {
+  0 <= column < @width and 0 <= row < @height
+}
+
+// The column or row that holds a coordinate.
+pub spec fn Grid.pixel_at(self, center: Int) -> Int { (center * @dpi).floor_div(720_000) }
+
+// Such a mark covers the pixel that holds its center, and overlaps any other that does.
+pub proof fn only_overlap_hides(grid: Grid, mark: Packed, other: Packed) {
+  require grid.is_page(), not grid.limits().can_hide_alone(mark)
+
+  spec (column, row) = (grid.pixel_at(mark.x), grid.pixel_at(mark.y))
+  claim grid.has(column, row) and grid.snapped(mark).covers(column, row)
+  claim if grid.snapped(other).covers(column, row) {
+    overlap.share_a_point(mark.mark(), other.mark())
+  }
+
+  limits_are_right(grid, mark)
+  covers_its_center(grid, mark)
+  if grid.snapped(other).covers(column, row) {
+    point = point_near(grid, other, column, row)
+    contains_point_near(grid, other, column, row)
+    contains_all_near_center(grid, mark, point)
+    overlap.shared_at(mark.mark(), other.mark(), point)
+  }
 }
 
 pub inline fn Limits.is_speck(self, size: i32, look: u32) -> Bool {
   size < @speck_sizes[shape_number(look)]
 }
 
-// The size from which a shape holds that circle, in tenths of a pixel.
+// The size from which a shape holds all that's within 1.25 pixels of its center each way, in tenths
+// of a pixel.
 pub table speck_tenths(shape: Shape) -> Int {
   :circle or :square => 36
   :diamond           => 51

@@ -4,6 +4,8 @@
 // starts. It's enough to try those that are square to a side, and from a circle's center to a
 // corner. Lengths here are doubled, so that a mark's size is its radius.
 
+part proofs/overlap
+
 import ./figure { Mark, Shape }
 
 data Vector { x: Int, y: Int }
@@ -16,7 +18,52 @@ const slants = [(1, 1), (1, -1), (-1, 1), (-1, -1), (2, 1), (2, -1), (-2, 1), (-
 // Every polygon's corners are among these, for a radius of 1.
 const corners = [(1, 1), (1, -1), (-1, 1), (-1, -1), (1, 0), (-1, 0), (0, 1), (0, -1)]
 
+// Any point with rational coordinates. It's at x / scale and y / scale, in doubled units.
+pub spec data Point { x: Int, y: Int, scale: Int }
+
+// Whether a point is inside a mark, and not just on its edge.
+pub spec fn contains(mark: Mark, point: Point) -> Bool {
+  (x, y) = (point.x - 2 * mark.x * point.scale, point.y - 2 * mark.y * point.scale)
+  point.scale > 0 and is_interior(mark.shape, mark.size * point.scale, x, y)
+}
+
+pub spec fn is_interior(shape: Shape, radius: Int, x: Int, y: Int) -> Bool {
+  x.abs() < radius and y.abs() < radius and match shape {
+    :circle => x * x + y * y < radius * radius
+    :square => true
+    :diamond => x.abs() + y.abs() < radius
+    :triangle => 2 * x.abs() + y < radius
+  }
+}
+
+// This is what every claim means by overlapping.
+pub spec fn share_a_point(a: Mark, b: Mark) -> Bool {
+  opaque
+  any point: Point { contains(a, point) and contains(b, point) }
+}
+
+pub spec fn boxes_meet(a: Mark, b: Mark) -> Bool {
+  2 * (b.x - a.x).abs() < a.size + b.size and 2 * (b.y - a.y).abs() < a.size + b.size
+}
+
+pub proof fn shared_at(a: Mark, b: Mark, point: Point) {
+  require contains(a, point), contains(b, point)
+  claim share_a_point(a, b) and share_a_point(b, a)
+}
+
+pub proof fn sharing_is_close(a: Mark, b: Mark) {
+  require share_a_point(a, b)
+  claim boxes_meet(a, b)
+
+  tests_are_exact(a, b)
+}
+
 pub fn overlaps(a: Mark, b: Mark) -> Bool {
+  claim result == share_a_point(a, b) by {
+    prove result == passes_tests(a, b)
+    tests_are_exact(a, b)
+  }
+
   offset = Vector { x: 2 * (Int(b.x) - a.x), y: 2 * (Int(b.y) - a.y) }
   radii = Int(a.size) + b.size
   if offset.x.abs() >= radii or offset.y.abs() >= radii { return false }
@@ -34,6 +81,8 @@ pub fn overlaps(a: Mark, b: Mark) -> Bool {
 
 // The circle is at the origin, and the polygon's center is at offset.
 fn circle_overlaps_polygon(radius: Int, polygon: Mark, offset: Vector) -> Bool {
+  claim result == circle_passes_all(radius, polygon, offset)
+
   slants.all(((x, y)) => circle_reaches(radius, polygon, offset, Vector { x, y }))
     and corners.all(((x, y)) => {
       corner = Vector { x: offset.x + x * polygon.size, y: offset.y + y * polygon.size }
@@ -42,6 +91,8 @@ fn circle_overlaps_polygon(radius: Int, polygon: Mark, offset: Vector) -> Bool {
 }
 
 fn circle_reaches(radius: Int, polygon: Mark, offset: Vector, axis: Vector) -> Bool {
+  claim result == circle_passes(radius, polygon, offset, axis.x, axis.y)
+
   gap = near_side(polygon, offset, axis)
   gap <= 0 or i128(gap) * gap < i128(radius * radius) * axis.dot(axis)
 }
