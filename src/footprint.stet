@@ -5,6 +5,7 @@ import ./curve
 import ./figure { Color, Coordinate, Mark, Shape }
 import ./grid { Grid, Pixel, Pixels, Snapped, units_per_inch }
 import ./group { Boxes, group_size }
+import ./overlap
 import ./raster { Area, Span }
 
 // A footprint is at most a pixel larger than the snapped box on each side. There can be millions,
@@ -13,7 +14,42 @@ pub type Footed { left: Pixel, bottom: Pixel, size_and_margins: u32, color: Colo
 
 type Margin = Int where 0 <= it <= 1
 
+// Whether what's read back is the mark snapped, and a box that holds it both ways.
+pub spec fn Footed.stands_for(self, mark: Mark, grid: Grid) -> Bool {
+  (snapped, box) = (grid.snap(mark), @footprint())
+  @size_and_margins / 16 == snapped.size
+    and @snapped() == snapped
+    and holds(box.columns, mark.x, mark.size, snapped.left, snapped.size, grid.dpi)
+    and holds(box.rows, mark.y, mark.size, snapped.bottom, snapped.size, grid.dpi)
+}
+
+spec fn holds(side: Span, center: Int, size: Int, start: Int, pixels: Int, dpi: Int) -> Bool {
+  side.start <= start
+    and start + pixels <= side.end
+    and side.start * 1_440_000 <= (2 * center - size) * dpi
+    and (2 * center + size) * dpi <= side.end * 1_440_000
+}
+
+// Whether two marks overlap, either as they were drawn or as they're snapped.
+pub spec fn clash(a: Mark, b: Mark, grid: Grid) -> Bool {
+  overlap.share_a_point(a, b) or any column: Int, row: Int {
+    grid.snap(a).outline().placement().covers(column, row)
+      and grid.snap(b).outline().placement().covers(column, row)
+  }
+}
+
+pub spec fn Footed.meets(self, other: Footed) -> Bool { @footprint().meets(other.footprint()) }
+
+pub proof fn clashing_footprints_meet(a: Mark, b: Mark, grid: Grid, first: Footed, second: Footed) {
+  require first.stands_for(a, grid), second.stands_for(b, grid), clash(a, b, grid)
+  claim first.meets(second)
+
+  if overlap.share_a_point(a, b) { overlap.sharing_is_close(a, b) }
+}
+
 pub inline fn Footed.of(mark: Mark, grid: Grid) -> Footed {
+  claim result.stands_for(mark, grid)
+
   Snapped { left, bottom, size, color, shape } = grid.snap(mark)
   columns = extent(mark.x, mark.size, left, size, grid.dpi)
   rows = extent(mark.y, mark.size, bottom, size, grid.dpi)
@@ -31,9 +67,7 @@ inline fn extent(
   snapped_size: Int,
   dpi: Int,
 ) -> Span {
-  claim result.start <= snapped_start and snapped_start + snapped_size <= result.end
-  claim result.start * 1_440_000 <= (2 * center - size) * dpi
-  claim (2 * center + size) * dpi <= result.end * 1_440_000
+  claim holds(result, center, size, snapped_start, snapped_size, dpi)
 
   start = ((2 * Int(center) - size) * dpi).floor_div(2 * units_per_inch)
   end = ((2 * Int(center) + size) * dpi).ceil_div(2 * units_per_inch)
@@ -101,9 +135,23 @@ pub fn Cells.new(grid: Grid, side: Int) -> Cells {
   }
 }
 
+// The cells that a mark's footprint touches.
+pub spec fn Cells.of(self, mark: Footed) -> Area {
+  opaque
+
+  claim 0 <= result.columns.start <= result.columns.end <= 1 << 21
+  claim 0 <= result.rows.start <= result.rows.end <= 1 << 21
+
+  Area {
+    columns: cells(mark.footprint().columns, @reciprocal, @grid.width),
+    rows: cells(mark.footprint().rows, @reciprocal, @grid.height),
+  }
+}
+
 // Returns the cells that each mark's footprint touches.
 pub simd fn Cells.under(self, marks: [Footed]) -> Boxes {
   require marks.size <= group_size
+  claim every k, mark in marks { result.area(k) == @of(mark) }
 
   var xs = [i32(0); group_size], ys = [i32(0); group_size], sizes = [u32(0); group_size]
   for k, mark in marks {
@@ -124,14 +172,24 @@ pub simd fn Cells.under(self, marks: [Footed]) -> Boxes {
 }
 
 inline fn cells(pixels: Span, reciprocal: Reciprocal, page: Pixels) -> Span {
+  claim never panics
+
   Span {
     start: (pixels.start.clamp(0, page - 1) * reciprocal) >> reciprocal_bits,
-    end: (((pixels.end - 1).clamp(0, page - 1) * reciprocal) >> reciprocal_bits) + 1,
+    end: (((pixels.end.clamp(1, page) - 1) * reciprocal) >> reciprocal_bits) + 1,
   }
 }
 
-// So marks that share a pixel share a cell, even off the page.
-pub proof fn shared_pixel_has_shared_cell(a: Span, b: Span, reciprocal: Reciprocal, page: Pixels) {
+// Marks whose footprints share a pixel share a cell, even off the page.
+pub proof fn Cells.shared_pixel_has_shared_cell(self, a: Footed, b: Footed) {
+  require a.meets(b)
+  claim @of(a).meets(@of(b))
+
+  sides_share_cell(a.footprint().columns, b.footprint().columns, @reciprocal, @grid.width)
+  sides_share_cell(a.footprint().rows, b.footprint().rows, @reciprocal, @grid.height)
+}
+
+proof fn sides_share_cell(a: Span, b: Span, reciprocal: Reciprocal, page: Pixels) {
   require not a.common(b).is_empty()
   claim not cells(a, reciprocal, page).common(cells(b, reciprocal, page)).is_empty()
 }
