@@ -34,6 +34,8 @@ pub inline fn Group.get(self, k: Lane) -> Packed {
 pub inline fn Group.present(self) -> u64 { first_lanes(@count) }
 
 pub inline fn first_lanes(count: Count) -> u64 {
+  claim every k in 0..group_size { has_bit(result, k) == (k < count) }
+
   if count == 0 { 0 } else { u64.max_value() >> (group_size - count) }
 }
 
@@ -64,8 +66,24 @@ pub inline fn Boxes.area(self, k: Lane) -> Area {
 
 // Returns an area that holds the boxes that have a bit, of which there has to be one.
 pub inline fn Boxes.hull(self, chosen: u64) -> Area {
+  claim every k in 0..group_size {
+    if has_bit(chosen, k) { result.holds(@area(k)) }
+  }
+
+  claim if every k in 0..group_size {
+    if has_bit(chosen, k) { @lefts[k] >= 0 and @bottoms[k] >= 0 }
+  } {
+    result.columns.start >= 0 and result.rows.start >= 0
+  }
+
   var left = i32.max_value(), bottom = i32.max_value(), right = i32(0), top = i32(0)
   for k in 0..group_size {
+    invariant every j in 0..k {
+      if has_bit(chosen, j) {
+        left <= @lefts[j] and bottom <= @bottoms[j] and @rights[j] <= right and @tops[j] <= top
+      }
+    }
+
     is_chosen = (chosen >> k) & 1 == 1
     left = min(left, if is_chosen { @lefts[k] } else { i32.max_value() })
     bottom = min(bottom, if is_chosen { @bottoms[k] } else { i32.max_value() })

@@ -34,6 +34,17 @@ pub fn Area.hull(self, other: Area) -> Area {
   Area { columns: @columns.hull(other.columns), rows: @rows.hull(other.rows) }
 }
 
+pub spec fn Area.has(self, column: Int, row: Int) -> Bool {
+  @columns.start <= column < @columns.end and @rows.start <= row < @rows.end
+}
+
+pub spec fn Area.holds(self, other: Area) -> Bool {
+  @columns.start <= other.columns.start
+    and other.columns.end <= @columns.end
+    and @rows.start <= other.rows.start
+    and other.rows.end <= @rows.end
+}
+
 pub fn Area.meets(self, other: Area) -> Bool {
   not (@columns.common(other.columns).is_empty() or @rows.common(other.rows).is_empty())
 }

@@ -6,9 +6,10 @@
 
 import masks
 import parallel
+import ./behind { Behind }
 import ./footprint { Cells, Footed }
 import ./grid { Grid, Snapped }
-import ./group { Boxes, each_lane, first_lanes, group_size }
+import ./group { each_lane, first_lanes, group_size }
 import ./turns
 
 // The batches, and the marks in each, are from front to back. Returns the marks in their new
@@ -58,7 +59,7 @@ simd fn arrange_part(marks: [Footed], end_rank: u64, cells: Cells) -> List<Snapp
   if marks.is_empty() { return [] }
 
   wanted = by_rank(marks, end_rank)
-  var behind = Behind.new(marks, cells), arranged = List<Snapped>(), waiting = List<Size>()
+  var behind = Behind.of(marks, cells), arranged = List<Snapped>(), waiting = List<Size>()
   arranged.reserve_exact(marks.size)
   for first in wanted {
     var at = replace(edit behind.starts[first], 0)
@@ -91,92 +92,4 @@ simd fn by_rank(marks: [Footed], end_rank: u64) -> List<u32> {
 
   ranked.sort_by_int(pair => pair.0)
   ranked.map(pair => pair.1)
-}
-
-// For each mark, some earlier ones that have to stay behind it. Keeping to these keeps every pair
-// whose footprints meet in order.
-//
-// Marks are numbered from 1. Each one's list ends with a 0 and its own number, and its start
-// becomes 0 once it's been reached.
-type Behind { ids: List<u32>, starts: List<Size> }
-
-const lanes = 8
-
-// Chains together the marks that touch each cell. So a mark only has to list the latest mark in
-// each of its cells.
-simd fn Behind.new(marks: [Footed], cells: Cells) -> Behind {
-  var area = cells.under(marks[..1]).area(0)
-  for some_marks in marks.chunks(group_size) {
-    area = area.hull(cells.under(some_marks).hull(first_lanes(some_marks.size)))
-  }
-
-  across = area.columns.end - area.columns.start
-  var latest = List.filled(across * (area.rows.end - area.rows.start) + lanes + 1, u32(0))
-  var behind = Behind { ids: [0], starts: [0] }
-  behind.starts.reserve_exact(marks.size)
-  behind.ids.reserve_exact(6 * marks.size)
-  var found = [u32(0); 64], boxes = Boxes {}
-  for index in 0..marks.size {
-    if index % group_size == 0 { boxes = cells.under(marks[index..].first_items(group_size)) }
-    id = u32(index + 1)
-    behind.starts.push(behind.ids.size)
-    box = boxes.area(index % group_size)
-    (width, height) = (box.columns.end - box.columns.start, box.rows.end - box.rows.start)
-    corner = (box.rows.start - area.rows.start) * across + box.columns.start - area.columns.start
-
-    // A repeat would be harmless, and looking at the cells before and below avoids most of them.
-    if width <= lanes and height <= 8 {
-      var below = [u32(0); lanes], fresh = u64(0)
-      for row in 0..height {
-        edit slots = latest[corner + row * across..][..lanes]
-        var here = [u32(0); lanes], before = [u32(0); lanes]
-        for k in 0..lanes {
-          here[k] = if u32(k) < u32(width) { slots[k] } else { 0 }
-        }
-
-        for k in 0..lanes {
-          before[k] = if k == 0 { 0 } else { here[k - 1] }
-        }
-
-        for k in 0..lanes {
-          slots[k] = if u32(k) < u32(width) { id } else { slots[k] }
-        }
-
-        var bits = u32(0)
-        for k in 0..lanes {
-          bits |= if (here[k] != 0) & (here[k] != before[k]) & (here[k] != below[k]) {
-            u32(1) << k
-          } else {
-            0
-          }
-        }
-
-        fresh |= u64(bits) <<% (lanes * row)
-        for k in 0..lanes { found[lanes * row + k] = here[k] }
-        below = here
-      }
-
-      while fresh != 0 {
-        behind.ids.push(found[fresh.trailing_zeros()])
-        fresh &= fresh - 1
-      }
-    } else {
-      start = behind.ids.size
-      for row in 0..height {
-        var before = u32(0)
-        for edit slot in latest[corner + row * across..][..width] {
-          here = replace(edit slot, id)
-          if here != before and here != 0 and not behind.ids[start..].last_items(8).has(here) {
-            behind.ids.push(here)
-          }
-
-          before = here
-        }
-      }
-    }
-
-    behind.ids.extend([0, id])
-  }
-
-  behind
 }
