@@ -10,6 +10,9 @@ pub type Batch = List<Packed>
 // Where a mark is among the batches.
 pub data Place { batch: u32, index: u16 }
 
+// Marks with smaller depths are in front.
+pub spec fn Place.depth(self) -> Int { 65_536 * @batch + @index }
+
 pub inline fn mark_at(batches: [Batch], place: Place) -> Packed {
   batches[place.batch][place.index]
 }

@@ -1,6 +1,7 @@
 // A snapped mark with its footprint, which is a box of pixels that holds it both as drawn and as
 // snapped. Marks keep their order if their footprints share one of the page's cells.
 
+import ./batch { Place }
 import ./curve
 import ./figure { Color, Coordinate, Mark, Shape }
 import ./grid { Grid, Pixel, Pixels, Snapped, units_per_inch }
@@ -10,7 +11,16 @@ import ./raster { Area, Span }
 
 // A footprint is at most a pixel larger than the snapped box on each side. There can be millions,
 // so those four margins are a bit each, below the size.
-pub type Footed { left: Pixel, bottom: Pixel, size_and_margins: u32, color: Color, shape: Shape }
+pub type Footed {
+  left: Pixel,
+  bottom: Pixel,
+  size_and_margins: u32,
+  color: Color,
+  shape: Shape,
+
+  // Which mark it is. Only claims can read this, and it takes no room.
+  pub readonly place: ProofOnly<Place>,
+}
 
 type Margin = Int where 0 <= it <= 1
 
@@ -40,6 +50,11 @@ pub spec fn clash(a: Mark, b: Mark, grid: Grid) -> Bool {
 
 pub spec fn Footed.meets(self, other: Footed) -> Bool { @footprint().meets(other.footprint()) }
 
+// Whether one mark may be painted before another.
+pub spec fn Footed.may_precede(self, other: Footed) -> Bool {
+  not @meets(other) or @place.depth() > other.place.depth()
+}
+
 pub proof fn clashing_footprints_meet(a: Mark, b: Mark, grid: Grid, first: Footed, second: Footed) {
   require first.stands_for(a, grid), second.stands_for(b, grid), clash(a, b, grid)
   claim first.meets(second)
@@ -47,8 +62,12 @@ pub proof fn clashing_footprints_meet(a: Mark, b: Mark, grid: Grid, first: Foote
   if overlap.share_a_point(a, b) { overlap.sharing_is_close(a, b) }
 }
 
-pub inline fn Footed.of(mark: Mark, grid: Grid) -> Footed {
-  claim result.stands_for(mark, grid)
+pub inline fn Footed.of(
+  mark: Mark,
+  grid: Grid,
+  place: Place = Place { batch: 0, index: 0 },
+) -> Footed {
+  claim result.stands_for(mark, grid) and result.place == place
 
   Snapped { left, bottom, size, color, shape } = grid.snap(mark)
   columns = extent(mark.x, mark.size, left, size, grid.dpi)
@@ -57,7 +76,14 @@ pub inline fn Footed.of(mark: Mark, grid: Grid) -> Footed {
     + 2 * Margin(columns.end - left - size)
     + 4 * Margin(bottom - rows.start)
     + 8 * Margin(rows.end - bottom - size)
-  Footed { left, bottom, size_and_margins: u32(16 * Int(size) + margins), color, shape }
+  Footed {
+    left,
+    bottom,
+    size_and_margins: u32(16 * Int(size) + margins),
+    color,
+    shape,
+    place: proof_only(place),
+  }
 }
 
 inline fn extent(

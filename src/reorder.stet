@@ -4,13 +4,18 @@
 // It takes each mark in order of rank, but first paints all that has to be behind it. Those are its
 // neighbors, so the steps stay short.
 
+part proofs/reorder
+
 import masks
 import parallel
-import ./behind { Behind }
+import ./behind { Behind, share_cell }
 import ./footprint { Cells, Footed }
 import ./grid { Grid, Snapped }
 import ./group { each_lane, first_lanes, group_size }
 import ./turns
+
+// Marks in painting order, in parts, and for claims, the marks that they came from.
+pub data Arranged { parts: List<List<Snapped>>, sources: ProofOnly<List<List<Footed>>> }
 
 // The batches, and the marks in each, are from front to back. Returns the marks in their new
 // painting order, in parts that have at least `part_size` each, apart from the last.
@@ -18,17 +23,22 @@ pub fn arrange(
   take batches: List<List<Footed>>,
   grid: Grid,
   part_size: Size = 1 << 14,
-) -> List<List<Snapped>> {
+) -> Arranged {
   cells = Cells.new(grid, cell_side(batches, grid))
   var parts = turns.split(batches, cells, part_size)
-  var arranged = List.filled(parts.size, List<Snapped>())
+  var arranged = List.filled(parts.size, ArrangedPart {})
   parallel.each_index(parts.size, number => {
     marks = in_painting_order(parts[number].batches.take())
     arranged[number] = arrange_part(marks, parts[number].end_rank, cells)
   })
 
-  arranged
+  spec sources = arranged.map(part => part.sources)
+  var snapped = List<List<Snapped>>()
+  for part in take arranged { snapped.push(part.marks) }
+  Arranged { parts: snapped, sources: proof_only(sources) }
 }
+
+data ArrangedPart { marks: List<Snapped> = [], sources: ProofOnly<List<Footed>> = proof_only([]) }
 
 fn in_painting_order(take batches: List<List<Footed>>) -> List<Footed> {
   var marks = List<Footed>()
@@ -55,29 +65,75 @@ fn cell_side(batches: [List<Footed>], grid: Grid) -> Int {
 }
 
 // The marks are in painting order. Each whose rank isn't below `end_rank` is behind one that is.
-simd fn arrange_part(marks: [Footed], end_rank: u64, cells: Cells) -> List<Snapped> {
-  if marks.is_empty() { return [] }
+simd fn arrange_part(marks: [Footed], end_rank: u64, cells: Cells) -> ArrangedPart {
+  claim are_snapped(result.marks, result.sources)
+  claim every mark in marks { result.sources.has(mark) }
+  claim every mark in result.sources { marks.has(mark) }
+  claim if is_back_first(marks) { keeps_order(result.sources) }
+
+  if marks.is_empty() { return ArrangedPart {} }
 
   wanted = by_rank(marks, end_rank)
   var behind = Behind.of(marks, cells), arranged = List<Snapped>(), waiting = List<Size>()
+  spec lists = behind
+  spec var walk = Walk { path: [], order: [], positions: List.filled(marks.size + 1, -1) }
   arranged.reserve_exact(marks.size)
   for first in wanted {
+    invariant behind.ids == lists.ids and waiting.is_empty()
+    invariant walk.is_at([], behind.starts, lists) and walk.is_safe(marks, cells)
+    invariant arranged.size == walk.order.size
+      and every i, id in walk.order { arranged[i] == marks[id - 1].snapped() }
+
+    spec starts = behind.starts
     var at = replace(edit behind.starts[first], 0)
+    proof if at != 0 { walk.enters(first, [], [], starts, lists, marks, cells) }
+    prove at != 0 or behind.starts == starts
+    spec walk = if at != 0 { walk.entering(first) } else { walk }
     while at != 0 {
+      invariant behind.ids == lists.ids and (at != 0 or waiting.is_empty())
+      invariant walk.is_at(frames(waiting, at), behind.starts, lists) and walk.is_safe(marks, cells)
+      invariant arranged.size == walk.order.size
+        and every i, id in walk.order { arranged[i] == marks[id - 1].snapped() }
+
+      spec before = frames(waiting, at)
+      spec reached = behind.starts
       id = behind.ids[at]
       if id == 0 {
+        proof walk.paints(before, reached, lists, marks, cells)
+        spec walk = walk.painting()
         arranged.push(marks[behind.ids[at + 1] - 1].snapped())
         at = waiting.pop() else 0
+        prove frames(waiting, at) == before[..before.size - 1]
       } else if behind.starts[id] == 0 {
         at += 1
+        proof walk.passes(before, reached, lists, marks, cells)
+        prove frames(waiting, at) == advanced(before)
       } else {
+        proof walk.enters(id, before, advanced(before), reached, lists, marks, cells)
+        spec walk = walk.entering(id)
         waiting.push(at + 1)
         at = replace(edit behind.starts[id], 0)
+        prove frames(waiting, at) == advanced(before) + [lists.starts[id]]
       }
     }
   }
 
-  arranged
+  // That the turns leave every mark within reach isn't proved, so it's checked.
+  if behind.starts.any(start => start != 0) { panic("a mark was left out") }
+  proof walk.ends(behind.starts, lists, marks, cells)
+  ArrangedPart { marks: arranged, sources: proof_only(walk.painted(marks)) }
+}
+
+spec fn are_snapped(marks: [Snapped], sources: [Footed]) -> Bool {
+  marks.size == sources.size and every i, source in sources { marks[i] == source.snapped() }
+}
+
+spec fn is_back_first(marks: [Footed]) -> Bool {
+  every j in 0..marks.size, i in 0..j { marks[i].place.depth() > marks[j].place.depth() }
+}
+
+spec fn keeps_order(marks: [Footed]) -> Bool {
+  every j in 0..marks.size, i in 0..j { marks[i].may_precede(marks[j]) }
 }
 
 // Returns the numbers of the marks whose ranks are below one, in order of rank.

@@ -6,7 +6,7 @@ import ./samples { Kind, id_of, mark }
 const small_page = Grid { dpi: 72, width: 20, height: 1 }
 
 fn arrange_marks(marks: [Mark], grid: Grid, part_size: Size = 1 << 14) -> List<Snapped> {
-  arrange(samples.footed(marks, grid), grid, part_size).flatten()
+  arrange(samples.footed(marks, grid), grid, part_size).parts.flatten()
 }
 
 fn columns_in_order(points: [Int], size: Int) -> List<Int> {
@@ -79,5 +79,5 @@ test "the parts are the same wherever the batches end" {
   drawn = samples.cloud(1, :specks, 2500)
   grid = Grid.new(drawn.page, 600)
   batches = samples.footed(drawn.marks, grid)
-  expect arrange(batches, grid, 100) == arrange([batches.flatten()], grid, 100)
+  expect arrange(batches, grid, 100).parts == arrange([batches.flatten()], grid, 100).parts
 }

@@ -25,7 +25,7 @@ fn finish(take sifted: Sifted, grid: Grid) -> Slimmed? {
     return none
   }
 
-  arranged = reorder.arrange(take kept.batches, grid)
+  arranged = reorder.arrange(take kept.batches, grid).parts
   kept_count = arranged.sum(part => part.size)
   report = """
     marks read: {mark_count}

@@ -58,7 +58,7 @@ test "reordering makes a scattered figure at least a quarter smaller" {
     _ => samples.mark(:circle, rng.below(10_000_000), rng.below(10_000_000), 30_000),
   )
   as_given = pdf.file(grid, [marks.map(mark => grid.snap(mark))])
-  expect pdf.file(grid, reorder.arrange(samples.footed(marks, grid), grid)).size
+  expect pdf.file(grid, reorder.arrange(samples.footed(marks, grid), grid).parts).size
     < as_given.size * 3 / 4
 }
 
