@@ -55,6 +55,21 @@ pub spec fn Footed.may_precede(self, other: Footed) -> Bool {
   not @meets(other) or @place.depth() > other.place.depth()
 }
 
+pub spec fn is_front_first(marks: [Footed]) -> Bool {
+  every j in 0..marks.size, i in 0..j { marks[i].place.depth() < marks[j].place.depth() }
+}
+
+// Whether the batches, and the marks in each, are from front to back.
+pub spec fn are_in_place(batches: [List<Footed>]) -> Bool {
+  every number, batch in batches {
+    is_front_first(batch) and every mark in batch { mark.place.batch == number }
+  }
+}
+
+pub spec fn is_among(mark: Footed, batches: [List<Footed>]) -> Bool {
+  any batch in batches { batch.has(mark) }
+}
+
 pub proof fn clashing_footprints_meet(a: Mark, b: Mark, grid: Grid, first: Footed, second: Footed) {
   require first.stands_for(a, grid), second.stands_for(b, grid), clash(a, b, grid)
   claim first.meets(second)
@@ -142,9 +157,11 @@ pub simd fn ranks(marks: [Footed]) -> [u64; group_size] {
 pub type Cells {
   grid: Grid,
   reciprocal: Reciprocal,
-  pub readonly across: Size,
-  pub readonly up: Size,
+  pub readonly across: CellCount,
+  pub readonly up: CellCount,
 }
+
+pub type CellCount = Int where 1 <= it <= 1 << 21
 
 // A pixel's cell is found by multiplying with this, which is much quicker than dividing.
 const reciprocal_bits = 42
@@ -156,8 +173,8 @@ pub fn Cells.new(grid: Grid, side: Int) -> Cells {
   Cells {
     grid,
     reciprocal: Reciprocal((1 << reciprocal_bits).ceil_div(side)),
-    across: Int(grid.width).ceil_div(side),
-    up: Int(grid.height).ceil_div(side),
+    across: CellCount(Int(grid.width).ceil_div(side)),
+    up: CellCount(Int(grid.height).ceil_div(side)),
   }
 }
 
