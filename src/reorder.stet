@@ -9,13 +9,26 @@ part proofs/reorder
 import masks
 import parallel
 import ./behind { Behind, share_cell }
-import ./footprint { Cells, Footed }
+import ./footprint { Cells, Footed, are_in_place, is_among }
 import ./grid { Grid, Snapped }
 import ./group { each_lane, first_lanes, group_size }
 import ./turns
 
 // Marks in painting order, in parts, and for claims, the marks that they came from.
 pub data Arranged { parts: List<List<Snapped>>, sources: ProofOnly<List<List<Footed>>> }
+
+pub spec fn Arranged.has_just(self, batches: [List<Footed>]) -> Bool {
+  @parts.size == @sources.size
+    and (every p, part in @parts { are_snapped(part, @sources[p]) })
+    and (every part in @sources, mark in part { is_among(mark, batches) })
+    and every batch in batches, mark in batch { is_among(mark, @sources) }
+}
+
+pub spec fn Arranged.keeps_order(self) -> Bool {
+  (every part in @sources { keeps_order(part) }) and every q in 0..@sources.size, p in 0..q {
+    every mark in @sources[p], other in @sources[q] { mark.may_precede(other) }
+  }
+}
 
 // The batches, and the marks in each, are from front to back. Returns the marks in their new
 // painting order, in parts that have at least `part_size` each, apart from the last.
@@ -24,27 +37,53 @@ pub fn arrange(
   grid: Grid,
   part_size: Size = 1 << 14,
 ) -> Arranged {
+  claim result.has_just(batches)
+  claim if are_in_place(batches) { result.keeps_order() }
+
   cells = Cells.new(grid, cell_side(batches, grid))
   var parts = turns.split(batches, cells, part_size)
+  spec split = parts
   var arranged = List.filled(parts.size, ArrangedPart {})
   parallel.each_index(parts.size, number => {
+    invariant parts.size == split.size and arranged.size == split.size
+    invariant every later in number..split.size { parts[later].batches == split[later].batches }
+    invariant every done in 0..number { arranged[done].is_made_from(split[done].batches) }
+
     marks = in_painting_order(parts[number].batches.take())
     arranged[number] = arrange_part(marks, parts[number].end_rank, cells)
   })
 
-  spec sources = arranged.map(part => part.sources)
+  spec made = arranged
   var snapped = List<List<Snapped>>()
-  for part in take arranged { snapped.push(part.marks) }
-  Arranged { parts: snapped, sources: proof_only(sources) }
+  for done, part in take arranged {
+    invariant snapped.size == done and every p, marks in snapped { marks == made[p].marks }
+
+    snapped.push(part.marks)
+  }
+
+  whole = Arranged { parts: snapped, sources: proof_only(made.map(part => part.sources)) }
+  proof parts_make_whole(whole, made, split, old batches)
+  whole
 }
 
 data ArrangedPart { marks: List<Snapped> = [], sources: ProofOnly<List<Footed>> = proof_only([]) }
 
 fn in_painting_order(take batches: List<List<Footed>>) -> List<Footed> {
+  claim every batch in batches, mark in batch { result.has(mark) }
+  claim every mark in result { is_among(mark, batches) }
+  claim if are_in_place(batches) { is_back_first(result) }
+
+  spec given = batches
   var marks = List<Footed>()
   marks.reserve_exact(batches.sum(batch => batch.size))
   while batches.pop() is some(batch) {
-    for mark in reverse batch { marks.push(mark) }
+    invariant batches.is_prefix_of(given) and has_back_of(marks, given, batches.size, 0)
+
+    for at, mark in reverse batch {
+      invariant has_back_of(marks, given, batches.size, at)
+
+      marks.push(mark)
+    }
   }
 
   marks

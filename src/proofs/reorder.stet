@@ -141,3 +141,49 @@ proof fn Walk.ends(self, starts: [Size], lists: Behind, marks: [Footed], cells: 
     prove share_cell(marks, cells, @order[j], @order[i])
   }
 }
+
+// Whether a list has just the marks from one place on, back first.
+spec fn has_back_of(marks: [Footed], batches: [List<Footed>], number: Int, index: Int) -> Bool {
+  (every b, batch in batches {
+    every i, mark in batch {
+      if b > number or (b == number and i >= index) { marks.has(mark) }
+    }
+  })
+    and (every mark in marks { is_among(mark, batches) })
+    and if are_in_place(batches) {
+      is_back_first(marks)
+        and (every mark in marks { mark.place.batch >= number })
+        and every b, batch in batches {
+          every i, front in batch {
+            if b == number and i < index {
+              every mark in marks { mark.place.depth() > front.place.depth() }
+            }
+          }
+        }
+    }
+}
+
+spec fn ArrangedPart.is_made_from(self, batches: [List<Footed>]) -> Bool {
+  are_snapped(@marks, @sources)
+    and (every batch in batches, mark in batch { @sources.has(mark) })
+    and (every mark in @sources { is_among(mark, batches) })
+    and if are_in_place(batches) { keeps_order(@sources) }
+}
+
+proof fn parts_make_whole(
+  whole: Arranged,
+  made: [ArrangedPart],
+  split: [turns.Part],
+  batches: [List<Footed>],
+) {
+  require made.size == split.size, whole.parts.size == split.size, whole.sources.size == split.size
+  require every p, part in made {
+    part.is_made_from(split[p].batches)
+      and whole.parts[p] == part.marks
+      and whole.sources[p] == part.sources
+  }
+
+  require turns.has_same_marks(split, batches)
+  claim whole.has_just(batches)
+  claim if turns.keep_order(split) { whole.keeps_order() }
+}
