@@ -5,11 +5,14 @@
 // each column. Every pixel of a block that isn't covered yet holds the block's primer, which is the
 // last ink that showed there. So a mark with that ink only has to set its bits.
 
+part proofs/canvas
+
 import masks
 import ./columns { rgb }
-import ./group { Group, Outlines, group_size }
+import ./figure { Shape }
+import ./group { Group, Lane, Outlines, group_size }
 import ./png { Run }
-import ./raster { Span, subpixel_bits, subpixels }
+import ./raster { Area, Placement, Span, subpixel_bits, subpixels }
 
 pub const width_bits = 9
 pub const height_bits = 8
@@ -45,8 +48,41 @@ pub type Canvas {
   ink: List<u32>,
 }
 
+// Whether a pixel of the tile has been painted.
+pub spec fn Canvas.is_covered(self, column: Int, row: Int) -> Bool {
+  @has(column, row) and is_set(@covered, column - @left, row - @bottom)
+}
+
+pub spec fn Canvas.has(self, column: Int, row: Int) -> Bool {
+  0 <= column - @left < @width and 0 <= row - @bottom < @height
+}
+
+pub spec fn Canvas.has_rows(self, rows: Span) -> Bool {
+  @bottom == rows.start and @bottom + @height == rows.end
+}
+
+pub spec fn Canvas.has_columns(self, columns: Span) -> Bool {
+  @left == columns.start and @left + @width == columns.end
+}
+
+pub spec fn Canvas.has_tile_of(self, other: Canvas) -> Bool {
+  @left == other.left
+    and @width == other.width
+    and @bottom == other.bottom
+    and @height == other.height
+}
+
+// Whether the tile has been started, so that a block which isn't open is full.
+pub spec fn Canvas.is_started(self) -> Bool {
+  0 <= @left <= 1 << 21 and 0 <= @bottom <= 1 << 21 and every x in 0..@width, y in 0..@height {
+    has_bit(@open[x / 16], y / 32) or is_set(@covered, x, y)
+  }
+}
+
 // Returns a canvas for the tiles that have these rows.
 pub fn Canvas.new(rows: Span) -> Canvas {
+  claim result.has_rows(rows)
+
   height = Height(rows.end - rows.start)
   Canvas {
     bottom: rows.start,
@@ -57,20 +93,59 @@ pub fn Canvas.new(rows: Span) -> Canvas {
 
 // Starts a tile with nothing painted on it. What's beyond its edges counts as covered.
 pub simd fn Canvas.start(edit self, columns: Span) {
+  claim @has_columns(columns) and @bottom == old @bottom and @height == old @height
+  claim if 0 <= @left <= 1 << 21 and 0 <= @bottom <= 1 << 21 { @is_started() }
+  claim every column: Int, row: Int { not @is_covered(column, row) }
+
   (@left, @width) = (columns.start, Width(columns.end - columns.start))
   @open.fill(0)
   for across in 0..@width.ceil_div(block_width) {
+    invariant @is_blank_before(across, 0)
+
     for up in 0..@height.ceil_div(block_height) {
+      invariant @is_blank_before(across, up)
+
       beyond = bits_from(i32(@height - block_height * up))
+      var blank = [u32(0); block_width]
       for k in 0..block_width {
-        @covered[max_up * across + up][k] = if block_width * across + k < @width {
-          beyond
-        } else {
-          u32.max_value()
-        }
+        blank[k] = if block_width * across + k < @width { beyond } else { u32.max_value() }
       }
 
+      copy_lanes(blank, edit @covered[max_up * across + up])
       @open[across] |= u8(1 << up)
+    }
+  }
+}
+
+// Whether a pixel is covered here, or by one of a group's first marks.
+pub spec fn Canvas.is_taken(
+  self,
+  marks: Group,
+  outlines: Outlines,
+  count: Int,
+  column: Int,
+  row: Int,
+) -> Bool {
+  @is_covered(column, row)
+    or any k in 0..min(count, group_size) { marks.placed(outlines, k).covers(column, row) }
+}
+
+pub spec fn Canvas.has_only(
+  self,
+  before: Canvas,
+  marks: Group,
+  outlines: Outlines,
+  count: Int,
+) -> Bool {
+  every column: Int, row: Int {
+    if @is_covered(column, row) { before.is_taken(marks, outlines, count, column, row) }
+  }
+}
+
+pub spec fn Canvas.hides(self, marks: Group, outlines: Outlines, k: Lane) -> Bool {
+  every column: Int, row: Int {
+    if @has(column, row) and marks.placed(outlines, k).covers(column, row) {
+      @is_taken(marks, outlines, k, column, row)
     }
   }
 }
@@ -78,6 +153,18 @@ pub simd fn Canvas.start(edit self, columns: Span) {
 // Paints a group's marks behind all that's been painted, the first in front, with their colors as
 // ink. Returns a bit for each, set if any of it shows in this tile.
 pub simd fn Canvas.paint_behind(edit self, marks: Group, outlines: Outlines) -> u64 {
+  spec is_usable = (old self).is_started()
+    and every k in 0..marks.count { marks.placed(outlines, k).is_near() }
+  claim @has_tile_of(old self)
+  claim if is_usable {
+    @is_started() and @has_only(old self, marks, outlines, marks.count)
+  }
+
+  // A mark whose bit isn't set lies wholly under what was there, and the marks before it.
+  claim if is_usable {
+    every k in 0..marks.count { has_bit(result, k) or (old self).hides(marks, outlines, k) }
+  }
+
   (left, bottom) = (i32(subpixels * @left), i32(subpixels * @bottom))
   (width, height) = (i32(@width), i32(@height))
   var xs = [i32(0); group_size], ys = [i32(0); group_size]
@@ -90,28 +177,85 @@ pub simd fn Canvas.paint_behind(edit self, marks: Group, outlines: Outlines) -> 
 
   var showing = u64(0)
   for k in 0..marks.count {
-    // In a dense plot, most of the blocks under a mark are full.
-    ups = u8.wrap(all_ups[k])
-    var acrosses = all_acrosses[k] & masks.bitmask_x32(across => @open[across] & ups != 0)
-    while acrosses != 0 {
-      across = acrosses.trailing_zeros()
-      acrosses &= acrosses - 1
-      x = xs[k] -% i32(subpixels * block_width * across)
-      spans = raster.column_spans(marks.get(k).shape(), outlines.radii[k], x, ys[k])
-      var pending = @open[across] & ups
-      while pending != 0 {
-        up = pending.trailing_zeros()
-        pending &= pending - 1
-        showing |= u64(@cover(across, up, spans, rgb(marks.looks[k]))) << k
-      }
+    invariant @has_tile_of(old self)
+    invariant if is_usable { @is_started() and @has_only(old self, marks, outlines, k) }
+    invariant if is_usable {
+      every j in 0..k { has_bit(showing, j) or (old self).hides(marks, outlines, j) }
     }
+
+    spec before = self
+    (shape, radius) = (marks.get(k).shape(), outlines.radii[k])
+    shows =
+      @paint(shape, radius, xs[k], ys[k], all_acrosses[k], u8.wrap(all_ups[k]), rgb(marks.looks[k]))
+    proof if is_usable {
+      one_is_painted(old self, before, self, marks, outlines, k, shows)
+    }
+
+    proof set_bit_if(showing, k, shows)
+    showing |= u64(shows) << k
   }
 
   showing
 }
 
+// Paints a shape whose center is at x and y from the tile's corner, in the blocks that have a bit
+// for both their column and their row. Returns whether it shows.
+inline fn Canvas.paint(
+  edit self,
+  shape: Shape,
+  radius: i32,
+  x: i32,
+  y: i32,
+  acrosses: u32,
+  ups: u8,
+  ink: u32,
+) -> Bool {
+  spec at = Placement { x, y, radius, shape }
+  spec is_usable = (old self).is_started() and (old self).is_within(at, acrosses, ups)
+  claim @has_tile_of(old self)
+  claim if is_usable { @is_painted(old self, at, result) }
+  claim if is_usable and not result { (old self).is_full_under(at) }
+
+  // In a dense plot, most of the blocks under a mark are full.
+  var columns = acrosses & masks.bitmask_x32(across => @open[across] & ups != 0), shows = false
+  proof if is_usable { @open_blocks_are_enough(at, acrosses, ups, columns) }
+  while columns != 0 {
+    invariant @has_tile_of(old self)
+    invariant if is_usable { @is_painted(old self, at, shows) }
+    invariant if is_usable and not shows { (old self).is_full_outside(at, columns, 0, 0) }
+
+    across = columns.trailing_zeros()
+    proof lowest_bit(columns)
+    columns &= columns - 1
+    spans = raster.column_spans(shape, radius, x -% i32(subpixels * block_width * across), y)
+    prove if is_usable { are_spans_of(spans, at, across) }
+    var pending = @open[across] & ups
+    prove if is_usable and not shows { (old self).is_full_outside(at, columns, across, pending) }
+    while pending != 0 {
+      invariant @has_tile_of(old self)
+      invariant if is_usable { @is_painted(old self, at, shows) }
+      invariant if is_usable and not shows {
+        (old self).is_full_outside(at, columns, across, pending)
+      }
+
+      up = pending.trailing_zeros()
+      proof lowest_bit(pending)
+      pending &= pending - 1
+      shows |= @cover(across, up, spans, ink)
+    }
+  }
+
+  shows
+}
+
 // Returns a bit for each column or row of blocks that a shape's box reaches.
 inline fn blocks_under(center: i32, radius: i32, size: i32, block_size: i32) -> u32 {
+  claim if is_modest(center, radius) and 0 < block_size and size <= 32 * block_size {
+    every pixel in 0..size {
+      if -radius < 256 * pixel + 128 - center <= radius { has_bit(result, pixel / block_size) }
+    }
+  }
+
   start = max((center -% radius +% subpixels / 2) >> subpixel_bits, 0)
   end = min((center +% radius +% subpixels / 2) >> subpixel_bits, size)
   if start < end { bits_of(start / block_size, (end -% 1) / block_size +% 1) } else { 0 }
@@ -125,24 +269,40 @@ inline fn Canvas.cover(
   ink: u32,
 ) -> Bool {
   require 0 <= across < max_across, 0 <= up < max_up
+  proved require every k in 0..16 {
+    spans.starts[k] >= -(1 << 23) and spans.ends[k] >= -(1 << 23)
+  }
+
+  claim @has_tile_of(old self) and if (old self).is_started() { @is_started() }
+  claim has_spans(old @covered, @covered, across, up, spans)
+  claim if not result { @covered == old @covered }
 
   block = max_up * across + up
   first_row = i32(block_height * up)
   var before = [u32(0); block_width], after = [u32(0); block_width]
-  for k in 0..block_width { before[k] = @covered[block][k] }
+  copy_lanes(@covered[block], edit before)
   for k in 0..block_width {
     after[k] = before[k] | bits_of(spans.starts[k] -% first_row, spans.ends[k] -% first_row)
   }
 
   shows = masks.bitmask_x16(k => after[k] != before[k]) != 0
   if shows & (@primers[block] != ink) { @prime(across, up, ink) }
-  for k in 0..block_width { @covered[block][k] = after[k] }
+  copy_lanes(after, edit @covered[block])
+  proof block_is_covered(old @covered, @covered, across, up, spans)
   if masks.bitmask_x16(k => after[k] != u32.max_value()) == 0 { @open[across] &= ~u8(1 << up) }
+  proof if (old self).is_started() { stays_started(old self, self, across, up) }
   shows
+}
+
+inline fn copy_lanes(from: Lanes<u32>, edit to: Lanes<u32>) {
+  claim to == from
+
+  for k in 0..block_width { to[k] = from[k] }
 }
 
 inline fn Canvas.prime(edit self, across: Int, up: Int, ink: u32) {
   require 0 <= across < max_across, 0 <= up < max_up
+  claim @has_tile_of(old self) and @covered == old @covered and @open == old @open
 
   block = max_up * across + up
   @primers[block] = ink
@@ -159,6 +319,8 @@ inline fn Canvas.prime(edit self, across: Int, up: Int, ink: u32) {
 
 // Gives this ink to every pixel that isn't covered. Only then can the pixels be read.
 pub simd fn Canvas.finish(edit self, background: u32) {
+  claim @has_tile_of(old self)
+
   for across in 0..@width.ceil_div(block_width) {
     for up in 0..@height.ceil_div(block_height) {
       block = max_up * across + up

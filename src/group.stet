@@ -104,13 +104,17 @@ pub spec fn Outlines.at(self, k: Lane, shape: Shape) -> Placement {
   Placement { x: @xs[k], y: @ys[k], radius: @radii[k], shape }
 }
 
+pub spec fn Group.placed(self, outlines: Outlines, k: Lane) -> Placement {
+  outlines.at(k, @get(k).shape())
+}
+
 pub spec fn Group.is_near(self, k: Lane, grid: Grid) -> Bool {
   grid.is_near(@xs[k]) and grid.is_near(@ys[k])
 }
 
 pub inline fn Group.as_drawn(self, grid: Grid) -> Outlines {
   claim every k in 0..group_size {
-    if @is_near(k, grid) { result.at(k, @get(k).shape()) == grid.drawn(@get(k)) }
+    if @is_near(k, grid) { @placed(result, k) == grid.drawn(@get(k)) }
   }
 
   (whole, half) = (Scale.new(grid.dpi * subpixels), Scale.new(grid.dpi * subpixels / 2))
@@ -123,7 +127,7 @@ pub inline fn Group.as_drawn(self, grid: Grid) -> Outlines {
 
 pub inline fn Group.as_snapped(self, grid: Grid) -> Outlines {
   claim every k in 0..group_size {
-    if @is_near(k, grid) { result.at(k, @get(k).shape()) == grid.snapped(@get(k)) }
+    if @is_near(k, grid) { @placed(result, k) == grid.snapped(@get(k)) }
   }
 
   scale = Scale.new(grid.dpi)

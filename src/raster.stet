@@ -82,6 +82,11 @@ pub spec fn Placement.covers(self, column: Int, row: Int) -> Bool {
   holds(@shape, @radius, 256 * column + 128 - @x, 256 * row + 128 - @y)
 }
 
+// Every mark that reaches a page is within these limits, which keep vector code from wrapping.
+pub spec fn Placement.is_near(self) -> Bool {
+  0 <= @radius <= 1 << 28 and -(1 << 28) <= @x <= 3 << 28 and -(1 << 28) <= @y <= 3 << 28
+}
+
 // Whether a shape that's centered on 0 holds a point.
 pub spec fn holds(shape: Shape, r: Int, x: Int, y: Int) -> Bool {
   -r < x <= r and -r < y <= r and is_inside(shape, r, x, y)
@@ -139,6 +144,10 @@ const max_float_radius = 1 << 20
 // Returns the rows that a shape covers in the columns from 0 to 15. Its radius is r, and its center
 // is at x and y.
 pub inline fn column_spans(shape: Shape, r: i32, x: i32, y: i32) -> ColumnSpans {
+  claim every k in 0..16 {
+    result.starts[k] >= -(1 << 23) and result.ends[k] >= -(1 << 23)
+  }
+
   claim if fits_lanes(r, x, y) {
     every k in 0..16, row: Int {
       result.has(k, row) == Placement { x, y, radius: r, shape }.covers(k, row)

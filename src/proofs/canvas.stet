@@ -1,0 +1,156 @@
+// Why a mark that sets no new bit is hidden. Here x and y are a pixel's place in the tile.
+part of canvas
+
+spec fn is_set(covered: Masks, x: Int, y: Int) -> Bool {
+  0 <= x < max_width
+    and 0 <= y < max_height
+    and has_bit32(covered[8 * (x / 16) + y / 32][x % 16], y % 32)
+}
+
+spec fn Canvas.is_blank_before(self, across: Int, up: Int) -> Bool {
+  every x in 0..@width, y in 0..@height {
+    if x / 16 < across or (x / 16 == across and y / 32 < up) {
+      has_bit(@open[x / 16], y / 32) and not is_set(@covered, x, y)
+    }
+  }
+}
+
+spec fn is_modest(center: Int, radius: Int) -> Bool {
+  0 <= radius <= 1 << 28 and center.abs() <= 3 << 28
+}
+
+// Whether these columns and rows of blocks have all of a shape that's in the tile.
+spec fn Canvas.is_within(self, at: Placement, acrosses: u32, ups: u8) -> Bool {
+  is_modest(at.x, at.radius)
+    and is_modest(at.y, at.radius)
+    and every x in 0..@width, y in 0..@height {
+      if at.covers(x, y) { has_bit(acrosses, x / 16) and has_bit(ups, y / 32) }
+    }
+}
+
+spec fn Canvas.is_painted(self, before: Canvas, at: Placement, shows: Bool) -> Bool {
+  @is_started()
+    and (shows or @covered == before.covered)
+    and every x in 0..@width, y in 0..@height {
+      if is_set(@covered, x, y) { is_set(before.covered, x, y) or at.covers(x, y) }
+    }
+}
+
+spec fn Canvas.is_full_under(self, at: Placement) -> Bool {
+  every x in 0..@width, y in 0..@height {
+    if at.covers(x, y) { is_set(@covered, x, y) }
+  }
+}
+
+// The same, apart from some whole columns of blocks, and some blocks of one more.
+spec fn Canvas.is_full_outside(self, at: Placement, columns: u32, across: Int, ups: u8) -> Bool {
+  every x in 0..@width, y in 0..@height {
+    if at.covers(x, y) {
+      is_set(@covered, x, y)
+        or has_bit(columns, x / 16)
+        or (x / 16 == across and has_bit(ups, y / 32))
+    }
+  }
+}
+
+spec fn are_spans_of(spans: raster.ColumnSpans, at: Placement, across: Int) -> Bool {
+  every x in 16 * across..16 * across + 16, y in 0..max_height {
+    spans.has(x % 16, y) == at.covers(x, y)
+  }
+}
+
+type Masks = [Lanes<u32>; max_across * max_up]
+
+spec fn has_spans(
+  before: Masks,
+  after: Masks,
+  across: Int,
+  up: Int,
+  spans: raster.ColumnSpans,
+) -> Bool {
+  every x in 0..max_width, y in 0..max_height {
+    is_set(after, x, y)
+      == (is_set(before, x, y) or (x / 16 == across and y / 32 == up and spans.has(x % 16, y)))
+  }
+}
+
+proof fn block_is_covered(
+  before: Masks,
+  after: Masks,
+  across: Int,
+  up: Int,
+  spans: raster.ColumnSpans,
+) {
+  require 0 <= across < max_across, 0 <= up < max_up
+  require every block in 0..after.size { block == 8 * across + up or after[block] == before[block] }
+  require every k in 0..16, bit in 0..32 {
+    has_bit32(after[8 * across + up][k], bit)
+      == (has_bit32(before[8 * across + up][k], bit) or spans.has(k, 32 * up + bit))
+  }
+
+  claim has_spans(before, after, across, up, spans)
+}
+
+proof fn stays_started(before: Canvas, after: Canvas, across: Int, up: Int) {
+  require before.is_started(), after.has_tile_of(before), 0 <= across < max_across, 0 <= up < max_up
+  require every x in 0..max_width, y in 0..max_height {
+    if is_set(before.covered, x, y) { is_set(after.covered, x, y) }
+  }
+
+  require after.open == before.open
+    or ((every k in 0..16 { after.covered[8 * across + up][k] == u32.max_value() })
+      and every a in 0..max_across {
+        after.open[a] == if a == across { before.open[a] & ~u8(1 << up) } else { before.open[a] }
+      })
+
+  claim after.is_started()
+}
+
+proof fn lowest_bit(bits: u64) {
+  require bits != 0
+  claim every k in 0..64 {
+    has_bit(bits & (bits - 1), k) == (has_bit(bits, k) and k != bits.trailing_zeros())
+  }
+}
+
+proof fn Canvas.open_blocks_are_enough(self, at: Placement, acrosses: u32, ups: u8, columns: u32) {
+  require @is_started(), @is_within(at, acrosses, ups)
+  require every across in 0..32 {
+    has_bit(columns, across) == (has_bit(acrosses, across) and @open[across] & ups != 0)
+  }
+
+  claim @is_full_outside(at, columns, 0, 0)
+}
+
+proof fn one_is_painted(
+  first: Canvas,
+  before: Canvas,
+  after: Canvas,
+  marks: Group,
+  outlines: Outlines,
+  k: Lane,
+  shows: Bool,
+) {
+  spec placed = marks.placed(outlines, k)
+  spec at = Placement { ..placed, x: placed.x - 256 * first.left, y: placed.y - 256 * first.bottom }
+
+  require before.has_tile_of(first),
+    after.has_tile_of(first),
+    before.has_only(first, marks, outlines, k)
+  require after.is_painted(before, at, shows), shows or before.is_full_under(at)
+
+  claim after.has_only(first, marks, outlines, k + 1)
+  claim shows or first.hides(marks, outlines, k)
+
+  prove every column: Int, row: Int {
+    at.covers(column - first.left, row - first.bottom) == placed.covers(column, row)
+  }
+
+  prove every column: Int, row: Int {
+    if not shows and first.has(column, row) and placed.covers(column, row) {
+      first.is_taken(marks, outlines, k, column, row)
+    }
+  } by {
+    prove before.is_covered(column, row)
+  }
+}
