@@ -13,6 +13,14 @@ pub data Place { batch: u32, index: u16 }
 // Marks with smaller depths are in front.
 pub spec fn Place.depth(self) -> Int { 65_536 * @batch + @index }
 
+pub spec fn Place.is_in(self, batches: [Batch]) -> Bool {
+  @batch < batches.size and @index < batches[@batch].size
+}
+
+pub spec fn are_front_first(places: [Place]) -> Bool {
+  every j in 0..places.size, i in 0..j { places[i].depth() < places[j].depth() }
+}
+
 pub inline fn mark_at(batches: [Batch], place: Place) -> Packed {
   batches[place.batch][place.index]
 }

@@ -3,7 +3,7 @@
 part proofs/grid
 
 import ./columns { Packed, shape_number }
-import ./figure { Color, Coordinate, Mark, Page, Shape }
+import ./figure { Color, Coordinate, Length, Mark, Page, Shape }
 import ./fixed
 import ./overlap { Point }
 import ./raster { Area, Outline, Placement, Span, subpixels }
@@ -143,6 +143,29 @@ pub inline fn Grid.reach(self, center: Int, size: Int) -> Span {
     start: ((2 * center - size) * @dpi).floor_div(2 * units_per_inch) - 1,
     end: ((2 * center + size) * @dpi).floor_div(2 * units_per_inch) + 2,
   }
+}
+
+// Whether a mark's reach has a pixel of the page.
+pub spec fn Grid.is_reached(self, mark: Packed) -> Bool {
+  @reaches(mark.x, mark.size, @width) and @reaches(mark.y, mark.size, @height)
+}
+
+pub spec fn Grid.reaches(self, center: Coordinate, size: Length, pixels: Int) -> Bool {
+  @reach(center, size).end > 0 and @reach(center, size).start < pixels
+}
+
+pub proof fn reach_has_every_pixel(grid: Grid, mark: Packed) {
+  claim every column: Int, row: Int {
+    if grid.snapped(mark).covers(column, row) or grid.drawn(mark).covers(column, row) {
+      grid.reach(mark.x, mark.size).has(column) and grid.reach(mark.y, mark.size).has(row)
+    }
+  }
+}
+
+pub proof fn Grid.reached_is_near(self, mark: Packed) {
+  require @is_reached(mark)
+  claim @is_near(mark.x) and @is_near(mark.y)
+  claim @snapped(mark).is_near() and @drawn(mark).is_near()
 }
 
 pub inline fn Grid.reach_of(self, mark: Mark) -> Area {

@@ -42,11 +42,18 @@ pub inline fn first_lanes(count: Count) -> u64 {
 // Visits the lanes that have a bit, in rising order.
 pub inline fn each_lane(bits: u64, visit: fn(Lane)) {
   var pending = bits
-  while pending != 0 {
-    k = pending.trailing_zeros()
-    pending &= pending - 1
-    visit(k)
-  }
+  while pending != 0 { visit(take_lane(edit pending)) }
+}
+
+// Clears the lowest bit, and returns its lane.
+pub inline fn take_lane(edit bits: u64) -> Lane {
+  require bits != 0
+  claim has_bit(old bits, result) and every k in 0..result { not has_bit(old bits, k) }
+  claim every k in 0..group_size { has_bit(bits, k) == (has_bit(old bits, k) and k != result) }
+
+  k = bits.trailing_zeros()
+  bits &= bits - 1
+  k
 }
 
 // The pixels or cells from left and bottom, up to but not including right and top.

@@ -1,0 +1,41 @@
+// The words in which the rules about dropping marks are claimed. None of this is built.
+
+import ./batch { Batch, Place, mark_at }
+import ./grid { Grid }
+import ./overlap
+
+// Whether a mark covers a pixel of the snapped figure, be it in front there or not.
+pub spec fn covers(batches: [Batch], place: Place, grid: Grid, column: Int, row: Int) -> Bool {
+  place.is_in(batches) and grid.snapped(mark_at(batches, place)).covers(column, row)
+}
+
+pub spec fn is_under_another(
+  batches: [Batch],
+  place: Place,
+  grid: Grid,
+  column: Int,
+  row: Int,
+) -> Bool {
+  any front: Place {
+    front.depth() < place.depth() and covers(batches, front, grid, column, row)
+  }
+}
+
+// Whether a mark shows in no pixel of the snapped figure.
+pub spec fn is_hidden(batches: [Batch], place: Place, grid: Grid) -> Bool {
+  every column: Int, row: Int {
+    if grid.has(column, row) and covers(batches, place, grid, column, row) {
+      is_under_another(batches, place, grid, column, row)
+    }
+  }
+}
+
+pub spec fn overlap_at(batches: [Batch], a: Place, b: Place) -> Bool {
+  a.is_in(batches)
+    and b.is_in(batches)
+    and overlap.share_a_point(mark_at(batches, a).mark(), mark_at(batches, b).mark())
+}
+
+pub spec fn overlaps_another(batches: [Batch], place: Place) -> Bool {
+  any other: Place { other != place and overlap_at(batches, place, other) }
+}
