@@ -176,6 +176,8 @@ pub inline fn Grid.reach_of(self, mark: Mark) -> Area {
 pub data Limits { width: u32, height: u32, speck_sizes: [i32; 4] }
 
 pub fn Grid.limits(self) -> Limits {
+  claim result.are_for(self)
+
   Limits {
     width: u32((Int(@width) * units_per_inch).ceil_div(@dpi)),
     height: u32((Int(@height) * units_per_inch).ceil_div(@dpi)),
@@ -194,12 +196,28 @@ pub spec fn Grid.has(self, column: Int, row: Int) -> Bool {
   0 <= column < @width and 0 <= row < @height
 }
 
+// Whether a mark is a speck, or its center is off the page.
+pub spec fn Grid.can_hide_alone(self, mark: Packed) -> Bool {
+  mark.size * @dpi < 72_000 * speck_tenths(mark.shape())
+    or not @has(@pixel_at(mark.x), @pixel_at(mark.y))
+}
+
+// Whether these are the limits of a figure's grid.
+pub spec fn Limits.are_for(self, grid: Grid) -> Bool {
+  opaque
+  if grid.is_page() {
+    every mark: Packed { @can_hide_alone(mark) == grid.can_hide_alone(mark) }
+  } else {
+    true
+  }
+}
+
 // The column or row that holds a coordinate.
 pub spec fn Grid.pixel_at(self, center: Int) -> Int { (center * @dpi).floor_div(720_000) }
 
 // Such a mark covers the pixel that holds its center, and overlaps any other that does.
 pub proof fn only_overlap_hides(grid: Grid, mark: Packed, other: Packed) {
-  require grid.is_page(), not grid.limits().can_hide_alone(mark)
+  require not grid.can_hide_alone(mark)
 
   spec (column, row) = (grid.pixel_at(mark.x), grid.pixel_at(mark.y))
   claim grid.has(column, row) and grid.snapped(mark).covers(column, row)
@@ -207,7 +225,6 @@ pub proof fn only_overlap_hides(grid: Grid, mark: Packed, other: Packed) {
     overlap.share_a_point(mark.mark(), other.mark())
   }
 
-  limits_are_right(grid, mark)
   covers_its_center(grid, mark)
   if grid.snapped(other).covers(column, row) {
     point = point_near(grid, other, column, row)

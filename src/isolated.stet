@@ -1,55 +1,145 @@
 // Finds the marks that overlap no other, with a tree of bounding boxes.
 
 import parallel
-import ./batch { Batch, Place }
+import ./batch { Batch, Place, mark_at }
 import ./columns { Packed }
 import ./curve
 import ./figure
 import ./overlap
+import ./rules
+
+pub spec fn are_rising(indexes: [u16]) -> Bool {
+  every j in 0..indexes.size, i in 0..j { indexes[i] < indexes[j] }
+}
+
+pub spec fn is_among(place: Place, candidates: [[u16]]) -> Bool {
+  place.batch < candidates.size and candidates[place.batch].has(place.index)
+}
 
 // Returns those of the candidates that overlap no other mark, in no particular order. They're given
 // as positions in each batch, in rising order.
 pub fn find_among(batches: [Batch], candidates: [[u16]]) -> List<Place> {
+  proved require candidates.size == batches.size
+    and every indexes in candidates { are_rising(indexes) }
+  claim every place: Place {
+    if is_among(place, candidates) and not rules.overlaps_another(batches, place) {
+      result.has(place)
+    }
+  }
+
   var boxes = List<Bounds>()
   for number, indexes in candidates {
-    for index in indexes { boxes.push(box_of(batches[number][index])) }
+    invariant every b in 0..number, index in candidates[b] {
+      index < batches[b].size and not boxes.is_empty()
+    }
+
+    for done, index in indexes {
+      invariant every b in 0..number, other in candidates[b] {
+        other < batches[b].size and not boxes.is_empty()
+      }
+
+      invariant every other in indexes[..done] {
+        other < batches[number].size and not boxes.is_empty()
+      }
+
+      boxes.push(box_of(batches[number][index]))
+    }
   }
 
   if boxes.is_empty() { return [] }
 
   // There are usually few candidates, and then most marks needn't be sorted into the tree at all.
   area = Area.around(boxes)
-  nearby = parallel
-    .filled_by(batches.size, number => {
-      var entries = List<Entry>(), rest = candidates[number]
-      for index, mark in batches[number] {
-        is_candidate = rest.first() == u16(index)
-        if is_candidate { rest = rest[1..] }
-        if area.may_meet(box_of(mark)) {
-          entries.push(Entry { mark, batch: u32(number), index: u16(index), is_candidate })
-        }
-      }
+  by_batch = parallel.filled_by(
+    batches.size,
+    number => entries_near(batches, u32(number), candidates[number], area),
+  )
+  nearby = by_batch.flatten()
+  prove every number, indexes in candidates {
+    every index in indexes {
+      nearby.has(candidate_at(batches, Place { batch: u32(number), index }))
+    }
+  } by {
+    prove by_batch[number].has(candidate_at(batches, Place { batch: u32(number), index }))
+  }
 
-      entries
-    })
-    .flatten()
+  prove every entry in nearby { entry.is_from(batches) }
+  lone_entries(nearby)
+}
 
-  tree = Tree.new(nearby)
+fn lone_entries(take entries: List<Entry>) -> List<Place> {
+  claim every entry in entries {
+    if entry.is_candidate {
+      result.has(entry.place()) or any other in entries { entry.shares_point(other) }
+    }
+  }
+
+  tree = Tree.new(entries)
   answers = parallel.filled_by(tree.entries.size, at => {
     tree.entries[at].is_candidate and not tree.has_overlap(at)
   })
 
   var found = List<Place>()
   for at, is_isolated in answers {
+    invariant every done in 0..at {
+      if answers[done] { found.has(tree.entries[done].place()) }
+    }
+
     if is_isolated { found.push(tree.entries[at].place()) }
   }
 
   found
 }
 
+// Returns a batch's candidates, and its other marks that may overlap any candidate.
+fn entries_near(batches: [Batch], number: u32, candidates: [u16], area: Area) -> List<Entry> {
+  proved require number < batches.size and are_rising(candidates)
+  proved require every index in candidates { index < batches[number].size }
+  claim every entry in result { entry.is_from(batches) }
+  claim every index in candidates {
+    result.has(candidate_at(batches, Place { batch: number, index }))
+  }
+
+  var entries = List<Entry>(), next = 0
+  for index, mark in batches[number] {
+    invariant 0 <= next <= candidates.size and every later in candidates[next..] { later >= index }
+    invariant every entry in entries { entry.is_from(batches) }
+    invariant every done in candidates[..next] {
+      entries.has(candidate_at(batches, Place { batch: number, index: done }))
+    }
+
+    is_candidate = candidates.get(next) == u16(index)
+    if is_candidate { next += 1 }
+    if is_candidate or area.may_meet(box_of(mark)) {
+      entries.push(Entry { mark, batch: number, index: u16(index), is_candidate })
+    }
+  }
+
+  entries
+}
+
 data Entry { mark: Packed, batch: u32, index: u16, is_candidate: Bool }
 
 fn Entry.place(self) -> Place { Place { batch: @batch, index: @index } }
+
+spec fn candidate_at(batches: [Batch], place: Place) -> Entry {
+  require place.is_in(batches)
+
+  Entry {
+    mark: batches[place.batch][place.index],
+    batch: place.batch,
+    index: place.index,
+    is_candidate: true,
+  }
+}
+
+spec fn Entry.shares_point(self, other: Entry) -> Bool {
+  other.place() != @place() and overlap.share_a_point(@mark.mark(), other.mark.mark())
+}
+
+spec fn Entry.is_from(self, batches: [Batch]) -> Bool {
+  @place().is_in(batches) and @mark == mark_at(batches, @place())
+}
 
 data Bounds { left: i32, bottom: i32, right: i32, top: i32 }
 
@@ -138,6 +228,7 @@ type Tree { entries: List<Entry>, levels: List<List<Bounds>> }
 
 fn Tree.new(take entries: List<Entry>) -> Tree {
   require not entries.is_empty()
+  claim is_permutation(result.entries, entries)
 
   parallel.sort_by_int(edit entries, entry => sort_key(entry.mark))
   var levels: List<List<Bounds>> = [group(entries, entry => box_of(entry.mark))]
@@ -158,6 +249,10 @@ fn group<T>(items: [T], bounds_of: fn(T) -> Bounds) -> List<Bounds> {
 }
 
 fn Tree.has_overlap(self, at: Size) -> Bool {
+  claim if result {
+    any other in @entries { @entries[at].shares_point(other) }
+  }
+
   entry = @entries[at]
 
   // In a crowd, one of the entries beside it will do.

@@ -1,7 +1,7 @@
 // The words in which the rules about dropping marks are claimed. None of this is built.
 
 import ./batch { Batch, Place, mark_at }
-import ./grid { Grid }
+import ./grid { Grid, only_overlap_hides }
 import ./overlap
 
 // Whether a mark covers a pixel of the snapped figure, be it in front there or not.
@@ -38,4 +38,23 @@ pub spec fn overlap_at(batches: [Batch], a: Place, b: Place) -> Bool {
 
 pub spec fn overlaps_another(batches: [Batch], place: Place) -> Bool {
   any other: Place { other != place and overlap_at(batches, place, other) }
+}
+
+pub proof fn hidden_mark_overlaps(batches: [Batch], place: Place, grid: Grid) {
+  require place.is_in(batches), is_hidden(batches, place, grid)
+
+  spec mark = mark_at(batches, place)
+
+  require not grid.can_hide_alone(mark)
+
+  claim overlaps_another(batches, place)
+
+  (column, row) = (grid.pixel_at(mark.x), grid.pixel_at(mark.y))
+  only_overlap_hides(grid, mark, mark)
+  prove is_under_another(batches, place, grid, column, row)
+  prove every front: Place {
+    if covers(batches, front, grid, column, row) { overlap_at(batches, place, front) }
+  } by {
+    only_overlap_hides(grid, mark, mark_at(batches, front))
+  }
 }

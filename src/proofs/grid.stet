@@ -11,12 +11,6 @@ spec fn is_large(grid: Grid, mark: Packed) -> Bool {
   mark.size * grid.dpi >= 72_000 * speck_tenths(mark.shape())
 }
 
-proof fn limits_are_right(grid: Grid, mark: Packed) {
-  require grid.is_page(), not grid.limits().can_hide_alone(mark)
-  claim is_large(grid, mark) by { cases shape_number(mark.look) }
-  claim grid.has(grid.pixel_at(mark.x), grid.pixel_at(mark.y))
-}
-
 proof fn covers_its_center(grid: Grid, mark: Packed) {
   require is_large(grid, mark)
 

@@ -1,0 +1,98 @@
+// Why each mark that isn't kept is hidden, and overlaps another.
+part of cull
+
+// Whether each mark that's dropped was either buried, or can't be hidden alone.
+spec fn are_excused(
+  fates: [Fate],
+  batches: [Batch],
+  number: Int,
+  findings: [Findings],
+  grid: Grid,
+) -> Bool {
+  0 <= number < batches.size and fates.size == batches[number].size and every place: Place {
+    if place.batch == number and place.index < fates.size and fates[place.index] is :dropped {
+      not grid.can_hide_alone(mark_at(batches, place)) or findings.any(found => found.buries(place))
+    }
+  }
+}
+
+spec fn keep_showing(fates: [Fate], number: Int, findings: [Findings]) -> Bool {
+  every found in findings, place: Place {
+    if place.batch == number and found.shows(place) { fates.get(place.index) == Fate.kept }
+  }
+}
+
+spec fn Judged.is_for(
+  self,
+  batches: [Batch],
+  number: Int,
+  findings: [Findings],
+  grid: Grid,
+) -> Bool {
+  are_excused(@fates, batches, number, findings, grid)
+    and keep_showing(@fates, number, findings)
+    and isolated.are_rising(@undecided)
+    and every index, fate in @fates {
+      if fate is :undecided {
+        any listed in @undecided { listed == index }
+      }
+    }
+}
+
+// Whether the only change is that some lone marks are now kept.
+spec fn are_revised(before: [Judged], after: [Judged], lone: [Place]) -> Bool {
+  after.size == before.size
+    and (every b, judged in after {
+      judged.fates.size == before[b].fates.size
+        and every i, fate in judged.fates { fate is :kept or fate == before[b].fates[i] }
+    })
+    and every place in lone { is_kept(after, place) }
+}
+
+spec fn is_kept(judged: [Judged], place: Place) -> Bool {
+  place.batch < judged.size and judged[place.batch].fates.get(place.index) == Fate.kept
+}
+
+spec fn is_kept_from(kept: [Footed], marks: Batch, number: Int, fates: [Fate], grid: Grid) -> Bool {
+  marks.size <= 1 << 16
+    and is_front_first(kept)
+    and (every mark in kept {
+      mark.place.batch == number
+        and mark.place.index < marks.size
+        and mark.stands_for(marks[mark.place.index].mark(), grid)
+    })
+    and every index, fate in fates {
+      if fate is :kept {
+        any mark in kept { mark.place.index == index }
+      }
+    }
+}
+
+proof fn fates_are_right(
+  before: [Judged],
+  after: [Judged],
+  lone: [Place],
+  batches: [Batch],
+  findings: [Findings],
+  grid: Grid,
+) {
+  require preview.are_right(findings, batches, grid)
+  require before.size == batches.size, are_revised(before, after, lone)
+  require every number, judged in before { judged.is_for(batches, number, findings, grid) }
+  require every place: Place {
+    if place.batch < before.size and before[place.batch].undecided.has(place.index) {
+      lone.has(place) or rules.overlaps_another(batches, place)
+    }
+  }
+
+  claim every place: Place {
+    if place.is_in(batches) and not is_kept(after, place) { may_be_dropped(batches, place, grid) }
+  } by {
+    prove before[place.batch].is_for(batches, place.batch, findings, grid)
+    prove before[place.batch].fates[place.index] is not :kept
+    prove every found in findings { not found.shows(place) }
+    if rules.is_hidden(batches, place, grid) and not grid.can_hide_alone(mark_at(batches, place)) {
+      rules.hidden_mark_overlaps(batches, place, grid)
+    }
+  }
+}
