@@ -17,6 +17,13 @@ pub spec fn Place.is_in(self, batches: [Batch]) -> Bool {
   @batch < batches.size and @index < batches[@batch].size
 }
 
+// This is `mark_at` for claims, whose lists have no limits.
+pub spec fn stored_at(batches: [Batch], place: Place) -> Packed {
+  require place.is_in(batches)
+
+  batches[place.batch][place.index]
+}
+
 pub spec fn are_front_first(places: [Place]) -> Bool {
   every j in 0..places.size, i in 0..j { places[i].depth() < places[j].depth() }
 }

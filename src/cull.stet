@@ -7,7 +7,7 @@
 part proofs/cull
 
 import parallel
-import ./batch { Batch, Place, mark_at }
+import ./batch { Batch, Place, mark_at, stored_at }
 import ./figure { Mark }
 import ./footprint { Footed, are_in_place, is_front_first }
 import ./grid { Grid }
@@ -28,7 +28,7 @@ pub spec fn has_place(kept: [List<Footed>], place: Place) -> Bool {
 }
 
 pub spec fn is_from(mark: Footed, batches: [Batch], grid: Grid) -> Bool {
-  mark.place.is_in(batches) and mark.stands_for(mark_at(batches, mark.place).mark(), grid)
+  mark.place.is_in(batches) and mark.stands_for(stored_at(batches, mark.place).mark(), grid)
 }
 
 // Whether a mark is one that the rules allow to be dropped. Skipped marks are known to be hidden.

@@ -48,6 +48,12 @@ pub spec fn clash(a: Mark, b: Mark, grid: Grid) -> Bool {
   }
 }
 
+pub proof fn clash_at(a: Mark, b: Mark, grid: Grid, column: Int, row: Int) {
+  require grid.snap(a).outline().placement().covers(column, row)
+  require grid.snap(b).outline().placement().covers(column, row)
+  claim clash(a, b, grid)
+}
+
 pub spec fn Footed.meets(self, other: Footed) -> Bool { @footprint().meets(other.footprint()) }
 
 // Whether one mark may be painted before another.

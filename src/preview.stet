@@ -8,7 +8,7 @@ part proofs/preview
 import masks
 import parallel
 import ./band { ByBand, Layout, Number }
-import ./batch { Batch, Place, are_front_first, mark_at }
+import ./batch { Batch, Place, are_front_first, mark_at, stored_at }
 import ./canvas { Canvas }
 import ./columns { Packed, not_drawn, not_snapped, rgb }
 import ./grid { Grid }
@@ -38,7 +38,7 @@ pub spec fn is_skipped(batches: [Batch], place: Place) -> Bool {
 }
 
 spec fn has_flag(batches: [Batch], place: Place, bit: u32) -> Bool {
-  place.is_in(batches) and mark_at(batches, place).look & bit != 0
+  place.is_in(batches) and stored_at(batches, place).look & bit != 0
 }
 
 // Each mark that's painted is hidden unless it was found to show, and none is wrongly buried.

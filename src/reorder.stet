@@ -8,6 +8,7 @@ part proofs/reorder
 
 import masks
 import parallel
+import ./batch { Place }
 import ./behind { Behind, share_cell }
 import ./footprint { Cells, Footed, are_in_place, is_among }
 import ./grid { Grid, Snapped }
@@ -16,6 +17,28 @@ import ./turns
 
 // Marks in painting order, in parts, and for claims, the marks that they came from.
 pub data Arranged { parts: List<List<Snapped>>, sources: ProofOnly<List<List<Footed>>> }
+
+// Where a mark is among the parts.
+pub spec data Slot { part: Int, index: Int }
+
+pub spec fn Slot.is_before(self, other: Slot) -> Bool {
+  @part < other.part or (@part == other.part and @index < other.index)
+}
+
+pub spec fn Arranged.has(self, slot: Slot) -> Bool {
+  0 <= slot.part < @parts.size and 0 <= slot.index < @parts[slot.part].size
+}
+
+pub spec fn Arranged.at(self, slot: Slot) -> Snapped {
+  require @has(slot)
+
+  @parts[slot.part][slot.index]
+}
+
+pub spec fn Arranged.place_of(self, slot: Slot) -> Place {
+  sources = @sources.get(slot.part) else []
+  if sources.get(slot.index) is some(mark) { mark.place } else { Place { batch: 0, index: 0 } }
+}
 
 pub spec fn Arranged.has_just(self, batches: [List<Footed>]) -> Bool {
   @parts.size == @sources.size

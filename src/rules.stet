@@ -1,12 +1,13 @@
 // The words in which the rules about dropping marks are claimed. None of this is built.
 
-import ./batch { Batch, Place, mark_at }
+import ./batch { Batch, Place, stored_at }
+import ./footprint
 import ./grid { Grid, only_overlap_hides }
 import ./overlap
 
 // Whether a mark covers a pixel of the snapped figure, be it in front there or not.
 pub spec fn covers(batches: [Batch], place: Place, grid: Grid, column: Int, row: Int) -> Bool {
-  place.is_in(batches) and grid.snapped(mark_at(batches, place)).covers(column, row)
+  place.is_in(batches) and grid.snapped(stored_at(batches, place)).covers(column, row)
 }
 
 pub spec fn is_under_another(
@@ -33,7 +34,13 @@ pub spec fn is_hidden(batches: [Batch], place: Place, grid: Grid) -> Bool {
 pub spec fn overlap_at(batches: [Batch], a: Place, b: Place) -> Bool {
   a.is_in(batches)
     and b.is_in(batches)
-    and overlap.share_a_point(mark_at(batches, a).mark(), mark_at(batches, b).mark())
+    and overlap.share_a_point(stored_at(batches, a).mark(), stored_at(batches, b).mark())
+}
+
+pub spec fn clash_at(batches: [Batch], a: Place, b: Place, grid: Grid) -> Bool {
+  a.is_in(batches)
+    and b.is_in(batches)
+    and footprint.clash(stored_at(batches, a).mark(), stored_at(batches, b).mark(), grid)
 }
 
 pub spec fn overlaps_another(batches: [Batch], place: Place) -> Bool {
@@ -43,7 +50,7 @@ pub spec fn overlaps_another(batches: [Batch], place: Place) -> Bool {
 pub proof fn hidden_mark_overlaps(batches: [Batch], place: Place, grid: Grid) {
   require place.is_in(batches), is_hidden(batches, place, grid)
 
-  spec mark = mark_at(batches, place)
+  spec mark = stored_at(batches, place)
 
   require not grid.can_hide_alone(mark)
 
@@ -55,6 +62,6 @@ pub proof fn hidden_mark_overlaps(batches: [Batch], place: Place, grid: Grid) {
   prove every front: Place {
     if covers(batches, front, grid, column, row) { overlap_at(batches, place, front) }
   } by {
-    only_overlap_hides(grid, mark, mark_at(batches, front))
+    only_overlap_hides(grid, mark, stored_at(batches, front))
   }
 }

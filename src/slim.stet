@@ -1,11 +1,16 @@
 // The whole job, from a figure to the bytes that are written.
 
+part proofs/slim
+
 import ./band { Layout }
+import ./batch { Batch, Place, stored_at }
 import ./cull
-import ./grid { Grid }
+import ./footprint { Footed }
+import ./grid { Grid, placements_are_outlines }
 import ./pdf
-import ./preview
-import ./reorder
+import ./preview { is_skipped }
+import ./reorder { Arranged, Slot }
+import ./rules
 import ./sieve { Care }
 import ./sifted { Sifted }
 
@@ -23,14 +28,17 @@ fn finish(take sifted: Sifted, grid: Grid) -> Slimmed? {
   proved require grid.is_page()
 
   Sifted { batches, mark_count, dropped_from } = take sifted
+  spec marks = batches
   picture = preview.draw(batches, Layout.new(grid))
   kept = cull.survivors(batches, picture.findings, grid)
   if dropped_from is some(area) and kept.lone_marks.any(mark => area.meets(grid.reach_of(mark))) {
     return none
   }
 
-  arranged = reorder.arrange(take kept.batches, grid).parts
-  kept_count = arranged.sum(part => part.size)
+  spec survivors = kept.batches
+  arranged = reorder.arrange(take kept.batches, grid)
+  proof rules_are_kept(arranged, survivors, marks, grid)
+  kept_count = arranged.parts.sum(part => part.size)
   report = """
     marks read: {mark_count}
     marks dropped: {mark_count - kept_count}
@@ -40,5 +48,75 @@ fn finish(take sifted: Sifted, grid: Grid) -> Slimmed? {
 
     """
 
-  Slimmed { pdf: pdf.file(grid, arranged), png: picture.png, report }
+  Slimmed { pdf: pdf_of(arranged, proof_only(marks), grid), png: picture.png, report }
+}
+
+// The spec's three rules are proved here, of what goes into the PDF and the marks that were sifted.
+fn pdf_of(arranged: Arranged, marks: ProofOnly<List<Batch>>, grid: Grid) -> List<u8> {
+  proved require is_snapped_from(arranged, marks, grid)
+  proved require keeps_overlaps_in_order(arranged, marks, grid)
+  proved require if skips_are_hidden(marks, grid) {
+    keeps_lone_marks(arranged, marks) and changes_no_pixel(arranged, marks, grid)
+  }
+
+  pdf.file(grid, arranged.parts)
+}
+
+// Each mark that's written is one of the figure's, snapped.
+spec fn is_snapped_from(arranged: Arranged, marks: [Batch], grid: Grid) -> Bool {
+  every slot: Slot {
+    if arranged.has(slot) {
+      arranged.place_of(slot).is_in(marks)
+        and arranged.at(slot) == grid.snap(stored_at(marks, arranged.place_of(slot)).mark())
+    }
+  }
+}
+
+// Of two that overlap, either as drawn or as snapped, the one that was behind is written first.
+spec fn keeps_overlaps_in_order(arranged: Arranged, marks: [Batch], grid: Grid) -> Bool {
+  every first: Slot, second: Slot {
+    if arranged.has(first) and arranged.has(second) and first.is_before(second) {
+      (back, front) = (arranged.place_of(first), arranged.place_of(second))
+      back.depth() > front.depth() or not rules.clash_at(marks, back, front, grid)
+    }
+  }
+}
+
+// A mark that overlaps no other is written.
+spec fn keeps_lone_marks(arranged: Arranged, marks: [Batch]) -> Bool {
+  every place: Place {
+    if place.is_in(marks) and not rules.overlaps_another(marks, place) {
+      any slot: Slot { arranged.has(slot) and arranged.place_of(slot) == place }
+    }
+  }
+}
+
+// The front mark at each pixel is written, and nothing that's written after it covers that pixel.
+spec fn changes_no_pixel(arranged: Arranged, marks: [Batch], grid: Grid) -> Bool {
+  every place: Place, column: Int, row: Int {
+    if grid.has(column, row)
+        and rules.covers(marks, place, grid, column, row)
+        and not rules.is_under_another(marks, place, grid, column, row) {
+      any slot: Slot {
+        is_last_at(arranged, slot, column, row) and arranged.place_of(slot) == place
+      }
+    }
+  }
+}
+
+spec fn is_last_at(arranged: Arranged, slot: Slot, column: Int, row: Int) -> Bool {
+  paints(arranged, slot, column, row) and every later: Slot {
+    not (slot.is_before(later) and paints(arranged, later, column, row))
+  }
+}
+
+spec fn paints(arranged: Arranged, slot: Slot, column: Int, row: Int) -> Bool {
+  arranged.has(slot) and arranged.at(slot).outline().placement().covers(column, row)
+}
+
+// The preview takes a sweep's word for it that a mark is hidden.
+spec fn skips_are_hidden(marks: [Batch], grid: Grid) -> Bool {
+  every place: Place {
+    if is_skipped(marks, place) { rules.is_hidden(marks, place, grid) }
+  }
 }

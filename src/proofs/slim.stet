@@ -1,0 +1,137 @@
+// Puts the claims of culling and reordering together.
+part of slim
+
+// What's known once both have run.
+spec fn is_arranged(arranged: Arranged, kept: [List<Footed>], marks: [Batch], grid: Grid) -> Bool {
+  arranged.has_just(kept)
+    and arranged.keeps_order()
+    and (every batch in kept, mark in batch { cull.is_from(mark, marks, grid) })
+    and every place: Place {
+      if place.is_in(marks) {
+        cull.has_place(kept, place) or cull.may_be_dropped(marks, place, grid)
+      }
+    }
+}
+
+proof fn rules_are_kept(arranged: Arranged, kept: [List<Footed>], marks: [Batch], grid: Grid) {
+  require is_arranged(arranged, kept, marks, grid)
+  claim is_snapped_from(arranged, marks, grid) and keeps_overlaps_in_order(arranged, marks, grid)
+  claim if skips_are_hidden(marks, grid) {
+    keeps_lone_marks(arranged, marks) and changes_no_pixel(arranged, marks, grid)
+  }
+
+  slots_have_marks(arranged, kept, marks, grid)
+  order_is_kept(arranged, marks, grid)
+  prove every place: Place {
+    if cull.has_place(kept, place) {
+      any slot: Slot { arranged.has(slot) and arranged.place_of(slot) == place }
+    }
+  } by {
+    kept_is_written(arranged, kept, place)
+  }
+
+  if skips_are_hidden(marks, grid) {
+    prove every place: Place, column: Int, row: Int {
+      if grid.has(column, row)
+          and rules.covers(marks, place, grid, column, row)
+          and not rules.is_under_another(marks, place, grid, column, row) {
+        any slot: Slot {
+          is_last_at(arranged, slot, column, row) and arranged.place_of(slot) == place
+        }
+      }
+    } by {
+      prove cull.has_place(kept, place)
+      prove every slot: Slot {
+        if arranged.has(slot) and arranged.place_of(slot) == place {
+          is_last_at(arranged, slot, column, row)
+        }
+      } by {
+        front_is_last(arranged, marks, grid, slot, column, row)
+      }
+    }
+  }
+}
+
+spec fn has_sources(arranged: Arranged, marks: [Batch], grid: Grid) -> Bool {
+  every slot: Slot {
+    if arranged.has(slot) {
+      slot.part < arranged.sources.size
+        and slot.index < arranged.sources[slot.part].size
+        and cull.is_from(arranged.sources[slot.part][slot.index], marks, grid)
+    }
+  }
+}
+
+proof fn slots_have_marks(arranged: Arranged, kept: [List<Footed>], marks: [Batch], grid: Grid) {
+  require arranged.has_just(kept),
+    every batch in kept, mark in batch { cull.is_from(mark, marks, grid) }
+  claim has_sources(arranged, marks, grid) and is_snapped_from(arranged, marks, grid)
+}
+
+proof fn kept_is_written(arranged: Arranged, kept: [List<Footed>], place: Place) {
+  require arranged.has_just(kept), cull.has_place(kept, place)
+  claim any slot: Slot { arranged.has(slot) and arranged.place_of(slot) == place }
+
+  mark = kept[place.batch].first_where(one => one.place == place) else return
+  part = arranged.sources.find_where(marks => marks.has(mark)) else return
+  index = arranged.sources[part].find(mark) else return
+  prove arranged.has(Slot { part, index }) and arranged.place_of(Slot { part, index }) == place
+}
+
+proof fn order_is_kept(arranged: Arranged, marks: [Batch], grid: Grid) {
+  require arranged.keeps_order(), has_sources(arranged, marks, grid)
+  claim keeps_overlaps_in_order(arranged, marks, grid)
+
+  prove every first: Slot, second: Slot {
+    if arranged.has(first)
+        and arranged.has(second)
+        and first.is_before(second)
+        and rules.clash_at(marks, arranged.place_of(first), arranged.place_of(second), grid) {
+      arranged.place_of(first).depth() > arranged.place_of(second).depth()
+    }
+  } by {
+    (back, front) =
+      (arranged.sources[first.part][first.index], arranged.sources[second.part][second.index])
+    footprint.clashing_footprints_meet(
+      stored_at(marks, back.place).mark(),
+      stored_at(marks, front.place).mark(),
+      grid,
+      back,
+      front,
+    )
+  }
+}
+
+proof fn front_is_last(
+  arranged: Arranged,
+  marks: [Batch],
+  grid: Grid,
+  slot: Slot,
+  column: Int,
+  row: Int,
+) {
+  spec place = arranged.place_of(slot)
+
+  require is_snapped_from(arranged, marks, grid), keeps_overlaps_in_order(arranged, marks, grid)
+  require arranged.has(slot), rules.covers(marks, place, grid, column, row)
+  require not rules.is_under_another(marks, place, grid, column, row)
+
+  claim is_last_at(arranged, slot, column, row)
+
+  placements_are_outlines(grid, stored_at(marks, place))
+  prove every later: Slot {
+    if slot.is_before(later) and paints(arranged, later, column, row) { false }
+  } by {
+    other = arranged.place_of(later)
+    placements_are_outlines(grid, stored_at(marks, other))
+    prove rules.covers(marks, other, grid, column, row)
+    footprint.clash_at(
+      stored_at(marks, place).mark(),
+      stored_at(marks, other).mark(),
+      grid,
+      column,
+      row,
+    )
+    prove rules.clash_at(marks, place, other, grid)
+  }
+}
