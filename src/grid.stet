@@ -154,9 +154,17 @@ pub spec fn Grid.reaches(self, center: Coordinate, size: Length, pixels: Int) ->
   @reach(center, size).end > 0 and @reach(center, size).start < pixels
 }
 
+pub spec fn Grid.covers_both_ways(self, mark: Packed, column: Int, row: Int) -> Bool {
+  @snapped(mark).covers(column, row) and @drawn(mark).covers(column, row)
+}
+
+pub spec fn Grid.covers_either_way(self, mark: Packed, column: Int, row: Int) -> Bool {
+  @snapped(mark).covers(column, row) or @drawn(mark).covers(column, row)
+}
+
 pub proof fn reach_has_every_pixel(grid: Grid, mark: Packed) {
   claim every column: Int, row: Int {
-    if grid.snapped(mark).covers(column, row) or grid.drawn(mark).covers(column, row) {
+    if grid.covers_either_way(mark, column, row) {
       grid.reach(mark.x, mark.size).has(column) and grid.reach(mark.y, mark.size).has(row)
     }
   }
@@ -194,6 +202,10 @@ pub inline fn Limits.can_hide_alone(self, mark: Packed) -> Bool {
 
 pub spec fn Grid.has(self, column: Int, row: Int) -> Bool {
   0 <= column < @width and 0 <= row < @height
+}
+
+pub spec fn Grid.area(self) -> Area {
+  Area { columns: Span { start: 0, end: @width }, rows: Span { start: 0, end: @height } }
 }
 
 // Whether a mark is a speck, or its center is off the page.

@@ -138,7 +138,7 @@ simd fn Maps.examine(edit self, marks: Group, edit sifted: Sifted) {
 
   stencils = @cover.stencils(marks)
   each_lane(in_squares & ~hidden, k => {
-    hidden |= u64(not @cover.add(stencils, k, marks.get(k).shape())) << k
+    hidden |= u64(not @cover.add(stencils, k, marks.get(k))) << k
   })
 
   dropped = hidden & droppable

@@ -106,7 +106,7 @@ proof fn circles_meet_at(a: Mark, b: Mark, point: Point) {
   unscale(x * x + y * y, (a.size + b.size) * (a.size + b.size), s * s)
 }
 
-proof fn sum_is_short(x: Int, y: Int, r: Int, u: Int, v: Int, t: Int) {
+pub proof fn sum_is_short(x: Int, y: Int, r: Int, u: Int, v: Int, t: Int) {
   require r > 0, t > 0, x * x + y * y < r * r, u * u + v * v < t * t
   claim (x + u) * (x + u) + (y + v) * (y + v) < (r + t) * (r + t)
 
