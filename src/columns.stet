@@ -36,8 +36,34 @@ pub data Columns {
 
 pub fn Columns.count(self) -> Size { @xs.size }
 
+pub spec fn Columns.is_even(self) -> Bool {
+  @ys.size == @xs.size and @sizes.size == @xs.size and @looks.size == @xs.size
+}
+
+pub spec fn Columns.has(self, at: Int, mark: Packed) -> Bool {
+  @is_even()
+    and 0 <= at < @xs.size
+    and @xs[at] == mark.x
+    and @ys[at] == mark.y
+    and @sizes[at] == mark.size
+    and @looks[at] == mark.look
+}
+
+// Whether these are another's marks, with zeros after them.
+pub spec fn Columns.is_padded(self, other: Columns) -> Bool {
+  @is_even()
+    and other.xs.is_prefix_of(@xs)
+    and other.ys.is_prefix_of(@ys)
+    and other.sizes.is_prefix_of(@sizes)
+    and other.looks.is_prefix_of(@looks)
+    and every at in other.xs.size..@xs.size { @sizes[at] == 0 }
+}
+
 // Any marks that this adds are all zeros, and have to be filled in.
 pub fn Columns.resize(edit self, count: Size) {
+  claim @is_even() and @xs.size == count
+  claim if (old self).is_even() and count >= (old @xs).size { @is_padded(old self) }
+
   resize_list(edit @xs, count, 0)
   resize_list(edit @ys, count, 0)
   resize_list(edit @sizes, count, 0)

@@ -185,6 +185,11 @@ pub data Limits { width: u32, height: u32, speck_sizes: [i32; 4] }
 
 pub fn Grid.limits(self) -> Limits {
   claim result.are_for(self)
+  claim every x: Int { (0 <= x < result.width) == (0 <= @pixel_at(x) < @width) }
+  claim every y: Int { (0 <= y < result.height) == (0 <= @pixel_at(y) < @height) }
+  claim if @is_page() {
+    result.width <= figure.max_length and result.height <= figure.max_length
+  }
 
   Limits {
     width: u32((Int(@width) * units_per_inch).ceil_div(@dpi)),

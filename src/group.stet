@@ -56,6 +56,17 @@ pub inline fn take_lane(edit bits: u64) -> Lane {
   k
 }
 
+// Clears the highest bit, and returns its lane.
+pub inline fn take_last_lane(edit bits: u64) -> Lane {
+  require bits != 0
+  claim has_bit(old bits, result) and every k in result + 1..group_size { not has_bit(old bits, k) }
+  claim every k in 0..group_size { has_bit(bits, k) == (has_bit(old bits, k) and k != result) }
+
+  k = bits.bit_width() - 1
+  bits ^= u64(1) << k
+  k
+}
+
 // The pixels or cells from left and bottom, up to but not including right and top.
 pub data Boxes {
   lefts: Lanes = [0; group_size],
