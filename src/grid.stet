@@ -213,19 +213,21 @@ pub spec fn Grid.area(self) -> Area {
   Area { columns: Span { start: 0, end: @width }, rows: Span { start: 0, end: @height } }
 }
 
+pub spec fn Grid.is_speck(self, mark: Packed) -> Bool {
+  mark.size * @dpi < 72_000 * speck_tenths(mark.shape())
+}
+
 // Whether a mark is a speck, or its center is off the page.
 pub spec fn Grid.can_hide_alone(self, mark: Packed) -> Bool {
-  mark.size * @dpi < 72_000 * speck_tenths(mark.shape())
-    or not @has(@pixel_at(mark.x), @pixel_at(mark.y))
+  @is_speck(mark) or not @has(@pixel_at(mark.x), @pixel_at(mark.y))
 }
 
 // Whether these are the limits of a figure's grid.
 pub spec fn Limits.are_for(self, grid: Grid) -> Bool {
   opaque
-  if grid.is_page() {
-    every mark: Packed { @can_hide_alone(mark) == grid.can_hide_alone(mark) }
-  } else {
-    true
+  not grid.is_page() or every mark: Packed {
+    @can_hide_alone(mark) == grid.can_hide_alone(mark)
+      and @is_speck(mark.size, mark.look) == grid.is_speck(mark)
   }
 }
 

@@ -7,12 +7,8 @@
 // Lengths here are in doubled units times the dpi, of which a pixel has 1,440,000.
 part of grid
 
-spec fn is_large(grid: Grid, mark: Packed) -> Bool {
-  mark.size * grid.dpi >= 72_000 * speck_tenths(mark.shape())
-}
-
 proof fn covers_its_center(grid: Grid, mark: Packed) {
-  require is_large(grid, mark)
+  require not grid.is_speck(mark)
 
   spec (column, row) = (grid.pixel_at(mark.x), grid.pixel_at(mark.y))
   claim grid.snapped(mark).covers(column, row)
@@ -87,7 +83,7 @@ proof fn shrunk_is_in_circle(x: Int, y: Int, r: Int) {
 }
 
 proof fn contains_all_near_center(grid: Grid, mark: Packed, point: Point) {
-  require is_large(grid, mark), point.scale == grid.dpi
+  require not grid.is_speck(mark), point.scale == grid.dpi
   require (point.x - 2 * mark.x * grid.dpi).abs() <= 1_800_001
   require (point.y - 2 * mark.y * grid.dpi).abs() <= 1_800_001
   claim overlap.contains(mark.mark(), point)
