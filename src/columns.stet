@@ -49,6 +49,49 @@ pub spec fn Columns.has(self, at: Int, mark: Packed) -> Bool {
     and @looks[at] == mark.look
 }
 
+pub spec fn Columns.is_valid(self) -> Bool {
+  @is_even() and every at in 0..@xs.size {
+    @xs[at].abs() <= figure.max_coordinate
+      and @ys[at].abs() <= figure.max_coordinate
+      and 1 <= @sizes[at] <= figure.max_length
+  }
+}
+
+pub spec fn Columns.list(self) -> [Packed] {
+  require @is_valid()
+  claim result.size == @xs.size and every at, mark in result { @has(at, mark) }
+
+  range_list(0, @xs.size)
+    .map(at => Packed { x: @xs[at], y: @ys[at], size: @sizes[at], look: @looks[at] })
+}
+
+// Whether these are the marks that another has at some positions, which are in rising order.
+pub spec fn Columns.is_picked(self, other: Columns, positions: [Size]) -> Bool {
+  @is_even()
+    and @xs.size == positions.size
+    and are_rising(positions)
+    and @starts_with_picks(other, positions)
+}
+
+spec fn Columns.starts_with_picks(self, other: Columns, positions: [Size]) -> Bool {
+  every to, from in positions { @is_same_at(to, other, from) }
+}
+
+spec fn Columns.is_same_at(self, at: Int, other: Columns, from: Int) -> Bool {
+  @is_even()
+    and other.is_even()
+    and 0 <= at < @xs.size
+    and 0 <= from < other.xs.size
+    and @xs[at] == other.xs[from]
+    and @ys[at] == other.ys[from]
+    and @sizes[at] == other.sizes[from]
+    and @looks[at] == other.looks[from]
+}
+
+pub spec fn are_rising(positions: [Size]) -> Bool {
+  every j in 0..positions.size, i in 0..j { positions[i] < positions[j] }
+}
+
 // Whether these are another's marks, with zeros after them.
 pub spec fn Columns.is_padded(self, other: Columns) -> Bool {
   @is_even()
@@ -76,7 +119,19 @@ inline fn resize_list<T: Plain>(edit list: List<T>, size: Size, zero: T) {
 
 // The positions are in rising order.
 pub fn Columns.keep_only(edit self, positions: [Size]) {
+  spec is_usable = (old self).is_even() and are_rising(positions)
+  claim if is_usable { @is_picked(old self, positions) }
+
   for to, from in positions {
+    invariant if is_usable {
+      @is_even()
+        and @xs.size == (old @xs).size
+        and to <= @xs.size
+        and (to == 0 or positions[to - 1] >= to - 1)
+        and @starts_with_picks(old self, positions[..to])
+        and every at in to..@xs.size { @is_same_at(at, old self, at) }
+    }
+
     (@xs[to], @ys[to]) = (@xs[from], @ys[from])
     (@sizes[to], @looks[to]) = (@sizes[from], @looks[from])
   }

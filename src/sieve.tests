@@ -32,7 +32,7 @@ test "marks that aren't twins are all kept, though there are too many to remembe
   marks = List.filled_by(9000, i => mark(:circle, i, 0, 1))
   var twins = Twins.new(), pieces = samples.pieces_of(marks, 3000)
   for edit piece in pieces {
-    twins.drop_from(edit piece)
+    piece.keep_only(twins.sift(piece))
     expect piece.count() == 3000
   }
 }
