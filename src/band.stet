@@ -75,24 +75,20 @@ pub proof fn Layout.sorts_by_pixel(self, mark: Packed, column: Int, row: Int) {
   claim @columns(tile).has(column) and @rows(band).has(row)
 
   grid.reach_has_every_pixel(@grid, mark)
-  part_has_pixel(@grid.reach(mark.x, mark.size), column, @tile_bits, @grid.width)
   part_has_pixel(@grid.reach(mark.y, mark.size), row, @band_bits, @grid.height)
 }
 
 proof fn part_has_pixel(pixels: Span, pixel: Int, bits: TileBits, size: Pixels) {
   require pixels.has(pixel), 0 <= pixel < size
-  claim is_in_part(pixels, pixel >> bits, bits, size)
-      and part(pixel >> bits, bits, size).has(pixel) by {
-    cases bits
-  }
+  claim is_in_part(pixels, pixel >> bits, bits, size) and part(pixel >> bits, bits, size).has(pixel)
 
-  claim 0 <= pixel >> bits < Int(size).ceil_div(1 << bits) by { cases bits }
+  claim 0 <= pixel >> bits < Int(size).ceil_div(1 << bits)
 }
 
 pub proof fn Layout.starts_on_page(self, band: Int, tile: Int) {
   require 0 <= band < @band_count(), 0 <= tile < @tile_count()
-  claim 0 <= @rows(band).start < @grid.height by { cases @band_bits }
-  claim 0 <= @columns(tile).start < @grid.width by { cases @tile_bits }
+  claim 0 <= @rows(band).start < @grid.height
+  claim 0 <= @columns(tile).start < @grid.width
 }
 
 pub proof fn Layout.sorted_is_reached(self, mark: Packed, band: Int, tile: Int) {
@@ -106,13 +102,11 @@ pub simd fn Layout.sort_into_bands(self, marks: Batch) -> ByBand {
 
   var bands = List.filled(@band_count(), List<u16>())
   for index, mark in marks {
-    invariant bands.size == @band_count()
     invariant every band, indexes in bands { @lists(band, indexes, marks, index) }
 
     rows = @grid.reach(mark.y, mark.size).common(Span { start: 0, end: @grid.height })
     if rows.is_empty() { continue }
     for band in rows.start >> @band_bits..((rows.end - 1) >> @band_bits) + 1 {
-      invariant bands.size == @band_count()
       invariant every other, indexes in bands {
         @lists(other, indexes, marks, index + Int(other < band))
       }

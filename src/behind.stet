@@ -63,8 +63,6 @@ pub simd fn Behind.of(marks: [Footed], cells: Cells) -> Behind {
   behind.ids.reserve_exact(6 * marks.size)
   var found = [u32(0); 64], boxes = Boxes {}
   for index in 0..marks.size {
-    invariant behind.is_right_for(marks, cells, index)
-    invariant are_latest(latest, marks, cells, area, index)
     invariant every i in index..min(marks.size, index.round_up(group_size)) {
       boxes.area(i % group_size) == cells.of(marks[i])
     }
@@ -74,7 +72,6 @@ pub simd fn Behind.of(marks: [Footed], cells: Cells) -> Behind {
     spec before = behind
     spec earlier = latest
     behind.starts.push(behind.ids.size)
-    prove boxes.area(index % group_size) == cells.of(marks[index])
     block = Block.of(boxes.area(index % group_size), area)
 
     // A repeat would be harmless, and looking at the cells before and below avoids most of them.
@@ -105,7 +102,6 @@ inline fn hull(marks: [Footed], cells: Cells) -> Area {
 
     some_marks = marks[start..].first_items(group_size)
     area = area.hull(cells.under(some_marks).hull(first_lanes(some_marks.size)))
-    prove every i in start..start + some_marks.size { marks[i] == some_marks[i - start] }
   }
 
   area
@@ -132,17 +128,10 @@ inline fn take_large(block: Block, id: u32, edit latest: [u32], edit ids: List<u
 
   Block { corner, across, width, height } = block
   start = ids.size
-  proof block.bounds()
   for row in 0..height {
-    invariant block.is_taken(block.end_of(row), id, old latest, latest)
-    invariant block.is_listed(block.end_of(row), old latest, old ids, ids)
-
-    proof block.row_is(row)
     var before = u32(0)
     edit slots = latest[corner + row * across..][..width]
     for k in 0..width {
-      invariant block.is_taken(block.end_of(row) + k, id, old latest, latest)
-      invariant block.is_listed(block.end_of(row) + k, old latest, old ids, ids)
       invariant before == 0 or ids[start..].has(before)
 
       here = replace(edit slots[k], id)
@@ -168,11 +157,9 @@ inline fn take_small(
   claim block.is_listed(block.end_of(block.height), old latest, old ids, ids)
 
   var below = [u32(0); lanes], fresh = u64(0)
-  proof block.bounds()
   for row in 0..block.height {
     invariant block.is_taken(block.end_of(row), id, old latest, latest)
     invariant block.is_copied(row, old latest, found)
-    invariant are_fresh(fresh, found, lanes * row)
     invariant every k in 0..lanes {
       below[k] == if row == 0 { 0 } else { found[lanes * row + k - lanes] }
     }
@@ -185,13 +172,11 @@ inline fn take_small(
     for k in 0..lanes { found[lanes * row + k] = here[k] }
     proof row_is_added(old_fresh, bits, row)
     prove every b in 0..lanes * row { found[b] == old_found[b] }
-    prove every b in lanes * row..lanes * row + lanes { found[b] == here[b - lanes * row] }
     below = here
   }
 
   list_fresh(fresh, found, edit ids)
   proof fresh_are_enough(fresh, found, lanes * block.height, ids[(old ids).size..])
-  proof block.copy_is_listed(old latest, found, old ids, ids)
 }
 
 inline fn take_row(edit slots: [u32], width: Int, id: u32) -> [u32; lanes] {
@@ -252,17 +237,12 @@ inline fn list_fresh(fresh: u64, found: [u32; 64], edit ids: List<u32>) {
 
   var pending = fresh
   while pending != 0 {
-    invariant (old ids).is_prefix_of(ids)
     invariant every b in 0..64 {
       if has_bit(pending, b) { has_bit(fresh, b) }
     }
 
     invariant every b in 0..64 {
       if has_bit(fresh, b) and not has_bit(pending, b) { ids[(old ids).size..].has(found[b]) }
-    }
-
-    invariant every at in (old ids).size..ids.size {
-      any b in 0..64 { has_bit(fresh, b) and ids[at] == found[b] }
     }
 
     ids.push(found[masks.first_set_bit(pending)])

@@ -100,8 +100,6 @@ pub simd fn Canvas.start(edit self, columns: Span) {
   (@left, @width) = (columns.start, Width(columns.end - columns.start))
   @open.fill(0)
   for across in 0..@width.ceil_div(block_width) {
-    invariant @is_blank_before(across, 0)
-
     for up in 0..@height.ceil_div(block_height) {
       invariant @is_blank_before(across, up)
 
@@ -177,21 +175,15 @@ pub simd fn Canvas.paint_behind(edit self, marks: Group, outlines: Outlines) -> 
 
   var showing = u64(0)
   for k in 0..marks.count {
-    invariant @has_tile_of(old self)
     invariant if is_usable { @is_started() and @has_only(old self, marks, outlines, k) }
     invariant if is_usable {
       every j in 0..k { has_bit(showing, j) or (old self).hides(marks, outlines, j) }
     }
 
-    spec before = self
     (shape, radius) = (marks.get(k).shape(), outlines.radii[k])
     shows =
       @paint(shape, radius, xs[k], ys[k], all_acrosses[k], u8.wrap(all_ups[k]), rgb(marks.looks[k]))
-    proof if is_usable {
-      one_is_painted(old self, before, self, marks, outlines, k, shows)
-    }
 
-    proof set_bit_if(showing, k, shows)
     showing |= u64(shows) << k
   }
 
@@ -218,21 +210,17 @@ inline fn Canvas.paint(
 
   // In a dense plot, most of the blocks under a mark are full.
   var columns = acrosses & masks.bitmask_x32(across => @open[across] & ups != 0), shows = false
-  proof if is_usable { @open_blocks_are_enough(at, acrosses, ups, columns) }
   while columns != 0 {
-    invariant @has_tile_of(old self)
     invariant if is_usable { @is_painted(old self, at, shows) }
     invariant if is_usable and not shows { (old self).is_full_outside(at, columns, 0, 0) }
 
     across = columns.trailing_zeros()
-    proof lowest_bit(columns)
     columns &= columns - 1
     spans = raster.column_spans(shape, radius, x -% i32(subpixels * block_width * across), y)
     prove if is_usable { are_spans_of(spans, at, across) }
     var pending = @open[across] & ups
     prove if is_usable and not shows { (old self).is_full_outside(at, columns, across, pending) }
     while pending != 0 {
-      invariant @has_tile_of(old self)
       invariant if is_usable { @is_painted(old self, at, shows) }
       invariant if is_usable and not shows {
         (old self).is_full_outside(at, columns, across, pending)
@@ -290,7 +278,6 @@ inline fn Canvas.cover(
   copy_lanes(after, edit @covered[block])
   proof block_is_covered(old @covered, @covered, across, up, spans)
   if masks.bitmask_x16(k => after[k] != u32.max_value()) == 0 { @open[across] &= ~u8(1 << up) }
-  proof if (old self).is_started() { stays_started(old self, self, across, up) }
   shows
 }
 

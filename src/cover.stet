@@ -68,7 +68,6 @@ pub inline fn Cover.is_full(self, pixels: Boxes, k: Lane) -> Bool {
 
   (left, last) = (pixels.lefts[k] >> @cell_bits, (pixels.rights[k] -% 1) >> @cell_bits)
   (bottom, highest) = (pixels.bottoms[k] >> @cell_bits, (pixels.tops[k] -% 1) >> @cell_bits)
-  proof pixels_are_in_cells(pixels.area(k), @grid, @cell_bits)
   @are_set(left, last, bottom, highest)
 }
 
@@ -97,11 +96,6 @@ inline fn Cover.are_set(self, left: Int, last: Int, bottom: i32, highest: i32) -
       words = @words[at..at + 16]
       gaps = masks.bitmask_x16(lane => rows & ~words[lane] != 0)
       if u64(gaps).trailing_zeros() <= min(last - column, 15) { return false }
-      prove every x in column..min(column + 16, last + 1) {
-        rows & ~@words[Int(strip) * @across + x] == 0
-      } by {
-        prove not has_bit(gaps, x - column)
-      }
     }
   }
 
@@ -135,7 +129,6 @@ pub simd fn Cover.stencils(self, marks: Group) -> Stencils {
 
   var stencils = Stencils { first: marks.as_drawn(@grid), second: marks.as_snapped(@grid) }
   (bits, across, up) = (@cell_bits, i32(@across), i32(@up))
-  spec (drawn, snapped) = (stencils.first, stencils.second)
   edit a = stencils.first
   edit b = stencils.second
   if bits > 0 {
@@ -143,11 +136,6 @@ pub simd fn Cover.stencils(self, marks: Group) -> Stencils {
     // the middle of its cell. The rest is for rounding.
     in_cell = i32(((1 << bits) - 1) * (subpixels / 2) + (1 << bits) + 1)
     for k in 0..group_size {
-      invariant every j in k..group_size {
-        marks.placed(a, j) == marks.placed(drawn, j)
-          and marks.placed(b, j) == marks.placed(snapped, j)
-      }
-
       invariant every j in 0..k {
         if marks.is_near(j, @grid) {
           are_outlines_of(marks.placed(a, j), marks.placed(b, j), marks.get(j), @grid, bits)
@@ -166,9 +154,7 @@ pub simd fn Cover.stencils(self, marks: Group) -> Stencils {
       proof if marks.is_near(k, @grid) {
         ways_are_close(@grid, marks.get(k))
         prove slack == slack_of(@grid.drawn(marks.get(k)), @grid.snapped(marks.get(k)), bits)
-        prove margin == margin_of(marks.get(k).shape(), slack) by {
-          cases shape_number(marks.looks[k])
-        }
+        prove margin == margin_of(marks.get(k).shape(), slack)
 
         cell_outlines(
           marks.placed(a, k),
@@ -187,18 +173,10 @@ pub simd fn Cover.stencils(self, marks: Group) -> Stencils {
     if marks.is_near(k, @grid) {
       are_outlines_of(marks.placed(a, k), marks.placed(b, k), marks.get(k), @grid, bits)
     }
-  } by {
-    if bits == 0 { pixel_outlines(marks.get(k), @grid) }
   }
 
   edit cells = stencils.cells
   for k in 0..group_size {
-    invariant every j in 0..k {
-      if marks.is_near(j, @grid) {
-        is_box_of(cells.area(j), marks.placed(a, j), marks.placed(b, j), across, up)
-      }
-    }
-
     cells.lefts[k] = max(cell_after(min(a.xs[k] -% a.radii[k], b.xs[k] -% b.radii[k])), 0)
     cells.rights[k] = min(cell_after(max(a.xs[k] +% a.radii[k], b.xs[k] +% b.radii[k])), across)
     cells.bottoms[k] = max(cell_after(min(a.ys[k] -% a.radii[k], b.ys[k] -% b.radii[k])), 0)
@@ -242,7 +220,6 @@ pub inline fn Cover.add(edit self, stencils: Stencils, k: Lane, mark: Packed) ->
   }
 
   has_gaps = stamp(edit @words, @across, stencils, k, mark.shape())
-  proof if is_usable { cells_have_pixels(@grid, @cell_bits) }
   has_gaps
 }
 
@@ -262,8 +239,6 @@ inline fn stamp(edit words: [u32], across: u32, stencils: Stencils, k: Lane, sha
   Stencils { first, second, cells } = stencils
   var gaps = [u32(0); 16]
   for column in Int(cells.lefts[k])..cells.rights[k] by 16 {
-    invariant only_gains(old words, words) and (has_any(gaps) or words == old words)
-    invariant if is_usable { is_stamped(old words, words, across, one, other) }
     invariant if is_usable and not has_any(gaps) {
       was_full(old words, across, one, other, box, column, 0)
     }
@@ -286,16 +261,9 @@ inline fn stamp(edit words: [u32], across: u32, stencils: Stencils, k: Lane, sha
       at = Int(strip) * across + column
       spec before = words
       stamp_strip(edit words[at..at + 16], a, b, 32 *% strip, on_page, edit gaps)
-      prove every i in at..at + 16 {
-        words[at..at + 16][i - at] == words[i] and before[at..at + 16][i - at] == before[i]
-      }
 
       proof if is_usable {
         strip_is_stamped(before, words, across, a, b, one, other, column, strip)
-      }
-
-      proof if is_usable and not has_any(gaps) {
-        strip_was_full(before, across, a, b, one, other, box, column, strip)
       }
     }
   }

@@ -62,19 +62,13 @@ pub fn survivors(take batches: List<Batch>, findings: [Findings], grid: Grid) ->
   lone = isolated.find_among(batches, judged.map(each_one => each_one.undecided[..]))
   lone_marks = lone.map(place => mark_at(batches, place).mark())
   spec first = judged
-  for done, place in lone {
-    invariant are_revised(first, judged, lone[..done])
-
-    judged[place.batch].fates[place.index] = :kept
-  }
+  for place in lone { judged[place.batch].fates[place.index] = :kept }
 
   proof fates_are_right(first, judged, lone, batches, findings, grid)
 
   // Each batch is freed as it's replaced.
   var kept = List.filled(batches.size, List<Footed>())
   parallel.each_index(batches.size, number => {
-    invariant batches.size == given.size and kept.size == given.size and number <= 1 << 32
-    invariant every later in number..given.size { batches[later] == given[later] }
     invariant every done in 0..number {
       is_kept_from(kept[done], given[done], done, judged[done].fates, grid)
     }
@@ -94,11 +88,7 @@ simd fn judge(batches: [Batch], number: Int, findings: [Findings], grid: Grid) -
     batches[number].map(mark => if limits.can_hide_alone(mark) { Fate.undecided } else { :dropped })
 
   // A mark that's buried in one tile may show in the next.
-  for found in findings {
-    invariant are_excused(fates, batches, number, findings, grid)
-
-    set_fates(edit fates, found.buried[number], :dropped)
-  }
+  for found in findings { set_fates(edit fates, found.buried[number], :dropped) }
 
   for done, found in findings {
     invariant are_excused(fates, batches, number, findings, grid)

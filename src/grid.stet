@@ -249,7 +249,6 @@ pub proof fn only_overlap_hides(grid: Grid, mark: Packed, other: Packed) {
     point = point_near(grid, other, column, row)
     contains_point_near(grid, other, column, row)
     contains_all_near_center(grid, mark, point)
-    overlap.shared_at(mark.mark(), other.mark(), point)
   }
 }
 

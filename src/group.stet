@@ -184,8 +184,6 @@ pub inline fn Scale.nearest(self, length: i32, halves: i32 = 0) -> i32 {
   prove if @is_exact(length, halves) {
     whole - bias == rounded(length * @per_inch + 360_000 * halves)
   } by {
-    float_orders_exactly(self, length, halves, 0)
-    float_orders_exactly(self, length, halves, 4 * bias)
     float_orders_exactly(self, length, halves, whole)
     float_orders_exactly(self, length, halves, whole + 1)
   }

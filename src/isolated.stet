@@ -103,10 +103,6 @@ fn entries_near(batches: [Batch], number: u32, candidates: [u16], area: Area) ->
   var entries = List<Entry>(), next = 0
   for index, mark in batches[number] {
     invariant 0 <= next <= candidates.size and every later in candidates[next..] { later >= index }
-    invariant every entry in entries { entry.is_from(batches) }
-    invariant every done in candidates[..next] {
-      entries.has(candidate_at(batches, Place { batch: number, index: done }))
-    }
 
     is_candidate = candidates.get(next) == u16(index)
     if is_candidate { next += 1 }

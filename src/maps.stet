@@ -115,9 +115,6 @@ pub simd fn Maps.sift(edit self, edit marks: Columns, edit sifted: Sifted) {
     invariant @grid == old @grid
       and sifted.has_all_of(old sifted)
       and progress.has(unsure, marks, group_size * number)
-    invariant if is_usable {
-      progress.is_right(old self, self, marks, sifted, group_size * number, 0)
-    }
 
     (xs, ys) = (marks.xs.chunk(number, group_size), marks.ys.chunk(number, group_size))
     (sizes, looks) = (marks.sizes.chunk(number, group_size), marks.looks.chunk(number, group_size))
@@ -127,9 +124,6 @@ pub simd fn Maps.sift(edit self, edit marks: Columns, edit sifted: Sifted) {
     }
 
     while larger != 0 {
-      invariant @grid == old @grid
-        and sifted.has_all_of(old sifted)
-        and progress.has(unsure, marks, group_size * number)
       invariant every k in 0..group_size {
         if has_bit(larger, k) { progress.has(unsure, marks, group_size * number + k + 1) }
       }
@@ -215,7 +209,6 @@ simd fn Maps.examine(edit self, marks: Group, edit sifted: Sifted) {
   // A mark's box here has the pixels that any mark of its size in its square could reach.
   var places = [u32(0); group_size], steps = [i32(0); group_size], boxes = Boxes {}
   for k in 0..group_size {
-    invariant every j in 0..k { places[j] == squares.place_of(marks.get(j)) }
     invariant if @is_sound() {
       every j in 0..k { @is_box_for(boxes.area(j), marks.get(j), steps[j]) }
     }
@@ -246,16 +239,11 @@ simd fn Maps.examine(edit self, marks: Group, edit sifted: Sifted) {
     if has_bit(in_squares, k) { k < marks.count and squares.has(marks.get(k)) }
   }
 
-  prove every k in 0..group_size {
-    if has_bit(droppable, k) { has_bit(in_squares, k) and @grid.area().holds(boxes.area(k)) }
-  }
-
   for k in 0..marks.count { @cover.prefetch(boxes.lefts[k], boxes.bottoms[k]) }
 
   // Only marks of earlier groups can have filled these boxes.
   var full = u64(0), pending = droppable
   while pending != 0 {
-    invariant self == Maps { ..old self, hidden_steps: @hidden_steps }
     invariant every k in 0..group_size {
       if has_bit(pending, k) { has_bit(droppable, k) }
     }
@@ -275,8 +263,6 @@ simd fn Maps.examine(edit self, marks: Group, edit sifted: Sifted) {
       before.learns(self, boxes.area(k), marks.get(k), steps[k])
     }
 
-    prove is_full or self == before
-    proof set_bit_if(full, k, is_full)
     full |= u64(is_full) << k
   }
 
@@ -290,8 +276,6 @@ simd fn Maps.examine(edit self, marks: Group, edit sifted: Sifted) {
     if (old self).is_sound() {
       sifted.has(marks.get(k)) or (has_bit(in_squares, k) and hides_lane(learned.cover, marks, k))
     }
-  } by {
-    prove has_bit(dropped, k) or has_bit(marks.present() & ~dropped, k)
   }
 }
 
@@ -313,7 +297,6 @@ inline fn add_all(edit cover: Cover, marks: Group, chosen: u64) -> u64 {
   var hidden = u64(0), pending = chosen
   spec var done = 0
   while pending != 0 {
-    invariant cover.is_like(old cover) and only_grows(old cover, cover)
     invariant every k in 0..group_size {
       if has_bit(pending, k) { k >= done and has_bit(chosen, k) }
     }
@@ -329,9 +312,7 @@ inline fn add_all(edit cover: Cover, marks: Group, chosen: u64) -> u64 {
     }
 
     k = take_lane(edit pending)
-    prove if is_usable { cover.suits(stencils, k, marks.get(k)) }
     is_hidden = not cover.add(stencils, k, marks.get(k))
-    proof set_bit_if(hidden, k, is_hidden)
     hidden |= u64(is_hidden) << k
     spec done = k + 1
   }
@@ -347,7 +328,6 @@ inline fn keep_all(marks: Group, chosen: u64, edit sifted: Sifted) {
 
   var pending = chosen
   while pending != 0 {
-    invariant sifted.has_all_of(old sifted)
     invariant every k in 0..group_size {
       if has_bit(chosen, k) { has_bit(pending, k) or sifted.has(marks.get(k)) }
     }

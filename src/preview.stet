@@ -97,11 +97,9 @@ fn draw_band(batches: [Batch], sorted: [ByBand], layout: Layout, band: Int) -> D
   var snapped = Canvas.new(rows), drawn = Canvas.new(rows)
   for tile, places in layout.sort_into_tiles(batches, sorted, band) {
     invariant snapped.has_rows(rows) and found.buries_rightly(batches)
-    invariant found.has_all_showing(batches, layout, band, tile)
 
     spec before = found
     columns = layout.columns(Number(tile))
-    proof layout.starts_on_page(band, tile)
     proof tile_is_reached(batches, places, layout, band, tile)
     if places.is_empty() {
       for edit row in runs { add_paper(edit row, columns.end) }
@@ -131,13 +129,7 @@ inline fn add_places(places: [Place], edit by_batch: [List<u16>]) {
     lists(by_batch, place) == (lists(old by_batch, place) or places.has(place))
   }
 
-  for done, next in places {
-    invariant every place: Place {
-      lists(by_batch, place) == (lists(old by_batch, place) or places[..done].has(place))
-    }
-
-    by_batch[next.batch].push(next.index)
-  }
+  for next in places { by_batch[next.batch].push(next.index) }
 }
 
 fn add_paper(edit row: List<Run>, end: Int) {
@@ -162,8 +154,6 @@ inline fn Reader.advance(edit self, batches: [Batch], front_first: [Place], skip
 
   var count = 0, at = @next
   while count < group_size and at < front_first.size {
-    invariant @has_read(batches, front_first, skipped, count, old @next, at)
-
     if front_first.get(at + 16) is some(later) { batches[later.batch].prefetch(later.index) }
     mark = mark_at(batches, front_first[at])
     @marks.set(count, mark)
@@ -199,13 +189,6 @@ simd fn paint_snapped(
   limits = grid.limits()
   var seen = Seen {}, reader = Reader {}
   while reader.next < front_first.size {
-    invariant reader.next <= front_first.size
-      and canvas.has_tile_of(old canvas)
-      and canvas.is_started()
-    invariant is_painted_by(canvas, batches, front_first[..reader.next], grid)
-    invariant are_judged(batches, front_first[..reader.next], grid, old canvas, seen.showing)
-    invariant every place in seen.showing + seen.doubtful { front_first.has(place) }
-
     spec (from, before, shown) = (reader.next, canvas, seen.showing)
     reader.advance(batches, front_first, not_snapped)
     Reader { marks, places, .. } = reader
@@ -236,17 +219,12 @@ inline fn push_lanes(bits: u64, places: [Place; group_size], edit list: List<Pla
 
   var pending = bits
   while pending != 0 {
-    invariant every place in old list { list.has(place) }
     invariant every k in 0..group_size {
       if has_bit(pending, k) {
         has_bit(bits, k)
       } else {
         not has_bit(bits, k) or list.has(places[k])
       }
-    }
-
-    invariant every place in list {
-      (old list).has(place) or any j in 0..group_size { has_bit(bits, j) and places[j] == place }
     }
 
     list.push(places[take_lane(edit pending)])

@@ -176,13 +176,6 @@ pub inline fn column_spans(shape: Shape, r: i32, x: i32, y: i32) -> ColumnSpans 
     :triangle => for k in 0..16 { above[k] = r -% 2 *% max(offsets[k], 0 -% offsets[k]) }
   }
 
-  prove if fits_lanes(r, x, y) {
-    every k in 0..16 {
-      offsets[k] == 256 * k + 128 - x
-        and if -r < offsets[k] <= r { is_column(shape, r, offsets[k], below[k], above[k]) }
-    }
-  }
-
   var spans = ColumnSpans { starts: [0; 16], ends: [0; 16] }
   for k in 0..16 {
     spans.starts[k] = (y +% (subpixels / 2 - 1) -% below[k]) >> subpixel_bits

@@ -68,7 +68,6 @@ pub fn arrange(
   spec split = parts
   var arranged = List.filled(parts.size, ArrangedPart {})
   parallel.each_index(parts.size, number => {
-    invariant parts.size == split.size and arranged.size == split.size
     invariant every later in number..split.size { parts[later].batches == split[later].batches }
     invariant every done in 0..number { arranged[done].is_made_from(split[done].batches) }
 

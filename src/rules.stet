@@ -58,7 +58,6 @@ pub proof fn hidden_mark_overlaps(batches: [Batch], place: Place, grid: Grid) {
 
   (column, row) = (grid.pixel_at(mark.x), grid.pixel_at(mark.y))
   only_overlap_hides(grid, mark, mark)
-  prove is_under_another(batches, place, grid, column, row)
   prove every front: Place {
     if covers(batches, front, grid, column, row) { overlap_at(batches, place, front) }
   } by {

@@ -108,7 +108,6 @@ fn Sieve.sift_rest(edit self, edit marks: Columns) {
   if marks.count() == 0 { return }
   if @care is :thorough {
     for at in reverse 0..marks.count() {
-      invariant self == Sieve { ..old self, sifted: @sifted } and @sifted.has_all_of(old @sifted)
       invariant every done: Int, mark: Packed {
         if done >= at and marks.has(done, mark) { @sifted.has(mark) }
       }

@@ -64,7 +64,6 @@ pub fn Drawn.new(shape: Shape, radius: Radius, page_height: Pixels) -> Drawn {
     widths_between(shape, radius, highest - (subpixels - 1), highest)
   })
 
-  prove every row, pair in widths { are_widths(shape, radius, row - below, pair.0, pair.1) }
   var lefts = List.filled(page_height + widths.size, i32(-far))
   lefts[below..below + page_height].fill(far)
   Drawn {
@@ -91,6 +90,8 @@ fn widths_between(shape: Shape, radius: Radius, low: Int, high: Int) -> (Int, In
 
   (bottom, top) = (max(low, 1 - radius), min(high, radius))
   if bottom > top { return (missed, missed) }
+
+  // A shape is narrowest at one of the two ends, and widest at the bottom or nearest to its middle.
   heights = [bottom, top, 0.clamp(bottom, top)]
   widths: [Int; 3] = fixed.filled_by(k => raster.half_width(shape, radius, heights[k]))
   least = if bottom == low and top == high {
@@ -106,8 +107,6 @@ fn widths_between(shape: Shape, radius: Radius, low: Int, high: Int) -> (Int, In
       and (not raster.is_inside(shape, radius, x, y)
         or raster.is_inside(shape, radius, x, bottom)
         or raster.is_inside(shape, radius, x, heights[2]))
-  } by {
-    is_convex(shape, radius, x, y, bottom, top)
   }
 
   (least, max(max(widths[0], widths[1]), widths[2]))
@@ -134,11 +133,6 @@ pub inline fn Drawn.hidden_range(self, row: Int) -> Range {
       every g in 0..group, k in 0..16 { @allows(row, g, k, from[k], to[k]) }
     }
 
-    invariant every k in 0..16 { from[k] >= -far and to[k] <= far }
-    invariant if @is_sound() {
-      every k in 0..16 { from[k] <= far + @radius }
-    }
-
     for k in 0..16 {
       from[k] = max(from[k], lefts[16 * group + k] +% most[k])
       to[k] = min(to[k], rights[16 * group + k] -% most[k])
@@ -146,12 +140,7 @@ pub inline fn Drawn.hidden_range(self, row: Int) -> Range {
   }
 
   var after = i32(-far), before = i32(far)
-  for k in 0..16 {
-    invariant every done in 0..k { after >= from[done] and before <= to[done] }
-    invariant after >= -far and before <= far and if @is_sound() { after <= far + @radius }
-
-    (after, before) = (max(after, from[k]), min(before, to[k]))
-  }
+  for k in 0..16 { (after, before) = (max(after, from[k]), min(before, to[k])) }
 
   proof if @is_sound() { @range_is_hidden(row, after, before) }
   Range { start: after + 1, count: u32(max(Int(before) - after - 1, 0)) }
@@ -187,10 +176,6 @@ inline fn widen(edit lefts: [i32], edit rights: [i32], widths: [[i32; 16]], x: i
   }
 
   for group, least in widths {
-    invariant every i in 0..16 * group {
-      (lefts[i], rights[i]) == widened((old lefts)[i], (old rights)[i], x, widths[i / 16][i % 16])
-    }
-
     invariant every i in 16 * group..lefts.size {
       lefts[i] == (old lefts)[i] and rights[i] == (old rights)[i]
     }
@@ -261,13 +246,11 @@ pub fn Snapped.new(shape: Shape, size: Pixels, page_height: Pixels) -> Snapped {
   outline = Outline { x: radius, y: radius, radius, shape }
   var insets = List.filled(32 + (Int(size) + 31).round_up(32), i16(-1))
   for row in 0..Int(size) {
-    invariant insets.size == 32 + (Int(size) + 31).round_up(32)
     invariant every at, inset in insets {
       if at - 32 < row { is_inset(shape, size, at - 32, inset) } else { inset == -1 }
     }
 
     span = outline.columns_in(row)
-    proof row_is_symmetric(shape, size, row, span.start, span.end)
     if not span.is_empty() { insets[32 + row] = i16(span.start) }
   }
 
@@ -317,11 +300,6 @@ inline fn join_all(edit groups: [Spans], insets: [i16], left: i16, right: i16) -
 
   var changes = [i16(0); 32]
   for group, edit spans in groups {
-    invariant every g in 0..group {
-      groups[g].is_joined((old groups)[g], insets, 32 * g, left, right)
-    }
-
-    invariant every g in group..groups.size { groups[g] == (old groups)[g] }
     invariant changes.any(change => change != 0) or groups == old groups
 
     spans.join(insets[32 * group..][..32], left, right, edit changes)
@@ -338,14 +316,8 @@ inline fn Spans.join(edit self, insets: [i16], left: i16, right: i16, edit chang
   var starts = [i16(0); 32], ends = [i16(0); 32]
   for k in 0..32 {
     invariant every j in 0..k {
-      (starts[j], ends[j]) == joined(@starts[j], @ends[j], insets[j], left, right)
-    }
-
-    invariant every j in 0..k {
       changes[j] != 0 or ((old changes)[j] == 0 and starts[j] == @starts[j] and ends[j] == @ends[j])
     }
-
-    invariant every j in k..32 { changes[j] == (old changes)[j] }
 
     (starts[k], ends[k]) = joined(@starts[k], @ends[k], insets[k], left, right)
     changes[k] |= (starts[k] ^ @starts[k]) | (ends[k] ^ @ends[k])

@@ -300,9 +300,6 @@ inline fn list_fresh(
 
   var count = u16(0)
   for k in reverse 0..group_size {
-    invariant count <= group_size - k
-      and are_fresh(rights, rows, old latest, latest, fresh[..count], k)
-
     fresh[u8.wrap(count)] = u8(k)
     count +%= u16(replace(edit latest[rows[k]], rights[k]) != rights[k])
   }

@@ -53,7 +53,6 @@ pub fn split(take batches: List<List<Footed>>, cells: Cells, part_size: Size) ->
   for turn in 0..turn_count {
     invariant every u in 0..turn { part_of[u] <= parts.size }
     invariant every u in 0..turn, t in 0..u { part_of[t] <= part_of[u] }
-    invariant every part in parts { part.batches.is_empty() }
 
     part_of[turn] = u8(parts.size)
     size += sizes[turn]
@@ -86,18 +85,8 @@ fn collect(take dealt: List<List<List<Footed>>>, edit parts: [Part]) {
   proved require every part in parts { part.batches.is_empty() }
   claim are_collected(parts, dealt)
 
-  spec hands = dealt
-  for done, by_part in take dealt {
-    invariant are_collected(parts, hands[..done])
-
-    for number, marks in take by_part {
-      invariant every p, part in parts {
-        part.batches.size == done + Int(p < number)
-          and every b, batch in part.batches { batch == hands[b][p] }
-      }
-
-      parts[number].batches.push(marks)
-    }
+  for by_part in take dealt {
+    for number, marks in take by_part { parts[number].batches.push(marks) }
   }
 }
 
@@ -149,11 +138,6 @@ fn deal(
   for number, edit part in by_part { part.reserve_exact(sizes[number]) }
   for index, mark in marks {
     invariant by_part.size == part_count and is_dealt(by_part, marks[..index], turns, part_of)
-    invariant if is_front_first(marks) {
-      every part in by_part, dealt in part, later in index..marks.size {
-        dealt.place.depth() < marks[later].place.depth()
-      }
-    }
 
     by_part[part_of[turns[index]]].push(mark)
   }
@@ -176,11 +160,9 @@ simd fn bring_forward(
   var sizes = [0; turn_count], guess = u8(0)
   strip_size = 8 * cells.up
   for number, batch in batches {
-    invariant fit(turns, batches) == fit(old turns, batches)
     invariant if fit(turns, batches) { are_brought(batches, turns, cells, urgencies, number, 0) }
 
     for start in 0..batch.size by group_size {
-      invariant fit(turns, batches) == fit(old turns, batches)
       invariant if fit(turns, batches) {
         are_brought(batches, turns, cells, urgencies, number, min(start, batch.size))
       }
@@ -189,13 +171,11 @@ simd fn bring_forward(
       pairs = Pairs.of(boxes, strip_size)
       for k in 0..group_size { urgencies.prefetch(pairs.starts[k]) }
       for k, edit turn in turns[number][start..].first_items(group_size) {
-        invariant fit(turns, batches) == fit(old turns, batches)
         invariant if fit(turns, batches) {
           are_brought(batches, turns, cells, urgencies, number, start + k)
         }
 
         spec (earlier, before) = (turns, urgencies)
-        prove if fit(turns, batches) { boxes.area(k) == cells.of(batch[start + k]) }
         own = turn_count - 1 - turn
         urgency = raise_box(edit urgencies, boxes, pairs, k, strip_size, own, guess)
         guess = if urgency > own { urgency } else { 0 }
@@ -231,9 +211,6 @@ inline fn raise_box(
     left = Patch { start: pairs.starts[k], inside: pairs.lefts[k] }
     right = Patch { start: left.start + strip_size, inside: pairs.rights[k] }
     patches = [left, right]
-    prove have_all(patches, boxes.area(k), strip_size) by {
-      pair_has_all(boxes.area(k), left, right, strip_size)
-    }
 
     raise(edit urgencies, patches, least, max(least, guess))
   } else {

@@ -11,25 +11,12 @@ spec fn Block.has(self, slot: Int) -> Bool {
 
 spec fn Block.end_of(self, rows: Int) -> Int { @corner + rows * @across }
 
-proof fn Block.bounds(self) {
-  claim every slot: Int {
-    if @has(slot) { @corner <= slot < @end_of(@height) }
-  }
-}
-
 proof fn Block.row_is(self, row: Int) {
   require 0 <= row < @height, 0 <= @width <= @across
   claim @end_of(row + 1) == @end_of(row) + @across
   claim every slot in @end_of(row)..@end_of(row + 1) {
     @has(slot) == (slot < @end_of(row) + @width)
-  } by {
-    divides(slot - @corner, @across, row)
   }
-}
-
-proof fn divides(n: Int, divisor: Int, quotient: Int) {
-  require quotient >= 0, quotient * divisor <= n < quotient * divisor + divisor
-  claim n / divisor == quotient and n % divisor == n - quotient * divisor
 }
 
 // Whether the block's slots before `end` have been given a number, and nothing else has changed.
@@ -92,29 +79,6 @@ proof fn fresh_are_enough(fresh: u64, found: [u32; 64], count: Int, listed: [u32
   }
 
   claim every b in 0..count { found[b] == 0 or listed.has(found[b]) }
-
-  fresh_up_to(fresh, found, count, listed, count)
-}
-
-proof fn fresh_up_to(fresh: u64, found: [u32; 64], count: Int, listed: [u32], end: Int) {
-  require end <= count <= 64, are_fresh(fresh, found, count)
-  require every b in 0..64 {
-    if has_bit(fresh, b) { listed.has(found[b]) }
-  }
-
-  claim every b in 0..end { found[b] == 0 or listed.has(found[b]) }
-
-  if end > 0 { fresh_up_to(fresh, found, count, listed, end - 1) }
-}
-
-proof fn Block.copy_is_listed(self, latest: [u32], found: [u32; 64], before: [u32], after: [u32]) {
-  require @is_copied(@height, latest, found), before.is_prefix_of(after)
-  require every b in 0..lanes * @height { found[b] == 0 or after[before.size..].has(found[b]) }
-  require every at in before.size..after.size {
-    after[at] != 0 and any b in 0..lanes * @height { after[at] == found[b] }
-  }
-
-  claim @is_listed(@end_of(@height), latest, before, after)
 }
 
 spec fn slot_of(area: Area, column: Int, row: Int) -> Int {
@@ -135,11 +99,6 @@ proof fn slot_is_in_block(box: Area, area: Area, column: Int, row: Int) {
   slot = slot_of(area, column, row)
   rows = row - box.rows.start - if column < box.columns.start { 1 } else { 0 }
   prove block.end_of(rows) <= slot < block.end_of(rows) + block.across
-  if rows >= 0 {
-    divides(slot - block.corner, block.across, rows)
-  } else {
-    prove slot < block.corner
-  }
 }
 
 // Whether a slot has the last of the first `count` marks that touch its cell.
@@ -184,11 +143,9 @@ proof fn stay_latest(
 
   claim are_latest(after, marks, cells, area, index + 1)
 
-  block.bounds()
   prove every column: Int, row: Int {
     if area.has(column, row) { is_latest(after, marks, cells, area, index + 1, column, row) }
   } by {
-    prove is_latest(before, marks, cells, area, index, column, row)
     slot_is_in_block(cells.of(marks[index]), area, column, row)
   }
 }
@@ -217,15 +174,7 @@ proof fn list_is_right(
 
   claim after.is_right_for(marks, cells, index + 1)
 
-  block.bounds()
-  prove every at in 0..before.ids.size { after.ids[at] == before.ids[at] }
   prove every id in 1..index + 1 { after.has_list(id) } by { prove before.has_list(id) }
-  prove after.has_list(index + 1)
-  prove every id in 1..index + 1, earlier in 1..id {
-    if share_cell(marks, cells, earlier, id) { after.leads_to(marks, cells, id, earlier) }
-  } by {
-    prove before.leads_to(marks, cells, id, earlier)
-  }
 
   prove every earlier in 1..index + 1 {
     if share_cell(marks, cells, earlier, index + 1) {
@@ -238,6 +187,5 @@ proof fn list_is_right(
     slot_is_in_block(b, area, column, row)
     between = latest[slot_of(area, column, row)]
     prove earlier <= between and share_cell(marks, cells, earlier, between)
-    prove listed[before.ids.size..].has(between)
   }
 }

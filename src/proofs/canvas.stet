@@ -91,66 +91,9 @@ proof fn block_is_covered(
   claim has_spans(before, after, across, up, spans)
 }
 
-proof fn stays_started(before: Canvas, after: Canvas, across: Int, up: Int) {
-  require before.is_started(), after.has_tile_of(before), 0 <= across < max_across, 0 <= up < max_up
-  require every x in 0..max_width, y in 0..max_height {
-    if is_set(before.covered, x, y) { is_set(after.covered, x, y) }
-  }
-
-  require after.open == before.open
-    or ((every k in 0..16 { after.covered[8 * across + up][k] == u32.max_value() })
-      and every a in 0..max_across {
-        after.open[a] == if a == across { before.open[a] & ~u8(1 << up) } else { before.open[a] }
-      })
-
-  claim after.is_started()
-}
-
 proof fn lowest_bit(bits: u64) {
   require bits != 0
   claim every k in 0..64 {
     has_bit(bits & (bits - 1), k) == (has_bit(bits, k) and k != bits.trailing_zeros())
-  }
-}
-
-proof fn Canvas.open_blocks_are_enough(self, at: Placement, acrosses: u32, ups: u8, columns: u32) {
-  require @is_started(), @is_within(at, acrosses, ups)
-  require every across in 0..32 {
-    has_bit(columns, across) == (has_bit(acrosses, across) and @open[across] & ups != 0)
-  }
-
-  claim @is_full_outside(at, columns, 0, 0)
-}
-
-proof fn one_is_painted(
-  first: Canvas,
-  before: Canvas,
-  after: Canvas,
-  marks: Group,
-  outlines: Outlines,
-  k: Lane,
-  shows: Bool,
-) {
-  spec placed = marks.placed(outlines, k)
-  spec at = Placement { ..placed, x: placed.x - 256 * first.left, y: placed.y - 256 * first.bottom }
-
-  require before.has_tile_of(first),
-    after.has_tile_of(first),
-    before.has_only(first, marks, outlines, k)
-  require after.is_painted(before, at, shows), shows or before.is_full_under(at)
-
-  claim after.has_only(first, marks, outlines, k + 1)
-  claim shows or first.hides(marks, outlines, k)
-
-  prove every column: Int, row: Int {
-    at.covers(column - first.left, row - first.bottom) == placed.covers(column, row)
-  }
-
-  prove every column: Int, row: Int {
-    if not shows and first.has(column, row) and placed.covers(column, row) {
-      first.is_taken(marks, outlines, k, column, row)
-    }
-  } by {
-    prove before.is_covered(column, row)
   }
 }

@@ -5,34 +5,6 @@ spec fn is_set(words: [u32], across: Int, x: Int, y: Int) -> Bool {
   0 <= x < across and y >= 0 and has_bit32(words.get(y / 32 * across + x) else 0, y % 32)
 }
 
-proof fn pixels_are_in_cells(box: Area, grid: Grid, bits: CellBits) {
-  claim if grid.area().holds(box) {
-    every column: Int, row: Int {
-      if box.has(column, row) {
-        0
-            <= box.columns.start >> bits
-            <= column >> bits
-            <= (box.columns.end - 1) >> bits
-            <= (grid.width - 1) >> bits
-          and 0 <= box.rows.start >> bits <= row >> bits <= (box.rows.end - 1) >> bits < 1 << 21
-      }
-    }
-  } by {
-    cases bits
-  }
-}
-
-proof fn cells_have_pixels(grid: Grid, bits: CellBits) {
-  claim every column: Int, row: Int {
-    if grid.has(column, row) {
-      0 <= column >> bits <= (grid.width - 1) >> bits
-        and 0 <= row >> bits <= (grid.height - 1) >> bits
-    }
-  } by {
-    cases bits
-  }
-}
-
 // Whether a mark covers all of a cell that's in both outlines, and none of one that's in neither.
 spec fn are_outlines_of(
   first: Placement,
@@ -69,13 +41,6 @@ proof fn ways_are_close(grid: Grid, mark: Packed) {
   claim (drawn.x - snapped.x).abs() <= 128 and (drawn.y - snapped.y).abs() <= 128
 }
 
-proof fn pixel_outlines(mark: Packed, grid: Grid) {
-  require grid.is_near(mark.x), grid.is_near(mark.y)
-  claim are_outlines_of(grid.drawn(mark), grid.snapped(mark), mark, grid, 0)
-
-  ways_are_close(grid, mark)
-}
-
 spec fn slack_of(a: Placement, b: Placement, bits: CellBits) -> Int {
   max((a.x - b.x).abs(), (a.y - b.y).abs()) / 2 + 129 * (1 << bits) - 127
 }
@@ -104,11 +69,8 @@ proof fn cell_outlines(
 
   claim are_outlines_of(inner, outer, mark, grid, bits)
 
-  ways_are_close(grid, mark)
   prove inner.is_near() and outer.is_near() by { cells_are_near(a, b, bits, margin) }
   side = 1 << bits
-  radius_scales(max(min(a.radius, b.radius) - margin, 0), bits)
-  radius_scales(max(a.radius, b.radius) + margin, bits)
   prove every column: Int, row: Int {
     (x, y) = (column >> bits, row >> bits)
     (if inner.covers(x, y) { a.covers(column, row) and b.covers(column, row) })
@@ -146,19 +108,9 @@ proof fn cell_outlines(
 
 proof fn cells_are_near(a: Placement, b: Placement, bits: CellBits, margin: Int) {
   require a.is_near(), b.is_near(), bits > 0, 0 <= margin < 1 << 27
-  claim in_cells(a, b, bits, max(min(a.radius, b.radius) - margin, 0) >> bits).is_near() by {
-    cases bits
-  }
+  claim in_cells(a, b, bits, max(min(a.radius, b.radius) - margin, 0) >> bits).is_near()
 
-  claim in_cells(a, b, bits, ((max(a.radius, b.radius) + margin) >> bits) + 1).is_near() by {
-    cases bits
-  }
-}
-
-proof fn radius_scales(radius: Int, bits: CellBits) {
-  claim (radius >> bits) * (1 << bits) <= radius < ((radius >> bits) + 1) * (1 << bits) by {
-    cases bits
-  }
+  claim in_cells(a, b, bits, ((max(a.radius, b.radius) + margin) >> bits) + 1).is_near()
 }
 
 // A pixel's offset from either center is close to its cell's offset from the center between them.
@@ -167,9 +119,7 @@ proof fn within_slack(a: Int, b: Int, pixel: Int, bits: CellBits, slack: Int) {
 
   spec offset = (256 * (pixel >> bits) + 128 - ((a + b) >> (bits + 1))) * (1 << bits)
   claim (256 * pixel + 128 - a - offset).abs() <= slack
-      and (256 * pixel + 128 - b - offset).abs() <= slack by {
-    cases bits
-  }
+    and (256 * pixel + 128 - b - offset).abs() <= slack
 }
 
 // The offsets u and v are in cells that are `side` across, as the inner and outer radii are.
@@ -200,19 +150,18 @@ proof fn is_between(
 
   if holds(shape, radius, x, y) {
     grows(shape, radius, x, y, outer * side, u * side, v * side, slack)
-    scales(shape, outer, u, v, side)
   }
 }
 
 proof fn scales(shape: Shape, r: Int, x: Int, y: Int, n: Int) {
   require n > 0
-  claim holds(shape, r, x, y) == holds(shape, r * n, x * n, y * n) by { cases shape }
+  claim holds(shape, r, x, y) == holds(shape, r * n, x * n, y * n)
 }
 
 proof fn grows(shape: Shape, r: Int, x: Int, y: Int, larger: Int, u: Int, v: Int, slack: Int) {
   require holds(shape, r, x, y), (u - x).abs() <= slack, (v - y).abs() <= slack
   require larger >= r + margin_of(shape, slack)
-  claim holds(shape, larger, u, v) by { cases shape }
+  claim holds(shape, larger, u, v)
 
   if shape is :circle {
     prove (u - x) * (u - x) + (v - y) * (v - y) < (larger - r - 1) * (larger - r - 1) by {
@@ -275,13 +224,6 @@ spec fn are_spans_of(spans: ColumnSpans, at: Placement, column: Int) -> Bool {
   }) and every x in column..column + 16, y: Int { spans.has(x - column, y) == at.covers(x, y) }
 }
 
-proof fn rows_are_covered(spans: ColumnSpans, at: Placement, column: Int, x: Int, y: Int) {
-  require are_spans_of(spans, at, column), column <= x < column + 16, 0 <= y < 1 << 22
-  claim has_bit32(rows_of(spans, x - column, i32(y / 32 * 32)), y % 32) == at.covers(x, y)
-
-  prove spans.has(x - column, y) == at.covers(x, y)
-}
-
 proof fn strip_is_stamped(
   before: [u32],
   after: [u32],
@@ -314,47 +256,5 @@ proof fn strip_is_stamped(
     if is_set(after, across, x, y) and not is_set(before, across, x, y) {
       one.covers(x, y) and other.covers(x, y)
     }
-  } by {
-    prove at <= y / 32 * across + x < at + min(16, across - column)
-    same_strip(y / 32, strip, across)
-    rows_are_covered(a, one, column, x, y)
-    rows_are_covered(b, other, column, x, y)
-  }
-}
-
-proof fn same_strip(a: Int, b: Int, across: Int) {
-  require across > 0, (a * across - b * across).abs() < across
-  claim a == b
-}
-
-proof fn strip_was_full(
-  words: [u32],
-  across: Int,
-  a: ColumnSpans,
-  b: ColumnSpans,
-  one: Placement,
-  other: Placement,
-  box: Area,
-  column: Int,
-  strip: Int,
-) {
-  spec at = strip * across + column
-
-  require is_in_mask(box, across),
-    0 <= strip <= 1 << 16,
-    are_spans_of(a, one, column),
-    are_spans_of(b, other, column)
-  require was_full(words, across, one, other, box, column, strip), 0 <= at <= words.size - 16
-  require every lane in 0..16 {
-    (rows_of(a, lane, i32(32 * strip)) | rows_of(b, lane, i32(32 * strip))) & ~words[at + lane] == 0
-  }
-
-  claim was_full(words, across, one, other, box, column, strip + 1)
-
-  prove every x in column..column + 16, y in 32 * strip..32 * strip + 32 {
-    if box.has(x, y) and (one.covers(x, y) or other.covers(x, y)) { is_set(words, across, x, y) }
-  } by {
-    rows_are_covered(a, one, column, x, y)
-    rows_are_covered(b, other, column, x, y)
   }
 }

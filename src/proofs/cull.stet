@@ -88,9 +88,6 @@ proof fn fates_are_right(
   claim every place: Place {
     if place.is_in(batches) and not is_kept(after, place) { may_be_dropped(batches, place, grid) }
   } by {
-    prove before[place.batch].is_for(batches, place.batch, findings, grid)
-    prove before[place.batch].fates[place.index] is not :kept
-    prove every found in findings { not found.shows(place) }
     if rules.is_hidden(batches, place, grid) and not grid.can_hide_alone(mark_at(batches, place)) {
       rules.hidden_mark_overlaps(batches, place, grid)
     }

@@ -24,7 +24,7 @@ proof fn covers_its_center(grid: Grid, mark: Packed) {
 
 proof fn holds_middle(shape: Shape, size: Int, x: Int, y: Int) {
   require 10 * size + 5 > speck_tenths(shape), x.abs() <= 128, y.abs() <= 128
-  claim raster.holds(shape, 128 * size, x, y) by { cases shape }
+  claim raster.holds(shape, 128 * size, x, y)
 }
 
 // Moves a length toward 0, by just over a quarter of a pixel.
@@ -53,7 +53,6 @@ proof fn contains_point_near(grid: Grid, mark: Packed, column: Int, row: Int) {
   size = grid.snapped_size(mark.size)
   x = 2 * column + 1 - 2 * rounded(mark.x * grid.dpi - 360_000 * size) - size
   y = 2 * row + 1 - 2 * rounded(mark.y * grid.dpi - 360_000 * size) - size
-  prove raster.holds(mark.shape(), 128 * size, 128 * x, 128 * y)
   shrunk_is_interior(mark.shape(), size, mark.size * grid.dpi, x, y)
 }
 
@@ -61,9 +60,7 @@ proof fn contains_point_near(grid: Grid, mark: Packed, column: Int, row: Int) {
 proof fn shrunk_is_interior(shape: Shape, size: Int, radius: Int, x: Int, y: Int) {
   require raster.holds(shape, 128 * size, 128 * x, 128 * y), radius > 0
   require radius >= 720_000 * size - 360_000 or (x == 0 and y == 0)
-  claim overlap.is_interior(shape, radius, shrunk(720_000 * x), shrunk(720_000 * y)) by {
-    cases shape
-  }
+  claim overlap.is_interior(shape, radius, shrunk(720_000 * x), shrunk(720_000 * y))
 
   if shape is :circle and x != 0 and y != 0 {
     shrunk_is_in_circle(
@@ -94,5 +91,5 @@ proof fn contains_all_near_center(grid: Grid, mark: Packed, point: Point) {
 
 proof fn middle_is_interior(shape: Shape, radius: Int, x: Int, y: Int) {
   require radius >= 72_000 * speck_tenths(shape), x.abs() <= 1_800_001, y.abs() <= 1_800_001
-  claim overlap.is_interior(shape, radius, x, y) by { cases shape }
+  claim overlap.is_interior(shape, radius, x, y)
 }

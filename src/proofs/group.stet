@@ -28,11 +28,7 @@ proof fn orders_subpixels(scale: Scale, length: i32, n: Int) {
   require -bias * 720_000 <= length * scale.per_inch <= 3 * bias * 720_000, 0 <= n <= 4 * bias
 
   spec exact = length * scale.per_inch + 360_000
-  claim if F64(n) <= scale.biased(length, 0) { 720_000 * (n - bias) <= exact } by {
-    cases length >= 0
-  }
+  claim if F64(n) <= scale.biased(length, 0) { 720_000 * (n - bias) <= exact }
 
-  claim if F64(n) > scale.biased(length, 0) { 720_000 * (n - bias) > exact } by {
-    cases length >= 0
-  }
+  claim if F64(n) > scale.biased(length, 0) { 720_000 * (n - bias) > exact }
 }

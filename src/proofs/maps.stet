@@ -33,9 +33,9 @@ proof fn squares_fit(grid: Grid, width: Int, height: Int, bits: Int) {
     height == grid.height * units_per_inch / grid.dpi
   require 0 <= bits <= 28, u64(width * height / max_squares).bit_width() <= 2 * bits
   claim 0 <= width <= figure.max_length and 0 <= height <= figure.max_length
-  claim (width >> bits) * (height >> bits) <= 1 << 30 by { cases bits }
-  claim ((width >> bits) << bits) * grid.dpi <= 720_000 * grid.width by { cases bits }
-  claim ((height >> bits) << bits) * grid.dpi <= 720_000 * grid.height by { cases bits }
+  claim (width >> bits) * (height >> bits) <= 1 << 30
+  claim ((width >> bits) << bits) * grid.dpi <= 720_000 * grid.width
+  claim ((height >> bits) << bits) * grid.dpi <= 720_000 * grid.height
 }
 
 // A mark that has a square is in that square, which is on the page.
@@ -48,16 +48,12 @@ proof fn Squares.locate(self, grid: Grid, mark: Packed) {
 
   is_on_page(mark.x, @step_bits, @across, grid, grid.width)
   is_on_page(mark.y, @step_bits, @up, grid, grid.height)
-  prove 0 <= row * @across + column < @across * @up
-  prove not @limits.is_speck(mark.size, mark.look)
 }
 
 proof fn is_on_page(center: Coordinate, bits: StepBits, squares: u32, grid: Grid, pixels: Pixels) {
   require u32.wrap(center >> (bits + 4)) < squares, pixels <= 200 * grid.dpi
   require (squares << (bits + 4)) * grid.dpi <= 720_000 * pixels
-  claim 0 <= center >> (bits + 4) < squares and 0 <= grid.pixel_at(center) < pixels by {
-    cases bits
-  }
+  claim 0 <= center >> (bits + 4) < squares and 0 <= grid.pixel_at(center) < pixels
 }
 
 proof fn Maps.squares_are_on_page(self) {
@@ -111,7 +107,7 @@ proof fn Maps.box_has_square(
 
   claim @is_box_for(box, mark, steps)
 
-  prove steps > 0 and mark.size <= steps << bits <= 2 * half and half <= 1 << 27 by { cases bits }
+  prove steps > 0 and mark.size <= steps << bits <= 2 * half and half <= 1 << 27
   prove every other: Packed, column: Int, row: Int {
     if @squares.has(mark)
         and @squares.place_of(other) == @squares.place_of(mark)
@@ -153,7 +149,7 @@ proof fn same_square(column: Int, row: Int, other_column: Int, other_row: Int, a
 
 proof fn is_in_square(center: Coordinate, other: Coordinate, bits: StepBits, side: i32) {
   require side == 16 << bits, 0 <= center >> (bits + 4) == other >> (bits + 4)
-  claim 0 <= center & -side <= other < (center & -side) + side by { cases bits }
+  claim 0 <= center & -side <= other < (center & -side) + side
 }
 
 proof fn stays_in_box(
@@ -195,7 +191,7 @@ proof fn Maps.learns(self, after: Maps, box: Area, mark: Packed, steps: i32) {
   } by {
     if not @is_small(other) {
       prove @squares.place_of(other) == place
-      prove other.size <= steps << @squares.step_bits by { cases @squares.step_bits }
+      prove other.size <= steps << @squares.step_bits
     }
   }
 }
@@ -297,11 +293,6 @@ proof fn Progress.skips_the_rest(
   claim @is_right(first, maps, marks, sifted, start, larger)
 
   maps.squares_are_on_page()
-  prove every at in start..start + group_size, mark: Packed {
-    if maps.is_small(mark) { first.buries(marks, at, mark) }
-  } by {
-    prove maps.squares.has(mark) and maps.cover.hides(mark)
-  }
 }
 
 proof fn Progress.examines(

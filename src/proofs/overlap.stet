@@ -73,7 +73,6 @@ proof fn shared_point_passes(a: Mark, b: Mark, point: Point) {
   match (a.shape, b.shape) {
     (:circle, :circle) => circles_meet_at(a, b, point)
     (:circle, _) => circle_meets_polygon_at(a, b, point)
-    (_, :circle) => circle_meets_polygon_at(b, a, point)
     else => polygons_meet_at(a, b, point)
   }
 }
@@ -86,7 +85,6 @@ proof fn boxes_meet_at(a: Mark, b: Mark, point: Point) {
 
   unscale(2 * (b.x - a.x), a.size + b.size, point.scale)
   unscale(2 * (a.x - b.x), a.size + b.size, point.scale)
-  unscale(2 * (b.y - a.y), a.size + b.size, point.scale)
   unscale(2 * (a.y - b.y), a.size + b.size, point.scale)
 }
 
@@ -103,7 +101,6 @@ proof fn circles_meet_at(a: Mark, b: Mark, point: Point) {
   (x, y, s) = (2 * (b.x - a.x), 2 * (b.y - a.y), point.scale)
   (ax, ay) = (point.x - 2 * a.x * s, point.y - 2 * a.y * s)
   sum_is_short(ax, ay, a.size * s, 2 * b.x * s - point.x, 2 * b.y * s - point.y, b.size * s)
-  unscale(x * x + y * y, (a.size + b.size) * (a.size + b.size), s * s)
 }
 
 pub proof fn sum_is_short(x: Int, y: Int, r: Int, u: Int, v: Int, t: Int) {
@@ -119,8 +116,6 @@ pub proof fn sum_is_short(x: Int, y: Int, r: Int, u: Int, v: Int, t: Int) {
 
 proof fn dot_is_short(x: Int, y: Int, u: Int, v: Int) {
   claim (x * u + y * v) * (x * u + y * v) <= (x * x + y * y) * (u * u + v * v)
-
-  prove (x * v - y * u) * (x * v - y * u) >= 0
 }
 
 proof fn products_keep_order(a: Int, b: Int, c: Int, d: Int) {
@@ -150,7 +145,6 @@ proof fn polygons_meet_along(a: Mark, b: Mark, point: Point, u: Int, v: Int) {
   s = point.scale
   polygon_starts_before(a, b, point, u, v)
   within_reach(a.shape, a.size * s, point.x - 2 * a.x * s, point.y - 2 * a.y * s, u, v)
-  unscale(gap_along(b, offset_of(a, b), u, v), a.size * exact_reach(a.shape, u, v), s)
 }
 
 proof fn polygons_meet_at(a: Mark, b: Mark, point: Point) {
@@ -168,7 +162,6 @@ proof fn circle_meets_polygon_along(a: Mark, b: Mark, point: Point, u: Int, v: I
   if gap > 0 {
     polygon_starts_before(a, b, point, u, v)
     gap_is_short(point.x - 2 * a.x * s, point.y - 2 * a.y * s, a.size * s, u, v, gap * s)
-    unscale(gap * gap, a.size * a.size * (u * u + v * v), s * s)
   }
 }
 
@@ -178,7 +171,6 @@ proof fn gap_is_short(x: Int, y: Int, r: Int, u: Int, v: Int, gap: Int) {
 
   dot_is_short(x, y, u, v)
   products_keep_order(gap, u * x + v * y, gap, u * x + v * y)
-  products_keep_order(x * x + y * y, r * r, u * u + v * v, u * u + v * v)
 }
 
 proof fn circle_meets_polygon_at(a: Mark, b: Mark, point: Point) {
@@ -205,7 +197,6 @@ proof fn circle_scales(radius: Int, x: Int, y: Int, factor: Int) {
   require x * x + y * y < radius * radius, radius > 0, factor > 0
   claim is_interior(:circle, radius * factor, x * factor, y * factor)
 
-  products_keep_order(x * x + y * y, radius * radius, factor * factor, factor * factor)
   is_in_circle(radius * factor, x * factor, y * factor)
 }
 
@@ -391,28 +382,16 @@ proof fn edge_is_shared(a: Mark, b: Mark, u: Int, v: Int) {
   step_enters_polygon(b.shape, 10 * b.size, u, v, n)
   point = Point { x: 20 * b.x * n + (n - 1) * u, y: 20 * b.y * n + (n - 1) * v, scale: 10 * n }
   prove contains(a, point)
-  prove contains(b, point)
-  shared_at(a, b, point)
 }
 
 proof fn step_stays_in_circle(radius: Int, x: Int, y: Int, u: Int, v: Int, n: Int) {
   require radius > 0, is_within(radius, x, y), n > 2 * (x * u + y * v).abs() + u * u + v * v
   claim is_interior(:circle, radius * n, n * x - u, n * y - v)
 
-  proof mul_monotonic(x * x + y * y + 1, radius * radius, n * n)
-  prove -2 * n * (x * u + y * v) + u * u + v * v < n * n by {
-    step_is_small(x * u + y * v, u * u + v * v, n)
-  }
-
   is_in_circle(radius * n, n * x - u, n * y - v)
-}
-
-proof fn step_is_small(dot: Int, square: Int, n: Int) {
-  require square >= 0, n > 2 * dot.abs() + square
-  claim -2 * n * dot + square < n * n
 }
 
 proof fn step_enters_polygon(shape: Shape, r: Int, x: Int, y: Int, n: Int) {
   require shape is not :circle, is_on_or_in(shape, r, x, y), r > 0, n > 0
-  claim is_interior(shape, r * n, (n - 1) * x, (n - 1) * y) by { cases shape }
+  claim is_interior(shape, r * n, (n - 1) * x, (n - 1) * y)
 }

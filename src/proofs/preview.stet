@@ -85,12 +85,6 @@ proof fn group_is_placed(
 
   claim reader.is_placed(outlines, batches, grid)
   claim every k in 0..marks.count { marks.placed(outlines, k).is_near() }
-
-  prove every k in 0..marks.count {
-    marks.is_near(k, grid) and grid.snapped(marks.get(k)).is_near()
-  } by {
-    grid.reached_is_near(marks.get(k))
-  }
 }
 
 proof fn group_is_painted(
@@ -174,12 +168,6 @@ spec fn Findings.has_all_showing(
 proof fn tile_is_reached(batches: [Batch], places: [Place], layout: Layout, band: Int, tile: Int) {
   require layout.has_places(band, tile, places, batches, 65_536 * batches.size)
   claim are_reached(batches, places, layout.grid)
-
-  prove every place in places {
-    place.is_in(batches) and layout.grid.is_reached(mark_at(batches, place))
-  } by {
-    layout.sorted_is_reached(mark_at(batches, place), band, tile)
-  }
 }
 
 proof fn tile_is_done(
@@ -238,7 +226,6 @@ proof fn bands_make_page(findings: [Findings], batches: [Batch], layout: Layout)
         or rules.is_under_another(batches, place, layout.grid, column, row)
     }
   } by {
-    layout.sorts_by_pixel(mark_at(batches, place), column, row)
     band = row >> layout.band_bits
     prove is_skipped(batches, place)
       or findings[band].shows(place)

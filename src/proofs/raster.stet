@@ -54,7 +54,6 @@ proof fn small_root_is_near(a: i32, b: i32, nearest: Int) {
   claim is_near_root(nearest, a * b)
 
   small_product(a, b)
-  prove a * b <= 1 << 40
   small_float_root_is_near(F32(a) * F32(b), a * b, nearest)
 }
 
@@ -87,15 +86,8 @@ proof fn large_root_is_near(a: i32, b: i32, nearest: Int) {
   require nearest == ((F64(a) * F64(b)).sqrt() + 0.5).to_int_clamped(0, 1 << 30)
   claim is_near_root(nearest, a * b)
 
-  large_product(a, b)
-  prove a * b <= 1 << 58
   if nearest > 0 { large_root_orders(F64(a) * F64(b), a * b, nearest - 1) }
   large_root_orders(F64(a) * F64(b), a * b, nearest + 1)
-}
-
-proof fn large_product(a: i32, b: i32) {
-  require 0 <= a <= 1 << 29, 0 <= b <= 1 << 29
-  claim is_close(F64(a) * F64(b), a * b, 1.0e-12)
 }
 
 proof fn large_root_orders(float: F64, exact: Int, n: Int) {

@@ -117,14 +117,7 @@ proof fn Walk.paints(
   claim @painting().is_safe(marks, cells)
 
   id = @path[@path.size - 1]
-  prove @has_frame(id, frames[frames.size - 1], starts, lists)
-  prove frames[frames.size - 1] == lists.ends[id]
   prove every at in lists.starts[id]..lists.ends[id] { @positions[lists.ids[at]] != -1 }
-  prove every earlier in 1..id {
-    if share_cell(marks, cells, earlier, id) { @positions[earlier] != -1 }
-  } by {
-    prove lists.leads_to(marks, cells, id, earlier)
-  }
 }
 
 proof fn Walk.ends(self, starts: [Size], lists: Behind, marks: [Footed], cells: Cells) {
@@ -138,7 +131,6 @@ proof fn Walk.ends(self, starts: [Size], lists: Behind, marks: [Footed], cells: 
     if is_back_first(marks) and painted[i].meets(painted[j]) { @order[i] < @order[j] }
   } by {
     cells.shared_pixel_has_shared_cell(painted[i], painted[j])
-    prove share_cell(marks, cells, @order[j], @order[i])
   }
 }
 

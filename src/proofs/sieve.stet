@@ -73,8 +73,6 @@ proof fn rising_are_all(positions: [Size], count: Int) {
     every at in positions { at < count }
   claim positions.size == count and every i, at in positions { at == i }
 
-  prove every i in 0..positions.size { positions[i] >= i }
-
   if positions.size > 0 { rising_are_all(positions[..positions.size - 1], count - 1) }
 }
 
@@ -99,7 +97,6 @@ proof fn cover_buries(sieve: Sieve, marks: Columns, at: Int, mark: Packed) {
   claim sieve.buries(marks, at, mark)
 
   (column, row) = (grid.pixel_at(mark.x), grid.pixel_at(mark.y))
-  only_overlap_hides(grid, mark, mark)
   prove sieve.is_taken(marks, at, column, row)
   prove every other: Packed {
     if grid.snapped(other).covers(column, row) { overlap.share_a_point(mark.mark(), other.mark()) }
@@ -130,7 +127,6 @@ proof fn all_are_sifted(
     }
   } by {
     if picked.find(Size(at)) is some(to) {
-      prove left.has(to, mark)
       if not is_kept(after.sifted, mark) { cover_buries(before, given, at, mark) }
     } else {
       prove every other: Packed {
@@ -149,8 +145,6 @@ proof fn all_are_sifted(
 
   prove every at: Int, mark: Packed {
     if given.has(at, mark) { after.front.has(mark) }
-  } by {
-    prove given.list()[at] == mark
   }
 
   prove every to, at in picked {

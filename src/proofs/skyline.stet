@@ -28,24 +28,6 @@ spec fn Drawn.has_widths(self) -> Bool {
     }
 }
 
-// Between two heights, a shape is narrowest at one of them, and widest at the bottom or nearest
-// to 0.
-proof fn is_convex(shape: Shape, radius: Int, x: Int, y: Int, bottom: Int, top: Int) {
-  require bottom <= y <= top
-  claim if raster.is_inside(shape, radius, x, bottom) and raster.is_inside(shape, radius, x, top) {
-    raster.is_inside(shape, radius, x, y)
-  } by {
-    cases shape
-  }
-
-  claim if raster.is_inside(shape, radius, x, y) {
-    raster.is_inside(shape, radius, x, bottom)
-      or raster.is_inside(shape, radius, x, max(bottom, min(0, top)))
-  } by {
-    cases shape
-  }
-}
-
 // Whether one of a mark's rows is covered, when its center is between these two.
 spec fn Drawn.allows(self, row: Int, g: Int, k: Int, after: Int, before: Int) -> Bool {
   at = row + 16 * g + k
@@ -64,8 +46,6 @@ proof fn Drawn.range_is_hidden(self, row: Int, after: Int, before: Int) {
         if @mark_at(x, y).covers(column, line) { @has(column, line) }
       } by {
     i = line - row + rows_below(@radius)
-    prove 0 <= i < 16 * @most.size
-    prove @allows(row, i / 16, i % 16, after, before)
     @row_is_between(i, 256 * column + 128 - x, 256 * line + 128 - y)
   }
 }
@@ -123,19 +103,7 @@ proof fn widened_is_covered(before: Drawn, after: Drawn, x: i32, row: Int) {
         x,
         before.least[i / 16][i % 16],
       )
-      before.row_is_between(i, 256 * column + 128 - x, 256 * line + 128 - y)
     }
-  }
-
-  prove every at in row..end {
-    after.lefts[at].abs() <= far and after.rights[at].abs() <= far
-  } by {
-    widened_is_right(
-      before.lefts[at],
-      before.rights[at],
-      x,
-      before.least[(at - row) / 16][(at - row) % 16],
-    )
   }
 }
 
@@ -147,20 +115,6 @@ spec fn has_pixel(shape: Shape, size: Int, column: Int, row: Int) -> Bool {
 spec fn is_inset(shape: Shape, size: Int, row: Int, inset: Int) -> Bool {
   inset <= size and every column: Int {
     has_pixel(shape, size, column, row) == (0 <= inset <= column < size - inset)
-  }
-}
-
-proof fn row_is_symmetric(shape: Shape, size: Pixels, row: Int, start: Int, end: Int) {
-  require every column: Int {
-    (start <= column < end) == has_pixel(shape, size, column, row)
-  }
-
-  require start.abs() < 1 << 40, end.abs() < 1 << 40
-  claim is_inset(shape, size, row, if start < end { start } else { -1 })
-
-  if start < end {
-    prove has_pixel(shape, size, start, row) and has_pixel(shape, size, end - 1, row)
-    prove has_pixel(shape, size, size - 1 - start, row) and has_pixel(shape, size, size - end, row)
   }
 }
 
@@ -208,20 +162,5 @@ proof fn joined_is_covered(
     (at, covers) = (line + before.size, before.mark_at(left, row).covers(column, line))
     (if spans_have(after, column, at) { before.has(column, line) or covers })
       and if covers { spans_have(after, column, at) }
-  } by {
-    at = line + before.size
-    prove before.mark_at(left, row).covers(column, line)
-      == has_pixel(before.shape, before.size, column - left, at - row)
-    if first <= at / 32 < first + count {
-      (old_spans, inset) = (before.groups[at / 32], before.insets[32 + at - row])
-      prove is_inset(before.shape, before.size, at - row, inset)
-      prove (after[at / 32].starts[at % 32], after[at / 32].ends[at % 32]) == joined(
-        old_spans.starts[at % 32],
-        old_spans.ends[at % 32],
-        inset,
-        left,
-        left +% before.size,
-      )
-    }
   }
 }

@@ -20,7 +20,6 @@ proof fn rules_are_kept(arranged: Arranged, kept: [List<Footed>], marks: [Batch]
     keeps_lone_marks(arranged, marks) and changes_no_pixel(arranged, marks, grid)
   }
 
-  slots_have_marks(arranged, kept, marks, grid)
   order_is_kept(arranged, marks, grid)
   prove every place: Place {
     if cull.has_place(kept, place) {
@@ -40,7 +39,6 @@ proof fn rules_are_kept(arranged: Arranged, kept: [List<Footed>], marks: [Batch]
         }
       }
     } by {
-      prove cull.has_place(kept, place)
       prove every slot: Slot {
         if arranged.has(slot) and arranged.place_of(slot) == place {
           is_last_at(arranged, slot, column, row)
@@ -60,12 +58,6 @@ spec fn has_sources(arranged: Arranged, marks: [Batch], grid: Grid) -> Bool {
         and cull.is_from(arranged.sources[slot.part][slot.index], marks, grid)
     }
   }
-}
-
-proof fn slots_have_marks(arranged: Arranged, kept: [List<Footed>], marks: [Batch], grid: Grid) {
-  require arranged.has_just(kept),
-    every batch in kept, mark in batch { cull.is_from(mark, marks, grid) }
-  claim has_sources(arranged, marks, grid) and is_snapped_from(arranged, marks, grid)
 }
 
 proof fn kept_is_written(arranged: Arranged, kept: [List<Footed>], place: Place) {
@@ -124,14 +116,5 @@ proof fn front_is_last(
   } by {
     other = arranged.place_of(later)
     placements_are_outlines(grid, stored_at(marks, other))
-    prove rules.covers(marks, other, grid, column, row)
-    footprint.clash_at(
-      stored_at(marks, place).mark(),
-      stored_at(marks, other).mark(),
-      grid,
-      column,
-      row,
-    )
-    prove rules.clash_at(marks, place, other, grid)
   }
 }

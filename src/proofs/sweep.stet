@@ -275,16 +275,6 @@ proof fn group_is_swept(
     if needs[k] < for_snapped and first.covers(first.edge(xs[k]), first.edge(ys[k]), column, row) {
       first.is_before(xs, ys, needs, k, column, row)
     }
-  } by {
-    prove needs[start..end][k - start] == needs[k]
-    prove before.is_before(
-      xs[start..end],
-      ys[start..end],
-      needs[start..end],
-      k - start,
-      column,
-      row,
-    )
   }
 }
 

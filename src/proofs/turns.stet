@@ -20,8 +20,6 @@ proof fn patch_bits(columns: u64, missing: Int) {
   claim every k in 0..64 {
     has_bit(columns *% (every_row >> (8 * missing)), k)
       == (has_bit(columns, k % 8) and k / 8 < 8 - missing)
-  } by {
-    cases missing
   }
 }
 
@@ -52,12 +50,6 @@ spec fn have_all(patches: [Patch], box: Area, strip_size: Int) -> Bool {
   every column: Int, row: Int {
     if box.has(column, row) { patches.any(patch => patch.has(column, row, strip_size)) }
   }
-}
-
-proof fn pair_has_all(box: Area, left: Patch, right: Patch, strip_size: Int) {
-  require pair_has(box, left.start, left.inside, right.inside, strip_size)
-  require right.start == left.start + strip_size
-  claim have_all([left, right], box, strip_size)
 }
 
 proof fn small_box_is_in_pair(box: Area, columns: u64, rows: u64, strip_size: Size) {
@@ -215,7 +207,6 @@ proof fn shared_cell(urgencies: [u8], a: Area, b: Area, strip_size: Int, least: 
 
   (column, row) = (max(a.columns.start, b.columns.start), max(a.rows.start, b.rows.start))
   prove a.has(column, row) and b.has(column, row)
-  prove least <= (urgencies.get(slot_of(column, row, strip_size)) else 0) <= most
 }
 
 spec fn part_for(turns: [u8], part_of: [u8; turn_count], index: Int) -> Int {
