@@ -26,7 +26,9 @@ pub spec fn Grid.is_page(self) -> Bool { @width <= 200 * @dpi and @height <= 200
 
 // The page is rounded up, so that none of it is cut off.
 pub fn Grid.new(page: Page, dpi: Dpi) -> Grid {
-  claim result.is_page()
+  claim result.is_page() and result.dpi == dpi
+  claim 0 <= 720_000 * result.width - page.width * dpi < 720_000
+  claim 0 <= 720_000 * result.height - page.height * dpi < 720_000
 
   Grid {
     dpi,
