@@ -60,19 +60,34 @@ A file is read from its end, where the front marks are, so most buried marks are
 
 ## What's proved and what's tested
 
-Proved, for every input:
-- Snapping a mark for the PDF moves its center by at most half a pixel each way, gives it the nearest size that's at least one pixel, and keeps its color and shape. The preview and the search for hidden marks snap with vector code of their own, and it's only tested that the two agree.
-- The span that's worked out for a row of a shape in the PDF has just the pixels whose centers are in the shape. The spans that the preview and the search for hidden marks paint are only tested.
-- A span's coverage mask has just that span's bits. Painting with those masks is only tested.
-- The box that reordering works out for a mark's width or height holds the mark both as drawn and as snapped, and boxes that share a pixel share a cell. Packing marks and their boxes for storage, and ordering the marks by those cells, are only tested.
-- The number that's worked out for a color's level in the PDF gives the same level back.
-- No file is saved unless reading the figure succeeded. That each kind of mistake is noticed is only tested.
+Marks are dropped in two stages. Sieves drop most of them as the file is read, and those that are left are then judged exactly, reordered and written. Each stage is proved by itself, for every input on which it finishes. Two marks *overlap* if some point is inside both, and a mark *covers* a pixel if it holds that pixel's center.
 
-Tested against slow, plain models, on generated figures:
-- A mark that overlaps no other is never dropped, and every other hidden mark is.
-- Surviving marks that overlap keep their order.
-- Dropping and reordering marks changes no pixel of the snapped figure.
-- The preview shows what the PDF draws, and the count of changed pixels is exact.
+**Proved of the marks that the sieves leave,** up to the list that the PDF is written from (src/slim.stet):
+- A mark that overlaps no other is kept.
+- Kept marks that overlap, as drawn or as snapped, stay in their order.
+- Dropping and reordering change no pixel of the snapped figure. The front mark at each pixel is kept, nothing after it covers that pixel, and every mark in the list is one of the figure's.
+
+The first and third take it as given that a mark which a sieve has flagged as hidden is hidden. All three rest on one check that's made on every run: if reordering ever left a mark out, the program would stop and write nothing.
+
+**Proved of each sieve,** given marks whose numbers are in range (src/sieve.stet):
+- It keeps each mark unflagged, unless that mark overlaps one in front of it, and marks in front cover all its pixels of the snapped figure.
+- Its mask of the page and its skylines are never wrong. They only gain pixels that a mark covers, and only call a mark hidden if they have all of its pixels.
+- A mark that the mask drops is also hidden as the author drew it, so dropping it doesn't change the count of changed pixels.
+- A sweep, which is the sieve for marks that are sorted by x, notes where each mark that it drops was. Joining two parts of a file loses none of their marks or notes.
+
+**Proved of the pieces:**
+- Snapping moves a mark's center by at most half a pixel each way, gives it the nearest size that's at least one pixel, and keeps its color and shape. For any mark that can reach the page, the vector code places it exactly as the plain code does, both snapped and unsnapped.
+- The span that's worked out for a shape's row in the PDF, or for its column in the preview and the mask, has just the pixels that it covers. For small circles, the square roots next to a whole number are all tried when the program is built, and the rest are proved.
+- The test for overlap is exact, for every pair of shapes.
+- The number that's worked out for a color's level in the PDF gives the same level back.
+- No file is saved unless reading the figure succeeded.
+
+**Only tested,** against slow, plain models on generated figures, some of them in many parts at 600 to 2400 dpi:
+- What joins the two stages: that the file's lines reach the sieves as the right marks, and that what the sieves leave has just those marks, in their order. So the three rules are also tested from end to end.
+- Hidden marks that overlap another *are* dropped, and "kept though hidden" is right. A program that kept every mark would pass the proofs.
+- The PDF's bytes draw the list that they're written from.
+- The preview's colors show what the PDF draws, and the count of changed pixels is exact.
+- Each kind of mistake in a figure is noticed.
 - The fast paths change nothing: lines read with vectors or from the file's end give the same marks, dropping marks early gives the same files, and reordering on several cores gives the same order.
 
 test/million.py also runs a million marks through the built program, paints the PDF with a reader of its own, and checks that a pipe and different numbers of cores give the same bytes. The PDF hasn't been tried in a real viewer or printer.
