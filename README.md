@@ -67,13 +67,13 @@ Marks are dropped in two stages. Sieves drop most of them as the file is read, a
 - Kept marks that overlap, as drawn or as snapped, stay in their order.
 - Dropping and reordering change no pixel of the snapped figure. The front mark at each pixel is kept, nothing after it covers that pixel, and every mark in the list is one of the figure's.
 
-The first and third take it as given that a mark which a sieve has flagged as hidden is hidden. All three rest on one check that's made on every run: if reordering ever left a mark out, the program would stop and write nothing.
+The first and third take it as given that a mark which a sieve has flagged as hidden is hidden. They also need reordering to reach every mark, which isn't proved but is checked on every run. If it missed one, the program would stop and write nothing.
 
 **Proved of each sieve,** given marks whose numbers are in range (src/sieve.stet):
 - It keeps each mark unflagged, unless that mark overlaps one in front of it, and marks in front cover all its pixels of the snapped figure.
 - Its mask of the page and its skylines are never wrong. They only gain pixels that a mark covers, and only call a mark hidden if they have all of its pixels.
-- A mark that the mask drops is also hidden as the author drew it, so dropping it doesn't change the count of changed pixels.
-- A sweep, which is the sieve for marks that are sorted by x, notes where each mark that it drops was. Joining two parts of a file loses none of their marks or notes.
+- A mark that the mask drops is also hidden as the author drew it. For a sweep, which is the sieve for marks that are sorted by x, that's only tested. It matters to the count of changed pixels.
+- A sweep notes where each mark that it drops was, which for the mask is only tested. Joining two parts of a file loses none of their marks or notes.
 
 **Proved of the pieces:**
 - Snapping moves a mark's center by at most half a pixel each way, gives it the nearest size that's at least one pixel, and keeps its color and shape. For any mark that can reach the page, the vector code places it exactly as the plain code does, both snapped and unsnapped.

@@ -285,12 +285,17 @@ proof fn mirrored_passes(a: Mark, b: Mark) {
   mirrored(a, b, -x, -r - y)
 }
 
+// The steps here only shorten the search.
 proof fn mirrored(a: Mark, b: Mark, u: Int, v: Int) {
   require circle_passes(a.size, b, offset_of(a, b), u, v)
 
   spec (x, y) = (2 * (a.x - b.x), 2 * (a.y - b.y))
   claim if x >= 0 { reaches(b.shape, b.size, a.size, x, y, -u, -v) }
   claim if x < 0 { reaches(b.shape, b.size, a.size, -x, y, u, -v) }
+
+  prove exact_reach(b.shape, u, -v) == exact_reach(b.shape, -u, -v)
+  prove gap_along(b, offset_of(a, b), u, v)
+    == -u * x - v * y - b.size * exact_reach(b.shape, -u, -v)
 }
 
 // Returns the polygon's nearest point, in tenths.
