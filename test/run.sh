@@ -25,5 +25,9 @@ expect_text out 'marks read: 1'
 expect_exit 2 "$PROGRAM" missing --dpi 72 --out f.pdf --preview f.png
 expect_text err 'no such file or folder'
 
+expect_exit 2 "$PROGRAM" - --dpi 72 --out plot --preview f.png < plot
+expect_text err 'an output would overwrite the input'
+expect_text plot 'page 8 4'
+
 expect_exit 0 "$PROGRAM" --help
 expect_text out usage
