@@ -24,4 +24,5 @@
 - The PDF has no background, and the preview's is white.
 - The same input and resolution always give the same files, on any number of cores.
 - An input file of 2 MB or more is read in parts, sometimes twice, so it mustn't change during the run. One that becomes shorter is refused, with exit code 2.
-- An output may not be the input or the other output. Each is replaced whole or not at all, the preview first, so a failed write can leave a new preview beside an old figure.
+- An output may not be the other output or the input, even one that's given as `< plot`. The file behind a pipe can't be known.
+- Each output is replaced whole or not at all, the preview first, so a failed write can leave a new preview beside an old figure.

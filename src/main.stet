@@ -29,9 +29,8 @@ table Clash        | message: LogLine {
 fn check_paths(options: Options) {
   (out, preview) = (options.out.path(), options.preview.path())
   if io.is_same_file(out, preview) { fail Clash.outputs_are_same }
-  if options.file.path() is some(file) {
-    if io.is_same_file(file, out) or io.is_same_file(file, preview) { fail Clash.output_is_input }
-  }
+  file: Path = options.file.path() else "/dev/stdin"
+  if io.is_same_file(file, out) or io.is_same_file(file, preview) { fail Clash.output_is_input }
 }
 
 fn read_and_slim(options: Options) -> Slimmed {
