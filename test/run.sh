@@ -29,5 +29,10 @@ expect_exit 2 "$PROGRAM" - --dpi 72 --out plot --preview f.png < plot
 expect_text err 'an output would overwrite the input'
 expect_text plot 'page 8 4'
 
+ln -s new.pdf link
+expect_exit 2 "$PROGRAM" plot --dpi 72 --out new.pdf --preview link
+expect_exit 0 test -L link
+expect_exit 1 test -e new.pdf
+
 expect_exit 0 "$PROGRAM" --help
 expect_text out usage
