@@ -10,6 +10,7 @@ import tempfile
 from pathlib import Path
 
 NAMES_OF_PLOT = ["plot", "./plot", "here/plot", "soft", "hard"]
+NAMES_OF_NEW = ["new", "./new", "here/new", "ahead", "further"]
 WAYS_TO_READ = [
     '"$PROGRAM" {name} {options}',
     '"$PROGRAM" - {options} < {name}',
@@ -24,6 +25,8 @@ def set_up(folder):
     (folder / "old").write_text("an earlier figure")
     (folder / "here").symlink_to(".")
     (folder / "soft").symlink_to("plot")
+    (folder / "ahead").symlink_to("new")
+    (folder / "further").symlink_to("ahead")
     os.link(folder / "plot", folder / "hard")
 
 
@@ -49,3 +52,6 @@ for way, name in itertools.product(WAYS_TO_READ, NAMES_OF_PLOT):
     for output in NAMES_OF_PLOT:
         check(way, name, output, "new", "an output would overwrite the input")
         check(way, name, "new", output, "an output would overwrite the input")
+
+for out, preview in itertools.product(NAMES_OF_NEW, repeat=2):
+    check(WAYS_TO_READ[0], "plot", out, preview, "--out and --preview are the same file")
