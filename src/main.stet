@@ -2,6 +2,7 @@
 //
 // Only this module writes files, and only input.stet reads one.
 import cli
+import file_details
 import io
 import ./grid { Dpi, Grid }
 import ./input
@@ -45,7 +46,7 @@ fn write_outputs(options: Options, slimmed: Slimmed) {
 
   // Two names for a file that was missing can only be matched now that it's there.
   if io.is_same_file(out, preview) {
-    io.remove(preview)
+    io.remove(file_details.resolve_link(preview))
     fail Clash.outputs_are_same
   }
 
