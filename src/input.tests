@@ -1,4 +1,4 @@
-import system { FakeDisk }
+import system { FakeDisk, OpenFile }
 import ./figure { Mark }
 import ./parse { Mistake }
 import ./samples
@@ -56,4 +56,70 @@ test "a file that's written over is refused" {
   source = open("plot", Sizes { part: 100 })
   io.open_to_write("plot").write_at(0, "page 9 9\n{numbered_lines(0, 100).replace("#0", "#f")}")
   expect source.sift(Grid.new(source.page, 72), :quick) fails io.Error { reason: :changed, .. }
+}
+
+type Change = recolor | spoil | lengthen | shorten
+
+fn Change.apply(self, plot: io.File) {
+  match self {
+    :recolor => plot.write_at(plot.size() - 2, "f")
+    :spoil => plot.write_at(plot.size() - 2, "?")
+    :lengthen => plot.add(numbered_lines(0, 1))
+    :shorten => plot.resize(plot.size() - numbered_lines(0, 1).size)
+  }
+}
+
+locked port Reads = Counter { next }
+
+type Counter { count: Int = 0 }
+
+fn Counter.next(edit self) -> Int {
+  @count += 1
+  @count
+}
+
+// Changes the plot just after one of the program's reads.
+type Meddler { plot: io.File, change: Change, after_read: Int }
+
+fn Meddler.count_read(self) {
+  if Reads.next() == @after_read {
+    @change.apply(@plot) catch _ { panic("the plot couldn't be changed") }
+  }
+}
+
+Meddler is Disk {
+  forward open, open_like, open_to_change, open_above, close, keep_open, size, stat_file, real_path
+  forward save_target, draft, draft_in_turn, draft_like, create_to_replace, publish, copy_range
+  forward write_at, resize, reserve, truncate_and_reopen, unlink, free_space
+  forward sync, sync_yielding, sync_parent, lock, is_locked
+
+  fn read_at(self, f: OpenFile, at: Int, edit into: [u8]) -> Disk.read_at {
+    answer = Disk.read_at(f, at, edit into)
+    @count_read()
+    answer
+  }
+
+  fn read_at_yielding(self, f: OpenFile, at: Int, edit into: [u8]) -> Disk.read_at_yielding {
+    answer = Disk.read_at_yielding(f, at, edit into)
+    @count_read()
+    answer
+  }
+}
+
+test "a file that changes in any way, between any two reads, is refused" with Reads = Counter {} {
+  text = "page 1 1\n{numbered_lines(0, 6)}"
+  io.save("plot", text)
+  (change, part, after_read) = (each(Change.all), each(40, 1 << 20), each(1..20))
+  var is_refused = false
+  with Disk = Meddler { plot: io.open_to_write("plot"), change, after_read } {
+    {
+      source = open("plot", Sizes { piece: 50, part, block: 50 })
+      for care in Care.all { _ = source.sift(Grid.new(source.page, 72), care) }
+    } catch io.Error { reason: :changed, .. } {
+      is_refused = true
+    }
+  }
+
+  expect is_refused == (io.read_text("plot") != text)
+  if after_read == 1 { expect is_refused }
 }
