@@ -23,6 +23,6 @@
 - Marks that overlap keep their order even if they have the same color.
 - The PDF has no background, and the preview's is white.
 - The same input and resolution always give the same files, on any number of cores.
-- An input file of 2 MB or more is read in parts, sometimes twice, so it mustn't change during the run. One that becomes shorter is refused, with exit code 2.
+- An input file whose size or modification time changes while it's being read is refused, with exit code 2.
 - An output may not be the other output or the input, even one that's given as `< plot`. The file behind a pipe can't be known.
 - Each output is replaced whole or not at all, the preview first, so a failed write can leave a new preview beside an old figure.

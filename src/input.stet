@@ -10,7 +10,7 @@ import ./columns { Columns }
 import ./figure { Page }
 import ./formats { Formats }
 import ./grid { Grid }
-import ./parse { Parser, Progress }
+import ./parse { Mistake, Parser, Progress }
 import ./sieve { Care, Sieve }
 import ./sifted { Sifted }
 
@@ -22,24 +22,47 @@ pub type Input { pub readonly page: Page, body: Body, sizes: Sizes }
 type Body = in_file(Lines) | held(List<Columns>)
 
 // The bytes of a file from start up to end, which come after some lines.
-data Lines { file: io.File, start: Size, end: Size, lines_before: Int }
+data Lines { file: io.File, opened: io.Stat, start: Size, end: Size, lines_before: Int }
 
 // Opens a file, or standard input if there's none, and reads at least as far as its page.
 pub fn open(path: Path?, sizes: Sizes = Sizes {}) -> Input {
-  if open_plain_file(path) is some(file) {
-    end = file.size()
-    if end < sizes.part { return read_all(file.into_reader(), sizes) }
-
-    var parser = Parser.new(), reader = file.reader(max_bytes: end)
-    while parser.page is none and reader.read_until('\n') is some(line) {
-      parser.add(line + ['\n'])
-    }
-
-    lines = Lines { file, start: reader.position(), end, lines_before: parser.lines_read }
-    return Input { page: parser.finish().0, body: :in_file(lines), sizes }
+  file = open_plain_file(path) else return read_all(io.reader_or_stdin(path), sizes)
+  opened = file.stat()
+  end = Size(opened.size)
+  if end < sizes.part {
+    return unless_changed(file, opened, () => read_all(file.reader(), sizes))
   }
 
-  read_all(io.reader_or_stdin(path), sizes)
+  (page, start, lines_before) = unless_changed(file, opened, () => read_page(file.reader()))
+  Input { page, body: :in_file(Lines { file, opened, start, end, lines_before }), sizes }
+}
+
+// Reads from a file, and fails if it's no longer as it was when it was opened. What was read may
+// then be a mix of two versions, so even a mistake in it means nothing.
+fn unless_changed<T: Owned>(
+  file: io.File,
+  opened: io.Stat,
+  read: fn() -> T fails io.Error | Mistake,
+) -> T {
+  found = read() catch e {
+    check_unchanged(file, opened)
+    fail e
+  }
+
+  check_unchanged(file, opened)
+  found
+}
+
+fn check_unchanged(file: io.File, opened: io.Stat) {
+  if file.stat() != opened { fail file.error(:changed) }
+}
+
+// Returns the page, and how many bytes and lines it took to reach the end of its line.
+fn read_page(take reader: io.Reader) -> (Page, Size, Int) {
+  var parser = Parser.new()
+  while parser.page is none and reader.read_until('\n') is some(line) { parser.add(line + ['\n']) }
+  lines_read = parser.lines_read
+  (parser.finish().0, reader.position(), lines_read)
 }
 
 fn open_plain_file(path: Path?) -> io.File? {
@@ -66,7 +89,8 @@ fn read_all(take source: io.Reader, sizes: Sizes) -> Input {
 
 pub fn Input.sift(self, grid: Grid, care: Care) -> Sifted {
   match @body {
-    :in_file(lines) => lines.sift(grid, care, @sizes)
+    :in_file(lines) =>
+      unless_changed(lines.file, lines.opened, () => lines.sift(grid, care, @sizes))
     :held(pieces) => {
       parts = pieces.chunks(max(pieces.size.ceil_div(cores.count()), 1)).list()
       join(parallel.map(parts, part => sieve.sift(part, grid, care)))
@@ -184,5 +208,5 @@ fn Lines.each_piece_backward(self, start: Size, end: Size, edit buffer: List<u8>
 
 // Fails if the file has become shorter.
 fn Lines.read(self, at: Int, edit into: [u8]) {
-  if @file.read_at(at, edit into) < into.size { fail @file.error(:busy) }
+  if @file.read_at(at, edit into) < into.size { fail @file.error(:changed) }
 }

@@ -48,7 +48,7 @@ test "a file that has become shorter is refused" {
   io.save("plot", "page 1 1\n{numbered_lines(0, 100)}")
   source = open("plot", Sizes { part: 100 })
   io.open_to_write("plot").resize(500)
-  expect source.sift(Grid.new(source.page, 72), :quick) fails io.Error { reason: :busy, .. }
+  expect source.sift(Grid.new(source.page, 72), :quick) fails io.Error { reason: :changed, .. }
 }
 
 test "a file that's written over is refused" {
