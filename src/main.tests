@@ -79,3 +79,10 @@ test "an output can't overwrite the input or the other output" with scenarios {
     expect read_file("plot") == plot and read_file_bytes("a") is none
   })
 }
+
+test "specks that only touch are both kept, though a number has an exponent" with scenarios {
+  with_tool(() => {
+    specks = "page 8 4\n0 1 0.0002 #000000\n{each("0.00015", "1.5e-4")} 1 0.0002 #000000\n"
+    expect run_command("- {to_files}", input: specks).stdout.contains("marks kept: 2\n")
+  })
+}
