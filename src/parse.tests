@@ -45,6 +45,58 @@ test "numbers are rounded to the nearest unit" {
   expect read_x("-100000") == -1_000_000_000
 }
 
+// Writes digits, of which `places` come after the point, in any of the ways that mean that number.
+fn any_spelling(digits: Str, places: Int, edit rng: random.Rng) -> Text {
+  (leading, trailing) = ([0, 1, 30][rng.below(3)], [0, 1, 30][rng.below(3)])
+  padded = "{"0".repeat(leading)}{digits}{"0".repeat(trailing)}"
+  true_point = leading + digits.size - places
+  point = if rng.below(2) == 0 { max(true_point, 0) } else { rng.below(padded.size + 1) }
+  var text = copy padded[..point]
+  if point < padded.size or rng.below(2) == 0 { text.add(".{padded[point..]}") }
+
+  exponent = true_point - point
+  if exponent != 0 or rng.below(2) == 0 {
+    sign = if exponent < 0 { "-" } else { ["", "+"][rng.below(2)] }
+    text.add("{["e", "E"][rng.below(2)]}{sign}{exponent.abs().zero_pad(rng.below(25))}")
+  }
+
+  text
+}
+
+test "a number is read to the nearest unit, however it's spelled" (x: Coordinate, seed: u32) {
+  var rng = random.new(seed)
+  for (rest, carry) in [("", 0), ("1", 0), ("49999999999999999999", 0), ("5", 1), ("9", 1)] {
+    sign = if x < 0 { "-" } else { ["", "+"][rng.below(2)] }
+    number = "{sign}{any_spelling("{x.abs()}{rest}", 4 + rest.size, edit rng)}"
+    nearest = if x < 0 { Int(x) - carry } else { Int(x) + carry }
+    if nearest.abs() <= 1_000_000_000 {
+      expect read_x(number) == nearest
+    } else {
+      expect read_x(number) fails Mistake { problem: :bad_position, .. }
+    }
+  }
+}
+
+test "a short word is a coordinate just if std reads it as a float that's in range" {
+  var words: List<Text> = [""]
+  for _ in 0..5 {
+    words = words.flat_map(word => ["0", "7", ".", "e", "+", "-"].map(next => "{word}{next}"))
+    for word in words {
+      var fields = Fields { text: word }
+      is_coordinate = word.to_float() is some(n) and n.abs() <= 100_000.0
+      expect (fields.coordinate() is not none) == is_coordinate
+    }
+  }
+}
+
+test "an exponent may be of any size" {
+  huge = "9".repeat(30)
+  expect read_x("0e{huge}") == 0 and read_x("1e-{huge}") == 0
+  expect read_x("0.{"0".repeat(999)}1e1000") == 10_000
+  expect read_x("1{"0".repeat(1000)}e-1000") == 10_000
+  expect read_x(each("1e{huge}", ".00001e{huge}")) fails Mistake { problem: :bad_position, .. }
+}
+
 test "what isn't a coordinate is refused" {
   number =
     each("-", ".", "1.2.3", "1,5", "1x", "--1", "nan", "inf", "1e400", "100000.0001", "9999999")
