@@ -14,7 +14,7 @@
 6. A figure with a mistake in it is refused, with the line's number, and no file is written.
 
 ## Other rules
-- Numbers are read to the nearest 0.0001 point, and overlap is judged exactly on those. A size that rounds to 0 is a mistake.
+- A number may have a sign and an exponent. However it's spelled, it's read to the nearest 0.0001 point, with a tie going away from 0, and overlap is judged exactly on that. A size that rounds to 0 is a mistake.
 - Marks that only touch don't overlap.
 - A pixel takes the color of the front mark that holds its center. There's no anti-aliasing. For the count, the unsnapped figure is placed to 1/256 of a pixel, so a speck that misses every center prints nothing there.
 - When snapping is a tie, a mark moves right or up, and its size rounds up.

@@ -1,7 +1,8 @@
 // A figure as its author drew it, before any resolution is chosen.
 
 // Lengths are whole numbers of units, so that questions about overlap have exact answers.
-pub const units_per_point = 10_000
+pub const unit_places = 4
+pub const units_per_point = 10.pow(unit_places)
 
 // A PDF page can be 200 inches each way.
 pub const max_length = 14_400 * units_per_point

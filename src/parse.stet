@@ -202,41 +202,60 @@ fn Fields.mark(edit self) -> Mark {
 fn Fields.coordinate(edit self) -> Coordinate? { Coordinate.of(try @units()) }
 fn Fields.length(edit self) -> Length? { Length.of(try @units()) }
 
-// Reads a number of points, to the nearest unit. Plain decimals are read here without a float, and
-// anything else, such as 1e-3, is left to std.
+// Reads a number of points, such as -2.5 or 1e-3, to the nearest unit. A tie rounds away from 0.
+// Returns none if it isn't a number, or is far too large for a figure.
 fn Fields.units(edit self) -> Int? {
-  place_values = [units_per_point / 10, units_per_point / 100, units_per_point / 1000, 1]
+  sign = @sign()
+  (text, start) = (@text, @at)
+  whole = text[start..@skip_digits()]
+  @at += Int(@peek() == '.')
+  after_point = @at
+  fraction = text[after_point..@skip_digits()]
+  digit_count = whole.size + fraction.size
 
-  start = @at
-  is_negative = @peek() == '-'
-  @at += Int(is_negative)
-  first_digit = @at
-  var units = 0
-  while @peek().is_digit() and @at < first_digit + 6 {
-    units = 10 * units + Int(@peek() - '0') * units_per_point
-    @at += 1
-  }
-
-  has_digits = @at > first_digit
-  if @peek() == '.' {
-    @at += 1
-    for value in place_values {
-      if not @peek().is_digit() { break }
-      units += Int(@peek() - '0') * value
-      @at += 1
-    }
-
-    units += Int(@peek() is '5'..='9')
-    while @peek().is_digit() { @at += 1 }
-  }
-
-  if not has_digits or not ends_field(@peek()) {
-    @at = start
-    return ((try @word().to_float()) * F64(units_per_point)).round().to_int()
-  }
-
+  // With an exponent beyond this limit, any number is either too large or rounds to 0.
+  exponent = try @exponent(digit_count + 10)
+  if digit_count == 0 or not ends_field(@peek()) { return none }
   @skip_blanks()
-  if is_negative { -units } else { units }
+
+  kept_digits = whole.size + exponent + figure.unit_places
+  var units = 0
+  for place in 0..kept_digits {
+    units = 10 * units + digit_at(whole, fraction, place)
+    if units > figure.max_coordinate { return none }
+  }
+
+  sign * (units + Int(digit_at(whole, fraction, kept_digits) >= 5))
+}
+
+// Places count from the first digit that's written, and there are zeros before and after.
+fn digit_at(whole: [u8], fraction: [u8], place: Int) -> Int {
+  (whole.get(place) else fraction.get(place - whole.size) else '0') - '0'
+}
+
+fn Fields.sign(edit self) -> Int {
+  byte = @peek()
+  @at += Int(byte is '+' | '-')
+  if byte == '-' { -1 } else { 1 }
+}
+
+// Returns where they end.
+fn Fields.skip_digits(edit self) -> Size {
+  while @peek().is_digit() { @at += 1 }
+  @at
+}
+
+// Returns 0 if there's no exponent, and none if it has no digits.
+fn Fields.exponent(edit self, limit: Int) -> Int? {
+  if @peek() is not 'e' | 'E' { return 0 }
+  @at += 1
+  sign = @sign()
+  start = @at
+  if @skip_digits() == start { return none }
+
+  var size = 0
+  for digit in @text[start..@at] { size = min(10 * size + (digit - '0'), limit) }
+  sign * size
 }
 
 fn Fields.color(edit self) -> Color? {
