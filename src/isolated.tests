@@ -1,3 +1,5 @@
+import random
+import ./figure { Shape }
 import ./model
 import ./samples { Kind, mark }
 
@@ -31,4 +33,33 @@ test "it matches for marks of any size, anywhere" (marks: List<figure.Mark>) {
 
 test "it matches when a level of the tree is just full, or just over" {
   check_against_model(samples.cloud(1, :specks, each(8, 9, 64, 65, 512, 513)).marks, 1)
+}
+
+// The pile has one or two shapes, and its marks' centers and sizes may each vary a little.
+test "a mark that misses a pile is compared with little of it" (seed: u32, shapes: [Shape; 3]) {
+  var rng = random.new(seed)
+  (spread, growth) = ([1, 100, 1000][rng.below(3)], [1, 10_000][rng.below(2)])
+  pile = List.filled_by(400, _ => {
+    mark(shapes[rng.below(2)], rng.below(spread), rng.below(spread), 100_000 + rng.below(growth))
+  })
+
+  entries = pile.map(one => Entry { mark: Packed.of(one), batch: 0, index: 0, is_candidate: false })
+  tree = Tree.new(entries)
+  for _ in 0..20 {
+    (x, y) = (rng.between(-60_000, 60_000), rng.between(-60_000, 60_000))
+    lone = mark(shapes[2], x, y, 1 + rng.below(10_000))
+
+    // One that all but touches the pile has to be compared with the marks at its edge.
+    if pile.any(one => model.overlaps(one, mark(:square, x, y, lone.size + 2 * spread))) {
+      continue
+    }
+
+    var compared = 0
+    _ = tree.any_near(box_of(Packed.of(lone)), _ => {
+      compared += 1
+      false
+    })
+
+    expect compared <= 8
+  }
 }
