@@ -56,7 +56,6 @@ A file is read from its end, where the front marks are, so most buried marks are
 - **A pipe** has to be read from its start, so all its marks are held. The clouds at 600 dpi then take 0.4 s and 360 MB. `< plot.txt` is as quick as naming the file.
 - **Specks under about four pixels, and marks off the page,** are held until it's known whether they overlap another. Ten million 0.05 pt specks take 2.4 s and 730 MB at 600 dpi.
 - **Very large marks in a tight pile** are all painted. A million 100 pt circles on nearly one spot take 0.4 s at 600 dpi, but 22 s at 2400.
-- **Many lone specks that are hidden right beside a pile** are each compared with all of it.
 
 ## What's proved and what's tested
 

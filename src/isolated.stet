@@ -2,9 +2,9 @@
 
 import parallel
 import ./batch { Batch, Place, mark_at }
-import ./columns { Packed }
+import ./columns { Packed, shape_number }
 import ./curve
-import ./figure
+import ./figure { Coordinate, Length, Mark, Shape }
 import ./overlap
 import ./rules
 
@@ -157,12 +157,6 @@ fn Bounds.union(self, other: Bounds) -> Bounds {
   }
 }
 
-fn enclose<T>(items: [T], bounds_of: fn(T) -> Bounds) -> Bounds {
-  var bounds = bounds_of(items[0])
-  for item in items[1..] { bounds = bounds.union(bounds_of(item)) }
-  bounds
-}
-
 const max_cells = 256
 
 // A coarse map of where some boxes are. `before[row][column]` counts the cells that they touch
@@ -170,7 +164,8 @@ const max_cells = 256
 type Area { bounds: Bounds, cell_bits: Int, before: List<[i32; max_cells + 1]> }
 
 fn Area.around(boxes: [Bounds]) -> Area {
-  bounds = enclose(boxes, box => box)
+  var bounds = boxes[0]
+  for box in boxes { bounds = bounds.union(box) }
   side = max(Int(bounds.right) - bounds.left, Int(bounds.top) - bounds.bottom)
   var area = Area {
     bounds,
@@ -216,32 +211,88 @@ inline fn Area.may_meet(self, box: Bounds) -> Bool {
     > @before[below][cells.right] - @before[below][cells.left]
 }
 
+// Sums up some marks. Each is in the box, has its center in `centers` or on their edge, and fits in
+// a mark there of this size and shape.
+data Envelope { box: Bounds, centers: Bounds, size: Length, shape: Shape }
+
+fn Envelope.of(mark: Packed) -> Envelope {
+  centers = Bounds { left: mark.x, bottom: mark.y, right: mark.x, top: mark.y }
+  Envelope { box: box_of(mark), centers, size: mark.size, shape: mark.shape() }
+}
+
+fn Envelope.union(self, other: Envelope) -> Envelope {
+  Envelope {
+    box: @box.union(other.box),
+    centers: @centers.union(other.centers),
+    size: max(@size, other.size),
+    shape: if @shape == other.shape { @shape } else { :square },
+  }
+}
+
+// Returns false only if a mark overlaps none of them. The box alone would let through every mark
+// that's in the empty corners around a pile.
+inline fn Envelope.may_overlap(self, mark: Packed) -> Bool {
+  @box.meets(box_of(mark)) and (not @is_pile() or @nearest_overlaps(mark.mark()))
+}
+
+fn Envelope.is_pile(self) -> Bool {
+  max(Int(@centers.right) - @centers.left, Int(@centers.top) - @centers.bottom) < @size
+}
+
+// If any mark that fits here overlaps this one, then so does the largest whose widest row has its
+// middle nearest to that of this one's. Two may be equally near.
+fn Envelope.nearest_overlaps(self, mark: Mark) -> Bool {
+  x = Coordinate(mark.x.clamp(@centers.left, @centers.right))
+  doubled_y = 2 * Int(mark.y) + widest_row(mark.shape, mark.size) - widest_row(@shape, @size)
+  for best_y in doubled_y.floor_div(2)..=doubled_y.ceil_div(2) {
+    y = Coordinate(best_y.clamp(@centers.bottom, @centers.top))
+    if overlap.overlaps(mark, Mark { ..mark, x, y, size: @size, shape: @shape }) { return true }
+  }
+
+  false
+}
+
+// Returns twice the height above a shape's center at which it's widest.
+fn widest_row(shape: Shape, size: Length) -> Int {
+  if shape is :triangle { -size } else { 0 }
+}
+
 const fan_out = 8
 
-// Each box in the first level holds a run of entries, and each in a later level holds a run of the
-// boxes in the level before. The last level has one box.
-type Tree { entries: List<Entry>, levels: List<List<Bounds>> }
+// Each envelope in the first level holds a run of entries, and each in a later level holds a run of
+// those in the level before. The last level has just one.
+type Tree { entries: List<Entry>, levels: List<List<Envelope>> }
 
 fn Tree.new(take entries: List<Entry>) -> Tree {
   require not entries.is_empty()
   claim is_permutation(result.entries, entries)
 
   parallel.sort_by_int(edit entries, entry => sort_key(entry.mark))
-  var levels: List<List<Bounds>> = [group(entries, entry => box_of(entry.mark))]
-  while levels[levels.size - 1].size > 1 { levels.push(group(levels[levels.size - 1], box => box)) }
+  var levels: List<List<Envelope>> = [group(entries, entry => Envelope.of(entry.mark))]
+  while levels[levels.size - 1].size > 1 {
+    levels.push(group(levels[levels.size - 1], envelope => envelope))
+  }
 
   Tree { entries, levels }
 }
 
-// Marks of very different sizes are kept apart, or a few large ones would widen every box.
+// Marks of very different sizes are kept apart, or a few large ones would widen every envelope. So
+// are the shapes of those on about one spot, or a pile's envelopes would all be squares.
 fn sort_key(mark: Packed) -> Int {
   x = u32(Int(mark.x) + figure.max_coordinate) >> 3
   y = u32(Int(mark.y) + figure.max_coordinate) >> 3
-  ((u64(mark.size).bit_width() / 3) << 56) | Int(curve.z_order(x, y))
+  (position, size_class) = (Int(curve.z_order(x, y)), u64(mark.size).bit_width() / 3)
+  spot_bits = 2 * max(3 * size_class - 1, 0)
+  (spot, within_spot) = (position >> spot_bits, position & ((1 << spot_bits) - 1))
+  (size_class << 58) | ((4 * spot + shape_number(mark.look)) << spot_bits) | within_spot
 }
 
-fn group<T>(items: [T], bounds_of: fn(T) -> Bounds) -> List<Bounds> {
-  items.chunks(fan_out).map(run => enclose(run, item => bounds_of(item)))
+fn group<T>(items: [T], envelope_of: fn(T) -> Envelope) -> List<Envelope> {
+  items.chunks(fan_out).map(run => {
+    var envelope = envelope_of(run[0])
+    for item in run[1..] { envelope = envelope.union(envelope_of(item)) }
+    envelope
+  })
 }
 
 fn Tree.has_overlap(self, at: Size) -> Bool {
@@ -253,19 +304,19 @@ fn Tree.has_overlap(self, at: Size) -> Bool {
 
   // In a crowd, one of the entries beside it will do.
   @entries[max(at - 2, 0)..].first_items(5).any(other => entry.overlaps(other))
-    or @any_near(box_of(entry.mark), other => entry.overlaps(other))
+    or @any_near(entry.mark, other => entry.overlaps(other))
 }
 
 fn Entry.overlaps(self, other: Entry) -> Bool {
   other.place() != @place() and overlap.overlaps(@mark.mark(), other.mark.mark())
 }
 
-// Returns whether any entry whose box meets this one passes the test.
-inline fn Tree.any_near(self, box: Bounds, passes: fn(Entry) -> Bool) -> Bool {
-  root_level = @levels.size - 1
+// Returns whether any entry passes a test, which is tried on at least those that overlap a mark.
+inline fn Tree.any_near(self, mark: Packed, passes: fn(Entry) -> Bool) -> Bool {
+  (box, root_level) = (box_of(mark), @levels.size - 1)
   var level = root_level, node = 0
   loop {
-    if @levels[level][node].meets(box) {
+    if @levels[level][node].may_overlap(mark) {
       node *= fan_out
       if level > 0 {
         level -= 1

@@ -55,11 +55,27 @@ test "a mark that misses a pile is compared with little of it" (seed: u32, shape
     }
 
     var compared = 0
-    _ = tree.any_near(box_of(Packed.of(lone)), _ => {
+    _ = tree.any_near(Packed.of(lone), _ => {
       compared += 1
       false
     })
 
     expect compared <= 8
+  }
+}
+
+// Marks of a few units often just touch, or overlap by half a unit.
+test "an envelope's nearest mark overlaps another just if any that fits in it does" {
+  (shape, other_shape) = (each(Shape.all), each(Shape.all))
+  (size, other_size) = (each(1, 2, 5, 8), each(1, 2, 7))
+  fitting = List.filled_by(6, i => mark(shape, i % 2, i / 2, size))
+  envelope = Envelope.of(Packed.of(fitting[0])).union(Envelope.of(Packed.of(fitting[5])))
+  for x in -8..10 {
+    for y in -8..11 {
+      other = mark(other_shape, x, y, other_size)
+      overlaps = fitting.any(one => model.overlaps(one, other))
+      expect envelope.nearest_overlaps(other) == overlaps
+      if overlaps { expect envelope.may_overlap(Packed.of(other)) }
+    }
   }
 }

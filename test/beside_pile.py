@@ -20,5 +20,5 @@ with open("plot", "w") as plot:
 command = [os.environ["PROGRAM"], "plot", "--dpi", "600", "--out", "f.pdf", "--preview", "f.png"]
 report = subprocess.run(command, stdout=subprocess.PIPE, text=True, check=True, timeout=40).stdout
 
-# One speck shows in each of 10 by 9 pixels.
-assert f"kept though hidden: {COUNT - 90}\n" in report, report
+# One speck shows in each pixel of columns 1751 to 1759 and rows 1151 to 1159.
+assert f"kept though hidden: {COUNT - 81}\n" in report, report
