@@ -79,3 +79,16 @@ test "an envelope's nearest mark overlaps another just if any that fits in it do
     }
   }
 }
+
+test "an envelope of marks of any two shapes may overlap whatever they do" {
+  pair = [mark(each(Shape.all), 0, 0, 12), mark(each(Shape.all), 1, 2, each(5, 12, 15))]
+  envelope = Envelope.of(Packed.of(pair[0])).union(Envelope.of(Packed.of(pair[1])))
+  for x in -10..11 {
+    for y in -10..11 {
+      speck = mark(:circle, x, y, 1)
+      if pair.any(one => model.overlaps(one, speck)) {
+        expect envelope.may_overlap(Packed.of(speck))
+      }
+    }
+  }
+}
