@@ -58,6 +58,10 @@ fn main() -> u8 {
   // Nothing is written unless the whole figure was read without a mistake.
   claim before io.save(_, _, _) { read_and_slim returned _ }
 
+  // Nor is a file changed in any other way until then, or before the paths have been checked.
+  claim before write_outputs(_, _) { check_paths returned _ and read_and_slim returned _ }
+  claim never uses files except [files.read, write_outputs]
+
   options = cli.read<Options>("slim") catch e { return cli.report(e) }
   slimmed = {
     check_paths(options)
