@@ -4,6 +4,9 @@
 - **Does "overlap" mean as the author drew the marks, or as they're snapped?** The two differ: specks that don't touch can snap to one pixel, and marks that just overlap can snap apart. The program takes the safer reading of each rule. A mark is dropped only if it overlaps another as drawn, and two marks keep their order if they overlap in either sense.
 - **What format is the compact figure in?** The spec names none. It's a PDF, since it has to go into page proofs.
 - **What are changed pixels counted against?** The spec doesn't say. They're counted against the author's unsnapped figure at the same resolution, so the count is the cost of snapping.
+- **Should a large mark have a smooth outline?** Outlines follow the pixels' edges, which keeps rule 3 exact, but a bubble chart of 5,000 marks in 148 KB becomes a PDF of 475 KB at 600 dpi, and 4.6 MB at 2400. Smooth ones would be small, but the printer would choose the pixels at their edges.
+- **Should the preview's size be limited?** It has every pixel of the page, so the largest page at 9600 dpi would need about 30 GB of memory. It could be scaled down, or such a job refused.
+- **Where should the report go if an output is /dev/stdout?** It's always printed to standard output, so it then follows that file's bytes. It could go to standard error.
 
 ## Rules that must always hold
 1. A mark that overlaps no other is never dropped, however small it is, and even if it's off the page.

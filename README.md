@@ -29,7 +29,7 @@ That turns 26 MB of marks into a PDF of about 90 KB, and prints something like t
 
 `--dpi` is a whole number from 1 to 9600, and the file `-` is standard input. The exit code is 1 for a mistake in the figure, 2 for a wrong option or an input that can't be read, and 3 if an output can't be written.
 
-Place the PDF at its own size. Its marks follow the edges of the printer's pixels, so they look stepped if you zoom in.
+Place the PDF at its own size. Its marks follow the edges of the printer's pixels, so they look stepped if you zoom in. Each size of mark has its own outline, so a small plot with many sizes can give a PDF that's larger than its input.
 
 ## The input
 
@@ -56,6 +56,7 @@ A file is read from its end, where the front marks are, so most buried marks are
 - **A pipe** has to be read from its start, so all its marks are held. The clouds at 600 dpi then take 0.4 s and 360 MB. `< plot.txt` is as quick as naming the file.
 - **Specks under about four pixels, and marks off the page,** are held until it's known whether they overlap another. Ten million 0.05 pt specks take 2.4 s and 730 MB at 600 dpi.
 - **Very large marks in a tight pile** are all painted. A million 100 pt circles on nearly one spot take 0.4 s at 600 dpi, but 22 s at 2400.
+- **A huge page** has a huge preview. The largest, 200 inches each way, takes 17 s and 2 GB at 2400 dpi for a single mark, and that grows with the number of pixels.
 
 ## What's proved and what's tested
 
@@ -71,7 +72,7 @@ The first and third take it as given that a mark which a sieve has flagged as hi
 **Proved of each sieve,** given marks whose numbers are in range (src/sieve.stet):
 - It keeps each mark unflagged, unless that mark overlaps one in front of it, and marks in front cover all its pixels of the snapped figure.
 - Its mask of the page and its skylines are never wrong. They only gain pixels that a mark covers, and only call a mark hidden if they have all of its pixels.
-- A mark that the mask drops is also hidden as the author drew it. For a sweep, which is the sieve for marks that are sorted by x, that's only tested. It matters to the count of changed pixels.
+- A mark that the mask drops is also hidden as the author drew it. A sweep, which is the sieve for marks that are sorted by x, may also drop one whose pixels there get the same color from marks behind it. That this doesn't alter the count of changed pixels is only tested.
 - A sweep notes where each mark that it drops was, which for the mask is only tested. Joining two parts of a file loses none of their marks or notes.
 
 **Proved of the pieces:**
@@ -79,14 +80,15 @@ The first and third take it as given that a mark which a sieve has flagged as hi
 - The span that's worked out for a shape's row in the PDF, or for its column in the preview and the mask, has just the pixels that it covers. For small circles, the square roots next to a whole number are all tried when the program is built, and the rest are proved.
 - The test for overlap is exact, for every pair of shapes.
 - The number that's worked out for a color's level in the PDF gives the same level back.
-- No file is saved unless reading the figure succeeded.
+- No file is written or removed unless checking the paths and reading the figure both succeeded.
 
 **Only tested,** against slow, plain models on generated figures, some of them in many parts at 600 to 2400 dpi:
 - What joins the two stages: that the file's lines reach the sieves as the right marks, and that what the sieves leave has just those marks, in their order. So the three rules are also tested from end to end.
 - Hidden marks that overlap another *are* dropped, and "kept though hidden" is right. A program that kept every mark would pass the proofs.
 - The PDF's bytes draw the list that they're written from.
 - The preview's colors show what the PDF draws, and the count of changed pixels is exact.
-- Each kind of mistake in a figure is noticed.
+- Each kind of mistake in a figure is noticed, and a number means the same however it's spelled.
+- An output that's also the input or the other output is refused, and so is an input that changes as it's read.
 - The fast paths change nothing: lines read with vectors or from the file's end give the same marks, dropping marks early gives the same files, and reordering on several cores gives the same order.
 
 test/million.py also runs a million marks through the built program, paints the PDF with a reader of its own, and checks that a pipe and different numbers of cores give the same bytes. The PDF hasn't been tried in a real viewer or printer.
