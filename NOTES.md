@@ -1,22 +1,19 @@
 # Notes
 
 ## Open questions
-- **Does "overlap" mean as the author drew the marks, or as they're snapped?** The two differ: specks that don't touch can snap to one pixel, and marks that just overlap can snap apart. The program takes the safer reading of each rule. A mark is dropped only if it overlaps another as drawn, and two marks keep their order if they overlap in either sense.
-- **What format is the compact figure in?** The spec names none. It's a PDF, since it has to go into page proofs.
-- **What are changed pixels counted against?** The spec doesn't say. They're counted against the author's unsnapped figure at the same resolution, so the count is the cost of snapping.
-- **Should a large mark have a smooth outline?** Outlines follow the pixels' edges, which keeps rule 3 exact, but a bubble chart of 5,000 marks in 148 KB becomes a PDF of 475 KB at 600 dpi, and 4.6 MB at 2400. Smooth ones would be small, but the printer would choose the pixels at their edges.
 - **Should the preview's size be limited?** It has every pixel of the page, so the largest page at 9600 dpi would need about 30 GB of memory. It could be scaled down, or such a job refused.
 - **Where should the report go if an output is /dev/stdout?** It's always printed to standard output, so it then follows that file's bytes. It could go to standard error.
 
 ## Rules that must always hold
-1. A mark that overlaps no other is never dropped, however small it is, and even if it's off the page.
-2. Surviving marks that overlap keep their front-to-back order.
+1. A mark that overlaps no other as drawn is never dropped, however small it is, and even if it's off the page.
+2. Surviving marks that overlap, as drawn or as snapped, keep their front-to-back order.
 3. Removing hidden marks changes no pixel of the snapped figure at the print resolution.
 4. Snapping moves a mark's center by at most half a pixel each way, and never shrinks it to nothing.
-5. The preview shows just what the compact figure draws, and the count of changed pixels is exact.
+5. The preview shows just what the compact figure draws, and the count of changed pixels is exact. It's counted against the author's unsnapped figure, at the same resolution.
 6. A figure with a mistake in it is refused, with the line's number, and no file is written.
 
 ## Other rules
+- The compact figure is a PDF. Even its large marks have stepped outlines, since exact pixels matter more than the size of a small plot.
 - A number may have a sign and an exponent. However it's spelled, it's read to the nearest 0.0001 point, with a tie going away from 0, and overlap is judged exactly on that. A size that rounds to 0 is a mistake.
 - Marks that only touch don't overlap.
 - A pixel takes the color of the front mark that holds its center. There's no anti-aliasing. For the count, the unsnapped figure is placed to 1/256 of a pixel, so a speck that misses every center prints nothing there.
