@@ -1,5 +1,5 @@
 // These tests run the real main on a simulated machine.
-import server/scenarios { CommandResult, read_file, read_file_bytes, run_command }
+import server/scenarios { CommandResult, read_file, read_file_bytes, run_command, write_file }
 import ./readers { read_pdf, read_png }
 
 // At 72 dpi a point is a pixel. The red square is buried. The green one covers the center of one
@@ -84,5 +84,16 @@ test "specks that only touch are both kept, though a number has an exponent" wit
   with_tool(() => {
     specks = "page 8 4\n0 1 0.0002 #000000\n{each("0.00015", "1.5e-4")} 1 0.0002 #000000\n"
     expect run_command("- {to_files}", input: specks).stdout.contains("marks kept: 2\n")
+  })
+}
+
+test "the largest page is refused at the finest resolution" with scenarios {
+  with_tool(() => {
+    write_file("huge", "page 14400 14400\n5 5 4 #ff0000\n")
+    expect run_command("huge --dpi 9600 --out plot --preview f.png") == refusal(
+      2,
+      "the page has 3686400000000 pixels at 9600 dpi, and the limit is 230400000000; use --dpi 2400 or less",
+    )
+    expect read_file("plot") == plot and read_file_bytes("f.png") is none
   })
 }
