@@ -24,6 +24,9 @@ pub data Snapped { left: Pixel, bottom: Pixel, size: Pixels, color: Color, shape
 // Whether a figure could have this grid. A page is at most 200 inches each way.
 pub spec fn Grid.is_page(self) -> Bool { @width <= 200 * @dpi and @height <= 200 * @dpi }
 
+// Whether there are few enough pixels to draw. The preview's memory grows with their number.
+pub spec fn Grid.is_within_limit(self) -> Bool { @width * @height <= 230_400_000_000 }
+
 // The page is rounded up, so that none of it is cut off.
 pub fn Grid.new(page: Page, dpi: Dpi) -> Grid {
   claim result.is_page() and result.dpi == dpi

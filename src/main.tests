@@ -1,5 +1,8 @@
 // These tests run the real main on a simulated machine.
-import server/scenarios { CommandResult, read_file, read_file_bytes, run_command, write_file }
+import server/scenarios {
+  CommandResult, read_file, read_file_bytes, run_command, start_command, write_file,
+}
+import ./figure { Page }
 import ./readers { read_pdf, read_png }
 
 // At 72 dpi a point is a pixel. The red square is buried. The green one covers the center of one
@@ -95,5 +98,51 @@ test "the largest page is refused at the finest resolution" with scenarios {
       "the page has 3686400000000 pixels at 9600 dpi, and the limit is 230400000000; use --dpi 2400 or less",
     )
     expect read_file("plot") == plot and read_file_bytes("f.png") is none
+  })
+}
+
+fn pixels_at(page: Page, dpi: Int) -> Int {
+  (Int(page.width) * dpi + 719_999) / 720_000 * ((Int(page.height) * dpi + 719_999) / 720_000)
+}
+
+// What comes of a page whose first mark has a mistake. Even one that's allowed is then never drawn.
+fn refusal_of_page(page: Page, dpi: Dpi) -> CommandResult {
+  var allowed: Int = dpi
+  while pixels_at(page, allowed) > 230_400_000_000 { allowed -= 1 }
+  if allowed == dpi { return refusal(1, "line 3: there are too many fields") }
+
+  size = "the page has {pixels_at(page, dpi)} pixels at {dpi} dpi"
+  refusal(2, "{size}, and the limit is 230400000000; use --dpi {allowed} or less")
+}
+
+test "a page is refused for its size just if it's over the limit, and before its marks" (
+  page: Page,
+  any_dpi: Dpi,
+) with scenarios {
+  var highest: Dpi = 9600
+  while pixels_at(page, highest) > 230_400_000_000 { highest -= 1 }
+  text = "# title\npage {page.width}e-4 {page.height}e-4\n1 1 1 #000000 circle ?\n"
+  with_tool(() => {
+    write_file("large", text)
+    for dpi in [any_dpi, highest, min(highest + 1, 9600)] {
+      for file in ["large", "-"] {
+        expect run_command("{file} --dpi {dpi} --out plot --preview f.png", input: text)
+          == refusal_of_page(page, Dpi(dpi))
+      }
+    }
+
+    expect read_file("plot") == plot and read_file_bytes("f.png") is none
+  })
+}
+
+test "a page with too many pixels is refused while its pipe is still open" with scenarios {
+  with_tool(() => {
+    tool = start_command("- --dpi 2401 --out f.pdf --preview f.png")
+    for text in ["# title\npage 14400 144", "00\n"] {
+      expect tool.wait_for_exit(1s) is none
+      tool.type_text(text)
+    }
+
+    expect tool.wait_for_exit(1s) == 2
   })
 }

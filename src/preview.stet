@@ -57,6 +57,7 @@ pub spec fn Findings.buries_rightly(self, batches: [Batch]) -> Bool {
 }
 
 pub fn draw(batches: [Batch], layout: Layout) -> Preview {
+  proved require layout.grid.is_within_limit()
   claim are_right(result.findings, batches, layout.grid)
 
   sorted = parallel.map(batches, batch => layout.sort_into_bands(batch))

@@ -19,13 +19,13 @@ pub data Slimmed { pdf: List<u8>, png: List<u8>, report: Text }
 // `sift` gives the figure's marks. It's only called again if the quick sieve dropped marks near a
 // hidden one that overlaps none of the rest.
 pub fn slim<E>(grid: Grid, sift: fn(Care) -> Sifted fails E) -> Slimmed {
-  proved require grid.is_page()
+  proved require grid.is_page() and grid.is_within_limit()
 
   finish(sift(:quick), grid) else finish(sift(:thorough), grid) else panic("nothing was dropped")
 }
 
 fn finish(take sifted: Sifted, grid: Grid) -> Slimmed? {
-  proved require grid.is_page()
+  proved require grid.is_page() and grid.is_within_limit()
 
   Sifted { batches, mark_count, dropped_from } = take sifted
   spec marks = batches
