@@ -1,7 +1,6 @@
 # Notes
 
 ## Open questions
-- **Should the preview's size be limited?** It has every pixel of the page, so the largest page at 9600 dpi would need about 30 GB of memory. It could be scaled down, or such a job refused.
 - **Where should the report go if an output is /dev/stdout?** It's always printed to standard output, so it then follows that file's bytes. It could go to standard error.
 
 ## Rules that must always hold
@@ -11,6 +10,7 @@
 4. Snapping moves a mark's center by at most half a pixel each way, and never shrinks it to nothing.
 5. The preview shows just what the compact figure draws, and the count of changed pixels is exact. It's counted against the author's unsnapped figure, at the same resolution.
 6. A figure with a mistake in it is refused, with the line's number, and no file is written.
+7. A page of more than 230,400,000,000 pixels is refused, with every file left as it was, and no other page is refused for its size.
 
 ## Other rules
 - The compact figure is a PDF. Even its large marks have stepped outlines, since exact pixels matter more than the size of a small plot.
@@ -19,6 +19,7 @@
 - A pixel takes the color of the front mark that holds its center. There's no anti-aliasing. For the count, the unsnapped figure is placed to 1/256 of a pixel, so a speck that misses every center prints nothing there.
 - When snapping is a tie, a mark moves right or up, and its size rounds up.
 - The page is rounded up to whole pixels, at its top and right.
+- A page with too many pixels is refused as soon as its line has been read, so a mistake in a mark then isn't reported. The preview is never scaled down.
 - A mark that's wholly off the page counts as hidden.
 - Marks that overlap keep their order even if they have the same color.
 - The PDF has no background, and the preview's is white.

@@ -27,7 +27,9 @@ That turns 26 MB of marks into a PDF of about 90 KB, and prints something like t
 - **Kept though hidden** counts the marks that show nowhere but overlap no other, such as a speck that snaps to the same pixel as its neighbor, or a lone mark off the page.
 - **Pixels changed** compares the result with the original, both drawn at that resolution on white. Every change comes from snapping.
 
-`--dpi` is a whole number from 1 to 9600, and the file `-` is standard input. The exit code is 1 for a mistake in the figure, 2 for a wrong option or an input that can't be read, and 3 if an output can't be written.
+`--dpi` is a whole number from 1 to 9600, and the file `-` is standard input. The exit code is 1 for a mistake in the figure, 2 for a wrong option, a page with too many pixels or an input that can't be read, and 3 if an output can't be written.
+
+A page may have up to 230,400,000,000 pixels, with each side rounded up to whole pixels. That's the largest page at 2400 dpi. One with more is refused at once, and the message gives the highest `--dpi` that it allows.
 
 Place the PDF at its own size. Its marks follow the edges of the printer's pixels, so they look stepped if you zoom in. Each size of mark has its own outline, so a small plot with many sizes can give a PDF that's larger than its input.
 
@@ -80,7 +82,8 @@ The first and third take it as given that a mark which a sieve has flagged as hi
 - The span that's worked out for a shape's row in the PDF, or for its column in the preview and the mask, has just the pixels that it covers. For small circles, the square roots next to a whole number are all tried when the program is built, and the rest are proved.
 - The test for overlap is exact, for every pair of shapes.
 - The number that's worked out for a color's level in the PDF gives the same level back.
-- No file is written or removed unless checking the paths and reading the figure both succeeded.
+- A page is refused for its size just if it's over the limit, and no preview over the limit is ever drawn. The resolution that's worked out for the message is the highest that the page allows, and every lower one is allowed too.
+- No file is written or removed unless checking the paths and reading the figure both succeeded. Checking the page's size is part of reading it.
 
 **Only tested,** against slow, plain models on generated figures, some of them in many parts at 600 to 2400 dpi:
 - What joins the two stages: that the file's lines reach the sieves as the right marks, and that what the sieves leave has just those marks, in their order. So the three rules are also tested from end to end.
@@ -88,6 +91,7 @@ The first and third take it as given that a mark which a sieve has flagged as hi
 - The PDF's bytes draw the list that they're written from.
 - The preview's colors show what the PDF draws, and the count of changed pixels is exact.
 - Each kind of mistake in a figure is noticed, and a number means the same however it's spelled.
+- A page with too many pixels is refused before its marks are read, with the right message and exit code.
 - An output that's also the input or the other output is refused, and so is an input that changes as it's read.
 - The fast paths change nothing: lines read with vectors or from the file's end give the same marks, dropping marks early gives the same files, and reordering on several cores gives the same order.
 

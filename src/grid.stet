@@ -10,7 +10,8 @@ import ./raster { Area, Outline, Placement, Span, subpixels }
 
 pub const units_per_inch = 72 * figure.units_per_point
 
-pub type Dpi = Int where 1 <= it <= 9600
+pub const max_dpi = 9600
+pub type Dpi = Int where 1 <= it <= max_dpi
 
 // These hold any length or position in a figure, at any resolution.
 pub type Pixels = i32 where 1 <= it <= 1 << 21
@@ -39,6 +40,8 @@ pub fn Grid.new(page: Page, dpi: Dpi) -> Grid {
     height: Pixels((Int(page.height) * dpi).ceil_div(units_per_inch)),
   }
 }
+
+pub fn Grid.pixel_count(self) -> Int { Int(@width) * @height }
 
 // Rounds some 720,000ths to the nearest whole number, and a half upward. A length in units, times
 // the dpi, is in 720,000ths of a pixel.

@@ -7,9 +7,9 @@ import cores
 import io
 import parallel
 import ./columns { Columns }
-import ./figure { Page }
 import ./formats { Formats }
-import ./grid { Grid }
+import ./grid { Dpi, Grid }
+import ./limit { TooManyPixels }
 import ./parse { Mistake, Parser, Progress }
 import ./sieve { Care, Sieve }
 import ./sifted { Sifted }
@@ -17,7 +17,8 @@ import ./sifted { Sifted }
 // A piece of text and its marks stay in a core's cache, and a part is worth a core of its own.
 pub data Sizes { piece: Size = 1 << 18, part: Size = 1 << 21, block: Size = 1 << 23 }
 
-pub type Input { pub readonly page: Page, body: Body, sizes: Sizes }
+pub type Input { pub readonly grid: Grid, body: Body, sizes: Sizes }
+  claim @grid.is_page() and @grid.is_within_limit()
 
 type Body = in_file(Lines) | held(List<Columns>)
 
@@ -25,16 +26,18 @@ type Body = in_file(Lines) | held(List<Columns>)
 data Lines { file: io.File, opened: io.Stat, start: Size, end: Size, lines_before: Int }
 
 // Opens a file, or standard input if there's none, and reads at least as far as its page.
-pub fn open(path: Path?, sizes: Sizes = Sizes {}) -> Input {
-  file = open_plain_file(path) else return read_all(io.reader_or_stdin(path), sizes)
+pub fn open(path: Path?, dpi: Dpi, sizes: Sizes = Sizes {}) -> Input {
+  file = open_plain_file(path) else return read_all(io.reader_or_stdin(path), dpi, sizes)
   opened = file.stat()
   end = Size(opened.size)
   if end < sizes.part {
-    return unless_changed(file, opened, () => read_all(file.reader(), sizes))
+    return unless_changed(file, opened, () => read_all(file.reader(), dpi, sizes))
   }
 
-  (page, start, lines_before) = unless_changed(file, opened, () => read_page(file.reader()))
-  Input { page, body: :in_file(Lines { file, opened, start, end, lines_before }), sizes }
+  var reader = file.reader(), parser = Parser.new()
+  grid = unless_changed(file, opened, () => read_page(edit reader, edit parser, dpi))
+  lines = Lines { file, opened, start: reader.position(), end, lines_before: parser.lines_read }
+  Input { grid, body: :in_file(lines), sizes }
 }
 
 // Reads from a file, and fails if it's no longer as it was when it was opened. What was read may
@@ -42,7 +45,7 @@ pub fn open(path: Path?, sizes: Sizes = Sizes {}) -> Input {
 fn unless_changed<T: Owned>(
   file: io.File,
   opened: io.Stat,
-  read: fn() -> T fails io.Error | Mistake,
+  read: fn() -> T fails io.Error | Mistake | TooManyPixels,
 ) -> T {
   found = read() catch e {
     check_unchanged(file, opened)
@@ -57,12 +60,10 @@ fn check_unchanged(file: io.File, opened: io.Stat) {
   if file.stat() != opened { fail file.error(:changed) }
 }
 
-// Returns the page, and how many bytes and lines it took to reach the end of its line.
-fn read_page(take reader: io.Reader) -> (Page, Size, Int) {
-  var parser = Parser.new()
+// Waits for nothing after the page's line, so a page with too many pixels is refused at once.
+fn read_page(edit reader: io.Reader, edit parser: Parser, dpi: Dpi) -> Grid {
   while parser.page is none and reader.read_until('\n') is some(line) { parser.add(line + ['\n']) }
-  lines_read = parser.lines_read
-  (parser.finish().0, reader.position(), lines_read)
+  limit.checked_grid(parser.expect_page(), dpi)
 }
 
 fn open_plain_file(path: Path?) -> io.File? {
@@ -70,8 +71,9 @@ fn open_plain_file(path: Path?) -> io.File? {
   if (try io.stat(name)).kind is :file { io.open(name) } else { none }
 }
 
-fn read_all(take source: io.Reader, sizes: Sizes) -> Input {
+fn read_all(take source: io.Reader, dpi: Dpi, sizes: Sizes) -> Input {
   var reader = source, parser = Parser.new(), wanted = sizes.block
+  grid = read_page(edit reader, edit parser, dpi)
   while reader.fill(wanted) >= wanted {
     if reader.buffered().find_last('\n') is some(last) {
       parser.add(reader.buffered()[..last + 1])
@@ -83,17 +85,16 @@ fn read_all(take source: io.Reader, sizes: Sizes) -> Input {
   }
 
   parser.add(reader.buffered())
-  (page, pieces) = parser.finish()
-  Input { page, body: :held(pieces), sizes }
+  Input { grid, body: :held(parser.finish().1), sizes }
 }
 
-pub fn Input.sift(self, grid: Grid, care: Care) -> Sifted {
+pub fn Input.sift(self, care: Care) -> Sifted {
   match @body {
     :in_file(lines) =>
-      unless_changed(lines.file, lines.opened, () => lines.sift(grid, care, @sizes))
+      unless_changed(lines.file, lines.opened, () => lines.sift(@grid, care, @sizes))
     :held(pieces) => {
       parts = pieces.chunks(max(pieces.size.ceil_div(cores.count()), 1)).list()
-      join(parallel.map(parts, part => sieve.sift(part, grid, care)))
+      join(parallel.map(parts, part => sieve.sift(part, @grid, care)))
     }
   }
 }

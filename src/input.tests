@@ -8,8 +8,8 @@ with Fs, Disk, FileInfo, FileControl = FakeDisk.new()
 // Returns the marks in painting order. With a small part, the file is read backward.
 fn read_back(text: [u8], part: Size, piece: Size) -> List<Mark> {
   io.save("plot", text)
-  source = open("plot", Sizes { piece, part, block: piece })
-  sifted = source.sift(Grid.new(source.page, 72), :thorough)
+  source = open("plot", 72, Sizes { piece, part, block: piece })
+  sifted = source.sift(:thorough)
   samples.marks_in(sifted.batches)
 }
 
@@ -46,16 +46,16 @@ test "a file may end before its marks, or before its page" {
 
 test "a file that has become shorter is refused" {
   io.save("plot", "page 1 1\n{numbered_lines(0, 100)}")
-  source = open("plot", Sizes { part: 100 })
+  source = open("plot", 72, Sizes { part: 100 })
   io.open_to_write("plot").resize(500)
-  expect source.sift(Grid.new(source.page, 72), :quick) fails io.Error { reason: :changed, .. }
+  expect source.sift(:quick) fails io.Error { reason: :changed, .. }
 }
 
 test "a file that's written over is refused" {
   io.save("plot", "page 1 1\n{numbered_lines(0, 100)}")
-  source = open("plot", Sizes { part: 100 })
+  source = open("plot", 72, Sizes { part: 100 })
   io.open_to_write("plot").write_at(0, "page 9 9\n{numbered_lines(0, 100).replace("#0", "#f")}")
-  expect source.sift(Grid.new(source.page, 72), :quick) fails io.Error { reason: :changed, .. }
+  expect source.sift(:quick) fails io.Error { reason: :changed, .. }
 }
 
 type Change = recolor | spoil | lengthen | shorten
@@ -113,8 +113,8 @@ test "a file that changes in any way, between any two reads, is refused" with Re
   var is_refused = false
   with Disk = Meddler { plot: io.open_to_write("plot"), change, after_read } {
     {
-      source = open("plot", Sizes { piece: 50, part, block: 50 })
-      for care in Care.all { _ = source.sift(Grid.new(source.page, 72), care) }
+      source = open("plot", 72, Sizes { piece: 50, part, block: 50 })
+      for care in Care.all { _ = source.sift(care) }
     } catch io.Error { reason: :changed, .. } {
       is_refused = true
     }
@@ -122,4 +122,13 @@ test "a file that changes in any way, between any two reads, is refused" with Re
 
   expect is_refused == (io.read_text("plot") != text)
   if after_read == 1 { expect is_refused }
+}
+
+test "a page with too many pixels comes before a mistake in a mark, in a long file or a short one" {
+  io.save("plot", "page 14400 7200\n5 5 4 red\n")
+  expect open("plot", 9600, Sizes { part: each(1, 1 << 20) }) fails TooManyPixels {
+    pixels: 1_843_200_000_000,
+    dpi: 9600,
+    highest_dpi: 3394,
+  }
 }

@@ -4,8 +4,9 @@
 import cli
 import file_details
 import io
-import ./grid { Dpi, Grid }
+import ./grid { Dpi }
 import ./input
+import ./limit
 import ./parse
 import ./slim { Slimmed }
 
@@ -35,9 +36,8 @@ fn check_paths(options: Options) {
 }
 
 fn read_and_slim(options: Options) -> Slimmed {
-  source = input.open(options.file.path())
-  grid = Grid.new(source.page, options.dpi)
-  slim.slim(grid, care => source.sift(grid, care))
+  source = input.open(options.file.path(), options.dpi)
+  slim.slim(source.grid, care => source.sift(care))
 }
 
 fn write_outputs(options: Options, slimmed: Slimmed) {
@@ -69,6 +69,7 @@ fn main() -> u8 {
   } catch e {
     return match e {
       parse.Mistake(m) => io.report(1, "slim: line {m.line_number}: {m.problem.message}")
+      limit.TooManyPixels(refusal) => io.report(2, "slim: {refusal}")
       Clash(clash) => io.report(2, "slim: {clash.message}")
       io.Error(reason) => io.report(2, "slim: {reason}")
     }

@@ -146,3 +146,40 @@ test "a page with too many pixels is refused while its pipe is still open" with 
     expect tool.wait_for_exit(1s) == 2
   })
 }
+
+test "a page's pixels are counted with each side rounded up" with scenarios {
+  (text, dpi, pixels, highest) = each(
+    ("page 14400 14400\n5 5 4 #ff0000\n", 2401, 230_592_040_000, 2400),
+    ("page 7200.0001 7200\n", 4800, 230_400_480_000, 4799),
+  )
+  with_tool(() => {
+    size = "the page has {pixels} pixels at {dpi} dpi"
+    expect run_command("- --dpi {dpi} --out f.pdf --preview f.png", input: text)
+      == refusal(2, "{size}, and the limit is 230400000000; use --dpi {highest} or less")
+  })
+}
+
+test "a mistake in a huge page's own line still exits with 1" with scenarios {
+  with_tool(() => {
+    text = "# too wide\npage 14401 14400\n5 5 4 #ff0000\n"
+    expect run_command("- --dpi 9600 --out f.pdf --preview f.png", input: text)
+      == refusal(1, "line 2: the page's width and height must be from 0.0001 to 14400 points")
+  })
+}
+
+test "a long, narrow page works at the finest resolution" with scenarios {
+  with_tool(() => {
+    write_file(
+      "strip",
+      """
+        page 14400 9
+        14000 4.5 0.75 #0000ff square
+        14000 4.5 1.5 #ff0000 square
+        30 4.5 0.75 #00ff00 square
+        """,
+    )
+    counts = "marks read: 3\nmarks dropped: 1\nmarks kept: 2\nkept though hidden: 0\n"
+    expect run_command("strip --dpi 9600 --out f.pdf --preview f.png")
+      == CommandResult { stdout: "{counts}pixels changed: 0 of 2304000000\n" }
+  })
+}

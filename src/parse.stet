@@ -62,9 +62,14 @@ pub fn Parser.add(edit self, block: [u8], piece_size: Size = 1 << 20) {
   }
 }
 
+// Fails if the text so far has no page.
+pub fn Parser.expect_page(self) -> Page {
+  @page else fail Mistake { line_number: @lines_read + 1, problem: :no_page }
+}
+
 // Returns the page, and the marks in painting order.
 pub fn Parser.finish(take self) -> (Page, List<Columns>) {
-  page = @page else fail Mistake { line_number: @lines_read + 1, problem: :no_page }
+  page = @expect_page()
   (page, take @pieces)
 }
 

@@ -44,7 +44,7 @@ fn finish(take sifted: Sifted, grid: Grid) -> Slimmed? {
     marks dropped: {mark_count - kept_count}
     marks kept: {kept_count}
     kept though hidden: {kept.lone_marks.size}
-    pixels changed: {picture.changed_pixels} of {Int(grid.width) * grid.height}
+    pixels changed: {picture.changed_pixels} of {grid.pixel_count()}
 
     """
 

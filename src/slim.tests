@@ -127,14 +127,14 @@ test "a hidden speck is dropped, though all that it overlaps was sifted out" {
 }
 
 // Reads a figure from a file, in parts of a few dozen lines or more that are dealt to the cores.
-fn open_in_parts(drawn: Figure, part: Size) -> input.Input {
+fn open_in_parts(drawn: Figure, dpi: Dpi, part: Size) -> input.Input {
   io.save("plot", samples.text_of(drawn))
-  input.open("plot", Sizes { piece: part, part })
+  input.open("plot", dpi, Sizes { piece: part, part })
 }
 
 fn slim_in_parts(drawn: Figure, dpi: Dpi, part: Size) -> Slimmed {
-  (source, grid) = (open_in_parts(drawn, part), Grid.new(drawn.page, dpi))
-  slim(grid, care => source.sift(grid, care))
+  source = open_in_parts(drawn, dpi, part)
+  slim(source.grid, care => source.sift(care))
 }
 
 // All the squares snap over the speck, but only the one at the back touches it.
@@ -209,7 +209,7 @@ test "each mark that's sifted out of a file overlaps another, and is a twin or w
   set_time_limit(120s)
   drawn = piles(seed, dpi)
   (marks, grid) = (drawn.marks, Grid.new(drawn.page, dpi))
-  sifted = open_in_parts(drawn, [1500, 5000][seed % 2]).sift(grid, :quick)
+  sifted = open_in_parts(drawn, dpi, [1500, 5000][seed % 2]).sift(:quick)
   expect sifted.mark_count == marks.size
 
   var kept = samples.marks_in(sifted.batches)
