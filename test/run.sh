@@ -36,3 +36,7 @@ expect_exit 1 test -e new.pdf
 
 expect_exit 0 "$PROGRAM" --help
 expect_text out usage
+
+expect_exit 0 "$PROGRAM" plot --dpi 72 --out /dev/stdout --preview f.png
+cmp out f.pdf
+expect_text err 'marks read: 1'
