@@ -1,7 +1,7 @@
 # Notes
 
 ## Open questions
-- **Where should the report go if an output is /dev/stdout?** It's always printed to standard output, so it then follows that file's bytes. It could go to standard error.
+None.
 
 ## Rules that must always hold
 1. A mark that overlaps no other as drawn is never dropped, however small it is, and even if it's off the page.
@@ -11,6 +11,7 @@
 5. The preview shows just what the compact figure draws, and the count of changed pixels is exact. It's counted against the author's unsnapped figure, at the same resolution.
 6. A figure with a mistake in it is refused, with the line's number, and no file is written.
 7. A page of more than 230,400,000,000 pixels is refused, with every file left as it was, and no other page is refused for its size.
+8. An output holds its PDF or its PNG, and nothing else.
 
 ## Other rules
 - The compact figure is a PDF. Even its large marks have stepped outlines, since exact pixels matter more than the size of a small plot.
@@ -26,4 +27,7 @@
 - The same input and resolution always give the same files, on any number of cores.
 - An input file whose size or modification time changes while it's being read is refused, with exit code 2.
 - An output may not be the other output or the input, even one that's given as `< plot`. The file behind a pipe can't be known.
-- Each output is replaced whole or not at all, the preview first, so a failed write can leave a new preview beside an old figure.
+- Each output is replaced whole or not at all, the preview first, so a failed write can leave a new preview beside an old figure. The exception is standard output, when it's a pipe or a device, or is named by a link such as /dev/stdout. That's written in order.
+- So `--out /dev/stdout >> file` adds the PDF to what the file holds, and erases nothing. A link outside /dev to such a file is refused with exit code 3, unless the file is empty.
+- If the report would go to standard error, and that's an output too (as after `2>&1`), it's left out, except on a terminal. The message of a run that fails always goes to standard error.
+- A report that can't be written gives exit code 3, on either stream.

@@ -31,6 +31,8 @@ That turns 26 MB of marks into a PDF of about 90 KB, and prints something like t
 
 A page may have up to 230,400,000,000 pixels, with each side rounded up to whole pixels. That's the largest page at 2400 dpi. One with more is refused at once, and the message gives the highest `--dpi` that it allows.
 
+If an output is the same file or pipe as standard output, as with `--out /dev/stdout`, the report goes to standard error instead. /dev/null doesn't count. If standard error is an output too, the report is left out.
+
 Place the PDF at its own size. Its marks follow the edges of the printer's pixels, so they look stepped if you zoom in. Each size of mark has its own outline, so a small plot with many sizes can give a PDF that's larger than its input.
 
 ## The input
@@ -93,6 +95,7 @@ The first and third take it as given that a mark which a sieve has flagged as hi
 - Each kind of mistake in a figure is noticed, and a number means the same however it's spelled.
 - A page with too many pixels is refused before its marks are read, with the right message and exit code.
 - An output that's also the input or the other output is refused, and so is an input that changes as it's read.
+- An output on standard output has just the bytes of an ordinary file, and the report goes elsewhere (test/streams.py, on the built program).
 - The fast paths change nothing: lines read with vectors or from the file's end give the same marks, dropping marks early gives the same files, and reordering on several cores gives the same order.
 
 test/million.py also runs a million marks through the built program, paints the PDF with a reader of its own, and checks that a pipe and different numbers of cores give the same bytes. The PDF hasn't been tried in a real viewer or printer.

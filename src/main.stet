@@ -4,6 +4,7 @@
 import cli
 import file_details
 import io
+import unix { Stderr, Terminal }
 import ./grid { Dpi }
 import ./input
 import ./limit
@@ -23,6 +24,10 @@ data Options {
 
 Options is cli.Cli { file as "FILE" }
 
+fn Options.has_output(self, path: Path) -> Bool {
+  io.is_same_file(path, @out.path()) or io.is_same_file(path, @preview.path())
+}
+
 table Clash        | message: LogLine {
   output_is_input  | "an output would overwrite the input"
   outputs_are_same | "--out and --preview are the same file"
@@ -31,8 +36,7 @@ table Clash        | message: LogLine {
 fn check_paths(options: Options) {
   (out, preview) = (options.out.path(), options.preview.path())
   if io.is_same_file(out, preview) { fail Clash.outputs_are_same }
-  file: Path = options.file.path() else "/dev/stdin"
-  if io.is_same_file(file, out) or io.is_same_file(file, preview) { fail Clash.output_is_input }
+  if options.has_output(options.file.path() else "/dev/stdin") { fail Clash.output_is_input }
 }
 
 fn read_and_slim(options: Options) -> Slimmed {
@@ -40,9 +44,40 @@ fn read_and_slim(options: Options) -> Slimmed {
   slim.slim(source.grid, care => source.sift(care))
 }
 
+// /dev/null doesn't count, since nothing that's sent there is kept.
+fn is_standard_output(path: Path) -> Bool {
+  io.is_same_file(path, "/dev/stdout") and not io.is_same_file(path, "/dev/null")
+}
+
+type ReportPlace = standard_output | standard_error | nowhere
+
+// The report never goes into an output, though it may follow one on a terminal.
+fn report_place(options: Options) -> ReportPlace {
+  if not (is_standard_output(options.out.path()) or is_standard_output(options.preview.path())) {
+    :standard_output
+  } else if not options.has_output("/dev/stderr") or Terminal.is_terminal(:error) {
+    :standard_error
+  } else {
+    :nowhere
+  }
+}
+
+// io.save refuses a named pipe, and most links to standard output, so those are printed. A file
+// that isn't empty is left to io.save, since printing wouldn't replace what it holds.
+fn save(path: Path, bytes: [u8]) {
+  if is_standard_output(path)
+      and io.stat_no_follow(path)?.kind != :file
+      and io.stat(path)?.size == 0 {
+    io.write_stdout(bytes)
+  } else {
+    io.save(path, bytes)
+  }
+}
+
 fn write_outputs(options: Options, slimmed: Slimmed) {
   (out, preview) = (options.out.path(), options.preview.path())
-  io.save(preview, slimmed.png)
+  place = report_place(options)  // Once a file is replaced, it no longer matches standard output.
+  save(preview, slimmed.png)
 
   // Two names for a file that was missing can only be matched now that it's there.
   if io.is_same_file(out, preview) {
@@ -50,8 +85,14 @@ fn write_outputs(options: Options, slimmed: Slimmed) {
     fail Clash.outputs_are_same
   }
 
-  io.save(out, slimmed.pdf)
-  io.write_stdout(slimmed.report)
+  save(out, slimmed.pdf)
+  match place {
+    :standard_output => io.write_stdout(slimmed.report)
+    :standard_error => if Stderr.write(slimmed.report) is :failed(reason) {
+      fail io.error("/dev/stderr", reason)
+    }
+    :nowhere => {}
+  }
 }
 
 fn main() -> u8 {

@@ -183,3 +183,10 @@ test "a long, narrow page works at the finest resolution" with scenarios {
       == CommandResult { stdout: "{counts}pixels changed: 0 of 2304000000\n" }
   })
 }
+
+test "the report stays on standard output if the preview is thrown away" with scenarios {
+  with_tool(() => {
+    expect run_command("plot --dpi 72 --out f.pdf --preview /dev/null")
+      == CommandResult { stdout: report }
+  })
+}

@@ -13,6 +13,9 @@ from pathlib import Path
 NAMES_OF_STDOUT = ["/dev/stdout", "/dev/fd/1", "/proc/self/fd/1", "to_stdout"]
 NAMES_OF_FILE = ["got", "./got", "here/got", "soft"]
 
+# Stet's runtime prints this in a build for tests, but not in a plain build or a release.
+HINT = b"A saved file had other names (hard links), which still have the old contents. (said once an hour)\n"
+
 # Each way leaves the output's bytes in the file `got`.
 WAYS = [
     ("{slim} | cat > got", NAMES_OF_STDOUT),
@@ -36,7 +39,7 @@ def run(command, stdout=subprocess.PIPE, stderr=subprocess.PIPE):
         shell = ["bash", "-o", "pipefail", "-c", command]
         result = subprocess.run(shell, cwd=folder, stdout=stdout, stderr=stderr, timeout=30)
         files = [path.read_bytes() if path.exists() else None for path in (folder / "got", folder / "other")]
-        return (result.returncode, result.stdout, result.stderr, *files)
+        return (result.returncode, result.stdout, result.stderr and result.stderr.replace(HINT, b""), *files)
 
 
 def check(command, *expected, **streams):
@@ -76,6 +79,9 @@ def check_output(option, other_option):
     code, _, _, got, _ = run(f"echo old > got; {slim('soft')} >> got")
     assert (code, got) == (3, b"old\n")
     check(f"{slim('/dev/stdout')} 2> /dev/full", 3, whole, b"", None, other)
+
+    # Any device but /dev/null counts as a file.
+    check(f"{slim('/dev/zero')} > /dev/zero", 0, b"", report, None, other)
 
     # In every other run, the report stays on standard output.
     for name in ["/dev/null", "to_null", "/dev/stdout"]:
