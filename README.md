@@ -60,7 +60,7 @@ A file is read from its end, where the front marks are, so most buried marks are
 - **A pipe** has to be read from its start, so all its marks are held. The clouds at 600 dpi then take 0.4 s and 360 MB. `< plot.txt` is as quick as naming the file.
 - **Specks under about four pixels, and marks off the page,** are held until it's known whether they overlap another. Ten million 0.05 pt specks take 2.4 s and 730 MB at 600 dpi.
 - **Very large marks in a tight pile** are all painted. A million 100 pt circles on nearly one spot take 0.4 s at 600 dpi, but 22 s at 2400.
-- **A huge page** has a huge preview. The largest, 200 inches each way, takes 17 s and 2 GB at 2400 dpi for a single mark, and that grows with the number of pixels.
+- **A huge page** has a huge preview. The largest, 200 inches each way, takes 17 s and 2 GB at 2400 dpi for a single mark. No page may have more pixels than that.
 
 ## What's proved and what's tested
 

@@ -40,3 +40,15 @@ expect_text out usage
 expect_exit 0 "$PROGRAM" plot --dpi 72 --out /dev/stdout --preview f.png
 cmp out f.pdf
 expect_text err 'marks read: 1'
+
+# This page has just as many pixels as the limit allows.
+printf 'page 14400 14400\n5 5 4 #ff0000\n' > largest
+expect_exit 0 "$PROGRAM" largest --dpi 2400 --out f.pdf --preview /dev/null
+expect_text out 'of 230400000000'
+
+# With one more dot per inch it's refused, though the pipe stays open.
+mkfifo pipe
+exec 3<> pipe
+cat largest >&3
+expect_exit 2 timeout 20 "$PROGRAM" - --dpi 2401 --out f.pdf --preview f.png < pipe
+expect_text err 'use --dpi 2400 or less'
