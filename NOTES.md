@@ -9,7 +9,7 @@ None.
 3. Removing hidden marks changes no pixel of the snapped figure at the print resolution.
 4. Snapping moves a mark's center by at most half a pixel each way, and never shrinks it to nothing.
 5. The preview shows just what the compact figure draws, and the count of changed pixels is exact. It's counted against the author's unsnapped figure, at the same resolution.
-6. A figure with a mistake in it is refused, with the line's number, and no file is written.
+6. A figure with a mistake in it is refused, and no file is written. The message gives the line's number, unless rule 7 has already refused the page.
 7. A page of more than 230,400,000,000 pixels is refused, with every file left as it was, and no other page is refused for its size.
 8. An output holds its PDF or its PNG, and nothing else.
 
@@ -20,7 +20,7 @@ None.
 - A pixel takes the color of the front mark that holds its center. There's no anti-aliasing. For the count, the unsnapped figure is placed to 1/256 of a pixel, so a speck that misses every center prints nothing there.
 - When snapping is a tie, a mark moves right or up, and its size rounds up.
 - The page is rounded up to whole pixels, at its top and right.
-- A page with too many pixels is refused as soon as its line has been read, so a mistake in a mark then isn't reported. The preview is never scaled down.
+- A page with too many pixels is refused as soon as its line has been read, without waiting for the marks. The preview is never scaled down.
 - A mark that's wholly off the page counts as hidden.
 - Marks that overlap keep their order even if they have the same color.
 - The PDF has no background, and the preview's is white.

@@ -84,7 +84,7 @@ The first and third take it as given that a mark which a sieve has flagged as hi
 - The span that's worked out for a shape's row in the PDF, or for its column in the preview and the mask, has just the pixels that it covers. For small circles, the square roots next to a whole number are all tried when the program is built, and the rest are proved.
 - The test for overlap is exact, for every pair of shapes.
 - The number that's worked out for a color's level in the PDF gives the same level back.
-- A page is refused for its size just if it's over the limit, and no preview over the limit is ever drawn. The resolution that's worked out for the message is the highest that the page allows, and every lower one is allowed too.
+- The check of a page's size fails just if it's over the limit, and no preview over the limit is ever drawn. The resolution that's worked out for the message is the highest that the page allows, and every lower one is allowed too.
 - No file is written or removed unless checking the paths and reading the figure both succeeded. Checking the page's size is part of reading it.
 
 **Only tested,** against slow, plain models on generated figures, some of them in many parts at 600 to 2400 dpi:
@@ -93,7 +93,7 @@ The first and third take it as given that a mark which a sieve has flagged as hi
 - The PDF's bytes draw the list that they're written from.
 - The preview's colors show what the PDF draws, and the count of changed pixels is exact.
 - Each kind of mistake in a figure is noticed, and a number means the same however it's spelled.
-- A page with too many pixels is refused before its marks are read, with the right message and exit code.
+- The page that's checked is the one on the figure's line, and a refusal comes before its marks are read, with the right message and exit code.
 - An output that's also the input or the other output is refused, and so is an input that changes as it's read.
 - An output on standard output has just the bytes of an ordinary file, and the report goes elsewhere (test/streams.py, on the built program).
 - The fast paths change nothing: lines read with vectors or from the file's end give the same marks, dropping marks early gives the same files, and reordering on several cores gives the same order.
