@@ -12,6 +12,8 @@ None.
 6. A figure with a mistake in it is refused, and no file is written. The message gives the line's number, unless rule 7 has already refused the page.
 7. A page of more than 230,400,000,000 pixels is refused, with every file left as it was, and no other page is refused for its size.
 8. An output holds its PDF or its PNG, and nothing else.
+9. With `--drop-redundant`, the PDF paints the same pixels in the same colors as without it, and leaves the same pixels bare. The preview, "kept though hidden" and "pixels changed" are the same too.
+10. With `--drop-redundant`, every kept mark either overlaps no other or is needed: taking it alone out of the PDF would change a pixel or leave one bare.
 
 ## Other rules
 - The compact figure is a PDF. Even its large marks have stepped outlines, since exact pixels matter more than the size of a small plot.
@@ -22,6 +24,8 @@ None.
 - The page is rounded up to whole pixels, at its top and right.
 - A page with too many pixels is refused as soon as its line has been read, without waiting for the marks. The preview is never scaled down.
 - A mark that's wholly off the page counts as hidden.
+- `--drop-redundant` takes the marks that would be kept without it from back to front, and never brings back a hidden one. It drops each that overlaps another mark of the input, kept or not, if the marks kept so far paint exactly its color at every pixel of the page where it's in front.
+- For that, bare paper has no color, so a white mark on nothing stays. A mark that's kept though hidden counts among those kept so far.
 - Marks that overlap keep their order even if they have the same color.
 - The PDF has no background, and the preview's is white.
 - The same input and resolution always give the same files, on any number of cores.
