@@ -30,7 +30,7 @@ pub fn has_bad_pixel(mark: Snapped, area: Area, layers: [Layer]) -> Bool {
 
 fn halves(area: Area) -> (Area, Area) {
   Area { columns, rows } = area
-  if columns.end - columns.start >= rows.end - rows.start {
+  if columns.size() >= rows.size() {
     (left, right) = halves_of(columns)
     (Area { columns: left, rows }, Area { columns: right, rows })
   } else {
@@ -40,7 +40,7 @@ fn halves(area: Area) -> (Area, Area) {
 }
 
 fn halves_of(span: Span) -> (Span, Span) {
-  middle = span.start + (span.end - span.start) / 2
+  middle = span.start + span.size() / 2
   (Span { ..span, end: middle }, Span { ..span, start: middle })
 }
 

@@ -18,6 +18,7 @@ pub data Outline { x: Position, y: Position, radius: Radius, shape: Shape }
 pub data Span { start: Int, end: Int }
 
 pub fn Span.is_empty(self) -> Bool { @end <= @start }
+pub fn Span.size(self) -> Int { max(@end - @start, 0) }
 pub fn Span.has(self, n: Int) -> Bool { @start <= n < @end }
 
 pub fn Span.common(self, other: Span) -> Span {
@@ -29,6 +30,10 @@ pub fn Span.hull(self, other: Span) -> Span {
 }
 
 pub data Area { columns: Span, rows: Span }
+
+pub fn Area.common(self, other: Area) -> Area {
+  Area { columns: @columns.common(other.columns), rows: @rows.common(other.rows) }
+}
 
 pub fn Area.hull(self, other: Area) -> Area {
   Area { columns: @columns.hull(other.columns), rows: @rows.hull(other.rows) }
