@@ -217,7 +217,7 @@ pub spec fn Grid.has(self, column: Int, row: Int) -> Bool {
   0 <= column < @width and 0 <= row < @height
 }
 
-pub spec fn Grid.area(self) -> Area {
+pub fn Grid.area(self) -> Area {
   Area { columns: Span { start: 0, end: @width }, rows: Span { start: 0, end: @height } }
 }
 

@@ -120,3 +120,34 @@ pub fn print_snapped(grid: Grid, marks: [Snapped]) -> List<Color> {
   paint(grid, marks.map(mark => mark.outline()))
     .map(top => top.map(id => marks[id].color) else white)
 }
+
+// Returns the color that some marks give each pixel, or none where they leave it bare.
+pub fn inks(grid: Grid, marks: [Snapped]) -> List<Color?> {
+  paint(grid, marks.map(mark => mark.outline())).map(top => top.map(id => marks[id].color))
+}
+
+// Returns the positions of the marks that aren't redundant. They're in painting order.
+pub fn not_redundant(grid: Grid, marks: [Snapped], is_lone: [Bool]) -> List<Int> {
+  fronts = paint(grid, marks.map(mark => mark.outline()))
+  var kept = List<Int>(), so_far: List<Color?> = List.filled(fronts.size, none)
+  for id, mark in marks {
+    pixels = pixels_of(grid, mark)
+    if is_lone[id] or pixels.any(at => fronts[at] == id and so_far[at] != mark.color) {
+      kept.push(id)
+      for at in pixels { so_far[at] = mark.color }
+    }
+  }
+
+  kept
+}
+
+fn pixels_of(grid: Grid, mark: Snapped) -> List<Int> {
+  var pixels = List<Int>()
+  for row in max(Int(mark.bottom), 0)..min(Int(mark.bottom) + mark.size, grid.height) {
+    for column in max(Int(mark.left), 0)..min(Int(mark.left) + mark.size, grid.width) {
+      if covers(mark.outline(), column, row) { pixels.push(row * grid.width + column) }
+    }
+  }
+
+  pixels
+}

@@ -4,7 +4,7 @@ import ./batch { Batch }
 import ./columns { Columns, Packed }
 import ./figure { Color, Coordinate, Length, Mark, Page, Shape }
 import ./footprint { Footed }
-import ./grid { Grid }
+import ./grid { Grid, Pixel, Pixels, Snapped }
 import ./group { Group, Outlines }
 import ./raster { Outline }
 
@@ -93,4 +93,28 @@ pub fn group_of(marks: [Mark]) -> Group {
 
 pub fn outline_in(outlines: Outlines, k: Int, shape: Shape) -> Outline {
   Outline { x: outlines.xs[k], y: outlines.ys[k], radius: outlines.radii[k], shape }
+}
+
+// Returns marks in one to three colors, of which one is white, that crowd a page or creep across
+// it. Some are over its edges, and some are much smaller or larger than the rest.
+pub fn few_colors(seed: u32, grid: Grid, count: Size) -> List<Snapped> {
+  var rng = random.new(seed), marks = List<Snapped>()
+  (usual_size, usual_shape) = ([1, 3, 8, 20, 50][rng.below(5)], Shape.all[rng.below(4)])
+  (x, y) = (rng.below(grid.width), rng.below(grid.height))
+  (spread, speed) = (usual_size * rng.between(1, 3), [0, 0, 1, -1][rng.below(4)])
+  (color_count, odd_one_in) = (rng.between(1, 3), [1, 10, 100][rng.below(3)])
+  for id in 0..count {
+    is_odd = rng.below(odd_one_in) == 0
+    size = if is_odd { 1 + rng.below(3 * usual_size) } else { usual_size }
+    right = if speed == 0 { rng.between(-spread, spread) } else { speed * id * usual_size / 30 }
+    marks.push(Snapped {
+      left: Pixel(x + right - size / 2),
+      bottom: Pixel(y + rng.between(-spread, spread) / 2 - size / 2),
+      size: Pixels(size),
+      color: Color.from_rgb(u32(0xff_ff_ff - rng.below(1 + rng.below(color_count)))),
+      shape: if is_odd { Shape.all[rng.below(4)] } else { usual_shape },
+    })
+  }
+
+  marks
 }

@@ -1,0 +1,36 @@
+import ./figure { Color }
+import ./grid { Pixel, Pixels }
+import ./model
+import ./samples
+
+const page = Grid { dpi: 72, width: 70, height: 45 }
+
+fn square(left: Pixel, size: Pixels, rgb: u32) -> Snapped {
+  Snapped { left, bottom: 0, size, color: Color.from_rgb(rgb), shape: :square }
+}
+
+// These take marks in painting order.
+fn verdicts_of(marks: [Snapped], is_lone: [Bool], grid: Grid = page) -> List<Verdict> {
+  judge(marks.reversed(), is_lone.reversed(), grid).reversed()
+}
+
+fn kept_of(marks: [Snapped], is_lone: [Bool], grid: Grid = page) -> List<Int> {
+  verdicts = verdicts_of(marks, is_lone, grid)
+  List.filled_by(marks.size, id => id).filter(id => verdicts[id] is not :redundant)
+}
+
+test "a mark on its own color is redundant, or spared if it's lone" {
+  marks = [square(0, 9, 7), square(1, 2, 7), square(4, 2, 7), square(7, 2, 8)]
+  expect verdicts_of(marks, [false, false, true, true]) == [:needed, :redundant, :spared, :needed]
+}
+
+test "a dropped mark isn't counted among those behind the next" {
+  marks = [square(0, 4, 7), square(2, 4, 7), square(4, 4, 7), square(6, 4, 7)]
+  expect kept_of(marks, [false; 4]) == [0, 2, 3]
+}
+
+test "just the redundant marks are dropped" (seed: u32, count: u8) {
+  marks = samples.few_colors(seed, page, count / 2)
+  is_lone = List.filled_by(marks.size, id => (seed + id) % 13 == 0)
+  expect kept_of(marks, is_lone) == model.not_redundant(page, marks, is_lone)
+}
