@@ -3,6 +3,8 @@
 //
 // The second test isn't implied by the first. Two specks that don't touch can snap to one pixel,
 // and a mark that's off the page shows nowhere.
+//
+// If it's asked to, it then drops the redundant marks from those that are left.
 
 part proofs/cull
 
@@ -13,6 +15,7 @@ import ./footprint { Footed, are_in_place, is_front_first }
 import ./grid { Grid }
 import ./isolated
 import ./preview { Findings, is_skipped }
+import ./redundant
 import ./rules
 
 pub data Survivors {
@@ -21,7 +24,13 @@ pub data Survivors {
 
   // Those of them that are hidden, and were kept only because they overlap no other mark.
   lone_marks: List<Mark>,
+
+  thinning: Thinning?,
 }
+
+// How many redundant marks were dropped, and the marks that would be redundant if they weren't
+// lone.
+pub data Thinning { dropped_count: Size, spared: List<Mark> }
 
 pub spec fn has_place(kept: [List<Footed>], place: Place) -> Bool {
   place.batch < kept.size and any mark in kept[place.batch] { mark.place == place }
@@ -42,9 +51,15 @@ pub spec fn may_be_dropped(batches: [Batch], place: Place, grid: Grid) -> Bool {
 
 type Fate = undecided | kept | dropped
 
-data Judged { fates: List<Fate>, undecided: List<u16> }
+// The doubtful marks are those whose fate may depend on whether they overlap another.
+data Judged { fates: List<Fate>, doubtful: List<u16> }
 
-pub fn survivors(take batches: List<Batch>, findings: [Findings], grid: Grid) -> Survivors {
+pub fn survivors(
+  take batches: List<Batch>,
+  findings: [Findings],
+  grid: Grid,
+  drops_redundant: Bool = false,
+) -> Survivors {
   proved require grid.is_page() and preview.are_right(findings, batches, grid)
   claim are_in_place(result.batches)
   claim every kept in result.batches, mark in kept { is_from(mark, batches, grid) }
@@ -58,13 +73,19 @@ pub fn survivors(take batches: List<Batch>, findings: [Findings], grid: Grid) ->
   claim batches.size <= 1 << 32 and every batch in batches { batch.size <= 1 << 16 }
 
   spec given = batches
-  var judged = parallel.filled_by(batches.size, number => judge(batches, number, findings, grid))
-  lone = isolated.find_among(batches, judged.map(each_one => each_one.undecided[..]))
-  lone_marks = lone.map(place => mark_at(batches, place).mark())
+  var judged = parallel.filled_by(
+    batches.size,
+    number => judge(batches, number, findings, grid, drops_redundant),
+  )
+  lone = isolated.find_among(batches, judged.map(each_one => each_one.doubtful[..]))
+  lone_marks = lone
+    .filter(place => judged[place.batch].fates[place.index] is :undecided)
+    .map(place => mark_at(batches, place).mark())
   spec first = judged
   for place in lone { judged[place.batch].fates[place.index] = :kept }
 
   proof fates_are_right(first, judged, lone, batches, findings, grid)
+  thinning = if drops_redundant { drop_redundant(batches, lone, grid, edit judged) } else { none }
 
   // Each batch is freed as it's replaced.
   var kept = List.filled(batches.size, List<Footed>())
@@ -76,10 +97,16 @@ pub fn survivors(take batches: List<Batch>, findings: [Findings], grid: Grid) ->
     kept[number] = keep(replace(edit batches[number], []), u32(number), judged[number].fates, grid)
   })
 
-  Survivors { batches: kept, lone_marks }
+  Survivors { batches: kept, lone_marks, thinning }
 }
 
-simd fn judge(batches: [Batch], number: Int, findings: [Findings], grid: Grid) -> Judged {
+simd fn judge(
+  batches: [Batch],
+  number: Int,
+  findings: [Findings],
+  grid: Grid,
+  drops_redundant: Bool,
+) -> Judged {
   proved require grid.is_page()
   claim result.is_for(batches, number, findings, grid)
 
@@ -97,19 +124,62 @@ simd fn judge(batches: [Batch], number: Int, findings: [Findings], grid: Grid) -
     set_fates(edit fates, found.showing[number], :kept)
   }
 
-  var undecided = List<u16>()
+  var doubtful = List<u16>()
   for index, fate in fates {
-    invariant isolated.are_rising(undecided) and every listed in undecided { listed < index }
+    invariant isolated.are_rising(doubtful) and every listed in doubtful { listed < index }
     invariant every done in 0..index {
       if fates[done] is :undecided {
-        any listed in undecided { listed == done }
+        any listed in doubtful { listed == done }
       }
     }
 
-    if fate is :undecided { undecided.push(u16(index)) }
+    if fate is :undecided
+        or (drops_redundant and fate is :kept and limits.can_hide_alone(batches[number][index])) {
+      doubtful.push(u16(index))
+    }
   }
 
-  Judged { fates, undecided }
+  Judged { fates, doubtful }
+}
+
+// A redundant mark that can't hide alone is sure to overlap another, so it needn't be among the
+// lone.
+fn drop_redundant(batches: [Batch], lone: [Place], grid: Grid, edit judged: [Judged]) -> Thinning {
+  var is_lone = batches.map(batch => List.filled(batch.size, false))
+  for place in lone { is_lone[place.batch][place.index] = true }
+
+  places = kept_places(judged)
+  verdicts = redundant.judge(
+    parallel.map(places, place => grid.snap(mark_at(batches, place).mark())),
+    places.map(place => is_lone[place.batch][place.index]),
+    grid,
+  )
+
+  var thinning = Thinning { dropped_count: 0, spared: [] }
+  for id, place in places {
+    match verdicts[id] {
+      :needed => {}
+      :spared => thinning.spared.push(mark_at(batches, place).mark())
+      :redundant => {
+        judged[place.batch].fates[place.index] = :dropped
+        thinning.dropped_count += 1
+      }
+    }
+  }
+
+  thinning
+}
+
+// Returns them front first.
+fn kept_places(judged: [Judged]) -> List<Place> {
+  var places = List<Place>()
+  for number, batch in judged {
+    for index, fate in batch.fates {
+      if fate is :kept { places.push(Place { batch: u32(number), index: u16(index) }) }
+    }
+  }
+
+  places
 }
 
 inline fn set_fates(edit fates: [Fate], indexes: [u16], fate: Fate) {

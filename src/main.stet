@@ -1,4 +1,4 @@
-// slim FILE --dpi N --out FIGURE.pdf --preview PREVIEW.png
+// slim FILE --dpi N --out FIGURE.pdf --preview PREVIEW.png [--drop-redundant]
 //
 // Only this module writes files, and only input.stet reads one.
 import cli
@@ -17,9 +17,10 @@ import ./slim { Slimmed }
 // from back to front: `X Y SIZE #RRGGBB [circle|square|diamond|triangle]`. Lengths are in points.
 data Options {
   file: cli.FileOrDash,
-  dpi: Dpi,           // the printer's resolution, in pixels per inch
-  out: cli.File,      // where to write the compact figure, as a PDF
-  preview: cli.File,  // where to write the preview, as a PNG
+  dpi: Dpi,              // the printer's resolution, in pixels per inch
+  out: cli.File,         // where to write the compact figure, as a PDF
+  preview: cli.File,     // where to write the preview, as a PNG
+  drop_redundant: Bool,  // also drop the marks that only show over their own color
 }
 
 Options is cli.Cli { file as "FILE" }
@@ -41,7 +42,7 @@ fn check_paths(options: Options) {
 
 fn read_and_slim(options: Options) -> Slimmed {
   source = input.open(options.file.path(), options.dpi)
-  slim.slim(source.grid, care => source.sift(care))
+  slim.slim(source.grid, care => source.sift(care), options.drop_redundant)
 }
 
 // /dev/null doesn't count, since nothing that's sent there is kept.

@@ -190,3 +190,137 @@ test "the report stays on standard output if the preview is thrown away" with sc
       == CommandResult { stdout: report }
   })
 }
+
+// Returns the report of a run with --drop-redundant, which has to be the same from a file and from
+// standard input, and to write the same preview as a run without it.
+fn thinned_report(text: Str, dpi: Dpi = 72) -> Text {
+  write_file("dense", text)
+  expect run_command("dense --dpi {dpi} --out all.pdf --preview all.png").exit_code == 0
+  result = run_command("--drop-redundant dense --dpi {dpi} --out f.pdf --preview f.png")
+  expect run_command("- --dpi {dpi} --out g.pdf --preview g.png --drop-redundant", input: text)
+    == CommandResult { stdout: result.stdout }
+  expect result == CommandResult { stdout: result.stdout }
+  expect read_file_bytes("f.png") == read_file_bytes("all.png")
+  expect read_file_bytes("f.pdf") == read_file_bytes("g.pdf")
+  result.stdout
+}
+
+fn counts_of(total: Int, kept: Int, hidden: Int, visible: Int) -> Text {
+  """
+    marks read: {total}
+    marks dropped: {total - kept}
+    marks kept: {kept}
+    kept though hidden: {hidden}
+    dropped though visible: {visible}
+
+    """
+}
+
+fn written_lefts() -> List<Int> {
+  read_pdf(read_file_bytes("f.pdf") else []).map(mark => Int(mark.left)).sorted()
+}
+
+test "a row of one color is thinned, but only with the option" with scenarios {
+  var text = "page 20 10\n"
+  for x in 2..=11 { text.add("{x} 5 4 #1f77b4 square\n") }
+  with_tool(() => {
+    expect thinned_report(text) == counts_of(10, 4, 0, 6) + "pixels changed: 0 of 200\n"
+    expect written_lefts() == [0, 4, 8, 9]
+    counts = "marks read: 10\nmarks dropped: 0\nmarks kept: 10\nkept though hidden: 0\n"
+    expect run_command("dense {to_files}").stdout == "{counts}pixels changed: 0 of 200\n"
+  })
+}
+
+test "the report has its new line even if no mark is redundant" with scenarios {
+  with_tool(() => {
+    expect thinned_report(plot) == counts_of(3, 2, 0, 0) + "pixels changed: 3 of 32\n"
+    expect thinned_report("page 2 2") == counts_of(0, 0, 0, 0) + "pixels changed: 0 of 4\n"
+  })
+}
+
+test "only exactly the same color counts, and bare paper has none" with scenarios {
+  text = """
+    page 40 20
+    10 10 16 #ff0000 square
+    6 6 6 #0000ff square
+    # red on blue stays, red on red goes, and nearly red stays
+    6 6 2 #ff0000 square
+    14 14 4 #FF0000 diamond
+    14 6 2 #fe0000 square
+    # white on bare paper stays, and white on white goes
+    30 10 8 #ffffff square
+    30 10 4 #ffffff
+    """
+  with_tool(() => {
+    expect thinned_report(text) == counts_of(7, 5, 0, 2) + "pixels changed: 0 of 800\n"
+    expect written_lefts() == [2, 3, 5, 13, 26]
+  })
+}
+
+test "hidden marks go first, and aren't brought back" with scenarios {
+  text = """
+    page 40 20
+    # the blue mark is hidden and goes first, so the red one over it is redundant
+    10 10 12 #ff0000 square
+    10 10 2 #0000ff square
+    10 10 4 #ff0000 square
+    # the first green mark is hidden and isn't brought back, so both halves stay
+    30 10 4 #00ff00 square
+    28 10 4 #00ff00 square
+    32 10 4 #00ff00 square
+    """
+  with_tool(() => {
+    expect thinned_report(text) == counts_of(6, 3, 0, 1) + "pixels changed: 0 of 800\n"
+    expect written_lefts() == [4, 26, 30]
+  })
+}
+
+test "a lone speck stays, and is never uncovered" with scenarios {
+  text = """
+    page 12 12
+    5.4 6 4 #ff0000 square
+    # red on red once snapped, but it overlaps nothing, so it stays
+    3.2 7.5 0.2 #ff0000
+    # a lone blue speck is kept though hidden, so the red mark that hides it stays
+    3.1 6.5 0.1 #0000ff
+    3.6 6.5 0.6 #ff0000
+    # the same red mark with no speck behind it goes
+    3.6 5.5 0.6 #ff0000
+    # these overlap only each other: one is hidden, and the other is redundant
+    3.15 4.5 0.2 #ff0000
+    3.2 4.5 0.2 #ff0000
+    """
+  with_tool(() => {
+    expect thinned_report(text) == counts_of(7, 4, 1, 2) + "pixels changed: 0 of 144\n"
+  })
+}
+
+test "pixels off the page don't make a mark needed" with scenarios {
+  text = """
+    page 9.5 10
+    7 5 6 #000000 square
+    # all that it adds is off the page
+    10 5 4 #000000 square
+    # it adds one row on the page
+    6 2 2 #000000 square
+    # lone and off the page
+    50 50 2 #000000
+    """
+  with_tool(() => {
+    expect thinned_report(text) == counts_of(4, 3, 1, 1) + "pixels changed: 0 of 100\n"
+    expect written_lefts() == [4, 5, 49]
+  })
+}
+
+test "a sorted plot in two colors is thinned" with scenarios {
+  var text = "page 36 24\n"
+  for i in 0..40 {
+    color = if i < 20 { "1f77b4" } else { "7f7f7f" }
+    text.add("{4.0 + F64(i) / 8.0} {["6", "6.5", "7", "6.25", "6.75"][i % 5]} 2.5 #{color}\n")
+  }
+
+  text.add("6 18 2.5 #1f77b4 triangle\n")
+  with_tool(() => {
+    expect thinned_report(text, 600) == counts_of(41, 21, 0, 20) + "pixels changed: 49 of 60000\n"
+  })
+}

@@ -5,10 +5,12 @@ part proofs/slim
 import ./band { Layout }
 import ./batch { Batch, Place, stored_at }
 import ./cull
+import ./figure { Mark }
 import ./footprint { Footed }
 import ./grid { Grid, placements_are_outlines }
 import ./pdf
 import ./preview { is_skipped }
+import ./raster { Area }
 import ./reorder { Arranged, Slot }
 import ./rules
 import ./sieve { Care }
@@ -16,39 +18,52 @@ import ./sifted { Sifted }
 
 pub data Slimmed { pdf: List<u8>, png: List<u8>, report: Text }
 
-// `sift` gives the figure's marks. It's only called again if the quick sieve dropped marks near a
-// hidden one that overlaps none of the rest.
-pub fn slim<E>(grid: Grid, sift: fn(Care) -> Sifted fails E) -> Slimmed {
+// `sift` gives the figure's marks. It's only called again if the quick sieve dropped marks near one
+// that was only kept because it overlaps none of the rest.
+pub fn slim<E>(
+  grid: Grid,
+  sift: fn(Care) -> Sifted fails E,
+  drops_redundant: Bool = false,
+) -> Slimmed {
   proved require grid.is_page() and grid.is_within_limit()
 
-  finish(sift(:quick), grid) else finish(sift(:thorough), grid) else panic("nothing was dropped")
+  finish(sift(:quick), grid, drops_redundant)
+    else finish(sift(:thorough), grid, drops_redundant)
+    else panic("nothing was dropped")
 }
 
-fn finish(take sifted: Sifted, grid: Grid) -> Slimmed? {
+fn finish(take sifted: Sifted, grid: Grid, drops_redundant: Bool = false) -> Slimmed? {
   proved require grid.is_page() and grid.is_within_limit()
 
   Sifted { batches, mark_count, dropped_from } = take sifted
   spec marks = batches
   picture = preview.draw(batches, Layout.new(grid))
-  kept = cull.survivors(batches, picture.findings, grid)
-  if dropped_from is some(area) and kept.lone_marks.any(mark => area.meets(grid.reach_of(mark))) {
-    return none
+  kept = cull.survivors(batches, picture.findings, grid, drops_redundant)
+  if dropped_from is some(area) {
+    if any_reaches(kept.lone_marks, area, grid) { return none }
+    if kept.thinning is some(thinning) and any_reaches(thinning.spared, area, grid) { return none }
   }
 
   spec survivors = kept.batches
   arranged = reorder.arrange(take kept.batches, grid)
   proof rules_are_kept(arranged, survivors, marks, grid)
   kept_count = arranged.parts.sum(part => part.size)
+  redundant_line =
+    kept.thinning.map(thinning => "dropped though visible: {thinning.dropped_count}\n") else ""
   report = """
     marks read: {mark_count}
     marks dropped: {mark_count - kept_count}
     marks kept: {kept_count}
     kept though hidden: {kept.lone_marks.size}
-    pixels changed: {picture.changed_pixels} of {grid.pixel_count()}
+    {redundant_line}pixels changed: {picture.changed_pixels} of {grid.pixel_count()}
 
     """
 
   Slimmed { pdf: pdf_of(arranged, proof_only(marks), grid), png: picture.png, report }
+}
+
+fn any_reaches(marks: [Mark], area: Area, grid: Grid) -> Bool {
+  marks.any(mark => area.meets(grid.reach_of(mark)))
 }
 
 // The spec's three rules are proved here, of what goes into the PDF and the marks that were sifted.

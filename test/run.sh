@@ -52,3 +52,22 @@ exec 3<> pipe
 cat largest >&3
 expect_exit 2 timeout 20 "$PROGRAM" - --dpi 2401 --out f.pdf --preview f.png < pipe
 expect_text err 'use --dpi 2400 or less'
+
+# A huge page is thinned too.
+cat > corners <<END
+page 14400 14400
+10 10 6 #1f77b4
+10.5 10 3 #1f77b4 triangle
+14390 14390 6 #1f77b4 square
+14390 14390 3 #ff7f0e
+14390 14390 1 #1f77b4 diamond
+END
+expect_exit 0 "$PROGRAM" corners --dpi 600 --out f.pdf --preview /dev/null --drop-redundant
+cmp out - <<END
+marks read: 5
+marks dropped: 1
+marks kept: 4
+kept though hidden: 0
+dropped though visible: 1
+pixels changed: 54 of 14400000000
+END

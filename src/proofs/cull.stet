@@ -31,10 +31,10 @@ spec fn Judged.is_for(
 ) -> Bool {
   are_excused(@fates, batches, number, findings, grid)
     and keep_showing(@fates, number, findings)
-    and isolated.are_rising(@undecided)
+    and isolated.are_rising(@doubtful)
     and every index, fate in @fates {
       if fate is :undecided {
-        any listed in @undecided { listed == index }
+        any listed in @doubtful { listed == index }
       }
     }
 }
@@ -80,7 +80,7 @@ proof fn fates_are_right(
   require before.size == batches.size, are_revised(before, after, lone)
   require every number, judged in before { judged.is_for(batches, number, findings, grid) }
   require every place: Place {
-    if place.batch < before.size and before[place.batch].undecided.has(place.index) {
+    if place.batch < before.size and before[place.batch].doubtful.has(place.index) {
       lone.has(place) or rules.overlaps_another(batches, place)
     }
   }
