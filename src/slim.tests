@@ -3,7 +3,7 @@ import io
 import random
 import system { FakeDisk }
 import ./figure { Color, Mark, Page, Shape }
-import ./grid { Dpi, units_per_inch }
+import ./grid { Dpi, Snapped, units_per_inch }
 import ./input { Sizes }
 import ./model
 import ./readers { read_pdf, read_png }
@@ -224,4 +224,109 @@ test "each mark that's sifted out of a file overlaps another, and is a twin or w
 
   // So those that were kept are in their order.
   expect kept.is_empty()
+}
+
+fn thin_figure(drawn: Figure, dpi: Dpi) -> Slimmed {
+  grid = Grid.new(drawn.page, dpi)
+  slim(grid, care => sieve.sift(samples.pieces_of(drawn.marks, 200), grid, care), true)
+}
+
+// Most of the marks become white, and the rest black.
+fn in_two_colors(marks: [Mark], seed: u32) -> List<Mark> {
+  var rng = random.new(seed), recolored = List<Mark>()
+  for mark in marks {
+    is_black = rng.below([2, 8, 100][seed % 3]) == 0
+    recolored.push(Mark { ..mark, color: if is_black { Color.from_rgb(0) } else { model.white } })
+  }
+
+  recolored
+}
+
+fn two_color_cloud(seed: u32, kind: Kind, count: Size) -> Figure {
+  drawn = samples.cloud(seed, kind, count)
+  Figure { ..drawn, marks: in_two_colors(drawn.marks, seed) }
+}
+
+test "with the option, just the hidden and the redundant marks are dropped" (
+  seed: u32,
+  kind: Kind,
+  count: u8,
+) {
+  drawn = two_color_cloud(seed, kind, count / 3)
+  grid = Grid.new(drawn.page, [30, 72][seed % 2])
+  snapped = drawn.marks.map(mark => grid.snap(mark))
+  showing = Set.of(model.paint(grid, snapped.map(mark => mark.outline())).filter_map(id => id))
+  is_lone = List.filled_by(snapped.size, id => model.is_isolated(drawn.marks, id))
+  survivors = List.filled_by(snapped.size, id => id).filter(id => showing.has(id) or is_lone[id])
+  kept = model.not_redundant(
+    grid,
+    survivors.map(id => snapped[id]),
+    survivors.map(id => is_lone[id]),
+  ).map(position => drawn.marks[survivors[position]])
+
+  // Kept marks are snapped and reordered as any others would be.
+  (thinned, whole) = (thin_figure(drawn, grid.dpi), slim_figure(drawn, grid.dpi))
+  expect thinned.pdf == pdf.file(grid, reorder.arrange(samples.footed(kept, grid), grid).parts)
+  expect thinned.png == whole.png
+  expect thinned.report.lines() == [
+    "marks read: {snapped.size}",
+    "marks dropped: {snapped.size - kept.size}",
+    "marks kept: {kept.size}",
+    whole.report.lines()[3],
+    "dropped though visible: {survivors.size - kept.size}",
+    whole.report.lines()[4],
+  ]
+}
+
+test "with the option, the PDF paints the same, and each of its marks is lone or needed" (
+  seed: u32,
+  kind: Kind,
+  count: u8,
+) {
+  drawn = two_color_cloud(seed, kind, count / 6)
+  grid = Grid.new(drawn.page, [30, 72][seed % 2])
+  written = read_pdf(thin_figure(drawn, grid.dpi).pdf)
+  inks = model.inks(grid, written)
+  expect inks == model.inks(grid, read_pdf(slim_figure(drawn, grid.dpi).pdf))
+
+  var lone = List<Snapped>()
+  for id, mark in drawn.marks {
+    if model.is_isolated(drawn.marks, id) { lone.push(grid.snap(mark)) }
+  }
+
+  for mark in lone {
+    expect written.count(one => one == mark) >= lone.count(one => one == mark)
+  }
+
+  for at, mark in written {
+    expect lone.has(mark) or model.inks(grid, written[..at] + written[at + 1..]) != inks
+  }
+}
+
+fn thin_unsifted(marks: [Mark], grid: Grid) -> Slimmed {
+  slim(grid, _ => Sifted { batches: samples.batches_of(marks, 1000), mark_count: marks.size }, true)
+}
+
+test "with the option, sifting a file in parts changes nothing that's written" (
+  seed: u32,
+  dpi: PrintDpi,
+) {
+  set_time_limit(120s)
+  piled = piles(seed, dpi)
+  drawn = Figure { ..piled, marks: in_two_colors(piled.marks, seed) }
+  source = open_in_parts(drawn, dpi, [1500, 5000][seed % 2])
+  expect slim(source.grid, care => source.sift(care), true)
+    == thin_unsifted(drawn.marks, source.grid)
+}
+
+// The speck snaps onto the large square without touching it, and only touches the hidden one.
+test "a redundant speck is dropped, though all that it overlaps was sifted out" {
+  speck = samples.mark(:circle, 597_000, 500_000, 1000)
+  behind = samples.mark(:square, 573_500, 500_000, 47_000)
+  marks = [behind, samples.mark(:square, 546_000, 500_000, 100_000), speck]
+  grid = Grid.new(square_page, 72)
+  expect finish(sieve.sift(samples.pieces_of(marks, 9), grid, :quick), grid, true) is none
+  expect thin_figure(Figure { page: square_page, marks }, 72).report.contains("marks kept: 1\n")
+  expect thin_figure(Figure { page: square_page, marks: marks[1..] }, 72).report
+    .contains("marks kept: 2\n")
 }
