@@ -12,7 +12,7 @@ import ./columns { rgb }
 import ./figure { Shape }
 import ./group { Group, Lane, Outlines, group_size }
 import ./png { Run }
-import ./raster { Area, Placement, Span, subpixel_bits, subpixels }
+import ./raster { Area, Outline, Placement, Span, subpixel_bits, subpixels }
 
 pub const width_bits = 9
 pub const height_bits = 8
@@ -234,6 +234,49 @@ inline fn Canvas.paint(
   }
 
   shows
+}
+
+// Adds a shape to the mask, without any ink. Returns the box around its pixels that weren't covered
+// yet, if there are any.
+pub inline fn Canvas.add_behind(edit self, outline: Outline) -> Area? {
+  (x, y) = (i32(outline.x - subpixels * @left), i32(outline.y - subpixels * @bottom))
+  radius = i32(outline.radius)
+  ups = u8.wrap(blocks_under(y, radius, i32(@height), block_height))
+  var columns = blocks_under(x, radius, i32(@width), block_width)
+    & masks.bitmask_x32(across => @open[across] & ups != 0)
+  var found: Area? = none
+  while columns != 0 {
+    across = columns.trailing_zeros()
+    columns &= columns - 1
+    spans =
+      raster.column_spans(outline.shape, radius, x -% i32(subpixels * block_width * across), y)
+    var pending = @open[across] & ups
+    while pending != 0 {
+      up = pending.trailing_zeros()
+      pending &= pending - 1
+      var before = [u32(0); block_width]
+      copy_lanes(@covered[max_up * across + up], edit before)
+      if @cover(across, up, spans, 0) {
+        area = @gained(across, up, before)
+        found = area.hull(found else area)
+      }
+    }
+  }
+
+  found
+}
+
+// Returns the box around the pixels that a block has gained, of which there has to be one.
+inline fn Canvas.gained(self, across: Int, up: Int, before: Lanes<u32>) -> Area {
+  after = @covered[max_up * across + up]
+  columns = masks.bitmask_x16(k => after[k] != before[k])
+  var rows = u32(0)
+  for k in 0..block_width { rows |= after[k] ^ before[k] }
+  (left, bottom) = (@left + block_width * across, @bottom + block_height * up)
+  Area {
+    columns: Span { start: left + columns.trailing_zeros(), end: left + columns.bit_width() },
+    rows: Span { start: bottom + rows.trailing_zeros(), end: bottom + rows.bit_width() },
+  }
 }
 
 // Returns a bit for each column or row of blocks that a shape's box reaches.

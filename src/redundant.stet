@@ -3,10 +3,12 @@
 // Whether a mark is needed depends on which of those behind it were kept, so they're taken one at a
 // time. Nothing is stored for each pixel. A mark is compared with the shapes that are near it.
 
+import ./band { Layout }
 import ./buckets { Buckets }
 import ./grid { Grid, Snapped }
 import ./layers { Layer }
 import ./raster { Area }
+import ./views { View }
 
 // A spared mark isn't needed, and is only kept because it's lone.
 pub type Verdict = needed | spared | redundant
@@ -35,7 +37,7 @@ data Scene {
   marks: [Snapped],
 
   // For each mark, a box that holds every pixel where it's in front.
-  views: List<Area>,
+  views: List<View>,
 
   // All the marks by their views, front first, and those kept so far by their boxes, back first.
   showing: Buckets,
@@ -43,17 +45,22 @@ data Scene {
 }
 
 fn Scene.new(marks: [Snapped], grid: Grid) -> Scene {
-  views = marks.map(mark => on_page(mark, grid))
-  var showing = Buckets.new(views.size, id => views[id])
-  for id, view in views { showing.add(u32(id), view) }
-  Scene { marks, views, showing, kept: Buckets.new(marks.size, id => on_page(marks[id], grid)) }
+  found = views.find(marks, Layout.new(grid))
+  var showing = Buckets.new(found.size, id => found[id].area())
+  for id, view in found { showing.add(u32(id), view.area()) }
+  Scene {
+    marks,
+    views: found,
+    showing,
+    kept: Buckets.new(marks.size, id => on_page(marks[id], grid)),
+  }
 }
 
 inline fn on_page(mark: Snapped, grid: Grid) -> Area { layers.box_of(mark).common(grid.area()) }
 
 // Whether a mark is in front at a pixel that the marks kept so far don't give its color.
 fn Scene.needs(self, id: Size) -> Bool {
-  @kept.any_part(@views[id], (area, kept) => @needs_in(id, area, kept))
+  @kept.any_part(@views[id].area(), (area, kept) => @needs_in(id, area, kept))
 }
 
 // A pixel is good if a mark in front hides it, or else if its top kept mark has the right color.
@@ -63,7 +70,9 @@ fn Scene.needs_in(self, id: Size, area: Area, kept: [u32]) -> Bool {
   _ = @showing.any_part(area, (part, others) => {
     for other in others {
       if other >= id { break }
-      if @views[other].meets(part) { stack.push(Layer { mark: @marks[other], is_good: true }) }
+      if @views[other].area().meets(part) {
+        stack.push(Layer { mark: @marks[other], is_good: true })
+      }
     }
 
     false
