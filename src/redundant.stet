@@ -66,6 +66,18 @@ fn Scene.needs(self, id: Size) -> Bool {
 // A pixel is good if a mark in front hides it, or else if its top kept mark has the right color.
 fn Scene.needs_in(self, id: Size, area: Area, kept: [u32]) -> Bool {
   mark = @marks[id]
+  var behind = List<Layer>(), has_bad = false
+  for other in reverse kept {
+    under = @marks[other]
+    if not layers.touches(under, area) { continue }
+    is_good = under.color == mark.color
+    is_full = layers.fills(under, area)
+    if is_full and is_good and not has_bad { return false }
+    has_bad |= not is_good
+    behind.push(Layer { mark: under, is_good })
+    if is_full { break }
+  }
+
   var stack = List<Layer>()
   _ = @showing.any_part(area, (part, others) => {
     for other in others {
@@ -78,9 +90,6 @@ fn Scene.needs_in(self, id: Size, area: Area, kept: [u32]) -> Bool {
     false
   })
 
-  for other in reverse kept {
-    stack.push(Layer { mark: @marks[other], is_good: @marks[other].color == mark.color })
-  }
-
+  stack.append(behind)
   layers.has_bad_pixel(mark, area, stack)
 }
