@@ -34,3 +34,23 @@ test "just the redundant marks are dropped" (seed: u32, count: u8) {
   is_lone = List.filled_by(marks.size, id => (seed + id) % 13 == 0)
   expect kept_of(marks, is_lone) == model.not_redundant(page, marks, is_lone)
 }
+
+test "just the redundant marks are dropped, on a page of many blocks" (seed: u32) {
+  grid = Grid { dpi: 72, width: 150, height: 130 }
+  marks = samples.few_colors(seed, grid, 12).map(mark => Snapped {
+    ..mark,
+    left: Pixel(mark.left - mark.size),
+    bottom: Pixel(mark.bottom - mark.size),
+    size: Pixels(3 * mark.size),
+  })
+
+  expect kept_of(marks, [false; 12], grid) == model.not_redundant(grid, marks, [false; 12])
+}
+
+test "one wrong pixel under a very large mark is found" {
+  grid = Grid { dpi: 2400, width: 4000, height: 4000 }
+  (back, front) = (square(0, 4000, 7), Snapped { ..square(0, 4000, 7), shape: :circle })
+  speck = Snapped { ..square(3333, 1, 8), bottom: 2222 }
+  expect kept_of([back, speck, front], [false, true, false], grid) == [0, 1, 2]
+  expect kept_of([back, front], [false, false], grid) == [0]
+}

@@ -4,8 +4,8 @@ import parallel
 import ./band { Layout, Number, TileBits }
 import ./canvas { Canvas }
 import ./grid { Snapped }
-import ./layers { box_of }
 import ./raster { Area, Span }
+import ./shapes { box_of }
 
 // An area of the page, in half the memory. There can be millions.
 pub data View { left: i32, right: i32, bottom: i32, top: i32 }

@@ -38,30 +38,3 @@ test "a mark touches an area if it covers any pixel, and fills it if it covers a
     expect fills(mark, area) == not covered.has(false)
   }
 }
-
-test "a bad pixel is found just if there is one" (seed: u32) {
-  var rng = random.new(seed)
-  for _ in 0..20 {
-    mark = any_mark(edit rng)
-    area = Area { columns: any_span(edit rng), rows: any_span(edit rng) }
-    var stack = List<Layer>()
-    for _ in 0..rng.below(9) {
-      stack.push(Layer { mark: any_mark(edit rng), is_good: rng.below(4) > 0 })
-    }
-
-    expect has_bad_pixel(mark, area, stack) == pixels_of(area).any(((column, row)) => {
-      top = stack.first_where(layer => model.covers(layer.mark.outline(), column, row))
-      model.covers(mark.outline(), column, row) and not (top?.is_good else false)
-    })
-  }
-}
-
-test "one bad pixel is found under a mark as large as the largest page" {
-  black = Color.from_rgb(0)
-  page = Snapped { left: 0, bottom: 0, size: 480_000, color: black, shape: :square }
-  speck = Snapped { ..page, left: 333_333, bottom: 222_222, size: 1 }
-  (good, bad) = (Layer { mark: page, is_good: true }, Layer { mark: speck, is_good: false })
-  circle = Snapped { ..page, shape: :circle }
-  expect has_bad_pixel(circle, box_of(page), [bad, good])
-  expect not has_bad_pixel(circle, box_of(page), [good, bad])
-}
