@@ -1,4 +1,5 @@
 import random
+import ./raster { Span }
 
 fn any_box(edit rng: random.Rng, longest: Int) -> Area {
   (left, bottom) = (rng.below(200), rng.below(200))
@@ -14,9 +15,10 @@ test "an area's parts make it up, and each comes with the boxes that meet it, in
   seed: u32,
   count: u8,
 ) {
+  grid = Grid { dpi: 72, width: 300, height: if seed % 2 == 0 { 300 } else { 300_000 } }
   var rng = random.new(seed), boxes = List<Area>()
   for _ in 0..count { boxes.push(any_box(edit rng, [4, 30, 100][seed % 3])) }
-  var buckets = Buckets.new(boxes.size, at => boxes[at]), parts = List<Area>()
+  var buckets = Buckets.new(grid, boxes.size, at => boxes[at]), parts = List<Area>()
   for id, box in boxes { buckets.add(u32(id), box) }
 
   area = any_box(edit rng, 60)
@@ -37,7 +39,7 @@ test "an area's parts make it up, and each comes with the boxes that meet it, in
 test "a box as large as the largest page is only in a few cells" {
   side = Span { start: 0, end: 480_000 }
   page = Area { columns: side, rows: side }
-  var buckets = Buckets.new(1, _ => page)
+  var buckets = Buckets.new(Grid { dpi: 2400, width: 480_000, height: 480_000 }, 1, _ => page)
   buckets.add(0, page)
   expect buckets.lists.sum(list => list.size) <= 4
 }

@@ -47,13 +47,13 @@ data Scene {
 
 fn Scene.new(marks: [Snapped], grid: Grid) -> Scene {
   found = views.find(marks, Layout.new(grid))
-  var showing = Buckets.new(found.size, id => found[id].area())
+  var showing = Buckets.new(grid, found.size, id => found[id].area())
   for id, view in found { showing.add(u32(id), view.area()) }
   Scene {
     marks,
     views: found,
     showing,
-    kept: Buckets.new(marks.size, id => on_page(marks[id], grid)),
+    kept: Buckets.new(grid, marks.size, id => on_page(marks[id], grid)),
   }
 }
 
