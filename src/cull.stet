@@ -17,6 +17,7 @@ import ./isolated
 import ./preview { Findings, is_skipped }
 import ./redundant
 import ./rules
+import ./schedule
 
 pub data Survivors {
   // These are still from front to back.
@@ -148,7 +149,7 @@ fn drop_redundant(batches: [Batch], lone: [Place], grid: Grid, edit judged: [Jud
   var is_lone = batches.map(batch => List.filled(batch.size, false))
   for place in lone { is_lone[place.batch][place.index] = true }
 
-  places = kept_places(judged)
+  places = scheduled(kept_places(judged), batches, grid)
   verdicts = redundant.judge(
     parallel.map(places, place => grid.snap(mark_at(batches, place).mark())),
     places.map(place => is_lone[place.batch][place.index]),
@@ -168,6 +169,14 @@ fn drop_redundant(batches: [Batch], lone: [Place], grid: Grid, edit judged: [Jud
   }
 
   thinning
+}
+
+fn scheduled(take places: List<Place>, batches: [Batch], grid: Grid) -> List<Place> {
+  order = schedule.near_first(
+    parallel.map(places, place => grid.snap(mark_at(batches, place).mark())),
+    grid,
+  )
+  parallel.map(order, id => places[id])
 }
 
 // Returns them front first.

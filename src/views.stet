@@ -34,7 +34,10 @@ pub fn find(marks: [Snapped], layout: Layout) -> List<View> {
     parallel.filled_by(bands.size, band => find_in_band(marks, bands[band], layout, Number(band)))
   var views = List.filled(marks.size, nowhere)
   for band, ids in bands {
-    for at, id in ids { views[id].take_in(found[band][at].area()) }
+    for at, id in ids {
+      if ids.get(at + 16) is some(later) { views.prefetch(later) }
+      views[id].take_in(found[band][at].area())
+    }
   }
 
   views
