@@ -11,7 +11,7 @@ fn any_box(edit rng: random.Rng, longest: Int) -> Area {
 
 fn pixel_count(area: Area) -> Int { area.columns.size() * area.rows.size() }
 
-test "an area's parts make it up, and each comes with the boxes that meet it, in order" (
+test "an area's cells make it up, and each comes with the boxes that meet it, in order" (
   seed: u32,
   count: u8,
 ) {
@@ -22,16 +22,18 @@ test "an area's parts make it up, and each comes with the boxes that meet it, in
   for id, box in boxes { buckets.add(u32(id), box) }
 
   area = any_box(edit rng, 60)
-  expect not buckets.any_part(area, (part, ids) => {
-    expect ids.is_sorted() and area.common(part) == part
-    expect not parts.any(other => other.meets(part))
-    for id, box in boxes {
-      if box.meets(part) { expect ids.has(u32(id)) }
-    }
+  Area { columns, rows } = buckets.mesh.cells(area)
+  for up in rows.start..rows.end {
+    for across in columns.start..columns.end {
+      (part, ids) = (area.common(buckets.mesh.pixels(across, up)), buckets.in_cell(across, up))
+      expect ids.is_sorted() and not parts.any(other => other.meets(part))
+      for id, box in boxes {
+        if box.meets(part) { expect ids.has(u32(id)) }
+      }
 
-    parts.push(part)
-    false
-  })
+      parts.push(part)
+    }
+  }
 
   expect parts.sum(part => pixel_count(part)) == pixel_count(area)
 }

@@ -211,15 +211,12 @@ inline fn Canvas.paint(
   // In a dense plot, most of the blocks under a mark are full.
   var columns = acrosses & masks.bitmask_x32(across => @open[across] & ups != 0), shows = false
   while columns != 0 {
-    invariant if is_usable { @is_painted(old self, at, shows) }
     invariant if is_usable and not shows { (old self).is_full_outside(at, columns, 0, 0) }
 
     across = columns.trailing_zeros()
     columns &= columns - 1
     spans = raster.column_spans(shape, radius, x -% i32(subpixels * block_width * across), y)
-    prove if is_usable { are_spans_of(spans, at, across) }
     var pending = @open[across] & ups
-    prove if is_usable and not shows { (old self).is_full_outside(at, columns, across, pending) }
     while pending != 0 {
       invariant if is_usable { @is_painted(old self, at, shows) }
       invariant if is_usable and not shows {
@@ -227,7 +224,6 @@ inline fn Canvas.paint(
       }
 
       up = pending.trailing_zeros()
-      proof lowest_bit(pending)
       pending &= pending - 1
       shows |= @cover(across, up, spans, ink)
     }
@@ -239,19 +235,42 @@ inline fn Canvas.paint(
 // Adds a shape to the mask, without any ink. Returns the box around its pixels that weren't covered
 // yet, if there are any.
 pub inline fn Canvas.add_behind(edit self, outline: Outline) -> Area? {
+  spec shape = outline.placement()
+
+  proved require @is_started() and shape.is_near()
+  claim @has_tile_of(old self) and @is_started()
+  claim every column: Int, row: Int {
+    if @is_covered(column, row) {
+      (old self).is_covered(column, row) or shape.covers(column, row)
+    }
+  }
+
+  claim every column: Int, row: Int {
+    if @has(column, row) and shape.covers(column, row) {
+      (old self).is_covered(column, row) or (result is some(box) and box.has(column, row))
+    }
+  }
+
   (x, y) = (i32(outline.x - subpixels * @left), i32(outline.y - subpixels * @bottom))
   radius = i32(outline.radius)
   ups = u8.wrap(blocks_under(y, radius, i32(@height), block_height))
   var columns = blocks_under(x, radius, i32(@width), block_width)
     & masks.bitmask_x32(across => @open[across] & ups != 0)
   var found: Area? = none
+  spec at = Placement { x, y, radius, shape: outline.shape }
   while columns != 0 {
+    invariant @has_tile_of(old self) and @is_painted(old self, at, true)
+    invariant @has_gained(old self, found) and @is_full_outside(at, columns, 0, 0)
+
     across = columns.trailing_zeros()
     columns &= columns - 1
     spans =
       raster.column_spans(outline.shape, radius, x -% i32(subpixels * block_width * across), y)
+    prove are_spans_of(spans, at, across)
     var pending = @open[across] & ups
     while pending != 0 {
+      invariant @has_gained(old self, found) and @is_full_outside(at, columns, across, pending)
+
       up = pending.trailing_zeros()
       pending &= pending - 1
       var before = [u32(0); block_width]
@@ -268,10 +287,24 @@ pub inline fn Canvas.add_behind(edit self, outline: Outline) -> Area? {
 
 // Returns the box around the pixels that a block has gained, of which there has to be one.
 inline fn Canvas.gained(self, across: Int, up: Int, before: Lanes<u32>) -> Area {
+  require 0 <= across < max_across, 0 <= up < max_up
+  claim every x in 16 * across..16 * across + 16, y in 32 * up..32 * up + 32 {
+    if is_set(@covered, x, y) {
+      has_bit32(before[x % 16], y % 32) or result.has(@left + x, @bottom + y)
+    }
+  }
+
   after = @covered[max_up * across + up]
   columns = masks.bitmask_x16(k => after[k] != before[k])
   var rows = u32(0)
-  for k in 0..block_width { rows |= after[k] ^ before[k] }
+  for k in 0..block_width {
+    invariant every j in 0..k, bit in 0..32 {
+      has_bit32(rows, bit) or has_bit32(after[j], bit) == has_bit32(before[j], bit)
+    }
+
+    rows |= after[k] ^ before[k]
+  }
+
   (left, bottom) = (@left + block_width * across, @bottom + block_height * up)
   Area {
     columns: Span { start: left + columns.trailing_zeros(), end: left + columns.bit_width() },

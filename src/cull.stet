@@ -9,15 +9,16 @@
 part proofs/cull
 
 import parallel
-import ./batch { Batch, Place, mark_at, stored_at }
+import ./batch { Batch, Place, are_front_first, mark_at, stored_at }
 import ./figure { Mark }
 import ./footprint { Footed, are_in_place, is_front_first }
-import ./grid { Grid }
+import ./grid { Grid, Snapped, placements_are_outlines }
 import ./isolated
 import ./preview { Findings, is_skipped }
-import ./redundant
+import ./redundant { Verdict }
 import ./rules
 import ./schedule
+import ./shapes
 
 pub data Survivors {
   // These are still from front to back.
@@ -50,6 +51,52 @@ pub spec fn may_be_dropped(batches: [Batch], place: Place, grid: Grid) -> Bool {
   }
 }
 
+// Whether a kept mark is the frontmost of those that cover a pixel.
+pub spec fn is_top_at(
+  kept: [List<Footed>],
+  batches: [Batch],
+  top: Place,
+  grid: Grid,
+  column: Int,
+  row: Int,
+) -> Bool {
+  has_place(kept, top) and rules.covers(batches, top, grid, column, row) and every other: Place {
+    if has_place(kept, other) and rules.covers(batches, other, grid, column, row) {
+      other.depth() >= top.depth()
+    }
+  }
+}
+
+// Whether the kept marks give a mark's color to each pixel where it's in front.
+pub spec fn is_repainted(kept: [List<Footed>], batches: [Batch], place: Place, grid: Grid) -> Bool {
+  every column: Int, row: Int {
+    if rules.shows(batches, place, grid, column, row) {
+      any top: Place {
+        is_top_at(kept, batches, top, grid, column, row)
+          and rules.have_one_color(batches, top, place)
+      }
+    }
+  }
+}
+
+// Whether each mark is kept, or was one that the rules allow to be dropped.
+pub spec fn lose_nothing(
+  kept: [List<Footed>],
+  batches: [Batch],
+  grid: Grid,
+  drops_redundant: Bool,
+) -> Bool {
+  every place: Place {
+    if place.is_in(batches) {
+      has_place(kept, place)
+        or may_be_dropped(batches, place, grid)
+        or (drops_redundant
+          and rules.overlaps_another(batches, place)
+          and is_repainted(kept, batches, place, grid))
+    }
+  }
+}
+
 type Fate = undecided | kept | dropped
 
 // The doubtful marks are those whose fate may depend on whether they overlap another.
@@ -64,11 +111,7 @@ pub fn survivors(
   proved require grid.is_page() and preview.are_right(findings, batches, grid)
   claim are_in_place(result.batches)
   claim every kept in result.batches, mark in kept { is_from(mark, batches, grid) }
-  claim every place: Place {
-    if place.is_in(batches) {
-      has_place(result.batches, place) or may_be_dropped(batches, place, grid)
-    }
-  }
+  claim lose_nothing(result.batches, batches, grid, drops_redundant)
 
   // So a Place can name each mark.
   claim batches.size <= 1 << 32 and every batch in batches { batch.size <= 1 << 16 }
@@ -86,18 +129,19 @@ pub fn survivors(
   for place in lone { judged[place.batch].fates[place.index] = :kept }
 
   proof fates_are_right(first, judged, lone, batches, findings, grid)
+  spec unthinned = judged
   thinning = if drops_redundant { drop_redundant(batches, lone, grid, edit judged) } else { none }
+  proof if drops_redundant {
+    redundant_overlap(first, unthinned, judged, lone, batches, grid)
+  }
 
   // Each batch is freed as it's replaced.
   var kept = List.filled(batches.size, List<Footed>())
   parallel.each_index(batches.size, number => {
-    invariant every done in 0..number {
-      is_kept_from(kept[done], given[done], done, judged[done].fates, grid)
-    }
-
     kept[number] = keep(replace(edit batches[number], []), u32(number), judged[number].fates, grid)
   })
 
+  proof nothing_is_lost(kept, unthinned, judged, given, grid, drops_redundant)
   Survivors { batches: kept, lone_marks, thinning }
 }
 
@@ -110,6 +154,7 @@ simd fn judge(
 ) -> Judged {
   proved require grid.is_page()
   claim result.is_for(batches, number, findings, grid)
+  claim if drops_redundant { result.doubts_all(batches[number], grid) }
 
   limits = grid.limits()
   var fates =
@@ -129,7 +174,10 @@ simd fn judge(
   for index, fate in fates {
     invariant isolated.are_rising(doubtful) and every listed in doubtful { listed < index }
     invariant every done in 0..index {
-      if fates[done] is :undecided {
+      if fates[done] is :undecided
+          or (drops_redundant
+            and fates[done] is :kept
+            and grid.can_hide_alone(batches[number][done])) {
         any listed in doubtful { listed == done }
       }
     }
@@ -146,18 +194,24 @@ simd fn judge(
 // A redundant mark that can't hide alone is sure to overlap another, so it needn't be among the
 // lone.
 fn drop_redundant(batches: [Batch], lone: [Place], grid: Grid, edit judged: [Judged]) -> Thinning {
+  proved require fit(judged, batches)
+  claim fit(judged, batches) and are_thinned(old judged, judged, lone, batches, grid)
+
   var is_lone = batches.map(batch => List.filled(batch.size, false))
-  for place in lone { is_lone[place.batch][place.index] = true }
+  for done, place in lone {
+    invariant every earlier in lone[..done] { is_flagged(is_lone, earlier) }
+
+    is_lone[place.batch][place.index] = true
+  }
 
   places = scheduled(kept_places(judged), batches, grid)
-  verdicts = redundant.judge(
-    parallel.map(places, place => grid.snap(mark_at(batches, place).mark())),
-    places.map(place => is_lone[place.batch][place.index]),
-    grid,
-  )
+  marks = snapped_at(places, batches, grid)
+  verdicts = redundant.judge(marks, places.map(place => is_lone[place.batch][place.index]), grid)
 
   var thinning = Thinning { dropped_count: 0, spared: [] }
   for id, place in places {
+    invariant fit(judged, batches) and are_applied(old judged, judged, places, verdicts, id)
+
     match verdicts[id] {
       :needed => {}
       :spared => thinning.spared.push(mark_at(batches, place).mark())
@@ -168,22 +222,37 @@ fn drop_redundant(batches: [Batch], lone: [Place], grid: Grid, edit judged: [Jud
     }
   }
 
+  proof verdicts_are_right(old judged, judged, lone, places, marks, verdicts, batches, grid)
   thinning
 }
 
 fn scheduled(take places: List<Place>, batches: [Batch], grid: Grid) -> List<Place> {
-  order = schedule.near_first(
-    parallel.map(places, place => grid.snap(mark_at(batches, place).mark())),
-    grid,
-  )
+  proved require are_front_first(places) and every place in places { place.is_in(batches) }
+  claim every place: Place { result.has(place) == places.has(place) }
+  claim are_scheduled(result, batches, grid)
+
+  order = schedule.near_first(snapped_at(places, batches, grid), grid)
   parallel.map(order, id => places[id])
+}
+
+fn snapped_at(places: [Place], batches: [Batch], grid: Grid) -> List<Snapped> {
+  proved require every place in places { place.is_in(batches) }
+  claim are_snapped_at(result, places, batches, grid)
+
+  marks = parallel.map(places, place => grid.snap(mark_at(batches, place).mark()))
+  marks
 }
 
 // Returns them front first.
 fn kept_places(judged: [Judged]) -> List<Place> {
+  claim are_front_first(result)
+  claim every place: Place { result.has(place) == is_kept(judged, place) }
+
   var places = List<Place>()
   for number, batch in judged {
     for index, fate in batch.fates {
+      invariant has_kept_before(places, judged, 65_536 * number + min(index, 65_536))
+
       if fate is :kept { places.push(Place { batch: u32(number), index: u16(index) }) }
     }
   }
@@ -209,6 +278,7 @@ simd fn keep(marks: Batch, number: u32, fates: [Fate], grid: Grid) -> List<Foote
   for index, fate in fates {
     invariant indexes.size == fates.size and 0 <= count <= index and index <= 1 << 16
     invariant isolated.are_rising(indexes[..count]) and every at in 0..count { indexes[at] < index }
+    invariant every at in 0..count { fates[indexes[at]] is :kept }
     invariant every done in 0..index {
       if fates[done] is :kept {
         any at in 0..count { indexes[at] == done }

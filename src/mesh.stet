@@ -34,8 +34,27 @@ pub fn Mesh.new(grid: Grid, side: Int, max_slot_count: Size) -> Mesh {
   Mesh { cell_bits, row_step, slot_count }
 }
 
+// The column or row of cells that a pixel is in.
+pub spec fn Mesh.cell_of(self, pixel: Int) -> Int {
+  opaque
+  pixel >> @cell_bits
+}
+
+pub spec fn Mesh.slot_of(self, column: Int, row: Int) -> Int {
+  @slot_for(@cell_of(column), @cell_of(row))
+}
+
+pub spec fn Mesh.slot_for(self, across: Int, up: Int) -> Int {
+  opaque
+  (across + up * @row_step) & (@slot_count - 1)
+}
+
 // Returns the cells that an area meets.
 pub inline fn Mesh.cells(self, area: Area) -> Area {
+  claim every column: Int, row: Int {
+    if area.has(column, row) { result.has(@cell_of(column), @cell_of(row)) }
+  }
+
   Area { columns: @cells_along(area.columns), rows: @cells_along(area.rows) }
 }
 
@@ -45,13 +64,24 @@ inline fn Mesh.cells_along(self, span: Span) -> Span {
 }
 
 pub inline fn Mesh.pixels(self, across: Int, up: Int) -> Area {
+  claim every column: Int, row: Int {
+    result.has(column, row) == (@cell_of(column) == across and @cell_of(row) == up)
+  }
+
   Area {
     columns: Span { start: across << @cell_bits, end: (across + 1) << @cell_bits },
     rows: Span { start: up << @cell_bits, end: (up + 1) << @cell_bits },
   }
 }
 
+// Whether a pixel's cell comes before another, a row at a time.
+pub spec fn Mesh.is_before(self, column: Int, row: Int, across: Int, up: Int) -> Bool {
+  @cell_of(row) < up or (@cell_of(row) == up and @cell_of(column) < across)
+}
+
 // Cells that are side by side get slots that are too.
 pub inline fn Mesh.slot(self, across: Int, up: Int) -> Int {
+  claim result == @slot_for(across, up)
+
   (across + up * @row_step) & (@slot_count - 1)
 }

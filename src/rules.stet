@@ -22,6 +22,19 @@ pub spec fn is_under_another(
   }
 }
 
+// Whether a mark is the front one at a pixel of the page.
+pub spec fn shows(batches: [Batch], place: Place, grid: Grid, column: Int, row: Int) -> Bool {
+  grid.has(column, row)
+    and covers(batches, place, grid, column, row)
+    and not is_under_another(batches, place, grid, column, row)
+}
+
+pub spec fn have_one_color(batches: [Batch], a: Place, b: Place) -> Bool {
+  a.is_in(batches)
+    and b.is_in(batches)
+    and stored_at(batches, a).mark().color == stored_at(batches, b).mark().color
+}
+
 // Whether a mark shows in no pixel of the snapped figure.
 pub spec fn is_hidden(batches: [Batch], place: Place, grid: Grid) -> Bool {
   every column: Int, row: Int {
@@ -49,18 +62,24 @@ pub spec fn overlaps_another(batches: [Batch], place: Place) -> Bool {
 
 pub proof fn hidden_mark_overlaps(batches: [Batch], place: Place, grid: Grid) {
   require place.is_in(batches), is_hidden(batches, place, grid)
+  require not grid.can_hide_alone(stored_at(batches, place))
+  claim overlaps_another(batches, place)
+
+  center_is_only_shared_by_overlap(batches, place, grid)
+}
+
+pub proof fn center_is_only_shared_by_overlap(batches: [Batch], place: Place, grid: Grid) {
+  require place.is_in(batches)
 
   spec mark = stored_at(batches, place)
 
   require not grid.can_hide_alone(mark)
 
-  claim overlaps_another(batches, place)
-
-  (column, row) = (grid.pixel_at(mark.x), grid.pixel_at(mark.y))
-  only_overlap_hides(grid, mark, mark)
-  prove every front: Place {
-    if covers(batches, front, grid, column, row) { overlap_at(batches, place, front) }
+  spec (column, row) = (grid.pixel_at(mark.x), grid.pixel_at(mark.y))
+  claim grid.has(column, row) and covers(batches, place, grid, column, row)
+  claim every other: Place {
+    if covers(batches, other, grid, column, row) { overlap_at(batches, place, other) }
   } by {
-    only_overlap_hides(grid, mark, stored_at(batches, front))
+    only_overlap_hides(grid, mark, stored_at(batches, other))
   }
 }

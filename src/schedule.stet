@@ -4,44 +4,107 @@
 // The page's patches take turns. A mark has its own patch's turn, or the latest turn of any mark
 // that's in front of it in one of its cells.
 
+part proofs/schedule
+
 import parallel
 import ./curve
 import ./grid { Grid, Snapped }
 import ./mesh { Mesh }
 import ./raster { Area }
-import ./shapes { on_page }
+import ./shapes { on_page, paints_at }
 
 // A patch is this many cells across, as a power of two.
 const patch_bits = 5
 
-data Scheduled { turn: u32, id: u32 }
+type Turn = u32 where it < 1 << 31
 
-// The marks are from front to back. Returns their positions in a new order, which is front first
-// for those whose boxes meet on the page.
+data Scheduled { turn: Turn, id: u32 }
+
+fn Scheduled.key(self) -> Int { (Int(@turn) << 32) + @id }
+
+pub spec fn share_a_pixel(marks: [Snapped], a: Int, b: Int, grid: Grid) -> Bool {
+  any column: Int, row: Int {
+    grid.has(column, row) and paints_at(marks, a, column, row) and paints_at(marks, b, column, row)
+  }
+}
+
+// Whether a list has each mark's id once, and is front first for those that share a pixel.
+pub spec fn is_order_for(order: [u32], marks: [Snapped], grid: Grid) -> Bool {
+  (every id in order { id < marks.size })
+    and (every id in 0..marks.size {
+      any listed in order { listed == id }
+    })
+    and every q in 0..order.size, p in 0..q {
+      order[p] < order[q]
+        or (order[p] > order[q] and not share_a_pixel(marks, order[q], order[p], grid))
+    }
+}
+
+// The marks are from front to back. Returns their ids in the new order.
 pub fn near_first(marks: [Snapped], grid: Grid) -> List<u32> {
+  claim is_order_for(result, marks, grid)
+
+  var all = give_turns(marks, grid)
+  parallel.sort_by_int(edit all, one => one.key())
+  all.map(one => one.id)
+}
+
+fn give_turns(marks: [Snapped], grid: Grid) -> List<Scheduled> {
+  claim result.size == marks.size and are_in_turn(result, marks, grid)
+
   side = mesh.typical_side(marks.size, id => on_page(marks[id], grid))
   cells = Mesh.new(grid, max(side / 2, 4), 2 * marks.size)
   var latest = List.filled(cells.slot_count, u32(0)), all = List<Scheduled>()
   all.reserve_exact(marks.size)
   for id, mark in marks {
+    invariant all.size == id and are_in_turn(all, marks, grid)
+
     if marks.get(id + 16) is some(later) {
       box = cells.cells(on_page(later, grid))
       for up in box.rows.start..box.rows.end { latest.prefetch(cells.slot(box.columns.start, up)) }
     }
 
-    Area { columns, rows } = cells.cells(on_page(mark, grid))
-    var turn = u32(curve.z_order(u32(columns.start >> patch_bits), u32(rows.start >> patch_bits)))
-    for up in rows.start..rows.end {
-      for across in columns.start..columns.end { turn = max(turn, latest[cells.slot(across, up)]) }
-    }
-
-    for up in rows.start..rows.end {
-      for across in columns.start..columns.end { latest[cells.slot(across, up)] = turn }
-    }
-
-    all.push(Scheduled { turn, id: u32(id) })
+    spec (before, earlier) = (latest, all)
+    turn = turn_for(on_page(mark, grid), cells, latest)
+    raise(edit latest, cells, on_page(mark, grid), turn)
+    all.push(Scheduled { turn: Turn(turn), id: u32(id) })
+    proof one_is_in_turn(earlier, all, marks, grid, before, cells)
   }
 
-  parallel.sort_by_int(edit all, one => (Int(one.turn) << 32) + one.id)
-  all.map(one => one.id)
+  all
+}
+
+inline fn turn_for(box: Area, cells: Mesh, latest: [u32]) -> u32 {
+  claim every column: Int, row: Int {
+    if box.has(column, row) { turn_at(latest, cells, column, row) <= result }
+  }
+
+  Area { columns, rows } = cells.cells(box)
+  var turn = u32(curve.z_order(u32(columns.start >> patch_bits), u32(rows.start >> patch_bits)))
+  for up in rows.start..rows.end {
+    for across in columns.start..columns.end {
+      invariant are_read(latest, cells, box, turn, across, up)
+
+      turn = max(turn, latest[cells.slot(across, up)])
+    }
+  }
+
+  turn
+}
+
+inline fn raise(edit latest: [u32], cells: Mesh, box: Area, turn: u32) {
+  claim only_rise(old latest, latest) and is_at_least(latest, cells, box, turn)
+
+  Area { columns, rows } = cells.cells(box)
+  for up in rows.start..rows.end {
+    invariant only_rise(old latest, latest)
+      and are_raised(latest, cells, box, turn, columns.start, up)
+
+    for across in columns.start..columns.end {
+      invariant only_rise(old latest, latest) and are_raised(latest, cells, box, turn, across, up)
+
+      edit slot = latest[cells.slot(across, up)]
+      slot = max(slot, turn)
+    }
+  }
 }

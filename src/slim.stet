@@ -46,7 +46,7 @@ fn finish(take sifted: Sifted, grid: Grid, drops_redundant: Bool = false) -> Sli
 
   spec survivors = kept.batches
   arranged = reorder.arrange(take kept.batches, grid)
-  proof rules_are_kept(arranged, survivors, marks, grid)
+  proof rules_are_kept(arranged, survivors, marks, grid, drops_redundant)
   kept_count = arranged.parts.sum(part => part.size)
   redundant_line =
     kept.thinning.map(thinning => "dropped though visible: {thinning.dropped_count}\n") else ""
@@ -59,7 +59,11 @@ fn finish(take sifted: Sifted, grid: Grid, drops_redundant: Bool = false) -> Sli
 
     """
 
-  Slimmed { pdf: pdf_of(arranged, proof_only(marks), grid), png: picture.png, report }
+  Slimmed {
+    pdf: pdf_of(arranged, proof_only(marks), grid, proof_only(drops_redundant)),
+    png: picture.png,
+    report,
+  }
 }
 
 fn any_reaches(marks: [Mark], area: Area, grid: Grid) -> Bool {
@@ -67,11 +71,19 @@ fn any_reaches(marks: [Mark], area: Area, grid: Grid) -> Bool {
 }
 
 // The spec's three rules are proved here, of what goes into the PDF and the marks that were sifted.
-fn pdf_of(arranged: Arranged, marks: ProofOnly<List<Batch>>, grid: Grid) -> List<u8> {
+fn pdf_of(
+  arranged: Arranged,
+  marks: ProofOnly<List<Batch>>,
+  grid: Grid,
+  drops_redundant: ProofOnly<Bool>,
+) -> List<u8> {
   proved require is_snapped_from(arranged, marks, grid)
   proved require keeps_overlaps_in_order(arranged, marks, grid)
   proved require if skips_are_hidden(marks, grid) {
-    keeps_lone_marks(arranged, marks) and changes_no_pixel(arranged, marks, grid)
+    keeps_lone_marks(arranged, marks)
+      and changes_no_color(arranged, marks, grid)
+      and paints_no_bare_pixel(arranged, marks, grid)
+      and (drops_redundant or changes_no_pixel(arranged, marks, grid))
   }
 
   pdf.file(grid, arranged.parts)
@@ -115,6 +127,27 @@ spec fn changes_no_pixel(arranged: Arranged, marks: [Batch], grid: Grid) -> Bool
       any slot: Slot {
         is_last_at(arranged, slot, column, row) and arranged.place_of(slot) == place
       }
+    }
+  }
+}
+
+// What's written last at each pixel has the color of the figure's front mark there.
+spec fn changes_no_color(arranged: Arranged, marks: [Batch], grid: Grid) -> Bool {
+  every place: Place, column: Int, row: Int {
+    if rules.shows(marks, place, grid, column, row) {
+      any slot: Slot {
+        is_last_at(arranged, slot, column, row)
+          and arranged.at(slot).color == stored_at(marks, place).mark().color
+      }
+    }
+  }
+}
+
+// Nothing that's written covers a pixel that the figure leaves bare.
+spec fn paints_no_bare_pixel(arranged: Arranged, marks: [Batch], grid: Grid) -> Bool {
+  every slot: Slot, column: Int, row: Int {
+    if paints(arranged, slot, column, row) {
+      rules.covers(marks, arranged.place_of(slot), grid, column, row)
     }
   }
 }

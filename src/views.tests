@@ -1,5 +1,4 @@
 import ./band { BandBits }
-import ./grid { Grid }
 import ./model
 import ./samples
 

@@ -53,6 +53,15 @@ spec fn Canvas.is_full_outside(self, at: Placement, columns: u32, across: Int, u
   }
 }
 
+// Whether a box has every pixel that's been covered since some earlier time.
+spec fn Canvas.has_gained(self, before: Canvas, found: Area?) -> Bool {
+  every x in 0..@width, y in 0..@height {
+    if is_set(@covered, x, y) {
+      is_set(before.covered, x, y) or (found is some(box) and box.has(@left + x, @bottom + y))
+    }
+  }
+}
+
 spec fn are_spans_of(spans: raster.ColumnSpans, at: Placement, across: Int) -> Bool {
   every x in 16 * across..16 * across + 16, y in 0..max_height {
     spans.has(x % 16, y) == at.covers(x, y)
@@ -89,11 +98,4 @@ proof fn block_is_covered(
   }
 
   claim has_spans(before, after, across, up, spans)
-}
-
-proof fn lowest_bit(bits: u64) {
-  require bits != 0
-  claim every k in 0..64 {
-    has_bit(bits & (bits - 1), k) == (has_bit(bits, k) and k != bits.trailing_zeros())
-  }
 }

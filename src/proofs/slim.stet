@@ -6,18 +6,24 @@ spec fn is_arranged(arranged: Arranged, kept: [List<Footed>], marks: [Batch], gr
   arranged.has_just(kept)
     and arranged.keeps_order()
     and (every batch in kept, mark in batch { cull.is_from(mark, marks, grid) })
-    and every place: Place {
-      if place.is_in(marks) {
-        cull.has_place(kept, place) or cull.may_be_dropped(marks, place, grid)
-      }
-    }
+    and footprint.are_in_place(kept)
 }
 
-proof fn rules_are_kept(arranged: Arranged, kept: [List<Footed>], marks: [Batch], grid: Grid) {
-  require is_arranged(arranged, kept, marks, grid)
+proof fn rules_are_kept(
+  arranged: Arranged,
+  kept: [List<Footed>],
+  marks: [Batch],
+  grid: Grid,
+  drops_redundant: Bool,
+) {
+  require is_arranged(arranged, kept, marks, grid),
+    cull.lose_nothing(kept, marks, grid, drops_redundant)
   claim is_snapped_from(arranged, marks, grid) and keeps_overlaps_in_order(arranged, marks, grid)
   claim if skips_are_hidden(marks, grid) {
-    keeps_lone_marks(arranged, marks) and changes_no_pixel(arranged, marks, grid)
+    keeps_lone_marks(arranged, marks)
+      and changes_no_color(arranged, marks, grid)
+      and paints_no_bare_pixel(arranged, marks, grid)
+      and (drops_redundant or changes_no_pixel(arranged, marks, grid))
   }
 
   order_is_kept(arranged, marks, grid)
@@ -29,22 +35,61 @@ proof fn rules_are_kept(arranged: Arranged, kept: [List<Footed>], marks: [Batch]
     kept_is_written(arranged, kept, place)
   }
 
+  prove every slot: Slot {
+    if arranged.has(slot) { cull.has_place(kept, arranged.place_of(slot)) }
+  } by {
+    prove footprint.is_among(arranged.sources[slot.part][slot.index], kept)
+  }
+
+  prove every slot: Slot, column: Int, row: Int {
+    if paints(arranged, slot, column, row) {
+      rules.covers(marks, arranged.place_of(slot), grid, column, row)
+    }
+  } by {
+    placements_are_outlines(grid, stored_at(marks, arranged.place_of(slot)))
+  }
+
+  prove every top: Place, column: Int, row: Int {
+    if cull.is_top_at(kept, marks, top, grid, column, row) {
+      any slot: Slot {
+        is_last_at(arranged, slot, column, row) and arranged.place_of(slot) == top
+      }
+    }
+  } by {
+    prove every slot: Slot {
+      if arranged.has(slot) and arranged.place_of(slot) == top {
+        is_last_at(arranged, slot, column, row)
+      }
+    } by {
+      top_is_last(arranged, marks, grid, slot, column, row)
+    }
+  }
+
+  prove every slot: Slot {
+    if arranged.has(slot) {
+      arranged.at(slot).color == stored_at(marks, arranged.place_of(slot)).mark().color
+    }
+  }
+
   if skips_are_hidden(marks, grid) {
     prove every place: Place, column: Int, row: Int {
-      if grid.has(column, row)
-          and rules.covers(marks, place, grid, column, row)
-          and not rules.is_under_another(marks, place, grid, column, row) {
+      if rules.shows(marks, place, grid, column, row) {
+        cull.is_top_at(kept, marks, place, grid, column, row)
+          or (drops_redundant and cull.is_repainted(kept, marks, place, grid))
+      }
+    }
+
+    prove every place: Place, column: Int, row: Int {
+      if rules.shows(marks, place, grid, column, row) {
         any slot: Slot {
-          is_last_at(arranged, slot, column, row) and arranged.place_of(slot) == place
+          is_last_at(arranged, slot, column, row)
+            and arranged.at(slot).color == stored_at(marks, place).mark().color
         }
       }
     } by {
-      prove every slot: Slot {
-        if arranged.has(slot) and arranged.place_of(slot) == place {
-          is_last_at(arranged, slot, column, row)
-        }
-      } by {
-        front_is_last(arranged, marks, grid, slot, column, row)
+      prove any top: Place {
+        cull.is_top_at(kept, marks, top, grid, column, row)
+          and rules.have_one_color(marks, top, place)
       }
     }
   }
@@ -94,7 +139,7 @@ proof fn order_is_kept(arranged: Arranged, marks: [Batch], grid: Grid) {
   }
 }
 
-proof fn front_is_last(
+proof fn top_is_last(
   arranged: Arranged,
   marks: [Batch],
   grid: Grid,
@@ -106,7 +151,11 @@ proof fn front_is_last(
 
   require is_snapped_from(arranged, marks, grid), keeps_overlaps_in_order(arranged, marks, grid)
   require arranged.has(slot), rules.covers(marks, place, grid, column, row)
-  require not rules.is_under_another(marks, place, grid, column, row)
+  require every other: Slot {
+    if arranged.has(other) and rules.covers(marks, arranged.place_of(other), grid, column, row) {
+      arranged.place_of(other).depth() >= place.depth()
+    }
+  }
 
   claim is_last_at(arranged, slot, column, row)
 

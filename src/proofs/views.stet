@@ -1,0 +1,130 @@
+// Why a mark's view has every pixel where it's in front.
+part of views
+
+spec fn are_rising(ids: [u32]) -> Bool {
+  every j in 0..ids.size, i in 0..j { ids[i] < ids[j] }
+}
+
+spec fn is_in_part(mark: Snapped, grid: Grid, axis: Axis, bits: TileBits, part: Int) -> Bool {
+  opaque
+
+  span = along(on_page(mark, grid), axis)
+  box_of(mark).meets(grid.area()) and span.start >> bits <= part <= (span.end - 1) >> bits
+}
+
+// Whether a list has just those of the first marks that are in a part, in rising order.
+spec fn lists(
+  ids: [u32],
+  marks: [Snapped],
+  count: Int,
+  grid: Grid,
+  axis: Axis,
+  bits: TileBits,
+  part: Int,
+) -> Bool {
+  count <= marks.size
+    and are_rising(ids)
+    and (every id in ids { id < count and box_of(marks[id]).meets(grid.area()) })
+    and every id in 0..count {
+      if is_in_part(marks[id], grid, axis, bits, part) {
+        any listed in ids { listed == id }
+      }
+    }
+}
+
+proof fn pixel_is_in_parts(mark: Snapped, layout: Layout, column: Int, row: Int) {
+  require layout.grid.has(column, row), box_of(mark).has(column, row)
+
+  spec (tile, band) = (column >> layout.tile_bits, row >> layout.band_bits)
+  claim is_in_part(mark, layout.grid, :columns, layout.tile_bits, tile)
+  claim is_in_part(mark, layout.grid, :rows, layout.band_bits, band)
+  claim 0 <= tile < layout.tile_count() and 0 <= band < layout.band_count()
+  claim layout.columns(tile).has(column) and layout.rows(band).has(row)
+}
+
+// The pixels of a band's first tiles.
+spec fn band_area(layout: Layout, band: Number, tiles: Int) -> Area {
+  columns = Span {
+    start: 0,
+    end: min(tiles.clamp(0, 1 << 21) << layout.tile_bits, layout.grid.width),
+  }
+
+  Area { columns, rows: layout.rows(band) }
+}
+
+spec fn only_grow(before: [View], after: [View]) -> Bool {
+  after.size == before.size and every id, view in after { view.area().holds(before[id].area()) }
+}
+
+spec fn are_seen(views: [View], marks: [Snapped], ids: [u32], tile: Canvas) -> Bool {
+  every id in ids, column: Int, row: Int {
+    if tile.has(column, row) and is_front(marks, id, column, row) {
+      id < views.size and views[id].area().has(column, row)
+    }
+  }
+}
+
+proof fn tile_is_done(
+  before: [View],
+  after: [View],
+  marks: [Snapped],
+  ids: [u32],
+  layout: Layout,
+  band: Number,
+  tile: Number,
+) {
+  require band < layout.band_count(), only_grow(before, after)
+  require are_right(before, marks, band_area(layout, band, tile))
+  require lists(ids, marks, marks.size, layout.grid, :columns, layout.tile_bits, tile)
+  require every id in ids, column: Int, row: Int {
+    if layout.columns(tile).has(column)
+        and layout.rows(band).has(row)
+        and is_front(marks, id, column, row) {
+      after[id].area().has(column, row)
+    }
+  }
+
+  claim are_right(after, marks, band_area(layout, band, tile + 1))
+}
+
+// Whether the views hold the first of those that were found in a band.
+spec fn are_merged(views: [View], ids: [u32], found: [View], count: Int) -> Bool {
+  count <= ids.size and count <= found.size and every at in 0..count {
+    ids[at] < views.size and views[ids[at]].area().holds(found[at].area())
+  }
+}
+
+proof fn bands_make_page(
+  views: [View],
+  marks: [Snapped],
+  bands: [List<u32>],
+  found: [List<View>],
+  layout: Layout,
+) {
+  require views.size == marks.size, bands.size == layout.band_count(), found.size == bands.size
+  require every band, ids in bands {
+    lists(ids, marks, marks.size, layout.grid, :rows, layout.band_bits, band)
+      and are_right(
+        found[band],
+        ids.map(id => marks[id]),
+        band_area(layout, band, layout.tile_count()),
+      )
+      and are_merged(views, ids, found[band], ids.size)
+  }
+
+  claim are_right(views, marks, layout.grid.area())
+
+  prove every id in 0..marks.size, column: Int, row: Int {
+    if layout.grid.has(column, row) and is_front(marks, id, column, row) {
+      views[id].area().has(column, row)
+    }
+  } by {
+    pixel_is_in_parts(marks[id], layout, column, row)
+    band = row >> layout.band_bits
+    prove every at, listed in bands[band] {
+      if listed == id { views[id].area().has(column, row) }
+    } by {
+      prove is_front(bands[band].map(other => marks[other]), at, column, row)
+    }
+  }
+}
