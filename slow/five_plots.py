@@ -1,11 +1,13 @@
 #!/usr/bin/env python3
 """Times the program on five plots of 20 million marks each, at 600 and 2400 dpi.
+Each is run both without and with --drop-redundant.
 
     slow/five_plots.py FOLDER PROGRAM [OLD_PROGRAM]
 
 The plots take 2.7 GB, and are left in FOLDER for the next run. With an old program, it also checks
 that the two print the same report, and write files that are the same once they're decompressed.
 """
+import filecmp
 import hashlib
 import os
 import re
@@ -51,9 +53,9 @@ def make_plots(folder):
         os.rename(f"{folder}/{name}.part", f"{folder}/{name}.txt")
 
 
-def run(program, plot, dpi, out):
+def run(program, plot, dpi, out, *options):
     """Returns the seconds that it took, its peak memory in MB, and its report."""
-    command = [program, plot, "--dpi", str(dpi), "--out", f"{out}.pdf", "--preview", f"{out}.png"]
+    command = [program, plot, "--dpi", str(dpi), "--out", f"{out}.pdf", "--preview", f"{out}.png", *options]
     start = time.monotonic()
     child = subprocess.Popen(command, stdout=subprocess.PIPE)
     report = child.stdout.read()
@@ -103,6 +105,14 @@ def main(folder, program, old_program=None):
         seconds, megabytes, reports[name, dpi] = runs[2]
         pdf, png = (os.path.getsize(f"{out}.{kind}") / 1000 for kind in ("pdf", "png"))
         print(f"{name:10}{dpi:5} dpi {seconds:7.3f} s {megabytes:5.0f} MB   PDF {pdf:5.0f} KB   PNG {png:5.0f} KB", flush=True)
+
+    for name, dpi in cases:
+        out = f"{folder}/thinned"
+        runs = sorted(run(program, f"{folder}/{name}.txt", dpi, out, "--drop-redundant") for _ in range(5))
+        seconds, megabytes, report = runs[2]
+        kept, pdf = int(re.search(rb"marks kept: (\d+)", report)[1]), os.path.getsize(f"{out}.pdf") / 1000
+        assert filecmp.cmp(f"{out}.png", f"{folder}/{name}{dpi}.png", shallow=False), (name, dpi)
+        print(f"{name:10}{dpi:5} dpi {seconds:7.3f} s {megabytes:5.0f} MB   PDF {pdf:5.0f} KB   thinned to {kept}", flush=True)
 
     for name, dpi in cases if old_program else []:
         seconds, megabytes, report = run(old_program, f"{folder}/{name}.txt", dpi, f"{folder}/old")

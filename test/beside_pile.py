@@ -18,7 +18,8 @@ with open("plot", "w") as plot:
         plot.write(f"{rng.uniform(215.9, 216.1):.4f} {rng.uniform(143.9, 144.1):.4f} 12 #0000ff\n")
 
 command = [os.environ["PROGRAM"], "plot", "--dpi", "600", "--out", "f.pdf", "--preview", "f.png"]
-report = subprocess.run(command, stdout=subprocess.PIPE, text=True, check=True, timeout=40).stdout
+for options in ([], ["--drop-redundant"]):
+    report = subprocess.run(command + options, stdout=subprocess.PIPE, text=True, check=True, timeout=40).stdout
 
-# One speck shows in each pixel of columns 1751 to 1759 and rows 1151 to 1159.
-assert f"kept though hidden: {COUNT - 81}\n" in report, report
+    # One speck shows in each pixel of columns 1751 to 1759 and rows 1151 to 1159.
+    assert f"kept though hidden: {COUNT - 81}\n" in report, report

@@ -2,7 +2,7 @@
 """Runs a million marks through the built program, $PROGRAM, and checks its files with Python's zlib.
 
 The PDF is painted from its own outlines. That has to match both the preview, and a painting of all
-the input's marks that is worked out here.
+the input's marks that is worked out here. With --drop-redundant, it has to be the same again.
 """
 import os
 import random
@@ -117,9 +117,9 @@ with open("plot", "w") as plot:
     plot.write(text)
 
 
-def run(file, cores, **source):
+def run(file, cores, *options, **source):
     printed = subprocess.run(
-        [os.environ["PROGRAM"], file, "--dpi", str(DPI), "--out", "f.pdf", "--preview", "f.png"],
+        [os.environ["PROGRAM"], file, "--dpi", str(DPI), "--out", "f.pdf", "--preview", "f.png", *options],
         env={**os.environ, "STET_CORES": str(cores)}, stdout=subprocess.PIPE, text=True, check=True, **source,
     ).stdout
     with open("f.pdf", "rb") as pdf_file, open("f.png", "rb") as png_file:
@@ -139,3 +139,13 @@ assert f"marks read: {COUNT}\n" in report and f"marks kept: {len(written)}\n" in
 assert paint(written) == preview, "the preview isn't what the PDF draws"
 assert paint(snap(marks)) == preview, "dropping or reordering marks changed a pixel"
 assert len(written) < COUNT / 4 and len(pdf) < 4 * len(written), (len(written), len(pdf))
+
+thinned = run("-", 4, "--drop-redundant", input=text)
+for cores in (1, 3, 8):
+    assert run("plot", cores, "--drop-redundant") == thinned, f"the thinned files differ on {cores} cores"
+
+needed = list(read_pdf(thinned[1]))
+assert f"marks kept: {len(needed)}\n" in thinned[0], thinned[0]
+assert f"dropped though visible: {len(written) - len(needed)}\n" in thinned[0], thinned[0]
+assert thinned[2] == png and paint(needed) == preview, "dropping redundant marks changed a pixel"
+assert len(needed) < len(written), "no mark was redundant"

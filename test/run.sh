@@ -34,6 +34,8 @@ expect_exit 2 "$PROGRAM" plot --dpi 72 --out new.pdf --preview link
 expect_exit 0 test -L link
 expect_exit 1 test -e new.pdf
 
+expect_exit 2 "$PROGRAM" plot --dpi 72 --out f.pdf --preview f.png --drop-redundant=yes
+
 expect_exit 0 "$PROGRAM" --help
 expect_text out usage
 
@@ -46,6 +48,11 @@ printf 'page 14400 14400\n5 5 4 #ff0000\n' > largest
 expect_exit 0 "$PROGRAM" largest --dpi 2400 --out f.pdf --preview /dev/null
 expect_text out 'of 230400000000'
 
+# It can be thinned too.
+{ cat largest; echo '5 5 2 #ff0000'; } > largest_twice
+expect_exit 0 "$PROGRAM" largest_twice --dpi 2400 --out f.pdf --preview /dev/null --drop-redundant
+expect_text out 'dropped though visible: 1'
+
 # With one more dot per inch it's refused, though the pipe stays open.
 mkfifo pipe
 exec 3<> pipe
@@ -53,7 +60,7 @@ cat largest >&3
 expect_exit 2 timeout 20 "$PROGRAM" - --dpi 2401 --out f.pdf --preview f.png < pipe
 expect_text err 'use --dpi 2400 or less'
 
-# A huge page is thinned too.
+# Only the triangle is redundant, since the diamond is on the orange circle.
 cat > corners <<END
 page 14400 14400
 10 10 6 #1f77b4
