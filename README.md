@@ -35,6 +35,14 @@ If an output is the same file or pipe as standard output, as with `--out /dev/st
 
 Place the PDF at its own size. Its marks follow the edges of the printer's pixels, so they look stepped if you zoom in. Each size of mark has its own outline, so a small plot with many sizes can give a PDF that's larger than its input.
 
+## Plots that are sorted along an axis
+
+In a sorted plot, each mark shows a sliver, so it's kept, though the sliver lies on the same color. `--drop-redundant` drops those marks too. The PDF paints just the same pixels, the preview is the same, and the report gains the line `dropped though visible`, which counts them. "Marks dropped" includes them.
+
+It takes the marks that would be kept, from back to front. One is *redundant* if it overlaps another mark of the input, and the marks kept so far already paint exactly its color wherever it's in front. Bare paper has no color, so a white mark on nothing stays.
+
+It helps most when a plot is sorted and has long runs of one color, as a Manhattan plot or a time series does. Those keep about a hundredth as many marks at 2400 dpi. Shuffled plots lose only about a third more, and those with many colors hardly any.
+
 ## The input
 
     # The page comes first, and then the marks from back to front.
@@ -62,6 +70,21 @@ A file is read from its end, where the front marks are, so most buried marks are
 - **Very large marks in a tight pile** are all painted. A million 100 pt circles on nearly one spot take 0.4 s at 600 dpi, but 22 s at 2400.
 - **A huge page** has a huge preview. The largest, 200 inches each way, takes 17 s and 2 GB at 2400 dpi for a single mark. No page may have more pixels than that.
 
+With `--drop-redundant`, the same plots give:
+
+| Plot | Marks kept | PDF, KB | Seconds | Memory, MB |
+|-|-:|-:|-:|-:|
+| Three clouds | 31,000 / 32,000 | 101 / 126 | 0.09 / 0.17 | 18 / 22 |
+| Twenty clusters | 630,000 / 670,000 | 1,489 / 1,981 | 0.55 / 0.80 | 108 / 156 |
+| The Manhattan plot | 22,000 / 33,000 | 55 / 91 | 0.18 / 0.77 | 63 / 276 |
+| Mixed | 9,700 / 9,900 | 268 / 1,807 | 0.08 / 0.13 | 18 / 34 |
+| Survey data | 70 / 70 | 1 / 2 | 0.04 / 0.05 | 18 / 18 |
+
+That was on a machine where the first table's runs took about a quarter less time. The option's cost depends on how many marks would be kept without it. Most of its work is on one core, and it adds 30 to 100 bytes for each of those marks, and nothing for each pixel.
+- **If half of 20 million marks show,** a run at 2400 dpi takes 4 to 7 s and up to 1.7 GB, in place of 2 s and 0.9 GB.
+- **The largest page** still takes 2 GB. With a million marks on a background as large as the page, it takes up to 10 s longer.
+- **A lone speck that snaps onto its own color** can make it hold every mark, as a hidden one can without the option, to be sure that it overlaps none. The clouds at 2400 dpi then take 0.8 s and 500 MB.
+
 ## What's proved and what's tested
 
 Marks are dropped in two stages. Sieves drop most of them as the file is read, and those that are left are then judged exactly, reordered and written. Each stage is proved by itself, for every input on which it finishes. Two marks *overlap* if some point is inside both, and a mark *covers* a pixel if it holds that pixel's center.
@@ -69,9 +92,11 @@ Marks are dropped in two stages. Sieves drop most of them as the file is read, a
 **Proved of the marks that the sieves leave,** up to the list that the PDF is written from (src/slim.stet):
 - A mark that overlaps no other is kept.
 - Kept marks that overlap, as drawn or as snapped, stay in their order.
-- Dropping and reordering change no pixel of the snapped figure. The front mark at each pixel is kept, nothing after it covers that pixel, and every mark in the list is one of the figure's.
+- Dropping and reordering change no pixel of the snapped figure. The last mark to cover each pixel has the color of the figure's front mark there, a bare pixel stays bare, and every mark in the list is one of the figure's. Without `--drop-redundant`, that last mark is the front mark itself.
 
-The first and third take it as given that a mark which a sieve has flagged as hidden is hidden. They also need reordering to reach every mark, which isn't proved but is checked on every run. If it missed one, the program would stop and write nothing.
+All three hold with `--drop-redundant` too. The first and third take it as given that a mark which a sieve has flagged as hidden is hidden. They also need reordering to reach every mark, which isn't proved but is checked on every run. If it missed one, the program would stop and write nothing.
+
+**Proved of `--drop-redundant`,** given the snapped marks that would be kept without it, and which of them are lone (src/redundant.stet): a mark is kept just if it's lone, or is in front at a pixel of the page that the kept marks behind it leave bare or give another color. So each that isn't lone is needed. That a mark which is taken to be lone really overlaps no other is only tested, and so is that the PDF has just the marks which this step keeps.
 
 **Proved of each sieve,** given marks whose numbers are in range (src/sieve.stet):
 - It keeps each mark unflagged, unless that mark overlaps one in front of it, and marks in front cover all its pixels of the snapped figure.
@@ -90,6 +115,7 @@ The first and third take it as given that a mark which a sieve has flagged as hi
 **Only tested,** against slow, plain models on generated figures, some of them in many parts at 600 to 2400 dpi:
 - What joins the two stages: that the file's lines reach the sieves as the right marks, and that what the sieves leave has just those marks, in their order. So the three rules are also tested from end to end.
 - Hidden marks that overlap another *are* dropped, and "kept though hidden" is right. A program that kept every mark would pass the proofs.
+- With `--drop-redundant`, the PDF has just the marks that the rule gives, and taking any one out changes a pixel or leaves it bare, unless that mark overlaps no other. The preview is the same, and the report's counts are right.
 - The PDF's bytes draw the list that they're written from.
 - The preview's colors show what the PDF draws, and the count of changed pixels is exact.
 - Each kind of mistake in a figure is noticed, and a number means the same however it's spelled.
@@ -98,4 +124,4 @@ The first and third take it as given that a mark which a sieve has flagged as hi
 - An output on standard output has just the bytes of an ordinary file, and the report goes elsewhere (test/streams.py, on the built program).
 - The fast paths change nothing: lines read with vectors or from the file's end give the same marks, dropping marks early gives the same files, and reordering on several cores gives the same order.
 
-test/million.py also runs a million marks through the built program, paints the PDF with a reader of its own, and checks that a pipe and different numbers of cores give the same bytes. The PDF hasn't been tried in a real viewer or printer.
+test/million.py also runs a million marks through the built program, paints the PDF with a reader of its own, and checks that a pipe and different numbers of cores give the same bytes, with and without `--drop-redundant`. The PDF hasn't been tried in a real viewer or printer.
