@@ -81,7 +81,7 @@ With `--drop-redundant`, the same plots give:
 | Survey data | 70 / 70 | 1 / 2 | 0.04 / 0.05 | 18 / 18 |
 
 That was on a machine where the first table's runs took about a quarter less time. The option's cost depends on how many marks would be kept without it. Most of its work is on one core, and it adds 30 to 100 bytes for each of those marks, and nothing for each pixel.
-- **If half of 20 million marks show,** a run at 2400 dpi takes 4 to 7 s and up to 1.7 GB, in place of 2 s and 0.9 GB.
+- **If half of 20 million marks show,** a run at 2400 dpi takes 4 to 7 s and up to 1.7 GB, in place of about 2 s and up to 0.9 GB.
 - **The largest page** still takes 2 GB. With a million marks on a background as large as the page, it takes up to 10 s longer.
 - **A lone speck that snaps onto its own color** can make it hold every mark, as a hidden one can without the option, to be sure that it overlaps none. The clouds at 2400 dpi then take 0.8 s and 500 MB.
 
