@@ -1,7 +1,7 @@
 # Notes
 
 ## Open questions
-None.
+- Should `--min-size` drop a buried mark that overlaps no other at the sizes that the author wrote? Its ticket says that the marks which enlarged ones bury are dropped, but SPEC.md says that a mark which overlaps no other never is. For now rule 1 wins: such a mark is kept, and counts as "kept though hidden". So a field of dots that don't touch gets no lighter.
 
 ## Rules that must always hold
 1. A mark that overlaps no other as drawn is never dropped, however small it is, and even if it's off the page.
@@ -14,6 +14,8 @@ None.
 8. An output holds its PDF or its PNG, and nothing else.
 9. With `--drop-redundant`, the PDF paints the same pixels in the same colors as without it, and leaves the same pixels bare. The preview, "kept though hidden" and "pixels changed" are the same too.
 10. With `--drop-redundant`, every kept mark either overlaps no other or is needed: taking it alone out of the PDF would change a pixel or leave one bare.
+11. With `--min-size P`, no mark in the PDF is smaller than a mark of size P snaps to, and none of size P or more is snapped differently.
+12. With `--min-size P`, the preview has just the pixels that it would have if the smaller sizes had been raised to P in the input.
 
 ## Other rules
 - The compact figure is a PDF. Even its large marks have stepped outlines, since exact pixels matter more than the size of a small plot.
@@ -21,6 +23,8 @@ None.
 - Marks that only touch don't overlap.
 - A pixel takes the color of the front mark that holds its center. There's no anti-aliasing. For the count, the unsnapped figure is placed to 1/256 of a pixel, so a speck that misses every center prints nothing there.
 - When snapping is a tie, a mark moves right or up, and its size rounds up.
+- `--min-size P` is part of snapping: a mark under P is snapped as if its size were P. "As drawn" and "unsnapped" still mean the sizes as written. So those decide whether a mark overlaps no other, also for `--drop-redundant`, and the enlarged marks' pixels decide what's hidden or redundant.
+- P is spelled, rounded and limited as a mark's size is, with no blanks around it. Any other value is a wrong option.
 - The page is rounded up to whole pixels, at its top and right.
 - A page with too many pixels is refused as soon as its line has been read, without waiting for the marks. The preview is never scaled down.
 - A mark that's wholly off the page counts as hidden.
