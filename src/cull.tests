@@ -90,3 +90,29 @@ test "a mark that's said to overlap whatever hides its center does" (
     if model.covers(grid.snap(other).outline(), 5, 5) { expect model.overlaps(hidden, other) }
   }
 }
+
+test "a mark that an enlarged one buries is kept, unless it overlaps another as they were drawn" {
+  layout = Layout { ..small_page, grid: Grid { ..small_page.grid, min_size: 80_000 } }
+  (buried, speck) = (mark(:circle, 50_000, 50_000, 40_000), mark(:square, 25_000, 25_000, 1000))
+  large = Layout { ..layout, grid: Grid { ..layout.grid, min_size: 200_000 } }
+  expect kept_of([buried, speck], layout) == Kept { ids: [0, 1], hidden_count: 0 }
+  expect kept_of([buried, speck], large) == Kept { ids: [0, 1], hidden_count: 1 }
+  expect kept_of([buried, mark(:square, 40_000, 40_000, 1000)], large).ids == [1]
+}
+
+// The enlarged mark is as far away as it can be, or just too far to hide the center.
+test "a mark that's said to overlap an enlarged one that hides its center does" {
+  (first, side) = (each(Shape.all), each(1..16))
+  grid = Grid { ..small_page.grid, min_size: figure.Length(10_000 * side + each(-5000, 0, 4999)) }
+  size = grid.limits().speck_sizes[Int(first)]
+  offsets = [-1, 0, 1].flat_map(way => [-1, 0].map(less => 55_000 + 5000 * side * way + less))
+  for center in [50_000, 59_999] {
+    hidden = mark(first, center, center, size)
+    for x in offsets {
+      for y in offsets {
+        other = mark(:square, x, y, 1)
+        if model.covers(grid.snap(other).outline(), 5, 5) { expect model.overlaps(hidden, other) }
+      }
+    }
+  }
+}

@@ -1,8 +1,13 @@
-import ./figure { Page }
+import ./figure { Length, Page }
 import ./grid { Dpi }
 
-test "a footprint comes back as it was worked out" (page: Page, dpi: Dpi, mark: Mark) {
-  grid = Grid.new(page, dpi)
+test "a footprint comes back as it was worked out" (
+  page: Page,
+  dpi: Dpi,
+  mark: Mark,
+  min_size: Length,
+) {
+  grid = Grid.new(page, dpi, each(1, min_size))
   (footed, snapped) = (Footed.of(mark, grid), grid.snap(mark))
   expect footed.snapped() == snapped
   expect footed.footprint() == Area {

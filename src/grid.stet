@@ -17,7 +17,8 @@ pub type Dpi = Int where 1 <= it <= max_dpi
 pub type Pixels = i32 where 1 <= it <= 1 << 21
 pub type Pixel = i32 where -(1 << 24) <= it <= 1 << 24
 
-pub data Grid { dpi: Dpi, width: Pixels, height: Pixels }
+// A mark that's under `min_size` is snapped as if it had that size. No mark is under the default.
+pub data Grid { dpi: Dpi, width: Pixels, height: Pixels, min_size: Length = 1 }
 
 // A mark whose box is a whole number of pixels.
 pub data Snapped { left: Pixel, bottom: Pixel, size: Pixels, color: Color, shape: Shape }
@@ -29,8 +30,8 @@ pub spec fn Grid.is_page(self) -> Bool { @width <= 200 * @dpi and @height <= 200
 pub spec fn Grid.is_within_limit(self) -> Bool { @width * @height <= 230_400_000_000 }
 
 // The page is rounded up, so that none of it is cut off.
-pub fn Grid.new(page: Page, dpi: Dpi) -> Grid {
-  claim result.is_page() and result.dpi == dpi
+pub fn Grid.new(page: Page, dpi: Dpi, min_size: Length = 1) -> Grid {
+  claim result.is_page() and result.dpi == dpi and result.min_size == min_size
   claim 0 <= 720_000 * result.width - page.width * dpi < 720_000
   claim 0 <= 720_000 * result.height - page.height * dpi < 720_000
 
@@ -38,6 +39,7 @@ pub fn Grid.new(page: Page, dpi: Dpi) -> Grid {
     dpi,
     width: Pixels((Int(page.width) * dpi).ceil_div(units_per_inch)),
     height: Pixels((Int(page.height) * dpi).ceil_div(units_per_inch)),
+    min_size,
   }
 }
 
@@ -47,7 +49,9 @@ pub fn Grid.pixel_count(self) -> Int { Int(@width) * @height }
 // the dpi, is in 720,000ths of a pixel.
 pub spec fn rounded(n: Int) -> Int { (n + 360_000).floor_div(720_000) }
 
-pub spec fn Grid.snapped_size(self, size: Int) -> Int { max(rounded(size * @dpi), 1) }
+pub spec fn Grid.snapped_size(self, size: Int) -> Int {
+  max(rounded(max(size, @min_size) * @dpi), 1)
+}
 
 // Where a mark prints once it's snapped. Every claim about the snapped figure is in these terms.
 pub spec fn Grid.snapped(self, mark: Packed) -> Placement {
@@ -84,15 +88,16 @@ pub spec fn Grid.is_near(self, center: Int) -> Bool {
 pub inline fn Grid.snap(self, mark: Mark) -> Snapped {
   claim result.color == mark.color and result.shape == mark.shape
 
-  // The size is the nearest that's at least one pixel.
-  claim is_within_half_pixel(2 * result.size, 2 * mark.size * @dpi)
-    or (result.size == 1 and mark.size * @dpi < units_per_inch)
+  // The size is the nearest to its own or the minimum, whichever is larger, and at least one pixel.
+  spec wanted = max(mark.size, @min_size)
+  claim is_within_half_pixel(2 * result.size, 2 * wanted * @dpi)
+    or (result.size == 1 and wanted * @dpi < units_per_inch)
 
   // The center moves by at most half a pixel each way.
   claim is_within_half_pixel(2 * result.left + result.size, 2 * mark.x * @dpi)
   claim is_within_half_pixel(2 * result.bottom + result.size, 2 * mark.y * @dpi)
 
-  size = Pixels(max(nearest(Int(mark.size) * @dpi, units_per_inch), 1))
+  size = @pixels_across(mark.size)
   Snapped {
     left: @low_edge(mark.x, size),
     bottom: @low_edge(mark.y, size),
@@ -105,6 +110,10 @@ pub inline fn Grid.snap(self, mark: Mark) -> Snapped {
 // Both lengths are doubled, since a center may be in the middle of a pixel.
 spec fn is_within_half_pixel(pixels: Int, units_times_dpi: Int) -> Bool {
   -720_000 <= pixels * 720_000 - units_times_dpi <= 720_000
+}
+
+inline fn Grid.pixels_across(self, size: Length) -> Pixels {
+  Pixels(max(nearest(Int(max(size, @min_size)) * @dpi, units_per_inch), 1))
 }
 
 inline fn Grid.low_edge(self, center: Coordinate, size: Pixels) -> Pixel {
@@ -147,9 +156,10 @@ pub fn Snapped.middle(self) -> (Int, Int) {
 
 // Returns columns or rows that include all those of a mark, both as drawn and as snapped.
 pub inline fn Grid.reach(self, center: Int, size: Int) -> Span {
+  enlarged = max(size, @min_size)
   Span {
-    start: ((2 * center - size) * @dpi).floor_div(2 * units_per_inch) - 1,
-    end: ((2 * center + size) * @dpi).floor_div(2 * units_per_inch) + 2,
+    start: ((2 * center - enlarged) * @dpi).floor_div(2 * units_per_inch) - 1,
+    end: ((2 * center + enlarged) * @dpi).floor_div(2 * units_per_inch) + 2,
   }
 }
 
@@ -203,7 +213,7 @@ pub fn Grid.limits(self) -> Limits {
     width: u32((Int(@width) * units_per_inch).ceil_div(@dpi)),
     height: u32((Int(@height) * units_per_inch).ceil_div(@dpi)),
     speck_sizes: fixed.filled_by(
-      k => i32((speck_tenths(Shape.all[k]) * (units_per_inch / 10)).ceil_div(@dpi))
+      k => i32((@speck_limit(Shape.all[k]) * (units_per_inch / 10)).ceil_div(@dpi))
     ),
   }
 }
@@ -222,7 +232,7 @@ pub fn Grid.area(self) -> Area {
 }
 
 pub spec fn Grid.is_speck(self, mark: Packed) -> Bool {
-  mark.size * @dpi < 72_000 * speck_tenths(mark.shape())
+  mark.size * @dpi < 72_000 * @speck_limit(mark.shape())
 }
 
 // Whether a mark is a speck, or its center is off the page.
@@ -262,6 +272,20 @@ pub proof fn only_overlap_hides(grid: Grid, mark: Packed, other: Packed) {
 
 pub inline fn Limits.is_speck(self, size: i32, look: u32) -> Bool {
   size < @speck_sizes[shape_number(look)]
+}
+
+// The size from which a shape isn't a speck, in tenths of a pixel. An enlarged mark may be no more
+// than a point as it was drawn, so the shape has to hold the center of any that hides its own.
+fn Grid.speck_limit(self, shape: Shape) -> Int {
+  max(speck_tenths(shape), tenths_around_square(shape) * (@pixels_across(@min_size) + 1))
+}
+
+// The size from which a shape holds a square at its center, in tenths of the square's side.
+table tenths_around_square(shape: Shape) -> Int {
+  :square   => 10
+  :circle   => 15
+  :diamond  => 20
+  :triangle => 30
 }
 
 // The size from which a shape holds all that's within 1.25 pixels of its center each way, in tenths

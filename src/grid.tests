@@ -39,8 +39,29 @@ test "the largest marks fit at the finest resolution" {
   }
 }
 
-test "a mark's reach has all its pixels, as drawn and as snapped" (dpi: Dpi, mark: Mark) {
-  grid = Grid.new(inch, dpi)
+test "a mark under the minimum is snapped as if it had that size, and any other as usual" (
+  dpi: Dpi,
+  mark: Mark,
+  min_size: Length,
+) {
+  (grid, plain) = (Grid.new(inch, dpi, min_size), Grid.new(inch, dpi))
+  expect grid.snap(mark) == plain.snap(model.raised([mark], min_size)[0])
+  expect grid.outline(mark) == plain.outline(mark)
+}
+
+test "a minimum that snaps to one pixel makes no more marks specks" (dpi: Dpi) {
+  expect Grid.new(inch, dpi, Length(units_per_inch / dpi))
+      .limits().speck_sizes
+      .map(size => Int(size))
+    == Shape.all.map(shape => (72_000 * speck_tenths(shape)).ceil_div(dpi))
+}
+
+test "a mark's reach has all its pixels, as drawn and as snapped" (
+  dpi: Dpi,
+  mark: Mark,
+  min_size: Length,
+) {
+  grid = Grid.new(inch, dpi, each(1, min_size))
   for outline in [grid.outline(mark), grid.snap(mark).outline()] {
     expect outline.columns().common(grid.reach(mark.x, mark.size)) == outline.columns()
   }

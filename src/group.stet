@@ -151,7 +151,7 @@ pub inline fn Group.as_snapped(self, grid: Grid) -> Outlines {
   scale = Scale.new(grid.dpi)
   var xs = [i32(0); group_size], ys = [i32(0); group_size], radii = [i32(0); group_size]
   for k in 0..group_size {
-    size = max(scale.nearest(@sizes[k]), 1)
+    size = max(scale.nearest(max(@sizes[k], grid.min_size)), 1)
     radius = size *% (subpixels / 2)
     xs[k] = scale.nearest(@xs[k], -size) *% subpixels +% radius
     ys[k] = scale.nearest(@ys[k], -size) *% subpixels +% radius

@@ -8,6 +8,7 @@ test "a group is placed just as the grid would place its marks" (
   any_dpi: Dpi,
   x: NearPage,
   like: Mark,
+  min_size: Length,
 ) {
   // Most of these are ties, or just short of one.
   marks = [1, 300, 600, 360_000].flat_map(step => [0, 1].map(less => Mark {
@@ -18,7 +19,7 @@ test "a group is placed just as the grid would place its marks" (
   }))
 
   for dpi in [any_dpi, 600, 9599] {
-    grid = Grid.new(Page { width: 1, height: 1 }, dpi)
+    grid = Grid.new(Page { width: 1, height: 1 }, dpi, each(1, min_size))
     (drawn, snapped) = (group_of(marks).as_drawn(grid), group_of(marks).as_snapped(grid))
     for k, mark in marks {
       expect outline_in(drawn, k, mark.shape) == grid.outline(mark)

@@ -1,6 +1,6 @@
 // Refuses a page that has too many pixels to draw.
 
-import ./figure { Page }
+import ./figure { Length, Page }
 import ./grid { Dpi, Grid, max_dpi }
 
 // This is the largest page at 2400 dpi.
@@ -19,11 +19,13 @@ spec fn pixels_at(page: Page, dpi: Int) -> Int {
   (page.width * dpi).ceil_div(720_000) * (page.height * dpi).ceil_div(720_000)
 }
 
-pub fn checked_grid(page: Page, dpi: Dpi) -> Grid {
+pub fn checked_grid(page: Page, dpi: Dpi, min_size: Length = 1) -> Grid {
   claim fails == (pixels_at(page, dpi) > 230_400_000_000)
-  claim if succeeds { result == Grid.new(page, dpi) and result.is_within_limit() }
+  claim if succeeds {
+    result == Grid.new(page, dpi, min_size) and result.is_within_limit()
+  }
 
-  grid = Grid.new(page, dpi)
+  grid = Grid.new(page, dpi, min_size)
   if grid.pixel_count() > max_pixels {
     fail TooManyPixels { pixels: grid.pixel_count(), dpi, highest_dpi: highest_dpi(page) }
   }

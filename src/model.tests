@@ -1,5 +1,5 @@
 // Slow and obvious versions of the program's rules, for the tests to compare it with.
-import ./figure { Color, Mark }
+import ./figure { Color, Length, Mark }
 import ./grid { Grid, Snapped }
 import ./raster { Area, Outline }
 
@@ -107,6 +107,11 @@ pub fn is_within(mark: Mark, area: Area, grid: Grid) -> Bool {
     span.start * 1_440_000 <= (2 * center - mark.size) * grid.dpi
       and (2 * center + mark.size) * grid.dpi <= span.end * 1_440_000
   })
+}
+
+// Returns the marks as they'd be if their author had raised the smaller sizes to a minimum.
+pub fn raised(marks: [Mark], min_size: Length) -> List<Mark> {
+  marks.map(mark => if mark.size < min_size { Mark { ..mark, size: min_size } } else { mark })
 }
 
 pub const white = Color { red: 255, green: 255, blue: 255 }
