@@ -7,6 +7,7 @@ import cores
 import io
 import parallel
 import ./columns { Columns }
+import ./figure { Length }
 import ./formats { Formats }
 import ./grid { Dpi, Grid }
 import ./limit { TooManyPixels }
@@ -26,16 +27,16 @@ type Body = in_file(Lines) | held(List<Columns>)
 data Lines { file: io.File, opened: io.Stat, start: Size, end: Size, lines_before: Int }
 
 // Opens a file, or standard input if there's none, and reads at least as far as its page.
-pub fn open(path: Path?, dpi: Dpi, sizes: Sizes = Sizes {}) -> Input {
-  file = open_plain_file(path) else return read_all(io.reader_or_stdin(path), dpi, sizes)
+pub fn open(path: Path?, dpi: Dpi, sizes: Sizes = Sizes {}, min_size: Length = 1) -> Input {
+  file = open_plain_file(path) else return read_all(io.reader_or_stdin(path), dpi, min_size, sizes)
   opened = file.stat()
   end = Size(opened.size)
   if end < sizes.part {
-    return unless_changed(file, opened, () => read_all(file.reader(), dpi, sizes))
+    return unless_changed(file, opened, () => read_all(file.reader(), dpi, min_size, sizes))
   }
 
   var reader = file.reader(), parser = Parser.new()
-  grid = unless_changed(file, opened, () => read_page(edit reader, edit parser, dpi))
+  grid = unless_changed(file, opened, () => read_page(edit reader, edit parser, dpi, min_size))
   lines = Lines { file, opened, start: reader.position(), end, lines_before: parser.lines_read }
   Input { grid, body: :in_file(lines), sizes }
 }
@@ -61,9 +62,9 @@ fn check_unchanged(file: io.File, opened: io.Stat) {
 }
 
 // Waits for nothing after the page's line, so a page with too many pixels is refused at once.
-fn read_page(edit reader: io.Reader, edit parser: Parser, dpi: Dpi) -> Grid {
+fn read_page(edit reader: io.Reader, edit parser: Parser, dpi: Dpi, min_size: Length) -> Grid {
   while parser.page is none and reader.read_until('\n') is some(line) { parser.add(line + ['\n']) }
-  limit.checked_grid(parser.expect_page(), dpi)
+  limit.checked_grid(parser.expect_page(), dpi, min_size)
 }
 
 fn open_plain_file(path: Path?) -> io.File? {
@@ -71,9 +72,9 @@ fn open_plain_file(path: Path?) -> io.File? {
   if (try io.stat(name)).kind is :file { io.open(name) } else { none }
 }
 
-fn read_all(take source: io.Reader, dpi: Dpi, sizes: Sizes) -> Input {
+fn read_all(take source: io.Reader, dpi: Dpi, min_size: Length, sizes: Sizes) -> Input {
   var reader = source, parser = Parser.new(), wanted = sizes.block
-  grid = read_page(edit reader, edit parser, dpi)
+  grid = read_page(edit reader, edit parser, dpi, min_size)
   while reader.fill(wanted) >= wanted {
     if reader.buffered().find_last('\n') is some(last) {
       parser.add(reader.buffered()[..last + 1])

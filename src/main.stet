@@ -1,4 +1,4 @@
-// slim FILE --dpi N --out FIGURE.pdf --preview PREVIEW.png [--drop-redundant]
+// slim FILE --dpi N --out FIGURE.pdf --preview PREVIEW.png [--min-size P] [--drop-redundant]
 //
 // Only this module writes files, and only input.stet reads one.
 import cli
@@ -8,7 +8,7 @@ import unix { Stderr, Terminal }
 import ./grid { Dpi }
 import ./input
 import ./limit
-import ./parse
+import ./parse { MarkSize }
 import ./slim { Slimmed }
 
 // Shrinks a scatter plot, by dropping hidden marks and snapping the rest to a printer's pixels.
@@ -20,10 +20,11 @@ data Options {
   dpi: Dpi,              // the printer's resolution, in pixels per inch
   out: cli.File,         // where to write the compact figure, as a PDF
   preview: cli.File,     // where to write the preview, as a PNG
+  min_size: MarkSize?,   // print smaller marks at this size, in points (0.0001 to 14400)
   drop_redundant: Bool,  // also drop the marks that only show over their own color
 }
 
-Options is cli.Cli { file as "FILE" }
+Options is cli.Cli { file as "FILE", min_size as "--min-size P" }
 
 fn Options.has_output(self, path: Path) -> Bool {
   io.is_same_file(path, @out.path()) or io.is_same_file(path, @preview.path())
@@ -41,7 +42,7 @@ fn check_paths(options: Options) {
 }
 
 fn read_and_slim(options: Options) -> Slimmed {
-  source = input.open(options.file.path(), options.dpi)
+  source = input.open(options.file.path(), options.dpi, min_size: options.min_size?.units else 1)
   slim.slim(source.grid, care => source.sift(care), options.drop_redundant)
 }
 

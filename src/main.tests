@@ -324,3 +324,116 @@ test "a sorted plot in two colors is thinned" with scenarios {
     expect thinned_report(text, 600) == counts_of(41, 21, 0, 20) + "pixels changed: 49 of 60000\n"
   })
 }
+
+// Returns the report of a run with --min-size, which has to write the same from a file and from
+// standard input.
+fn enlarged_report(text: Str, options: Str, dpi: Dpi = 72) -> Text {
+  write_file("fine", text)
+  result = run_command("fine --dpi {dpi} --out f.pdf --preview f.png --min-size {options}")
+  expect result == CommandResult { stdout: result.stdout }
+  expect run_command("- --dpi {dpi} --out g.pdf --preview g.png --min-size {options}", input: text)
+    == result
+  expect read_file_bytes("f.pdf") == read_file_bytes("g.pdf")
+  expect read_file_bytes("f.png") == read_file_bytes("g.png")
+  result.stdout
+}
+
+fn report_of(total: Int, kept: Int, hidden: Int, changed: Str) -> Text {
+  """
+    marks read: {total}
+    marks dropped: {total - kept}
+    marks kept: {kept}
+    kept though hidden: {hidden}
+    pixels changed: {changed}
+
+    """
+}
+
+fn written_sizes() -> List<Int> {
+  read_pdf(read_file_bytes("f.pdf") else []).map(mark => Int(mark.size)).sorted()
+}
+
+test "only the marks under the minimum are enlarged, which counts as a change" with scenarios {
+  text = "page 30 10\n5 5 2 #000000 square\n15 5 4 #000000 square\n25 5 6 #000000 square\n"
+  with_tool(() => {
+    expect enlarged_report(text, "4") == report_of(3, 3, 0, "12 of 300")
+    expect written_sizes() == [4, 4, 6] and written_lefts() == [3, 13, 22]
+  })
+}
+
+test "a mark that an enlarged one buries is dropped" with scenarios {
+  text = "page 10 10\n5 5 3 #ff0000 square\n5 5 2 #0000ff square\n"
+  with_tool(() => {
+    expect enlarged_report(text, "4") == report_of(2, 1, 0, "12 of 100")
+  })
+}
+
+test "a mark that was hidden or off the page may show once it's enlarged" with scenarios {
+  text = "page 20 10\n7 5 2 #ff0000 square\n5 5 6 #000000 square\n21 5 2 #00ff00 square\n"
+  with_tool(() => {
+    expect enlarged_report(text, "4") == report_of(3, 3, 0, "8 of 200")
+  })
+}
+
+test "redundant marks are judged by the enlarged marks' pixels" with scenarios {
+  text = "page 20 10\n5 5 6 #000000 square\n5 5 2 #000000 square\n7 5 2 #000000 square\n"
+  with_tool(() => {
+    expect enlarged_report(text, "4 --drop-redundant")
+      == counts_of(3, 2, 0, 1) + "pixels changed: 4 of 200\n"
+  })
+}
+
+test "each shape is enlarged, and the minimum may have an exponent" with scenarios {
+  text = "page 12 6\n3 3 0.06 #1f77b4\n6 3 0.06 #ff7f0e diamond\n9 3 0.06 #2ca02c triangle\n"
+  with_tool(() => {
+    expect enlarged_report(text, "2.4e-1", 2400) == report_of(3, 3, 0, "114 of 80000")
+    expect written_sizes() == [8, 8, 8]
+  })
+}
+
+test "the minimum is snapped as any size is" with scenarios {
+  text = "page 10 10\n5 5 4 #ff0000 square\n5 5 2 #0000ff square\n"
+  with_tool(() => {
+    expect enlarged_report(text, "2.4") == report_of(2, 2, 0, "0 of 100")
+  })
+}
+
+test "a mark that overlaps no other as written stays, though it's buried or redundant"
+    with scenarios {
+  text = "page 10 10\n4.6 5 0.1 #000000 square\n5 5 0.1 #000000 square\n"
+  with_tool(() => {
+    expect enlarged_report(text, "4") == report_of(2, 2, 1, "16 of 100")
+    expect enlarged_report("{text}5 5.2 6 #000000 square\n", "4") == report_of(3, 1, 0, "0 of 100")
+    expect enlarged_report("page 10 10\n3 5 4 #000000\n5.1 5 0.1 #000000\n", "40 --drop-redundant")
+      == counts_of(2, 2, 1, 0) + "pixels changed: 88 of 100\n"
+
+    // The speck is in front, and all of it that's on the page lies on the square.
+    beside = "page 10 10\n5 5 10 #000000 square\n10.5 5 0.1 #000000\n"
+    expect enlarged_report(beside, "4 --drop-redundant")
+      == counts_of(2, 2, 0, 0) + "pixels changed: 0 of 100\n"
+  })
+}
+
+test "the minimum is rounded and limited as a mark's size is" with scenarios {
+  (size, pixels) =
+    each(("0.00005", 1), ("2.49994", 2), ("2.49995", 3), ("+.4E1", 4), ("14400.00004", 14_400))
+  with_tool(() => {
+    _ = enlarged_report("page 10 10\n5 5 0.0001 #000000 square\n", size)
+    expect written_sizes() == [pixels]
+  })
+}
+
+test "any other minimum is a wrong option, and nothing is written" with scenarios {
+  with_tool(() => {
+    for size in [
+      "0", "14400.0001", "0.00004", "14400.00005", "-1", "", "1pt", "1,5", "nan", "1e99",
+    ] {
+      expect run_command("plot {to_files} --min-size{if size == "" { "=" } else { " " }}{size}")
+        == refusal(2, "--min-size must be a number from 0.0001 to 14400 (see --help)")
+    }
+
+    missing = run_command("plot {to_files} --min-size")
+    expect missing.exit_code == 2 and missing.stderr.contains("--min-size")
+    expect read_file_bytes("f.pdf") is none and read_file_bytes("f.png") is none
+  })
+}

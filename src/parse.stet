@@ -139,6 +139,23 @@ fn find_mistake(text: [u8]) -> Progress {
   progress
 }
 
+// A mark's size by itself, as an option gives it.
+pub data MarkSize { units: Length }
+
+pub MarkSize is Shown, FromText {
+  misfit = "must be a number from 0.0001 to 14400"
+
+  fn text(self) -> Text {
+    "{@units / units_per_point}.{(@units % units_per_point).zero_pad(figure.unit_places)}"
+  }
+
+  fn read(text: Str) -> MarkSize? {
+    if text.bytes.any(byte => ends_field(byte)) { return none }
+    var fields = Fields { text }
+    MarkSize { units: try fields.length() }
+  }
+}
+
 // A position in the text. Each method that reads a field also skips the blanks after it.
 type Fields { text: [u8], at: Size = 0 }
 

@@ -218,3 +218,10 @@ test "the shortest lines, blank lines and long lines fill whole windows" {
   line = each("1 1 1 #000000\n", "\n", "{" ".repeat(9000)}1 1 1 #000000\n", "\u{0}".repeat(99))
   check_against_plain(line.repeat(20_000 / line.size))
 }
+
+test "a size by itself reads back from its text, but not with anything around it" (size: MarkSize) {
+  expect MarkSize.read("{size}") == size
+  for extra in [" ", "\t", "\r", "\n", " 1", "x"] {
+    expect MarkSize.read("{size}{extra}") is none and MarkSize.read("{extra}{size}") is none
+  }
+}
