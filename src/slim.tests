@@ -330,3 +330,102 @@ test "a redundant speck is dropped, though all that it overlaps was sifted out" 
   expect thin_figure(Figure { page: square_page, marks: marks[1..] }, 72).report
     .contains("marks kept: 2\n")
 }
+
+// Returns a minimum that's just at, just over or well away from some mark's size.
+fn minimum_for(marks: [Mark], seed: u32) -> figure.Length {
+  var rng = random.new(seed)
+  size = rng.choice(marks)?.size else 1
+  figure.Length([size, size + 1, 1 + rng.below(size), 1 + rng.below(3 * size)][rng.below(4)])
+}
+
+fn slim_on(grid: Grid, marks: [Mark], drops_redundant: Bool = false) -> Slimmed {
+  slim(grid, care => sieve.sift(samples.pieces_of(marks, 200), grid, care), drops_redundant)
+}
+
+test "with a minimum, the pixels are the raised figure's, and overlap is the author's" (
+  seed: u32,
+  kind: Kind,
+  count: u8,
+) {
+  drawn = samples.cloud(seed, kind, count / 4)
+  (plain, min_size) = (Grid.new(drawn.page, [30, 72][seed % 2]), minimum_for(drawn.marks, seed))
+  raised = model.raised(drawn.marks, min_size)
+  snapped = raised.map(mark => plain.snap(mark))
+  slimmed = slim_on(Grid { ..plain, min_size }, drawn.marks)
+  written = read_pdf(slimmed.pdf)
+  ids = written.map(mark => id_of(mark.color))
+  expect written == ids.map(id => snapped[id])
+
+  showing = Set.of(model.paint(plain, snapped.map(mark => mark.outline())).filter_map(id => id))
+  expect ids.sorted() == List
+    .filled_by(snapped.size, id => id)
+    .filter(id => showing.has(id) or model.is_isolated(drawn.marks, id))
+  for position, front in ids {
+    for back in ids[..position] {
+      if back >= front {
+        expect not model.overlaps(drawn.marks[back], drawn.marks[front])
+      }
+    }
+  }
+
+  printed = model.print_snapped(plain, snapped)
+  expect model.print_snapped(plain, written) == printed
+  expect read_png(slimmed.png).pixels == printed and slimmed.png == slim_on(plain, raised).png
+
+  original = model.print_drawn(plain, drawn.marks)
+  changed = List.filled_by(printed.size, i => Int(printed[i] != original[i])).sum()
+  expect slimmed.report.lines()[2..] == [
+    "marks kept: {ids.size}",
+    "kept though hidden: {ids.size - showing.size}",
+    "pixels changed: {changed} of {printed.size}",
+  ]
+}
+
+test "with a minimum, the enlarged marks' pixels say which are redundant" (
+  seed: u32,
+  kind: Kind,
+  count: u8,
+) {
+  drawn = two_color_cloud(seed, kind, count / 3)
+  (plain, min_size) = (Grid.new(drawn.page, [30, 72][seed % 2]), minimum_for(drawn.marks, seed))
+  snapped = model.raised(drawn.marks, min_size).map(mark => plain.snap(mark))
+  showing = Set.of(model.paint(plain, snapped.map(mark => mark.outline())).filter_map(id => id))
+  is_lone = List.filled_by(snapped.size, id => model.is_isolated(drawn.marks, id))
+  survivors = List.filled_by(snapped.size, id => id).filter(id => showing.has(id) or is_lone[id])
+  kept = model.not_redundant(
+    plain,
+    survivors.map(id => snapped[id]),
+    survivors.map(id => is_lone[id]),
+  ).map(position => drawn.marks[survivors[position]])
+
+  grid = Grid { ..plain, min_size }
+  (thinned, whole) = (slim_on(grid, drawn.marks, true), slim_on(grid, drawn.marks))
+  expect thinned.pdf == pdf.file(grid, reorder.arrange(samples.footed(kept, grid), grid).parts)
+  expect thinned.png == whole.png and thinned.report.lines().last() == whole.report.lines().last()
+  expect thinned.report.contains("dropped though visible: {survivors.size - kept.size}\n")
+}
+
+test "with a minimum, sifting a file in parts changes nothing that's written" (
+  seed: u32,
+  dpi: PrintDpi,
+  drops_redundant: Bool,
+) {
+  set_time_limit(120s)
+  drawn = piles(seed, dpi)
+
+  // A sieve only drops marks that are well over the minimum, so it's often made small.
+  min_size = figure.Length(1 + minimum_for(drawn.marks, seed) / [1, 3, 8][seed % 3])
+  io.save("plot", samples.text_of(drawn))
+  source = input.open("plot", dpi, Sizes { piece: 1500, part: 1500 }, min_size)
+  slimmed = slim(source.grid, care => source.sift(care), drops_redundant)
+  grid = Grid.new(drawn.page, dpi, min_size)
+  expect slimmed
+    == if drops_redundant {
+      thin_unsifted(drawn.marks, grid)
+    } else {
+      slim_unsifted(drawn.marks, grid)
+    }
+
+  expect slimmed.png
+    == slim_unsifted(model.raised(drawn.marks, min_size), Grid.new(drawn.page, dpi)).png
+}
