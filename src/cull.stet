@@ -2,7 +2,7 @@
 // figure, and it overlaps another mark as they were drawn.
 //
 // The second test isn't implied by the first. Two specks that don't touch can snap to one pixel,
-// and a mark that's off the page shows nowhere.
+// an enlarged mark can bury one that it didn't touch, and a mark that's off the page shows nowhere.
 //
 // If it's asked to, it then drops the redundant marks from those that are left.
 

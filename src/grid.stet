@@ -80,6 +80,20 @@ pub proof fn placements_are_outlines(grid: Grid, mark: Packed) {
   claim grid.outline(mark.mark()).placement() == grid.drawn(mark)
 }
 
+// Under a minimum, a mark is snapped just as it would be without one, had its size been raised.
+pub proof fn enlarging_is_raising(grid: Grid, mark: Packed) {
+  spec plain = Grid { ..grid, min_size: 1 }
+  spec raised = if mark.size < grid.min_size {
+    Packed { ..mark, size: grid.min_size }
+  } else {
+    mark
+  }
+
+  claim grid.snap(mark.mark()) == plain.snap(raised.mark())
+  claim grid.snapped(mark) == plain.snapped(raised) and grid.drawn(mark) == plain.drawn(mark)
+  claim grid.snap(mark.mark()).size >= plain.snapped_size(grid.min_size)
+}
+
 // Whether a center is close enough to the largest page for any mark there to reach it.
 pub spec fn Grid.is_near(self, center: Int) -> Bool {
   -1_000_000 * 720_000 <= center * @dpi <= 3_100_000 * 720_000
@@ -235,6 +249,10 @@ pub spec fn Grid.is_speck(self, mark: Packed) -> Bool {
   mark.size * @dpi < 72_000 * @speck_limit(mark.shape())
 }
 
+pub proof fn only_specks_are_enlarged(grid: Grid, mark: Packed) {
+  claim grid.is_speck(mark) or mark.size >= grid.min_size
+}
+
 // Whether a mark is a speck, or its center is off the page.
 pub spec fn Grid.can_hide_alone(self, mark: Packed) -> Bool {
   @is_speck(mark) or not @has(@pixel_at(mark.x), @pixel_at(mark.y))
@@ -264,9 +282,13 @@ pub proof fn only_overlap_hides(grid: Grid, mark: Packed, other: Packed) {
 
   covers_its_center(grid, mark)
   if grid.snapped(other).covers(column, row) {
-    point = point_near(grid, other, column, row)
-    contains_point_near(grid, other, column, row)
-    contains_all_near_center(grid, mark, point)
+    if other.size < grid.min_size {
+      contains_enlarged_center(grid, mark, other)
+    } else {
+      point = point_near(grid, other, column, row)
+      contains_point_near(grid, other, column, row)
+      contains_all_near_center(grid, mark, point)
+    }
   }
 }
 

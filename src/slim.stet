@@ -47,6 +47,7 @@ fn finish(take sifted: Sifted, grid: Grid, drops_redundant: Bool = false) -> Sli
   spec survivors = kept.batches
   arranged = reorder.arrange(take kept.batches, grid)
   proof rules_are_kept(arranged, survivors, marks, grid, drops_redundant)
+  proof minimum_is_kept(arranged, marks, grid)
   kept_count = arranged.parts.sum(part => part.size)
   redundant_line =
     kept.thinning.map(thinning => "dropped though visible: {thinning.dropped_count}\n") else ""
@@ -78,6 +79,7 @@ fn pdf_of(
   drops_redundant: ProofOnly<Bool>,
 ) -> List<u8> {
   proved require is_snapped_from(arranged, marks, grid)
+  proved require keeps_minimum(arranged, marks, grid)
   proved require keeps_overlaps_in_order(arranged, marks, grid)
   proved require if skips_are_hidden(marks, grid) {
     keeps_lone_marks(arranged, marks)
@@ -95,6 +97,19 @@ spec fn is_snapped_from(arranged: Arranged, marks: [Batch], grid: Grid) -> Bool 
     if arranged.has(slot) {
       arranged.place_of(slot).is_in(marks)
         and arranged.at(slot) == grid.snap(stored_at(marks, arranged.place_of(slot)).mark())
+    }
+  }
+}
+
+// No mark that's written is smaller than one of the minimum size snaps to, and those that were
+// large enough are snapped as they would be without a minimum.
+spec fn keeps_minimum(arranged: Arranged, marks: [Batch], grid: Grid) -> Bool {
+  plain = Grid { ..grid, min_size: 1 }
+  every slot: Slot {
+    if arranged.has(slot) and arranged.place_of(slot).is_in(marks) {
+      mark = stored_at(marks, arranged.place_of(slot)).mark()
+      arranged.at(slot).size >= plain.snapped_size(grid.min_size)
+        and if mark.size >= grid.min_size { arranged.at(slot) == plain.snap(mark) }
     }
   }
 }

@@ -4,6 +4,9 @@
 // the other mark by half a pixel, and widens it by a quarter. So the other has a point within 1.25
 // pixels of the center, and all of those are in the first mark.
 //
+// If the other was enlarged to n pixels, its center is within (n + 1) / 2 pixels of the first's,
+// and so is in the first mark too.
+//
 // Lengths here are in doubled units times the dpi, of which a pixel has 1,440,000.
 part of grid
 
@@ -43,7 +46,7 @@ spec fn point_near(grid: Grid, mark: Packed, column: Int, row: Int) -> Point {
 }
 
 proof fn contains_point_near(grid: Grid, mark: Packed, column: Int, row: Int) {
-  require grid.snapped(mark).covers(column, row)
+  require grid.snapped(mark).covers(column, row), mark.size >= grid.min_size
 
   spec point = point_near(grid, mark, column, row)
   claim overlap.contains(mark.mark(), point)
@@ -92,4 +95,29 @@ proof fn contains_all_near_center(grid: Grid, mark: Packed, point: Point) {
 proof fn middle_is_interior(shape: Shape, radius: Int, x: Int, y: Int) {
   require radius >= 72_000 * speck_tenths(shape), x.abs() <= 1_800_001, y.abs() <= 1_800_001
   claim overlap.is_interior(shape, radius, x, y)
+}
+
+proof fn contains_enlarged_center(grid: Grid, mark: Packed, other: Packed) {
+  require not grid.is_speck(mark), other.size < grid.min_size
+  require grid.snapped(other).covers(grid.pixel_at(mark.x), grid.pixel_at(mark.y))
+  claim overlap.share_a_point(mark.mark(), other.mark())
+
+  side = grid.snapped_size(other.size) + 1
+  point = Point { x: 2 * other.x * grid.dpi, y: 2 * other.y * grid.dpi, scale: grid.dpi }
+  (x, y) = (point.x - 2 * mark.x * grid.dpi, point.y - 2 * mark.y * grid.dpi)
+  square_is_interior(mark.shape(), mark.size * grid.dpi, side, x, y)
+  overlap.shared_at(mark.mark(), other.mark(), point)
+}
+
+proof fn square_is_interior(shape: Shape, radius: Int, side: Int, x: Int, y: Int) {
+  require radius >= 72_000 * tenths_around_square(shape) * side
+  require x.abs() < 720_000 * side, y.abs() < 720_000 * side
+  claim overlap.is_interior(shape, radius, x, y)
+
+  if shape is :circle { square_is_in_circle(x, y, 720_000 * side, radius) }
+}
+
+proof fn square_is_in_circle(x: Int, y: Int, half: Int, radius: Int) {
+  require x.abs() < half, y.abs() < half, 2 * radius >= 3 * half
+  claim x * x + y * y < radius * radius
 }

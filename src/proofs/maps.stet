@@ -127,6 +127,7 @@ proof fn Maps.box_has_square(
     )
     is_in_square(mark.x, other.x, bits, side)
     is_in_square(mark.y, other.y, bits, side)
+    grid.only_specks_are_enlarged(@grid, other)
     stays_in_box(@grid, other, column, row, x, y, side, half)
     edges_are_rounded(@grid.dpi, x, side, half)
     edges_are_rounded(@grid.dpi, y, side, half)
@@ -164,7 +165,7 @@ proof fn stays_in_box(
 ) {
   require x <= mark.x < x + side,
     y <= mark.y < y + side,
-    mark.size <= 2 * half,
+    grid.min_size <= mark.size <= 2 * half,
     grid.covers_either_way(mark, column, row)
   claim rounded((x - half) * grid.dpi) - 1 <= column <= rounded((x + side + half) * grid.dpi)
   claim rounded((y - half) * grid.dpi) - 1 <= row <= rounded((y + side + half) * grid.dpi)

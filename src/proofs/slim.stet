@@ -95,6 +95,11 @@ proof fn rules_are_kept(
   }
 }
 
+proof fn minimum_is_kept(arranged: Arranged, marks: [Batch], grid: Grid) {
+  require is_snapped_from(arranged, marks, grid)
+  claim keeps_minimum(arranged, marks, grid)
+}
+
 spec fn has_sources(arranged: Arranged, marks: [Batch], grid: Grid) -> Bool {
   every slot: Slot {
     if arranged.has(slot) {
