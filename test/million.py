@@ -3,6 +3,7 @@
 
 The PDF is painted from its own outlines. That has to match both the preview, and a painting of all
 the input's marks that is worked out here. With --drop-redundant, it has to be the same again.
+With --min-size, it has to match a painting of the marks with their sizes raised.
 """
 import os
 import random
@@ -149,3 +150,11 @@ assert f"marks kept: {len(needed)}\n" in thinned[0], thinned[0]
 assert f"dropped though visible: {len(written) - len(needed)}\n" in thinned[0], thinned[0]
 assert thinned[2] == png and paint(needed) == preview, "dropping redundant marks changed a pixel"
 assert len(needed) < len(written), "no mark was redundant"
+
+enlarged = run("-", 4, "--min-size", "0.9", input=text)
+for cores in (1, 3, 8):
+    assert run("plot", cores, "--min-size", "0.9") == enlarged, f"the enlarged files differ on {cores} cores"
+
+raised = paint(snap((x, y, max(size, 900), color, shape) for x, y, size, color, shape in marks))
+assert read_png(enlarged[2]) == raised, "the preview isn't that of the raised sizes"
+assert paint(read_pdf(enlarged[1])) == raised, "the PDF isn't that of the raised sizes"

@@ -38,6 +38,11 @@ expect_exit 2 "$PROGRAM" plot --dpi 72 --out f.pdf --preview f.png --drop-redund
 
 expect_exit 0 "$PROGRAM" --help
 expect_text out usage
+expect_text out '--min-size P'
+
+expect_exit 2 "$PROGRAM" plot --dpi 72 --out new.pdf --preview new.png --min-size '1 '
+expect_text err '--min-size'
+expect_exit 1 test -e new.pdf -o -e new.png
 
 expect_exit 0 "$PROGRAM" plot --dpi 72 --out /dev/stdout --preview f.png
 cmp out f.pdf
@@ -78,3 +83,8 @@ kept though hidden: 0
 dropped though visible: 1
 pixels changed: 54 of 14400000000
 END
+
+# The largest minimum fills the page from far away, even at the finest resolution.
+printf 'page 8 4\n-7000 7000 0.0001 #0000ff square\n' > far
+expect_exit 0 "$PROGRAM" far --dpi 9600 --out f.pdf --preview f.png --min-size 14400
+expect_text out 'pixels changed: 569778 of 569778'
