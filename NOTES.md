@@ -24,7 +24,7 @@
 - A pixel takes the color of the front mark that holds its center. There's no anti-aliasing. For the count, the unsnapped figure is placed to 1/256 of a pixel, so a speck that misses every center prints nothing there.
 - When snapping is a tie, a mark moves right or up, and its size rounds up.
 - `--min-size P` is part of snapping: a mark under P is snapped as if its size were P. "As drawn" and "unsnapped" still mean the sizes as written. So those decide whether a mark overlaps no other, also for `--drop-redundant`, and the enlarged marks' pixels decide what's hidden or redundant.
-- P is spelled, rounded and limited as a mark's size is, with no blanks around it. Any other value is a wrong option.
+- A value of `--min-size` with blanks around it is a wrong option.
 - The page is rounded up to whole pixels, at its top and right.
 - A page with too many pixels is refused as soon as its line has been read, without waiting for the marks. The preview is never scaled down.
 - A mark that's wholly off the page counts as hidden.

@@ -25,7 +25,7 @@ That turns 26 MB of marks into a PDF of about 90 KB, and prints something like t
     pixels changed: 24495 of 8640000
 
 - **Kept though hidden** counts the marks that show nowhere but overlap no other, such as a speck that snaps to the same pixel as its neighbor, or a lone mark off the page.
-- **Pixels changed** compares the result with the original, both drawn at that resolution on white. Every change comes from snapping.
+- **Pixels changed** compares the result with the original, both drawn at that resolution on white. Every change comes from snapping, which includes the enlarging that `--min-size` asks for.
 
 `--dpi` is a whole number from 1 to 9600, and the file `-` is standard input. The exit code is 1 for a mistake in the figure, 2 for a wrong option, a page with too many pixels or an input that can't be read, and 3 if an output can't be written.
 
@@ -34,6 +34,14 @@ A page may have up to 230,400,000,000 pixels, with each side rounded up to whole
 If an output is the same file or pipe as standard output, as with `--out /dev/stdout`, the report goes to standard error instead. /dev/null doesn't count. If standard error is an output too, the report is left out.
 
 Place the PDF at its own size. Its marks follow the edges of the printer's pixels, so they look stepped if you zoom in. Each size of mark has its own outline, so a small plot with many sizes can give a PDF that's larger than its input.
+
+## Dots that are too fine to print
+
+A press may lose dots under about a quarter of a point. With `--min-size 0.25`, each mark that's smaller than 0.25 points is snapped as if it had that size, with its own center, color and shape. The value is spelled, rounded and limited as a mark's size is, from 0.0001 to 14400.
+
+The PDF and the preview show the enlarged marks, and their pixels decide which marks are hidden, or redundant with `--drop-redundant`. So a mark that was hidden or off the page may now be kept, and one that they bury is dropped. "Pixels changed" still compares with the sizes as written, so it includes what the enlarging changed.
+
+Whether a mark overlaps another goes by the sizes as written too. **One that overlaps no other is never dropped,** even if enlarged marks bury it, and then counts as "kept though hidden". So a crowded plot gets lighter, but a field of dots that don't touch keeps them all.
 
 ## Plots that are sorted along an axis
 
@@ -85,18 +93,24 @@ That was on a machine where the first table's runs took about a quarter less tim
 - **The largest page** still takes 2 GB. With a million marks on a background as large as the page, it takes up to 10 s longer.
 - **A lone speck that snaps onto its own color** can make it hold every mark, as a hidden one can without the option, to be sure that it overlaps none. The clouds at 2400 dpi then take 0.8 s and 500 MB.
 
+With `--min-size 0.25`, five million 0.1 pt dots that are spread over the page take 1 s and 380 MB at 2400 dpi, or 3 s and 480 MB with `--drop-redundant` too. These cases cost more:
+- **Marks that aren't well over the minimum** are held as specks are, since an enlarged mark can bury them without touching them. That's up to about 1.5 times the minimum for a circle, and 3 times for a triangle. With `--min-size 2.5`, the clouds at 2400 dpi take 1.5 s and 560 MB.
+- **A huge minimum** makes every mark very large. With `--min-size 14400`, a million of those dots take 10 s and 900 MB.
+
 ## What's proved and what's tested
 
-Marks are dropped in two stages. Sieves drop most of them as the file is read, and those that are left are then judged exactly, reordered and written. Each stage is proved by itself, for every input on which it finishes. Two marks *overlap* if some point is inside both, and a mark *covers* a pixel if it holds that pixel's center.
+Marks are dropped in two stages. Sieves drop most of them as the file is read, and those that are left are then judged exactly, reordered and written. Each stage is proved by itself, for every input on which it finishes. Two marks *overlap* if some point is inside both, at their sizes as written, and a mark *covers* a pixel if it holds that pixel's center.
 
 **Proved of the marks that the sieves leave,** up to the list that the PDF is written from (src/slim.stet):
 - A mark that overlaps no other is kept.
 - Kept marks that overlap, as drawn or as snapped, stay in their order.
 - Dropping and reordering change no pixel of the snapped figure. The last mark to cover each pixel has the color of the figure's front mark there, a bare pixel stays bare, and every mark in the list is one of the figure's. Without `--drop-redundant`, that last mark is the front mark itself.
 
-All three hold with `--drop-redundant` too. The first and third take it as given that a mark which a sieve has flagged as hidden is hidden. They also need reordering to reach every mark, which isn't proved but is checked on every run. If it missed one, the program would stop and write nothing.
+All three hold with `--drop-redundant` and `--min-size` too. The first and third take it as given that a mark which a sieve has flagged as hidden is hidden. They also need reordering to reach every mark, which isn't proved but is checked on every run. If it missed one, the program would stop and write nothing.
 
 **Proved of `--drop-redundant`,** given the snapped marks that would be kept without it, and which of them are lone (src/redundant.stet): a mark is kept just if it's lone, or is in front at a pixel of the page that the kept marks behind it leave bare or give another color. So each that isn't lone is needed. That a mark which is taken to be lone really overlaps no other is only tested, and so is that the PDF has just the marks which this step keeps.
+
+**Proved of `--min-size`,** given the minimum as a number (src/grid.stet and src/slim.stet): each mark is snapped just as it would be without the option, had its size been raised to the minimum. In the list that the PDF is written from, no mark is smaller than one of that size snaps to, and none of that size or more is snapped differently. That the option's text gives that number is only tested, and so are the preview's pixels.
 
 **Proved of each sieve,** given marks whose numbers are in range (src/sieve.stet):
 - It keeps each mark unflagged, unless that mark overlaps one in front of it, and marks in front cover all its pixels of the snapped figure.
@@ -105,7 +119,7 @@ All three hold with `--drop-redundant` too. The first and third take it as given
 - A sweep notes where each mark that it drops was, which for the mask is only tested. Joining two parts of a file loses none of their marks or notes.
 
 **Proved of the pieces:**
-- Snapping moves a mark's center by at most half a pixel each way, gives it the nearest size that's at least one pixel, and keeps its color and shape. For any mark that can reach the page, the vector code places it exactly as the plain code does, both snapped and unsnapped.
+- Snapping moves a mark's center by at most half a pixel each way, gives it the size that's nearest to its own (or to the minimum, if that's larger) and at least one pixel, and keeps its color and shape. For any mark that can reach the page, the vector code places it exactly as the plain code does, both snapped and unsnapped.
 - The span that's worked out for a shape's row in the PDF, or for its column in the preview and the mask, has just the pixels that it covers. For small circles, the square roots next to a whole number are all tried when the program is built, and the rest are proved.
 - The test for overlap is exact, for every pair of shapes.
 - The number that's worked out for a color's level in the PDF gives the same level back.
@@ -116,6 +130,7 @@ All three hold with `--drop-redundant` too. The first and third take it as given
 - What joins the two stages: that the file's lines reach the sieves as the right marks, and that what the sieves leave has just those marks, in their order. So the three rules are also tested from end to end.
 - Hidden marks that overlap another *are* dropped, and "kept though hidden" is right. A program that kept every mark would pass the proofs.
 - With `--drop-redundant`, the PDF has just the marks that the rule gives, and taking any one out changes a pixel or leaves it bare, unless that mark overlaps no other. The preview is the same, and the report's counts are right.
+- With `--min-size`, the preview is that of the figure with its sizes raised, the PDF has just the marks that show or overlap no other, and "pixels changed" is counted against the sizes as written.
 - The PDF's bytes draw the list that they're written from.
 - The preview's colors show what the PDF draws, and the count of changed pixels is exact.
 - Each kind of mistake in a figure is noticed, and a number means the same however it's spelled.
@@ -124,4 +139,4 @@ All three hold with `--drop-redundant` too. The first and third take it as given
 - An output on standard output has just the bytes of an ordinary file, and the report goes elsewhere (test/streams.py, on the built program).
 - The fast paths change nothing: lines read with vectors or from the file's end give the same marks, dropping marks early gives the same files, and reordering on several cores gives the same order.
 
-test/million.py also runs a million marks through the built program, paints the PDF with a reader of its own, and checks that a pipe and different numbers of cores give the same bytes, with and without `--drop-redundant`. The PDF hasn't been tried in a real viewer or printer.
+test/million.py also runs a million marks through the built program, paints the PDF with a reader of its own, and checks that a pipe and different numbers of cores give the same bytes, without an option, with `--drop-redundant` and with `--min-size`. test/star_field.py enlarges five million dots at 2400 dpi. The PDF hasn't been tried in a real viewer or printer.
