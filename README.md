@@ -99,40 +99,48 @@ With `--min-size 0.25`, five million 0.1 pt dots that are spread over the page t
 
 ## What's proved and what's tested
 
-Marks are dropped in two stages. Sieves drop most of them as the file is read, and those that are left are then judged exactly, reordered and written. Each stage is proved by itself, for every input on which it finishes. Two marks *overlap* if some point is inside both, at their sizes as written, and a mark *covers* a pixel if it holds that pixel's center.
+Marks are dropped in two stages. The first, called *sifting*, quickly drops most of the buried marks as the file is read. The second judges the rest exactly, reorders them, and makes the list that the PDF is written from. Each stage is proved by itself. **How the two are joined is only tested,** and so are reading the marks and options, the files' bytes and the report's counts. The proofs hold for every run that finishes. They don't say that it will, or how long it takes.
 
-**Proved of the marks that the sieves leave,** up to the list that the PDF is written from (src/slim.stet):
+Two marks *overlap* if some point is inside both, at their sizes as written. A mark *covers* a pixel if it holds that pixel's center.
+
+**Proved of sifting,** if it's given valid marks from front to back (src/sieve.stet):
+- It only drops a mark, or tells the second stage that it's hidden, if that mark overlaps one in front of it and shows in no pixel of the snapped figure.
+
+That proof can't tell identical marks apart. If a mark is repeated, it's only tested that the right copy is kept.
+
+**Proved of the second stage,** for the marks that sifting leaves, with or without the options (src/slim.stet):
 - A mark that overlaps no other is kept.
-- Kept marks that overlap, as drawn or as snapped, stay in their order.
-- Dropping and reordering change no pixel of the snapped figure. The last mark to cover each pixel has the color of the figure's front mark there, a bare pixel stays bare, and every mark in the list is one of the figure's. Without `--drop-redundant`, that last mark is the front mark itself.
+- Kept marks that overlap, as written or as snapped, stay in their order.
+- Dropping and reordering change no pixel of the snapped figure. Each pixel keeps its color, a bare one stays bare, and no mark is added. Without `--drop-redundant`, each pixel even keeps the same front mark.
 
-All three hold with `--drop-redundant` and `--min-size` too. The first and third take it as given that a mark which a sieve has flagged as hidden is hidden. They also need reordering to reach every mark, which isn't proved but is checked on every run. If it missed one, the program would stop and write nothing.
+The first and third take sifting's word for it that a mark is hidden. They also need reordering to lose no mark, which isn't proved but is checked on every run. If it lost one, the program would stop and write nothing.
 
-**Proved of `--drop-redundant`,** given the snapped marks that would be kept without it, and which of them are lone (src/redundant.stet): a mark is kept just if it's lone, or is in front at a pixel of the page that the kept marks behind it leave bare or give another color. So each that isn't lone is needed. That a mark which is taken to be lone really overlaps no other is only tested, and so is that the PDF has just the marks which this step keeps.
+**Proved of `--drop-redundant`** (src/redundant.stet):
+- Of the marks that would be kept without it, it picks just those that are needed or were found to overlap no other. A mark is *needed* if it's in front at a pixel of the page that the picked marks behind it leave bare or give another color.
 
-**Proved of `--min-size`,** given the minimum as a number (src/grid.stet and src/slim.stet): each mark is snapped just as it would be without the option, had its size been raised to the minimum. In the list that the PDF is written from, no mark is smaller than one of that size snaps to, and none of that size or more is snapped differently. That the option's text gives that number is only tested, and so are the preview's pixels.
+It's only tested that a mark which was found to overlap no other really doesn't, and that the PDF has no marks but the picked ones.
 
-**Proved of each sieve,** given marks whose numbers are in range (src/sieve.stet):
-- It keeps each mark unflagged, unless that mark overlaps one in front of it, and marks in front cover all its pixels of the snapped figure.
-- Its mask of the page and its skylines are never wrong. They only gain pixels that a mark covers, and only call a mark hidden if they have all of its pixels.
-- A mark that the mask drops is also hidden as the author drew it. A sweep, which is the sieve for marks that are sorted by x, may also drop one whose pixels there get the same color from marks behind it. That this doesn't alter the count of changed pixels is only tested.
-- A sweep notes where each mark that it drops was, which for the mask is only tested. Joining two parts of a file loses none of their marks or notes.
+**Proved of `--min-size`** (src/grid.stet and src/slim.stet):
+- Each mark is snapped just as if its size had been raised to the minimum in the input.
+- No kept mark is smaller than one of the minimum size snaps to, and none of that size or more is snapped differently.
 
-**Proved of the pieces:**
-- Snapping moves a mark's center by at most half a pixel each way, gives it the size that's nearest to its own (or to the minimum, if that's larger) and at least one pixel, and keeps its color and shape. For any mark that can reach the page, the vector code places it exactly as the plain code does, both snapped and unsnapped.
-- The span that's worked out for a shape's row in the PDF, or for its column in the preview and the mask, has just the pixels that it covers. For small circles, the square roots next to a whole number are all tried when the program is built, and the rest are proved.
+It's only tested that the minimum which is used is the one that you gave.
+
+**Also proved:**
+- Snapping moves a mark's center by at most half a pixel each way, and keeps its color and shape. Its size becomes the whole number of pixels that's nearest to its own size (or to the minimum, if that's larger), and at least one.
+- The code that places a mark and finds the pixels that it covers is exact, for both the preview and the PDF. For small circles, part of that is shown by trying every case when the program is built.
 - The test for overlap is exact, for every pair of shapes.
-- The number that's worked out for a color's level in the PDF gives the same level back.
+- The numbers that are worked out for a color in the PDF give the same color back.
 - The check of a page's size fails just if it's over the limit, and no preview over the limit is ever drawn. The resolution that's worked out for the message is the highest that the page allows, and every lower one is allowed too.
 - No file is written or removed unless checking the paths and reading the figure both succeeded. Checking the page's size is part of reading it.
 
-**Only tested,** against slow, plain models on generated figures, some of them in many parts at 600 to 2400 dpi:
-- What joins the two stages: that the file's lines reach the sieves as the right marks, and that what the sieves leave has just those marks, in their order. So the three rules are also tested from end to end.
+**Only tested,** against slow, plain models on generated figures, some of them read in many parts at 600 to 2400 dpi:
+- What joins the two stages: that the file's lines reach sifting as the right marks, from front to back, and that it passes on the ones that it keeps in their order, and no others. So the second stage's three rules are also tested from end to end.
 - Hidden marks that overlap another *are* dropped, and "kept though hidden" is right. A program that kept every mark would pass the proofs.
 - With `--drop-redundant`, the PDF has just the marks that the rule gives, and taking any one out changes a pixel or leaves it bare, unless that mark overlaps no other. The preview is the same, and the report's counts are right.
 - With `--min-size`, the preview is that of the figure with its sizes raised, the PDF has just the marks that show or overlap no other, and "pixels changed" is counted against the sizes as written.
 - The PDF's bytes draw the list that they're written from.
-- The preview's colors show what the PDF draws, and the count of changed pixels is exact.
+- The preview's colors show what the PDF draws. The count of changed pixels is exact, and sifting doesn't alter it.
 - Each kind of mistake in a figure is noticed, and a number means the same however it's spelled.
 - The page that's checked is the one on the figure's line, and a refusal comes before its marks are read, with the right message and exit code.
 - An output that's also the input or the other output is refused, and so is an input that changes as it's read.
