@@ -1,5 +1,48 @@
 # Reviews
 
+## 2027-01-09, of 30c3917
+
+This is a second look at the same code, where the review below didn't look. I found one more bug, which is also about time. I found no wrong answer and no panic. The bug and the questions in the review below are still open.
+
+### Bug: `--drop-redundant` takes over a minute on fine dots in front of large marks
+
+The input is a star cluster of five million 0.1 pt dots, on a sky that's shaded by 256 large squares.
+
+    awk 'BEGIN {
+      print "page 432 288"
+      for (i = 0; i < 256; i++) printf "216 %.3f 432 #0000%02x square\n", 216 + 1.125 * i, 255 - i
+      for (i = 0; i < 5000000; i++) {
+        r = 15 * sqrt(-2 * log(1 - rand())); a = 6.2832 * rand()
+        printf "%.4f %.4f 0.1 #ffffff\n", 216 + r * cos(a), 144 + r * sin(a)
+      }
+    }' > sky.txt
+    slim sky.txt --dpi 2400 --out f.pdf --preview f.png --drop-redundant
+
+**It should take about 2 s,** as it does with the 256 squares left out. README.md says that the option's cost depends on how many marks would be kept without it, and gives 4 to 7 s for ten million of them. Here that's 1.3 million, and the squares add only 256. With no dots, they take under 0.1 s.
+
+**It took 65 to 110 s** in three runs. Without the option, it takes about 1 s at each of these resolutions.
+
+| dpi | 600 | 1200 | 2400 | 4800 |
+|-|-:|-:|-:|-:|
+| With the option | 8 s | 18 s | 65 to 110 s | 35 s |
+
+At 2400 dpi, one million dots take 32 s, and five million on just 16 shades take 7 s. Other backgrounds do it too. Five million 0.1 pt dots that are scattered along a gray band, which is a curve of 20,000 circles of 40 pt, take 67 s, against 0.7 s without the option.
+
+Unlike the bug below, this needs only a few large marks, and none of the sky's is redundant. So try both inputs after a fix for either. The answer is right: the report and the PDF's marks match my model, and the preview is the same as without the option.
+
+### For the owner to decide
+
+**A huge page with many marks needs far more than the 2 GB that README.md gives for the largest page.** That figure is for a single mark. At 2400 dpi, a million 12 pt dots in random colors on that page take 9.5 GB and 40 s, and give a 3 GB preview. Ten million 1 pt dots in random colors on a 48 by 36 inch poster take 5 GB. Both runs finished here, but a smaller machine would run out of memory, and the limit on pixels lets them through. Should there be a way to get the PDF without the preview? `--preview /dev/null` is the nearest that there is.
+
+### What I tried
+
+- **About 1,200 generated figures on very wide or very tall pages,** up to 1,920,000 pixels long, against a new model. Each had one to three layers of up to 600,000 marks, with and without each option, on 1 to 64 cores. The report, the preview's pixels, the PDF's marks and their order at each pixel all agreed.
+- **A processor without AVX-512.** About 100 of those figures gave the same bytes under valgrind, which has none.
+- **About 200 timed plots with layers of different sizes,** with three million or eight million marks in the main layer, on pages up to a poster and at up to 9600 dpi. The 147 smaller ones ran with `--drop-redundant` too. None took over 13 s. I made the bug's input by hand.
+- **Other slow cases, by hand:** large marks across the page's edges, on a ring and in strips, and millions of lone specks beside a thick diagonal line or a pile of mixed shapes. None took over 14 s.
+- **A 4.7 GB file** of the same marks 85 times over gives the same files as one copy does, and a mistake on its last line gets the right number.
+- **Paths and options:** `--out` as `-`, as the input with `/` or `/.` after it, or as a descriptor that wasn't opened; names that are very long or not UTF-8; a limit on file size; and UTF-16 input. Each worked or was refused, and the input was left alone. An interrupt at eight moments of a run left whole outputs, and no stray file.
+
 ## 2027-01-09, of 2f98944
 
 I found one bug, which is about time. I found no wrong answer and no panic.
