@@ -325,6 +325,84 @@ test "a sorted plot in two colors is thinned" with scenarios {
   })
 }
 
+test "bubbles that are drawn largest first are thinned" with scenarios {
+  text = """
+    page 20 40
+    10 10 16 #1f77b4
+    10 30 15 #1f77b4
+    10 20 14 #1f77b4
+    10 11 13 #1f77b4
+    10 29 12 #1f77b4
+    10 16 11 #1f77b4
+    10 35 8 #1f77b4
+    10 34 4 #1f77b4
+    """
+  with_tool(() => {
+    expect thinned_report(text, 600) == counts_of(8, 4, 0, 4) + "pixels changed: 161 of 55778\n"
+  })
+}
+
+test "only the largest ring of each shade is kept" with scenarios {
+  text = """
+    page 30 30
+    15 15 28 #000040
+    15 15 26 #000040
+    15 15 24 #000040
+    15 15 22 #000080
+    15 15 20 #000080
+    15 15 18 #000080
+    15 15 16 #0000c0
+    15 15 14 #0000c0
+    15 15 12 #0000c0
+    15 15 10 #000040
+    15 15 8 #000040
+    15 15 6 #000040
+    """
+  with_tool(() => {
+    expect thinned_report(text, 600) == counts_of(12, 4, 0, 8) + "pixels changed: 918 of 62500\n"
+  })
+}
+
+test "a fine dot is dropped just where the large marks behind it have its color" with scenarios {
+  text = """
+    page 12 12
+    6 7 10 #0000ff square
+    6 10 10 #000080 square
+    6 13 10 #000040 square
+    6 3 0.1 #0000ff
+    6 6 0.1 #000080
+    6 10 0.1 #000040
+    7 6 0.1 #0000ff
+    7 10 0.1 #ffffff
+    7.02 10 0.1 #ffffff
+    8 5 0.12 #000080
+    6 1 0.1 #ffffff
+    """
+  with_tool(() => {
+    expect thinned_report(text, 2400) == counts_of(11, 8, 0, 3) + "pixels changed: 339 of 160000\n"
+  })
+}
+
+test "a fine dot is compared with the last kept mark under it, whatever their sizes"
+    with scenarios {
+  text = """
+    page 12 12
+    6 6 10 #cccccc square
+    3 3 0.6 #000000 square
+    9 9 0.6 #000000 square
+    6 3 6 #cccccc square
+    2.85 3 0.12 #000000
+    3.15 3 0.12 #000000
+    9 9 0.12 #000000
+    9.18 9.18 0.12 #cccccc
+    6 9 0.12 #cccccc
+    6 8 2 #cccccc
+    """
+  with_tool(() => {
+    expect thinned_report(text, 2400) == counts_of(10, 6, 0, 4) + "pixels changed: 467 of 160000\n"
+  })
+}
+
 // Returns the report of a run with --min-size, which has to write the same from a file and from
 // standard input.
 fn enlarged_report(text: Str, options: Str, dpi: Dpi = 72) -> Text {
@@ -411,6 +489,18 @@ test "a mark that overlaps no other as written stays, though it's buried or redu
     beside = "page 10 10\n5 5 10 #000000 square\n10.5 5 0.1 #000000\n"
     expect enlarged_report(beside, "4 --drop-redundant")
       == counts_of(2, 2, 0, 0) + "pixels changed: 0 of 100\n"
+  })
+}
+
+test "a lone mark that enlarged ones bury counts as kept though hidden" with scenarios {
+  with_tool(() => {
+    expect enlarged_report("page 10 10\n5 5 0.1 #ff0000\n5.2 5 0.1 #0000ff\n", "6")
+      == report_of(2, 2, 1, "32 of 100")
+
+    var text = "page 10 10\n"
+    for x in ["5", "5.2", "5.4", "5.45"] { text.add("{x} 5 0.1 #000000\n") }
+    expect enlarged_report(text, "6 --drop-redundant")
+      == counts_of(4, 2, 2, 1) + "pixels changed: 32 of 100\n"
   })
 }
 
