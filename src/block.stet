@@ -32,6 +32,11 @@ pub inline fn can_hold(area: Area) -> Bool {
   area.columns.size() <= width and area.rows.size() <= height
 }
 
+// Returns how many blocks it takes to hold an area.
+pub inline fn count_for(area: Area) -> Int {
+  area.columns.size().ceil_div(width) * area.rows.size().ceil_div(height)
+}
+
 // Returns the pixels of an area that a mark covers.
 pub inline fn Block.under(mark: Snapped, area: Area) -> Block {
   require can_hold(area)

@@ -232,9 +232,9 @@ inline fn Canvas.paint(
   shows
 }
 
-// Adds a shape to the mask, without any ink. Returns the box around its pixels that weren't covered
-// yet, if there are any.
-pub inline fn Canvas.add_behind(edit self, outline: Outline) -> Area? {
+// Adds a shape to the mask, without any ink. For each block where it covers new pixels, the box
+// around those is added to a list, a column of blocks at a time.
+pub inline fn Canvas.add_behind(edit self, outline: Outline, edit found: List<Area>) {
   spec shape = outline.placement()
 
   proved require @is_started() and shape.is_near()
@@ -247,7 +247,7 @@ pub inline fn Canvas.add_behind(edit self, outline: Outline) -> Area? {
 
   claim every column: Int, row: Int {
     if @has(column, row) and shape.covers(column, row) {
-      (old self).is_covered(column, row) or (result is some(box) and box.has(column, row))
+      (old self).is_covered(column, row) or any box in found { box.has(column, row) }
     }
   }
 
@@ -256,7 +256,6 @@ pub inline fn Canvas.add_behind(edit self, outline: Outline) -> Area? {
   ups = u8.wrap(blocks_under(y, radius, i32(@height), block_height))
   var columns = blocks_under(x, radius, i32(@width), block_width)
     & masks.bitmask_x32(across => @open[across] & ups != 0)
-  var found: Area? = none
   spec at = Placement { x, y, radius, shape: outline.shape }
   while columns != 0 {
     invariant @has_tile_of(old self) and @is_painted(old self, at, true)
@@ -275,14 +274,9 @@ pub inline fn Canvas.add_behind(edit self, outline: Outline) -> Area? {
       pending &= pending - 1
       var before = [u32(0); block_width]
       copy_lanes(@covered[max_up * across + up], edit before)
-      if @cover(across, up, spans, 0) {
-        area = @gained(across, up, before)
-        found = area.hull(found else area)
-      }
+      if @cover(across, up, spans, 0) { found.push(@gained(across, up, before)) }
     }
   }
-
-  found
 }
 
 // Returns the box around the pixels that a block has gained, of which there has to be one.

@@ -5,10 +5,10 @@
 
 part proofs/redundant
 
-import ./band { Layout }
 import ./block { Block }
 import ./buckets { Buckets }
 import ./figure { Color }
+import ./fronts { Fronts }
 import ./grid { Grid, Snapped }
 import ./raster { Area, Span }
 import ./shapes { box_of, fills, is_front, on_page, paints, paints_at, touches }
@@ -59,9 +59,13 @@ pub fn judge(marks: [Snapped], is_lone: [Bool], grid: Grid) -> List<Verdict> {
   }
 
   var scene = Scene.new(marks, grid), verdicts = List.filled(marks.size, Verdict.redundant)
+  var unjudged = scene.fronts.views.size
   for id in reverse 0..marks.size {
     spec (before, earlier) = (scene, verdicts)
-    verdicts[id] = verdict_for(scene.needs(id), is_lone[id])
+    end = unjudged
+    while unjudged > 0 and scene.fronts.views[unjudged - 1].id >= id { unjudged -= 1 }
+    own_views = scene.fronts.views[unjudged..end]
+    verdicts[id] = verdict_for(own_views.any(view => scene.needs(id, view)), is_lone[id])
     if verdicts[id] is not :redundant { scene.kept.add(u32(id), on_page(marks[id], grid)) }
     proof one_is_judged(before, scene.kept, earlier, verdicts, id)
   }
@@ -78,12 +82,9 @@ pub table verdict_for(is_needed: Bool, is_lone: Bool) -> Verdict {
 data Scene {
   marks: [Snapped],
   grid: Grid,
+  fronts: Fronts,
 
-  // For each mark, a box that holds every pixel where it's in front.
-  views: List<View>,
-
-  // All the marks by their views, front first, and those kept so far by their boxes, back first.
-  showing: Buckets,
+  // The marks that have been kept so far, by their boxes, back first.
   kept: Buckets,
 }
 
@@ -91,35 +92,20 @@ fn Scene.new(marks: [Snapped], grid: Grid) -> Scene {
   claim result.marks == marks and result.grid == grid and result.is_sound()
   claim every ids in result.kept.lists { ids.is_empty() }
 
-  found = views.find(marks, Layout.new(grid))
-  var showing = Buckets.new(grid, found.size, id => found[id].area())
-  for id, view in found {
-    spec before = showing
-    showing.add(u32(id), view.area())
-    proof view_is_added(before, showing, found, u32(id))
-  }
-
   kept = Buckets.new(grid, marks.size, id => on_page(marks[id], grid))
-  Scene { marks, grid, views: found, showing, kept }
+  Scene { marks, grid, fronts: Fronts.new(marks, grid), kept }
 }
 
-// Whether a mark is in front at a pixel that the marks kept so far don't give its color.
-inline fn Scene.needs(self, id: Size) -> Bool {
+// Whether a mark is in front at a pixel of a view that the marks kept so far don't give its color.
+inline fn Scene.needs(self, id: Size, view: View) -> Bool {
   proved require @is_sound() and id < @marks.size
-  claim result == @is_wrong_somewhere(id)
 
-  view = @views[id].area().common(@grid.area())  // Pixels off the page don't count.
-  Area { columns, rows } = @kept.mesh.cells(view)
+  box = view.area().common(@grid.area())  // Pixels off the page don't count.
+  Area { columns, rows } = @kept.mesh.cells(box)
   for up in rows.start..rows.end {
-    invariant @is_right_before(id, columns.start, up)
-
     for across in columns.start..columns.end {
-      invariant @is_right_before(id, across, up)
-
-      (area, kept) = (view.common(@kept.mesh.pixels(across, up)), @kept.in_cell(across, up))
-      covers = if block.can_hold(area) { List<Snapped>() } else { @showing_before(id, area) }
-
-      if @needs_in(id, area, kept, covers) { return true }
+      (area, kept) = (box.common(@kept.mesh.pixels(across, up)), @kept.in_cell(across, up))
+      if @needs_in(id, area, kept) { return true }
     }
   }
 
@@ -127,19 +113,16 @@ inline fn Scene.needs(self, id: Size) -> Bool {
 }
 
 // An area is halved until it's settled or small, so the work grows with the length of the edges in
-// it, and not with its pixels. The covers are some of the marks in front.
-fn Scene.needs_in(self, id: Size, area: Area, kept: [u32], covers: [Snapped]) -> Bool {
+// it, and not with its pixels.
+fn Scene.needs_in(self, id: Size, area: Area, kept: [u32]) -> Bool {
   proved require @is_sound() and id < @marks.size and @grid.area().holds(area)
-  proved require are_in_front(covers, @marks, id)
   claim result == is_wrong_in(@marks, id, kept, area)
 
   if block.can_hold(area) { return @needs_in_block(id, area, kept) }
   if not touches(@marks[id], area) or @is_one_color(@marks[id].color, area, kept) { return false }
-  if covers.any(cover => fills(cover, area)) { return false }
 
-  nearby = covers.filter(cover => touches(cover, area))
   (first, second) = halves(area)
-  @needs_in(id, first, kept, nearby) or @needs_in(id, second, kept, nearby)
+  @needs_in(id, first, kept) or @needs_in(id, second, kept)
 }
 
 // Returns true only if the marks kept so far give all of an area a color.
@@ -165,29 +148,12 @@ fn Scene.is_one_color(self, color: Color, area: Area, kept: [u32]) -> Bool {
   false
 }
 
-// Returns the marks in front of one whose views meet an area.
-fn Scene.showing_before(self, id: Size, area: Area) -> List<Snapped> {
-  claim are_in_front(result, @marks, id)
-
-  var covers = List<Snapped>()
-  Area { columns, rows } = @showing.mesh.cells(area)
-  for up in rows.start..rows.end {
-    for across in columns.start..columns.end {
-      for other in @showing.in_cell(across, up) {
-        if other < id and @views[other].area().meets(area) { covers.push(@marks[other]) }
-      }
-    }
-  }
-
-  covers
-}
-
 simd fn Scene.needs_in_block(self, id: Size, area: Area, kept: [u32]) -> Bool {
   proved require @is_sound() and id < @marks.size and @grid.area().holds(area)
   claim result == is_wrong_in(@marks, id, kept, area)
 
   wrong = off_color(@marks, @marks[id], area, kept)
-  not wrong.is_empty() and @shows_in(id, area, wrong)
+  not wrong.is_empty() and @fronts.show_in(@marks, proof_only(@grid), id, area, wrong)
 }
 
 // Returns a mark's pixels in an area that some kept marks leave bare, or give another color.
@@ -215,42 +181,6 @@ inline fn off_color(marks: [Snapped], mark: Snapped, area: Area, kept: [u32]) ->
   }
 
   wrong
-}
-
-// Whether any of some pixels in an area has no mark in front of this one.
-inline fn Scene.shows_in(self, id: Size, area: Area, pixels: Block) -> Bool {
-  proved require @is_sound() and @grid.area().holds(area) and pixels.has_any()
-  proved require every column: Int, row: Int {
-    if pixels.has(column, row) { area.has(column, row) }
-  }
-
-  claim result == any column: Int, row: Int {
-    pixels.has(column, row) and not is_covered(@marks, id, column, row)
-  }
-
-  var left = copy pixels
-  Area { columns, rows } = @showing.mesh.cells(area)
-  for up in rows.start..rows.end {
-    invariant @has_taken(id, pixels, left, columns.start, up)
-
-    for across in columns.start..columns.end {
-      others = @showing.in_cell(across, up)
-      for done, other in others {
-        invariant @has_taken(id, pixels, left, across, up)
-        invariant @has_taken_all(id, left, others[..done])
-
-        if other >= id { break }
-        if not @views[other].area().meets(area) { continue }
-        _ = left.take_under(@marks[other])
-        if left.is_empty() { return false }
-      }
-
-      proof @cell_is_taken(id, pixels, left, others, across, up)
-    }
-  }
-
-  proof covered_has_front(@marks, id)
-  true
 }
 
 fn halves(area: Area) -> (Area, Area) {

@@ -1,42 +1,63 @@
-// Finds a box around the pixels where each mark is in front. In a sorted plot, that's a sliver.
+// Finds boxes around the pixels where each mark is in front. In a sorted plot, those are slivers,
+// and one mark's may be far apart, or curve around a large area where it's hidden.
 
 part proofs/views
 
 import parallel
 import ./band { Layout, Number, TileBits }
+import ./block
 import ./canvas { Canvas }
 import ./grid { Grid, Snapped }
 import ./raster { Area, Span }
 import ./shapes { box_of, is_front, on_page, paints_at }
 
-// An area of the page, in half the memory. There can be millions.
-pub data View { left: i32, right: i32, bottom: i32, top: i32 }
+// A box in one tile, where a mark shows in at least about half of the blocks. There can be
+// millions, so it's kept small.
+pub data View { id: u32, left: i32, bottom: i32, width: u16, height: u16 }
 
-const nowhere = View { left: i32.max_value(), right: 0, bottom: i32.max_value(), top: 0 }
+inline fn View.of(id: u32, area: Area) -> View {
+  claim result.id == id and result.area().holds(area)
+
+  Area { columns, rows } = area
+  (left, bottom) = (i32(columns.start), i32(rows.start))
+  View { id, left, bottom, width: u16(columns.size()), height: u16(rows.size()) }
+}
 
 pub inline fn View.area(self) -> Area {
-  Area { columns: Span { start: @left, end: @right }, rows: Span { start: @bottom, end: @top } }
+  Area {
+    columns: Span { start: @left, end: Int(@left) + @width },
+    rows: Span { start: @bottom, end: Int(@bottom) + @height },
+  }
 }
 
-inline fn View.take_in(edit self, area: Area) {
-  claim @area().holds(area) and @area().holds((old self).area())
-
-  Area { columns, rows } = @area().hull(area)
-  (@left, @right) = (i32(columns.start), i32(columns.end))
-  (@bottom, @top) = (i32(rows.start), i32(rows.end))
+// Whether one of a mark's views has a pixel.
+pub spec fn is_in_view(views: [View], id: Int, column: Int, row: Int) -> Bool {
+  any view in views { view.id == id and view.area().has(column, row) }
 }
 
-// Whether each mark's view has every pixel of an area where it's in front.
+// Whether each mark's views have every pixel of an area where it's in front.
 pub spec fn are_right(views: [View], marks: [Snapped], area: Area) -> Bool {
-  views.size == marks.size and every id in 0..marks.size, column: Int, row: Int {
+  every id in 0..marks.size, column: Int, row: Int {
     if area.has(column, row) and is_front(marks, id, column, row) {
-      views[id].area().has(column, row)
+      is_in_view(views, id, column, row)
     }
   }
 }
 
-// The marks are from front to back. One that shows nowhere gets an empty view.
+pub spec fn are_front_first(views: [View]) -> Bool {
+  every j in 0..views.size, i in 0..j { views[i].id <= views[j].id }
+}
+
+// The marks are from front to back. One that shows nowhere gets no view.
 pub fn find(marks: [Snapped], layout: Layout) -> List<View> {
+  claim are_right(result, marks, layout.grid.area()) and are_front_first(result)
+
+  var views = find_by_band(marks, layout)
+  parallel.sort_by_int(edit views, view => view.id)
+  views
+}
+
+fn find_by_band(marks: [Snapped], layout: Layout) -> List<View> {
   claim are_right(result, marks, layout.grid.area())
 
   bands = sort_into_parts(marks, layout.grid, :rows, layout.band_count(), layout.band_bits)
@@ -45,18 +66,12 @@ pub fn find(marks: [Snapped], layout: Layout) -> List<View> {
     band => find_in_band(bands[band].map(id => marks[id]), layout, Number(band)),
   )
 
-  var views = List.filled(marks.size, nowhere)
+  var views = List<View>()
+  views.reserve_exact(found.sum(in_band => in_band.size))
   for band, ids in bands {
-    invariant every done in 0..band {
-      are_merged(views, bands[done], found[done], bands[done].size)
-    }
+    invariant every done in 0..band { are_merged(views, bands[done], found[done]) }
 
-    for at, id in ids {
-      invariant views.size == marks.size and are_merged(views, ids, found[band], at)
-
-      if ids.get(at + 16) is some(later) { views.prefetch(later) }
-      views[id].take_in(found[band][at].area())
-    }
+    views.extend(found[band].map(view => View { ..view, id: ids[view.id] }))
   }
 
   proof bands_make_page(views, marks, bands, found, layout)
@@ -68,7 +83,7 @@ simd fn find_in_band(marks: [Snapped], layout: Layout, band: Number) -> List<Vie
   claim are_right(result, marks, band_area(layout, band, layout.tile_count()))
 
   tiles = sort_into_parts(marks, layout.grid, :columns, layout.tile_count(), layout.tile_bits)
-  var views = List.filled(marks.size, nowhere), canvas = Canvas.new(layout.rows(band))
+  var views = List<View>(), canvas = Canvas.new(layout.rows(band))
   for tile, ids in tiles {
     spec before = views
     if not ids.is_empty() {
@@ -83,27 +98,60 @@ simd fn find_in_band(marks: [Snapped], layout: Layout, band: Number) -> List<Vie
 }
 
 // The canvas is blank, and the ids are those of the marks that may reach it.
-inline fn add_tile(marks: [Snapped], ids: [u32], edit canvas: Canvas, edit views: [View]) {
-  proved require views.size == marks.size and are_rising(ids)
+inline fn add_tile(marks: [Snapped], ids: [u32], edit canvas: Canvas, edit views: List<View>) {
+  proved require are_rising(ids)
   proved require every id in ids {
     id < marks.size and marks[id].outline().placement().is_near()
   }
 
   proved require canvas.is_started()
     and every column: Int, row: Int { not canvas.is_covered(column, row) }
-  claim canvas.has_tile_of(old canvas) and only_grow(old views, views)
+  claim canvas.has_tile_of(old canvas) and (old views).is_prefix_of(views)
   claim are_seen(views, marks, ids, old canvas)
 
+  var boxes = List<Area>()
   for done, id in ids {
-    invariant only_grow(old views, views) and are_seen(views, marks, ids[..done], old canvas)
+    invariant (old views).is_prefix_of(views) and are_seen(views, marks, ids[..done], old canvas)
     invariant every column: Int, row: Int {
       if canvas.is_covered(column, row) {
         any earlier in 0..done { paints_at(marks, ids[earlier], column, row) }
       }
     }
 
-    if canvas.add_behind(marks[id].outline()) is some(area) { views[id].take_in(area) }
+    boxes.clear()
+    canvas.add_behind(marks[id].outline(), edit boxes)
+    add_joined(id, boxes, edit views)
   }
+}
+
+// Joins a mark's boxes, which are each in one block, for as long as the join doesn't take in much
+// else.
+inline fn add_joined(id: u32, boxes: [Area], edit views: List<View>) {
+  claim (old views).is_prefix_of(views)
+  claim every box in boxes, column: Int, row: Int {
+    if box.has(column, row) { is_in_view(views, id, column, row) }
+  }
+
+  var joined = boxes.first() else return
+  var count = 1
+  for at in 1..boxes.size {
+    invariant (old views).is_prefix_of(views)
+    invariant every done in 0..at, column: Int, row: Int {
+      if boxes[done].has(column, row) {
+        joined.has(column, row) or is_in_view(views, id, column, row)
+      }
+    }
+
+    wider = joined.hull(boxes[at])
+    if block.count_for(wider) <= 2 * (count + 1) {
+      (joined, count) = (wider, count + 1)
+    } else {
+      views.push(View.of(id, joined))
+      (joined, count) = (boxes[at], 1)
+    }
+  }
+
+  views.push(View.of(id, joined))
 }
 
 type Axis = columns | rows

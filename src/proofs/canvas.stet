@@ -53,11 +53,11 @@ spec fn Canvas.is_full_outside(self, at: Placement, columns: u32, across: Int, u
   }
 }
 
-// Whether a box has every pixel that's been covered since some earlier time.
-spec fn Canvas.has_gained(self, before: Canvas, found: Area?) -> Bool {
+// Whether some boxes have every pixel that's been covered since some earlier time.
+spec fn Canvas.has_gained(self, before: Canvas, found: [Area]) -> Bool {
   every x in 0..@width, y in 0..@height {
     if is_set(@covered, x, y) {
-      is_set(before.covered, x, y) or (found is some(box) and box.has(@left + x, @bottom + y))
+      is_set(before.covered, x, y) or any box in found { box.has(@left + x, @bottom + y) }
     }
   }
 }

@@ -54,113 +54,11 @@ spec fn Scene.is_wrong_somewhere(self, id: Int) -> Bool {
   any column: Int, row: Int { @is_wrong_on_page(id, column, row) }
 }
 
-spec fn Scene.is_right_before(self, id: Int, across: Int, up: Int) -> Bool {
-  every column: Int, row: Int {
-    if @kept.mesh.is_before(column, row, across, up) { not @is_wrong_on_page(id, column, row) }
-  }
-}
-
-spec fn are_in_front(covers: [Snapped], marks: [Snapped], id: Int) -> Bool {
-  every cover in covers {
-    any other in 0..min(id, marks.size) { marks[other] == cover }
-  }
-}
-
-// Whether the buckets have just the first views, in order.
-spec fn has_views(showing: Buckets, found: [View], count: Int) -> Bool {
-  (every ids in showing.lists, j in 0..ids.size {
-    ids[j] < count and every i in 0..j { ids[i] <= ids[j] }
-  })
-    and every id in 0..min(count, found.size), column: Int, row: Int {
-      if found[id].area().has(column, row) { is_listed(showing.at_pixel(column, row), id) }
-    }
-}
-
 spec fn is_listed(ids: [u32], id: Int) -> Bool {
   any listed in ids { listed == id }
 }
 
-proof fn view_is_added(before: Buckets, after: Buckets, found: [View], id: u32) {
-  require id < found.size, has_views(before, found, id), after.has_gained(before, id)
-  require every column: Int, row: Int {
-    if found[id].area().has(column, row) { after.at_pixel(column, row).has(id) }
-  }
-
-  claim has_views(after, found, id + 1)
-}
-
-spec fn Scene.is_sound(self) -> Bool {
-  views.are_right(@views, @marks, @grid.area()) and has_views(@showing, @views, @views.size)
-}
-
-spec fn is_covered(marks: [Snapped], id: Int, column: Int, row: Int) -> Bool {
-  any other in 0..id { paints_at(marks, other, column, row) }
-}
-
-proof fn covered_has_front(marks: [Snapped], id: Int) {
-  claim every column: Int, row: Int {
-    if is_covered(marks, id, column, row) {
-      any other in 0..id { is_front(marks, other, column, row) }
-    }
-  }
-
-  if id > 0 { covered_has_front(marks, id - 1) }
-}
-
-// Whether none of the listed marks that are before one is in front at a pixel that's left.
-spec fn Scene.has_taken_all(self, id: Int, left: Block, others: [u32]) -> Bool {
-  every other in others, column: Int, row: Int {
-    if other < id and left.has(column, row) { not is_front(@marks, other, column, row) }
-  }
-}
-
-// Whether just covered pixels have been taken, and in the first cells, all of those.
-spec fn Scene.has_taken(self, id: Int, pixels: Block, left: Block, across: Int, up: Int) -> Bool {
-  left.has_any()
-    and (every column: Int, row: Int {
-      if left.has(column, row) {
-        pixels.has(column, row)
-      } else {
-        not pixels.has(column, row) or is_covered(@marks, id, column, row)
-      }
-    })
-    and every other in 0..id, column: Int, row: Int {
-      if left.has(column, row) and @showing.mesh.is_before(column, row, across, up) {
-        not is_front(@marks, other, column, row)
-      }
-    }
-}
-
-proof fn Scene.cell_is_taken(
-  self,
-  id: Int,
-  pixels: Block,
-  left: Block,
-  others: [u32],
-  across: Int,
-  up: Int,
-) {
-  spec slot = @showing.mesh.slot_for(across, up)
-
-  require 0 <= slot < @showing.lists.size, others == @showing.lists[slot]
-  require @is_sound(), @has_taken(id, pixels, left, across, up), @has_taken_all(id, left, others)
-  require every column: Int, row: Int {
-    if pixels.has(column, row) { @grid.has(column, row) }
-  }
-
-  claim @has_taken(id, pixels, left, across + 1, up)
-
-  prove every other in 0..id, column: Int, row: Int {
-    if left.has(column, row)
-        and @showing.mesh.cell_of(column) == across
-        and @showing.mesh.cell_of(row) == up
-        and is_front(@marks, other, column, row) {
-      false
-    }
-  } by {
-    prove is_listed(@showing.at_pixel(column, row), other)
-  }
-}
+spec fn Scene.is_sound(self) -> Bool { @fronts.are_for(@marks, @grid) }
 
 // Whether the buckets have just the kept marks from one on, back first.
 spec fn has_kept(

@@ -1,4 +1,4 @@
-// Why a mark's view has every pixel where it's in front.
+// Why a mark's views have every pixel where it's in front.
 part of views
 
 spec fn are_rising(ids: [u32]) -> Bool {
@@ -52,14 +52,10 @@ spec fn band_area(layout: Layout, band: Number, tiles: Int) -> Area {
   Area { columns, rows: layout.rows(band) }
 }
 
-spec fn only_grow(before: [View], after: [View]) -> Bool {
-  after.size == before.size and every id, view in after { view.area().holds(before[id].area()) }
-}
-
 spec fn are_seen(views: [View], marks: [Snapped], ids: [u32], tile: Canvas) -> Bool {
   every id in ids, column: Int, row: Int {
     if tile.has(column, row) and is_front(marks, id, column, row) {
-      id < views.size and views[id].area().has(column, row)
+      is_in_view(views, id, column, row)
     }
   }
 }
@@ -73,24 +69,24 @@ proof fn tile_is_done(
   band: Number,
   tile: Number,
 ) {
-  require band < layout.band_count(), only_grow(before, after)
+  require band < layout.band_count(), before.is_prefix_of(after)
   require are_right(before, marks, band_area(layout, band, tile))
   require lists(ids, marks, marks.size, layout.grid, :columns, layout.tile_bits, tile)
   require every id in ids, column: Int, row: Int {
     if layout.columns(tile).has(column)
         and layout.rows(band).has(row)
         and is_front(marks, id, column, row) {
-      after[id].area().has(column, row)
+      is_in_view(after, id, column, row)
     }
   }
 
   claim are_right(after, marks, band_area(layout, band, tile + 1))
 }
 
-// Whether the views hold the first of those that were found in a band.
-spec fn are_merged(views: [View], ids: [u32], found: [View], count: Int) -> Bool {
-  count <= ids.size and count <= found.size and every at in 0..count {
-    ids[at] < views.size and views[ids[at]].area().holds(found[at].area())
+// Whether the views have those that were found in a band, where a mark's id is its place in a list.
+spec fn are_merged(views: [View], ids: [u32], found: [View]) -> Bool {
+  every view in found {
+    view.id < ids.size and views.has(View { ..view, id: ids[view.id] })
   }
 }
 
@@ -101,7 +97,7 @@ proof fn bands_make_page(
   found: [List<View>],
   layout: Layout,
 ) {
-  require views.size == marks.size, bands.size == layout.band_count(), found.size == bands.size
+  require bands.size == layout.band_count(), found.size == bands.size
   require every band, ids in bands {
     lists(ids, marks, marks.size, layout.grid, :rows, layout.band_bits, band)
       and are_right(
@@ -109,20 +105,20 @@ proof fn bands_make_page(
         ids.map(id => marks[id]),
         band_area(layout, band, layout.tile_count()),
       )
-      and are_merged(views, ids, found[band], ids.size)
+      and are_merged(views, ids, found[band])
   }
 
   claim are_right(views, marks, layout.grid.area())
 
   prove every id in 0..marks.size, column: Int, row: Int {
     if layout.grid.has(column, row) and is_front(marks, id, column, row) {
-      views[id].area().has(column, row)
+      is_in_view(views, id, column, row)
     }
   } by {
     pixel_is_in_parts(marks[id], layout, column, row)
     band = row >> layout.band_bits
     prove every at, listed in bands[band] {
-      if listed == id { views[id].area().has(column, row) }
+      if listed == id { is_in_view(views, id, column, row) }
     } by {
       prove is_front(bands[band].map(other => marks[other]), at, column, row)
     }
