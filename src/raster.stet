@@ -50,6 +50,8 @@ pub spec fn Area.holds(self, other: Area) -> Bool {
     and other.rows.end <= @rows.end
 }
 
+pub fn Area.is_empty(self) -> Bool { @columns.is_empty() or @rows.is_empty() }
+
 pub fn Area.meets(self, other: Area) -> Bool {
   not (@columns.common(other.columns).is_empty() or @rows.common(other.rows).is_empty())
 }

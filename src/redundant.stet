@@ -6,13 +6,14 @@
 part proofs/redundant
 
 import ./block { Block }
-import ./buckets { Buckets }
+import ./cut { Cut }
 import ./figure { Color }
 import ./fronts { Fronts }
 import ./grid { Grid, Snapped }
-import ./raster { Area, Span }
+import ./mesh { Mesh }
+import ./pile { Pile, color_over, ink, ink_stays }
+import ./raster { Area }
 import ./shapes { box_of, fills, is_front, on_page, paints, paints_at, touches }
-import ./views { View }
 
 // A spared mark isn't needed, and is only kept because it's lone.
 pub type Verdict = needed | spared | redundant
@@ -58,16 +59,20 @@ pub fn judge(marks: [Snapped], is_lone: [Bool], grid: Grid) -> List<Verdict> {
     verdict == verdict_for(is_needed(marks, result, id, grid), is_lone[id])
   }
 
-  var scene = Scene.new(marks, grid), verdicts = List.filled(marks.size, Verdict.redundant)
-  var unjudged = scene.fronts.views.size
+  scene = Scene { marks, grid, fronts: Fronts.new(marks, grid) }
+  var kept = Kept.new(marks, grid), verdicts = List.filled(marks.size, Verdict.redundant)
+  var unjudged: Size = scene.fronts.views.size
   for id in reverse 0..marks.size {
-    spec (before, earlier) = (scene, verdicts)
-    end = unjudged
-    while unjudged > 0 and scene.fronts.views[unjudged - 1].id >= id { unjudged -= 1 }
-    own_views = scene.fronts.views[unjudged..end]
-    verdicts[id] = verdict_for(own_views.any(view => scene.needs(id, view)), is_lone[id])
-    if verdicts[id] is not :redundant { scene.kept.add(u32(id), on_page(marks[id], grid)) }
-    proof one_is_judged(before, scene.kept, earlier, verdicts, id)
+    invariant verdicts.size == marks.size and has_kept(kept, marks, verdicts, id, grid)
+    invariant scene.has_unjudged(unjudged, id)
+    invariant every done in id..marks.size {
+      verdicts[done] == verdict_for(is_needed(marks, verdicts, done, grid), is_lone[done])
+    }
+
+    spec (before, earlier) = (kept, verdicts)
+    verdicts[id] = verdict_for(scene.needs(id, edit unjudged, edit kept), is_lone[id])
+    if verdicts[id] is not :redundant { kept.add(marks, u32(id), grid) }
+    proof one_is_judged(scene, before, kept, earlier, verdicts, id)
   }
 
   verdicts
@@ -79,68 +84,133 @@ pub table verdict_for(is_needed: Bool, is_lone: Bool) -> Verdict {
   false | false => :redundant
 }
 
-data Scene {
-  marks: [Snapped],
-  grid: Grid,
-  fronts: Fronts,
+// The marks that have been kept so far, in a pile for each cell of the page, a row at a time.
+data Kept { mesh: Mesh, rows: List<List<Pile>> }
 
-  // The marks that have been kept so far, by their boxes, back first.
-  kept: Buckets,
+// A mark is on average in just a few cells, and there are fewer cells than marks.
+fn Kept.new(marks: [Snapped], grid: Grid) -> Kept {
+  claim every column: Int, row: Int { result.color_at(marks, column, row) is none }
+
+  for_marks = mesh.typical_side(marks.size, id => on_page(marks[id], grid)) * 2 / 3
+  for_page = (grid.pixel_count() / (marks.size / 2 + 1)).isqrt()
+  cells = Mesh.new(grid, max(max(for_marks, for_page), block.width), 0)
+  Area { columns, rows } = cells.cells(grid.area())
+  Kept { mesh: cells, rows: List.filled(rows.end, List.filled(columns.end, Pile {})) }
 }
 
-fn Scene.new(marks: [Snapped], grid: Grid) -> Scene {
-  claim result.marks == marks and result.grid == grid and result.is_sound()
-  claim every ids in result.kept.lists { ids.is_empty() }
+inline fn Kept.add(edit self, marks: [Snapped], id: u32, grid: Grid) {
+  claim every column: Int, row: Int {
+    if grid.has(column, row) {
+      @color_at(marks, column, row)
+        == color_over(marks, id, column, row, (old self).color_at(marks, column, row))
+    }
+  }
 
-  kept = Buckets.new(grid, marks.size, id => on_page(marks[id], grid))
-  Scene { marks, grid, fronts: Fronts.new(marks, grid), kept }
-}
-
-// Whether a mark is in front at a pixel of a view that the marks kept so far don't give its color.
-inline fn Scene.needs(self, id: Size, view: View) -> Bool {
-  proved require @is_sound() and id < @marks.size
-
-  box = view.area().common(@grid.area())  // Pixels off the page don't count.
-  Area { columns, rows } = @kept.mesh.cells(box)
+  Area { columns, rows } = @mesh.cells(on_page(marks[id], grid))
   for up in rows.start..rows.end {
+    invariant @has_added(old self, marks, id, grid, columns.start, up)
+
     for across in columns.start..columns.end {
-      (area, kept) = (box.common(@kept.mesh.pixels(across, up)), @kept.in_cell(across, up))
-      if @needs_in(id, area, kept) { return true }
+      invariant @has_added(old self, marks, id, grid, across, up)
+
+      @rows[up][across].add(marks, id, @mesh.pixels(across, up))
+    }
+  }
+}
+
+data Scene { marks: [Snapped], grid: Grid, fronts: Fronts }
+
+// Whether a mark is in front at a pixel that the marks kept so far don't give its color. Its views
+// are the last of those that are unjudged.
+inline fn Scene.needs(self, id: Size, edit unjudged: Size, edit kept: Kept) -> Bool {
+  proved require @is_sound() and id < @marks.size and @has_unjudged(unjudged, id + 1)
+  claim kept.looks_like(old kept, @marks) and @has_unjudged(unjudged, id)
+  claim result == @is_wrong_in(id, @grid.area(), old kept)
+
+  end = unjudged
+  while unjudged > 0 and @fronts.views[unjudged - 1].id >= id { unjudged -= 1 }
+  for at in unjudged..end {
+    invariant kept.looks_like(old kept, @marks)
+    invariant every done in unjudged..at {
+      not @is_wrong_in(id, @fronts.views[done].area().common(@grid.area()), old kept)
+    }
+
+    if @needs_in(id, @fronts.views[at].area().common(@grid.area()), edit kept) { return true }
+  }
+
+  false
+}
+
+inline fn Scene.needs_in(self, id: Size, area: Area, edit kept: Kept) -> Bool {
+  proved require @can_search(id, area)
+  claim kept.looks_like(old kept, @marks) and result == @is_wrong_in(id, area, old kept)
+
+  Area { columns, rows } = kept.mesh.cells(area)
+  for up in rows.start..rows.end {
+    invariant kept.looks_like(old kept, @marks)
+    invariant @is_right_before(id, area, old kept, columns.start, up)
+
+    for across in columns.start..columns.end {
+      invariant kept.looks_like(old kept, @marks)
+      invariant @is_right_before(id, area, old kept, across, up)
+
+      bounds = kept.mesh.pixels(across, up)
+      if @needs_on_pile(id, area.common(bounds), edit kept.rows[up][across], bounds) { return true }
     }
   }
 
   false
 }
 
-// An area is halved until it's settled or small, so the work grows with the length of the edges in
-// it, and not with its pixels.
-fn Scene.needs_in(self, id: Size, area: Area, kept: [u32]) -> Bool {
-  proved require @is_sound() and id < @marks.size and @grid.area().holds(area)
-  claim result == is_wrong_in(@marks, id, kept, area)
+fn Scene.needs_on_pile(self, id: Size, area: Area, edit under: Pile, bounds: Area) -> Bool {
+  proved require @can_search(id, area) and bounds.holds(area)
+  claim under.looks_like(old under, @marks, bounds)
+  claim result == @is_wrong_on(id, area, old under)
 
-  if block.can_hold(area) { return @needs_in_block(id, area, kept) }
-  if not touches(@marks[id], area) or @is_one_color(@marks[id].color, area, kept) { return false }
+  if area.is_empty() { return false }
+  under.settle(@marks, bounds)
+  if edit under.halves is some(parts) {
+    (areas, halves) = (parts.cut.split(area), parts.cut.split(bounds))
+    return @needs_on_pile(id, areas.0, edit parts.first, halves.0)
+      or @needs_on_pile(id, areas.1, edit parts.second, halves.1)
+  }
 
-  (first, second) = halves(area)
-  @needs_in(id, first, kept) or @needs_in(id, second, kept)
+  @needs_on_list(id, area, under.ids, edit under.looks)
 }
 
-// Returns true only if the marks kept so far give all of an area a color.
-fn Scene.is_one_color(self, color: Color, area: Area, kept: [u32]) -> Bool {
+// An area is halved until it's settled or small, so the work grows with the length of the edges in
+// it, and not with its pixels.
+fn Scene.needs_on_list(self, id: Size, area: Area, kept: [u32], edit looks: Int) -> Bool {
+  proved require @can_search(id, area)
+  claim result == is_wrong_on_list(@marks, id, area, kept)
+
+  mark = @marks[id]
+  if block.can_hold(area) { return @needs_in_block(id, area, kept, edit looks) }
+  if not touches(mark, area) or is_one_color(@marks, mark.color, area, kept, edit looks) {
+    return false
+  }
+
+  (first, second) = Cut.halving(area).split(area)
+  @needs_on_list(id, first, kept, edit looks) or @needs_on_list(id, second, kept, edit looks)
+}
+
+// Returns true only if some kept marks give all of an area a color.
+fn is_one_color(marks: [Snapped], color: Color, area: Area, kept: [u32], edit looks: Int) -> Bool {
   claim every column: Int, row: Int {
-    if result and area.has(column, row) { ink(@marks, kept, 0, column, row) == color }
+    if result and area.has(column, row) { ink(marks, kept, 0, column, row) == color }
   }
 
   for at, id in reverse kept {
     invariant every column: Int, row: Int {
-      if area.has(column, row) { (ink(@marks, kept, at, column, row) else color) == color }
+      if area.has(column, row) { (ink(marks, kept, at, column, row) else color) == color }
     }
 
-    under = @marks[id]
+    looks += 1
+    under = marks[id]
     if under.color != color {
       if touches(under, area) { return false }
     } else if fills(under, area) {
-      proof ink_stays(@marks, kept, at)
+      proof ink_stays(marks, kept, at)
       return true
     }
   }
@@ -148,16 +218,22 @@ fn Scene.is_one_color(self, color: Color, area: Area, kept: [u32]) -> Bool {
   false
 }
 
-simd fn Scene.needs_in_block(self, id: Size, area: Area, kept: [u32]) -> Bool {
-  proved require @is_sound() and id < @marks.size and @grid.area().holds(area)
-  claim result == is_wrong_in(@marks, id, kept, area)
+simd fn Scene.needs_in_block(self, id: Size, area: Area, kept: [u32], edit looks: Int) -> Bool {
+  proved require @can_search(id, area)
+  claim result == is_wrong_on_list(@marks, id, area, kept)
 
-  wrong = off_color(@marks, @marks[id], area, kept)
+  wrong = off_color(@marks, @marks[id], area, kept, edit looks)
   not wrong.is_empty() and @fronts.show_in(@marks, proof_only(@grid), id, area, wrong)
 }
 
 // Returns a mark's pixels in an area that some kept marks leave bare, or give another color.
-inline fn off_color(marks: [Snapped], mark: Snapped, area: Area, kept: [u32]) -> Block {
+inline fn off_color(
+  marks: [Snapped],
+  mark: Snapped,
+  area: Area,
+  kept: [u32],
+  edit looks: Int,
+) -> Block {
   claim every column: Int, row: Int {
     result.has(column, row) == is_off_color(marks, mark, area, kept, 0, column, row)
   }
@@ -170,6 +246,7 @@ inline fn off_color(marks: [Snapped], mark: Snapped, area: Area, kept: [u32]) ->
           == (wrong.has(column, row) and ink(marks, kept, at, column, row) is none)
     }
 
+    looks += 1
     under = marks[id]
     if not box_of(under).meets(area) { continue }
     taken = bare.take_under(under)
@@ -181,24 +258,4 @@ inline fn off_color(marks: [Snapped], mark: Snapped, area: Area, kept: [u32]) ->
   }
 
   wrong
-}
-
-fn halves(area: Area) -> (Area, Area) {
-  claim every column: Int, row: Int {
-    area.has(column, row) == (result.0.has(column, row) or result.1.has(column, row))
-  }
-
-  Area { columns, rows } = area
-  if columns.size() * block.height >= rows.size() * block.width {
-    (left, right) = halves_of(columns)
-    (Area { columns: left, rows }, Area { columns: right, rows })
-  } else {
-    (lower, upper) = halves_of(rows)
-    (Area { columns, rows: lower }, Area { columns, rows: upper })
-  }
-}
-
-fn halves_of(span: Span) -> (Span, Span) {
-  middle = span.start + span.size() / 2
-  (Span { ..span, end: middle }, Span { ..span, start: middle })
 }

@@ -1,4 +1,5 @@
-import ./figure { Color }
+import random
+import ./figure { Shape }
 import ./grid { Pixel, Pixels }
 import ./model
 import ./samples
@@ -53,4 +54,28 @@ test "one wrong pixel under a very large mark is found" {
   speck = Snapped { ..square(3333, 1, 8), bottom: 2222 }
   expect kept_of([back, speck, front], [false, true, false], grid) == [0, 1, 2]
   expect kept_of([back, front], [false, false], grid) == [0]
+}
+
+fn moved(mark: Snapped, right: Int, up: Int) -> Snapped {
+  Snapped { ..mark, left: Pixel(mark.left + right), bottom: Pixel(mark.bottom + up) }
+}
+
+// The large marks make the cells large, so their piles are halved several times over.
+test "just the redundant marks are dropped, among fine dots and large marks" (seed: u32) {
+  grid = Grid { dpi: 72, width: 150, height: 40 }
+  var rng = random.new(seed), marks: List<Snapped> = [square(0, 150, 7)]
+  for _ in 0..500 {
+    size = if rng.below(70) == 0 { rng.between(30, 200) } else { rng.between(1, 3) }
+    mark = Snapped {
+      ..square(0, Pixels(size), u32(7 + rng.below(2))),
+      shape: Shape.all[rng.below(4)],
+    }
+
+    marks.push(
+      moved(mark, rng.below(150) - size / 2 - size / 4 * rng.below(3), rng.below(40) - size / 2)
+    )
+  }
+
+  is_lone = List.filled(marks.size, false)
+  expect kept_of(marks, is_lone, grid) == model.not_redundant(grid, marks, is_lone)
 }

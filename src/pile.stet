@@ -1,0 +1,88 @@
+// Says what color some marks give the pixels of an area, as more are laid on top.
+//
+// A pile starts as one list. If that has been searched for long enough, the area is halved, and
+// each half only lists the marks that touch it. So a list's length depends on what's near the
+// pixels that are asked about, and not on how large other marks are.
+
+part proofs/pile
+
+import ./block
+import ./cut { Cut }
+import ./figure { Color }
+import ./grid { Snapped }
+import ./raster { Area }
+import ./shapes { fills, paints_at, touches }
+
+// The marks are listed back first, and lie on those of the halves. A pile's own area, its bounds,
+// isn't stored. `looks` counts the marks that searches of the list have looked at.
+pub data Pile { ids: List<u32> = [], halves: Box<Halves>? = none, looks: Int = 0 }
+
+pub data Halves { cut: Cut, first: Pile = Pile {}, second: Pile = Pile {} }
+
+// A list this short is never worth halving.
+const short_size = 16
+
+// Halving costs about as much as this many searches of the whole list.
+const searches_per_halving = 16
+
+// The color of the top mark at a pixel of the bounds.
+pub spec fn Pile.color_at(self, marks: [Snapped], column: Int, row: Int) -> Color? {
+  if ink(marks, @ids, 0, column, row) is some(color) { return color }
+  parts = @halves else return none
+  if parts.cut.is_past(column, row) {
+    parts.second.color_at(marks, column, row)
+  } else {
+    parts.first.color_at(marks, column, row)
+  }
+}
+
+pub spec fn Pile.looks_like(self, other: Pile, marks: [Snapped], bounds: Area) -> Bool {
+  every column: Int, row: Int {
+    if bounds.has(column, row) {
+      @color_at(marks, column, row) == other.color_at(marks, column, row)
+    }
+  }
+}
+
+// Lays a mark on top.
+pub inline fn Pile.add(edit self, marks: [Snapped], id: u32, bounds: Area) {
+  claim every column: Int, row: Int {
+    if bounds.has(column, row) {
+      @color_at(marks, column, row)
+        == color_over(marks, id, column, row, (old self).color_at(marks, column, row))
+    }
+  }
+
+  mark = marks[id]
+  if not touches(mark, bounds) { return }
+  if mark.size >= bounds.rows.size() and fills(mark, bounds) {
+    @ids.clear()
+    (@halves, @looks) = (none, 0)
+  }
+
+  proof ink_of_one_more(marks, @ids, id, 0)
+  @ids.push(id)
+}
+
+// Gets a pile ready to be searched. Then it has either a list or halves, and not both.
+pub inline fn Pile.settle(edit self, marks: [Snapped], bounds: Area) {
+  claim @looks_like(old self, marks, bounds)
+  claim @halves is none or @ids.is_empty()
+
+  is_slow = @ids.size > short_size and @looks > searches_per_halving * @ids.size
+  if is_slow and @halves is none and not block.can_hold(bounds) {
+    @halves = Box.of(Halves { cut: Cut.halving(bounds) })
+  }
+
+  if not @ids.is_empty() and edit @halves is some(parts) {
+    parts.add_all(marks, replace(edit @ids, []), bounds)
+  }
+}
+
+fn Halves.add_all(edit self, marks: [Snapped], ids: [u32], bounds: Area) {
+  (first, second) = @cut.split(bounds)
+  for id in ids {
+    @first.add(marks, id, first)
+    @second.add(marks, id, second)
+  }
+}
