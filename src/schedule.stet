@@ -41,19 +41,28 @@ pub spec fn is_order_for(order: [u32], marks: [Snapped], grid: Grid) -> Bool {
 }
 
 // The marks are from front to back. Returns their ids in the new order.
-pub fn near_first(marks: [Snapped], grid: Grid) -> List<u32> {
+//
+// Large marks need large cells, in which many small ones would all wait for each other. So if a
+// long list has both, its front half goes first, and each half gets cells of its own.
+pub fn near_first(marks: [Snapped], grid: Grid, short_size: Size = 1 << 16) -> List<u32> {
   claim is_order_for(result, marks, grid)
 
-  var all = give_turns(marks, grid)
+  side = mesh.typical_side(marks.size, id => on_page(marks[id], grid))
+  if marks.size > short_size and marks.count(mark => mark.size < side / 8) > marks.size / 4 {
+    middle = marks.size / 2
+    front = near_first(marks[..middle], grid, short_size)
+    back = near_first(marks[middle..], grid, short_size).map(id => u32(middle + id))
+    return front + back
+  }
+
+  var all = give_turns(marks, grid, Mesh.new(grid, max(side / 2, 4), 2 * marks.size))
   parallel.sort_by_int(edit all, one => one.key())
   all.map(one => one.id)
 }
 
-fn give_turns(marks: [Snapped], grid: Grid) -> List<Scheduled> {
+fn give_turns(marks: [Snapped], grid: Grid, cells: Mesh) -> List<Scheduled> {
   claim result.size == marks.size and are_in_turn(result, marks, grid)
 
-  side = mesh.typical_side(marks.size, id => on_page(marks[id], grid))
-  cells = Mesh.new(grid, max(side / 2, 4), 2 * marks.size)
   var latest = List.filled(cells.slot_count, u32(0)), all = List<Scheduled>()
   all.reserve_exact(marks.size)
   for id, mark in marks {

@@ -16,7 +16,7 @@ test "each mark is scheduled once, and those that share a pixel keep their order
     }
   }
 
-  order = near_first(marks, grid)
+  order = near_first(marks, grid, short_size: each(4, 1000))
   expect order.sorted() == List.filled_by(marks.size, id => u32(id))
   for position, id in order {
     for earlier in order[..position] {
@@ -31,4 +31,13 @@ test "marks at the two ends of a page are each brought together" {
   marks =
     List.filled_by(200, id => grid.snap(samples.mark(:square, 9_000_000 * (id % 2), 0, 40_000)))
   expect near_first(marks, grid) == List.filled_by(200, at => u32(2 * (at % 100) + at / 100))
+}
+
+test "a large mark at the back doesn't stop small ones from being brought together" {
+  grid = Grid { dpi: 72, width: 1000, height: 4 }
+  var marks =
+    List.filled_by(399, id => grid.snap(samples.mark(:square, 9_000_000 * (id % 2), 0, 40_000)))
+  marks.push(grid.snap(samples.mark(:square, 5_000_000, 0, 10_000_000)))
+  order = near_first(marks, grid, short_size: 200)
+  expect order[..200] == List.filled_by(200, at => u32(2 * (at % 100) + at / 100))
 }
