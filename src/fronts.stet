@@ -122,6 +122,7 @@ inline fn Fronts.take_covered(
         invariant is_clear_before(left, @views, marks, id, size, near.mesh, across, up)
         invariant is_clear_of_all(left, @views, marks, id, others[..done])
 
+        if others.get(done + 8) is some(later) { @views.prefetch(later) }
         view = @views[other]
         if view.id >= id { break }
         if not view.area().meets(area) { continue }

@@ -81,7 +81,8 @@ pub inline fn Pile.settle(edit self, marks: [Snapped], bounds: Area) {
 
 fn Halves.add_all(edit self, marks: [Snapped], ids: [u32], bounds: Area) {
   (first, second) = @cut.split(bounds)
-  for id in ids {
+  for at, id in ids {
+    if ids.get(at + 8) is some(later) { marks.prefetch(later) }
     @first.add(marks, id, first)
     @second.add(marks, id, second)
   }

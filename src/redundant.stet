@@ -247,6 +247,7 @@ inline fn off_color(
     }
 
     looks += 1
+    if kept.get(at - 8) is some(later) { marks.prefetch(later) }
     under = marks[id]
     if not box_of(under).meets(area) { continue }
     taken = bare.take_under(under)
