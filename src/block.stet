@@ -37,12 +37,10 @@ pub inline fn count_for(area: Area) -> Int {
   area.columns.size().ceil_div(width) * area.rows.size().ceil_div(height)
 }
 
-// Returns the pixels of an area that a mark covers.
-pub inline fn Block.under(mark: Snapped, area: Area) -> Block {
+// Returns all the pixels of an area.
+pub inline fn Block.of(area: Area) -> Block {
   require can_hold(area)
-  claim every column: Int, row: Int {
-    result.has(column, row) == (area.has(column, row) and paints(mark, column, row))
-  }
+  claim every column: Int, row: Int { result.has(column, row) == area.has(column, row) }
 
   (count, rows) = (i32(area.columns.size()), bits_of(0, i32(area.rows.size())))
   var all = Block {
@@ -55,6 +53,17 @@ pub inline fn Block.under(mark: Snapped, area: Area) -> Block {
     all.lanes[k] = if i32(k) < count { rows } else { 0 }
   }
 
+  all
+}
+
+// Returns the pixels of an area that a mark covers.
+pub inline fn Block.under(mark: Snapped, area: Area) -> Block {
+  require can_hold(area)
+  claim every column: Int, row: Int {
+    result.has(column, row) == (area.has(column, row) and paints(mark, column, row))
+  }
+
+  var all = Block.of(area)
   all.take_under(mark)
 }
 

@@ -1,12 +1,13 @@
 // Says what color some marks give the pixels of an area, as more are laid on top.
 //
 // A pile starts as one list. If that has been searched for long enough, the area is halved, and
-// each half only lists the marks that touch it. So a list's length depends on what's near the
-// pixels that are asked about, and not on how large other marks are.
+// each half only lists the marks that touch it. An area of one block loses its buried marks
+// instead. So a list's length depends on what's near the pixels that are asked about, and not on
+// how large other marks are.
 
 part proofs/pile
 
-import ./block
+import ./block { Block }
 import ./cut { Cut }
 import ./figure { Color }
 import ./grid { Snapped }
@@ -19,11 +20,11 @@ pub data Pile { ids: List<u32> = [], halves: Box<Halves>? = none, looks: Int = 0
 
 pub data Halves { cut: Cut, first: Pile = Pile {}, second: Pile = Pile {} }
 
-// A list this short is never worth halving.
+// A list this short is quick enough as it is.
 const short_size = 16
 
-// Halving costs about as much as this many searches of the whole list.
-const searches_per_halving = 16
+// Shortening a list costs about as much as this many searches of all of it.
+const searches_per_change = 8
 
 // The color of the top mark at a pixel of the bounds.
 pub spec fn Pile.color_at(self, marks: [Snapped], column: Int, row: Int) -> Color? {
@@ -69,9 +70,12 @@ pub inline fn Pile.settle(edit self, marks: [Snapped], bounds: Area) {
   claim @looks_like(old self, marks, bounds)
   claim @halves is none or @ids.is_empty()
 
-  is_slow = @ids.size > short_size and @looks > searches_per_halving * @ids.size
-  if is_slow and @halves is none and not block.can_hold(bounds) {
-    @halves = Box.of(Halves { cut: Cut.halving(bounds) })
+  if @halves is none and @ids.size > short_size and @looks > searches_per_change * @ids.size {
+    if block.can_hold(bounds) {
+      (@ids, @looks) = (without_buried(marks, @ids, bounds), 0)
+    } else {
+      @halves = Box.of(Halves { cut: Cut.halving(bounds) })
+    }
   }
 
   if not @ids.is_empty() and edit @halves is some(parts) {
@@ -86,4 +90,29 @@ fn Halves.add_all(edit self, marks: [Snapped], ids: [u32], bounds: Area) {
     @first.add(marks, id, first)
     @second.add(marks, id, second)
   }
+}
+
+// Many marks may end along one line, so that none fills a block there, and only a few show in it.
+simd fn without_buried(marks: [Snapped], ids: [u32], bounds: Area) -> List<u32> {
+  claim every column: Int, row: Int {
+    if bounds.has(column, row) {
+      ink(marks, result, 0, column, row) == ink(marks, ids, 0, column, row)
+    }
+  }
+
+  var bare = Block.of(bounds), showing = List<u32>()
+  for at, id in reverse ids {
+    invariant every column: Int, row: Int {
+      if bounds.has(column, row) {
+        ink(marks, showing, 0, column, row) == ink(marks, ids, at, column, row)
+          and bare.has(column, row) == (ink(marks, ids, at, column, row) is none)
+      }
+    }
+
+    if ids.get(at - 8) is some(later) { marks.prefetch(later) }
+    proof ink_of_one_under(marks, showing, id, 0)
+    if not bare.take_under(marks[id]).is_empty() { showing.insert(0, id) }
+  }
+
+  showing
 }

@@ -1,9 +1,9 @@
 import random
-import ./grid { Grid }
+import ./grid { Grid, Pixels }
 import ./model
 import ./samples
 
-// Returns the color at a pixel, and has each list on the way halved, if it can be.
+// Returns the color at a pixel, and has each list on the way shortened.
 fn Pile.search(edit self, marks: [Snapped], bounds: Area, column: Int, row: Int) -> Color? {
   @looks = 1_000_000
   @settle(marks, bounds)
@@ -20,7 +20,7 @@ fn Pile.search(edit self, marks: [Snapped], bounds: Area, column: Int, row: Int)
   marks[top].color
 }
 
-test "a pixel has the color of its top mark, however a pile has been halved" (
+test "a pixel has the color of its top mark, however a pile has been shortened" (
   seed: u32,
   count: u8,
 ) {
@@ -35,4 +35,20 @@ test "a pixel has the color of its top mark, however a pile has been halved" (
       expect heap.search(marks, grid.area(), column, row) == top?.color
     }
   }
+}
+
+test "a block on the edge that many marks share only lists those that show in it" {
+  bounds = Grid { dpi: 72, width: 16, height: 32 }.area()
+  marks = List.filled_by(100, id => Snapped {
+    left: 0,
+    bottom: 9,
+    size: Pixels(105 - id),
+    color: Color.from_rgb(u32(id)),
+    shape: :square,
+  })
+
+  var heap = Pile {}
+  for id in 0..marks.size { heap.add(marks, u32(id), bounds) }
+  expect heap.search(marks, bounds, 3, 8) is none
+  expect heap.ids == List.filled_by(18, at => u32(82 + at))
 }

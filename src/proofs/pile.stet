@@ -27,6 +27,16 @@ proof fn ink_of_one_more(marks: [Snapped], ids: [u32], id: u32, from: Int) {
   if from < ids.size { ink_of_one_more(marks, ids, id, from + 1) }
 }
 
+proof fn ink_of_one_under(marks: [Snapped], ids: [u32], id: u32, from: Int) {
+  require 0 <= from <= ids.size
+  decreases ids.size - from
+  claim every column: Int, row: Int {
+    ink(marks, [id] + ids, from + 1, column, row) == ink(marks, ids, from, column, row)
+  }
+
+  if from < ids.size { ink_of_one_under(marks, ids, id, from + 1) }
+}
+
 pub proof fn ink_stays(marks: [Snapped], ids: [u32], from: Int) {
   require from >= 0
   claim every column: Int, row: Int {
