@@ -20,11 +20,12 @@ pub data Pile { ids: List<u32> = [], halves: Box<Halves>? = none, looks: Int = 0
 
 pub data Halves { cut: Cut, first: Pile = Pile {}, second: Pile = Pile {} }
 
-// A list this short is quick enough as it is.
-const short_size = 16
+// Shorter lists than these aren't worth halving, or taking the buried marks out of.
+const min_halved_size = 16
+const min_weeded_size = 96
 
 // Shortening a list costs about as much as this many searches of all of it.
-const searches_per_change = 8
+const searches_per_change = 4
 
 // The color of the top mark at a pixel of the bounds.
 pub spec fn Pile.color_at(self, marks: [Snapped], column: Int, row: Int) -> Color? {
@@ -70,11 +71,11 @@ pub inline fn Pile.settle(edit self, marks: [Snapped], bounds: Area) {
   claim @looks_like(old self, marks, bounds)
   claim @halves is none or @ids.is_empty()
 
-  if @halves is none and @ids.size > short_size and @looks > searches_per_change * @ids.size {
-    if block.can_hold(bounds) {
-      (@ids, @looks) = (without_buried(marks, @ids, bounds), 0)
-    } else {
+  if @ids.size >= min_halved_size and @looks > searches_per_change * @ids.size and @halves is none {
+    if not block.can_hold(bounds) {
       @halves = Box.of(Halves { cut: Cut.halving(bounds) })
+    } else if @ids.size >= min_weeded_size {
+      (@ids, @looks) = (without_buried(marks, @ids, bounds), 0)
     }
   }
 

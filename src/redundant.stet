@@ -92,7 +92,7 @@ fn Kept.new(marks: [Snapped], grid: Grid) -> Kept {
   claim every column: Int, row: Int { result.color_at(marks, column, row) is none }
 
   for_marks = mesh.typical_side(marks.size, id => on_page(marks[id], grid)) * 2 / 3
-  for_page = (grid.pixel_count() / (marks.size / 2 + 1)).isqrt()
+  for_page = (grid.pixel_count() / (marks.size / 4 + 1)).isqrt()
   cells = Mesh.new(grid, max(max(for_marks, for_page), block.width), 0)
   Area { columns, rows } = cells.cells(grid.area())
   Kept { mesh: cells, rows: List.filled(rows.end, List.filled(columns.end, Pile {})) }

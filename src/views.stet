@@ -61,20 +61,22 @@ fn find_by_band(marks: [Snapped], layout: Layout) -> List<View> {
   claim are_right(result, marks, layout.grid.area())
 
   bands = sort_into_parts(marks, layout.grid, :rows, layout.band_count(), layout.band_bits)
-  found = parallel.filled_by(
-    bands.size,
-    band => find_in_band(bands[band].map(id => marks[id]), layout, Number(band)),
-  )
+  found =
+    parallel.filled_by(bands.size, band => find_among(marks, bands[band], layout, Number(band)))
+  views = found.flatten()
+  proof bands_make_page(views, marks, found, layout)
+  views
+}
 
-  var views = List<View>()
-  views.reserve_exact(found.sum(in_band => in_band.size))
-  for band, ids in bands {
-    invariant every done in 0..band { are_merged(views, bands[done], found[done]) }
+// The ids are those of the marks that may reach a band. They're copied, to be together in memory.
+fn find_among(marks: [Snapped], ids: [u32], layout: Layout, band: Number) -> List<View> {
+  proved require band < layout.band_count()
+  proved require lists(ids, marks, marks.size, layout.grid, :rows, layout.band_bits, band)
+  claim are_right(result, marks, band_area(layout, band, layout.tile_count()))
 
-    views.extend(found[band].map(view => View { ..view, id: ids[view.id] }))
-  }
-
-  proof bands_make_page(views, marks, bands, found, layout)
+  found = find_in_band(ids.map(id => marks[id]), layout, band)
+  views = found.map(view => View { ..view, id: ids[view.id] })
+  proof ids_are_restored(views, found, marks, ids, layout, band)
   views
 }
 

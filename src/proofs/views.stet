@@ -83,29 +83,46 @@ proof fn tile_is_done(
   claim are_right(after, marks, band_area(layout, band, tile + 1))
 }
 
-// Whether the views have those that were found in a band, where a mark's id is its place in a list.
-spec fn are_merged(views: [View], ids: [u32], found: [View]) -> Bool {
-  every view in found {
-    view.id < ids.size and views.has(View { ..view, id: ids[view.id] })
+proof fn ids_are_restored(
+  views: [View],
+  found: [View],
+  marks: [Snapped],
+  ids: [u32],
+  layout: Layout,
+  band: Number,
+) {
+  spec area = band_area(layout, band, layout.tile_count())
+
+  require band < layout.band_count(), views.size == found.size
+  require lists(ids, marks, marks.size, layout.grid, :rows, layout.band_bits, band)
+  require are_right(found, ids.map(id => marks[id]), area)
+  require every at, view in found {
+    view.id < ids.size and views[at] == View { ..view, id: ids[view.id] }
+  }
+
+  claim are_right(views, marks, area)
+
+  prove every id in 0..marks.size, column: Int, row: Int {
+    if area.has(column, row) and is_front(marks, id, column, row) {
+      is_in_view(views, id, column, row)
+    }
+  } by {
+    pixel_is_in_parts(marks[id], layout, column, row)
+    prove row >> layout.band_bits == band
+    prove every at, listed in ids {
+      if listed == id { is_in_view(views, id, column, row) }
+    } by {
+      prove is_front(ids.map(other => marks[other]), at, column, row)
+      prove is_in_view(found, at, column, row)
+    }
   }
 }
 
-proof fn bands_make_page(
-  views: [View],
-  marks: [Snapped],
-  bands: [List<u32>],
-  found: [List<View>],
-  layout: Layout,
-) {
-  require bands.size == layout.band_count(), found.size == bands.size
-  require every band, ids in bands {
-    lists(ids, marks, marks.size, layout.grid, :rows, layout.band_bits, band)
-      and are_right(
-        found[band],
-        ids.map(id => marks[id]),
-        band_area(layout, band, layout.tile_count()),
-      )
-      and are_merged(views, ids, found[band])
+proof fn bands_make_page(views: [View], marks: [Snapped], found: [List<View>], layout: Layout) {
+  require found.size == layout.band_count()
+  require every band, in_band in found {
+    are_right(in_band, marks, band_area(layout, band, layout.tile_count()))
+      and every view in in_band { views.has(view) }
   }
 
   claim are_right(views, marks, layout.grid.area())
@@ -116,11 +133,6 @@ proof fn bands_make_page(
     }
   } by {
     pixel_is_in_parts(marks[id], layout, column, row)
-    band = row >> layout.band_bits
-    prove every at, listed in bands[band] {
-      if listed == id { is_in_view(views, id, column, row) }
-    } by {
-      prove is_front(bands[band].map(other => marks[other]), at, column, row)
-    }
+    prove is_in_view(found[row >> layout.band_bits], id, column, row)
   }
 }
