@@ -84,7 +84,7 @@ pub inline fn Fronts.show_in(
     if left.is_empty() { return false }
   }
 
-  proof covered_has_front(marks, id)
+  proof clear_is_uncovered(left, @views, marks, id, grid)
   true
 }
 

@@ -85,11 +85,17 @@ pub inline fn Pile.settle(edit self, marks: [Snapped], bounds: Area) {
 }
 
 fn Halves.add_all(edit self, marks: [Snapped], ids: [u32], bounds: Area) {
+  claim @has_added(old self, marks, ids, bounds)
+
   (first, second) = @cut.split(bounds)
   for at, id in ids {
+    invariant @has_added(old self, marks, ids[..at], bounds)
+
     if ids.get(at + 8) is some(later) { marks.prefetch(later) }
     @first.add(marks, id, first)
     @second.add(marks, id, second)
+    proof ink_of_one_more(marks, ids[..at], id, 0)
+    prove ids[..at + 1] == ids[..at] + [id]
   }
 }
 

@@ -51,8 +51,11 @@ pub fn near_first(marks: [Snapped], grid: Grid, short_size: Size = 1 << 16) -> L
   if marks.size > short_size and marks.count(mark => mark.size < side / 8) > marks.size / 4 {
     middle = marks.size / 2
     front = near_first(marks[..middle], grid, short_size)
-    back = near_first(marks[middle..], grid, short_size).map(id => u32(middle + id))
-    return front + back
+    back = near_first(marks[middle..], grid, short_size)
+    spec first = front
+    order = front + back.map(id => u32(middle + id))
+    proof halves_are_in_order(order, first, back, marks, grid)
+    return order
   }
 
   var all = give_turns(marks, grid, Mesh.new(grid, max(side / 2, 4), 2 * marks.size))

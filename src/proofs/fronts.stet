@@ -127,3 +127,24 @@ proof fn cell_is_clear(
     prove is_listed(near.at_pixel(column, row), at)
   }
 }
+
+proof fn clear_is_uncovered(left: Block, found: [View], marks: [Snapped], id: Int, grid: Grid) {
+  require views.are_right(found, marks, grid.area())
+  require every size in 0..size_count { is_clear_of_size(left, found, marks, id, size) }
+  claim every column: Int, row: Int {
+    if left.has(column, row) and grid.has(column, row) { not is_covered(marks, id, column, row) }
+  }
+
+  prove is_clear_of_size(left, found, marks, id, 0)
+    and is_clear_of_size(left, found, marks, id, 1)
+    and is_clear_of_size(left, found, marks, id, 2)
+  prove every other in 0..id, column: Int, row: Int {
+    if left.has(column, row) and grid.has(column, row) and is_front(marks, other, column, row) {
+      false
+    }
+  } by {
+    prove views.is_in_view(found, other, column, row)
+  }
+
+  covered_has_front(marks, id)
+}

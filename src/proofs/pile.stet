@@ -16,6 +16,21 @@ pub spec fn color_over(marks: [Snapped], id: Int, column: Int, row: Int, under: 
   if paints_at(marks, id, column, row) { marks[id].color } else { under }
 }
 
+// Whether some marks have been laid on both halves.
+spec fn Halves.has_added(self, before: Halves, marks: [Snapped], ids: [u32], bounds: Area) -> Bool {
+  @cut == before.cut and every column: Int, row: Int {
+    if bounds.has(column, row) {
+      top = ink(marks, ids, 0, column, row)
+      if @cut.is_past(column, row) {
+        @second.color_at(marks, column, row)
+          == (top else before.second.color_at(marks, column, row))
+      } else {
+        @first.color_at(marks, column, row) == (top else before.first.color_at(marks, column, row))
+      }
+    }
+  }
+}
+
 proof fn ink_of_one_more(marks: [Snapped], ids: [u32], id: u32, from: Int) {
   require 0 <= from <= ids.size
   decreases ids.size - from

@@ -61,3 +61,31 @@ proof fn one_is_in_turn(
 
   claim are_in_turn(after, marks, grid)
 }
+
+proof fn halves_are_in_order(
+  order: [u32],
+  front: [u32],
+  back: [u32],
+  marks: [Snapped],
+  grid: Grid,
+) {
+  spec middle = marks.size / 2
+
+  require is_order_for(front, marks[..middle], grid), is_order_for(back, marks[middle..], grid)
+  require order.size == front.size + back.size, front.is_prefix_of(order)
+  require every at, id in back { order[front.size + at] == middle + id }
+
+  claim is_order_for(order, marks, grid)
+
+  prove every id in 0..marks.size {
+    any listed in order { listed == id }
+  } by {
+    if id < middle {
+      prove any listed in front { listed == id }
+    } else {
+      prove any listed in back { listed == id - middle }
+    }
+  }
+
+  prove every at in front.size..order.size { order[at] == middle + back[at - front.size] }
+}
