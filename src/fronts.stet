@@ -78,7 +78,6 @@ pub inline fn Fronts.show_in(
   var left = copy pixels
   for size in 0..size_count {
     invariant left.has_any() and lacks_only_covered(left, pixels, marks, id)
-    invariant every done in 0..size { is_clear_of_size(left, @views, marks, id, done) }
 
     @take_covered(marks, id, area, size, edit left)
     if left.is_empty() { return false }
@@ -109,7 +108,6 @@ inline fn Fronts.take_covered(
   near = @by_size[size]
   Area { columns, rows } = near.mesh.cells(area)
   for up in rows.start..rows.end {
-    invariant lacks_only_covered(left, old left, marks, id)
     invariant is_clear_before(left, @views, marks, id, size, near.mesh, columns.start, up)
 
     for across in columns.start..columns.end {
@@ -118,10 +116,6 @@ inline fn Fronts.take_covered(
 
       others = near.in_cell(across, up)
       for done, other in others {
-        invariant lacks_only_covered(left, old left, marks, id)
-        invariant is_clear_before(left, @views, marks, id, size, near.mesh, across, up)
-        invariant is_clear_of_all(left, @views, marks, id, others[..done])
-
         if others.get(done + 8) is some(later) { @views.prefetch(later) }
         view = @views[other]
         if view.id >= id { break }

@@ -95,7 +95,6 @@ fn Halves.add_all(edit self, marks: [Snapped], ids: [u32], bounds: Area) {
     @first.add(marks, id, first)
     @second.add(marks, id, second)
     proof ink_of_one_more(marks, ids[..at], id, 0)
-    prove ids[..at + 1] == ids[..at] + [id]
   }
 }
 

@@ -63,6 +63,7 @@ pub fn judge(marks: [Snapped], is_lone: [Bool], grid: Grid) -> List<Verdict> {
   var kept = Kept.new(marks, grid), verdicts = List.filled(marks.size, Verdict.redundant)
   var unjudged: Size = scene.fronts.views.size
   for id in reverse 0..marks.size {
+    // The piles show the marks that have been kept so far, and no verdict changes an earlier one.
     invariant verdicts.size == marks.size and has_kept(kept, marks, verdicts, id, grid)
     invariant scene.has_unjudged(unjudged, id)
     invariant every done in id..marks.size {
@@ -151,7 +152,6 @@ inline fn Scene.needs_in(self, id: Size, area: Area, edit kept: Kept) -> Bool {
     invariant @is_right_before(id, area, old kept, columns.start, up)
 
     for across in columns.start..columns.end {
-      invariant kept.looks_like(old kept, @marks)
       invariant @is_right_before(id, area, old kept, across, up)
 
       bounds = kept.mesh.pixels(across, up)

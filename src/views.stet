@@ -137,13 +137,6 @@ inline fn add_joined(id: u32, boxes: [Area], edit views: List<View>) {
   var joined = boxes.first() else return
   var count = 1
   for at in 1..boxes.size {
-    invariant (old views).is_prefix_of(views)
-    invariant every done in 0..at, column: Int, row: Int {
-      if boxes[done].has(column, row) {
-        joined.has(column, row) or is_in_view(views, id, column, row)
-      }
-    }
-
     wider = joined.hull(boxes[at])
     if block.count_for(wider) <= 2 * (count + 1) {
       (joined, count) = (wider, count + 1)

@@ -114,18 +114,6 @@ proof fn cell_is_clear(
   require is_clear_before(left, found, marks, id, size, near.mesh, across, up)
 
   claim is_clear_before(left, found, marks, id, size, near.mesh, across + 1, up)
-
-  prove every at in 0..found.size, column: Int, row: Int {
-    if left.has(column, row)
-        and size_of(found[at]) == size
-        and near.mesh.cell_of(column) == across
-        and near.mesh.cell_of(row) == up
-        and hides(found[at], marks, id, column, row) {
-      false
-    }
-  } by {
-    prove is_listed(near.at_pixel(column, row), at)
-  }
 }
 
 proof fn clear_is_uncovered(left: Block, found: [View], marks: [Snapped], id: Int, grid: Grid) {
@@ -133,17 +121,6 @@ proof fn clear_is_uncovered(left: Block, found: [View], marks: [Snapped], id: In
   require every size in 0..size_count { is_clear_of_size(left, found, marks, id, size) }
   claim every column: Int, row: Int {
     if left.has(column, row) and grid.has(column, row) { not is_covered(marks, id, column, row) }
-  }
-
-  prove is_clear_of_size(left, found, marks, id, 0)
-    and is_clear_of_size(left, found, marks, id, 1)
-    and is_clear_of_size(left, found, marks, id, 2)
-  prove every other in 0..id, column: Int, row: Int {
-    if left.has(column, row) and grid.has(column, row) and is_front(marks, other, column, row) {
-      false
-    }
-  } by {
-    prove views.is_in_view(found, other, column, row)
   }
 
   covered_has_front(marks, id)

@@ -122,19 +122,6 @@ spec fn has_kept(kept: Kept, marks: [Snapped], verdicts: [Verdict], from: Int, g
   }
 }
 
-proof fn wrong_is_needed(scene: Scene, kept: Kept, verdicts: [Verdict], id: Int) {
-  require 0 <= id < scene.marks.size, has_kept(kept, scene.marks, verdicts, id + 1, scene.grid)
-  claim scene.is_wrong_in(id, scene.grid.area(), kept)
-    == is_needed(scene.marks, verdicts, id, scene.grid)
-
-  prove every column: Int, row: Int {
-    if scene.grid.has(column, row) {
-      is_on_own_color(scene.marks, verdicts, id, column, row)
-        == (kept.color_at(scene.marks, column, row) == scene.marks[id].color)
-    }
-  }
-}
-
 // Whether a mark is needed only depends on the verdicts behind it.
 proof fn needs_stay(marks: [Snapped], before: [Verdict], after: [Verdict], id: Int, grid: Grid) {
   require before.size == after.size, id >= 0
@@ -176,7 +163,4 @@ proof fn one_is_judged(
   } by {
     needs_stay(marks, before, after, done, grid)
   }
-
-  wrong_is_needed(scene, under, before, id)
-  needs_stay(marks, before, after, id, grid)
 }

@@ -80,12 +80,8 @@ proof fn halves_are_in_order(
   prove every id in 0..marks.size {
     any listed in order { listed == id }
   } by {
-    if id < middle {
-      prove any listed in front { listed == id }
-    } else {
+    if id >= middle {
       prove any listed in back { listed == id - middle }
     }
   }
-
-  prove every at in front.size..order.size { order[at] == middle + back[at - front.size] }
 }

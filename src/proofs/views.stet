@@ -108,12 +108,10 @@ proof fn ids_are_restored(
     }
   } by {
     pixel_is_in_parts(marks[id], layout, column, row)
-    prove row >> layout.band_bits == band
     prove every at, listed in ids {
       if listed == id { is_in_view(views, id, column, row) }
     } by {
       prove is_front(ids.map(other => marks[other]), at, column, row)
-      prove is_in_view(found, at, column, row)
     }
   }
 }
@@ -132,7 +130,6 @@ proof fn bands_make_page(views: [View], marks: [Snapped], found: [List<View>], l
       is_in_view(views, id, column, row)
     }
   } by {
-    pixel_is_in_parts(marks[id], layout, column, row)
     prove is_in_view(found[row >> layout.band_bits], id, column, row)
   }
 }
