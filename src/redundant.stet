@@ -88,7 +88,8 @@ pub table verdict_for(is_needed: Bool, is_lone: Bool) -> Verdict {
 // The marks that have been kept so far, in a pile for each cell of the page, a row at a time.
 data Kept { mesh: Mesh, rows: List<List<Pile>> }
 
-// A mark is on average in just a few cells, and there are fewer cells than marks.
+// A mark is on average in just a few cells, and there are fewer cells than marks. They can't share
+// a pile, so the mesh's slots aren't used.
 fn Kept.new(marks: [Snapped], grid: Grid) -> Kept {
   claim every column: Int, row: Int { result.color_at(marks, column, row) is none }
 
