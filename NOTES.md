@@ -1,7 +1,7 @@
 # Notes
 
 ## Open questions
-- Should `--min-size` drop a buried mark that overlaps no other at the sizes that the author wrote? Its ticket says that the marks which enlarged ones bury are dropped, but SPEC.md says that a mark which overlaps no other never is. For now rule 1 wins: such a mark is kept, and counts as "kept though hidden". So a field of dots that don't touch gets no lighter.
+None.
 
 ## Rules that must always hold
 1. A mark that overlaps no other as drawn is never dropped, however small it is, and even if it's off the page.
@@ -24,6 +24,7 @@
 - A pixel takes the color of the front mark that holds its center. There's no anti-aliasing. For the count, the unsnapped figure is placed to 1/256 of a pixel, so a speck that misses every center prints nothing there.
 - When snapping is a tie, a mark moves right or up, and its size rounds up.
 - `--min-size P` is part of snapping: a mark under P is snapped as if its size were P. "As drawn" and "unsnapped" still mean the sizes as written. So those decide whether a mark overlaps no other, also for `--drop-redundant`, and the enlarged marks' pixels decide what's hidden or redundant.
+- With `--drop-redundant`, bubbles drawn largest first and fine dots in front of large marks have to take seconds, and twice the marks about twice as long. README.md has to name any kind of plot that's known to take over a minute.
 - A value of `--min-size` with blanks around it is a wrong option.
 - The page is rounded up to whole pixels, at its top and right.
 - A page with too many pixels is refused as soon as its line has been read, without waiting for the marks. The preview is never scaled down.

@@ -76,7 +76,15 @@ A file is read from its end, where the front marks are, so most buried marks are
 - **A pipe** has to be read from its start, so all its marks are held. The clouds at 600 dpi then take 0.4 s and 360 MB. `< plot.txt` is as quick as naming the file.
 - **Specks under about four pixels, and marks off the page,** are held until it's known whether they overlap another. Ten million 0.05 pt specks take 2.4 s and 730 MB at 600 dpi.
 - **Very large marks in a tight pile** are all painted. A million 100 pt circles on nearly one spot take 0.4 s at 600 dpi, but 22 s at 2400.
-- **A huge page** has a huge preview. The largest, 200 inches each way, takes 17 s and 2 GB at 2400 dpi for a single mark. No page may have more pixels than that.
+- **A huge page** has a huge preview. The largest, 200 inches each way, takes 17 s and 2 GB at 2400 dpi for a single mark, and far more memory for many. No page may have more pixels than that.
+
+**Memory grows with the preview.** It's built in memory, and a run needs about three times the size of the PNG, or more if the marks themselves need it. The PNG grows with the page's pixels, and with the edges between colors. `--preview /dev/null` saves none of that memory, since the preview is still made. A lower `--dpi` does. These are at 2400 dpi:
+
+| Plot | Preview, GB | Memory, GB |
+|-|-:|-:|
+| One mark on the largest page | 0.7 | 2 |
+| Ten million 1 pt dots in random colors, on a 48 by 36 inch poster | 1.7 | 5.2 |
+| A million 12 pt dots in random colors, on the largest page | 3.2 | 9.7 |
 
 With `--drop-redundant`, the same plots give:
 
@@ -88,10 +96,25 @@ With `--drop-redundant`, the same plots give:
 | Mixed | 9,700 / 9,900 | 268 / 1,807 | 0.08 / 0.13 | 18 / 34 |
 | Survey data | 70 / 70 | 1 / 2 | 0.04 / 0.05 | 18 / 18 |
 
-That was on a machine where the first table's runs took about a quarter less time. The option's cost depends on how many marks would be kept without it. Most of its work is on one core, and it adds 30 to 100 bytes for each of those marks, and nothing for each pixel.
+That was on a machine where the first table's runs took about a quarter less time. The option's cost depends on how many marks would be kept without it, and on the length of their edges. Most of its work is on one core. It adds 30 to 200 bytes for each of those marks, or more for a large one, and nothing for each pixel.
 - **If half of 20 million marks show,** a run at 2400 dpi takes 4 to 7 s and up to 1.7 GB, in place of about 2 s and up to 0.9 GB.
-- **The largest page** still takes 2 GB. With a million marks on a background as large as the page, it takes up to 10 s longer.
+- **The largest page** takes no more memory than without the option. With a million marks on a background as large as the page, it takes up to 10 s longer.
 - **A lone speck that snaps onto its own color** can make it hold every mark, as a hidden one can without the option, to be sure that it overlaps none. The clouds at 2400 dpi then take 0.8 s and 500 MB.
+
+These plots have large marks that each show a sliver, or marks of very different sizes. They're at 2400 dpi, on a machine that takes about twice as long as the second table's. Twice the marks take about twice as long.
+
+| Plot | Seconds without the option | With it |
+|-|-:|-:|
+| A million bubbles of up to 60 pt in one color, drawn largest first | 0.9 | 1.4 |
+| The same as diamonds, in two colors at random | 1.9 | 7 |
+| The same as circles of up to 280 pt, in two colors at random | 10 | 16 |
+| 20,000 circles on one center, shrinking from 280 pt through 256 shades | 6.4 | 2.6 |
+| Five million 0.1 pt dots in front of 256 squares of 432 pt | 0.8 | 2.8 |
+| Five million 0.1 pt dots along a band of 20,000 circles of 40 pt | 0.9 | 5.7 |
+
+Two kinds of plot are known to take **a minute or more** with the option on that machine, once they're large enough:
+- **Large marks that are drawn in among tens of millions of shuffled fine dots,** and not behind them all. Forty million 0.1 pt dots with 2,500 circles of 200 pt among them take 65 s and 3 GB, against 7 s and 1 GB without the option. Five million take about 15 s.
+- **Millions of large marks in many colors that stand on one line, with fine dots along it.** Ten million of up to 100 pt, drawn largest first, with two million dots take 57 s, against 20 s. One million take 16 s, against 4 s.
 
 With `--min-size 0.25`, five million 0.1 pt dots that are spread over the page take 1 s and 380 MB at 2400 dpi, or 3 s and 480 MB with `--drop-redundant` too. These cases cost more:
 - **Marks that aren't well over the minimum** are held as specks are, since an enlarged mark can bury them without touching them. That's up to about 1.5 times the minimum for a circle, and 3 times for a triangle. With `--min-size 2.5`, the clouds at 2400 dpi take 1.5 s and 560 MB.
@@ -147,4 +170,4 @@ It's only tested that the minimum which is used is the one that you gave.
 - An output on standard output has just the bytes of an ordinary file, and the report goes elsewhere (test/streams.py, on the built program).
 - The fast paths change nothing: lines read with vectors or from the file's end give the same marks, dropping marks early gives the same files, and reordering on several cores gives the same order.
 
-test/million.py also runs a million marks through the built program, paints the PDF with a reader of its own, and checks that a pipe and different numbers of cores give the same bytes, without an option, with `--drop-redundant` and with `--min-size`. test/star_field.py enlarges five million dots at 2400 dpi. The PDF hasn't been tried in a real viewer or printer.
+test/million.py also runs a million marks through the built program, paints the PDF with a reader of its own, and checks that a pipe and different numbers of cores give the same bytes, without an option, with `--drop-redundant` and with `--min-size`. test/star_field.py enlarges five million dots at 2400 dpi. test/four_plots.py and test/layered_plots.py check that `--drop-redundant` adds at most 10 s of the processor's time to bubbles, rings and fine dots in front of large marks, in fixed plots and in generated ones. The PDF hasn't been tried in a real viewer or printer.

@@ -1,5 +1,7 @@
 # Reviews
 
+Both bugs below have since been fixed, and the owner has chosen to keep the behavior behind each question.
+
 ## 2027-01-09, of 30c3917
 
 This is a second look at the same code, where the review below didn't look. I found one more bug, which is also about time. I found no wrong answer and no panic. The bug and the questions in the review below are still open.
