@@ -90,6 +90,115 @@ test "specks that only touch are both kept, though a number has an exponent" wit
   })
 }
 
+test "a figure may have a byte-order mark, CR LF, tabs and oddly spelled numbers" with scenarios {
+  lines = [
+    "\u{feff}# saved on another system",
+    "",
+    "page 2e1 +10",
+    "\t5\t5\t2.\t#FF0000\tsquare",
+    "  # the next mark buries that one",
+    "+5.00004 .5e1 400E-2 #0000ff square ",
+    "15 5 4 #00ff00 square",
+  ]
+
+  with_tool(() => {
+    write_file("odd", lines.join("\r\n"))
+    expect run_command("odd {to_files}") == CommandResult { stdout: report_of(3, 2, 0, "0 of 200") }
+  })
+}
+
+test "marks that are off the page are only dropped if they overlap" with scenarios {
+  text = """
+    page 10 10
+    # all are off the page; each of these pairs only touches
+    -20 0 5 #000000
+    -17 4 5 #000000
+    -40 0 2 #000000 diamond
+    -39 1 2 #000000 diamond
+    # this speck is in the triangle's box, but clear of it
+    -60 0 10 #000000 triangle
+    -56 4 1 #000000 square
+    # this pair overlaps, so both go
+    -80 0 5 #000000
+    -77 4 5.0001 #000000
+
+    """
+  with_tool(() => {
+    write_file("outside", text)
+    expect run_command("outside {to_files}")
+      == CommandResult { stdout: report_of(8, 6, 6, "0 of 100") }
+  })
+}
+
+test "only the front copy of a repeated mark is kept, and none that's off the page" with scenarios {
+  repeated = "5 5 4 #ff0000\n15 5 4 #00ff00 square\n".repeat(3)
+  text = "page 20 10\n{repeated}5 5 4 #0000ff\n{"30 5 4 #000000\n".repeat(3)}"
+  with_tool(() => {
+    expect run_command("- {to_files}", input: text)
+      == CommandResult { stdout: report_of(10, 2, 0, "0 of 200") }
+  })
+}
+
+test "a tie snaps right, up and larger, and a speck becomes one pixel" with scenarios {
+  text = """
+    page 20.5 10
+    # a tie in size rounds up
+    5.5 5.5 2.5 #000000 square
+    # a tie in position moves right and up
+    10.5 5.5 2 #000000 square
+    # a speck that misses every center becomes one pixel
+    15 5 0.1 #000000
+    # a white one changes nothing
+    18 5 0.1 #ffffff
+
+    """
+  with_tool(() => {
+    write_file("ties", text)
+    expect run_command("ties {to_files}")
+      == CommandResult { stdout: report_of(4, 4, 0, "1 of 210") }
+    marks = read_pdf(read_file_bytes("f.pdf") else [])
+    expect marks.map(mark => (mark.left, mark.bottom, mark.size)).sorted()
+      == [(4, 4, 3), (10, 5, 2), (15, 5, 1), (18, 5, 1)]
+  })
+}
+
+test "the thinnest page is one pixel high, with both options and no marks" with scenarios {
+  options = "--dpi 600 --out f.pdf --preview f.png --min-size 0.25 --drop-redundant"
+  with_tool(() => {
+    expect run_command("- {options}", input: "# no marks\npage 1 0.0001\n")
+      == CommandResult { stdout: counts_of(0, 0, 0, 0) + "pixels changed: 0 of 9\n" }
+  })
+}
+
+test "the first mistake is reported, and blank lines and comments count as lines" with scenarios {
+  with_tool(() => {
+    write_file("bad", "# title\npage 10 10\n\n5 5 4 #ff0000\n5 5 4 #ff0000 star\n5 5 0 #ff0000\n")
+    expect run_command("bad {to_files}")
+      == refusal(1, "line 5: the shape must be circle, square, diamond or triangle")
+    expect read_file_bytes("f.pdf") is none and read_file_bytes("f.png") is none
+  })
+}
+
+const one_square = "page 10 10\n5 5 4 #ff0000 square\n"
+
+test "if the figure would overwrite the input, the preview isn't written either" with scenarios {
+  with_tool(() => {
+    write_file("plot.txt", one_square)
+    expect run_command("plot.txt --dpi 72 --out ./plot.txt --preview f.png")
+      == refusal(2, "an output would overwrite the input")
+    expect read_file("plot.txt") == one_square and read_file_bytes("f.png") is none
+  })
+}
+
+test "if the preview can't be written, the figure isn't either" with scenarios {
+  with_tool(() => {
+    write_file("plot.txt", one_square)
+    expect run_command("plot.txt --dpi 72 --out f.pdf --preview missing/f.png")
+      == refusal(3, "\"missing/f.png\": no such file or folder")
+    expect read_file_bytes("f.pdf") is none
+  })
+}
+
 test "the largest page is refused at the finest resolution" with scenarios {
   with_tool(() => {
     write_file("huge", "page 14400 14400\n5 5 4 #ff0000\n")
