@@ -9,16 +9,14 @@
 part proofs/cull
 
 import parallel
-import ./batch { Batch, Place, are_front_first, mark_at, stored_at }
+import ./batch { Batch, Place, mark_at, stored_at }
 import ./figure { Mark }
 import ./footprint { Footed, are_in_place, is_front_first }
-import ./grid { Grid, Snapped, placements_are_outlines }
+import ./grid { Grid }
 import ./isolated
 import ./preview { Findings, is_skipped }
-import ./redundant { Verdict }
 import ./rules
-import ./schedule
-import ./shapes
+import ./thin { Thinning }
 
 pub data Survivors {
   // These are still from front to back.
@@ -29,10 +27,6 @@ pub data Survivors {
 
   thinning: Thinning?,
 }
-
-// How many redundant marks were dropped, and the marks that would be redundant if they weren't
-// lone.
-pub data Thinning { dropped_count: Size, spared: List<Mark> }
 
 pub spec fn has_place(kept: [List<Footed>], place: Place) -> Bool {
   place.batch < kept.size and any mark in kept[place.batch] { mark.place == place }
@@ -97,10 +91,10 @@ pub spec fn lose_nothing(
   }
 }
 
-type Fate = undecided | kept | dropped
+pub type Fate = undecided | kept | dropped
 
 // The doubtful marks are those whose fate may depend on whether they overlap another.
-data Judged { fates: List<Fate>, doubtful: List<u16> }
+pub data Judged { fates: List<Fate>, doubtful: List<u16> }
 
 pub fn survivors(
   take batches: List<Batch>,
@@ -130,7 +124,12 @@ pub fn survivors(
 
   proof fates_are_right(first, judged, lone, batches, findings, grid)
   spec unthinned = judged
-  thinning = if drops_redundant { drop_redundant(batches, lone, grid, edit judged) } else { none }
+  thinning = if drops_redundant {
+    thin.drop_redundant(batches, lone, grid, edit judged)
+  } else {
+    none
+  }
+
   proof if drops_redundant {
     redundant_overlap(first, unthinned, judged, lone, batches, grid)
   }
@@ -189,75 +188,6 @@ simd fn judge(
   }
 
   Judged { fates, doubtful }
-}
-
-// A redundant mark that can't hide alone is sure to overlap another, so it needn't be among the
-// lone.
-fn drop_redundant(batches: [Batch], lone: [Place], grid: Grid, edit judged: [Judged]) -> Thinning {
-  proved require fit(judged, batches)
-  claim fit(judged, batches) and are_thinned(old judged, judged, lone, batches, grid)
-
-  var is_lone = batches.map(batch => List.filled(batch.size, false))
-  for done, place in lone {
-    invariant every earlier in lone[..done] { is_flagged(is_lone, earlier) }
-
-    is_lone[place.batch][place.index] = true
-  }
-
-  places = scheduled(kept_places(judged), batches, grid)
-  marks = snapped_at(places, batches, grid)
-  verdicts = redundant.judge(marks, places.map(place => is_lone[place.batch][place.index]), grid)
-
-  var thinning = Thinning { dropped_count: 0, spared: [] }
-  for id, place in places {
-    invariant fit(judged, batches) and are_applied(old judged, judged, places, verdicts, id)
-
-    match verdicts[id] {
-      :needed => {}
-      :spared => thinning.spared.push(mark_at(batches, place).mark())
-      :redundant => {
-        judged[place.batch].fates[place.index] = :dropped
-        thinning.dropped_count += 1
-      }
-    }
-  }
-
-  proof verdicts_are_right(old judged, judged, lone, places, marks, verdicts, batches, grid)
-  thinning
-}
-
-fn scheduled(take places: List<Place>, batches: [Batch], grid: Grid) -> List<Place> {
-  proved require are_front_first(places) and every place in places { place.is_in(batches) }
-  claim every place: Place { result.has(place) == places.has(place) }
-  claim are_scheduled(result, batches, grid)
-
-  order = schedule.near_first(snapped_at(places, batches, grid), grid)
-  parallel.map(order, id => places[id])
-}
-
-fn snapped_at(places: [Place], batches: [Batch], grid: Grid) -> List<Snapped> {
-  proved require every place in places { place.is_in(batches) }
-  claim are_snapped_at(result, places, batches, grid)
-
-  marks = parallel.map(places, place => grid.snap(mark_at(batches, place).mark()))
-  marks
-}
-
-// Returns them front first.
-fn kept_places(judged: [Judged]) -> List<Place> {
-  claim are_front_first(result)
-  claim every place: Place { result.has(place) == is_kept(judged, place) }
-
-  var places = List<Place>()
-  for number, batch in judged {
-    for index, fate in batch.fates {
-      invariant has_kept_before(places, judged, 65_536 * number + min(index, 65_536))
-
-      if fate is :kept { places.push(Place { batch: u32(number), index: u16(index) }) }
-    }
-  }
-
-  places
 }
 
 inline fn set_fates(edit fates: [Fate], indexes: [u16], fate: Fate) {
