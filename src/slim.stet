@@ -4,7 +4,6 @@ part proofs/slim
 
 import ./band { Layout }
 import ./batch { Batch, Place, stored_at }
-import ./cull
 import ./figure { Mark }
 import ./footprint { Footed }
 import ./grid { Grid, placements_are_outlines }
@@ -15,6 +14,7 @@ import ./reorder { Arranged, Slot }
 import ./rules
 import ./sieve { Care }
 import ./sifted { Sifted }
+import ./survivors
 
 pub data Slimmed { pdf: List<u8>, png: List<u8>, report: Text }
 
@@ -38,15 +38,15 @@ fn finish(take sifted: Sifted, grid: Grid, drops_redundant: Bool = false) -> Sli
   Sifted { batches, mark_count, dropped_from } = take sifted
   spec marks = batches
   picture = preview.draw(batches, Layout.new(grid))
-  kept = cull.survivors(batches, picture.findings, grid, drops_redundant)
+  kept = survivors.choose(batches, picture.findings, grid, drops_redundant)
   if dropped_from is some(area) {
-    if any_reaches(kept.lone_marks, area, grid) { return none }
+    if any_reaches(kept.hidden, area, grid) { return none }
     if kept.thinning is some(thinning) and any_reaches(thinning.spared, area, grid) { return none }
   }
 
-  spec survivors = kept.batches
+  spec chosen = kept.batches
   arranged = reorder.arrange(take kept.batches, grid)
-  proof rules_are_kept(arranged, survivors, marks, grid, drops_redundant)
+  proof rules_are_kept(arranged, chosen, marks, grid, drops_redundant)
   proof minimum_is_kept(arranged, marks, grid)
   kept_count = arranged.parts.sum(part => part.size)
   redundant_line =
@@ -55,7 +55,7 @@ fn finish(take sifted: Sifted, grid: Grid, drops_redundant: Bool = false) -> Sli
     marks read: {mark_count}
     marks dropped: {mark_count - kept_count}
     marks kept: {kept_count}
-    kept though hidden: {kept.lone_marks.size}
+    kept though hidden: {kept.hidden.size}
     {redundant_line}pixels changed: {picture.changed_pixels} of {grid.pixel_count()}
 
     """

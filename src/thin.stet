@@ -8,9 +8,10 @@ part proofs/thin
 
 import parallel
 import ./batch { Batch, Place, are_front_first, mark_at, stored_at }
-import ./cull { Judged, fit, is_kept }
+import ./columns { Packed }
+import ./cull { Fate, fit, is_kept }
 import ./figure { Mark }
-import ./grid { Grid, Snapped, placements_are_outlines }
+import ./grid { Grid, Limits, Snapped, placements_are_outlines }
 import ./redundant { Verdict }
 import ./rules
 import ./schedule
@@ -20,16 +21,21 @@ import ./shapes
 // lone.
 pub data Thinning { dropped_count: Size, spared: List<Mark> }
 
-// A redundant mark that can't hide alone is sure to overlap another, so it needn't be among the
-// lone.
+// Whether thinning has to know if a mark is lone. Any kept mark may turn out to be redundant, but
+// one that can't hide alone is then sure to overlap another.
+pub inline fn doubts(fate: Fate, mark: Packed, limits: Limits) -> Bool {
+  fate is :kept and limits.can_hide_alone(mark)
+}
+
+// `lone` has the lone marks among those that it doubts.
 pub fn drop_redundant(
   batches: [Batch],
   lone: [Place],
   grid: Grid,
-  edit judged: [Judged],
+  edit fates: [List<Fate>],
 ) -> Thinning {
-  proved require fit(judged, batches)
-  claim fit(judged, batches) and are_thinned(old judged, judged, lone, batches, grid)
+  proved require fit(fates, batches)
+  claim fit(fates, batches) and are_thinned(old fates, fates, lone, batches, grid)
 
   var is_lone = batches.map(batch => List.filled(batch.size, false))
   for done, place in lone {
@@ -38,25 +44,25 @@ pub fn drop_redundant(
     is_lone[place.batch][place.index] = true
   }
 
-  places = scheduled(kept_places(judged), batches, grid)
+  places = scheduled(kept_places(fates), batches, grid)
   marks = snapped_at(places, batches, grid)
   verdicts = redundant.judge(marks, places.map(place => is_lone[place.batch][place.index]), grid)
 
   var thinning = Thinning { dropped_count: 0, spared: [] }
   for id, place in places {
-    invariant fit(judged, batches) and are_applied(old judged, judged, places, verdicts, id)
+    invariant fit(fates, batches) and are_applied(old fates, fates, places, verdicts, id)
 
     match verdicts[id] {
       :needed => {}
       :spared => thinning.spared.push(mark_at(batches, place).mark())
       :redundant => {
-        judged[place.batch].fates[place.index] = :dropped
+        fates[place.batch][place.index] = :dropped
         thinning.dropped_count += 1
       }
     }
   }
 
-  proof verdicts_are_right(old judged, judged, lone, places, marks, verdicts, batches, grid)
+  proof verdicts_are_right(old fates, fates, lone, places, marks, verdicts, batches, grid)
   thinning
 }
 
@@ -78,14 +84,14 @@ fn snapped_at(places: [Place], batches: [Batch], grid: Grid) -> List<Snapped> {
 }
 
 // Returns them front first.
-fn kept_places(judged: [Judged]) -> List<Place> {
+fn kept_places(fates: [List<Fate>]) -> List<Place> {
   claim are_front_first(result)
-  claim every place: Place { result.has(place) == is_kept(judged, place) }
+  claim every place: Place { result.has(place) == is_kept(fates, place) }
 
   var places = List<Place>()
-  for number, batch in judged {
-    for index, fate in batch.fates {
-      invariant has_kept_before(places, judged, 65_536 * number + min(index, 65_536))
+  for number, batch in fates {
+    for index, fate in batch {
+      invariant has_kept_before(places, fates, 65_536 * number + min(index, 65_536))
 
       if fate is :kept { places.push(Place { batch: u32(number), index: u16(index) }) }
     }

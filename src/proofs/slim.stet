@@ -1,11 +1,11 @@
-// Puts the claims of culling and reordering together.
+// Puts the claims of choosing the survivors and reordering them together.
 part of slim
 
 // What's known once both have run.
 spec fn is_arranged(arranged: Arranged, kept: [List<Footed>], marks: [Batch], grid: Grid) -> Bool {
   arranged.has_just(kept)
     and arranged.keeps_order()
-    and (every batch in kept, mark in batch { cull.is_from(mark, marks, grid) })
+    and (every batch in kept, mark in batch { survivors.is_from(mark, marks, grid) })
     and footprint.are_in_place(kept)
 }
 
@@ -17,7 +17,7 @@ proof fn rules_are_kept(
   drops_redundant: Bool,
 ) {
   require is_arranged(arranged, kept, marks, grid),
-    cull.lose_nothing(kept, marks, grid, drops_redundant)
+    survivors.lose_nothing(kept, marks, grid, drops_redundant)
   claim is_snapped_from(arranged, marks, grid) and keeps_overlaps_in_order(arranged, marks, grid)
   claim if skips_are_hidden(marks, grid) {
     keeps_lone_marks(arranged, marks)
@@ -28,7 +28,7 @@ proof fn rules_are_kept(
 
   order_is_kept(arranged, marks, grid)
   prove every place: Place {
-    if cull.has_place(kept, place) {
+    if survivors.has_place(kept, place) {
       any slot: Slot { arranged.has(slot) and arranged.place_of(slot) == place }
     }
   } by {
@@ -36,7 +36,7 @@ proof fn rules_are_kept(
   }
 
   prove every slot: Slot {
-    if arranged.has(slot) { cull.has_place(kept, arranged.place_of(slot)) }
+    if arranged.has(slot) { survivors.has_place(kept, arranged.place_of(slot)) }
   } by {
     prove footprint.is_among(arranged.sources[slot.part][slot.index], kept)
   }
@@ -50,7 +50,7 @@ proof fn rules_are_kept(
   }
 
   prove every top: Place, column: Int, row: Int {
-    if cull.is_top_at(kept, marks, top, grid, column, row) {
+    if survivors.is_top_at(kept, marks, top, grid, column, row) {
       any slot: Slot {
         is_last_at(arranged, slot, column, row) and arranged.place_of(slot) == top
       }
@@ -74,8 +74,8 @@ proof fn rules_are_kept(
   if skips_are_hidden(marks, grid) {
     prove every place: Place, column: Int, row: Int {
       if rules.shows(marks, place, grid, column, row) {
-        cull.is_top_at(kept, marks, place, grid, column, row)
-          or (drops_redundant and cull.is_repainted(kept, marks, place, grid))
+        survivors.is_top_at(kept, marks, place, grid, column, row)
+          or (drops_redundant and survivors.is_repainted(kept, marks, place, grid))
       }
     }
 
@@ -88,7 +88,7 @@ proof fn rules_are_kept(
       }
     } by {
       prove any top: Place {
-        cull.is_top_at(kept, marks, top, grid, column, row)
+        survivors.is_top_at(kept, marks, top, grid, column, row)
           and rules.have_one_color(marks, top, place)
       }
     }
@@ -105,13 +105,13 @@ spec fn has_sources(arranged: Arranged, marks: [Batch], grid: Grid) -> Bool {
     if arranged.has(slot) {
       slot.part < arranged.sources.size
         and slot.index < arranged.sources[slot.part].size
-        and cull.is_from(arranged.sources[slot.part][slot.index], marks, grid)
+        and survivors.is_from(arranged.sources[slot.part][slot.index], marks, grid)
     }
   }
 }
 
 proof fn kept_is_written(arranged: Arranged, kept: [List<Footed>], place: Place) {
-  require arranged.has_just(kept), cull.has_place(kept, place)
+  require arranged.has_just(kept), survivors.has_place(kept, place)
   claim any slot: Slot { arranged.has(slot) and arranged.place_of(slot) == place }
 
   mark = kept[place.batch].first_where(one => one.place == place) else return

@@ -1,13 +1,13 @@
-// Why the marks that are left give each pixel the color that it had.
+// Why each pixel keeps its color, and no mark that's dropped is lone.
 part of thin
 
 spec fn is_flagged(flags: [List<Bool>], place: Place) -> Bool {
   place.batch < flags.size and flags[place.batch].get(place.index) == true
 }
 
-spec fn has_kept_before(places: [Place], judged: [Judged], depth: Int) -> Bool {
+spec fn has_kept_before(places: [Place], fates: [List<Fate>], depth: Int) -> Bool {
   are_front_first(places) and every place: Place {
-    places.has(place) == (place.depth() < depth and is_kept(judged, place))
+    places.has(place) == (place.depth() < depth and is_kept(fates, place))
   }
 }
 
@@ -37,8 +37,8 @@ spec fn are_snapped_at(marks: [Snapped], places: [Place], batches: [Batch], grid
 
 // Whether the only change is that the redundant marks among the first few are dropped.
 spec fn are_applied(
-  before: [Judged],
-  after: [Judged],
+  before: [List<Fate>],
+  after: [List<Fate>],
   places: [Place],
   verdicts: [Verdict],
   count: Int,
@@ -54,34 +54,33 @@ spec fn are_applied(
 
 // Whether a kept mark is the frontmost of those that cover a pixel.
 spec fn is_top(
-  judged: [Judged],
+  fates: [List<Fate>],
   batches: [Batch],
   top: Place,
   grid: Grid,
   column: Int,
   row: Int,
 ) -> Bool {
-  is_kept(judged, top) and rules.covers(batches, top, grid, column, row) and every other: Place {
-    if is_kept(judged, other) and rules.covers(batches, other, grid, column, row) {
+  is_kept(fates, top) and rules.covers(batches, top, grid, column, row) and every other: Place {
+    if is_kept(fates, other) and rules.covers(batches, other, grid, column, row) {
       other.depth() >= top.depth()
     }
   }
 }
 
-pub spec fn keeps_color(judged: [Judged], batches: [Batch], place: Place, grid: Grid) -> Bool {
+pub spec fn keeps_color(fates: [List<Fate>], batches: [Batch], place: Place, grid: Grid) -> Bool {
   every column: Int, row: Int {
     if rules.shows(batches, place, grid, column, row) {
       any top: Place {
-        is_top(judged, batches, top, grid, column, row)
-          and rules.have_one_color(batches, top, place)
+        is_top(fates, batches, top, grid, column, row) and rules.have_one_color(batches, top, place)
       }
     }
   }
 }
 
 pub spec fn are_thinned(
-  before: [Judged],
-  after: [Judged],
+  before: [List<Fate>],
+  after: [List<Fate>],
   lone: [Place],
   batches: [Batch],
   grid: Grid,
@@ -94,8 +93,8 @@ pub spec fn are_thinned(
 }
 
 proof fn verdicts_are_right(
-  before: [Judged],
-  after: [Judged],
+  before: [List<Fate>],
+  after: [List<Fate>],
   lone: [Place],
   places: [Place],
   marks: [Snapped],
@@ -142,6 +141,41 @@ proof fn verdicts_are_right(
           }
         }
       }
+    }
+  }
+}
+
+// Whether each kept mark that could hide alone is either among the lone, or overlaps another.
+pub spec fn has_answers(lone: [Place], fates: [List<Fate>], batches: [Batch], grid: Grid) -> Bool {
+  fit(fates, batches) and every place: Place {
+    if place.is_in(batches)
+        and is_kept(fates, place)
+        and grid.can_hide_alone(stored_at(batches, place)) {
+      lone.has(place) or rules.overlaps_another(batches, place)
+    }
+  }
+}
+
+// A speck has been searched for. Any other mark shares the pixel at its center with a second.
+pub proof fn redundant_overlap(
+  first: [List<Fate>],
+  before: [List<Fate>],
+  after: [List<Fate>],
+  lone: [Place],
+  batches: [Batch],
+  grid: Grid,
+) {
+  require first.size == batches.size, cull.are_revised(first, before, lone)
+  require has_answers(lone, first, batches, grid), are_thinned(before, after, lone, batches, grid)
+
+  claim every place: Place {
+    if is_kept(before, place) and not is_kept(after, place) {
+      rules.overlaps_another(batches, place)
+    }
+  } by {
+    mark = stored_at(batches, place)
+    if not grid.can_hide_alone(mark) {
+      rules.center_is_only_shared_by_overlap(batches, place, grid)
     }
   }
 }

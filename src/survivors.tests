@@ -12,11 +12,12 @@ data Kept { ids: List<u32>, hidden_count: Size }
 
 fn kept_of(marks: [Mark], layout: Layout) -> Kept {
   batches = samples.batches_of(samples.numbered(marks), 50)
-  kept = survivors(batches, preview.draw(batches, layout).findings, layout.grid)
+  kept =
+    choose(batches, preview.draw(batches, layout).findings, layout.grid, drops_redundant: false)
   ids = kept.batches.flat_map(
     each_one => each_one.map(one => u32(samples.id_of(one.snapped().color)))
   )
-  Kept { ids: ids.reversed(), hidden_count: kept.lone_marks.size }
+  Kept { ids: ids.reversed(), hidden_count: kept.hidden.size }
 }
 
 test "a mark is dropped if two others hide it between them" {
