@@ -4,13 +4,12 @@ part proofs/slim
 
 import ./band { Layout }
 import ./batch { Batch, Place, stored_at }
-import ./figure { Mark }
 import ./footprint { Footed }
 import ./grid { Grid, placements_are_outlines }
 import ./pdf
 import ./preview { is_skipped }
-import ./raster { Area }
 import ./reorder { Arranged, Slot }
+import ./report { Report }
 import ./rules
 import ./sieve { Care }
 import ./sifted { Sifted }
@@ -18,57 +17,82 @@ import ./survivors
 
 pub data Slimmed { pdf: List<u8>, png: List<u8>, report: Text }
 
-// `sift` gives the figure's marks. It's only called again if the quick sieve dropped marks near one
-// that was only kept because it overlaps none of the rest.
-pub fn slim<E>(
-  grid: Grid,
-  sift: fn(Care) -> Sifted fails E,
-  drops_redundant: Bool = false,
-) -> Slimmed {
+// `sift` gives the figure's marks. It's called a second time if the first draft isn't final.
+pub fn slim<E>(grid: Grid, sift: fn(Care) -> Sifted fails E, drops_redundant: Bool) -> Slimmed {
   proved require grid.is_page() and grid.is_within_limit()
 
-  finish(sift(:quick), grid, drops_redundant)
-    else finish(sift(:thorough), grid, drops_redundant)
-    else panic("nothing was dropped")
+  // This block frees the first draft before the second is made.
+  {
+    quick = Draft.of(sift(:quick), grid, drops_redundant)
+    if quick.is_final { return quick.finish() }
+  }
+
+  // A thorough sieve leaves all that any mark could overlap, so this one is always final.
+  Draft.of(sift(:thorough), grid, drops_redundant).finish()
 }
 
-fn finish(take sifted: Sifted, grid: Grid, drops_redundant: Bool = false) -> Slimmed? {
+// What comes of some sifted marks, before the survivors are reordered and written.
+type Draft {
+  grid: Grid,
+  kept: List<List<Footed>>,
+  png: List<u8>,
+  report: Report,
+
+  // It isn't final if a mark was kept for being lone, where the sieve dropped others that it may
+  // have overlapped.
+  is_final: Bool,
+
+  // What it was made from. Only claims can read these, and they take no room.
+  marks: ProofOnly<List<Batch>>,
+  drops_redundant: ProofOnly<Bool>,
+}
+
+spec fn Draft.is_sound(self) -> Bool {
+  footprint.are_in_place(@kept)
+    and (every batch in @kept, mark in batch { survivors.is_from(mark, @marks, @grid) })
+    and survivors.lose_nothing(@kept, @marks, @grid, @drops_redundant)
+}
+
+fn Draft.of(take sifted: Sifted, grid: Grid, drops_redundant: Bool) -> Draft {
   proved require grid.is_page() and grid.is_within_limit()
+  claim result.is_sound() and result.marks == sifted.batches
+  claim result.grid == grid and result.drops_redundant == drops_redundant
 
   Sifted { batches, mark_count, dropped_from } = take sifted
   spec marks = batches
   picture = preview.draw(batches, Layout.new(grid))
   kept = survivors.choose(batches, picture.findings, grid, drops_redundant)
-  if dropped_from is some(area) {
-    if any_reaches(kept.hidden, area, grid) { return none }
-    if kept.thinning is some(thinning) and any_reaches(thinning.spared, area, grid) { return none }
+  report = Report {
+    read_count: mark_count,
+    kept_count: kept.batches.sum(batch => batch.size),
+    hidden_count: kept.hidden.size,
+    redundant_count: kept.thinning?.dropped_count,
+    changed_pixels: picture.changed_pixels,
+    pixel_count: grid.pixel_count(),
   }
 
-  spec chosen = kept.batches
-  arranged = reorder.arrange(take kept.batches, grid)
-  proof rules_are_kept(arranged, chosen, marks, grid, drops_redundant)
-  proof minimum_is_kept(arranged, marks, grid)
-  kept_count = arranged.parts.sum(part => part.size)
-  redundant_line =
-    kept.thinning.map(thinning => "dropped though visible: {thinning.dropped_count}\n") else ""
-  report = """
-    marks read: {mark_count}
-    marks dropped: {mark_count - kept_count}
-    marks kept: {kept_count}
-    kept though hidden: {kept.hidden.size}
-    {redundant_line}pixels changed: {picture.changed_pixels} of {grid.pixel_count()}
-
-    """
-
-  Slimmed {
-    pdf: pdf_of(arranged, proof_only(marks), grid, proof_only(drops_redundant)),
-    png: picture.png,
+  is_final = not (dropped_from is some(area) and kept.rely_on_lone_mark_in(area, grid))
+  Draft {
+    grid,
+    kept: take kept.batches,
+    png: take picture.png,
     report,
+    is_final,
+    marks: proof_only(marks),
+    drops_redundant: proof_only(drops_redundant),
   }
 }
 
-fn any_reaches(marks: [Mark], area: Area, grid: Grid) -> Bool {
-  marks.any(mark => area.meets(grid.reach_of(mark)))
+fn Draft.finish(take self) -> Slimmed {
+  require @is_final
+  proved require @is_sound()
+
+  Draft { grid, kept, png, report, marks, drops_redundant, .. } = take self
+  spec chosen = kept
+  arranged = reorder.arrange(kept, grid)
+  proof rules_are_kept(arranged, chosen, marks, grid, drops_redundant)
+  proof minimum_is_kept(arranged, marks, grid)
+  Slimmed { pdf: pdf_of(arranged, marks, grid, drops_redundant), png, report: report.text() }
 }
 
 // The spec's three rules are proved here, of what goes into the PDF and the marks that were sifted.

@@ -13,7 +13,7 @@ with Fs, Disk, FileInfo, FileControl = FakeDisk.new()
 
 fn slim_figure(drawn: Figure, dpi: Dpi) -> Slimmed {
   grid = Grid.new(drawn.page, dpi)
-  slim(grid, care => sieve.sift(samples.pieces_of(drawn.marks, 200), grid, care))
+  slim(grid, care => sieve.sift(samples.pieces_of(drawn.marks, 200), grid, care), false)
 }
 
 test "the files keep every rule" (seed: u32, kind: Kind, count: u8) {
@@ -64,7 +64,11 @@ test "reordering makes a scattered figure at least a quarter smaller" {
 
 // Gives every mark to the exact stages.
 fn slim_unsifted(marks: [Mark], grid: Grid) -> Slimmed {
-  slim(grid, _ => Sifted { batches: samples.batches_of(marks, 1000), mark_count: marks.size })
+  slim(
+    grid,
+    _ => Sifted { batches: samples.batches_of(marks, 1000), mark_count: marks.size },
+    false,
+  )
 }
 
 // Returns a crowd that's deep enough to bury most of its marks, on a page of 100 pixels each way.
@@ -122,7 +126,7 @@ test "a hidden speck is dropped, though all that it overlaps was sifted out" {
   behind = samples.mark(:square, 573_500, 500_000, 47_000)
   marks = [behind, speck, samples.mark(:square, 546_000, 500_000, 100_000)]
   grid = Grid.new(square_page, 72)
-  expect finish(sieve.sift(samples.pieces_of(marks, 9), grid, :quick), grid) is none
+  expect not Draft.of(sieve.sift(samples.pieces_of(marks, 9), grid, :quick), grid, false).is_final
   expect slim_figure(Figure { page: square_page, marks }, 72).report.contains("marks kept: 1\n")
 }
 
@@ -134,7 +138,7 @@ fn open_in_parts(drawn: Figure, dpi: Dpi, part: Size) -> input.Input {
 
 fn slim_in_parts(drawn: Figure, dpi: Dpi, part: Size) -> Slimmed {
   source = open_in_parts(drawn, dpi, part)
-  slim(source.grid, care => source.sift(care))
+  slim(source.grid, care => source.sift(care), false)
 }
 
 // All the squares snap over the speck, but only the one at the back touches it.
@@ -146,7 +150,11 @@ test "a hidden speck is dropped, though all that it overlaps was swept out" {
   )
   drawn = Figure { page: square_page, marks: samples.numbered(marks) }
   grid = Grid.new(square_page, 72)
-  expect finish(sieve.sift(samples.pieces_of(drawn.marks, 200), grid, :quick), grid) is none
+  expect not Draft.of(
+    sieve.sift(samples.pieces_of(drawn.marks, 200), grid, :quick),
+    grid,
+    false,
+  ).is_final
   for slimmed in [slim_figure(drawn, 72), slim_in_parts(drawn, 72, 1000)] {
     expect slimmed.report.contains("kept though hidden: 0\n")
     expect slimmed == slim_unsifted(drawn.marks, grid)
@@ -325,7 +333,7 @@ test "a redundant speck is dropped, though all that it overlaps was sifted out" 
   behind = samples.mark(:square, 573_500, 500_000, 47_000)
   marks = [behind, samples.mark(:square, 546_000, 500_000, 100_000), speck]
   grid = Grid.new(square_page, 72)
-  expect finish(sieve.sift(samples.pieces_of(marks, 9), grid, :quick), grid, true) is none
+  expect not Draft.of(sieve.sift(samples.pieces_of(marks, 9), grid, :quick), grid, true).is_final
   expect thin_figure(Figure { page: square_page, marks }, 72).report.contains("marks kept: 1\n")
   expect thin_figure(Figure { page: square_page, marks: marks[1..] }, 72).report
     .contains("marks kept: 2\n")

@@ -12,6 +12,7 @@ import ./footprint { Footed, are_in_place, is_front_first }
 import ./grid { Grid }
 import ./isolated
 import ./preview { Findings }
+import ./raster { Area }
 import ./rules
 import ./thin { Thinning }
 
@@ -23,6 +24,16 @@ pub data Survivors {
   hidden: List<Mark>,
 
   thinning: Thinning?,
+}
+
+// Whether any mark that was kept only because it's lone may reach an area.
+pub fn Survivors.rely_on_lone_mark_in(self, area: Area, grid: Grid) -> Bool {
+  any_reaches(@hidden, area, grid)
+    or (@thinning is some(thinning) and any_reaches(thinning.spared, area, grid))
+}
+
+fn any_reaches(marks: [Mark], area: Area, grid: Grid) -> Bool {
+  marks.any(mark => area.meets(grid.reach_of(mark)))
 }
 
 pub spec fn has_place(kept: [List<Footed>], place: Place) -> Bool {
