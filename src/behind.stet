@@ -72,13 +72,13 @@ pub simd fn Behind.of(marks: [Footed], cells: Cells) -> Behind {
     spec before = behind
     spec earlier = latest
     behind.starts.push(behind.ids.size)
-    block = Block.of(boxes.area(index % group_size), area)
+    box = SlotBox.of(boxes.area(index % group_size), area)
 
     // A repeat would be harmless, and looking at the cells before and below avoids most of them.
-    if block.width <= lanes and block.height <= 8 {
-      take_small(block, id, edit latest, edit behind.ids, edit found)
+    if box.width <= lanes and box.height <= 8 {
+      take_small(box, id, edit latest, edit behind.ids, edit found)
     } else {
-      take_large(block, id, edit latest, edit behind.ids)
+      take_large(box, id, edit latest, edit behind.ids)
     }
 
     spec listed = behind.ids
@@ -108,25 +108,27 @@ inline fn hull(marks: [Footed], cells: Cells) -> Area {
 }
 
 // A box of cells, as slots in a list that has a row of `across` after another.
-data Block { corner: Int, across: Int, width: Int, height: Int }
+data SlotBox { corner: Int, across: Int, width: Int, height: Int }
 
-inline fn Block.of(box: Area, area: Area) -> Block {
+inline fn SlotBox.of(cells: Area, area: Area) -> SlotBox {
   across = area.columns.end - area.columns.start
-  Block {
-    corner: (box.rows.start - area.rows.start) * across + box.columns.start - area.columns.start,
+  SlotBox {
+    corner: (cells.rows.start - area.rows.start) * across
+      + cells.columns.start
+      - area.columns.start,
     across,
-    width: box.columns.end - box.columns.start,
-    height: box.rows.end - box.rows.start,
+    width: cells.columns.end - cells.columns.start,
+    height: cells.rows.end - cells.rows.start,
   }
 }
 
-// These put a mark's number in the block's slots, and list the numbers that were there.
-inline fn take_large(block: Block, id: u32, edit latest: [u32], edit ids: List<u32>) {
-  proved require 0 <= block.width <= block.across and block.height >= 0
-  claim block.is_taken(block.end_of(block.height), id, old latest, latest)
-  claim block.is_listed(block.end_of(block.height), old latest, old ids, ids)
+// These put a mark's number in the box's slots, and list the numbers that were there.
+inline fn take_large(box: SlotBox, id: u32, edit latest: [u32], edit ids: List<u32>) {
+  proved require 0 <= box.width <= box.across and box.height >= 0
+  claim box.is_taken(box.end_of(box.height), id, old latest, latest)
+  claim box.is_listed(box.end_of(box.height), old latest, old ids, ids)
 
-  Block { corner, across, width, height } = block
+  SlotBox { corner, across, width, height } = box
   start = ids.size
   for row in 0..height {
     var before = u32(0)
@@ -145,27 +147,27 @@ inline fn take_large(block: Block, id: u32, edit latest: [u32], edit ids: List<u
 }
 
 inline fn take_small(
-  block: Block,
+  box: SlotBox,
   id: u32,
   edit latest: [u32],
   edit ids: List<u32>,
   edit found: [u32; 64],
 ) {
-  require block.width <= lanes, block.height <= 8
-  proved require 0 <= block.width <= block.across and block.height >= 0
-  claim block.is_taken(block.end_of(block.height), id, old latest, latest)
-  claim block.is_listed(block.end_of(block.height), old latest, old ids, ids)
+  require box.width <= lanes, box.height <= 8
+  proved require 0 <= box.width <= box.across and box.height >= 0
+  claim box.is_taken(box.end_of(box.height), id, old latest, latest)
+  claim box.is_listed(box.end_of(box.height), old latest, old ids, ids)
 
   var below = [u32(0); lanes], fresh = u64(0)
-  for row in 0..block.height {
-    invariant block.is_taken(block.end_of(row), id, old latest, latest)
-    invariant block.is_copied(row, old latest, found)
+  for row in 0..box.height {
+    invariant box.is_taken(box.end_of(row), id, old latest, latest)
+    invariant box.is_copied(row, old latest, found)
     invariant every k in 0..lanes {
       below[k] == if row == 0 { 0 } else { found[lanes * row + k - lanes] }
     }
 
-    proof block.row_is(row)
-    here = take_row(edit latest[block.corner + row * block.across..][..lanes], block.width, id)
+    proof box.row_is(row)
+    here = take_row(edit latest[box.corner + row * box.across..][..lanes], box.width, id)
     bits = new_in_row(here, below)
     spec (old_fresh, old_found) = (fresh, found)
     fresh |= u64(bits) <<% (lanes * row)
@@ -176,7 +178,7 @@ inline fn take_small(
   }
 
   list_fresh(fresh, found, edit ids)
-  proof fresh_are_enough(fresh, found, lanes * block.height, ids[(old ids).size..])
+  proof fresh_are_enough(fresh, found, lanes * box.height, ids[(old ids).size..])
 }
 
 inline fn take_row(edit slots: [u32], width: Int, id: u32) -> [u32; lanes] {

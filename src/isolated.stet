@@ -49,10 +49,10 @@ pub fn find_among(batches: [Batch], candidates: [[u16]]) -> List<Place> {
   if boxes.is_empty() { return [] }
 
   // There are usually few candidates, and then most marks needn't be sorted into the tree at all.
-  area = Area.around(boxes)
+  map = CoarseMap.around(boxes)
   by_batch = parallel.filled_by(
     batches.size,
-    number => entries_near(batches, u32(number), candidates[number], area),
+    number => entries_near(batches, u32(number), candidates[number], map),
   )
   nearby = by_batch.flatten()
   prove every number, indexes in candidates {
@@ -92,7 +92,7 @@ fn lone_entries(take entries: List<Entry>) -> List<Place> {
 }
 
 // Returns a batch's candidates, and its other marks that may overlap any candidate.
-fn entries_near(batches: [Batch], number: u32, candidates: [u16], area: Area) -> List<Entry> {
+fn entries_near(batches: [Batch], number: u32, candidates: [u16], map: CoarseMap) -> List<Entry> {
   proved require number < batches.size and are_rising(candidates)
   proved require every index in candidates { index < batches[number].size }
   claim every entry in result { entry.is_from(batches) }
@@ -106,7 +106,7 @@ fn entries_near(batches: [Batch], number: u32, candidates: [u16], area: Area) ->
 
     is_candidate = candidates.get(next) == u16(index)
     if is_candidate { next += 1 }
-    if is_candidate or area.may_meet(box_of(mark)) {
+    if is_candidate or map.may_meet(box_of(mark)) {
       entries.push(Entry { mark, batch: number, index: u16(index), is_candidate })
     }
   }
@@ -161,38 +161,38 @@ const max_cells = 256
 
 // A coarse map of where some boxes are. `before[row][column]` counts the cells that they touch
 // below that row and left of that column, so four lookups count those in any rectangle.
-type Area { bounds: Bounds, cell_bits: Int, before: List<[i32; max_cells + 1]> }
+type CoarseMap { bounds: Bounds, cell_bits: Int, before: List<[i32; max_cells + 1]> }
 
-fn Area.around(boxes: [Bounds]) -> Area {
+fn CoarseMap.around(boxes: [Bounds]) -> CoarseMap {
   var bounds = boxes[0]
   for box in boxes { bounds = bounds.union(box) }
   side = max(Int(bounds.right) - bounds.left, Int(bounds.top) - bounds.bottom)
-  var area = Area {
+  var map = CoarseMap {
     bounds,
     cell_bits: u64(side / max_cells).bit_width(),
     before: List.filled(max_cells + 1, [i32(0); max_cells + 1]),
   }
 
   for box in boxes {
-    cells = area.cells(box)
+    cells = map.cells(box)
     for row in cells.bottom..cells.top {
-      area.before[row + 1][cells.left + 1..cells.right + 1].fill(1)
+      map.before[row + 1][cells.left + 1..cells.right + 1].fill(1)
     }
   }
 
   for row in 1..=max_cells {
     var in_row = i32(0)
     for column in 1..=max_cells {
-      in_row += area.before[row][column]
-      area.before[row][column] = area.before[row - 1][column] + in_row
+      in_row += map.before[row][column]
+      map.before[row][column] = map.before[row - 1][column] + in_row
     }
   }
 
-  area
+  map
 }
 
 // Returns the cells that a box touches, which don't include the right and top ones.
-inline fn Area.cells(self, box: Bounds) -> Bounds {
+inline fn CoarseMap.cells(self, box: Bounds) -> Bounds {
   require box.meets(@bounds)
 
   Bounds {
@@ -203,7 +203,7 @@ inline fn Area.cells(self, box: Bounds) -> Bounds {
   }
 }
 
-inline fn Area.may_meet(self, box: Bounds) -> Bool {
+inline fn CoarseMap.may_meet(self, box: Bounds) -> Bool {
   if not box.meets(@bounds) { return false }
   cells = @cells(box)
   (below, above) = (cells.bottom, cells.top)

@@ -21,7 +21,7 @@ const far = 600_000_000
 const missed = -2 * far
 
 // For marks as they were drawn. Its lengths are in subpixels, and a mark's row holds its center.
-pub type Drawn {
+pub type DrawnSkyline {
   pub readonly shape: Shape,
   pub readonly radius: Radius,
   pub readonly page_height: Pixels,
@@ -37,23 +37,23 @@ pub type Drawn {
 }
 
 // Whether it says that a pixel is covered.
-pub spec fn Drawn.has(self, column: Int, row: Int) -> Bool {
+pub spec fn DrawnSkyline.has(self, column: Int, row: Int) -> Bool {
   at = row + rows_below(@radius)
   0 <= row < @page_height
     and (@lefts.get(at) else far) < 256 * column + 128 < (@rights.get(at) else -far)
 }
 
-pub spec fn Drawn.is_sound(self) -> Bool {
+pub spec fn DrawnSkyline.is_sound(self) -> Bool {
   @radius <= 1 << 20 and @has_widths() and are_bounded(@lefts) and are_bounded(@rights)
 }
 
-pub spec fn Drawn.mark_at(self, x: Int, y: Int) -> Placement {
+pub spec fn DrawnSkyline.mark_at(self, x: Int, y: Int) -> Placement {
   Placement { x, y, radius: @radius, shape: @shape }
 }
 
 inline fn rows_below(radius: Radius) -> Int { (radius + subpixels / 2) / subpixels }
 
-pub fn Drawn.new(shape: Shape, radius: Radius, page_height: Pixels) -> Drawn {
+pub fn DrawnSkyline.new(shape: Shape, radius: Radius, page_height: Pixels) -> DrawnSkyline {
   claim result.shape == shape and result.radius == radius and result.page_height == page_height
   claim if radius <= 1 << 20 { result.is_sound() }
   claim every column: Int, row: Int { not result.has(column, row) }
@@ -66,7 +66,7 @@ pub fn Drawn.new(shape: Shape, radius: Radius, page_height: Pixels) -> Drawn {
 
   var lefts = List.filled(page_height + widths.size, i32(-far))
   lefts[below..below + page_height].fill(far)
-  Drawn {
+  DrawnSkyline {
     shape,
     radius,
     page_height,
@@ -118,7 +118,7 @@ pub data Range { start: i32 = 0, count: u32 = 0 }
 pub inline fn Range.has(self, x: i32) -> Bool { u32.wrap(x -% @start) < @count }
 
 // Returns where a mark in this row would be hidden.
-pub inline fn Drawn.hidden_range(self, row: Int) -> Range {
+pub inline fn DrawnSkyline.hidden_range(self, row: Int) -> Range {
   claim if @is_sound() {
     every y in 256 * row..256 * row + 256, line in 0..@page_height, x: i32, column: Int {
       if result.has(x) and @mark_at(x, y).covers(column, line) { @has(column, line) }
@@ -146,7 +146,7 @@ pub inline fn Drawn.hidden_range(self, row: Int) -> Range {
   Range { start: after + 1, count: u32(max(Int(before) - after - 1, 0)) }
 }
 
-pub inline fn Drawn.paint(edit self, x: i32, row: Int) {
+pub inline fn DrawnSkyline.paint(edit self, x: i32, row: Int) {
   spec is_usable = (old self).is_sound() and 0 <= x <= 1 << 29
   claim @shape == old @shape and @radius == old @radius and @page_height == old @page_height
   claim if is_usable { @is_sound() }
@@ -210,7 +210,7 @@ pub const max_column = 16_000
 
 // For marks as they're snapped. Its lengths are in pixels, and a mark's row is its lowest, plus its
 // size.
-pub type Snapped {
+pub type SnappedSkyline {
   pub readonly shape: Shape,
   pub readonly size: i16,
   pub readonly page_height: Pixels,
@@ -223,11 +223,11 @@ pub type Snapped {
   claim @size > 0 and @insets.size == 32 * ((@size + 62) / 32 + 1)
   claim every at, inset in @insets { is_inset(@shape, @size, at - 32, inset) }
 
-pub spec fn Snapped.has(self, column: Int, row: Int) -> Bool {
+pub spec fn SnappedSkyline.has(self, column: Int, row: Int) -> Bool {
   0 <= row < @page_height and spans_have(@groups, column, row + @size)
 }
 
-pub spec fn Snapped.mark_at(self, left: Int, row: Int) -> Placement {
+pub spec fn SnappedSkyline.mark_at(self, left: Int, row: Int) -> Placement {
   Placement {
     x: 256 * left + 128 * @size,
     y: 256 * row - 128 * @size,
@@ -238,7 +238,7 @@ pub spec fn Snapped.mark_at(self, left: Int, row: Int) -> Placement {
 
 data Spans { starts: [i16; 32], ends: [i16; 32] }
 
-pub fn Snapped.new(shape: Shape, size: Pixels, page_height: Pixels) -> Snapped {
+pub fn SnappedSkyline.new(shape: Shape, size: Pixels, page_height: Pixels) -> SnappedSkyline {
   claim result.shape == shape and result.size == size and result.page_height == page_height
   claim every column: Int, row: Int { not result.has(column, row) }
 
@@ -260,11 +260,11 @@ pub fn Snapped.new(shape: Shape, size: Pixels, page_height: Pixels) -> Snapped {
     Spans { starts, ends: fixed.filled_by(k => -starts[k]) }
   })
 
-  Snapped { shape, size: i16(size), page_height, insets, groups }
+  SnappedSkyline { shape, size: i16(size), page_height, insets, groups }
 }
 
 // Paints a mark, and returns whether it may cover a new pixel.
-pub inline fn Snapped.paint(edit self, left: i16, row: Size) -> Bool {
+pub inline fn SnappedSkyline.paint(edit self, left: i16, row: Size) -> Bool {
   spec is_usable = old @size <= max_size and -30_000 <= left <= 30_000
   claim @shape == old @shape and @size == old @size and @page_height == old @page_height
 

@@ -13,7 +13,7 @@ import ./grid { Dpi, Grid, rounded, units_per_inch }
 import ./group { Scale, take_last_lane }
 import ./raster { subpixel_bits, subpixels }
 import ./sifted { Sifted }
-import ./skyline { Range }
+import ./skyline { DrawnSkyline, Range, SnappedSkyline }
 
 // Returns whether nearly all of a sample are like a typical mark, and in a narrow strip around it.
 pub fn suits(sample: [Mark], typical: Mark, grid: Grid) -> Bool {
@@ -43,8 +43,8 @@ pub type Sweep {
   like: Mark,
   xs: Range,
   ys: Range,
-  drawn: skyline.Drawn,
-  snapped: skyline.Snapped,
+  drawn: DrawnSkyline,
+  snapped: SnappedSkyline,
 
   // For each row, where a drawn mark is known to be hidden, and where the last snapped one was.
   hidden: List<Range>,
@@ -92,8 +92,8 @@ pub fn Sweep.new(grid: Grid, like: Mark) -> Sweep {
     like,
     xs: Range { start: i32(left), count: u32(right - left) },
     ys: Range { count: limits.height },
-    drawn: skyline.Drawn.new(like.shape, grid.outline(like).radius, grid.height),
-    snapped: skyline.Snapped.new(like.shape, size, grid.height),
+    drawn: DrawnSkyline.new(like.shape, grid.outline(like).radius, grid.height),
+    snapped: SnappedSkyline.new(like.shape, size, grid.height),
     hidden: List.filled(grid.height + 1, Range {}),
     latest: List.filled(grid.height + size + 1, -1),
   }
@@ -101,7 +101,8 @@ pub fn Sweep.new(grid: Grid, like: Mark) -> Sweep {
 
 pub fn Sweep.takes(self, mark: Mark) -> Bool { is_like(mark, @like) and @xs.has(mark.x) }
 
-const group_size = 256
+// Marks are taken this many at a time, so that a u8 can say where one is among them.
+const chunk_size = 256
 
 // A mark's needs have a bit for each picture that it may make a difference to.
 const for_drawn = 1
@@ -146,9 +147,9 @@ pub simd fn Sweep.sift(edit self, edit marks: Columns, edit sifted: Sifted) {
   var differences = u32(0)
   for other in marks.looks { differences |= other ^ look }
 
-  // Those that it doesn't take are all needed, and so are the zeros that fill the last group.
-  group_count = count.ceil_div(group_size)
-  marks.resize(group_size * group_count)
+  // Those that it doesn't take are all needed, and so are the zeros that fill the last chunk.
+  chunk_count = count.ceil_div(chunk_size)
+  marks.resize(chunk_size * chunk_count)
   var needs = List.filled(marks.count(), u8(0))
   (xs, ys) = (marks.xs[..needs.size], marks.ys[..needs.size])
   (sizes, looks) = (marks.sizes[..needs.size], marks.looks[..needs.size])
@@ -167,43 +168,43 @@ pub simd fn Sweep.sift(edit self, edit marks: Columns, edit sifted: Sifted) {
   // Marks of one color draw the same picture in any order, and fewer are needed if those that have
   // swept the farthest come first.
   is_front_first = differences != 0
-  for step in 0..group_count {
+  for step in 0..chunk_count {
     invariant self == Sweep { ..old self, drawn: @drawn, hidden: @hidden }
     invariant are_drawn(taken, needs)
 
-    number = if is_front_first { group_count - 1 - step } else { step }
+    number = if is_front_first { chunk_count - 1 - step } else { step }
     @add_drawn(
-      xs.chunk(number, group_size),
-      ys.chunk(number, group_size),
-      edit needs.chunk(number, group_size),
+      xs.chunk(number, chunk_size),
+      ys.chunk(number, chunk_size),
+      edit needs.chunk(number, chunk_size),
       is_front_first,
     )
   }
 
-  for number in reverse 0..group_count {
+  for number in reverse 0..chunk_count {
     invariant @is_like(old self) and keep_taken(taken, needs)
-    invariant every at in 0..group_size * number {
+    invariant every at in 0..chunk_size * number {
       needs[at] < for_snapped or needs[at] == not_taken
     }
 
     invariant if is_usable {
-      @is_sound() and (old self).has_swept(self, xs, ys, needs, group_size * number)
+      @is_sound() and (old self).has_swept(self, xs, ys, needs, chunk_size * number)
     }
 
     spec (before, earlier) = (self, needs)
-    spec (start, end) = (group_size * number, group_size * number + group_size)
+    spec (start, end) = (chunk_size * number, chunk_size * number + chunk_size)
     prove if is_usable {
       @has_in_range(xs[start..end], ys[start..end], needs[start..end])
     }
 
     @add_snapped(
-      xs.chunk(number, group_size),
-      ys.chunk(number, group_size),
-      edit needs.chunk(number, group_size),
+      xs.chunk(number, chunk_size),
+      ys.chunk(number, chunk_size),
+      edit needs.chunk(number, chunk_size),
     )
 
     proof if is_usable {
-      group_is_swept(old self, before, self, xs, ys, earlier, needs, number)
+      chunk_is_swept(old self, before, self, xs, ys, earlier, needs, number)
     }
   }
 
@@ -212,22 +213,22 @@ pub simd fn Sweep.sift(edit self, edit marks: Columns, edit sifted: Sifted) {
 }
 
 simd fn Sweep.add_drawn(edit self, xs: [i32], ys: [i32], edit needs: [u8], is_front_first: Bool) {
-  require xs.size == group_size, ys.size == group_size, needs.size == group_size
+  require xs.size == chunk_size, ys.size == chunk_size, needs.size == chunk_size
   claim self == Sweep { ..old self, drawn: @drawn, hidden: @hidden }
   claim every k, need in needs {
     need == (old needs)[k] or (need == for_drawn and (old needs)[k] == 0)
   }
 
   scale = Scale.new(@grid.dpi * subpixels)
-  var positions = [i32(0); group_size], rows = [u32(0); group_size]
-  for k in 0..group_size {
+  var positions = [i32(0); chunk_size], rows = [u32(0); chunk_size]
+  for k in 0..chunk_size {
     positions[k] = scale.nearest(xs[k])
     rows[k] = if needs[k] == 0 { u32.wrap(scale.nearest(ys[k]) >> subpixel_bits) } else { 0 }
   }
 
   edit hidden = @hidden[..]
-  var unsure = [u8(0); group_size], count = u16(0)
-  for k in 0..group_size {
+  var unsure = [u8(0); chunk_size], count = u16(0)
+  for k in 0..chunk_size {
     unsure[u8.wrap(count)] = u8(k)
     count +%= u16(not hidden[rows[k]].has(positions[k]))
   }
@@ -244,7 +245,7 @@ simd fn Sweep.add_drawn(edit self, xs: [i32], ys: [i32], edit needs: [u8], is_fr
 }
 
 simd fn Sweep.add_snapped(edit self, xs: [i32], ys: [i32], edit needs: [u8]) {
-  require xs.size == group_size, ys.size == group_size, needs.size == group_size
+  require xs.size == chunk_size, ys.size == chunk_size, needs.size == chunk_size
   spec is_usable = (old self).is_sound() and (old self).has_in_range(xs, ys, old needs)
   claim @is_like(old self) and keep_taken(old needs, needs)
   claim if is_usable { @is_sound() and (old self).has_swept(self, xs, ys, needs, 0) }
@@ -252,8 +253,8 @@ simd fn Sweep.add_snapped(edit self, xs: [i32], ys: [i32], edit needs: [u8]) {
   // This gives the right and top edges of a mark's box, which are past row 0 if it's taken.
   like = @grid.snap(@like)
   scale = Scale.new(@grid.dpi)
-  var rights = [i32(0); group_size], rows = [u32(0); group_size]
-  for k in 0..group_size {
+  var rights = [i32(0); chunk_size], rows = [u32(0); chunk_size]
+  for k in 0..chunk_size {
     invariant if is_usable {
       every j in 0..k { @has_corner(xs[j], ys[j], needs[j], rights[j], rows[j]) }
     }
@@ -267,7 +268,7 @@ simd fn Sweep.add_snapped(edit self, xs: [i32], ys: [i32], edit needs: [u8]) {
     like.size == @snapped.size and like.left + like.size == @edge(@like.x)
   }
 
-  var fresh = [u8(0); group_size]
+  var fresh = [u8(0); chunk_size]
   count = list_fresh(rights, rows, edit @latest, edit fresh)
   origin = like.left + like.size
   for done, k in fresh[..count] {
@@ -291,15 +292,15 @@ simd fn Sweep.add_snapped(edit self, xs: [i32], ys: [i32], edit needs: [u8]) {
 
 // Lists the marks, front first, that aren't just where the last in their row was, and counts them.
 inline fn list_fresh(
-  rights: [i32; group_size],
-  rows: [u32; group_size],
+  rights: [i32; chunk_size],
+  rows: [u32; chunk_size],
   edit latest: [i32],
-  edit fresh: [u8; group_size],
+  edit fresh: [u8; chunk_size],
 ) -> u16 {
-  claim result <= group_size and are_fresh(rights, rows, old latest, latest, fresh[..result], 0)
+  claim result <= chunk_size and are_fresh(rights, rows, old latest, latest, fresh[..result], 0)
 
   var count = u16(0)
-  for k in reverse 0..group_size {
+  for k in reverse 0..chunk_size {
     fresh[u8.wrap(count)] = u8(k)
     count +%= u16(replace(edit latest[rows[k]], rights[k]) != rights[k])
   }

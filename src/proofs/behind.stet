@@ -1,7 +1,7 @@
 // Why listing the latest mark in each cell is enough.
 part of behind
 
-spec fn Block.has(self, slot: Int) -> Bool {
+spec fn SlotBox.has(self, slot: Int) -> Bool {
   opaque
   @across > 0
     and slot >= @corner
@@ -9,9 +9,9 @@ spec fn Block.has(self, slot: Int) -> Bool {
     and (slot - @corner) % @across < @width
 }
 
-spec fn Block.end_of(self, rows: Int) -> Int { @corner + rows * @across }
+spec fn SlotBox.end_of(self, rows: Int) -> Int { @corner + rows * @across }
 
-proof fn Block.row_is(self, row: Int) {
+proof fn SlotBox.row_is(self, row: Int) {
   require 0 <= row < @height, 0 <= @width <= @across
   claim @end_of(row + 1) == @end_of(row) + @across
   claim every slot in @end_of(row)..@end_of(row + 1) {
@@ -19,8 +19,8 @@ proof fn Block.row_is(self, row: Int) {
   }
 }
 
-// Whether the block's slots before `end` have been given a number, and nothing else has changed.
-spec fn Block.is_taken(self, end: Int, id: u32, before: [u32], after: [u32]) -> Bool {
+// Whether the box's slots before `end` have been given a number, and nothing else has changed.
+spec fn SlotBox.is_taken(self, end: Int, id: u32, before: [u32], after: [u32]) -> Bool {
   after.size == before.size
     and (every slot: Int {
       if @has(slot) and slot < end { 0 <= slot < after.size }
@@ -31,7 +31,7 @@ spec fn Block.is_taken(self, end: Int, id: u32, before: [u32], after: [u32]) -> 
 }
 
 // Whether the numbers that were in those slots have been added to a list, and only such numbers.
-spec fn Block.is_listed(self, end: Int, latest: [u32], before: [u32], after: [u32]) -> Bool {
+spec fn SlotBox.is_listed(self, end: Int, latest: [u32], before: [u32], after: [u32]) -> Bool {
   before.is_prefix_of(after)
     and (every slot in 0..latest.size {
       if @has(slot) and slot < end and latest[slot] != 0 { after[before.size..].has(latest[slot]) }
@@ -39,7 +39,7 @@ spec fn Block.is_listed(self, end: Int, latest: [u32], before: [u32], after: [u3
     and every at in before.size..after.size { after[at] != 0 and latest.has(after[at]) }
 }
 
-spec fn Block.is_copied(self, rows: Int, latest: [u32], found: [u32; 64]) -> Bool {
+spec fn SlotBox.is_copied(self, rows: Int, latest: [u32], found: [u32; 64]) -> Bool {
   0 <= rows <= 8
     and (every b in 0..lanes * rows { found[b] == 0 or latest.has(found[b]) })
     and every slot in 0..latest.size {
@@ -91,14 +91,14 @@ spec fn is_modest(area: Area) -> Bool {
     and 0 <= area.rows.start <= area.rows.end <= 1 << 31
 }
 
-proof fn slot_is_in_block(box: Area, area: Area, column: Int, row: Int) {
-  require is_modest(area), is_modest(box), area.holds(box), area.has(column, row)
-  claim Block.of(box, area).has(slot_of(area, column, row)) == box.has(column, row)
+proof fn slot_is_in_box(cells: Area, area: Area, column: Int, row: Int) {
+  require is_modest(area), is_modest(cells), area.holds(cells), area.has(column, row)
+  claim SlotBox.of(cells, area).has(slot_of(area, column, row)) == cells.has(column, row)
 
-  block = Block.of(box, area)
+  box = SlotBox.of(cells, area)
   slot = slot_of(area, column, row)
-  rows = row - box.rows.start - if column < box.columns.start { 1 } else { 0 }
-  prove block.end_of(rows) <= slot < block.end_of(rows) + block.across
+  rows = row - cells.rows.start - if column < cells.columns.start { 1 } else { 0 }
+  prove box.end_of(rows) <= slot < box.end_of(rows) + box.across
 }
 
 // Whether a slot has the last of the first `count` marks that touch its cell.
@@ -136,17 +136,17 @@ proof fn stay_latest(
     is_modest(area),
     area.holds(cells.of(marks[index]))
 
-  spec block = Block.of(cells.of(marks[index]), area)
+  spec box = SlotBox.of(cells.of(marks[index]), area)
 
   require are_latest(before, marks, cells, area, index)
-  require block.is_taken(block.end_of(block.height), u32(index + 1), before, after)
+  require box.is_taken(box.end_of(box.height), u32(index + 1), before, after)
 
   claim are_latest(after, marks, cells, area, index + 1)
 
   prove every column: Int, row: Int {
     if area.has(column, row) { is_latest(after, marks, cells, area, index + 1, column, row) }
   } by {
-    slot_is_in_block(cells.of(marks[index]), area, column, row)
+    slot_is_in_box(cells.of(marks[index]), area, column, row)
   }
 }
 
@@ -165,10 +165,10 @@ proof fn list_is_right(
     is_modest(area),
     area.holds(cells.of(marks[index]))
 
-  spec block = Block.of(cells.of(marks[index]), area)
+  spec box = SlotBox.of(cells.of(marks[index]), area)
 
   require before.is_right_for(marks, cells, index), are_latest(latest, marks, cells, area, index)
-  require block.is_listed(block.end_of(block.height), latest, before.ids, listed)
+  require box.is_listed(box.end_of(box.height), latest, before.ids, listed)
   require after.ids == listed + [0, u32(index + 1)], after.ends == before.ends + [listed.size]
   require after.starts == before.starts + [before.ids.size]
 
@@ -184,7 +184,7 @@ proof fn list_is_right(
     (a, b) = (cells.of(marks[earlier - 1]), cells.of(marks[index]))
     (column, row) = (max(a.columns.start, b.columns.start), max(a.rows.start, b.rows.start))
     prove is_latest(latest, marks, cells, area, index, column, row)
-    slot_is_in_block(b, area, column, row)
+    slot_is_in_box(b, area, column, row)
     between = latest[slot_of(area, column, row)]
     prove earlier <= between and share_cell(marks, cells, earlier, between)
   }

@@ -20,7 +20,7 @@ spec fn are_widths(shape: Shape, radius: Int, row: Int, least: Int, most: Int) -
     }
 }
 
-spec fn Drawn.has_widths(self) -> Bool {
+spec fn DrawnSkyline.has_widths(self) -> Bool {
   @least.size == @most.size
     and 16 * @most.size > 2 * rows_below(@radius)
     and every g in 0..@most.size, k in 0..16 {
@@ -29,7 +29,7 @@ spec fn Drawn.has_widths(self) -> Bool {
 }
 
 // Whether one of a mark's rows is covered, when its center is between these two.
-spec fn Drawn.allows(self, row: Int, g: Int, k: Int, after: Int, before: Int) -> Bool {
+spec fn DrawnSkyline.allows(self, row: Int, g: Int, k: Int, after: Int, before: Int) -> Bool {
   at = row + 16 * g + k
   0 <= g < @most.size
     and 0 <= k < 16
@@ -39,7 +39,7 @@ spec fn Drawn.allows(self, row: Int, g: Int, k: Int, after: Int, before: Int) ->
     and before <= @rights[at] - @most[g][k]
 }
 
-proof fn Drawn.range_is_hidden(self, row: Int, after: Int, before: Int) {
+proof fn DrawnSkyline.range_is_hidden(self, row: Int, after: Int, before: Int) {
   require @is_sound(), every g in 0..@most.size, k in 0..16 { @allows(row, g, k, after, before) }
   claim every x in after + 1..before, y in 256 * row
       ..256 * row + 256, line in 0..@page_height, column: Int {
@@ -50,7 +50,7 @@ proof fn Drawn.range_is_hidden(self, row: Int, after: Int, before: Int) {
   }
 }
 
-proof fn Drawn.row_is_between(self, i: Int, x: Int, y: Int) {
+proof fn DrawnSkyline.row_is_between(self, i: Int, x: Int, y: Int) {
   require @has_widths(),
     0 <= i < 16 * @most.size,
     -127 <= y - 256 * (i - rows_below(@radius)) <= 128
@@ -70,9 +70,9 @@ proof fn widened_is_right(old_left: i32, old_right: i32, x: i32, width: i32) {
   }
 }
 
-proof fn widened_is_covered(before: Drawn, after: Drawn, x: i32, row: Int) {
+proof fn widened_is_covered(before: DrawnSkyline, after: DrawnSkyline, x: i32, row: Int) {
   require before.is_sound(), 0 <= x <= 1 << 29
-  require after == Drawn { ..before, lefts: after.lefts, rights: after.rights }
+  require after == DrawnSkyline { ..before, lefts: after.lefts, rights: after.rights }
   require after.lefts.size == before.lefts.size, after.rights.size == before.rights.size
 
   spec end = row + 16 * before.least.size
@@ -138,7 +138,7 @@ spec fn Spans.is_joined(
 }
 
 proof fn joined_is_covered(
-  before: Snapped,
+  before: SnappedSkyline,
   after: [Spans],
   left: i16,
   row: Size,

@@ -34,7 +34,7 @@ spec fn Sweep.is_like(self, other: Sweep) -> Bool {
     and is_same_kind(@snapped, other.snapped)
 }
 
-spec fn is_same_kind(a: skyline.Snapped, b: skyline.Snapped) -> Bool {
+spec fn is_same_kind(a: SnappedSkyline, b: SnappedSkyline) -> Bool {
   a.shape == b.shape and a.size == b.size and a.page_height == b.page_height
 }
 
@@ -119,8 +119,8 @@ spec fn Sweep.has_corner(self, x: i32, y: i32, need: u8, right: i32, top: u32) -
 }
 
 spec fn are_fresh(
-  rights: [i32; group_size],
-  rows: [u32; group_size],
+  rights: [i32; chunk_size],
+  rows: [u32; chunk_size],
   before: [i32],
   after: [i32],
   fresh: [u8],
@@ -131,25 +131,25 @@ spec fn are_fresh(
     and (every j in 0..fresh.size, i in 0..j { fresh[i] > fresh[j] })
     and (every k in fresh { k >= from and differs(rights, rows, before, k) })
     and (every row, right in after {
-      right == before[row] or any k in from..group_size { rows[k] == row and rights[k] == right }
+      right == before[row] or any k in from..chunk_size { rows[k] == row and rights[k] == right }
     })
-    and every k in from..group_size {
+    and every k in from..chunk_size {
       fresh.any(listed => listed == k)
         or before.get(rows[k]) == rights[k]
-        or any j in k + 1..group_size { rows[j] == rows[k] and rights[j] == rights[k] }
+        or any j in k + 1..chunk_size { rows[j] == rows[k] and rights[j] == rights[k] }
     }
 }
 
-// Whether a mark isn't where the last in its row was before the group, or some other mark isn't.
-spec fn differs(rights: [i32; group_size], rows: [u32; group_size], before: [i32], k: u8) -> Bool {
+// Whether a mark isn't where the last in its row was before the chunk, or some other mark isn't.
+spec fn differs(rights: [i32; chunk_size], rows: [u32; chunk_size], before: [i32], k: u8) -> Bool {
   before.get(rows[k]) != rights[k]
-    or any j in 0..group_size { rows[j] == rows[k] and rights[j] != rights[k] }
+    or any j in 0..chunk_size { rows[j] == rows[k] and rights[j] != rights[k] }
 }
 
 spec fn Sweep.is_under(
   self,
-  rights: [i32; group_size],
-  rows: [u32; group_size],
+  rights: [i32; chunk_size],
+  rows: [u32; chunk_size],
   painted: [u8],
   column: Int,
   row: Int,
@@ -159,13 +159,13 @@ spec fn Sweep.is_under(
 
 spec fn Sweep.has_painted(
   self,
-  skyline: skyline.Snapped,
-  rights: [i32; group_size],
-  rows: [u32; group_size],
+  skyline: SnappedSkyline,
+  rights: [i32; chunk_size],
+  rows: [u32; chunk_size],
   needs: [u8],
   painted: [u8],
 ) -> Bool {
-  needs.size == group_size
+  needs.size == chunk_size
     and (every column: Int, row: Int {
       if skyline.has(column - @edge(@like.x) + @snapped.size, row) {
         @is_under(rights, rows, painted, column, row)
@@ -181,10 +181,10 @@ spec fn Sweep.has_painted(
 
 proof fn one_is_painted(
   sweep: Sweep,
-  before: skyline.Snapped,
-  after: skyline.Snapped,
-  rights: [i32; group_size],
-  rows: [u32; group_size],
+  before: SnappedSkyline,
+  after: SnappedSkyline,
+  rights: [i32; chunk_size],
+  rows: [u32; chunk_size],
   earlier: [u8],
   needs: [u8],
   fresh: [u8],
@@ -195,7 +195,7 @@ proof fn one_is_painted(
   spec k = fresh[done]
   spec mark = sweep.snapped.mark_at(rights[k] - sweep.edge(sweep.like.x), rows[k])
 
-  require needs.size == group_size, every j, need in needs { need >= earlier[j] }
+  require needs.size == chunk_size, every j, need in needs { need >= earlier[j] }
   require every column: Int, row: Int {
     if after.has(column, row) { before.has(column, row) or mark.covers(column, row) }
   }
@@ -217,14 +217,14 @@ proof fn fresh_are_enough(
   after: Sweep,
   xs: [i32],
   ys: [i32],
-  rights: [i32; group_size],
-  rows: [u32; group_size],
+  rights: [i32; chunk_size],
+  rows: [u32; chunk_size],
   needs: [u8],
   fresh: [u8],
 ) {
-  require xs.size == group_size, ys.size == group_size, needs.size == group_size
+  require xs.size == chunk_size, ys.size == chunk_size, needs.size == chunk_size
   require after.is_like(before), before.is_sound()
-  require every k in 0..group_size {
+  require every k in 0..chunk_size {
     before.has_corner(xs[k], ys[k], needs[k], rights[k], rows[k])
   }
 
@@ -233,7 +233,7 @@ proof fn fresh_are_enough(
   claim after.is_sound() and before.has_swept(after, xs, ys, needs, 0)
 
   prove every k in fresh { needs[k] < not_taken }
-  prove every k in 0..group_size, row in 0..before.grid.height, column: Int {
+  prove every k in 0..chunk_size, row in 0..before.grid.height, column: Int {
     if needs[k] < for_snapped and before.covers(rights[k], rows[k], column, row) {
       before.is_before(xs, ys, needs, k, column, row)
     }
@@ -244,7 +244,7 @@ proof fn fresh_are_enough(
   }
 }
 
-proof fn group_is_swept(
+proof fn chunk_is_swept(
   first: Sweep,
   before: Sweep,
   after: Sweep,
@@ -254,7 +254,7 @@ proof fn group_is_swept(
   needs: [u8],
   number: Int,
 ) {
-  spec (start, end) = (group_size * number, group_size * number + group_size)
+  spec (start, end) = (chunk_size * number, chunk_size * number + chunk_size)
 
   require before.is_like(first),
     first.has_swept(before, xs, ys, earlier, end),
