@@ -86,7 +86,7 @@ pub fn overlaps(first: Mark, second: Mark) -> Bool {
   }
 }
 
-pub fn is_isolated(marks: [Mark], id: Int) -> Bool {
+pub fn is_lone(marks: [Mark], id: Int) -> Bool {
   for other_id, other in marks {
     if other_id != id and are_close(marks[id], other) and overlaps(marks[id], other) {
       return false

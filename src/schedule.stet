@@ -1,8 +1,8 @@
 // Brings marks that are near on the page together in memory, and keeps the order of any two that
 // share a pixel. Millions of shuffled marks would otherwise each be a long wait for the memory.
 //
-// The page's patches take turns. A mark has its own patch's turn, or the latest turn of any mark
-// that's in front of it in one of its cells.
+// The marks go in waves, one for each district of the page. A mark is in its own district's wave,
+// or the latest wave of any mark that's in front of it in one of its cells.
 
 part proofs/schedule
 
@@ -13,14 +13,14 @@ import ./mesh { Mesh }
 import ./raster { Area }
 import ./shapes { on_page, paints_at }
 
-// A patch is this many cells across, as a power of two.
-const patch_bits = 5
+// A district is this many cells across, as a power of two.
+const district_bits = 5
 
-type Turn = u32 where it < 1 << 31
+type Wave = u32 where it < 1 << 31
 
-data Scheduled { turn: Turn, id: u32 }
+data Scheduled { wave: Wave, id: u32 }
 
-fn Scheduled.key(self) -> Int { (Int(@turn) << 32) + @id }
+fn Scheduled.key(self) -> Int { (Int(@wave) << 32) + @id }
 
 pub spec fn share_a_pixel(marks: [Snapped], a: Int, b: Int, grid: Grid) -> Bool {
   any column: Int, row: Int {
@@ -58,18 +58,18 @@ pub fn near_first(marks: [Snapped], grid: Grid, short_size: Size = 1 << 16) -> L
     return order
   }
 
-  var all = give_turns(marks, grid, Mesh.new(grid, max(side / 2, 4), 2 * marks.size))
+  var all = give_waves(marks, grid, Mesh.new(grid, max(side / 2, 4), 2 * marks.size))
   parallel.sort_by_int(edit all, one => one.key())
   all.map(one => one.id)
 }
 
-fn give_turns(marks: [Snapped], grid: Grid, cells: Mesh) -> List<Scheduled> {
-  claim result.size == marks.size and are_in_turn(result, marks, grid)
+fn give_waves(marks: [Snapped], grid: Grid, cells: Mesh) -> List<Scheduled> {
+  claim result.size == marks.size and are_in_waves(result, marks, grid)
 
   var latest = List.filled(cells.slot_count, u32(0)), all = List<Scheduled>()
   all.reserve_exact(marks.size)
   for id, mark in marks {
-    invariant all.size == id and are_in_turn(all, marks, grid)
+    invariant all.size == id and are_in_waves(all, marks, grid)
 
     if marks.get(id + 16) is some(later) {
       box = cells.cells(on_page(later, grid))
@@ -77,46 +77,47 @@ fn give_turns(marks: [Snapped], grid: Grid, cells: Mesh) -> List<Scheduled> {
     }
 
     spec (before, earlier) = (latest, all)
-    turn = turn_for(on_page(mark, grid), cells, latest)
-    raise(edit latest, cells, on_page(mark, grid), turn)
-    all.push(Scheduled { turn: Turn(turn), id: u32(id) })
-    proof one_is_in_turn(earlier, all, marks, grid, before, cells)
+    wave = wave_for(on_page(mark, grid), cells, latest)
+    raise(edit latest, cells, on_page(mark, grid), wave)
+    all.push(Scheduled { wave: Wave(wave), id: u32(id) })
+    proof one_is_in_wave(earlier, all, marks, grid, before, cells)
   }
 
   all
 }
 
-inline fn turn_for(box: Area, cells: Mesh, latest: [u32]) -> u32 {
+inline fn wave_for(box: Area, cells: Mesh, latest: [u32]) -> u32 {
   claim every column: Int, row: Int {
-    if box.has(column, row) { turn_at(latest, cells, column, row) <= result }
+    if box.has(column, row) { wave_at(latest, cells, column, row) <= result }
   }
 
   Area { columns, rows } = cells.cells(box)
-  var turn = u32(curve.z_order(u32(columns.start >> patch_bits), u32(rows.start >> patch_bits)))
+  var wave =
+    u32(curve.z_order(u32(columns.start >> district_bits), u32(rows.start >> district_bits)))
   for up in rows.start..rows.end {
     for across in columns.start..columns.end {
-      invariant are_read(latest, cells, box, turn, across, up)
+      invariant are_read(latest, cells, box, wave, across, up)
 
-      turn = max(turn, latest[cells.slot(across, up)])
+      wave = max(wave, latest[cells.slot(across, up)])
     }
   }
 
-  turn
+  wave
 }
 
-inline fn raise(edit latest: [u32], cells: Mesh, box: Area, turn: u32) {
-  claim only_rise(old latest, latest) and is_at_least(latest, cells, box, turn)
+inline fn raise(edit latest: [u32], cells: Mesh, box: Area, wave: u32) {
+  claim only_rise(old latest, latest) and is_at_least(latest, cells, box, wave)
 
   Area { columns, rows } = cells.cells(box)
   for up in rows.start..rows.end {
     invariant only_rise(old latest, latest)
-      and are_raised(latest, cells, box, turn, columns.start, up)
+      and are_raised(latest, cells, box, wave, columns.start, up)
 
     for across in columns.start..columns.end {
-      invariant only_rise(old latest, latest) and are_raised(latest, cells, box, turn, across, up)
+      invariant only_rise(old latest, latest) and are_raised(latest, cells, box, wave, across, up)
 
       edit slot = latest[cells.slot(across, up)]
-      slot = max(slot, turn)
+      slot = max(slot, wave)
     }
   }
 }

@@ -1,7 +1,7 @@
 import ./grid { Pixel }
 import ./samples
 
-// The marks are in crowds that lie across the edges of the patches.
+// The marks are in crowds that lie across the edges of the districts.
 test "each mark is scheduled once, and those that share a pixel keep their order" (seed: u32) {
   grid = Grid { dpi: 72, width: 600, height: if seed % 2 == 0 { 600 } else { 60_000 } }
   var marks = List<Snapped>()

@@ -24,7 +24,7 @@ test "the files keep every rule" (seed: u32, kind: Kind, count: u8) {
   ids = written.map(mark => id_of(mark.color))
 
   for id in 0..drawn.marks.size {
-    if not ids.has(id) { expect not model.is_isolated(drawn.marks, id) }
+    if not ids.has(id) { expect not model.is_lone(drawn.marks, id) }
   }
 
   for position, front in ids {
@@ -225,7 +225,7 @@ test "each mark that's sifted out of a file overlaps another, and is a twin or w
     if kept.last() == mark {
       _ = kept.pop()
     } else if not marks[id + 1..].any(other => is_twin(mark, other)) {
-      expect not model.is_isolated(marks, id)
+      expect not model.is_lone(marks, id)
       expect sifted.dropped_from is some(area) and model.is_within(mark, area, grid)
     }
   }
@@ -264,7 +264,7 @@ test "with the option, just the hidden and the redundant marks are dropped" (
   grid = Grid.new(drawn.page, [30, 72][seed % 2])
   snapped = drawn.marks.map(mark => grid.snap(mark))
   showing = Set.of(model.paint(grid, snapped.map(mark => mark.outline())).filter_map(id => id))
-  is_lone = List.filled_by(snapped.size, id => model.is_isolated(drawn.marks, id))
+  is_lone = List.filled_by(snapped.size, id => model.is_lone(drawn.marks, id))
   survivors = List.filled_by(snapped.size, id => id).filter(id => showing.has(id) or is_lone[id])
   kept = model.not_redundant(
     grid,
@@ -299,7 +299,7 @@ test "with the option, the PDF paints the same, and each of its marks is lone or
 
   var lone = List<Snapped>()
   for id, mark in drawn.marks {
-    if model.is_isolated(drawn.marks, id) { lone.push(grid.snap(mark)) }
+    if model.is_lone(drawn.marks, id) { lone.push(grid.snap(mark)) }
   }
 
   for mark in lone {
@@ -367,7 +367,7 @@ test "with a minimum, the pixels are the raised figure's, and overlap is the aut
   showing = Set.of(model.paint(plain, snapped.map(mark => mark.outline())).filter_map(id => id))
   expect ids.sorted() == List
     .filled_by(snapped.size, id => id)
-    .filter(id => showing.has(id) or model.is_isolated(drawn.marks, id))
+    .filter(id => showing.has(id) or model.is_lone(drawn.marks, id))
   for position, front in ids {
     for back in ids[..position] {
       if back >= front {
@@ -398,7 +398,7 @@ test "with a minimum, the enlarged marks' pixels say which are redundant" (
   (plain, min_size) = (Grid.new(drawn.page, [30, 72][seed % 2]), minimum_for(drawn.marks, seed))
   snapped = model.raised(drawn.marks, min_size).map(mark => plain.snap(mark))
   showing = Set.of(model.paint(plain, snapped.map(mark => mark.outline())).filter_map(id => id))
-  is_lone = List.filled_by(snapped.size, id => model.is_isolated(drawn.marks, id))
+  is_lone = List.filled_by(snapped.size, id => model.is_lone(drawn.marks, id))
   survivors = List.filled_by(snapped.size, id => id).filter(id => showing.has(id) or is_lone[id])
   kept = model.not_redundant(
     plain,

@@ -10,7 +10,7 @@ import ./cull { Fate, fit, is_kept, may_be_dropped }
 import ./figure { Mark }
 import ./footprint { Footed, are_in_place, is_front_first }
 import ./grid { Grid }
-import ./isolated
+import ./lone
 import ./preview { Findings }
 import ./raster { Area }
 import ./rules
@@ -149,7 +149,7 @@ fn find_lone(
     batches.size,
     number => doubtful_in(batches[number], fates[number], grid, drops_redundant),
   )
-  isolated.find_among(batches, doubtful.map(indexes => indexes[..]))
+  lone.find_among(batches, doubtful.map(indexes => indexes[..]))
 }
 
 simd fn doubtful_in(marks: Batch, fates: [Fate], grid: Grid, drops_redundant: Bool) -> List<u16> {
@@ -176,7 +176,7 @@ simd fn keep(marks: Batch, number: u32, fates: [Fate], grid: Grid) -> List<Foote
   var indexes = List.filled(fates.size, u16(0)), count = 0
   for index, fate in fates {
     invariant indexes.size == fates.size and 0 <= count <= index and index <= 1 << 16
-    invariant isolated.are_rising(indexes[..count]) and every at in 0..count { indexes[at] < index }
+    invariant lone.are_rising(indexes[..count]) and every at in 0..count { indexes[at] < index }
     invariant every at in 0..count { fates[indexes[at]] is :kept }
     invariant every done in 0..index {
       if fates[done] is :kept {

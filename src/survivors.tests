@@ -63,7 +63,7 @@ test "just the hidden marks that overlap another are dropped, and no pixel chang
 
   showing = Set.of(before.filter_map(id => id))
   for id in 0..drawn.marks.size {
-    expect kept.ids.has(u32(id)) == (showing.has(id) or model.is_isolated(drawn.marks, id))
+    expect kept.ids.has(u32(id)) == (showing.has(id) or model.is_lone(drawn.marks, id))
   }
 
   expect kept.hidden_count == kept.ids.size - showing.size

@@ -1,43 +1,43 @@
 // Why marks that share a pixel keep their order.
 part of schedule
 
-spec fn turn_at(latest: [u32], cells: Mesh, column: Int, row: Int) -> Int {
+spec fn wave_at(latest: [u32], cells: Mesh, column: Int, row: Int) -> Int {
   latest.get(cells.slot_of(column, row)) else 0
 }
 
-spec fn is_at_least(latest: [u32], cells: Mesh, box: Area, turn: Int) -> Bool {
+spec fn is_at_least(latest: [u32], cells: Mesh, box: Area, wave: Int) -> Bool {
   every column: Int, row: Int {
-    if box.has(column, row) { turn_at(latest, cells, column, row) >= turn }
+    if box.has(column, row) { wave_at(latest, cells, column, row) >= wave }
   }
 }
 
-spec fn are_read(latest: [u32], cells: Mesh, box: Area, turn: Int, across: Int, up: Int) -> Bool {
+spec fn are_read(latest: [u32], cells: Mesh, box: Area, wave: Int, across: Int, up: Int) -> Bool {
   every column: Int, row: Int {
     if box.has(column, row) and cells.is_before(column, row, across, up) {
-      turn_at(latest, cells, column, row) <= turn
+      wave_at(latest, cells, column, row) <= wave
     }
   }
 }
 
-spec fn are_raised(latest: [u32], cells: Mesh, box: Area, turn: Int, across: Int, up: Int) -> Bool {
+spec fn are_raised(latest: [u32], cells: Mesh, box: Area, wave: Int, across: Int, up: Int) -> Bool {
   every column: Int, row: Int {
     if box.has(column, row) and cells.is_before(column, row, across, up) {
-      turn_at(latest, cells, column, row) >= turn
+      wave_at(latest, cells, column, row) >= wave
     }
   }
 }
 
 spec fn only_rise(before: [u32], after: [u32]) -> Bool {
-  after.size == before.size and every slot, turn in after { turn >= before[slot] }
+  after.size == before.size and every slot, wave in after { wave >= before[slot] }
 }
 
-spec fn are_in_turn(all: [Scheduled], marks: [Snapped], grid: Grid) -> Bool {
+spec fn are_in_waves(all: [Scheduled], marks: [Snapped], grid: Grid) -> Bool {
   (every id, one in all { one.id == id }) and every back in 0..all.size, front in 0..back {
-    if share_a_pixel(marks, front, back, grid) { all[front].turn <= all[back].turn }
+    if share_a_pixel(marks, front, back, grid) { all[front].wave <= all[back].wave }
   }
 }
 
-proof fn one_is_in_turn(
+proof fn one_is_in_wave(
   before: [Scheduled],
   after: [Scheduled],
   marks: [Snapped],
@@ -48,18 +48,18 @@ proof fn one_is_in_turn(
   spec id = before.size
 
   require id < marks.size, after.size == id + 1, before.is_prefix_of(after), after[id].id == id
-  require are_in_turn(before, marks, grid)
+  require are_in_waves(before, marks, grid)
   require every done, one in before {
-    is_at_least(latest, cells, on_page(marks[done], grid), one.turn)
+    is_at_least(latest, cells, on_page(marks[done], grid), one.wave)
   }
 
   require every column: Int, row: Int {
     if on_page(marks[id], grid).has(column, row) {
-      turn_at(latest, cells, column, row) <= after[id].turn
+      wave_at(latest, cells, column, row) <= after[id].wave
     }
   }
 
-  claim are_in_turn(after, marks, grid)
+  claim are_in_waves(after, marks, grid)
 }
 
 proof fn halves_are_in_order(

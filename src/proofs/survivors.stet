@@ -12,7 +12,7 @@ spec fn has_doubtful(
 ) -> Bool {
   count <= fates.size
     and fates.size == marks.size
-    and isolated.are_rising(doubtful)
+    and lone.are_rising(doubtful)
     and (every listed in doubtful { listed < count })
     and every index in 0..count {
       if fates[index] is :undecided

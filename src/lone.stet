@@ -1,4 +1,4 @@
-// Finds the marks that overlap no other, with a tree of bounding boxes.
+// Finds the lone marks, which overlap no other as they were drawn, with a tree of bounding boxes.
 
 import parallel
 import ./batch { Batch, Place, mark_at }
@@ -80,12 +80,12 @@ fn lone_entries(take entries: List<Entry>) -> List<Place> {
   })
 
   var found = List<Place>()
-  for at, is_isolated in answers {
+  for at, is_lone in answers {
     invariant every done in 0..at {
       if answers[done] { found.has(tree.entries[done].place()) }
     }
 
-    if is_isolated { found.push(tree.entries[at].place()) }
+    if is_lone { found.push(tree.entries[at].place()) }
   }
 
   found

@@ -13,8 +13,7 @@ fn lone_ids(marks: [figure.Mark], candidates: [u32]) -> List<u32> {
 
 fn check_against_model(marks: [figure.Mark], step: Int) {
   candidates = List.filled_by(marks.size.ceil_div(step), i => u32(i * step))
-  expect lone_ids(marks, candidates).sorted()
-    == candidates.filter(id => model.is_isolated(marks, id))
+  expect lone_ids(marks, candidates).sorted() == candidates.filter(id => model.is_lone(marks, id))
 }
 
 test "a mark doesn't count as overlapping itself, but its twin does" {
