@@ -126,7 +126,7 @@ Marks are dropped in two stages. The first, called *sifting*, quickly drops most
 
 Two marks *overlap* if some point is inside both, at their sizes as written. A mark *covers* a pixel if it holds that pixel's center.
 
-**Proved of sifting,** if it's given valid marks from front to back (src/sieve.stet):
+**Proved of sifting,** if it's given valid marks from front to back (src/sift/sieve.stet):
 - It only drops a mark, or tells the second stage that it's hidden, if that mark overlaps one in front of it and shows in no pixel of the snapped figure.
 
 That proof can't tell identical marks apart. If a mark is repeated, it's only tested that the right copy is kept.
@@ -138,12 +138,12 @@ That proof can't tell identical marks apart. If a mark is repeated, it's only te
 
 The first and third take sifting's word for it that a mark is hidden. They also need reordering to lose no mark, which isn't proved but is checked on every run. If it lost one, the program would stop and write nothing.
 
-**Proved of `--drop-redundant`** (src/redundant.stet):
+**Proved of `--drop-redundant`** (src/thin/redundant.stet):
 - Of the marks that would be kept without it, it picks just those that are needed or were found to overlap no other. A mark is *needed* if it's in front at a pixel of the page that the picked marks behind it leave bare or give another color.
 
 It's only tested that a mark which was found to overlap no other really doesn't, and that the PDF has no marks but the picked ones.
 
-**Proved of `--min-size`** (src/grid.stet and src/slim.stet):
+**Proved of `--min-size`** (src/marks/grid.stet and src/slim.stet):
 - Each mark is snapped just as if its size had been raised to the minimum in the input.
 - No kept mark is smaller than one of the minimum size snaps to, and none of that size or more is snapped differently.
 

@@ -1,14 +1,15 @@
 // slim FILE --dpi N --out FIGURE.pdf --preview PREVIEW.png [--min-size P] [--drop-redundant]
 //
-// Only this module writes files, and only input.stet reads one.
+// Only this module writes files, and only read/input.stet reads one. slim.stet does the job itself,
+// and says where each of its stages is.
 import cli
 import file_details
 import io
 import unix { Stderr, Terminal }
-import ./grid { Dpi }
-import ./input
-import ./limit
-import ./parse { MarkSize }
+import ./marks/grid { Dpi }
+import ./read/input
+import ./read/limit
+import ./read/parse { MarkSize }
 import ./slim { Slimmed }
 
 // Shrinks a scatter plot, by dropping hidden marks and snapping the rest to a printer's pixels.

@@ -2,8 +2,8 @@
 import server/scenarios {
   CommandResult, read_file, read_file_bytes, run_command, start_command, write_file,
 }
-import ./figure { Page }
-import ./readers { read_pdf, read_png }
+import ./marks/figure { Page }
+import ./testing/readers { read_pdf, read_png }
 
 // At 72 dpi a point is a pixel. The red square is buried. The green one covers the center of one
 // pixel, and snaps to four.

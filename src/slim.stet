@@ -1,19 +1,33 @@
-// The whole job, from a figure to the bytes that are written.
+// The whole job, from a figure to the bytes that are written. Start reading here.
+//
+// Each stage has a folder, and the module that's named here is the way into it.
+//
+//   read/input        parses the figure's text, and feeds its marks to the sieves
+//   sift/sieve        quickly drops most of the buried marks, as they're read
+//   paint/preview     paints the rest, which gives the preview and says which of them show
+//   choose/survivors  drops the hidden marks exactly, and keeps the lone ones
+//   thin/thin         drops the redundant marks too, with --drop-redundant
+//   reorder/reorder   puts the survivors in an order that compresses well
+//   write/pdf         makes the PDF's bytes, and png and report beside it make the other outputs
+//
+// All of them use marks/, which has the marks themselves, their geometry and how they're snapped.
+// util/ has helpers that know nothing of marks, and testing/ has the models, samples and readers
+// that the tests share. A module's longer proofs are in the proofs/ folder beside it.
 
 part proofs/slim
 
-import ./band { Layout }
-import ./batch { Batch, Place, stored_at }
-import ./footprint { Footed }
-import ./grid { Grid, placements_are_outlines }
-import ./pdf
-import ./preview { is_skipped }
-import ./reorder { Arranged, Slot }
-import ./report { Report }
-import ./rules
-import ./sieve { Care }
-import ./sifted { Sifted }
-import ./survivors
+import ./choose/survivors
+import ./marks/batch { Batch, Place, stored_at }
+import ./marks/grid { Grid, placements_are_outlines }
+import ./marks/rules
+import ./paint/band { Layout }
+import ./paint/preview { is_skipped }
+import ./reorder/footprint { Footed }
+import ./reorder/reorder { Arranged, Slot }
+import ./sift/sieve { Care }
+import ./sift/sifted { Sifted }
+import ./write/pdf
+import ./write/report { Report }
 
 pub data Slimmed { pdf: List<u8>, png: List<u8>, report: Text }
 

@@ -2,12 +2,12 @@
 import io
 import random
 import system { FakeDisk }
-import ./figure { Color, Mark, Page, Shape }
-import ./grid { Dpi, Snapped, units_per_inch }
-import ./input { Sizes }
-import ./model
-import ./readers { read_pdf, read_png }
-import ./samples { Figure, Kind, id_of }
+import ./marks/figure { Color, Mark, Page, Shape }
+import ./marks/grid { Dpi, Snapped, units_per_inch }
+import ./read/input { Sizes }
+import ./testing/model
+import ./testing/readers { read_pdf, read_png }
+import ./testing/samples { Figure, Kind, id_of }
 
 with Fs, Disk, FileInfo, FileControl = FakeDisk.new()
 

@@ -1,0 +1,123 @@
+// Brings marks that are near on the page together in memory, and keeps the order of any two that
+// share a pixel. Millions of shuffled marks would otherwise each be a long wait for the memory.
+//
+// The marks go in waves, one for each district of the page. A mark is in its own district's wave,
+// or the latest wave of any mark that's in front of it in one of its cells.
+
+part proofs/schedule
+
+import parallel
+import ../marks/grid { Grid, Snapped }
+import ../marks/raster { Area }
+import ../marks/shapes { on_page, paints_at }
+import ../util/curve
+import ./mesh { Mesh }
+
+// A district is this many cells across, as a power of two.
+const district_bits = 5
+
+type Wave = u32 where it < 1 << 31
+
+data Scheduled { wave: Wave, id: u32 }
+
+fn Scheduled.key(self) -> Int { (Int(@wave) << 32) + @id }
+
+pub spec fn share_a_pixel(marks: [Snapped], a: Int, b: Int, grid: Grid) -> Bool {
+  any column: Int, row: Int {
+    grid.has(column, row) and paints_at(marks, a, column, row) and paints_at(marks, b, column, row)
+  }
+}
+
+// Whether a list has each mark's id once, and is front first for those that share a pixel.
+pub spec fn is_order_for(order: [u32], marks: [Snapped], grid: Grid) -> Bool {
+  (every id in order { id < marks.size })
+    and (every id in 0..marks.size {
+      any listed in order { listed == id }
+    })
+    and every q in 0..order.size, p in 0..q {
+      order[p] < order[q]
+        or (order[p] > order[q] and not share_a_pixel(marks, order[q], order[p], grid))
+    }
+}
+
+// The marks are from front to back. Returns their ids in the new order.
+//
+// Large marks need large cells, in which many small ones would all wait for each other. So if a
+// long list has both, its front half goes first, and each half gets cells of its own.
+pub fn near_first(marks: [Snapped], grid: Grid, short_size: Size = 1 << 16) -> List<u32> {
+  claim is_order_for(result, marks, grid)
+
+  side = mesh.typical_side(marks.size, id => on_page(marks[id], grid))
+  if marks.size > short_size and marks.count(mark => mark.size < side / 8) > marks.size / 4 {
+    middle = marks.size / 2
+    front = near_first(marks[..middle], grid, short_size)
+    back = near_first(marks[middle..], grid, short_size)
+    spec first = front
+    order = front + back.map(id => u32(middle + id))
+    proof halves_are_in_order(order, first, back, marks, grid)
+    return order
+  }
+
+  var all = give_waves(marks, grid, Mesh.new(grid, max(side / 2, 4), 2 * marks.size))
+  parallel.sort_by_int(edit all, one => one.key())
+  all.map(one => one.id)
+}
+
+fn give_waves(marks: [Snapped], grid: Grid, cells: Mesh) -> List<Scheduled> {
+  claim result.size == marks.size and are_in_waves(result, marks, grid)
+
+  var latest = List.filled(cells.slot_count, u32(0)), all = List<Scheduled>()
+  all.reserve_exact(marks.size)
+  for id, mark in marks {
+    invariant all.size == id and are_in_waves(all, marks, grid)
+
+    if marks.get(id + 16) is some(later) {
+      box = cells.cells(on_page(later, grid))
+      for up in box.rows.start..box.rows.end { latest.prefetch(cells.slot(box.columns.start, up)) }
+    }
+
+    spec (before, earlier) = (latest, all)
+    wave = wave_for(on_page(mark, grid), cells, latest)
+    raise(edit latest, cells, on_page(mark, grid), wave)
+    all.push(Scheduled { wave: Wave(wave), id: u32(id) })
+    proof one_is_in_wave(earlier, all, marks, grid, before, cells)
+  }
+
+  all
+}
+
+inline fn wave_for(box: Area, cells: Mesh, latest: [u32]) -> u32 {
+  claim every column: Int, row: Int {
+    if box.has(column, row) { wave_at(latest, cells, column, row) <= result }
+  }
+
+  Area { columns, rows } = cells.cells(box)
+  var wave =
+    u32(curve.z_order(u32(columns.start >> district_bits), u32(rows.start >> district_bits)))
+  for up in rows.start..rows.end {
+    for across in columns.start..columns.end {
+      invariant are_read(latest, cells, box, wave, across, up)
+
+      wave = max(wave, latest[cells.slot(across, up)])
+    }
+  }
+
+  wave
+}
+
+inline fn raise(edit latest: [u32], cells: Mesh, box: Area, wave: u32) {
+  claim only_rise(old latest, latest) and is_at_least(latest, cells, box, wave)
+
+  Area { columns, rows } = cells.cells(box)
+  for up in rows.start..rows.end {
+    invariant only_rise(old latest, latest)
+      and are_raised(latest, cells, box, wave, columns.start, up)
+
+    for across in columns.start..columns.end {
+      invariant only_rise(old latest, latest) and are_raised(latest, cells, box, wave, across, up)
+
+      edit slot = latest[cells.slot(across, up)]
+      slot = max(slot, wave)
+    }
+  }
+}
