@@ -4,7 +4,7 @@ import masks
 import ../marks/grid { Pixel, Snapped }
 import ../marks/raster { Area, subpixels }
 import ../marks/shapes { paints }
-import ./canvas { bits_of }
+import ../util/bits { bits_of }
 
 pub const width = 16
 pub const height = 32

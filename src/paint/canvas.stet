@@ -12,6 +12,7 @@ import ../marks/columns { rgb }
 import ../marks/figure { Shape }
 import ../marks/group { Group, Lane, Outlines, group_size }
 import ../marks/raster { Area, Outline, Placement, Span, subpixel_bits, subpixels }
+import ../util/bits { bits_from, bits_of }
 import ../write/png { Run }
 
 pub const width_bits = 9
@@ -425,19 +426,4 @@ pub simd fn Canvas.add_runs(self, edit rows: [List<Run>], other: Canvas) -> Int 
   }
 
   differences
-}
-
-// Returns a word with a bit for each of 32 rows, set if it's from start up to but not including
-// end.
-pub inline fn bits_of(start: i32, end: i32) -> u32 {
-  claim every bit in 0..32 { ((result >> bit) & 1 == 1) == (start <= bit < end) }
-
-  bits_from(start) & ~bits_from(end)
-}
-
-inline fn bits_from(start: i32) -> u32 {
-  claim every bit in 0..32 { ((result >> bit) & 1 == 1) == (start <= bit) }
-
-  skipped = u32(max(start, 0))
-  if skipped < 32 { u32.max_value() <<% Int(skipped) } else { 0 }
 }

@@ -6,14 +6,6 @@ import ../marks/group { each_lane }
 import ../marks/raster { Outline }
 import ../testing/model
 
-test "a span's bits stop at the word's edges" {
-  expect bits_of(1, 4) == 0b1110
-  expect bits_of(-69, 136) == u32.max_value()
-  expect bits_of(31, 33) == u32(1) << 31
-  expect bits_of(-32, 0) == 0
-  expect bits_of(5, 3) == 0
-}
-
 test "painting tiles from the front matches painting the page from the back" (seed: u32) {
   var rng = random.new(seed)
   (width, height) = [(128, 10), (131, 10), (40, 35), (520, 3), (5, 256)][rng.below(5)]

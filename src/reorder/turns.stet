@@ -10,7 +10,7 @@ import masks
 import parallel
 import ../marks/group { Boxes, Lane, group_size }
 import ../marks/raster { Area }
-import ../paint/canvas
+import ../util/bits { bits_of }
 import ../util/fixed
 import ./footprint { Cells, Footed, are_in_place, is_among, is_front_first }
 
@@ -293,7 +293,7 @@ fn patches_under(box: Area, strip_size: Size) -> List<Patch> {
       }
     }
 
-    columns = canvas.bits_of(i32(box.columns.start - 8 * strip), i32(box.columns.end - 8 * strip))
+    columns = bits_of(i32(box.columns.start - 8 * strip), i32(box.columns.end - 8 * strip))
     for row in box.rows.start..box.rows.end by 8 {
       invariant every column: Int, done: Int {
         if box.has(column, done) and (column / 8 < strip or (column / 8 == strip and done < row)) {

@@ -13,7 +13,7 @@ import ../marks/grid { Grid, units_per_inch }
 import ../marks/group { Boxes, Group, Lane, Outlines, group_size }
 import ../marks/overlap
 import ../marks/raster { Area, ColumnSpans, Placement, holds, subpixel_bits, subpixels }
-import ../paint/canvas { bits_of }
+import ../util/bits { bits_of }
 import ../util/fixed
 
 // Smaller cells hide more marks, and take more time and memory.
