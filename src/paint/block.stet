@@ -1,4 +1,4 @@
-// Some of the pixels in a small area, as one vector with a lane for each column.
+// Some of the pixels in an area that's small enough for one vector to have a bit for each.
 
 import masks
 import ../marks/grid { Pixel, Snapped }
@@ -6,10 +6,14 @@ import ../marks/raster { Area, subpixels }
 import ../marks/shapes { paints }
 import ../util/bits { bits_of }
 
+// One vector has 16 lanes of 32 bits.
 pub const width = 16
 pub const height = 32
 
-pub type Block { left: Pixel, bottom: Pixel, lanes: [u32; width] }
+// It has a lane for each column, and a bit for each row.
+pub type Mask = [u32; width]
+
+pub type Block { left: Pixel, bottom: Pixel, lanes: Mask }
 
 // How far a mark's center may be from a block, in subpixels. One that meets it is much nearer.
 type Offset = i32 where -(1 << 30) <= it <= 1 << 30

@@ -1,9 +1,9 @@
 // Paints one tile of the page from front to back, with a packed mask of the pixels that are
 // covered.
 //
-// The tile is cut into blocks of 16 columns by 32 rows, whose mask is one vector with a lane for
-// each column. Every pixel of a block that isn't covered yet holds the block's primer, which is the
-// last ink that showed there. So a mark with that ink only has to set its bits.
+// The tile is cut into blocks, each with a mask of its own. Every pixel of a block that isn't
+// covered yet holds the block's primer, which is the last ink that showed there. So a mark with
+// that ink only has to set its bits.
 
 part proofs/canvas
 
@@ -14,16 +14,15 @@ import ../marks/group { Group, Lane, Outlines, group_size }
 import ../marks/raster { Area, Outline, Placement, Span, subpixel_bits, subpixels }
 import ../util/bits { bits_from, bits_of }
 import ../write/png { Run }
+import ./block { Mask }
 
 pub const width_bits = 9
 pub const height_bits = 8
 const max_width = 1 << width_bits
 const max_height = 1 << height_bits
 
-const block_width = 16
-const block_height = 32
-const max_across = max_width / block_width
-const max_up = max_height / block_height
+const max_across = max_width / block.width
+const max_up = max_height / block.height
 
 // The spare pixels are before each row, and keep the rows from sharing a set of the cache.
 const margin = 16
@@ -34,7 +33,6 @@ const no_primer = u32.max_value()
 
 type Width = Int where 0 <= it <= max_width
 type Height = Int where 0 <= it <= max_height
-type Lanes<T> = [T; block_width]
 
 pub type Canvas {
   left: Int = 0,
@@ -44,7 +42,7 @@ pub type Canvas {
 
   // For each column of blocks, a bit for each block that has a pixel left to cover.
   open: [u8; max_across] = [0; max_across],
-  covered: [Lanes<u32>; max_across * max_up] = [[0; block_width]; max_across * max_up],
+  covered: [Mask; max_across * max_up] = [[0; block.width]; max_across * max_up],
   primers: [u32; max_across * max_up] = [no_primer; max_across * max_up],
   ink: List<u32>,
 }
@@ -88,7 +86,7 @@ pub fn Canvas.new(rows: Span) -> Canvas {
   Canvas {
     bottom: rows.start,
     height,
-    ink: List.filled(row_size * height.round_up(block_height), 0),
+    ink: List.filled(row_size * height.round_up(block.height), 0),
   }
 }
 
@@ -100,14 +98,14 @@ pub simd fn Canvas.start(edit self, columns: Span) {
 
   (@left, @width) = (columns.start, Width(columns.end - columns.start))
   @open.fill(0)
-  for across in 0..@width.ceil_div(block_width) {
-    for up in 0..@height.ceil_div(block_height) {
+  for across in 0..@width.ceil_div(block.width) {
+    for up in 0..@height.ceil_div(block.height) {
       invariant @is_blank_before(across, up)
 
-      beyond = bits_from(i32(@height - block_height * up))
-      var blank = [u32(0); block_width]
-      for k in 0..block_width {
-        blank[k] = if block_width * across + k < @width { beyond } else { u32.max_value() }
+      beyond = bits_from(i32(@height - block.height * up))
+      var blank = [u32(0); block.width]
+      for k in 0..block.width {
+        blank[k] = if block.width * across + k < @width { beyond } else { u32.max_value() }
       }
 
       copy_lanes(blank, edit @covered[max_up * across + up])
@@ -170,8 +168,8 @@ pub simd fn Canvas.paint_behind(edit self, marks: Group, outlines: Outlines) -> 
   var all_acrosses = [u32(0); group_size], all_ups = [u32(0); group_size]
   for k in 0..group_size {
     (xs[k], ys[k]) = (outlines.xs[k] -% left, outlines.ys[k] -% bottom)
-    all_acrosses[k] = blocks_under(xs[k], outlines.radii[k], width, block_width)
-    all_ups[k] = blocks_under(ys[k], outlines.radii[k], height, block_height)
+    all_acrosses[k] = blocks_under(xs[k], outlines.radii[k], width, block.width)
+    all_ups[k] = blocks_under(ys[k], outlines.radii[k], height, block.height)
   }
 
   var showing = u64(0)
@@ -216,7 +214,7 @@ inline fn Canvas.paint(
 
     across = columns.trailing_zeros()
     columns &= columns - 1
-    spans = raster.column_spans(shape, radius, x -% i32(subpixels * block_width * across), y)
+    spans = raster.column_spans(shape, radius, x -% i32(subpixels * block.width * across), y)
     var pending = @open[across] & ups
     while pending != 0 {
       invariant if is_usable { @is_painted(old self, at, shows) }
@@ -254,8 +252,8 @@ pub inline fn Canvas.add_behind(edit self, outline: Outline, edit found: List<Ar
 
   (x, y) = (i32(outline.x - subpixels * @left), i32(outline.y - subpixels * @bottom))
   radius = i32(outline.radius)
-  ups = u8.wrap(blocks_under(y, radius, i32(@height), block_height))
-  var columns = blocks_under(x, radius, i32(@width), block_width)
+  ups = u8.wrap(blocks_under(y, radius, i32(@height), block.height))
+  var columns = blocks_under(x, radius, i32(@width), block.width)
     & masks.bitmask_x32(across => @open[across] & ups != 0)
   spec at = Placement { x, y, radius, shape: outline.shape }
   while columns != 0 {
@@ -265,7 +263,7 @@ pub inline fn Canvas.add_behind(edit self, outline: Outline, edit found: List<Ar
     across = columns.trailing_zeros()
     columns &= columns - 1
     spans =
-      raster.column_spans(outline.shape, radius, x -% i32(subpixels * block_width * across), y)
+      raster.column_spans(outline.shape, radius, x -% i32(subpixels * block.width * across), y)
     prove are_spans_of(spans, at, across)
     var pending = @open[across] & ups
     while pending != 0 {
@@ -273,7 +271,7 @@ pub inline fn Canvas.add_behind(edit self, outline: Outline, edit found: List<Ar
 
       up = pending.trailing_zeros()
       pending &= pending - 1
-      var before = [u32(0); block_width]
+      var before = [u32(0); block.width]
       copy_lanes(@covered[max_up * across + up], edit before)
       if @cover(across, up, spans, 0) { found.push(@gained(across, up, before)) }
     }
@@ -281,7 +279,7 @@ pub inline fn Canvas.add_behind(edit self, outline: Outline, edit found: List<Ar
 }
 
 // Returns the box around the pixels that a block has gained, of which there has to be one.
-inline fn Canvas.gained(self, across: Int, up: Int, before: Lanes<u32>) -> Area {
+inline fn Canvas.gained(self, across: Int, up: Int, before: Mask) -> Area {
   require 0 <= across < max_across, 0 <= up < max_up
   claim every x in 16 * across..16 * across + 16, y in 32 * up..32 * up + 32 {
     if is_set(@covered, x, y) {
@@ -292,7 +290,7 @@ inline fn Canvas.gained(self, across: Int, up: Int, before: Lanes<u32>) -> Area 
   after = @covered[max_up * across + up]
   columns = masks.bitmask_x16(k => after[k] != before[k])
   var rows = u32(0)
-  for k in 0..block_width {
+  for k in 0..block.width {
     invariant every j in 0..k, bit in 0..32 {
       has_bit32(rows, bit) or has_bit32(after[j], bit) == has_bit32(before[j], bit)
     }
@@ -300,7 +298,7 @@ inline fn Canvas.gained(self, across: Int, up: Int, before: Lanes<u32>) -> Area 
     rows |= after[k] ^ before[k]
   }
 
-  (left, bottom) = (@left + block_width * across, @bottom + block_height * up)
+  (left, bottom) = (@left + block.width * across, @bottom + block.height * up)
   Area {
     columns: Span { start: left + columns.trailing_zeros(), end: left + columns.bit_width() },
     rows: Span { start: bottom + rows.trailing_zeros(), end: bottom + rows.bit_width() },
@@ -336,40 +334,40 @@ inline fn Canvas.cover(
   claim has_spans(old @covered, @covered, across, up, spans)
   claim if not result { @covered == old @covered }
 
-  block = max_up * across + up
-  first_row = i32(block_height * up)
-  var before = [u32(0); block_width], after = [u32(0); block_width]
-  copy_lanes(@covered[block], edit before)
-  for k in 0..block_width {
+  number = max_up * across + up
+  first_row = i32(block.height * up)
+  var before = [u32(0); block.width], after = [u32(0); block.width]
+  copy_lanes(@covered[number], edit before)
+  for k in 0..block.width {
     after[k] = before[k] | bits_of(spans.starts[k] -% first_row, spans.ends[k] -% first_row)
   }
 
   shows = masks.bitmask_x16(k => after[k] != before[k]) != 0
-  if shows & (@primers[block] != ink) { @prime(across, up, ink) }
-  copy_lanes(after, edit @covered[block])
+  if shows & (@primers[number] != ink) { @prime(across, up, ink) }
+  copy_lanes(after, edit @covered[number])
   proof block_is_covered(old @covered, @covered, across, up, spans)
   if masks.bitmask_x16(k => after[k] != u32.max_value()) == 0 { @open[across] &= ~u8(1 << up) }
   shows
 }
 
-inline fn copy_lanes(from: Lanes<u32>, edit to: Lanes<u32>) {
+inline fn copy_lanes(from: Mask, edit to: Mask) {
   claim to == from
 
-  for k in 0..block_width { to[k] = from[k] }
+  for k in 0..block.width { to[k] = from[k] }
 }
 
 inline fn Canvas.prime(edit self, across: Int, up: Int, ink: u32) {
   require 0 <= across < max_across, 0 <= up < max_up
   claim @has_tile_of(old self) and @covered == old @covered and @open == old @open
 
-  block = max_up * across + up
-  @primers[block] = ink
-  var covered = [u32(0); block_width]
-  for k in 0..block_width { covered[k] = @covered[block][k] }
-  edit pixels = @ink.chunk(up, block_height * row_size)
-  for row in 0..block_height {
-    at = row_size * row + margin + block_width * across
-    for k in 0..block_width {
+  number = max_up * across + up
+  @primers[number] = ink
+  var covered = [u32(0); block.width]
+  for k in 0..block.width { covered[k] = @covered[number][k] }
+  edit pixels = @ink.chunk(up, block.height * row_size)
+  for row in 0..block.height {
+    at = row_size * row + margin + block.width * across
+    for k in 0..block.width {
       pixels[at + k] = if covered[k] & (u32(1) << row) == 0 { ink } else { pixels[at + k] }
     }
   }
@@ -379,15 +377,15 @@ inline fn Canvas.prime(edit self, across: Int, up: Int, ink: u32) {
 pub simd fn Canvas.finish(edit self, background: u32) {
   claim @has_tile_of(old self)
 
-  for across in 0..@width.ceil_div(block_width) {
-    for up in 0..@height.ceil_div(block_height) {
-      block = max_up * across + up
-      if @primers[block] != background and (@open[across] >> up) & 1 == 1 {
+  for across in 0..@width.ceil_div(block.width) {
+    for up in 0..@height.ceil_div(block.height) {
+      number = max_up * across + up
+      if @primers[number] != background and (@open[across] >> up) & 1 == 1 {
         @prime(across, up, background)
       }
 
       // The next tile will uncover pixels that don't hold the primer.
-      if masks.bitmask_x16(k => @covered[block][k] != 0) != 0 { @primers[block] = no_primer }
+      if masks.bitmask_x16(k => @covered[number][k] != 0) != 0 { @primers[number] = no_primer }
     }
   }
 }

@@ -68,7 +68,7 @@ spec fn are_spans_of(spans: raster.ColumnSpans, at: Placement, across: Int) -> B
   }
 }
 
-type Masks = [Lanes<u32>; max_across * max_up]
+type Masks = [Mask; max_across * max_up]
 
 spec fn has_spans(
   before: Masks,
