@@ -31,6 +31,9 @@ const row_size = margin + max_width
 // No mark has this ink.
 const no_primer = u32.max_value()
 
+// This is for pixels that will never be read. If all shapes have one ink, a block is primed once.
+const any_ink = 0
+
 type Width = Int where 0 <= it <= max_width
 type Height = Int where 0 <= it <= max_height
 
@@ -172,7 +175,7 @@ pub simd fn Canvas.paint_behind(edit self, marks: Group, outlines: Outlines) -> 
     all_ups[k] = blocks_under(ys[k], outlines.radii[k], height, block.height)
   }
 
-  var showing = u64(0)
+  var showing = u64(0), unused = List<Area>()
   for k in 0..marks.count {
     invariant if is_usable { @is_started() and @has_only(old self, marks, outlines, k) }
     invariant if is_usable {
@@ -180,8 +183,17 @@ pub simd fn Canvas.paint_behind(edit self, marks: Group, outlines: Outlines) -> 
     }
 
     (shape, radius) = (marks.get(k).shape(), outlines.radii[k])
-    shows =
-      @paint(shape, radius, xs[k], ys[k], all_acrosses[k], u8.wrap(all_ups[k]), rgb(marks.looks[k]))
+    shows = @paint(
+      shape,
+      radius,
+      xs[k],
+      ys[k],
+      all_acrosses[k],
+      u8.wrap(all_ups[k]),
+      rgb(marks.looks[k]),
+      lists_gains: false,
+      edit unused,
+    )
 
     showing |= u64(shows) << k
   }
@@ -191,6 +203,9 @@ pub simd fn Canvas.paint_behind(edit self, marks: Group, outlines: Outlines) -> 
 
 // Paints a shape whose center is at x and y from the tile's corner, in the blocks that have a bit
 // for both their column and their row. Returns whether it shows.
+//
+// With `lists_gains`, each block where it covers new pixels adds the box around those to `found`.
+// This is inlined, so a caller that wants no boxes pays nothing for them.
 inline fn Canvas.paint(
   edit self,
   shape: Shape,
@@ -200,39 +215,51 @@ inline fn Canvas.paint(
   acrosses: u32,
   ups: u8,
   ink: u32,
+  lists_gains: Bool,
+  edit found: List<Area>,
 ) -> Bool {
   spec at = Placement { x, y, radius, shape }
   spec is_usable = (old self).is_started() and (old self).is_within(at, acrosses, ups)
   claim @has_tile_of(old self)
-  claim if is_usable { @is_painted(old self, at, result) }
-  claim if is_usable and not result { (old self).is_full_under(at) }
+  claim if is_usable { @is_painted(old self, at, result) and @is_full_under(at) }
+  claim if is_usable and lists_gains { @has_gained(old self, found) }
 
   // In a dense plot, most of the blocks under a mark are full.
   var columns = acrosses & masks.bitmask_x32(across => @open[across] & ups != 0), shows = false
   while columns != 0 {
-    invariant if is_usable and not shows { (old self).is_full_outside(at, columns, 0, 0) }
+    invariant if is_usable {
+      @is_painted(old self, at, shows) and @is_full_outside(at, columns, 0, 0)
+    }
+
+    invariant if is_usable and lists_gains { @has_gained(old self, found) }
 
     across = columns.trailing_zeros()
     columns &= columns - 1
     spans = raster.column_spans(shape, radius, x -% i32(subpixels * block.width * across), y)
+    prove if is_usable { are_spans_of(spans, at, across) }
     var pending = @open[across] & ups
     while pending != 0 {
-      invariant if is_usable { @is_painted(old self, at, shows) }
-      invariant if is_usable and not shows {
-        (old self).is_full_outside(at, columns, across, pending)
+      invariant if is_usable {
+        @is_painted(old self, at, shows) and @is_full_outside(at, columns, across, pending)
       }
+
+      invariant if is_usable and lists_gains { @has_gained(old self, found) }
 
       up = pending.trailing_zeros()
       pending &= pending - 1
-      shows |= @cover(across, up, spans, ink)
+      var before = [u32(0); block.width]
+      copy_lanes(@covered[max_up * across + up], edit before)
+      gains = @cover(across, up, spans, ink)
+      if lists_gains and gains { found.push(@gained(across, up, before)) }
+      shows |= gains
     }
   }
 
   shows
 }
 
-// Adds a shape to the mask, without any ink. For each block where it covers new pixels, the box
-// around those is added to a list, a column of blocks at a time.
+// Paints a shape behind the rest, for a caller that only wants to know where it shows. For each
+// block where it does, `found` gets the box around those pixels, a column of blocks at a time.
 pub inline fn Canvas.add_behind(edit self, outline: Outline, edit found: List<Area>) {
   spec shape = outline.placement()
 
@@ -252,30 +279,9 @@ pub inline fn Canvas.add_behind(edit self, outline: Outline, edit found: List<Ar
 
   (x, y) = (i32(outline.x - subpixels * @left), i32(outline.y - subpixels * @bottom))
   radius = i32(outline.radius)
+  acrosses = blocks_under(x, radius, i32(@width), block.width)
   ups = u8.wrap(blocks_under(y, radius, i32(@height), block.height))
-  var columns = blocks_under(x, radius, i32(@width), block.width)
-    & masks.bitmask_x32(across => @open[across] & ups != 0)
-  spec at = Placement { x, y, radius, shape: outline.shape }
-  while columns != 0 {
-    invariant @has_tile_of(old self) and @is_painted(old self, at, true)
-    invariant @has_gained(old self, found) and @is_full_outside(at, columns, 0, 0)
-
-    across = columns.trailing_zeros()
-    columns &= columns - 1
-    spans =
-      raster.column_spans(outline.shape, radius, x -% i32(subpixels * block.width * across), y)
-    prove are_spans_of(spans, at, across)
-    var pending = @open[across] & ups
-    while pending != 0 {
-      invariant @has_gained(old self, found) and @is_full_outside(at, columns, across, pending)
-
-      up = pending.trailing_zeros()
-      pending &= pending - 1
-      var before = [u32(0); block.width]
-      copy_lanes(@covered[max_up * across + up], edit before)
-      if @cover(across, up, spans, 0) { found.push(@gained(across, up, before)) }
-    }
-  }
+  _ = @paint(outline.shape, radius, x, y, acrosses, ups, any_ink, lists_gains: true, edit found)
 }
 
 // Returns the box around the pixels that a block has gained, of which there has to be one.
