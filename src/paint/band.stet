@@ -21,17 +21,49 @@ pub fn Layout.new(grid: Grid) -> Layout {
   }
 }
 
-pub fn Layout.band_count(self) -> Int { Int(@grid.height).ceil_div(1 << @band_bits) }
-pub fn Layout.tile_count(self) -> Int { Int(@grid.width).ceil_div(1 << @tile_bits) }
+// The page's rows cut into bands, or its columns into tiles. Either kind is a slice.
+pub data Slices { page_size: Pixels, bits: TileBits }
+
+pub fn Layout.bands(self) -> Slices { Slices { page_size: @grid.height, bits: @band_bits } }
+pub fn Layout.tiles(self) -> Slices { Slices { page_size: @grid.width, bits: @tile_bits } }
+
+pub fn Layout.band_count(self) -> Int { @bands().count() }
+pub fn Layout.tile_count(self) -> Int { @tiles().count() }
 
 // A band's or a tile's number. The smallest have one row or column.
 pub type Number = Int where 0 <= it < 1 << 21
 
-pub fn Layout.rows(self, band: Number) -> Span { part(band, @band_bits, @grid.height) }
-pub fn Layout.columns(self, tile: Number) -> Span { part(tile, @tile_bits, @grid.width) }
+pub fn Layout.rows(self, band: Number) -> Span { @bands().pixels(band) }
+pub fn Layout.columns(self, tile: Number) -> Span { @tiles().pixels(tile) }
 
-fn part(number: Number, bits: TileBits, size: Pixels) -> Span {
-  Span { start: number << bits, end: min((number + 1) << bits, size) }
+pub fn Slices.count(self) -> Int { Int(@page_size).ceil_div(1 << @bits) }
+
+fn Slices.pixels(self, number: Number) -> Span {
+  Span { start: number << @bits, end: min((number + 1) << @bits, @page_size) }
+}
+
+// Whether some rows or columns reach a slice.
+pub spec fn Slices.is_reached(self, number: Int, pixels: Span) -> Bool {
+  (start, end) = (max(pixels.start, 0), min(pixels.end, @page_size))
+  start < end and start >> @bits <= number <= (end - 1) >> @bits
+}
+
+// There's a list for each slice. This adds an item to those of the slices that its pixels reach.
+pub inline fn Slices.add<T: Plain + Equal>(self, edit lists: [List<T>], item: T, pixels: Span) {
+  claim lists.size == (old lists).size and every number, list in lists {
+    list
+      == if @is_reached(number, pixels) {
+        (old lists)[number] + [item]
+      } else {
+        (old lists)[number]
+      }
+  }
+
+  on_page = pixels.common(Span { start: 0, end: @page_size })
+  if on_page.is_empty() { return }
+  for number in on_page.start >> @bits..((on_page.end - 1) >> @bits) + 1 {
+    lists[number].push(item)
+  }
 }
 
 // For each band, the positions in a batch of the marks that may reach it, either as drawn or as
@@ -40,17 +72,12 @@ pub type ByBand = List<List<u16>>
 
 pub spec fn Layout.is_in_band(self, mark: Packed, band: Int) -> Bool {
   opaque
-  is_in_part(@grid.reach(mark.y, mark.size), band, @band_bits, @grid.height)
+  @bands().is_reached(band, @grid.reach(mark.y, mark.size))
 }
 
 pub spec fn Layout.is_in_tile(self, mark: Packed, tile: Int) -> Bool {
   opaque
-  is_in_part(@grid.reach(mark.x, mark.size), tile, @tile_bits, @grid.width)
-}
-
-spec fn is_in_part(pixels: Span, number: Int, bits: TileBits, size: Int) -> Bool {
-  (start, end) = (max(pixels.start, 0), min(pixels.end, size))
-  start < end and start >> bits <= number <= (end - 1) >> bits
+  @tiles().is_reached(tile, @grid.reach(mark.x, mark.size))
 }
 
 // Whether a list has just those of a batch's first marks that are in a band, in rising order.
@@ -75,14 +102,14 @@ pub proof fn Layout.sorts_by_pixel(self, mark: Packed, column: Int, row: Int) {
   claim @columns(tile).has(column) and @rows(band).has(row)
 
   grid.reach_has_every_pixel(@grid, mark)
-  part_has_pixel(@grid.reach(mark.y, mark.size), row, @band_bits, @grid.height)
+  @bands().one_has_pixel(@grid.reach(mark.y, mark.size), row)
 }
 
-proof fn part_has_pixel(pixels: Span, pixel: Int, bits: TileBits, size: Pixels) {
-  require pixels.has(pixel), 0 <= pixel < size
-  claim is_in_part(pixels, pixel >> bits, bits, size) and part(pixel >> bits, bits, size).has(pixel)
+proof fn Slices.one_has_pixel(self, pixels: Span, pixel: Int) {
+  require pixels.has(pixel), 0 <= pixel < @page_size
+  claim @is_reached(pixel >> @bits, pixels) and @pixels(pixel >> @bits).has(pixel)
 
-  claim 0 <= pixel >> bits < Int(size).ceil_div(1 << bits)
+  claim 0 <= pixel >> @bits < @count()
 }
 
 pub proof fn Layout.starts_on_page(self, band: Int, tile: Int) {
@@ -104,15 +131,7 @@ pub simd fn Layout.sort_into_bands(self, marks: Batch) -> ByBand {
   for index, mark in marks {
     invariant every band, indexes in bands { @lists(band, indexes, marks, index) }
 
-    rows = @grid.reach(mark.y, mark.size).common(Span { start: 0, end: @grid.height })
-    if rows.is_empty() { continue }
-    for band in rows.start >> @band_bits..((rows.end - 1) >> @band_bits) + 1 {
-      invariant every other, indexes in bands {
-        @lists(other, indexes, marks, index + Int(other < band))
-      }
-
-      bands[band].push(u16(index))
-    }
+    @bands().add(edit bands, u16(index), @grid.reach(mark.y, mark.size))
   }
 
   bands
@@ -176,16 +195,7 @@ pub simd fn Layout.sort_into_tiles(
 
       if indexes.get(i + 16) is some(later) { batch.prefetch(later) }
       mark = batch[index]
-      columns = @grid.reach(mark.x, mark.size).common(Span { start: 0, end: @grid.width })
-      if columns.is_empty() { continue }
-      for tile in columns.start >> @tile_bits..((columns.end - 1) >> @tile_bits) + 1 {
-        invariant tiles.size == @tile_count()
-        invariant every other, places in tiles {
-          @has_places(band, other, places, batches, 65_536 * number + index + Int(other < tile))
-        }
-
-        tiles[tile].push(Place { batch: u32(number), index })
-      }
+      @tiles().add(edit tiles, Place { batch: u32(number), index }, @grid.reach(mark.x, mark.size))
     }
   }
 

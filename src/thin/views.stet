@@ -6,8 +6,8 @@ part proofs/views
 import parallel
 import ../marks/grid { Grid, Snapped }
 import ../marks/raster { Area, Span }
-import ../marks/shapes { box_of, is_front, on_page, paints_at }
-import ../paint/band { Layout, Number, TileBits }
+import ../marks/shapes { box_of, is_front, paints_at }
+import ../paint/band { Layout, Number, Slices }
 import ../paint/block
 import ../paint/canvas { Canvas }
 
@@ -60,7 +60,7 @@ pub fn find(marks: [Snapped], layout: Layout) -> List<View> {
 fn find_by_band(marks: [Snapped], layout: Layout) -> List<View> {
   claim are_right(result, marks, layout.grid.area())
 
-  bands = sort_into_parts(marks, layout.grid, :rows, layout.band_count(), layout.band_bits)
+  bands = sort_into(marks, layout.grid, :rows, layout.bands())
   found =
     parallel.filled_by(bands.size, band => find_among(marks, bands[band], layout, Number(band)))
   views = found.flatten()
@@ -71,7 +71,7 @@ fn find_by_band(marks: [Snapped], layout: Layout) -> List<View> {
 // The ids are those of the marks that may reach a band. They're copied, to be together in memory.
 fn find_among(marks: [Snapped], ids: [u32], layout: Layout, band: Number) -> List<View> {
   proved require band < layout.band_count()
-  proved require lists(ids, marks, marks.size, layout.grid, :rows, layout.band_bits, band)
+  proved require lists(ids, marks, marks.size, layout.grid, :rows, layout.bands(), band)
   claim are_right(result, marks, band_area(layout, band, layout.tile_count()))
 
   found = find_in_band(ids.map(id => marks[id]), layout, band)
@@ -84,7 +84,7 @@ simd fn find_in_band(marks: [Snapped], layout: Layout, band: Number) -> List<Vie
   proved require band < layout.band_count()
   claim are_right(result, marks, band_area(layout, band, layout.tile_count()))
 
-  tiles = sort_into_parts(marks, layout.grid, :columns, layout.tile_count(), layout.tile_bits)
+  tiles = sort_into(marks, layout.grid, :columns, layout.tiles())
   var views = List<View>(), canvas = Canvas.new(layout.rows(band))
   for tile, ids in tiles {
     spec before = views
@@ -159,22 +159,16 @@ inline fn along(area: Area, axis: Axis) -> Span {
 }
 
 // Returns the ids of the marks whose boxes meet each band or tile, in rising order.
-inline fn sort_into_parts(
-  marks: [Snapped],
-  grid: Grid,
-  axis: Axis,
-  count: Int,
-  bits: TileBits,
-) -> List<List<u32>> {
-  claim result.size == count
-  claim every part, ids in result { lists(ids, marks, marks.size, grid, axis, bits, part) }
+inline fn sort_into(marks: [Snapped], grid: Grid, axis: Axis, slices: Slices) -> List<List<u32>> {
+  claim result.size == slices.count()
+  claim every number, ids in result { lists(ids, marks, marks.size, grid, axis, slices, number) }
 
-  var parts = List.filled(count, List<u32>())
+  var sorted = List.filled(slices.count(), List<u32>())
   for id, mark in marks {
-    if not box_of(mark).meets(grid.area()) { continue }
-    span = along(on_page(mark, grid), axis)
-    for part in span.start >> bits..((span.end - 1) >> bits) + 1 { parts[part].push(u32(id)) }
+    if box_of(mark).meets(grid.area()) {
+      slices.add(edit sorted, u32(id), along(box_of(mark), axis))
+    }
   }
 
-  parts
+  sorted
 }

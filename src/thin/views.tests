@@ -1,6 +1,6 @@
 import ../marks/figure { Color }
 import ../marks/grid { Pixel, Pixels }
-import ../paint/band { BandBits }
+import ../paint/band { BandBits, TileBits }
 import ../testing/model
 import ../testing/samples
 

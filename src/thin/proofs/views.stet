@@ -5,39 +5,37 @@ spec fn are_rising(ids: [u32]) -> Bool {
   every j in 0..ids.size, i in 0..j { ids[i] < ids[j] }
 }
 
-spec fn is_in_part(mark: Snapped, grid: Grid, axis: Axis, bits: TileBits, part: Int) -> Bool {
+spec fn is_in_slice(mark: Snapped, grid: Grid, axis: Axis, slices: Slices, number: Int) -> Bool {
   opaque
-
-  span = along(on_page(mark, grid), axis)
-  box_of(mark).meets(grid.area()) and span.start >> bits <= part <= (span.end - 1) >> bits
+  box_of(mark).meets(grid.area()) and slices.is_reached(number, along(box_of(mark), axis))
 }
 
-// Whether a list has just those of the first marks that are in a part, in rising order.
+// Whether a list has just those of the first marks that are in a slice, in rising order.
 spec fn lists(
   ids: [u32],
   marks: [Snapped],
   count: Int,
   grid: Grid,
   axis: Axis,
-  bits: TileBits,
-  part: Int,
+  slices: Slices,
+  number: Int,
 ) -> Bool {
   count <= marks.size
     and are_rising(ids)
     and (every id in ids { id < count and box_of(marks[id]).meets(grid.area()) })
     and every id in 0..count {
-      if is_in_part(marks[id], grid, axis, bits, part) {
+      if is_in_slice(marks[id], grid, axis, slices, number) {
         any listed in ids { listed == id }
       }
     }
 }
 
-proof fn pixel_is_in_parts(mark: Snapped, layout: Layout, column: Int, row: Int) {
+proof fn pixel_is_in_slices(mark: Snapped, layout: Layout, column: Int, row: Int) {
   require layout.grid.has(column, row), box_of(mark).has(column, row)
 
   spec (tile, band) = (column >> layout.tile_bits, row >> layout.band_bits)
-  claim is_in_part(mark, layout.grid, :columns, layout.tile_bits, tile)
-  claim is_in_part(mark, layout.grid, :rows, layout.band_bits, band)
+  claim is_in_slice(mark, layout.grid, :columns, layout.tiles(), tile)
+  claim is_in_slice(mark, layout.grid, :rows, layout.bands(), band)
   claim 0 <= tile < layout.tile_count() and 0 <= band < layout.band_count()
   claim layout.columns(tile).has(column) and layout.rows(band).has(row)
 }
@@ -71,7 +69,7 @@ proof fn tile_is_done(
 ) {
   require band < layout.band_count(), before.is_prefix_of(after)
   require are_right(before, marks, band_area(layout, band, tile))
-  require lists(ids, marks, marks.size, layout.grid, :columns, layout.tile_bits, tile)
+  require lists(ids, marks, marks.size, layout.grid, :columns, layout.tiles(), tile)
   require every id in ids, column: Int, row: Int {
     if layout.columns(tile).has(column)
         and layout.rows(band).has(row)
@@ -94,7 +92,7 @@ proof fn ids_are_restored(
   spec area = band_area(layout, band, layout.tile_count())
 
   require band < layout.band_count(), views.size == found.size
-  require lists(ids, marks, marks.size, layout.grid, :rows, layout.band_bits, band)
+  require lists(ids, marks, marks.size, layout.grid, :rows, layout.bands(), band)
   require are_right(found, ids.map(id => marks[id]), area)
   require every at, view in found {
     view.id < ids.size and views[at] == View { ..view, id: ids[view.id] }
@@ -107,7 +105,7 @@ proof fn ids_are_restored(
       is_in_view(views, id, column, row)
     }
   } by {
-    pixel_is_in_parts(marks[id], layout, column, row)
+    pixel_is_in_slices(marks[id], layout, column, row)
     prove every at, listed in ids {
       if listed == id { is_in_view(views, id, column, row) }
     } by {
