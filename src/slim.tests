@@ -2,7 +2,7 @@
 import io
 import random
 import system { FakeDisk }
-import ./marks/figure { Color, Mark, Page, Shape }
+import ./marks/figure { Color, Length, Mark, Page, Shape }
 import ./marks/grid { Dpi, Snapped, units_per_inch }
 import ./read/input { Sizes }
 import ./testing/model
@@ -11,15 +11,38 @@ import ./testing/samples { Figure, Kind, id_of }
 
 with Fs, Disk, FileInfo, FileControl = FakeDisk.new()
 
-fn slim_figure(drawn: Figure, dpi: Dpi) -> Slimmed {
-  grid = Grid.new(drawn.page, dpi)
-  slim(grid, care => sieve.sift(samples.pieces_of(drawn.marks, 200), grid, care), false)
+const square_page = Page { width: 1_000_000, height: 1_000_000 }
+const square_grid = Grid.new(square_page, 72)
+
+// These three differ in how the marks reach the exact stages.
+fn slim_sifted(marks: [Mark], grid: Grid, drops_redundant: Bool = false) -> Slimmed {
+  slim(grid, care => sieve.sift(samples.pieces_of(marks, 200), grid, care), drops_redundant)
+}
+
+fn slim_unsifted(marks: [Mark], grid: Grid, drops_redundant: Bool = false) -> Slimmed {
+  batches = samples.batches_of(marks, 1000)
+  slim(grid, _ => Sifted { batches, mark_count: marks.size }, drops_redundant)
+}
+
+fn slim_input(source: input.Input, drops_redundant: Bool = false) -> Slimmed {
+  slim(source.grid, care => source.sift(care), drops_redundant)
+}
+
+// Reads a figure from a file, in parts of a few dozen lines or more that are dealt to the cores.
+fn open_in_parts(drawn: Figure, dpi: Dpi, part: Size, min_size: Length = 1) -> input.Input {
+  io.save("plot", samples.text_of(drawn))
+  input.open("plot", dpi, Sizes { piece: part, part }, min_size)
+}
+
+// Returns the PDF of just these marks, snapped and reordered as any others would be.
+fn pdf_of_just(marks: [Mark], grid: Grid) -> List<u8> {
+  pdf.file(grid, reorder.arrange(samples.footed(marks, grid), grid).parts)
 }
 
 test "the files keep every rule" (seed: u32, kind: Kind, count: u8) {
   drawn = samples.cloud(seed, kind, count / 4)
   grid = Grid.new(drawn.page, [30, 72][seed % 2])
-  slimmed = slim_figure(drawn, grid.dpi)
+  slimmed = slim_sifted(drawn.marks, grid)
   written = read_pdf(slimmed.pdf)
   ids = written.map(mark => id_of(mark.color))
 
@@ -46,8 +69,8 @@ test "the files keep every rule" (seed: u32, kind: Kind, count: u8) {
 }
 
 test "a lone mark survives, wherever it is and whatever its size" (mark: Mark) {
-  drawn = Figure { page: figure.Page { width: 1_000_000, height: 1_000_000 }, marks: [mark] }
-  expect read_pdf(slim_figure(drawn, 1).pdf) == [Grid.new(drawn.page, 1).snap(mark)]
+  grid = Grid.new(square_page, 1)
+  expect read_pdf(slim_sifted([mark], grid).pdf) == [grid.snap(mark)]
 }
 
 test "reordering makes a scattered figure at least a quarter smaller" {
@@ -58,17 +81,7 @@ test "reordering makes a scattered figure at least a quarter smaller" {
     _ => samples.mark(:circle, rng.below(10_000_000), rng.below(10_000_000), 30_000),
   )
   as_given = pdf.file(grid, [marks.map(mark => grid.snap(mark))])
-  expect pdf.file(grid, reorder.arrange(samples.footed(marks, grid), grid).parts).size
-    < as_given.size * 3 / 4
-}
-
-// Gives every mark to the exact stages.
-fn slim_unsifted(marks: [Mark], grid: Grid) -> Slimmed {
-  slim(
-    grid,
-    _ => Sifted { batches: samples.batches_of(marks, 1000), mark_count: marks.size },
-    false,
-  )
+  expect pdf_of_just(marks, grid).size < as_given.size * 3 / 4
 }
 
 // Returns a crowd that's deep enough to bury most of its marks, on a page of 100 pixels each way.
@@ -91,12 +104,9 @@ fn crowd(seed: u32) -> List<Mark> {
   )
 }
 
-const square_page = figure.Page { width: 1_000_000, height: 1_000_000 }
-
 test "sifting changes nothing that's written" (seed: u32) {
   marks = crowd(seed)
-  expect slim_figure(Figure { page: square_page, marks }, 72)
-    == slim_unsifted(marks, Grid.new(square_page, 72))
+  expect slim_sifted(marks, square_grid) == slim_unsifted(marks, square_grid)
 }
 
 // Returns marks that creep across the page, either way, and are piled low on it. A few are odd.
@@ -110,14 +120,18 @@ fn sweep_of(seed: u32) -> List<Mark> {
     up = rng.below(1 + rng.below(height))
     own_size = if rng.below(100) == 0 { 1 + rng.below(size) } else { size / step * step }
     one = samples.mark(shape, (x + speed * i) / step * step, (y + up) / step * step, own_size)
-    Mark { ..one, color: figure.Color.from_rgb(u32(i / same_color_count)) }
+    Mark { ..one, color: Color.from_rgb(u32(i / same_color_count)) }
   })
 }
 
 test "sifting a sweep changes nothing that's written" (seed: u32) {
   marks = sweep_of(seed)
-  expect slim_figure(Figure { page: square_page, marks }, 72)
-    == slim_unsifted(marks, Grid.new(square_page, 72))
+  expect slim_sifted(marks, square_grid) == slim_unsifted(marks, square_grid)
+}
+
+fn quick_draft(marks: [Mark], drops_redundant: Bool = false) -> Draft {
+  sifted = sieve.sift(samples.pieces_of(marks, 200), square_grid, :quick)
+  Draft.of(sifted, square_grid, drops_redundant)
 }
 
 // The square in front snaps over the speck without touching it, and the one behind touches it.
@@ -125,20 +139,8 @@ test "a hidden speck is dropped, though all that it overlaps was sifted out" {
   speck = samples.mark(:circle, 597_000, 500_000, 1000)
   behind = samples.mark(:square, 573_500, 500_000, 47_000)
   marks = [behind, speck, samples.mark(:square, 546_000, 500_000, 100_000)]
-  grid = Grid.new(square_page, 72)
-  expect not Draft.of(sieve.sift(samples.pieces_of(marks, 9), grid, :quick), grid, false).is_final
-  expect slim_figure(Figure { page: square_page, marks }, 72).report.contains("marks kept: 1\n")
-}
-
-// Reads a figure from a file, in parts of a few dozen lines or more that are dealt to the cores.
-fn open_in_parts(drawn: Figure, dpi: Dpi, part: Size) -> input.Input {
-  io.save("plot", samples.text_of(drawn))
-  input.open("plot", dpi, Sizes { piece: part, part })
-}
-
-fn slim_in_parts(drawn: Figure, dpi: Dpi, part: Size) -> Slimmed {
-  source = open_in_parts(drawn, dpi, part)
-  slim(source.grid, care => source.sift(care), false)
+  expect not quick_draft(marks).is_final
+  expect slim_sifted(marks, square_grid).report.contains("marks kept: 1\n")
 }
 
 // All the squares snap over the speck, but only the one at the back touches it.
@@ -149,15 +151,13 @@ test "a hidden speck is dropped, though all that it overlaps was swept out" {
     i => samples.mark(:square, 496_000 + i, 480_000 + i % 5 * 10_000, 100_000),
   )
   drawn = Figure { page: square_page, marks: samples.numbered(marks) }
-  grid = Grid.new(square_page, 72)
-  expect not Draft.of(
-    sieve.sift(samples.pieces_of(drawn.marks, 200), grid, :quick),
-    grid,
-    false,
-  ).is_final
-  for slimmed in [slim_figure(drawn, 72), slim_in_parts(drawn, 72, 1000)] {
+  expect not quick_draft(drawn.marks).is_final
+  for slimmed in [
+    slim_sifted(drawn.marks, square_grid),
+    slim_input(open_in_parts(drawn, 72, 1000)),
+  ] {
     expect slimmed.report.contains("kept though hidden: 0\n")
-    expect slimmed == slim_unsifted(drawn.marks, grid)
+    expect slimmed == slim_unsifted(drawn.marks, square_grid)
   }
 }
 
@@ -166,7 +166,7 @@ test "a hidden speck is dropped, though all that it overlaps was swept out" {
 fn piles(seed: u32, dpi: Dpi) -> Figure {
   var rng = random.new(seed), marks = List<Mark>()
   pixel = units_per_inch / dpi
-  page = Page { width: figure.Length(3000 * pixel + 1), height: figure.Length(200 * pixel + 1) }
+  page = Page { width: Length(3000 * pixel + 1), height: Length(200 * pixel + 1) }
   (x, y) = (pixel * [0, 512, 2560, 3000][rng.below(4)], pixel * [0, 96, 128, 200][rng.below(4)])
   for _ in 0..2 {
     (shape, size) =
@@ -204,7 +204,7 @@ test "sifting a file in parts, at a printer's resolution, changes nothing that's
 ) {
   set_time_limit(120s)
   drawn = piles(seed, dpi)
-  expect slim_in_parts(drawn, dpi, [1500, 5000][seed % 2])
+  expect slim_input(open_in_parts(drawn, dpi, [1500, 5000][seed % 2]))
     == slim_unsifted(drawn.marks, Grid.new(drawn.page, dpi))
 }
 
@@ -234,11 +234,6 @@ test "each mark that's sifted out of a file overlaps another, and is a twin or w
   expect kept.is_empty()
 }
 
-fn thin_figure(drawn: Figure, dpi: Dpi) -> Slimmed {
-  grid = Grid.new(drawn.page, dpi)
-  slim(grid, care => sieve.sift(samples.pieces_of(drawn.marks, 200), grid, care), true)
-}
-
 // Most of the marks become white, and the rest black.
 fn in_two_colors(marks: [Mark], seed: u32) -> List<Mark> {
   var rng = random.new(seed), recolored = List<Mark>()
@@ -255,47 +250,40 @@ fn two_color_cloud(seed: u32, kind: Kind, count: Size) -> Figure {
   Figure { ..drawn, marks: in_two_colors(drawn.marks, seed) }
 }
 
-test "with the option, just the hidden and the redundant marks are dropped" (
+test "with --drop-redundant, just the hidden and the redundant marks are dropped" (
   seed: u32,
   kind: Kind,
   count: u8,
 ) {
   drawn = two_color_cloud(seed, kind, count / 3)
   grid = Grid.new(drawn.page, [30, 72][seed % 2])
-  snapped = drawn.marks.map(mark => grid.snap(mark))
-  showing = Set.of(model.paint(grid, snapped.map(mark => mark.outline())).filter_map(id => id))
-  is_lone = List.filled_by(snapped.size, id => model.is_lone(drawn.marks, id))
-  survivors = List.filled_by(snapped.size, id => id).filter(id => showing.has(id) or is_lone[id])
-  kept = model.not_redundant(
-    grid,
-    survivors.map(id => snapped[id]),
-    survivors.map(id => is_lone[id]),
-  ).map(position => drawn.marks[survivors[position]])
+  expected = model.survivors(grid, drawn.marks)
+  kept = expected.thinned.map(id => drawn.marks[id])
 
-  // Kept marks are snapped and reordered as any others would be.
-  (thinned, whole) = (thin_figure(drawn, grid.dpi), slim_figure(drawn, grid.dpi))
-  expect thinned.pdf == pdf.file(grid, reorder.arrange(samples.footed(kept, grid), grid).parts)
+  (thinned, whole) =
+    (slim_sifted(drawn.marks, grid, drops_redundant: true), slim_sifted(drawn.marks, grid))
+  expect thinned.pdf == pdf_of_just(kept, grid)
   expect thinned.png == whole.png
   expect thinned.report.lines() == [
-    "marks read: {snapped.size}",
-    "marks dropped: {snapped.size - kept.size}",
+    "marks read: {drawn.marks.size}",
+    "marks dropped: {drawn.marks.size - kept.size}",
     "marks kept: {kept.size}",
     whole.report.lines()[3],
-    "dropped though visible: {survivors.size - kept.size}",
+    "dropped though visible: {expected.culled.size - kept.size}",
     whole.report.lines()[4],
   ]
 }
 
-test "with the option, the PDF paints the same, and each of its marks is lone or needed" (
+test "with --drop-redundant, the PDF paints the same, and each of its marks is lone or needed" (
   seed: u32,
   kind: Kind,
   count: u8,
 ) {
   drawn = two_color_cloud(seed, kind, count / 6)
   grid = Grid.new(drawn.page, [30, 72][seed % 2])
-  written = read_pdf(thin_figure(drawn, grid.dpi).pdf)
+  written = read_pdf(slim_sifted(drawn.marks, grid, drops_redundant: true).pdf)
   inks = model.inks(grid, written)
-  expect inks == model.inks(grid, read_pdf(slim_figure(drawn, grid.dpi).pdf))
+  expect inks == model.inks(grid, read_pdf(slim_sifted(drawn.marks, grid).pdf))
 
   var lone = List<Snapped>()
   for id, mark in drawn.marks {
@@ -311,11 +299,7 @@ test "with the option, the PDF paints the same, and each of its marks is lone or
   }
 }
 
-fn thin_unsifted(marks: [Mark], grid: Grid) -> Slimmed {
-  slim(grid, _ => Sifted { batches: samples.batches_of(marks, 1000), mark_count: marks.size }, true)
-}
-
-test "with the option, sifting a file in parts changes nothing that's written" (
+test "with --drop-redundant, sifting a file in parts changes nothing that's written" (
   seed: u32,
   dpi: PrintDpi,
 ) {
@@ -323,8 +307,8 @@ test "with the option, sifting a file in parts changes nothing that's written" (
   piled = piles(seed, dpi)
   drawn = Figure { ..piled, marks: in_two_colors(piled.marks, seed) }
   source = open_in_parts(drawn, dpi, [1500, 5000][seed % 2])
-  expect slim(source.grid, care => source.sift(care), true)
-    == thin_unsifted(drawn.marks, source.grid)
+  expect slim_input(source, drops_redundant: true)
+    == slim_unsifted(drawn.marks, source.grid, drops_redundant: true)
 }
 
 // The speck snaps onto the large square without touching it, and only touches the hidden one.
@@ -332,25 +316,20 @@ test "a redundant speck is dropped, though all that it overlaps was sifted out" 
   speck = samples.mark(:circle, 597_000, 500_000, 1000)
   behind = samples.mark(:square, 573_500, 500_000, 47_000)
   marks = [behind, samples.mark(:square, 546_000, 500_000, 100_000), speck]
-  grid = Grid.new(square_page, 72)
-  expect not Draft.of(sieve.sift(samples.pieces_of(marks, 9), grid, :quick), grid, true).is_final
-  expect thin_figure(Figure { page: square_page, marks }, 72).report.contains("marks kept: 1\n")
-  expect thin_figure(Figure { page: square_page, marks: marks[1..] }, 72).report
+  expect not quick_draft(marks, drops_redundant: true).is_final
+  expect slim_sifted(marks, square_grid, drops_redundant: true).report.contains("marks kept: 1\n")
+  expect slim_sifted(marks[1..], square_grid, drops_redundant: true).report
     .contains("marks kept: 2\n")
 }
 
 // Returns a minimum that's just at, just over or well away from some mark's size.
-fn minimum_for(marks: [Mark], seed: u32) -> figure.Length {
+fn minimum_for(marks: [Mark], seed: u32) -> Length {
   var rng = random.new(seed)
   size = rng.choice(marks)?.size else 1
-  figure.Length([size, size + 1, 1 + rng.below(size), 1 + rng.below(3 * size)][rng.below(4)])
+  Length([size, size + 1, 1 + rng.below(size), 1 + rng.below(3 * size)][rng.below(4)])
 }
 
-fn slim_on(grid: Grid, marks: [Mark], drops_redundant: Bool = false) -> Slimmed {
-  slim(grid, care => sieve.sift(samples.pieces_of(marks, 200), grid, care), drops_redundant)
-}
-
-test "with a minimum, the pixels are the raised figure's, and overlap is the author's" (
+test "with --min-size, the pixels are the raised figure's, and overlap is the author's" (
   seed: u32,
   kind: Kind,
   count: u8,
@@ -359,15 +338,13 @@ test "with a minimum, the pixels are the raised figure's, and overlap is the aut
   (plain, min_size) = (Grid.new(drawn.page, [30, 72][seed % 2]), minimum_for(drawn.marks, seed))
   raised = model.raised(drawn.marks, min_size)
   snapped = raised.map(mark => plain.snap(mark))
-  slimmed = slim_on(Grid { ..plain, min_size }, drawn.marks)
+  slimmed = slim_sifted(drawn.marks, Grid { ..plain, min_size })
   written = read_pdf(slimmed.pdf)
   ids = written.map(mark => id_of(mark.color))
   expect written == ids.map(id => snapped[id])
 
-  showing = Set.of(model.paint(plain, snapped.map(mark => mark.outline())).filter_map(id => id))
-  expect ids.sorted() == List
-    .filled_by(snapped.size, id => id)
-    .filter(id => showing.has(id) or model.is_lone(drawn.marks, id))
+  expected = model.survivors(plain, drawn.marks, min_size)
+  expect ids.sorted() == expected.culled
   for position, front in ids {
     for back in ids[..position] {
       if back >= front {
@@ -378,42 +355,36 @@ test "with a minimum, the pixels are the raised figure's, and overlap is the aut
 
   printed = model.print_snapped(plain, snapped)
   expect model.print_snapped(plain, written) == printed
-  expect read_png(slimmed.png).pixels == printed and slimmed.png == slim_on(plain, raised).png
+  expect read_png(slimmed.png).pixels == printed and slimmed.png == slim_sifted(raised, plain).png
 
   original = model.print_drawn(plain, drawn.marks)
   changed = List.filled_by(printed.size, i => Int(printed[i] != original[i])).sum()
   expect slimmed.report.lines()[2..] == [
     "marks kept: {ids.size}",
-    "kept though hidden: {ids.size - showing.size}",
+    "kept though hidden: {ids.size - expected.showing.size}",
     "pixels changed: {changed} of {printed.size}",
   ]
 }
 
-test "with a minimum, the enlarged marks' pixels say which are redundant" (
+test "with --min-size, the enlarged marks' pixels say which are redundant" (
   seed: u32,
   kind: Kind,
   count: u8,
 ) {
   drawn = two_color_cloud(seed, kind, count / 3)
   (plain, min_size) = (Grid.new(drawn.page, [30, 72][seed % 2]), minimum_for(drawn.marks, seed))
-  snapped = model.raised(drawn.marks, min_size).map(mark => plain.snap(mark))
-  showing = Set.of(model.paint(plain, snapped.map(mark => mark.outline())).filter_map(id => id))
-  is_lone = List.filled_by(snapped.size, id => model.is_lone(drawn.marks, id))
-  survivors = List.filled_by(snapped.size, id => id).filter(id => showing.has(id) or is_lone[id])
-  kept = model.not_redundant(
-    plain,
-    survivors.map(id => snapped[id]),
-    survivors.map(id => is_lone[id]),
-  ).map(position => drawn.marks[survivors[position]])
+  expected = model.survivors(plain, drawn.marks, min_size)
+  kept = expected.thinned.map(id => drawn.marks[id])
 
   grid = Grid { ..plain, min_size }
-  (thinned, whole) = (slim_on(grid, drawn.marks, true), slim_on(grid, drawn.marks))
-  expect thinned.pdf == pdf.file(grid, reorder.arrange(samples.footed(kept, grid), grid).parts)
+  (thinned, whole) =
+    (slim_sifted(drawn.marks, grid, drops_redundant: true), slim_sifted(drawn.marks, grid))
+  expect thinned.pdf == pdf_of_just(kept, grid)
   expect thinned.png == whole.png and thinned.report.lines().last() == whole.report.lines().last()
-  expect thinned.report.contains("dropped though visible: {survivors.size - kept.size}\n")
+  expect thinned.report.contains("dropped though visible: {expected.culled.size - kept.size}\n")
 }
 
-test "with a minimum, sifting a file in parts changes nothing that's written" (
+test "with --min-size, sifting a file in parts changes nothing that's written" (
   seed: u32,
   dpi: PrintDpi,
   drops_redundant: Bool,
@@ -422,18 +393,9 @@ test "with a minimum, sifting a file in parts changes nothing that's written" (
   drawn = piles(seed, dpi)
 
   // A sieve only drops marks that are well over the minimum, so it's often made small.
-  min_size = figure.Length(1 + minimum_for(drawn.marks, seed) / [1, 3, 8][seed % 3])
-  io.save("plot", samples.text_of(drawn))
-  source = input.open("plot", dpi, Sizes { piece: 1500, part: 1500 }, min_size)
-  slimmed = slim(source.grid, care => source.sift(care), drops_redundant)
-  grid = Grid.new(drawn.page, dpi, min_size)
-  expect slimmed
-    == if drops_redundant {
-      thin_unsifted(drawn.marks, grid)
-    } else {
-      slim_unsifted(drawn.marks, grid)
-    }
-
+  min_size = Length(1 + minimum_for(drawn.marks, seed) / [1, 3, 8][seed % 3])
+  slimmed = slim_input(open_in_parts(drawn, dpi, 1500, min_size), drops_redundant)
+  expect slimmed == slim_unsifted(drawn.marks, Grid.new(drawn.page, dpi, min_size), drops_redundant)
   expect slimmed.png
     == slim_unsifted(model.raised(drawn.marks, min_size), Grid.new(drawn.page, dpi)).png
 }

@@ -132,18 +132,32 @@ pub fn inks(grid: Grid, marks: [Snapped]) -> List<Color?> {
 }
 
 // Returns the positions of the marks that aren't redundant. They're in painting order.
-pub fn not_redundant(grid: Grid, marks: [Snapped], is_lone: [Bool]) -> List<Int> {
+pub fn not_redundant(grid: Grid, marks: [Snapped], are_lone: [Bool]) -> List<Int> {
   fronts = paint(grid, marks.map(mark => mark.outline()))
   var kept = List<Int>(), so_far: List<Color?> = List.filled(fronts.size, none)
   for id, mark in marks {
     pixels = pixels_of(grid, mark)
-    if is_lone[id] or pixels.any(at => fronts[at] == id and so_far[at] != mark.color) {
+    if are_lone[id] or pixels.any(at => fronts[at] == id and so_far[at] != mark.color) {
       kept.push(id)
       for at in pixels { so_far[at] = mark.color }
     }
   }
 
   kept
+}
+
+// The positions of the marks that show, of those that are kept without --drop-redundant, and of
+// those that are kept with it.
+pub data Survivors { showing: Set<Int>, culled: List<Int>, thinned: List<Int> }
+
+// The marks are in painting order, and the grid has no minimum of its own.
+pub fn survivors(grid: Grid, marks: [Mark], min_size: Length = 1) -> Survivors {
+  snapped = raised(marks, min_size).map(mark => grid.snap(mark))
+  showing = Set.of(paint(grid, snapped.map(mark => mark.outline())).filter_map(id => id))
+  are_lone = List.filled_by(marks.size, id => is_lone(marks, id))
+  culled = List.filled_by(marks.size, id => id).filter(id => showing.has(id) or are_lone[id])
+  positions = not_redundant(grid, culled.map(id => snapped[id]), culled.map(id => are_lone[id]))
+  Survivors { showing, culled, thinned: positions.map(position => culled[position]) }
 }
 
 fn pixels_of(grid: Grid, mark: Snapped) -> List<Int> {
