@@ -3,6 +3,7 @@ import server/scenarios {
   CommandResult, read_file, read_file_bytes, run_command, start_command, write_file,
 }
 import ./marks/figure { Page }
+import ./marks/grid { Snapped }
 import ./testing/readers { read_pdf, read_png }
 
 // At 72 dpi a point is a pixel. The red square is buried. The green one covers the center of one
@@ -30,6 +31,15 @@ fn with_tool(scene: fn()) {
   scenarios.run(main, autostart: false, files: [("plot", plot)], scene)
 }
 
+fn report_of(total: Int, kept: Int, hidden: Int, changed: Str, redundant: Int? = none) -> Text {
+  var lines = "marks read: {total}\nmarks dropped: {total - kept}\nmarks kept: {kept}\n"
+  lines.add("kept though hidden: {hidden}\n")
+  if redundant is some(count) { lines.add("dropped though visible: {count}\n") }
+  lines + "pixels changed: {changed}\n"
+}
+
+fn written_marks() -> List<Snapped> { read_pdf(read_file_bytes("f.pdf") else []) }
+
 fn refusal(exit_code: u8, message: Str) -> CommandResult {
   CommandResult { exit_code, stderr: "slim: {message}\n" }
 }
@@ -38,7 +48,7 @@ test "a figure is slimmed, from a file or from standard input" with scenarios {
   with_tool(() => {
     expect run_command("{each("plot", "-")} {to_files}", input: plot)
       == CommandResult { stdout: report }
-    marks = read_pdf(read_file_bytes("f.pdf") else [])
+    marks = written_marks()
     expect marks.map(mark => (mark.left, mark.bottom, mark.size)) == [(0, 0, 4), (5, 1, 2)]
     expect read_png(read_file_bytes("f.png") else []).pixels.count(color => color.blue == 0) == 4
   })
@@ -47,7 +57,7 @@ test "a figure is slimmed, from a file or from standard input" with scenarios {
 test "a page with no marks is blank" with scenarios {
   with_tool(() => {
     expect run_command("- {to_files}", input: "page 2 2").stdout.ends_with("changed: 0 of 4\n")
-    expect read_pdf(read_file_bytes("f.pdf") else []) == []
+    expect written_marks() == []
   })
 }
 
@@ -156,7 +166,7 @@ test "a tie snaps right, up and larger, and a speck becomes one pixel" with scen
     write_file("ties", text)
     expect run_command("ties {to_files}")
       == CommandResult { stdout: report_of(4, 4, 0, "1 of 210") }
-    marks = read_pdf(read_file_bytes("f.pdf") else [])
+    marks = written_marks()
     expect marks.map(mark => (mark.left, mark.bottom, mark.size)).sorted()
       == [(4, 4, 3), (10, 5, 2), (15, 5, 1), (18, 5, 1)]
   })
@@ -166,7 +176,7 @@ test "the thinnest page is one pixel high, with both options and no marks" with 
   options = "--dpi 600 --out f.pdf --preview f.png --min-size 0.25 --drop-redundant"
   with_tool(() => {
     expect run_command("- {options}", input: "# no marks\npage 1 0.0001\n")
-      == CommandResult { stdout: counts_of(0, 0, 0, 0) + "pixels changed: 0 of 9\n" }
+      == CommandResult { stdout: report_of(0, 0, 0, "0 of 9", redundant: 0) }
   })
 }
 
@@ -287,9 +297,8 @@ test "a long, narrow page works at the finest resolution" with scenarios {
         30 4.5 0.75 #00ff00 square
         """,
     )
-    counts = "marks read: 3\nmarks dropped: 1\nmarks kept: 2\nkept though hidden: 0\n"
     expect run_command("strip --dpi 9600 --out f.pdf --preview f.png")
-      == CommandResult { stdout: "{counts}pixels changed: 0 of 2304000000\n" }
+      == CommandResult { stdout: report_of(3, 2, 0, "0 of 2304000000") }
   })
 }
 
@@ -300,50 +309,42 @@ test "the report stays on standard output if the preview is thrown away" with sc
   })
 }
 
-// Returns the report of a run with --drop-redundant, which has to be the same from a file and from
-// standard input, and to write the same preview as a run without it.
-fn thinned_report(text: Str, dpi: Dpi = 72) -> Text {
-  write_file("dense", text)
-  expect run_command("dense --dpi {dpi} --out all.pdf --preview all.png").exit_code == 0
-  result = run_command("--drop-redundant dense --dpi {dpi} --out f.pdf --preview f.png")
-  expect run_command("- --dpi {dpi} --out g.pdf --preview g.png --drop-redundant", input: text)
-    == CommandResult { stdout: result.stdout }
+// Returns the report of a run with some options, which has to write the same from a file and from
+// standard input. With --drop-redundant, it also has to write the same preview as without it.
+fn report_with(options: Str, text: Str, dpi: Dpi = 72) -> Text {
+  write_file("figure", text)
+  result = run_command("{options} figure --dpi {dpi} --out f.pdf --preview f.png")
   expect result == CommandResult { stdout: result.stdout }
-  expect read_file_bytes("f.png") == read_file_bytes("all.png")
+  expect run_command("- --dpi {dpi} --out g.pdf --preview g.png {options}", input: text) == result
   expect read_file_bytes("f.pdf") == read_file_bytes("g.pdf")
+  expect read_file_bytes("f.png") == read_file_bytes("g.png")
+  if options.contains("--drop-redundant") {
+    others = options.replace("--drop-redundant", "")
+    expect run_command("figure --dpi {dpi} --out h.pdf --preview h.png {others}").exit_code == 0
+    expect read_file_bytes("f.png") == read_file_bytes("h.png")
+  }
+
   result.stdout
 }
 
-fn counts_of(total: Int, kept: Int, hidden: Int, visible: Int) -> Text {
-  """
-    marks read: {total}
-    marks dropped: {total - kept}
-    marks kept: {kept}
-    kept though hidden: {hidden}
-    dropped though visible: {visible}
+fn written_lefts() -> List<Int> { written_marks().map(mark => Int(mark.left)).sorted() }
+fn written_sizes() -> List<Int> { written_marks().map(mark => Int(mark.size)).sorted() }
 
-    """
-}
-
-fn written_lefts() -> List<Int> {
-  read_pdf(read_file_bytes("f.pdf") else []).map(mark => Int(mark.left)).sorted()
-}
-
-test "a row of one color is thinned, but only with the option" with scenarios {
+test "a row of one color is thinned, but only with --drop-redundant" with scenarios {
   var text = "page 20 10\n"
   for x in 2..=11 { text.add("{x} 5 4 #1f77b4 square\n") }
   with_tool(() => {
-    expect thinned_report(text) == counts_of(10, 4, 0, 6) + "pixels changed: 0 of 200\n"
+    expect report_with("--drop-redundant", text) == report_of(10, 4, 0, "0 of 200", redundant: 6)
     expect written_lefts() == [0, 4, 8, 9]
-    counts = "marks read: 10\nmarks dropped: 0\nmarks kept: 10\nkept though hidden: 0\n"
-    expect run_command("dense {to_files}").stdout == "{counts}pixels changed: 0 of 200\n"
+    expect run_command("figure {to_files}").stdout == report_of(10, 10, 0, "0 of 200")
   })
 }
 
-test "the report has its new line even if no mark is redundant" with scenarios {
+test "with --drop-redundant, the report counts the redundant marks even if there are none"
+    with scenarios {
   with_tool(() => {
-    expect thinned_report(plot) == counts_of(3, 2, 0, 0) + "pixels changed: 3 of 32\n"
-    expect thinned_report("page 2 2") == counts_of(0, 0, 0, 0) + "pixels changed: 0 of 4\n"
+    expect report_with("--drop-redundant", plot) == report_of(3, 2, 0, "3 of 32", redundant: 0)
+    expect report_with("--drop-redundant", "page 2 2") == report_of(0, 0, 0, "0 of 4", redundant: 0)
   })
 }
 
@@ -361,7 +362,7 @@ test "only exactly the same color counts, and bare paper has none" with scenario
     30 10 4 #ffffff
     """
   with_tool(() => {
-    expect thinned_report(text) == counts_of(7, 5, 0, 2) + "pixels changed: 0 of 800\n"
+    expect report_with("--drop-redundant", text) == report_of(7, 5, 0, "0 of 800", redundant: 2)
     expect written_lefts() == [2, 3, 5, 13, 26]
   })
 }
@@ -379,7 +380,7 @@ test "hidden marks go first, and aren't brought back" with scenarios {
     32 10 4 #00ff00 square
     """
   with_tool(() => {
-    expect thinned_report(text) == counts_of(6, 3, 0, 1) + "pixels changed: 0 of 800\n"
+    expect report_with("--drop-redundant", text) == report_of(6, 3, 0, "0 of 800", redundant: 1)
     expect written_lefts() == [4, 26, 30]
   })
 }
@@ -400,7 +401,7 @@ test "a lone speck stays, and is never uncovered" with scenarios {
     3.2 4.5 0.2 #ff0000
     """
   with_tool(() => {
-    expect thinned_report(text) == counts_of(7, 4, 1, 2) + "pixels changed: 0 of 144\n"
+    expect report_with("--drop-redundant", text) == report_of(7, 4, 1, "0 of 144", redundant: 2)
   })
 }
 
@@ -416,7 +417,7 @@ test "pixels off the page don't make a mark needed" with scenarios {
     50 50 2 #000000
     """
   with_tool(() => {
-    expect thinned_report(text) == counts_of(4, 3, 1, 1) + "pixels changed: 0 of 100\n"
+    expect report_with("--drop-redundant", text) == report_of(4, 3, 1, "0 of 100", redundant: 1)
     expect written_lefts() == [4, 5, 49]
   })
 }
@@ -430,7 +431,8 @@ test "a sorted plot in two colors is thinned" with scenarios {
 
   text.add("6 18 2.5 #1f77b4 triangle\n")
   with_tool(() => {
-    expect thinned_report(text, 600) == counts_of(41, 21, 0, 20) + "pixels changed: 49 of 60000\n"
+    expect report_with("--drop-redundant", text, 600)
+      == report_of(41, 21, 0, "49 of 60000", redundant: 20)
   })
 }
 
@@ -447,7 +449,8 @@ test "bubbles that are drawn largest first are thinned" with scenarios {
     10 34 4 #1f77b4
     """
   with_tool(() => {
-    expect thinned_report(text, 600) == counts_of(8, 4, 0, 4) + "pixels changed: 161 of 55778\n"
+    expect report_with("--drop-redundant", text, 600)
+      == report_of(8, 4, 0, "161 of 55778", redundant: 4)
   })
 }
 
@@ -468,7 +471,8 @@ test "only the largest ring of each shade is kept" with scenarios {
     15 15 6 #000040
     """
   with_tool(() => {
-    expect thinned_report(text, 600) == counts_of(12, 4, 0, 8) + "pixels changed: 918 of 62500\n"
+    expect report_with("--drop-redundant", text, 600)
+      == report_of(12, 4, 0, "918 of 62500", redundant: 8)
   })
 }
 
@@ -488,7 +492,8 @@ test "a fine dot is dropped just where the large marks behind it have its color"
     6 1 0.1 #ffffff
     """
   with_tool(() => {
-    expect thinned_report(text, 2400) == counts_of(11, 8, 0, 3) + "pixels changed: 339 of 160000\n"
+    expect report_with("--drop-redundant", text, 2400)
+      == report_of(11, 8, 0, "339 of 160000", redundant: 3)
   })
 }
 
@@ -508,42 +513,15 @@ test "a fine dot is compared with the last kept mark under it, whatever their si
     6 8 2 #cccccc
     """
   with_tool(() => {
-    expect thinned_report(text, 2400) == counts_of(10, 6, 0, 4) + "pixels changed: 467 of 160000\n"
+    expect report_with("--drop-redundant", text, 2400)
+      == report_of(10, 6, 0, "467 of 160000", redundant: 4)
   })
-}
-
-// Returns the report of a run with --min-size, which has to write the same from a file and from
-// standard input.
-fn enlarged_report(text: Str, options: Str, dpi: Dpi = 72) -> Text {
-  write_file("fine", text)
-  result = run_command("fine --dpi {dpi} --out f.pdf --preview f.png --min-size {options}")
-  expect result == CommandResult { stdout: result.stdout }
-  expect run_command("- --dpi {dpi} --out g.pdf --preview g.png --min-size {options}", input: text)
-    == result
-  expect read_file_bytes("f.pdf") == read_file_bytes("g.pdf")
-  expect read_file_bytes("f.png") == read_file_bytes("g.png")
-  result.stdout
-}
-
-fn report_of(total: Int, kept: Int, hidden: Int, changed: Str) -> Text {
-  """
-    marks read: {total}
-    marks dropped: {total - kept}
-    marks kept: {kept}
-    kept though hidden: {hidden}
-    pixels changed: {changed}
-
-    """
-}
-
-fn written_sizes() -> List<Int> {
-  read_pdf(read_file_bytes("f.pdf") else []).map(mark => Int(mark.size)).sorted()
 }
 
 test "only the marks under the minimum are enlarged, which counts as a change" with scenarios {
   text = "page 30 10\n5 5 2 #000000 square\n15 5 4 #000000 square\n25 5 6 #000000 square\n"
   with_tool(() => {
-    expect enlarged_report(text, "4") == report_of(3, 3, 0, "12 of 300")
+    expect report_with("--min-size 4", text) == report_of(3, 3, 0, "12 of 300")
     expect written_sizes() == [4, 4, 6] and written_lefts() == [3, 13, 22]
   })
 }
@@ -551,29 +529,29 @@ test "only the marks under the minimum are enlarged, which counts as a change" w
 test "a mark that an enlarged one buries is dropped" with scenarios {
   text = "page 10 10\n5 5 3 #ff0000 square\n5 5 2 #0000ff square\n"
   with_tool(() => {
-    expect enlarged_report(text, "4") == report_of(2, 1, 0, "12 of 100")
+    expect report_with("--min-size 4", text) == report_of(2, 1, 0, "12 of 100")
   })
 }
 
 test "a mark that was hidden or off the page may show once it's enlarged" with scenarios {
   text = "page 20 10\n7 5 2 #ff0000 square\n5 5 6 #000000 square\n21 5 2 #00ff00 square\n"
   with_tool(() => {
-    expect enlarged_report(text, "4") == report_of(3, 3, 0, "8 of 200")
+    expect report_with("--min-size 4", text) == report_of(3, 3, 0, "8 of 200")
   })
 }
 
 test "redundant marks are judged by the enlarged marks' pixels" with scenarios {
   text = "page 20 10\n5 5 6 #000000 square\n5 5 2 #000000 square\n7 5 2 #000000 square\n"
   with_tool(() => {
-    expect enlarged_report(text, "4 --drop-redundant")
-      == counts_of(3, 2, 0, 1) + "pixels changed: 4 of 200\n"
+    expect report_with("--min-size 4 --drop-redundant", text)
+      == report_of(3, 2, 0, "4 of 200", redundant: 1)
   })
 }
 
 test "each shape is enlarged, and the minimum may have an exponent" with scenarios {
   text = "page 12 6\n3 3 0.06 #1f77b4\n6 3 0.06 #ff7f0e diamond\n9 3 0.06 #2ca02c triangle\n"
   with_tool(() => {
-    expect enlarged_report(text, "2.4e-1", 2400) == report_of(3, 3, 0, "114 of 80000")
+    expect report_with("--min-size 2.4e-1", text, 2400) == report_of(3, 3, 0, "114 of 80000")
     expect written_sizes() == [8, 8, 8]
   })
 }
@@ -581,7 +559,7 @@ test "each shape is enlarged, and the minimum may have an exponent" with scenari
 test "the minimum is snapped as any size is" with scenarios {
   text = "page 10 10\n5 5 4 #ff0000 square\n5 5 2 #0000ff square\n"
   with_tool(() => {
-    expect enlarged_report(text, "2.4") == report_of(2, 2, 0, "0 of 100")
+    expect report_with("--min-size 2.4", text) == report_of(2, 2, 0, "0 of 100")
   })
 }
 
@@ -589,27 +567,30 @@ test "a mark that overlaps no other as written stays, though it's buried or redu
     with scenarios {
   text = "page 10 10\n4.6 5 0.1 #000000 square\n5 5 0.1 #000000 square\n"
   with_tool(() => {
-    expect enlarged_report(text, "4") == report_of(2, 2, 1, "16 of 100")
-    expect enlarged_report("{text}5 5.2 6 #000000 square\n", "4") == report_of(3, 1, 0, "0 of 100")
-    expect enlarged_report("page 10 10\n3 5 4 #000000\n5.1 5 0.1 #000000\n", "40 --drop-redundant")
-      == counts_of(2, 2, 1, 0) + "pixels changed: 88 of 100\n"
+    expect report_with("--min-size 4", text) == report_of(2, 2, 1, "16 of 100")
+    expect report_with("--min-size 4", "{text}5 5.2 6 #000000 square\n")
+      == report_of(3, 1, 0, "0 of 100")
+    expect report_with(
+      "--min-size 40 --drop-redundant",
+      "page 10 10\n3 5 4 #000000\n5.1 5 0.1 #000000\n",
+    ) == report_of(2, 2, 1, "88 of 100", redundant: 0)
 
     // The speck is in front, and all of it that's on the page lies on the square.
     beside = "page 10 10\n5 5 10 #000000 square\n10.5 5 0.1 #000000\n"
-    expect enlarged_report(beside, "4 --drop-redundant")
-      == counts_of(2, 2, 0, 0) + "pixels changed: 0 of 100\n"
+    expect report_with("--min-size 4 --drop-redundant", beside)
+      == report_of(2, 2, 0, "0 of 100", redundant: 0)
   })
 }
 
 test "a lone mark that enlarged ones bury counts as kept though hidden" with scenarios {
   with_tool(() => {
-    expect enlarged_report("page 10 10\n5 5 0.1 #ff0000\n5.2 5 0.1 #0000ff\n", "6")
+    expect report_with("--min-size 6", "page 10 10\n5 5 0.1 #ff0000\n5.2 5 0.1 #0000ff\n")
       == report_of(2, 2, 1, "32 of 100")
 
     var text = "page 10 10\n"
     for x in ["5", "5.2", "5.4", "5.45"] { text.add("{x} 5 0.1 #000000\n") }
-    expect enlarged_report(text, "6 --drop-redundant")
-      == counts_of(4, 2, 2, 1) + "pixels changed: 32 of 100\n"
+    expect report_with("--min-size 6 --drop-redundant", text)
+      == report_of(4, 2, 2, "32 of 100", redundant: 1)
   })
 }
 
@@ -617,7 +598,7 @@ test "the minimum is rounded and limited as a mark's size is" with scenarios {
   (size, pixels) =
     each(("0.00005", 1), ("2.49994", 2), ("2.49995", 3), ("+.4E1", 4), ("14400.00004", 14_400))
   with_tool(() => {
-    _ = enlarged_report("page 10 10\n5 5 0.0001 #000000 square\n", size)
+    _ = report_with("--min-size {size}", "page 10 10\n5 5 0.0001 #000000 square\n")
     expect written_sizes() == [pixels]
   })
 }
