@@ -170,4 +170,4 @@ It's only tested that the minimum which is used is the one that you gave.
 - An output on standard output has just the bytes of an ordinary file, and the report goes elsewhere (test/streams.py, on the built program).
 - The fast paths change nothing: lines read with vectors or from the file's end give the same marks, dropping marks early gives the same files, and reordering on several cores gives the same order.
 
-test/million.py also runs a million marks through the built program, paints the PDF with a reader of its own, and checks that a pipe and different numbers of cores give the same bytes, without an option, with `--drop-redundant` and with `--min-size`. test/star_field.py enlarges five million dots at 2400 dpi. test/four_plots.py and test/layered_plots.py check that `--drop-redundant` adds at most 10 s of the processor's time to bubbles, rings and fine dots in front of large marks, in fixed plots and in generated ones. The PDF hasn't been tried in a real viewer or printer.
+test/million.py also runs a million marks through the built program, paints the PDF with a reader of its own, and checks that a pipe and different numbers of cores give the same bytes, without an option, with `--drop-redundant` and with `--min-size`. test/star_field.py enlarges five million dots at 2400 dpi. test/thinning_is_quick.py and test/layered_plots.py check that `--drop-redundant` adds at most 10 s of the processor's time to bubbles, rings and fine dots in front of large marks, in fixed plots and in generated ones. The PDF hasn't been tried in a real viewer or printer.

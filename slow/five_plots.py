@@ -14,8 +14,11 @@ import re
 import struct
 import subprocess
 import sys
-import time
 import zlib
+
+sys.dont_write_bytecode = True
+sys.path.append(os.path.join(os.path.dirname(os.path.abspath(__file__)), "..", "test"))
+from built import run
 
 FRAME = """
 function normal() { return sqrt(-2 * log(1 - rand())) * cos(6.283185307 * rand()) }
@@ -53,15 +56,12 @@ def make_plots(folder):
         os.rename(f"{folder}/{name}.part", f"{folder}/{name}.txt")
 
 
-def run(program, plot, dpi, out, *options):
-    """Returns the seconds that it took, its peak memory in MB, and its report."""
-    command = [program, plot, "--dpi", str(dpi), "--out", f"{out}.pdf", "--preview", f"{out}.png", *options]
-    start = time.monotonic()
-    child = subprocess.Popen(command, stdout=subprocess.PIPE)
-    report = child.stdout.read()
-    _, status, usage = os.wait4(child.pid, 0)
-    assert status == 0, command
-    return time.monotonic() - start, usage.ru_maxrss / 1024, report
+def median_run(*arguments, **how):
+    return sorted((run(*arguments, **how) for _ in range(5)), key=lambda one: one.seconds)[2]
+
+
+def costs(one):
+    return f"{one.seconds:7.3f} s {one.megabytes:5.0f} MB"
 
 
 def contents(out):
@@ -101,24 +101,23 @@ def main(folder, program, old_program=None):
     reports = {}
     for name, dpi in cases:
         out = f"{folder}/{name}{dpi}"
-        runs = sorted(run(program, f"{folder}/{name}.txt", dpi, out) for _ in range(5))
-        seconds, megabytes, reports[name, dpi] = runs[2]
+        whole = median_run(f"{folder}/{name}.txt", dpi, out=out, program=program)
+        reports[name, dpi] = whole.report
         pdf, png = (os.path.getsize(f"{out}.{kind}") / 1000 for kind in ("pdf", "png"))
-        print(f"{name:10}{dpi:5} dpi {seconds:7.3f} s {megabytes:5.0f} MB   PDF {pdf:5.0f} KB   PNG {png:5.0f} KB", flush=True)
+        print(f"{name:10}{dpi:5} dpi {costs(whole)}   PDF {pdf:5.0f} KB   PNG {png:5.0f} KB", flush=True)
 
     for name, dpi in cases:
         out = f"{folder}/thinned"
-        runs = sorted(run(program, f"{folder}/{name}.txt", dpi, out, "--drop-redundant") for _ in range(5))
-        seconds, megabytes, report = runs[2]
-        kept, pdf = int(re.search(rb"marks kept: (\d+)", report)[1]), os.path.getsize(f"{out}.pdf") / 1000
+        thinned = median_run(f"{folder}/{name}.txt", dpi, "--drop-redundant", out=out, program=program)
+        kept, pdf = thinned.count("marks kept"), os.path.getsize(f"{out}.pdf") / 1000
         assert filecmp.cmp(f"{out}.png", f"{folder}/{name}{dpi}.png", shallow=False), (name, dpi)
-        print(f"{name:10}{dpi:5} dpi {seconds:7.3f} s {megabytes:5.0f} MB   PDF {pdf:5.0f} KB   thinned to {kept}", flush=True)
+        print(f"{name:10}{dpi:5} dpi {costs(thinned)}   PDF {pdf:5.0f} KB   thinned to {kept}", flush=True)
 
     for name, dpi in cases if old_program else []:
-        seconds, megabytes, report = run(old_program, f"{folder}/{name}.txt", dpi, f"{folder}/old")
-        assert report == reports[name, dpi], (name, dpi)
+        old = run(f"{folder}/{name}.txt", dpi, out=f"{folder}/old", program=old_program)
+        assert old.report == reports[name, dpi], (name, dpi)
         assert contents(f"{folder}/old") == contents(f"{folder}/{name}{dpi}"), (name, dpi)
-        print(f"{name:10}{dpi:5} dpi is the same as the old program's, which took {seconds:.2f} s and {megabytes:.0f} MB")
+        print(f"{name:10}{dpi:5} dpi is the same as the old program's, which took {costs(old)}")
 
 
 if __name__ == "__main__":

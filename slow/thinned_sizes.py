@@ -5,35 +5,28 @@
 """
 import os
 import random
-import re
-import subprocess
 import sys
 import tempfile
+
+sys.dont_write_bytecode = True
+sys.path.append(os.path.join(os.path.dirname(os.path.abspath(__file__)), "..", "test"))
+from built import run
 
 PROGRAM = os.path.abspath(sys.argv[1])
 folder = tempfile.TemporaryDirectory()
 os.chdir(folder.name)
 
 
-def run(*options):
-    """Returns the report's counts by name, and the peak memory."""
-    command = [PROGRAM, "plot", "--dpi", "2400", "--out", "f.pdf", "--preview", "/dev/null"]
-    child = subprocess.Popen(command + list(options), stdout=subprocess.PIPE, text=True)
-    counts = {name: int(count) for name, count in re.findall(r"(.+): (\d+)", child.stdout.read())}
-    _, status, usage = os.wait4(child.pid, 0)
-    assert status == 0, options
-    return counts, usage.ru_maxrss
-
-
 def compare(lines):
-    """Returns how many marks are kept without and with the option, and the ratio of their memory."""
+    """Returns how many marks are kept without and with --drop-redundant, and the ratio of their memory."""
     with open("plot", "w") as plot:
         plot.writelines(lines)
-    (whole, memory), (thinned, thinned_memory) = run(), run("--drop-redundant")
-    assert thinned["dropped though visible"] == whole["marks kept"] - thinned["marks kept"]
+    whole = run("plot", 2400, program=PROGRAM, preview="/dev/null")
+    thinned = run("plot", 2400, "--drop-redundant", program=PROGRAM, preview="/dev/null")
+    assert thinned.count("dropped though visible") == whole.count("marks kept") - thinned.count("marks kept")
     for name in ("kept though hidden", "pixels changed"):
-        assert thinned[name] == whole[name], name
-    return whole["marks kept"], thinned["marks kept"], thinned_memory / memory
+        assert thinned.count(name) == whole.count(name), name
+    return whole.count("marks kept"), thinned.count("marks kept"), thinned.megabytes / whole.megabytes
 
 
 rng = random.Random(1)

@@ -3,9 +3,11 @@
 
 That should take about a second. Comparing each speck with each circle would take half an hour.
 """
-import os
 import random
-import subprocess
+import sys
+
+sys.dont_write_bytecode = True
+from built import run
 
 COUNT = 1_000_000
 
@@ -17,9 +19,8 @@ with open("plot", "w") as plot:
     for _ in range(COUNT):
         plot.write(f"{rng.uniform(215.9, 216.1):.4f} {rng.uniform(143.9, 144.1):.4f} 12 #0000ff\n")
 
-command = [os.environ["PROGRAM"], "plot", "--dpi", "600", "--out", "f.pdf", "--preview", "f.png"]
 for options in ([], ["--drop-redundant"]):
-    report = subprocess.run(command + options, stdout=subprocess.PIPE, text=True, check=True, timeout=40).stdout
+    report = run("plot", 600, *options, timeout=40).report
 
     # One speck shows in each pixel of columns 1751 to 1759 and rows 1151 to 1159.
     assert f"kept though hidden: {COUNT - 81}\n" in report, report

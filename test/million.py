@@ -5,12 +5,14 @@ The PDF is painted from its own outlines. That has to match both the preview, an
 the input's marks that is worked out here. With --drop-redundant, it has to be the same again.
 With --min-size, it has to match a painting of the marks with their sizes raised.
 """
-import os
 import random
 import re
 import struct
-import subprocess
+import sys
 import zlib
+
+sys.dont_write_bytecode = True
+from built import outputs
 
 DPI, WIDTH, HEIGHT = 300, 900, 600
 COUNT = 1_000_000
@@ -113,26 +115,16 @@ def read_png(png):
 
 marks = list(make_marks())
 lines = (f"{x / 1000} {y / 1000} {size / 1000} #{color} {shape}\n" for x, y, size, color, shape in marks)
-text = "page 216 144\n" + "".join(lines)
-with open("plot", "w") as plot:
+text = ("page 216 144\n" + "".join(lines)).encode()
+with open("plot", "wb") as plot:
     plot.write(text)
 
-
-def run(file, cores, *options, **source):
-    printed = subprocess.run(
-        [os.environ["PROGRAM"], file, "--dpi", str(DPI), "--out", "f.pdf", "--preview", "f.png", *options],
-        env={**os.environ, "STET_CORES": str(cores)}, stdout=subprocess.PIPE, text=True, check=True, **source,
-    ).stdout
-    with open("f.pdf", "rb") as pdf_file, open("f.png", "rb") as png_file:
-        return printed, pdf_file.read(), png_file.read()
-
-
 # A pipe is read from its start. A file's parts are dealt to cores that all work at once.
-report, pdf, png = run("-", 4, input=text)
+report, pdf, png = outputs("-", DPI, cores=4, piped=text)
 for cores in (1, 3, 8):
-    assert run("plot", cores) == (report, pdf, png), f"the files differ on {cores} cores"
+    assert outputs("plot", DPI, cores=cores) == (report, pdf, png), f"the files differ on {cores} cores"
 with open("plot") as plot:
-    assert run("-", 4, stdin=plot) == (report, pdf, png), "the files differ after < plot"
+    assert outputs("-", DPI, cores=4, stdin=plot) == (report, pdf, png), "the files differ after < plot"
 
 preview = read_png(png)
 written = list(read_pdf(pdf))
@@ -141,9 +133,9 @@ assert paint(written) == preview, "the preview isn't what the PDF draws"
 assert paint(snap(marks)) == preview, "dropping or reordering marks changed a pixel"
 assert len(written) < COUNT / 4 and len(pdf) < 4 * len(written), (len(written), len(pdf))
 
-thinned = run("-", 4, "--drop-redundant", input=text)
+thinned = outputs("-", DPI, "--drop-redundant", cores=4, piped=text)
 for cores in (1, 3, 8):
-    assert run("plot", cores, "--drop-redundant") == thinned, f"the thinned files differ on {cores} cores"
+    assert outputs("plot", DPI, "--drop-redundant", cores=cores) == thinned, f"the thinned files differ on {cores} cores"
 
 needed = list(read_pdf(thinned[1]))
 assert f"marks kept: {len(needed)}\n" in thinned[0], thinned[0]
@@ -151,9 +143,9 @@ assert f"dropped though visible: {len(written) - len(needed)}\n" in thinned[0], 
 assert thinned[2] == png and paint(needed) == preview, "dropping redundant marks changed a pixel"
 assert len(needed) < len(written), "no mark was redundant"
 
-enlarged = run("-", 4, "--min-size", "0.9", input=text)
+enlarged = outputs("-", DPI, "--min-size", "0.9", cores=4, piped=text)
 for cores in (1, 3, 8):
-    assert run("plot", cores, "--min-size", "0.9") == enlarged, f"the enlarged files differ on {cores} cores"
+    assert outputs("plot", DPI, "--min-size", "0.9", cores=cores) == enlarged, f"the enlarged files differ on {cores} cores"
 
 raised = paint(snap((x, y, max(size, 900), color, shape) for x, y, size, color, shape in marks))
 assert read_png(enlarged[2]) == raised, "the preview isn't that of the raised sizes"
