@@ -22,10 +22,11 @@ test "an area's cells make it up, and each comes with the boxes that meet it, in
   for id, box in boxes { buckets.add(u32(id), box) }
 
   area = any_box(edit rng, 60)
-  Area { columns, rows } = buckets.mesh.cells(area)
+  Area { columns, rows } = buckets.slots.mesh.cells(area)
   for up in rows.start..rows.end {
     for across in columns.start..columns.end {
-      (part, ids) = (area.common(buckets.mesh.pixels(across, up)), buckets.in_cell(across, up))
+      (part, ids) =
+        (area.common(buckets.slots.mesh.pixels(across, up)), buckets.in_cell(across, up))
       expect ids.is_sorted() and not parts.any(other => other.meets(part))
       for id, box in boxes {
         if box.meets(part) { expect ids.has(u32(id)) }

@@ -106,13 +106,14 @@ inline fn Fronts.take_covered(
   claim is_clear_of_size(left, @views, marks, id, size)
 
   near = @by_size[size]
-  Area { columns, rows } = near.mesh.cells(area)
+  cells = near.slots.mesh
+  Area { columns, rows } = cells.cells(area)
   for up in rows.start..rows.end {
-    invariant is_clear_before(left, @views, marks, id, size, near.mesh, columns.start, up)
+    invariant is_clear_before(left, @views, marks, id, size, cells, columns.start, up)
 
     for across in columns.start..columns.end {
       invariant lacks_only_covered(left, old left, marks, id)
-      invariant is_clear_before(left, @views, marks, id, size, near.mesh, across, up)
+      invariant is_clear_before(left, @views, marks, id, size, cells, across, up)
 
       others = near.in_cell(across, up)
       for done, other in others {

@@ -1,15 +1,10 @@
-// Cuts the page into square cells, and gives each a slot in a table. Cells share slots, so the
-// table's size depends on how much is put in it, and not on the page.
+// Cuts the page into square cells.
 
-import ../marks/grid { Grid }
 import ../marks/raster { Area, Span }
-
-// This spreads the rows evenly, if they have to share slots.
-const scattering_step = 0x9e37_79b9
 
 type CellBits = Int where 0 <= it <= 24
 
-pub data Mesh { cell_bits: CellBits, row_step: u32, slot_count: Size }
+pub data Mesh { cell_bits: CellBits }
 
 // Returns the root mean square of some boxes' longer sides. If cells are about that large, a box is
 // on average in just a few.
@@ -24,29 +19,19 @@ pub inline fn typical_side(count: Size, box_at: fn(Size) -> Area) -> Int {
   Int(squares / (count + 1)).isqrt()
 }
 
-// The cells' side and the number of slots are both rounded up to a power of two.
-pub fn Mesh.new(grid: Grid, side: Int, max_slot_count: Size) -> Mesh {
-  cell_bits = CellBits(u64(side - 1).bit_width())
-  (across, up) =
-    (Int(grid.width).ceil_div(1 << cell_bits), Int(grid.height).ceil_div(1 << cell_bits))
-  slot_count = 1 << u64(min(across * up, max_slot_count)).bit_width()
-  row_step = if across * up <= slot_count { u32(across) } else { scattering_step }
-  Mesh { cell_bits, row_step, slot_count }
+// Returns a side for cells that are about as large as some boxes. Rounding up to a power of two can
+// nearly double it, so two thirds gives cells from two to four thirds of the typical box.
+pub inline fn side_for(count: Size, box_at: fn(Size) -> Area) -> Int {
+  typical_side(count, box_at) * 2 / 3
 }
+
+// The cells' side is rounded up to a power of two.
+pub fn Mesh.new(side: Int) -> Mesh { Mesh { cell_bits: CellBits(u64(side - 1).bit_width()) } }
 
 // The column or row of cells that a pixel is in.
 pub spec fn Mesh.cell_of(self, pixel: Int) -> Int {
   opaque
   pixel >> @cell_bits
-}
-
-pub spec fn Mesh.slot_of(self, column: Int, row: Int) -> Int {
-  @slot_for(@cell_of(column), @cell_of(row))
-}
-
-pub spec fn Mesh.slot_for(self, across: Int, up: Int) -> Int {
-  opaque
-  (across + up * @row_step) & (@slot_count - 1)
 }
 
 // Returns the cells that an area meets.
@@ -77,11 +62,4 @@ pub inline fn Mesh.pixels(self, across: Int, up: Int) -> Area {
 // Whether a pixel's cell comes before another, a row at a time.
 pub spec fn Mesh.is_before(self, column: Int, row: Int, across: Int, up: Int) -> Bool {
   @cell_of(row) < up or (@cell_of(row) == up and @cell_of(column) < across)
-}
-
-// Cells that are side by side get slots that are too.
-pub inline fn Mesh.slot(self, across: Int, up: Int) -> Int {
-  claim result == @slot_for(across, up)
-
-  (across + up * @row_step) & (@slot_count - 1)
 }

@@ -88,14 +88,17 @@ pub table verdict_for(is_needed: Bool, is_lone: Bool) -> Verdict {
 // The marks that have been kept so far, in a pile for each cell of the page, a row at a time.
 data Kept { mesh: Mesh, rows: List<List<Pile>> }
 
-// A mark is on average in just a few cells, and there are fewer cells than marks. They can't share
-// a pile, so the mesh's slots aren't used.
+// Every cell has a pile, even if it stays empty. So however large the page is, there are at least
+// about this many marks for each.
+const marks_per_cell = 4
+
+// A mark is on average in just a few cells, and none is narrower than a block.
 fn Kept.new(marks: [Snapped], grid: Grid) -> Kept {
   claim every column: Int, row: Int { result.color_at(marks, column, row) is none }
 
-  for_marks = mesh.typical_side(marks.size, id => on_page(marks[id], grid)) * 2 / 3
-  for_page = (grid.pixel_count() / (marks.size / 4 + 1)).isqrt()
-  cells = Mesh.new(grid, max(max(for_marks, for_page), block.width), 0)
+  for_marks = mesh.side_for(marks.size, id => on_page(marks[id], grid))
+  for_page = (grid.pixel_count() / (marks.size / marks_per_cell + 1)).isqrt()
+  cells = Mesh.new(max(max(for_marks, for_page), block.width))
   Area { columns, rows } = cells.cells(grid.area())
   Kept { mesh: cells, rows: List.filled(rows.end, List.filled(columns.end, Pile {})) }
 }

@@ -12,6 +12,7 @@ import ../marks/raster { Area }
 import ../marks/shapes { on_page, paints_at }
 import ../util/curve
 import ./mesh { Mesh }
+import ./slots { Slots }
 
 // A district is this many cells across, as a power of two.
 const district_bits = 5
@@ -58,65 +59,65 @@ pub fn near_first(marks: [Snapped], grid: Grid, short_size: Size = 1 << 16) -> L
     return order
   }
 
-  var all = give_waves(marks, grid, Mesh.new(grid, max(side / 2, 4), 2 * marks.size))
+  var all = give_waves(marks, grid, Slots.new(Mesh.new(max(side / 2, 4)), grid, 2 * marks.size))
   parallel.sort_by_int(edit all, one => one.key())
   all.map(one => one.id)
 }
 
-fn give_waves(marks: [Snapped], grid: Grid, cells: Mesh) -> List<Scheduled> {
+fn give_waves(marks: [Snapped], grid: Grid, slots: Slots) -> List<Scheduled> {
   claim result.size == marks.size and are_in_waves(result, marks, grid)
 
-  var latest = List.filled(cells.slot_count, u32(0)), all = List<Scheduled>()
+  var latest = List.filled(slots.count, u32(0)), all = List<Scheduled>()
   all.reserve_exact(marks.size)
   for id, mark in marks {
     invariant all.size == id and are_in_waves(all, marks, grid)
 
     if marks.get(id + 16) is some(later) {
-      box = cells.cells(on_page(later, grid))
-      for up in box.rows.start..box.rows.end { latest.prefetch(cells.slot(box.columns.start, up)) }
+      box = slots.mesh.cells(on_page(later, grid))
+      for up in box.rows.start..box.rows.end { latest.prefetch(slots.slot(box.columns.start, up)) }
     }
 
     spec (before, earlier) = (latest, all)
-    wave = wave_for(on_page(mark, grid), cells, latest)
-    raise(edit latest, cells, on_page(mark, grid), wave)
+    wave = wave_for(on_page(mark, grid), slots, latest)
+    raise(edit latest, slots, on_page(mark, grid), wave)
     all.push(Scheduled { wave: Wave(wave), id: u32(id) })
-    proof one_is_in_wave(earlier, all, marks, grid, before, cells)
+    proof one_is_in_wave(earlier, all, marks, grid, before, slots)
   }
 
   all
 }
 
-inline fn wave_for(box: Area, cells: Mesh, latest: [u32]) -> u32 {
+inline fn wave_for(box: Area, slots: Slots, latest: [u32]) -> u32 {
   claim every column: Int, row: Int {
-    if box.has(column, row) { wave_at(latest, cells, column, row) <= result }
+    if box.has(column, row) { wave_at(latest, slots, column, row) <= result }
   }
 
-  Area { columns, rows } = cells.cells(box)
+  Area { columns, rows } = slots.mesh.cells(box)
   var wave =
     u32(curve.z_order(u32(columns.start >> district_bits), u32(rows.start >> district_bits)))
   for up in rows.start..rows.end {
     for across in columns.start..columns.end {
-      invariant are_read(latest, cells, box, wave, across, up)
+      invariant are_read(latest, slots, box, wave, across, up)
 
-      wave = max(wave, latest[cells.slot(across, up)])
+      wave = max(wave, latest[slots.slot(across, up)])
     }
   }
 
   wave
 }
 
-inline fn raise(edit latest: [u32], cells: Mesh, box: Area, wave: u32) {
-  claim only_rise(old latest, latest) and is_at_least(latest, cells, box, wave)
+inline fn raise(edit latest: [u32], slots: Slots, box: Area, wave: u32) {
+  claim only_rise(old latest, latest) and is_at_least(latest, slots, box, wave)
 
-  Area { columns, rows } = cells.cells(box)
+  Area { columns, rows } = slots.mesh.cells(box)
   for up in rows.start..rows.end {
     invariant only_rise(old latest, latest)
-      and are_raised(latest, cells, box, wave, columns.start, up)
+      and are_raised(latest, slots, box, wave, columns.start, up)
 
     for across in columns.start..columns.end {
-      invariant only_rise(old latest, latest) and are_raised(latest, cells, box, wave, across, up)
+      invariant only_rise(old latest, latest) and are_raised(latest, slots, box, wave, across, up)
 
-      edit slot = latest[cells.slot(across, up)]
+      edit slot = latest[slots.slot(across, up)]
       slot = max(slot, wave)
     }
   }

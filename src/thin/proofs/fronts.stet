@@ -107,13 +107,13 @@ proof fn cell_is_clear(
   across: Int,
   up: Int,
 ) {
-  spec slot = near.mesh.slot_for(across, up)
+  spec slot = near.slots.slot_for(across, up)
 
   require 0 <= slot < near.lists.size, others == near.lists[slot]
   require has_views(near, found, size, found.size), is_clear_of_all(left, found, marks, id, others)
-  require is_clear_before(left, found, marks, id, size, near.mesh, across, up)
+  require is_clear_before(left, found, marks, id, size, near.slots.mesh, across, up)
 
-  claim is_clear_before(left, found, marks, id, size, near.mesh, across + 1, up)
+  claim is_clear_before(left, found, marks, id, size, near.slots.mesh, across + 1, up)
 }
 
 proof fn clear_is_uncovered(left: Block, found: [View], marks: [Snapped], id: Int, grid: Grid) {

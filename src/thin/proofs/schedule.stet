@@ -1,28 +1,35 @@
 // Why marks that share a pixel keep their order.
 part of schedule
 
-spec fn wave_at(latest: [u32], cells: Mesh, column: Int, row: Int) -> Int {
-  latest.get(cells.slot_of(column, row)) else 0
+spec fn wave_at(latest: [u32], slots: Slots, column: Int, row: Int) -> Int {
+  latest.get(slots.slot_of(column, row)) else 0
 }
 
-spec fn is_at_least(latest: [u32], cells: Mesh, box: Area, wave: Int) -> Bool {
+spec fn is_at_least(latest: [u32], slots: Slots, box: Area, wave: Int) -> Bool {
   every column: Int, row: Int {
-    if box.has(column, row) { wave_at(latest, cells, column, row) >= wave }
+    if box.has(column, row) { wave_at(latest, slots, column, row) >= wave }
   }
 }
 
-spec fn are_read(latest: [u32], cells: Mesh, box: Area, wave: Int, across: Int, up: Int) -> Bool {
+spec fn are_read(latest: [u32], slots: Slots, box: Area, wave: Int, across: Int, up: Int) -> Bool {
   every column: Int, row: Int {
-    if box.has(column, row) and cells.is_before(column, row, across, up) {
-      wave_at(latest, cells, column, row) <= wave
+    if box.has(column, row) and slots.mesh.is_before(column, row, across, up) {
+      wave_at(latest, slots, column, row) <= wave
     }
   }
 }
 
-spec fn are_raised(latest: [u32], cells: Mesh, box: Area, wave: Int, across: Int, up: Int) -> Bool {
+spec fn are_raised(
+  latest: [u32],
+  slots: Slots,
+  box: Area,
+  wave: Int,
+  across: Int,
+  up: Int,
+) -> Bool {
   every column: Int, row: Int {
-    if box.has(column, row) and cells.is_before(column, row, across, up) {
-      wave_at(latest, cells, column, row) >= wave
+    if box.has(column, row) and slots.mesh.is_before(column, row, across, up) {
+      wave_at(latest, slots, column, row) >= wave
     }
   }
 }
@@ -43,19 +50,19 @@ proof fn one_is_in_wave(
   marks: [Snapped],
   grid: Grid,
   latest: [u32],
-  cells: Mesh,
+  slots: Slots,
 ) {
   spec id = before.size
 
   require id < marks.size, after.size == id + 1, before.is_prefix_of(after), after[id].id == id
   require are_in_waves(before, marks, grid)
   require every done, one in before {
-    is_at_least(latest, cells, on_page(marks[done], grid), one.wave)
+    is_at_least(latest, slots, on_page(marks[done], grid), one.wave)
   }
 
   require every column: Int, row: Int {
     if on_page(marks[id], grid).has(column, row) {
-      wave_at(latest, cells, column, row) <= after[id].wave
+      wave_at(latest, slots, column, row) <= after[id].wave
     }
   }
 
