@@ -5,7 +5,7 @@
 // module never decides that a new format is valid: it learns those that the parser has accepted.
 
 import masks
-import ../marks/columns { Columns }
+import ../marks/columns { Columns, shape_shift }
 import ../marks/figure { Shape }
 import ../util/fixed
 
@@ -29,6 +29,9 @@ const record_size = 32
 const rounding_at = 32
 const fixed_at = 36
 const negative = 0x80
+
+// The shape is in the last of those bytes, just where a look has it.
+const shape_byte = 0xff << shape_shift
 
 // The text is read a window at a time, so that the work in between stays in the fastest cache.
 pub const window_size = 8192
@@ -208,8 +211,7 @@ simd fn Formats.add_marks(edit self, count: Size, edit marks: Columns) -> Bool {
       xs[at] = number(halves[8 * k], halves[8 * k + 1], extra)
       ys[at] = number(halves[8 * k + 2], halves[8 * k + 3], extra >> 8)
       sizes[at] = size
-      looks[at] =
-        u32.wrap(i32(halves[8 * k + 6]) * 4096 + halves[8 * k + 7]) | (extra & 0xff00_0000)
+      looks[at] = u32.wrap(i32(halves[8 * k + 6]) * 4096 + halves[8 * k + 7]) | (extra & shape_byte)
       smallest[k] = min(smallest[k], size)
     }
   }
@@ -235,7 +237,7 @@ pub fn Formats.learn(edit self, window: [u8], line: Size, shape: Shape) {
   var format = Format { counts: [255; max_line], picks: [u8(length); max_line] }, at = 0
   format.lowest[..length + 1].copy_from(text)
   format.counts[..length + 1].fill(1)
-  format.picks.store_le32(fixed_at, u32(Int(shape)) << 24)
+  format.picks.store_le32(fixed_at, u32(Int(shape)) << shape_shift)
   for field in 0..3 {
     at = text.skip(at, blanks)
     at = format.learn_number(text, at, field) else return

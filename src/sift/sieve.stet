@@ -97,6 +97,10 @@ pub fn Sieve.add(edit self, edit marks: Columns) {
   }
 }
 
+// A few marks, evenly spaced from a piece's first to its last, choose how it's sifted. A poor
+// choice only costs time. Their number is odd, so that one has the median size.
+const sample_size = 15
+
 fn Sieve.sift_rest(edit self, edit marks: Columns) {
   spec is_usable = (old self).has_sound_parts() and (old marks).is_even()
   claim @grid == old @grid
@@ -118,9 +122,11 @@ fn Sieve.sift_rest(edit self, edit marks: Columns) {
     return
   }
 
-  var sample: [Mark; 15] = fixed.filled_by(k => marks.get(k * (marks.count() - 1) / 14).mark())
+  last = marks.count() - 1
+  var sample: [Mark; sample_size] =
+    fixed.filled_by(k => marks.get(k * last / (sample_size - 1)).mark())
   sample.sort_by(mark => mark.size)
-  typical = sample[7]
+  typical = sample[sample_size / 2]
   if sweep.suits(sample, typical, @grid) {
     if not (@sweep?.takes(typical) else false) { @sweep = Sweep.new(@grid, typical) }
     if edit @sweep is some(current) { current.sift(edit marks, edit @sifted) }
@@ -141,7 +147,11 @@ pub fn sift(pieces: [Columns], grid: Grid, care: Care) -> Sifted {
   sieve.take_sifted()
 }
 
-// Most plots have no twins, so this only looks now and then until it finds many.
+// Looking for twins takes a lookup for each mark, and most plots have none. So unless a piece loses
+// an eighth of its marks, this many go by before the next look, which makes the cost too small to
+// matter.
+const pieces_between_looks = 200
+
 fn Sieve.drop_twins(edit self, edit marks: Columns) -> ProofOnly<List<Size>> {
   claim self == Sieve { ..old self, twins: @twins, pieces_until_twins: @pieces_until_twins }
   claim if (old marks).is_valid() { has_no_twins(old @twins, @twins, old marks, marks, result) }
@@ -155,6 +165,6 @@ fn Sieve.drop_twins(edit self, edit marks: Columns) -> ProofOnly<List<Size>> {
   kept = @twins.sift(marks)
   proof if kept.size >= count { rising_are_all(kept, count) }
   if kept.size < count { marks.keep_only(kept) }
-  if marks.count() > count - count / 8 { @pieces_until_twins = 200 }
+  if marks.count() > count - count / 8 { @pieces_until_twins = pieces_between_looks }
   proof_only(kept)
 }

@@ -7,7 +7,7 @@
 part proofs/sweep
 
 import masks
-import ../marks/columns { Columns, Packed, not_drawn, not_snapped }
+import ../marks/columns { Columns, Packed, not_drawn, not_snapped, shape_shift }
 import ../marks/figure { Coordinate, Mark }
 import ../marks/grid { Dpi, Grid, rounded, units_per_inch }
 import ../marks/group { Scale, take_last_lane }
@@ -155,8 +155,10 @@ pub simd fn Sweep.sift(edit self, edit marks: Columns, edit sifted: Sifted) {
   (sizes, looks) = (marks.sizes[..needs.size], marks.looks[..needs.size])
   (x_range, y_range, size, shape) = (@xs, @ys, i32(@like.size), u32(Int(@like.shape)))
   for at, edit need in needs {
-    is_taken =
-      x_range.has(xs[at]) & y_range.has(ys[at]) & (sizes[at] == size) & (looks[at] >> 24 == shape)
+    is_taken = x_range.has(xs[at])
+      & y_range.has(ys[at])
+      & (sizes[at] == size)
+      & (looks[at] >> shape_shift == shape)
     need = if is_taken { 0 } else { not_taken }
   }
 

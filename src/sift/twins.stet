@@ -3,7 +3,7 @@
 // One mark in front would hide a twin. But that one may be hidden too, and then it has to be seen
 // to overlap something, so the second is kept as well.
 
-import ../marks/columns { Columns, Packed, are_rising }
+import ../marks/columns { Columns, Packed, are_rising, shape_shift }
 
 const slot_bits = 14
 const slot_count = 1 << slot_bits
@@ -41,7 +41,9 @@ pub fn Twins.new() -> Twins {
 }
 
 inline fn center_key(x: i32, y: i32) -> u64 { u64(u32.wrap(x)) | (u64(u32.wrap(y)) << 32) }
-inline fn size_key(size: i32, look: u32) -> u32 { u32.wrap(size) | ((look >> 24) <<% 30) }
+
+// A size fits in 30 bits, which leaves two for the shape.
+inline fn size_key(size: i32, look: u32) -> u32 { u32.wrap(size) | ((look >> shape_shift) <<% 30) }
 
 proof fn keys_differ(a: Packed) {
   claim every b: Packed {

@@ -18,11 +18,16 @@ pub type Fronts { pub readonly views: List<View>, by_size: List<Buckets> }
 
 const size_count = 3
 
+// A small view is no longer than a block. No view is longer than a tile's 512 pixels, so each of
+// the other two sizes goes up to four times the one before.
+const max_small_side = block.height
+const max_medium_side = 4 * max_small_side
+
 inline fn size_of(view: View) -> Int {
   claim 0 <= result < size_count
 
   side = max(view.width, view.height)
-  Int(side > 32) + Int(side > 128)
+  Int(side > max_small_side) + Int(side > max_medium_side)
 }
 
 // The marks are from front to back.

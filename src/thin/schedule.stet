@@ -17,6 +17,9 @@ import ./slots { Slots }
 // A district is this many cells across, as a power of two.
 const district_bits = 5
 
+// With smaller cells, a district of specks would have too few to be worth bringing together.
+const min_cell_side = 4
+
 type Wave = u32 where it < 1 << 31
 
 data Scheduled { wave: Wave, id: u32 }
@@ -49,7 +52,7 @@ pub fn near_first(marks: [Snapped], grid: Grid, short_size: Size = 1 << 16) -> L
   claim is_order_for(result, marks, grid)
 
   side = mesh.typical_side(marks.size, id => on_page(marks[id], grid))
-  if marks.size > short_size and marks.count(mark => mark.size < side / 8) > marks.size / 4 {
+  if marks.size > short_size and has_many_tiny(marks, side) {
     middle = marks.size / 2
     front = near_first(marks[..middle], grid, short_size)
     back = near_first(marks[middle..], grid, short_size)
@@ -59,9 +62,19 @@ pub fn near_first(marks: [Snapped], grid: Grid, short_size: Size = 1 << 16) -> L
     return order
   }
 
-  var all = give_waves(marks, grid, Slots.new(Mesh.new(max(side / 2, 4)), grid, 2 * marks.size))
+  // Marks that share a cell or a slot wait for each other, even if they share no pixel. So the
+  // cells are smaller than a typical mark, and there are more slots than marks.
+  cells = Mesh.new(max(side / 2, min_cell_side))
+  var all = give_waves(marks, grid, Slots.new(cells, grid, 2 * marks.size))
   parallel.sort_by_int(edit all, one => one.key())
   all.map(one => one.id)
+}
+
+// A mark that's under an eighth of the typical side is tiny, since sixteen or more would fit in one
+// cell. Halving takes more passes over the list, so it's only done if over a quarter are tiny.
+// These shares are rough, and only affect the speed.
+inline fn has_many_tiny(marks: [Snapped], typical_side: Int) -> Bool {
+  marks.count(mark => mark.size < typical_side / 8) > marks.size / 4
 }
 
 fn give_waves(marks: [Snapped], grid: Grid, slots: Slots) -> List<Scheduled> {
