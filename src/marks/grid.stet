@@ -202,12 +202,6 @@ pub proof fn reach_has_every_pixel(grid: Grid, mark: Packed) {
   }
 }
 
-pub proof fn Grid.reached_is_near(self, mark: Packed) {
-  require @is_reached(mark)
-  claim @is_near(mark.x) and @is_near(mark.y)
-  claim @snapped(mark).is_near() and @drawn(mark).is_near()
-}
-
 pub inline fn Grid.reach_of(self, mark: Mark) -> Area {
   Area { columns: @reach(mark.x, mark.size), rows: @reach(mark.y, mark.size) }
 }

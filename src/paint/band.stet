@@ -112,17 +112,6 @@ proof fn Slices.one_has_pixel(self, pixels: Span, pixel: Int) {
   claim 0 <= pixel >> @bits < @count()
 }
 
-pub proof fn Layout.starts_on_page(self, band: Int, tile: Int) {
-  require 0 <= band < @band_count(), 0 <= tile < @tile_count()
-  claim 0 <= @rows(band).start < @grid.height
-  claim 0 <= @columns(tile).start < @grid.width
-}
-
-pub proof fn Layout.sorted_is_reached(self, mark: Packed, band: Int, tile: Int) {
-  require @is_in_band(mark, band), @is_in_tile(mark, tile)
-  claim @grid.is_reached(mark)
-}
-
 pub simd fn Layout.sort_into_bands(self, marks: Batch) -> ByBand {
   claim result.size == @band_count()
   claim every band, indexes in result { @lists(band, indexes, marks, marks.size) }

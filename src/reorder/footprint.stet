@@ -83,11 +83,7 @@ pub proof fn clashing_footprints_meet(a: Mark, b: Mark, grid: Grid, first: Foote
   if overlap.share_a_point(a, b) { overlap.sharing_is_close(a, b) }
 }
 
-pub inline fn Footed.of(
-  mark: Mark,
-  grid: Grid,
-  place: Place = Place { batch: 0, index: 0 },
-) -> Footed {
+pub inline fn Footed.of(mark: Mark, grid: Grid, place: Place) -> Footed {
   claim result.stands_for(mark, grid) and result.place == place
 
   Snapped { left, bottom, size, color, shape } = grid.snap(mark)

@@ -6,9 +6,10 @@ test "a footprint comes back as it was worked out" (
   dpi: Dpi,
   mark: Mark,
   min_size: Length,
+  place: Place,
 ) {
   grid = Grid.new(page, dpi, each(1, min_size))
-  (footed, snapped) = (Footed.of(mark, grid), grid.snap(mark))
+  (footed, snapped) = (Footed.of(mark, grid, place), grid.snap(mark))
   expect footed.snapped() == snapped
   expect footed.footprint() == Area {
     columns: extent(mark.x, mark.size, snapped.left, snapped.size, dpi),

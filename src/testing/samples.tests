@@ -1,6 +1,6 @@
 // Random figures for the tests. Marks that were generated freely would hardly ever meet.
 import random
-import ../marks/batch { Batch }
+import ../marks/batch { Batch, Place }
 import ../marks/columns { Columns, Packed }
 import ../marks/figure { Color, Coordinate, Length, Mark, Page, Shape }
 import ../marks/grid { Grid, Pixel, Pixels, Snapped }
@@ -77,7 +77,11 @@ pub fn pieces_of(marks: [Mark], size: Size) -> List<Columns> {
 pub fn batch_of(marks: [Mark]) -> Batch { marks.map(one => Packed.of(one)) }
 
 pub fn footed(marks: [Mark], grid: Grid) -> List<List<Footed>> {
-  batches_of(marks, 100).map(each_one => each_one.map(one => Footed.of(one.mark(), grid)))
+  batches = batches_of(marks, 100)
+  List.filled_by(batches.size, number => List.filled_by(batches[number].size, index => {
+    place = Place { batch: u32(number), index: u16(index) }
+    Footed.of(batches[number][index].mark(), grid, place)
+  }))
 }
 
 // Returns the marks in painting order.

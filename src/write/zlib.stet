@@ -85,7 +85,7 @@ fn find_matches(input: [u8]) -> Tokens {
     step = if distance == 0 { 1 } else { length }
     if distance == 0 { tokens.add_byte(input[at]) } else { tokens.add_match(length, distance) }
 
-    // A long match is usually a run of blank pixels, of which only the end is worth finding again.
+    // The text of a long match can be found where it was before, so only its end is filed again.
     for position in at + (if step > 64 { step - 4 } else { 0 })..min(at + step, input.size - 3) {
       edit chain = latest[hash(input, position, hash_bits)]
       earlier[position % window] = chain
