@@ -154,13 +154,11 @@ fn find_lone(
 
 simd fn doubtful_in(marks: Batch, fates: [Fate], grid: Grid, drops_redundant: Bool) -> List<u16> {
   proved require grid.is_page() and fates.size == marks.size
-  claim has_doubtful(result, marks, fates, fates.size, grid, drops_redundant)
+  claim has_doubtful(result, marks, fates, grid, drops_redundant)
 
   limits = grid.limits()
   var doubtful = List<u16>()
   for index, fate in fates {
-    invariant has_doubtful(doubtful, marks, fates, index, grid, drops_redundant)
-
     if cull.doubts(fate) or (drops_redundant and thin.doubts(fate, marks[index], limits)) {
       doubtful.push(u16(index))
     }

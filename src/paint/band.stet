@@ -177,7 +177,6 @@ pub simd fn Layout.sort_into_tiles(
 
     indexes = sorted[number][band]
     for i, index in indexes {
-      invariant tiles.size == @tile_count()
       invariant every tile, places in tiles {
         @has_places(band, tile, places, batches, next_depth(number, indexes, i))
       }

@@ -231,8 +231,6 @@ inline fn Canvas.paint(
       @is_painted(old self, at, shows) and @is_full_outside(at, columns, 0, 0)
     }
 
-    invariant if is_usable and lists_gains { @has_gained(old self, found) }
-
     across = columns.trailing_zeros()
     columns &= columns - 1
     spans = raster.column_spans(shape, radius, x -% i32(subpixels * block.width * across), y)

@@ -1,20 +1,18 @@
 // Puts the claims of culling and thinning together.
 part of survivors
 
-// Whether a list has, in rising order, each of a batch's first marks that either stage doubts.
+// Whether a list has, in rising order, each of a batch's marks that either stage doubts.
 spec fn has_doubtful(
   doubtful: [u16],
   marks: Batch,
   fates: [Fate],
-  count: Int,
   grid: Grid,
   drops_redundant: Bool,
 ) -> Bool {
-  count <= fates.size
-    and fates.size == marks.size
+  fates.size == marks.size
     and lone.are_rising(doubtful)
-    and (every listed in doubtful { listed < count })
-    and every index in 0..count {
+    and (every listed in doubtful { listed < marks.size })
+    and every index in 0..marks.size {
       if fates[index] is :undecided
           or (drops_redundant and fates[index] is :kept and grid.can_hide_alone(marks[index])) {
         any listed in doubtful { listed == index }
